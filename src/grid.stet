@@ -1,0 +1,92 @@
+// A rectangle of bits, such as a pattern, in which a set bit means that the warp lies on top.
+
+// Each row is packed into whole words, with its first cell in the lowest bit of its first word. The
+// bits after a row's last cell are always zero, so rows can be compared a word at a time.
+pub type Grid { pub readonly width: Size, pub readonly height: Size, words: List<u64> }
+
+// The number of words that hold a row of this many cells.
+pub fn words_for(cells: Size) -> Size { cells.ceil_div(64) }
+
+// Makes a grid from its packed rows, and drops any bits after the end of each.
+pub fn Grid.new(width: Size, height: Size, take words: List<u64>) -> Grid {
+  require words.size == words_for(width) * height
+
+  stride = words_for(width)
+  if width % 64 != 0 {
+    cells_in_last_word = (u64(1) << (width % 64)) - 1
+    for y in 0..height { words[y * stride + stride - 1] &= cells_in_last_word }
+  }
+
+  Grid { width, height, words }
+}
+
+pub fn Grid.row(self, y: Int) -> [u64] {
+  require 0 <= y < @height
+
+  @words.chunk(y, words_for(@width))
+}
+
+pub fn is_set(row: [u64], x: Size) -> Bool { (row[x / 64] >> (x % 64)) & 1 == 1 }
+
+// Swaps rows with columns, in blocks of 64 by 64 bits.
+pub fn Grid.transposed(self) -> Grid {
+  var words = List.filled(words_for(@height) * @width, u64(0))
+  if not words.is_empty() {
+    band_words = 64 * lanes * words_for(@height)
+    words.parallel_chunks(band_words, (start, edit band) => {
+      @transpose_band(start / band_words * lanes, edit band)
+    })
+  }
+
+  Grid { width: @height, height: @width, words }
+}
+
+// This many neighboring blocks are transposed at once, one in each vector lane. Eight words are a
+// cache line, so each line of the grid is fetched about once.
+const lanes = 8
+
+// Item [y][lane] is row y of that lane's block.
+type Blocks = [[u64; lanes]; 64]
+
+// Fills `band` with the columns that start at this word of each row.
+simd fn Grid.transpose_band(self, first_word: Size, edit band: [u64]) {
+  stride = words_for(@width)
+  band_stride = words_for(@height)
+  used_lanes = min(lanes, stride - first_word)
+  for block_row in 0..band_stride {
+    var blocks: Blocks = [[0; lanes]; 64]
+    for y in 0..min(64, @height - 64 * block_row) {
+      start = (64 * block_row + y) * stride + first_word
+      blocks[y][..used_lanes].copy_from(@words[start..start + used_lanes])
+    }
+
+    transpose_blocks(edit blocks)
+    for x in 0..band.size / band_stride {
+      band[x * band_stride + block_row] = blocks[x % 64][x / 64]
+    }
+  }
+}
+
+inline fn transpose_blocks(edit blocks: Blocks) {
+  swap_corners(edit blocks, 32, 0x0000_0000_ffff_ffff)
+  swap_corners(edit blocks, 16, 0x0000_ffff_0000_ffff)
+  swap_corners(edit blocks, 8, 0x00ff_00ff_00ff_00ff)
+  swap_corners(edit blocks, 4, 0x0f0f_0f0f_0f0f_0f0f)
+  swap_corners(edit blocks, 2, 0x3333_3333_3333_3333)
+  swap_corners(edit blocks, 1, 0x5555_5555_5555_5555)
+}
+
+// Cuts each block into squares whose side is twice `half`, and swaps the top right quarter of each
+// with its bottom left. `left_halves` has a bit for each column in the left half of its square.
+inline fn swap_corners(edit blocks: Blocks, half: Int, left_halves: u64) {
+  require 1 <= half <= 32
+
+  for pair in 0..32 {
+    top = pair / half * 2 * half + pair % half
+    for lane in 0..lanes {
+      differing = ((blocks[top][lane] >> half) ^ blocks[top + half][lane]) & left_halves
+      blocks[top][lane] ^= differing <<% half
+      blocks[top + half][lane] ^= differing
+    }
+  }
+}

@@ -1,0 +1,32 @@
+// Plain patterns for the tests, with a Bool for each crossing.
+import random
+import ./grid { Grid }
+
+pub type Cells = List<List<Bool>>
+
+// Reads rows such as "##. .##".
+pub fn cells_of(drawing: Str) -> Cells {
+  drawing.words().map(row => row.bytes.map(cell => cell == '#'))
+}
+
+pub fn random_cells(width: Int, height: Int, seed: Int) -> Cells {
+  var rng = random.new(seed)
+  List.filled_by(height, _ => List.filled_by(width, _ => rng.below(2) == 1))
+}
+
+pub fn columns_of(cells: Cells) -> Cells {
+  List.filled_by(cells[0].size, x => cells.map(row => row[x]))
+}
+
+pub fn packed(cells: Cells) -> Grid {
+  width = cells[0].size
+  stride = (width + 63) / 64
+  var words = List.filled(stride * cells.size, u64(0))
+  for y, row in cells {
+    for x, cell in row {
+      if cell { words[y * stride + x / 64] |= u64(1) << (x % 64) }
+    }
+  }
+
+  Grid(width, cells.size, words)
+}
