@@ -30,3 +30,7 @@ pub fn packed(cells: Cells) -> Grid {
 
   Grid(width, cells.size, words)
 }
+
+pub fn drawn(cells: Cells) -> Text {
+  cells.map(row => row.map(cell => if cell { "#" } else { "." }).join("") + "\n").join("")
+}
