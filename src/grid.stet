@@ -28,6 +28,14 @@ pub fn Grid.row(self, y: Int) -> [u64] {
 
 pub fn is_set(row: [u64], x: Size) -> Bool { (row[x / 64] >> (x % 64)) & 1 == 1 }
 
+// Returns the rows that have these numbers, in this order.
+pub fn Grid.select_rows(self, rows: [Size]) -> Grid {
+  var words = List<u64>()
+  words.reserve(words_for(@width) * rows.size)
+  for y in rows { words.extend(@row(y)) }
+  Grid { width: @width, height: rows.size, words }
+}
+
 // Swaps rows with columns, in blocks of 64 by 64 bits.
 pub fn Grid.transposed(self) -> Grid {
   var words = List.filled(words_for(@height) * @width, u64(0))

@@ -34,3 +34,10 @@ pub fn packed(cells: Cells) -> Grid {
 pub fn drawn(cells: Cells) -> Text {
   cells.map(row => row.map(cell => if cell { "#" } else { "." }).join("") + "\n").join("")
 }
+
+// A pattern whose columns are drawn from a few random ones, so that many are alike.
+pub fn few_shaft_cells(width: Int, height: Int, shafts: Int, seed: Int) -> Cells {
+  var rng = random.new(seed)
+  threading = List.filled_by(width, _ => rng.below(shafts))
+  random_cells(shafts, height, seed).map(lift => threading.map(shaft => lift[shaft]))
+}
