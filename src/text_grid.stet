@@ -17,7 +17,7 @@ pub Problem is Shown {
       :bad_cell(line, column) =>
         "line {line}, column {column}: expected # X x or 1 for warp on top, or . - or 0 for weft"
       :uneven_row(line, width, expected) =>
-        "line {line} has {width.with_noun("end", "ends")}, but line 1 has {expected}"
+        "line {line} has a width of {width}, but line 1 has {expected}"
     }
   }
 }

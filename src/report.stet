@@ -1,0 +1,39 @@
+// Writes a plan as lines of text, in which ends, rows and shafts count from 1.
+import codec
+import ./draft { Draft }
+import ./plan { Plan }
+
+pub fn write<E>(plan: Plan, add: fn([u8]) fails E) {
+  add("pattern: {dimensions(plan.draft.threading.size, plan.draft.lifts.height)}\n")
+  add("shafts: {plan.draft.shaft_count()} needed\n")
+  write_draft(plan.draft, add)
+}
+
+// Unlike `with_noun`, this puts no commas in the number, so that a script can read it.
+fn counted(n: Int, noun: Str) -> Text {
+  if n == 1 { "1 {noun}" } else { "{n} {noun}s" }
+}
+
+fn dimensions(ends: Int, rows: Int) -> Text { "{counted(ends, "end")}, {counted(rows, "row")}" }
+
+fn write_draft<E>(draft: Draft, add: fn([u8]) fails E) {
+  var threading = "threading:"
+  for shaft in draft.threading { threading.add(" {shaft + 1}") }
+  add("{threading}\n")
+  for y in 0..draft.lifts.height {
+    add("lift {y + 1}: 0x{lift_word(draft.lifts.row(y), draft.shaft_count())}\n")
+  }
+}
+
+// Returns a hexadecimal digit for every four shafts. The first shaft is the lowest bit.
+fn lift_word(raised: [u64], shaft_count: Size) -> Text {
+  var bytes = List<u8>()
+  bytes.put_le64s(raised, word => word)
+  bytes.reverse()
+  codec.hex(bytes).last_bytes(shaft_count.ceil_div(4))
+}
+
+expect lift_word([0b10011], 5) == "13"
+expect lift_word([0b1], 9) == "001"
+expect lift_word([0x0123_4567_89ab_cdef], 64) == "0123456789abcdef"
+expect lift_word([0xf, 0b1], 65) == "1000000000000000f"
