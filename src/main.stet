@@ -11,9 +11,14 @@ import ./text_grid
 data Options {
   // a grid of # (warp on top) and . (weft on top), or - for standard input
   pattern: cli.FileOrDash?,
+  cropped: Bool,  // the grid may stop partway through a repeat
 }
 
 Options is cli.Cli { pattern as "PATTERN" }
+
+fn Options.settings(self) -> plan.Settings {
+  plan.Settings { edges: if @cropped { :cropped } else { :whole } }
+}
 
 const exit_bad_input: u8 = 2
 const exit_output_lost: u8 = 3
@@ -32,7 +37,7 @@ fn complain(exit_code: u8, message: Str) -> u8 {
 fn main() -> u8 {
   options = cli.read<Options>("shafts") catch e { return cli.report(e) }
   pattern = read_pattern(options.pattern?.path()) catch e { return complain(exit_bad_input, "{e}") }
-  planned = plan.make(pattern)
+  planned = plan.make(pattern, options.settings())
   io.with_stdout(add => report.write(planned, add)) catch e {
     return complain(exit_output_lost, "the output is incomplete: {e}")
   }

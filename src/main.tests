@@ -14,6 +14,7 @@ fn refusal(message: Str) -> CommandResult {
 test "a pattern is drafted from a file or from standard input" with scenarios {
   stdout = """
     pattern: 6 ends, 4 rows
+    repeat: 6 ends, 4 rows
     shafts: 4 needed
     threading: 1 2 3 4 3 2
     lift 1: 0x3
@@ -27,6 +28,14 @@ test "a pattern is drafted from a file or from standard input" with scenarios {
     expect run_command("", input: point_twill.trim_end()) == CommandResult { stdout }
     expect run_command("-", input: "\u{feff}" + point_twill.replace("\n", "\r\n"))
       == CommandResult { stdout }
+  })
+}
+
+test "only a cropped grid may stop partway through its repeat" with scenarios {
+  input = "#.#.#\n.#.#.\n#.#.#\n.#.#.\n"
+  with_tool(() => {
+    expect run_command("", input: input).stdout.contains("repeat: 5 ends, 2 rows\n")
+    expect run_command("--cropped", input: input).stdout.contains("repeat: 2 ends, 2 rows\n")
   })
 }
 

@@ -5,6 +5,7 @@ import ./plan { Plan }
 
 pub fn write<E>(plan: Plan, add: fn([u8]) fails E) {
   add("pattern: {dimensions(plan.draft.threading.size, plan.draft.lifts.height)}\n")
+  add("repeat: {dimensions(plan.repeat.ends, plan.repeat.rows)}\n")
   add("shafts: {plan.draft.shaft_count()} needed\n")
   write_draft(plan.draft, add)
 }
