@@ -2,6 +2,7 @@
 import cli
 import io
 import system
+import ./floats
 import ./grid { Grid }
 import ./plan
 import ./report
@@ -11,13 +12,14 @@ import ./text_grid
 data Options {
   // a grid of # (warp on top) and . (weft on top), or - for standard input
   pattern: cli.FileOrDash?,
-  cropped: Bool,  // the grid may stop partway through a repeat
+  max_float: floats.Limit = 7,  // flag a thread that passes more than N others
+  cropped: Bool,                // the grid may stop partway through a repeat
 }
 
 Options is cli.Cli { pattern as "PATTERN" }
 
 fn Options.settings(self) -> plan.Settings {
-  plan.Settings { edges: if @cropped { :cropped } else { :whole } }
+  plan.Settings { edges: if @cropped { :cropped } else { :whole }, max_float: @max_float }
 }
 
 const exit_bad_input: u8 = 2

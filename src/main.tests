@@ -16,6 +16,7 @@ test "a pattern is drafted from a file or from standard input" with scenarios {
     pattern: 6 ends, 4 rows
     repeat: 6 ends, 4 rows
     shafts: 4 needed
+    loose threads: 0 longer than 7 in each repeat
     threading: 1 2 3 4 3 2
     lift 1: 0x3
     lift 2: 0x6
@@ -36,6 +37,28 @@ test "only a cropped grid may stop partway through its repeat" with scenarios {
   with_tool(() => {
     expect run_command("", input: input).stdout.contains("repeat: 5 ends, 2 rows\n")
     expect run_command("--cropped", input: input).stdout.contains("repeat: 2 ends, 2 rows\n")
+  })
+}
+
+test "loose threads are listed once for the repeat, and measured across its edge" with scenarios {
+  input = "##.###.#\n#...#...\n#.#.#.#.\n"
+  stdout = """
+    pattern: 8 ends, 3 rows
+    repeat: 4 ends, 3 rows
+    shafts: 3 needed
+    loose threads: 3 longer than 2 in each repeat
+    loose warp, end 1: never leaves the face
+    loose weft, row 1: 3 long on the back from end 4, across the edge
+    loose weft, row 2: 3 long on the face from end 2
+    threading: 1 2 3 2 1 2 3 2
+    lift 1: 0x3
+    lift 2: 0x1
+    lift 3: 0x5
+
+    """
+  with_tool(() => {
+    expect run_command("--max-float 2", input: input) == CommandResult { stdout }
+    expect run_command("--max-float 0", input: input).exit_code == 2
   })
 }
 

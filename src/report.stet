@@ -1,12 +1,14 @@
 // Writes a plan as lines of text, in which ends, rows and shafts count from 1.
 import codec
 import ./draft { Draft }
+import ./floats { Float }
 import ./plan { Plan }
 
 pub fn write<E>(plan: Plan, add: fn([u8]) fails E) {
   add("pattern: {dimensions(plan.draft.threading.size, plan.draft.lifts.height)}\n")
   add("repeat: {dimensions(plan.repeat.ends, plan.repeat.rows)}\n")
   add("shafts: {plan.draft.shaft_count()} needed\n")
+  write_loose_threads(plan, add)
   write_draft(plan.draft, add)
 }
 
@@ -16,6 +18,34 @@ fn counted(n: Int, noun: Str) -> Text {
 }
 
 fn dimensions(ends: Int, rows: Int) -> Text { "{counted(ends, "end")}, {counted(rows, "row")}" }
+
+fn write_loose_threads<E>(plan: Plan, add: fn([u8]) fails E) {
+  limit = plan.settings.max_float
+  count = floats.count_loose(plan.cloth, plan.repeat, limit)
+  add("loose threads: {count} longer than {limit} in each repeat\n")
+  var line = ""
+  floats.each_loose(plan.cloth, plan.repeat, limit, float => {
+    line.clear()
+    describe_float(float, edit line)
+    add(line)
+  })
+}
+
+fn describe_float(float: Float, edit line: Text) {
+  (along, across) = match float.direction {
+    :warp => ("end", "row")
+    :weft => ("row", "end")
+  }
+
+  line.add("loose {float.direction.name}, {along} {float.thread + 1}: ")
+  side = float.side.name
+  match float.reach {
+    :inside(length) => line.add("{length} long on the {side} from {across} {float.start + 1}\n")
+    :across_edge(length) =>
+      line.add("{length} long on the {side} from {across} {float.start + 1}, across the edge\n")
+    :endless => line.add("never leaves the {side}\n")
+  }
+}
 
 fn write_draft<E>(draft: Draft, add: fn([u8]) fails E) {
   var threading = "threading:"
