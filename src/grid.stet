@@ -28,6 +28,15 @@ pub fn Grid.row(self, y: Int) -> [u64] {
 
 pub fn is_set(row: [u64], x: Size) -> Bool { (row[x / 64] >> (x % 64)) & 1 == 1 }
 
+// Returns the number of cells in which two packed rows differ.
+pub simd fn count_differences(a: [u64], b: [u64]) -> Int {
+  require a.size == b.size
+
+  var count = 0
+  for i, word in a { count += (word ^ b[i]).count_ones() }
+  count
+}
+
 // Returns the rows that have these numbers, in this order.
 pub fn Grid.select_rows(self, rows: [Size]) -> Grid {
   var words = List<u64>()

@@ -41,3 +41,9 @@ pub fn few_shaft_cells(width: Int, height: Int, shafts: Int, seed: Int) -> Cells
   threading = List.filled_by(width, _ => rng.below(shafts))
   random_cells(shafts, height, seed).map(lift => threading.map(shaft => lift[shaft]))
 }
+
+pub fn plain_distance(a: [Bool], b: [Bool]) -> Int {
+  var distance = 0
+  for i, cell in a { distance += Int(cell != b[i]) }
+  distance
+}

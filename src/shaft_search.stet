@@ -1,0 +1,152 @@
+// Chooses which shafts to keep when a loom has too few, so that moving every other shaft's ends to
+// the most similar kept one changes few crossings.
+//
+// This is the weighted k-medoids problem, whose best answer is too slow to find. So the search
+// picks shafts greedily, and then swaps a kept one for a dropped one for as long as that helps, in
+// the manner of Schubert and Rousseeuw's FasterPAM. It keeps no table of distances between all
+// shafts.
+import random
+import ./grid { Grid, count_differences, words_for }
+
+// The swaps stop after about this many words have been compared, which takes a tenth of a second or
+// so. Counting work instead of time gives a pattern the same merges on every machine.
+const default_effort = 1 << 28
+
+// Returns each shaft's home, which is itself if it's kept. `shafts` has a different row for each
+// shaft, and `ends_on` says how many ends each one holds.
+pub fn homes(
+  shafts: Grid,
+  ends_on: [Size],
+  keep: Size,
+  effort: Int = default_effort,
+) -> List<Size> {
+  require ends_on.size == shafts.height, 1 <= keep <= shafts.height
+
+  var search = Search(shafts, ends_on)
+  for _ in 0..keep { search.keep_costliest() }
+  search.improve(effort)
+  search.choices.map(choices => search.kept[choices.best.slot])
+}
+
+// A kept shaft, by its place in `Search.kept`, and how many rows it differs in from some shaft.
+type Candidate { slot: Size, distance: Int }
+
+// The two kept shafts that are most like some shaft. The second says what losing the best would
+// cost.
+type Choices { best: Candidate, second: Candidate }
+
+// These are further than any real shaft, so the first offers replace them.
+fn Choices.new(rows: Size) -> Choices {
+  nobody = Candidate { slot: 0, distance: rows + 1 }
+  Choices { best: nobody, second: nobody }
+}
+
+fn Choices.offer(edit self, candidate: Candidate) {
+  if candidate.distance < @best.distance {
+    @second = @best
+    @best = candidate
+  } else if candidate.distance < @second.distance {
+    @second = candidate
+  }
+}
+
+type Search {
+  shafts: read Grid,
+  ends_on: [Size],
+  kept: List<Size> = [],
+  choices: List<Choices>,  // for each shaft
+  distances: List<Int>,    // from each shaft to the one that was last measured
+  comparisons: Int = 0,    // of one shaft with another
+}
+
+fn Search.new(shafts: Grid, ends_on: [Size]) -> Search {
+  Search {
+    shafts,
+    ends_on,
+    choices: List.filled(shafts.height, Choices(shafts.width)),
+    distances: List.filled(shafts.height, 0),
+  }
+}
+
+fn Search.measure(edit self, shaft: Size) {
+  shafts = @shafts
+  shafts_per_job = (1 << 15).ceil_div(words_for(shafts.width))
+  @distances.parallel_chunks(shafts_per_job, (first, edit distances) => {
+    for i in 0..distances.size {
+      distances[i] = count_differences(shafts.row(shaft), shafts.row(first + i))
+    }
+  })
+
+  @comparisons += shafts.height
+}
+
+// Keeps the shaft whose ends would suffer most from being moved, which at first is the fullest.
+fn Search.keep_costliest(edit self) {
+  var costliest: Size = 0, highest_cost = 0
+  for shaft, choices in @choices {
+    cost = @ends_on[shaft] * choices.best.distance
+    if cost > highest_cost { (costliest, highest_cost) = (shaft, cost) }
+  }
+
+  @measure(costliest)
+  for shaft in 0..@choices.size {
+    @choices[shaft].offer(Candidate { slot: @kept.size, distance: @distances[shaft] })
+  }
+
+  @kept.push(costliest)
+}
+
+// Swaps shafts until no swap helps, or the effort is spent.
+fn Search.improve(edit self, effort: Int) {
+  // The order is shuffled so that a search that's cut short has looked all across the pattern.
+  var order = List.filled_by(@shafts.height, shaft => Size(shaft)), rng = random.new(0)
+  rng.shuffle(edit order)
+
+  // Besides its words, each comparison has bookkeeping that takes about as long as eight more.
+  give_up_at = @comparisons + effort / (words_for(@shafts.width) + 8)
+  var next = 0, tried_in_vain = 0
+  while tried_in_vain < order.size and @comparisons < give_up_at {
+    tried_in_vain = if @try_swap(order[next]) { 0 } else { tried_in_vain + 1 }
+    next = (next + 1) % order.size
+  }
+}
+
+// Keeps this shaft in place of the one that's then missed least, if that changes fewer crossings.
+fn Search.try_swap(edit self, newcomer: Size) -> Bool {
+  is_kept = @choices[newcomer].best.distance == 0
+  if is_kept { return false }
+
+  @measure(newcomer)
+  var gain = 0, losses = List.filled(@kept.size, 0)
+  for shaft, choices in @choices {
+    with_newcomer = min(@distances[shaft], choices.best.distance)
+    without_best = min(@distances[shaft], choices.second.distance)
+    gain += @ends_on[shaft] * (choices.best.distance - with_newcomer)
+    losses[choices.best.slot] += @ends_on[shaft] * (without_best - with_newcomer)
+  }
+
+  slot = losses.find_min_by(loss => loss) else panic("at least one shaft is kept")
+  if losses[slot] >= gain { return false }
+
+  @kept[slot] = newcomer
+  for shaft in 0..@choices.size {
+    if @choices[shaft].best.slot == slot or @choices[shaft].second.slot == slot {
+      @choose_again(shaft)
+    } else {
+      @choices[shaft].offer(Candidate { slot, distance: @distances[shaft] })
+    }
+  }
+
+  true
+}
+
+fn Search.choose_again(edit self, shaft: Size) {
+  var choices = Choices(@shafts.width)
+  for slot, kept in @kept {
+    distance = count_differences(@shafts.row(shaft), @shafts.row(kept))
+    choices.offer(Candidate { slot, distance })
+  }
+
+  @choices[shaft] = choices
+  @comparisons += @kept.size
+}

@@ -1,0 +1,60 @@
+import ./samples { Cells, cells_of, packed, plain_distance, random_cells }
+
+// The crossings that change if every shaft goes to the most similar of these.
+fn plain_damage(shafts: Cells, ends_on: [Size], kept: [Size]) -> Int {
+  var damage = 0
+  for shaft, cells in shafts {
+    nearest = kept.map(other => plain_distance(cells, shafts[other])).min() else panic("none kept")
+    damage += ends_on[shaft] * nearest
+  }
+
+  damage
+}
+
+// Checks that enough shafts are kept and that the others go to their nearest, and returns the kept.
+fn checked_search(shafts: Cells, ends_on: [Size], keep: Size, effort: Int) -> List<Size> {
+  found = homes(packed(shafts), ends_on, keep, effort)
+  kept = Set.of(found).keys()
+  expect kept.size == keep and kept.all(shaft => found[shaft] == shaft)
+  for shaft, home in found {
+    distance = plain_distance(shafts[shaft], shafts[home])
+    expect kept.all(other => plain_distance(shafts[shaft], shafts[other]) >= distance)
+  }
+
+  kept
+}
+
+test "the shaft with few ends moves, and not the one with many" {
+  shafts = packed(cells_of("##.. ###. ...#"))
+  expect homes(shafts, [1, 9, 1], 2) == [1, 1, 2]
+  expect homes(shafts, [9, 1, 1], 2) == [0, 0, 2]
+  expect homes(shafts, [9, 9, 1], 2) == [0, 1, 0]
+}
+
+test "a swap mends a poor first choice, unless there's no effort to spend" {
+  shafts = packed(cells_of(".... ##.. ####"))
+  expect homes(shafts, [3, 2, 2], 1) == [1, 1, 1]
+  expect homes(shafts, [3, 2, 2], 1, effort: 0) == [0, 0, 0]
+}
+
+type Few = Int where 1 <= it <= 10
+
+test "no single swap would change fewer crossings" (count: Few, wanted: Few, seed: u16) {
+  shafts = Set.of(random_cells(each(4, 70), count, seed)).keys()
+  var rng = random.new(seed)
+  ends_on = shafts.map(_ => Size(1 + rng.below(5)))
+  kept = checked_search(shafts, ends_on, min(wanted, shafts.size), default_effort)
+  damage = plain_damage(shafts, ends_on, kept)
+  for slot in 0..kept.size {
+    for newcomer in 0..shafts.size {
+      var swapped = copy kept
+      swapped[slot] = newcomer
+      expect plain_damage(shafts, ends_on, swapped) >= damage
+    }
+  }
+}
+
+test "a search that's cut short still gives every shaft its nearest home" {
+  shafts = random_cells(70, 40, 1)
+  _ = checked_search(shafts, shafts.map(_ => Size(1)), each(1, 2, 9), each(0, 1, 1000, 5000))
+}
