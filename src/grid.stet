@@ -37,6 +37,12 @@ pub simd fn count_differences(a: [u64], b: [u64]) -> Int {
   count
 }
 
+pub fn Grid.differences_from(self, other: Grid) -> Int {
+  require @width == other.width, @height == other.height
+
+  count_differences(@words, other.words)
+}
+
 // Returns the rows that have these numbers, in this order.
 pub fn Grid.select_rows(self, rows: [Size]) -> Grid {
   var words = List<u64>()

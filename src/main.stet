@@ -4,6 +4,7 @@ import io
 import system
 import ./floats
 import ./grid { Grid }
+import ./merges
 import ./plan
 import ./report
 import ./text_grid
@@ -12,16 +13,22 @@ import ./text_grid
 data Options {
   // a grid of # (warp on top) and . (weft on top), or - for standard input
   pattern: cli.FileOrDash?,
+  shafts: merges.ShaftCount?,   // how many shafts the loom has
   max_float: floats.Limit = 7,  // flag a thread that passes more than N others
   cropped: Bool,                // the grid may stop partway through a repeat
 }
 
-Options is cli.Cli { pattern as "PATTERN" }
+Options is cli.Cli { pattern as "PATTERN", shafts as "-s --shafts" }
 
 fn Options.settings(self) -> plan.Settings {
-  plan.Settings { edges: if @cropped { :cropped } else { :whole }, max_float: @max_float }
+  plan.Settings {
+    loom: @shafts,
+    edges: if @cropped { :cropped } else { :whole },
+    max_float: @max_float,
+  }
 }
 
+const exit_too_few_shafts: u8 = 1
 const exit_bad_input: u8 = 2
 const exit_output_lost: u8 = 3
 
@@ -42,6 +49,10 @@ fn main() -> u8 {
   planned = plan.make(pattern, options.settings())
   io.with_stdout(add => report.write(planned, add)) catch e {
     return complain(exit_output_lost, "the output is incomplete: {e}")
+  }
+
+  if not planned.fits_loom() {
+    return complain(exit_too_few_shafts, "the loom has too few shafts")
   }
 
   0

@@ -62,6 +62,40 @@ test "loose threads are listed once for the repeat, and measured across its edge
   })
 }
 
+// A plain weave of 6 by 4, with a slip in the first end.
+const slipped = "#.#.#.\n##.#.#\n#.#.#.\n.#.#.#\n"
+
+test "too few shafts give merges, and the draft still weaves the pattern" with scenarios {
+  stdout = """
+    pattern: 6 ends, 4 rows
+    repeat: 6 ends, 4 rows
+    shafts: 3 needed, and the loom has 2
+    merges: 1 proposed, changing 1 crossing and leaving 0 loose threads in each repeat
+    merge shaft 3 into shaft 2: moves 1 end, changes 1 crossing
+    loose threads: 2 longer than 2 in each repeat
+    loose warp, end 1: 3 long on the face from row 1
+    loose weft, row 2: 3 long on the back from end 6, across the edge
+    threading: 3 1 2 1 2 1
+    lift 1: 0x6
+    lift 2: 0x5
+    lift 3: 0x6
+    lift 4: 0x1
+
+    """
+  with_tool(() => {
+    expect run_command("--shafts 2 --max-float 2", input: slipped)
+      == CommandResult { exit_code: 1, stdout, stderr: "shafts: the loom has too few shafts\n" }
+    expect run_command("--shafts 0", input: slipped).exit_code == 2
+  })
+}
+
+test "a loom with just enough shafts needs no merges" with scenarios {
+  with_tool(() => {
+    run = run_command("-s 3", input: slipped)
+    expect run.exit_code == 0 and run.stdout.contains("3 needed, and the loom has 3\nloose")
+  })
+}
+
 test "a pattern that can't be read is refused, and nothing is printed" with scenarios {
   with_tool(() => {
     expect run_command("x") == refusal("\"x\": no such file or folder")

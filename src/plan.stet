@@ -2,17 +2,58 @@
 import ./draft { Draft }
 import ./floats { Cloth }
 import ./grid { Grid }
+import ./merges { Merge, ShaftCount }
 import ./repeat { Edges, Repeat }
 
-pub data Settings { edges: Edges, max_float: floats.Limit }
-pub data Plan { settings: Settings, draft: Draft, cloth: Cloth, repeat: Repeat }
+// With no `loom`, there are as many shafts as the pattern needs.
+pub data Settings { loom: ShaftCount?, edges: Edges, max_float: floats.Limit }
+
+pub data Plan {
+  settings: Settings,
+  repeat: Repeat,
+  shafts_needed: Size,
+  shortage: Shortage?,
+  draft: Draft,
+  cloth: Cloth,  // what the draft weaves
+}
+
+// What it would take to fit the loom, and how many loose threads the repeat would then have.
+pub data Shortage { merges: List<Merge>, changed_crossings: Int, loose_threads: Int }
+
+pub fn Plan.fits_loom(self) -> Bool {
+  loom = @settings.loom else return true
+  @draft.shaft_count() <= loom
+}
 
 pub fn make(take pattern: Grid, settings: Settings) -> Plan {
   columns = pattern.transposed()
-  draft = Draft.of_columns(columns)
-
-  // A wrong draft would waste a warp, so each one is woven here before anybody sees it.
-  if draft.woven_columns() != columns { panic("the draft doesn't weave the pattern") }
+  var draft = Draft.of_columns(columns), shortage: Shortage? = none
+  cloth = Cloth { rows: pattern, columns }
   smallest = repeat.smallest(draft, settings.edges)
-  Plan { settings, draft, cloth: Cloth { rows: pattern, columns }, repeat: smallest }
+  shafts_needed = draft.shaft_count()
+  if settings.loom is some(loom) and loom < shafts_needed {
+    proposal = merges.propose(draft, loom)
+    changed_crossings = proposal.changed_crossings()
+    merged_columns = weave_checked(proposal.merged, cloth.columns, changed_crossings)
+    merged_cloth = Cloth { rows: merged_columns.transposed(), columns: merged_columns }
+
+    // A merge treats every repeat alike, so the merged cloth still has the pattern's repeat.
+    loose_threads = floats.count_loose(merged_cloth, smallest, settings.max_float)
+    shortage = Shortage { merges: take proposal.merges, changed_crossings, loose_threads }
+    draft = take proposal.exact
+  }
+
+  _ = weave_checked(draft, cloth.columns, 0)
+  Plan { settings, repeat: smallest, shafts_needed, shortage, draft, cloth }
+}
+
+// A wrong draft would waste a warp, so each one is woven here before anybody sees it.
+fn weave_checked(draft: Draft, pattern_columns: Grid, promised_changes: Int) -> Grid {
+  woven = draft.woven_columns()
+  changes = woven.differences_from(pattern_columns)
+  if changes != promised_changes {
+    panic("the draft changes {changes} crossings, and should change {promised_changes}")
+  }
+
+  woven
 }

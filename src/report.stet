@@ -2,12 +2,15 @@
 import codec
 import ./draft { Draft }
 import ./floats { Float }
-import ./plan { Plan }
+import ./plan { Plan, Shortage }
 
 pub fn write<E>(plan: Plan, add: fn([u8]) fails E) {
   add("pattern: {dimensions(plan.draft.threading.size, plan.draft.lifts.height)}\n")
   add("repeat: {dimensions(plan.repeat.ends, plan.repeat.rows)}\n")
-  add("shafts: {plan.draft.shaft_count()} needed\n")
+  add("shafts: {plan.shafts_needed} needed")
+  if plan.settings.loom is some(loom) { add(", and the loom has {loom}") }
+  add("\n")
+  if plan.shortage is some(shortage) { write_merges(shortage, add) }
   write_loose_threads(plan, add)
   write_draft(plan.draft, add)
 }
@@ -18,6 +21,17 @@ fn counted(n: Int, noun: Str) -> Text {
 }
 
 fn dimensions(ends: Int, rows: Int) -> Text { "{counted(ends, "end")}, {counted(rows, "row")}" }
+
+fn write_merges<E>(shortage: Shortage, add: fn([u8]) fails E) {
+  add("merges: {shortage.merges.size} proposed, ")
+  add("changing {counted(shortage.changed_crossings, "crossing")} ")
+  add("and leaving {counted(shortage.loose_threads, "loose thread")} in each repeat\n")
+  for merge in shortage.merges {
+    add("merge shaft {merge.from + 1} into shaft {merge.into + 1}: ")
+    add("moves {counted(merge.ends, "end")}, ")
+    add("changes {counted(merge.changed_crossings, "crossing")}\n")
+  }
+}
 
 fn write_loose_threads<E>(plan: Plan, add: fn([u8]) fails E) {
   limit = plan.settings.max_float
