@@ -14,15 +14,17 @@ data Options {
   // a grid of # (warp on top) and . (weft on top), or - for standard input
   pattern: cli.FileOrDash?,
   shafts: merges.ShaftCount?,   // how many shafts the loom has
+  accept_merges: Bool,          // make the proposed merges, so that the draft fits the loom
   max_float: floats.Limit = 7,  // flag a thread that passes more than N others
   cropped: Bool,                // the grid may stop partway through a repeat
-}
+} where not accept_merges or shafts is not none, "--accept-merges needs --shafts"
 
 Options is cli.Cli { pattern as "PATTERN", shafts as "-s --shafts" }
 
 fn Options.settings(self) -> plan.Settings {
   plan.Settings {
     loom: @shafts,
+    accepts_merges: @accept_merges,
     edges: if @cropped { :cropped } else { :whole },
     max_float: @max_float,
   }
@@ -52,7 +54,10 @@ fn main() -> u8 {
   }
 
   if not planned.fits_loom() {
-    return complain(exit_too_few_shafts, "the loom has too few shafts")
+    return complain(
+      exit_too_few_shafts,
+      "the loom has too few shafts; --accept-merges makes the draft fit",
+    )
   }
 
   0

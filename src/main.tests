@@ -1,5 +1,6 @@
 // These tests run the real main on a simulated machine.
 import server/scenarios { CommandResult, run_command, start_command }
+import ./samples { Cells, columns_of, drawn, few_shaft_cells, plain_distance }
 
 const point_twill = "##...#\n.##.##\n..###.\n#..#..\n"
 
@@ -82,11 +83,98 @@ test "too few shafts give merges, and the draft still weaves the pattern" with s
     lift 4: 0x1
 
     """
+  stderr = "shafts: the loom has too few shafts; --accept-merges makes the draft fit\n"
   with_tool(() => {
     expect run_command("--shafts 2 --max-float 2", input: slipped)
-      == CommandResult { exit_code: 1, stdout, stderr: "shafts: the loom has too few shafts\n" }
+      == CommandResult { exit_code: 1, stdout, stderr }
     expect run_command("--shafts 0", input: slipped).exit_code == 2
   })
+}
+
+test "accepted merges give a draft that fits, and the loose threads of its cloth" with scenarios {
+  stdout = """
+    pattern: 6 ends, 4 rows
+    repeat: 6 ends, 4 rows
+    shafts: 3 needed, and the loom has 2
+    merges: 1 accepted, changing 1 crossing and leaving 0 loose threads in each repeat
+    merge shaft 3 into shaft 2: moves 1 end, changes 1 crossing
+    loose threads: 0 longer than 2 in each repeat
+    threading: 2 1 2 1 2 1
+    lift 1: 0x2
+    lift 2: 0x1
+    lift 3: 0x2
+    lift 4: 0x1
+
+    """
+  with_tool(() => {
+    expect run_command("-s 2 --max-float 2 --accept-merges", input: slipped)
+      == CommandResult { stdout }
+    expect run_command("--accept-merges", input: slipped).exit_code == 2
+  })
+}
+
+test "a loose thread that a merge would make is foretold, and then flagged" with scenarios {
+  input = "#.#.#.\n.#.#.#\n##.###\n"
+  with_tool(() => {
+    proposed = run_command("-s 2 --max-float 5", input: input).stdout
+    expect proposed.contains("leaving 1 loose thread in") and proposed.contains("loose threads: 0 ")
+    expect run_command("-s 2 --max-float 5 --accept-merges", input: input).stdout
+      .contains("loose weft, row 3: never leaves the back\n")
+  })
+}
+
+// The words that follow the prefix, in each line that has it.
+fn fields(report: Str, prefix: Str) -> List<List<Text>> {
+  report.lines().filter_map(line => (try line.strip_prefix(prefix)).words().map(word => "{word}"))
+}
+
+fn number(word: Str) -> Int { word.to_int() else panic("{word} isn't a number") }
+
+// Weaves what's printed, as a loom that knew nothing of this program would.
+fn weave_report(report: Str) -> Cells {
+  threading = fields(report, "threading:")[0].map(shaft => number(shaft) - 1)
+  fields(report, "lift ").map(lift => {
+    digits = lift[1].bytes.reversed()
+    threading.map(shaft => {
+      digit = digits[shaft / 4].to_digit(16) else panic("not a hexadecimal digit")
+      (digit >> (shaft % 4)) & 1 == 1
+    })
+  })
+}
+
+fn check_printed_draft(cells: Cells, loom: Int, accepts: Bool) {
+  run = run_command("-s {loom}{if accepts { " --accept-merges" } else { "" }}", input: drawn(cells))
+  needed = Set.of(columns_of(cells)).size
+  expect run.exit_code == if needed > loom and not accepts { 1 } else { 0 }
+
+  stated = fields(run.stdout, "merge shaft ").map(merge => number(merge[8]))
+  expect stated.size == max(needed - loom, 0)
+  woven = weave_report(run.stdout)
+  if accepts {
+    expect woven.size == cells.size and woven[0].size == cells[0].size
+    expect plain_distance(woven.flatten(), cells.flatten()) == stated.sum()
+    expect fields(run.stdout, "threading:")[0].all(shaft => number(shaft) <= loom)
+  } else {
+    expect woven == cells
+  }
+}
+
+type Side = Int where 1 <= it <= 20
+
+test "the printed draft weaves the pattern, but for the changes of accepted merges" (
+  width: Side,
+  height: Side,
+  shafts: Side,
+  loom: Side,
+  seed: u16,
+  accepts: Bool,
+) with scenarios {
+  with_tool(() => check_printed_draft(few_shaft_cells(width, height, shafts, seed), loom, accepts))
+}
+
+test "a lift word can have more than 64 shafts" with scenarios {
+  cells = few_shaft_cells(200, 20, 150, 1)
+  with_tool(() => check_printed_draft(cells, each(16, 64, 65, 150), each(false, true)))
 }
 
 test "a loom with just enough shafts needs no merges" with scenarios {

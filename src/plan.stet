@@ -6,7 +6,7 @@ import ./merges { Merge, ShaftCount }
 import ./repeat { Edges, Repeat }
 
 // With no `loom`, there are as many shafts as the pattern needs.
-pub data Settings { loom: ShaftCount?, edges: Edges, max_float: floats.Limit }
+pub data Settings { loom: ShaftCount?, accepts_merges: Bool, edges: Edges, max_float: floats.Limit }
 
 pub data Plan {
   settings: Settings,
@@ -27,24 +27,41 @@ pub fn Plan.fits_loom(self) -> Bool {
 
 pub fn make(take pattern: Grid, settings: Settings) -> Plan {
   columns = pattern.transposed()
-  var draft = Draft.of_columns(columns), shortage: Shortage? = none
-  cloth = Cloth { rows: pattern, columns }
-  smallest = repeat.smallest(draft, settings.edges)
-  shafts_needed = draft.shaft_count()
-  if settings.loom is some(loom) and loom < shafts_needed {
-    proposal = merges.propose(draft, loom)
-    changed_crossings = proposal.changed_crossings()
-    merged_columns = weave_checked(proposal.merged, cloth.columns, changed_crossings)
-    merged_cloth = Cloth { rows: merged_columns.transposed(), columns: merged_columns }
-
-    // A merge treats every repeat alike, so the merged cloth still has the pattern's repeat.
-    loose_threads = floats.count_loose(merged_cloth, smallest, settings.max_float)
-    shortage = Shortage { merges: take proposal.merges, changed_crossings, loose_threads }
-    draft = take proposal.exact
+  draft = Draft.of_columns(columns)
+  var plan = Plan {
+    settings,
+    repeat: repeat.smallest(draft, settings.edges),
+    shafts_needed: draft.shaft_count(),
+    shortage: none,
+    draft,
+    cloth: Cloth { rows: pattern, columns },
   }
 
-  _ = weave_checked(draft, cloth.columns, 0)
-  Plan { settings, repeat: smallest, shafts_needed, shortage, draft, cloth }
+  if settings.loom is some(loom) and loom < plan.shafts_needed {
+    plan.add_merges(loom)
+  } else {
+    _ = weave_checked(plan.draft, plan.cloth.columns, 0)
+  }
+
+  plan
+}
+
+fn Plan.add_merges(edit self, loom: ShaftCount) {
+  proposal = merges.propose(@draft, loom)
+  changed_crossings = proposal.changed_crossings()
+  columns = weave_checked(proposal.merged, @cloth.columns, changed_crossings)
+  merged_cloth = Cloth { rows: columns.transposed(), columns }
+
+  // A merge treats every repeat alike, so the merged cloth still has the pattern's repeat.
+  loose_threads = floats.count_loose(merged_cloth, @repeat, @settings.max_float)
+  @shortage = Shortage { merges: take proposal.merges, changed_crossings, loose_threads }
+  if @settings.accepts_merges {
+    @draft = take proposal.merged
+    @cloth = merged_cloth
+  } else {
+    @draft = take proposal.exact
+    _ = weave_checked(@draft, @cloth.columns, 0)
+  }
 }
 
 // A wrong draft would waste a warp, so each one is woven here before anybody sees it.

@@ -10,7 +10,7 @@ pub fn write<E>(plan: Plan, add: fn([u8]) fails E) {
   add("shafts: {plan.shafts_needed} needed")
   if plan.settings.loom is some(loom) { add(", and the loom has {loom}") }
   add("\n")
-  if plan.shortage is some(shortage) { write_merges(shortage, add) }
+  if plan.shortage is some(shortage) { write_merges(shortage, plan.settings.accepts_merges, add) }
   write_loose_threads(plan, add)
   write_draft(plan.draft, add)
 }
@@ -22,8 +22,8 @@ fn counted(n: Int, noun: Str) -> Text {
 
 fn dimensions(ends: Int, rows: Int) -> Text { "{counted(ends, "end")}, {counted(rows, "row")}" }
 
-fn write_merges<E>(shortage: Shortage, add: fn([u8]) fails E) {
-  add("merges: {shortage.merges.size} proposed, ")
+fn write_merges<E>(shortage: Shortage, are_accepted: Bool, add: fn([u8]) fails E) {
+  add("merges: {shortage.merges.size} {if are_accepted { "accepted" } else { "proposed" }}, ")
   add("changing {counted(shortage.changed_crossings, "crossing")} ")
   add("and leaving {counted(shortage.loose_threads, "loose thread")} in each repeat\n")
   for merge in shortage.merges {
