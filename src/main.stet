@@ -5,13 +5,14 @@ import system
 import ./floats
 import ./grid { Grid }
 import ./merges
+import ./pbm
 import ./plan
 import ./report
 import ./text_grid
 
 // Turns a weaving pattern into a threading, and a lift word for each row.
 data Options {
-  // a grid of # (warp on top) and . (weft on top), or - for standard input
+  // a grid of # (warp on top) and . (weft on top), or a raw PBM picture
   pattern: cli.FileOrDash?,
   shafts: merges.ShaftCount?,   // how many shafts the loom has
   accept_merges: Bool,          // make the proposed merges, so that the draft fits the loom
@@ -35,7 +36,10 @@ const exit_bad_input: u8 = 2
 const exit_output_lost: u8 = 3
 
 fn read_pattern(path: Path?) -> Grid {
-  reader = io.reader_or_stdin(path)
+  var reader = io.reader_or_stdin(path)
+  _ = reader.fill(1)
+  if pbm.is_picture(reader.buffered()) { return pbm.parse(reader.read_all()) }
+
   var parser = text_grid.Parser()
   reader.each_line(line => parser.add_line(line))
   parser.finish()

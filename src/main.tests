@@ -1,5 +1,5 @@
 // These tests run the real main on a simulated machine.
-import server/scenarios { CommandResult, run_command, start_command }
+import server/scenarios { CommandResult, run_command, start_command, write_file }
 import ./samples { Cells, columns_of, drawn, few_shaft_cells, plain_distance }
 
 const point_twill = "##...#\n.##.##\n..###.\n#..#..\n"
@@ -181,6 +181,18 @@ test "a loom with just enough shafts needs no merges" with scenarios {
   with_tool(() => {
     run = run_command("-s 3", input: slipped)
     expect run.exit_code == 0 and run.stdout.contains("3 needed, and the loom has 3\nloose")
+  })
+}
+
+test "a picture gives the same report as its drawing" with scenarios {
+  with_tool(() => {
+    write_file("twill.pbm", concat([
+      "P4 6 4\n",
+      [0b110001_00, 0b011011_00, 0b001110_00, 0b100100_00],
+    ]))
+    expect run_command("twill.pbm") == run_command("twill")
+    expect run_command("", input: "P4 6 4\nab")
+      == refusal("the picture has fewer pixels than its header says")
   })
 }
 
