@@ -1,6 +1,7 @@
 // Finds loose threads. A float is a stretch of thread that stays on one side of the cloth, and its
 // length is the number of threads that it passes. The repeat's last cell is followed by its first.
 import masks
+import parallel
 import ./grid { Grid, is_set, words_for }
 import ./repeat { Repeat }
 
@@ -30,9 +31,18 @@ pub fn each_loose<E>(cloth: Cloth, repeat: Repeat, limit: Limit, visit: fn(Float
 }
 
 pub fn count_loose(cloth: Cloth, repeat: Repeat, limit: Limit) -> Int {
-  var count = 0
-  each_loose(cloth, repeat, limit, _ => { count += 1 })
-  count
+  count_long_runs(cloth.columns, repeat.ends, repeat.rows, limit)
+    + count_long_runs(cloth.rows, repeat.rows, repeat.ends, limit)
+}
+
+fn count_long_runs(threads: Grid, thread_count: Size, period: Size, limit: Limit) -> Int {
+  counts = parallel.filled_by(thread_count, thread => {
+    var count = 0
+    each_long_run(threads.row(thread), period, limit, (_, _) => { count += 1 })
+    count
+  })
+
+  counts.sum()
 }
 
 fn each_on_thread<E>(

@@ -80,7 +80,13 @@ simd fn Grid.transpose_band(self, first_word: Size, edit band: [u64]) {
     var blocks: Blocks = [[0; lanes]; 64]
     for y in 0..min(64, @height - 64 * block_row) {
       start = (64 * block_row + y) * stride + first_word
-      blocks[y][..used_lanes].copy_from(@words[start..start + used_lanes])
+
+      // A copy whose size is a constant is a few vector moves, and not a call.
+      if used_lanes == lanes {
+        blocks[y].copy_from(@words[start..start + lanes])
+      } else {
+        blocks[y][..used_lanes].copy_from(@words[start..start + used_lanes])
+      }
     }
 
     transpose_blocks(edit blocks)

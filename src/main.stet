@@ -14,7 +14,7 @@ import ./text_grid
 data Options {
   // a grid of # (warp on top) and . (weft on top), or a raw PBM picture
   pattern: cli.FileOrDash?,
-  shafts: merges.ShaftCount?,   // how many shafts the loom has
+  shafts: merges.ShaftCount?,   // how many shafts the loom has (at least 1)
   accept_merges: Bool,          // make the proposed merges, so that the draft fits the loom
   max_float: floats.Limit = 7,  // flag a thread that passes more than N others
   cropped: Bool,                // the grid may stop partway through a repeat

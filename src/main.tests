@@ -207,6 +207,12 @@ test "a pattern that can't be read is refused, and nothing is printed" with scen
   })
 }
 
+test "the help gives the fewest shafts that a loom can have" with scenarios {
+  with_tool(() => {
+    expect run_command("--help").stdout.contains("how many shafts the loom has (at least 1)")
+  })
+}
+
 test "a reader that goes away ends the tool with 141" with scenarios {
   with_tool(() => {
     process = start_command("twill")

@@ -6,7 +6,7 @@ import ./draft { Draft }
 import ./grid { count_differences }
 import ./shaft_search
 
-pub type ShaftCount = Size where it >= 1, "has to be at least 1"
+pub type ShaftCount = Int where it >= 1, "has to be at least 1"
 pub data Merge { from: Size, into: Size, ends: Size, changed_crossings: Int }
 
 // `exact` still weaves the pattern. Its kept shafts come first, so they have the same numbers in

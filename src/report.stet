@@ -37,6 +37,8 @@ fn write_loose_threads<E>(plan: Plan, add: fn([u8]) fails E) {
   limit = plan.settings.max_float
   count = floats.count_loose(plan.cloth, plan.repeat, limit)
   add("loose threads: {count} longer than {limit} in each repeat\n")
+  if count == 0 { return }
+
   var line = ""
   floats.each_loose(plan.cloth, plan.repeat, limit, float => {
     line.clear()
