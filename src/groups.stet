@@ -5,8 +5,34 @@ import ./grid { Grid }
 pub data Groups { group_of_row: List<Size>, first_rows: List<Size> }
 
 pub fn of_rows(rows: Grid) -> Groups {
+  claim result.group_of_row.size == rows.height
+
+  // Every row is identical to its group's first row.
+  claim every first in result.first_rows { first < rows.height }
+  claim every y, group in result.group_of_row {
+    group < result.first_rows.size and rows.row(result.first_rows[group]) == rows.row(y)
+  }
+
+  // No two groups are alike.
+  claim every a, first_a in result.first_rows {
+    every b, first_b in result.first_rows { a == b or rows.row(first_a) != rows.row(first_b) }
+  }
+
   var seen = Map<[u64], Size>(), group_of_row = List<Size>(), first_rows = List<Size>()
   for y in 0..rows.height {
+    invariant group_of_row.size == y
+    invariant every number, first in first_rows {
+      first < y and seen.get(rows.row(first)) == number
+    }
+
+    invariant every row, number in seen {
+      number < first_rows.size and rows.row(first_rows[number]) == row
+    }
+
+    invariant every done, number in group_of_row {
+      number < first_rows.size and rows.row(first_rows[number]) == rows.row(done)
+    }
+
     group: Size = seen.get_or_insert(rows.row(y), first_rows.size)
     if group == first_rows.size { first_rows.push(y) }
     group_of_row.push(group)

@@ -26,6 +26,18 @@ pub fn Plan.fits_loom(self) -> Bool {
 }
 
 pub fn make(take pattern: Grid, settings: Settings) -> Plan {
+  // This holds because `weave_checked` tests it on every run.
+  claim if result.shortage is some(shortage) and settings.accepts_merges {
+    changes(result.draft, (old pattern).transposed()) == shortage.changed_crossings
+  } else {
+    changes(result.draft, (old pattern).transposed()) == 0
+  }
+
+  // Merges are proposed just when the loom is short, and accepting them makes the draft fit.
+  claim (result.shortage is not none)
+    == (settings.loom is some(loom) and loom < result.shafts_needed)
+  claim result.fits_loom() == (result.shortage is none or settings.accepts_merges)
+
   columns = pattern.transposed()
   draft = Draft.of_columns(columns)
   var plan = Plan {
@@ -64,12 +76,16 @@ fn Plan.add_merges(edit self, loom: ShaftCount) {
   }
 }
 
+fn changes(draft: Draft, pattern_columns: Grid) -> Int {
+  draft.woven_columns().differences_from(pattern_columns)
+}
+
 // A wrong draft would waste a warp, so each one is woven here before anybody sees it.
 fn weave_checked(draft: Draft, pattern_columns: Grid, promised_changes: Int) -> Grid {
   woven = draft.woven_columns()
-  changes = woven.differences_from(pattern_columns)
-  if changes != promised_changes {
-    panic("the draft changes {changes} crossings, and should change {promised_changes}")
+  changed = woven.differences_from(pattern_columns)
+  if changed != promised_changes {
+    panic("the draft changes {changed} crossings, and should change {promised_changes}")
   }
 
   woven
