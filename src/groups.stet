@@ -20,17 +20,12 @@ pub fn of_rows(rows: Grid) -> Groups {
 
   var seen = Map<[u64], Size>(), group_of_row = List<Size>(), first_rows = List<Size>()
   for y in 0..rows.height {
-    invariant group_of_row.size == y
     invariant every number, first in first_rows {
       first < y and seen.get(rows.row(first)) == number
     }
 
     invariant every row, number in seen {
       number < first_rows.size and rows.row(first_rows[number]) == row
-    }
-
-    invariant every done, number in group_of_row {
-      number < first_rows.size and rows.row(first_rows[number]) == rows.row(done)
     }
 
     group: Size = seen.get_or_insert(rows.row(y), first_rows.size)

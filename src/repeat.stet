@@ -55,13 +55,14 @@ fn longest_border(items: [Size]) -> Size {
 
     while border > 0 and items[i] != items[border] {
       invariant is_border(items, i, border)
+
+      // Every longer border has been tried, and the next item didn't extend it.
       invariant every size in border + 2..=i { not is_border(items, i + 1, size) }
       decreases border
 
       prove every size in borders[border - 1] + 2..=border + 1 {
         not is_border(items, i + 1, size)
       } by {
-        shortens(items, i, size)
         nests(items, i, size - 1, border)
       }
 
