@@ -1,0 +1,75 @@
+#!/usr/bin/env python3
+# Runs full-width patterns through the built program, $PROGRAM, and weaves what it prints.
+import os
+import random
+import re
+import subprocess
+import time
+
+# A run takes well under a second. This leaves room for a busy machine, and still catches a search
+# that compares every column with every other.
+MAX_SECONDS = 10
+
+
+def run(*arguments, exit_code=0):
+    started = time.monotonic()
+    result = subprocess.run([os.environ["PROGRAM"], *arguments], capture_output=True, text=True)
+    seconds = time.monotonic() - started
+    assert result.returncode == exit_code, (arguments, result.returncode, result.stderr)
+    assert seconds < MAX_SECONDS, (arguments, seconds)
+    return result.stdout
+
+
+def save_picture(name, width, rows):
+    with open(name, "wb") as file:
+        file.write(b"P4 %d %d\n" % (width, len(rows)))
+        file.writelines(row.to_bytes(width // 8, "big") for row in rows)
+
+
+def changed_crossings(report, rows):
+    """Weaves the report's draft, and compares it with rows whose first end is the highest bit."""
+    threading = re.search(r"^threading: (.*)", report, re.M)[1].split()
+    ends_on = {}
+    for bit, shaft in enumerate(reversed(threading)):
+        ends_on[int(shaft) - 1] = ends_on.get(int(shaft) - 1, 0) | 1 << bit
+
+    lifts = [int(word, 16) for word in re.findall(r"^lift \d+: (.*)", report, re.M)]
+    assert len(lifts) == len(rows)
+    woven = (sum(ends for shaft, ends in ends_on.items() if lift >> shaft & 1) for lift in lifts)
+    return sum(bin(row ^ woven_row).count("1") for row, woven_row in zip(rows, woven))
+
+
+def stated_changes(report):
+    return sum(map(int, re.findall(r"^merge shaft .* changes (\d+) ", report, re.M)))
+
+
+def twill(width, height):
+    first_row = "1110010011011000" * (width // 16 + 1)
+    return [int(first_row[y % 16 : y % 16 + width], 2) for y in range(height)]
+
+
+random.seed(1)
+
+# A towel's full width, as text.
+rows = twill(8192, 2048)
+with open("twill.txt", "w") as file:
+    file.writelines(f"{row:08192b}\n" for row in rows)
+report = run("twill.txt", "--shafts", "16")
+assert "repeat: 16 ends, 16 rows\nshafts: 16 needed" in report
+assert changed_crossings(report, rows) == 0
+
+# The same with 300 slips of the pen, which are just what the merges should undo.
+for end in random.sample(range(8192), 300):
+    rows[random.randrange(2048)] ^= 1 << end
+save_picture("slips.pbm", 8192, rows)
+assert changed_crossings(run("slips.pbm", "--shafts", "16", exit_code=1), rows) == 0
+report = run("slips.pbm", "--shafts", "16", "--accept-merges")
+assert changed_crossings(report, rows) == stated_changes(report) == 300
+assert changed_crossings(report, twill(8192, 2048)) == 0
+
+# Far larger than a loom, and with every column different.
+rows = [random.getrandbits(16384) for _ in range(16384)]
+save_picture("noise.pbm", 16384, rows)
+report = run("noise.pbm", "--shafts", "24", "--accept-merges", "--max-float", "30")
+assert "shafts: 16384 needed" in report and "merges: 16360 accepted" in report
+assert changed_crossings(report, rows) == stated_changes(report)
