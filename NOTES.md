@@ -19,3 +19,16 @@
    repeat, or a merge made it. No other is.
 5. The repeat that I'm given rebuilds my pattern, and no smaller one does.
 6. A damaged pattern file is refused, and never woven as something else.
+
+## Other rules
+- Shafts are numbered in the order that their first ends appear. When the loom is short, the kept
+  shafts come first, so accepting the merges changes no kept shaft's number.
+- An end that's never raised still takes a shaft.
+- A merge never invents a column: every end is woven like some end that the designer drew.
+- The same pattern and options always give the same merges.
+- Loose threads are listed once, for the repeat that starts at end 1 and row 1. A thread that never
+  changes sides is flagged under any limit.
+- After merges are accepted, the loose threads are the merged cloth's. The repeat is still the
+  pattern's, though the merged cloth may have a smaller one.
+- A text pattern may have CR LF, a byte-order mark and blank lines at its end. Any other blank line, a
+  space, or a row of another width is refused. So is a picture with any bytes after its last row.
