@@ -1,4 +1,5 @@
 // A rectangle of bits, such as a pattern, in which a set bit means that the warp lies on top.
+import ./blocks { Blocks, lanes, transpose }
 
 // Each row is packed into whole words, with its first cell in the lowest bit of its first word. The
 // bits after a row's last cell are always zero, so rows can be compared a word at a time.
@@ -64,13 +65,6 @@ pub fn Grid.transposed(self) -> Grid {
   Grid { width: @height, height: @width, words }
 }
 
-// This many neighboring blocks are transposed at once, one in each vector lane. Eight words are a
-// cache line, so each line of the grid is fetched about once.
-const lanes = 8
-
-// Item [y][lane] is row y of that lane's block.
-type Blocks = [[u64; lanes]; 64]
-
 // Fills `band` with the columns that start at this word of each row.
 simd fn Grid.transpose_band(self, first_word: Size, edit band: [u64]) {
   stride = words_for(@width)
@@ -89,33 +83,9 @@ simd fn Grid.transpose_band(self, first_word: Size, edit band: [u64]) {
       }
     }
 
-    transpose_blocks(edit blocks)
+    transpose(edit blocks)
     for x in 0..band.size / band_stride {
       band[x * band_stride + block_row] = blocks[x % 64][x / 64]
-    }
-  }
-}
-
-inline fn transpose_blocks(edit blocks: Blocks) {
-  swap_corners(edit blocks, 32, 0x0000_0000_ffff_ffff)
-  swap_corners(edit blocks, 16, 0x0000_ffff_0000_ffff)
-  swap_corners(edit blocks, 8, 0x00ff_00ff_00ff_00ff)
-  swap_corners(edit blocks, 4, 0x0f0f_0f0f_0f0f_0f0f)
-  swap_corners(edit blocks, 2, 0x3333_3333_3333_3333)
-  swap_corners(edit blocks, 1, 0x5555_5555_5555_5555)
-}
-
-// Cuts each block into squares whose side is twice `half`, and swaps the top right quarter of each
-// with its bottom left. `left_halves` has a bit for each column in the left half of its square.
-inline fn swap_corners(edit blocks: Blocks, half: Int, left_halves: u64) {
-  require 1 <= half <= 32
-
-  for pair in 0..32 {
-    top = pair / half * 2 * half + pair % half
-    for lane in 0..lanes {
-      differing = ((blocks[top][lane] >> half) ^ blocks[top + half][lane]) & left_halves
-      blocks[top][lane] ^= differing <<% half
-      blocks[top + half][lane] ^= differing
     }
   }
 }

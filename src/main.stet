@@ -3,8 +3,8 @@ import cli
 import io
 import system
 import ./floats
-import ./grid { Grid }
 import ./merges
+import ./pattern { Pattern }
 import ./pbm
 import ./plan
 import ./report
@@ -35,7 +35,7 @@ const exit_too_few_shafts: u8 = 1
 const exit_bad_input: u8 = 2
 const exit_output_lost: u8 = 3
 
-fn read_pattern(path: Path?) -> Grid {
+fn read_pattern(path: Path?) -> Pattern {
   var reader = io.reader_or_stdin(path)
   _ = reader.fill(1)
   if pbm.is_picture(reader.buffered()) { return pbm.parse(reader.read_all()) }
@@ -51,8 +51,8 @@ fn complain(exit_code: u8, message: Str) -> u8 {
 
 fn main() -> u8 {
   options = cli.read<Options>("shafts") catch e { return cli.report(e) }
-  pattern = read_pattern(options.pattern?.path()) catch e { return complain(exit_bad_input, "{e}") }
-  planned = plan.make(pattern, options.settings())
+  drawn = read_pattern(options.pattern?.path()) catch e { return complain(exit_bad_input, "{e}") }
+  planned = plan.make(drawn, options.settings())
   io.with_stdout(add => report.write(planned, add)) catch e {
     return complain(exit_output_lost, "the output is incomplete: {e}")
   }

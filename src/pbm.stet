@@ -3,7 +3,8 @@
 // The file has "P4", the width and the height, with blanks or # comments between them. After one
 // more blank come the rows, each padded to a whole byte, with the leftmost pixel in the highest
 // bit.
-import ./grid { Grid, words_for }
+import ./grid { words_for }
+import ./pattern { Dimension, Pattern, add_band }
 
 pub table Problem | message: Str {
   other_kind      | "the only kind of picture that can be read is a raw PBM, which starts with P4"
@@ -20,12 +21,10 @@ const blanks = ascii_set(" \t\r\n")
 const line_ends = ascii_set("\r\n")
 const digits = ascii_set("0123456789")
 
-type Dimension = Size where it >= 1
-
 // No pattern that's drawn as text starts with a P, and every Netpbm picture does.
 pub fn is_picture(start: [u8]) -> Bool { start.starts_with("P") }
 
-pub fn parse(file: [u8]) -> Grid {
+pub fn parse(file: [u8]) -> Pattern {
   after_magic = file.strip_prefix("P4") else fail Problem.other_kind
   (width, after_width) = read_dimension(after_magic)
   (height, after_height) = read_dimension(after_width)
@@ -38,9 +37,12 @@ pub fn parse(file: [u8]) -> Grid {
   if pixels.size > row_bytes * height { fail Problem.extra_bytes }
 
   var words = List<u64>()
-  words.reserve(words_for(width) * height)
-  for row in pixels.chunks(row_bytes) { pack_row(row, edit words) }
-  Grid(width, height, words)
+  words.reserve(words_for(height) * width)
+  for rows in pixels.chunks(64 * row_bytes) {
+    add_band(edit words, rows, row_bytes, width, :highest_first)
+  }
+
+  Pattern(width, height, words)
 }
 
 // Returns the number that follows some blanks or comments, and the bytes after it.
@@ -54,12 +56,4 @@ fn read_dimension(bytes: [u8]) -> (Dimension, [u8]) {
   end = bytes.skip(start, digits)
   number = bytes[start..end].parse_digits(10) else fail Problem.bad_header
   (Dimension.of(number) else fail Problem.bad_header, bytes[end..])
-}
-
-simd fn pack_row(row: [u8], edit words: List<u64>) {
-  whole_words = row.size / 8
-  for i in 0..whole_words { words.push(row.load_be64(8 * i).reverse_bits()) }
-  if row.size % 8 != 0 {
-    words.push(row[8 * whole_words..].load_le64_padded().swap_bytes().reverse_bits())
-  }
 }

@@ -1,4 +1,4 @@
-import ./samples { Cells, cells_of, packed, random_cells }
+import ./samples { Cells, cells_of, pattern_of, random_cells }
 
 // The padding is all ones, since a reader has to ignore it.
 fn picture(cells: Cells) -> List<u8> {
@@ -15,8 +15,8 @@ fn picture(cells: Cells) -> List<u8> {
 }
 
 // "A" is 0100 0001, "#" is 0010 0011 and a space is 0010 0000.
-expect parse("P4 8 1 A") == packed(cells_of(".#.....#"))
-expect parse("P4\n# made by hand\r\n#\n3# wide\n\t2\n #") == packed(cells_of("..# ..#"))
+expect parse("P4 8 1 A") == pattern_of(cells_of(".#.....#"))
+expect parse("P4\n# made by hand\r\n#\n3# wide\n\t2\n #") == pattern_of(cells_of("..# ..#"))
 expect parse("P1 1 1 1") fails :other_kind
 expect parse("P48 1 A") fails :bad_header
 expect parse("P4 0 1 ") fails :bad_header
@@ -30,8 +30,8 @@ expect parse("P4 9 1 A") fails :cut_short
 expect parse("P4 8 1\r\nA") fails :extra_bytes
 
 test "a picture reads back, at the edges of bytes and words" {
-  cells = random_cells(each(1, 7, 8, 9, 56, 57, 63, 64, 65, 128, 300), 3, 1)
-  expect parse(picture(cells)) == packed(cells)
+  cells = random_cells(each(1, 7, 8, 9, 56, 57, 63, 64, 65, 128, 300), each(3, 130), 1)
+  expect parse(picture(cells)) == pattern_of(cells)
 }
 
 test "a picture that's cut short anywhere is refused" {

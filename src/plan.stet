@@ -3,6 +3,7 @@ import ./draft { Draft }
 import ./floats { Cloth }
 import ./grid { Grid }
 import ./merges { Merge, ShaftCount }
+import ./pattern { Pattern, numbers }
 import ./repeat { Edges, Repeat }
 
 // With no `loom`, there are as many shafts as the pattern needs.
@@ -25,20 +26,22 @@ pub fn Plan.fits_loom(self) -> Bool {
   @draft.shaft_count() <= loom
 }
 
-pub fn make(take pattern: Grid, settings: Settings) -> Plan {
+pub fn make(take pattern: Pattern, settings: Settings) -> Plan {
   // This holds because `weave_checked` tests it on every run.
-  claim if result.shortage is some(shortage) and settings.accepts_merges {
-    changes(result.draft, (old pattern).transposed()) == shortage.changed_crossings
+  tested claim if result.shortage is some(shortage) and settings.accepts_merges {
+    changes(result.draft, (old pattern).columns(numbers(old pattern.width)))
+      == shortage.changed_crossings
   } else {
-    changes(result.draft, (old pattern).transposed()) == 0
+    changes(result.draft, (old pattern).columns(numbers(old pattern.width))) == 0
   }
 
   // Merges are proposed just when the loom is short, and accepting them makes the draft fit.
-  claim (result.shortage is not none)
+  tested claim (result.shortage is not none)
     == (settings.loom is some(loom) and loom < result.shafts_needed)
-  claim result.fits_loom() == (result.shortage is none or settings.accepts_merges)
+  tested claim result.fits_loom() == (result.shortage is none or settings.accepts_merges)
 
-  columns = pattern.transposed()
+  ends = numbers(pattern.width)
+  columns = pattern.columns(ends)
   draft = Draft.of_columns(columns)
   var plan = Plan {
     settings,
@@ -46,7 +49,7 @@ pub fn make(take pattern: Grid, settings: Settings) -> Plan {
     shafts_needed: draft.shaft_count(),
     shortage: none,
     draft,
-    cloth: Cloth { rows: pattern, columns },
+    cloth: Cloth { rows: pattern.rows(0, pattern.band_count(), ends), columns },
   }
 
   if settings.loom is some(loom) and loom < plan.shafts_needed {

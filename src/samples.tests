@@ -1,6 +1,7 @@
 // Plain patterns for the tests, with a Bool for each crossing.
 import random
 import ./grid { Grid }
+import ./pattern { Pattern }
 
 pub type Cells = List<List<Bool>>
 
@@ -29,6 +30,18 @@ pub fn packed(cells: Cells) -> Grid {
   }
 
   Grid(width, cells.size, words)
+}
+
+pub fn pattern_of(cells: Cells) -> Pattern {
+  width = cells[0].size
+  var words = List.filled((cells.size + 63) / 64 * width, u64(0))
+  for y, row in cells {
+    for x, cell in row {
+      if cell { words[y / 64 * width + x] |= u64(1) << (y % 64) }
+    }
+  }
+
+  Pattern(width, cells.size, words)
 }
 
 pub fn drawn(cells: Cells) -> Text {

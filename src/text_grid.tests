@@ -1,12 +1,12 @@
-import ./samples { cells_of, drawn, packed, random_cells }
+import ./samples { cells_of, drawn, pattern_of, random_cells }
 
-fn parse(text: [u8]) -> Grid {
+fn parse(text: [u8]) -> Pattern {
   var parser = Parser()
   for line in text.lines() { parser.add_line(line) }
   parser.finish()
 }
 
-expect parse("#Xx1\n.-0#\n\n\n") == packed(cells_of("#### ...#"))
+expect parse("#Xx1\n.-0#\n\n\n") == pattern_of(cells_of("#### ...#"))
 expect parse("") fails :no_rows
 expect parse("\n\n") fails :no_rows
 expect parse("\n#.") fails :blank_line(1)
@@ -16,8 +16,8 @@ expect parse("#.\n.") fails :uneven_row(2, 1, 2)
 expect parse("#.\n.# ") fails :bad_cell(2, 3)
 
 test "a drawing reads back, at the edges of a word" {
-  cells = random_cells(each(1, 63, 64, 65, 128, 200), 3, 1)
-  expect parse(drawn(cells)) == packed(cells)
+  cells = random_cells(each(1, 63, 64, 65, 128, 200), each(3, 64, 130), 1)
+  expect parse(drawn(cells)) == pattern_of(cells)
 }
 
 test "every other byte is refused where it stands" {
