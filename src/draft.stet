@@ -1,21 +1,91 @@
 // A draft tells a loom how to weave: which shaft holds each end, and which shafts each row raises.
 // An end is one lengthwise thread. Ends, rows and shafts count from 0 everywhere but in the report.
+import parallel
+import cpu/simd512
 import ./grid { Grid }
 import ./groups
+import ./pattern { Pattern, numbers }
 
+// Every shaft is lifted just as some end of the pattern is, so a draft has no copy of its lifts.
 pub data Draft {
   threading: List<Size>,  // the shaft of each end
-  lifts: Grid,            // a row for each row of the cloth, with a bit for each shaft
+  models: List<Size>,     // for each shaft, the end that it's lifted like
 }
 
-// Returns the draft that weaves a pattern on the fewest shafts, given the pattern's transpose.
-pub fn Draft.of_columns(columns: Grid) -> Draft {
-  shafts = groups.of_rows(columns)
-  lifts = columns.select_rows(shafts.first_rows).transposed()
-  Draft { threading: take shafts.group_of_row, lifts }
+// Returns the draft that weaves a pattern on the fewest shafts.
+pub fn Draft.of(drawn: Pattern) -> Draft {
+  // This holds because it's tested on every run.
+  tested claim result.changes(drawn) == 0
+
+  // Identical columns have the same hash, so the guess can only be wrong by having too few shafts.
+  guess = group_by_hash(hash_columns(drawn))
+  if guess.changes(drawn) == 0 { return guess }
+
+  draft = plain_draft(drawn)
+  draft.check(drawn, 0)
+  draft
 }
 
-pub fn Draft.shaft_count(self) -> Size { @lifts.width }
+fn plain_draft(drawn: Pattern) -> Draft {
+  shafts = groups.of_rows(drawn.columns(numbers(drawn.width)))
+  Draft { threading: take shafts.group_of_row, models: take shafts.first_rows }
+}
 
-// Does what the loom would, and returns the cloth with a row for each end.
-pub fn Draft.woven_columns(self) -> Grid { @lifts.transposed().select_rows(@threading) }
+simd fn hash_columns(drawn: Pattern) -> List<u64> {
+  simd512.enable()
+  var hashes = List.filled(drawn.width, u64(0))
+  for number in 0..drawn.band_count() {
+    for end, word in drawn.band(number) { hashes[end] = mix(hashes[end] ^ word) }
+  }
+
+  hashes
+}
+
+inline fn mix(bits: u64) -> u64 {
+  product = (bits ^ (bits >> 29)) *% 0x9e37_79b9_7f4a_7c15
+  product ^ (product >> 32)
+}
+
+// Puts ends that have the same hash on one shaft.
+fn group_by_hash(hashes: [u64]) -> Draft {
+  var shaft_of = Map<u64, Size>(), models = List<Size>()
+  threading = List.filled_by(hashes.size, end => {
+    shaft: Size = shaft_of.get_or_insert(hashes[end], models.size)
+    if shaft == models.size { models.push(end) }
+    shaft
+  })
+
+  Draft { threading, models }
+}
+
+pub fn Draft.shaft_count(self) -> Size { @models.size }
+
+// For each end of the cloth, the end of the pattern that it comes out like.
+pub fn Draft.sources(self) -> List<Size> { @threading.map(shaft => @models[shaft]) }
+
+// Has a row for each row in a band of the cloth, with a bit for each shaft.
+pub fn Draft.lifts(self, drawn: Pattern, band: Size) -> Grid { drawn.rows(band, 1, @models) }
+
+// Does what the loom would, and returns the number of crossings that aren't as they were drawn.
+pub fn Draft.changes(self, drawn: Pattern) -> Int {
+  require @threading.size == drawn.width
+
+  sources = @sources()
+  parallel.filled_by(drawn.band_count(), number => changes_in(drawn.band(number), sources)).sum()
+}
+
+simd fn changes_in(band: [u64], sources: [Size]) -> Int {
+  require sources.size == band.size
+
+  var count = 0
+  for end, word in band { count += (word ^ band[sources[end]]).count_ones() }
+  count
+}
+
+// A wrong draft would waste a warp, so each one is woven before anybody sees it.
+pub fn Draft.check(self, drawn: Pattern, promised_changes: Int) {
+  changed = @changes(drawn)
+  if changed != promised_changes {
+    panic("the draft changes {changed} crossings, and should change {promised_changes}")
+  }
+}

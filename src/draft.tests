@@ -1,22 +1,38 @@
 import ./grid { is_set }
-import ./samples { Cells, cells_of, columns_of, few_shaft_cells, packed }
-
-fn draft_of(cells: Cells) -> Draft { Draft.of_columns(packed(cells).transposed()) }
+import ./samples { Cells, cells_of, columns_of, few_shaft_cells, packed, pattern_of }
+import ./samples { plain_distance, random_cells }
 
 fn check_draft(cells: Cells) {
-  draft = draft_of(cells)
-  woven = List.filled_by(draft.lifts.height, y => {
-    draft.threading.map(shaft => is_set(draft.lifts.row(y), shaft))
+  drawn = pattern_of(cells)
+  draft = Draft.of(drawn)
+  woven = List.filled_by(cells.size, y => {
+    lifts = draft.lifts(drawn, y / 64)
+    draft.threading.map(shaft => is_set(lifts.row(y % 64), shaft))
   })
 
   expect woven == cells
-  expect draft.woven_columns() == packed(columns_of(cells))
+  expect draft == plain_draft(drawn)
   expect draft.shaft_count() == Set.of(columns_of(cells)).size
 }
 
 test "a point twill, worked by hand" {
-  expect draft_of(cells_of("##...# .##.## ..###. #..#.."))
-    == Draft { threading: [0, 1, 2, 3, 2, 1], lifts: packed(cells_of("##.. .##. ..## #..#")) }
+  drawn = pattern_of(cells_of("##...# .##.## ..###. #..#.."))
+  draft = Draft.of(drawn)
+  expect draft.threading == [0, 1, 2, 3, 2, 1]
+  expect draft.lifts(drawn, 0) == packed(cells_of("##.. .##. ..## #..#"))
+}
+
+test "different columns with the same hash get their own shafts" {
+  drawn = Pattern(3, 128, [1, 2, 1, mix(1), mix(2), mix(1)])
+  expect hash_columns(drawn) == [0, 0, 0]
+  expect Draft.of(drawn) == Draft { threading: [0, 1, 0], models: [0, 1] }
+}
+
+test "weaving a wrong draft counts every crossing that it changes" {
+  cells = random_cells(each(3, 70), each(1, 64, 130), 1)
+  draft = Draft { threading: List.filled_by(cells[0].size, end => Size(end % 2)), models: [2, 0] }
+  woven = cells.map(row => draft.threading.map(shaft => row[draft.models[shaft]]))
+  expect draft.changes(pattern_of(cells)) == plain_distance(woven.flatten(), cells.flatten())
 }
 
 type Side = Int where 1 <= it <= 140

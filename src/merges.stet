@@ -4,6 +4,7 @@
 // twice, so each merge's count is right whichever others are made, and the counts add up.
 import ./draft { Draft }
 import ./grid { count_differences }
+import ./pattern { Pattern }
 import ./shaft_search
 
 pub type ShaftCount = Int where it >= 1, "has to be at least 1"
@@ -15,10 +16,10 @@ pub data Proposal { exact: Draft, merges: List<Merge>, merged: Draft }
 
 pub fn Proposal.changed_crossings(self) -> Int { @merges.sum(merge => merge.changed_crossings) }
 
-pub fn propose(draft: Draft, loom: ShaftCount) -> Proposal {
+pub fn propose(drawn: Pattern, draft: Draft, loom: ShaftCount) -> Proposal {
   require loom < draft.shaft_count()
 
-  shafts = draft.lifts.transposed()
+  shafts = drawn.columns(draft.models)
   var ends_on = List.filled(shafts.height, Size(0))
   for shaft in draft.threading { ends_on[shaft] += 1 }
   homes = shaft_search.homes(shafts, ends_on, loom)
@@ -31,7 +32,7 @@ pub fn propose(draft: Draft, loom: ShaftCount) -> Proposal {
   Proposal {
     exact: Draft {
       threading: draft.threading.map(shaft => new_number[shaft]),
-      lifts: shafts.select_rows(in_new_order).transposed(),
+      models: in_new_order.map(shaft => draft.models[shaft]),
     },
     merges: in_new_order[loom..].map(shaft => Merge {
       from: new_number[shaft],
@@ -42,7 +43,7 @@ pub fn propose(draft: Draft, loom: ShaftCount) -> Proposal {
     }),
     merged: Draft {
       threading: draft.threading.map(shaft => new_number[homes[shaft]]),
-      lifts: shafts.select_rows(in_new_order[..loom]).transposed(),
+      models: in_new_order[..loom].map(shaft => draft.models[shaft]),
     },
   }
 }

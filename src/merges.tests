@@ -1,10 +1,7 @@
-import ./grid { is_set }
-import ./samples { Cells, cells_of, few_shaft_cells, packed, plain_distance }
+import ./samples { Cells, cells_of, few_shaft_cells, pattern_of, plain_distance }
 
-fn draft_of(cells: Cells) -> Draft { Draft.of_columns(packed(cells).transposed()) }
-
-fn woven(threading: [Size], draft: Draft) -> Cells {
-  List.filled_by(draft.lifts.height, y => threading.map(shaft => is_set(draft.lifts.row(y), shaft)))
+fn woven(cells: Cells, threading: [Size], draft: Draft) -> Cells {
+  cells.map(row => threading.map(shaft => row[draft.models[shaft]]))
 }
 
 fn changes(before: Cells, after: Cells) -> Int { plain_distance(before.flatten(), after.flatten()) }
@@ -14,11 +11,11 @@ fn rethreaded(threading: [Size], merge: Merge) -> List<Size> {
 }
 
 test "a slip in a plain weave is merged away, and its shaft is numbered last" {
-  proposal = propose(draft_of(cells_of("#.#.#. ##.#.# #.#.#. .#.#.#")), 2)
+  drawn = pattern_of(cells_of("#.#.#. ##.#.# #.#.#. .#.#.#"))
+  proposal = propose(drawn, Draft.of(drawn), 2)
   expect proposal.exact.threading == [2, 0, 1, 0, 1, 0]
   expect proposal.merges == [Merge { from: 2, into: 1, ends: 1, changed_crossings: 1 }]
-  expect proposal.merged
-    == Draft { threading: [1, 0, 1, 0, 1, 0], lifts: packed(cells_of(".# #. .# #.")) }
+  expect proposal.merged == Draft { threading: [1, 0, 1, 0, 1, 0], models: [1, 2] }
 }
 
 type Side = Int where 1 <= it <= 80
@@ -31,12 +28,13 @@ test "each merge changes what it says, alone or after the others" (
   seed: u16,
 ) {
   cells = few_shaft_cells(8 + extra_width, 2 + extra_height, 2 + shafts, seed)
-  draft = draft_of(cells)
+  drawn = pattern_of(cells)
+  draft = Draft.of(drawn)
   if draft.shaft_count() == 1 { return }
   loom = max(draft.shaft_count() - shortage, 1)
-  proposal = propose(draft, loom)
+  proposal = propose(drawn, draft, loom)
   exact = proposal.exact
-  expect woven(exact.threading, exact) == cells
+  expect woven(cells, exact.threading, exact) == cells
   expect proposal.merges.map(merge => Int(merge.from))
     == List.filled_by(draft.shaft_count() - loom, i => loom + i)
 
@@ -44,14 +42,14 @@ test "each merge changes what it says, alone or after the others" (
   for merge in proposal.merges {
     expect merge.into < loom
     expect merge.ends == exact.threading.count(shaft => shaft == merge.from)
-    expect changes(cells, woven(rethreaded(exact.threading, merge), exact))
+    expect changes(cells, woven(cells, rethreaded(exact.threading, merge), exact))
       == merge.changed_crossings
     threading = rethreaded(threading, merge)
     changed += merge.changed_crossings
-    expect changes(cells, woven(threading, exact)) == changed
+    expect changes(cells, woven(cells, threading, exact)) == changed
   }
 
   expect proposal.changed_crossings() == changed
   expect proposal.merged.shaft_count() == loom and proposal.merged.threading == threading
-  expect woven(threading, proposal.merged) == woven(threading, exact)
+  expect woven(cells, threading, proposal.merged) == woven(cells, threading, exact)
 }

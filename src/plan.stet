@@ -1,9 +1,8 @@
 // Works out everything that the command has to say about a pattern.
 import ./draft { Draft }
 import ./floats { Cloth }
-import ./grid { Grid }
 import ./merges { Merge, ShaftCount }
-import ./pattern { Pattern, numbers }
+import ./pattern { Pattern }
 import ./repeat { Edges, Repeat }
 
 // With no `loom`, there are as many shafts as the pattern needs.
@@ -11,6 +10,7 @@ pub data Settings { loom: ShaftCount?, accepts_merges: Bool, edges: Edges, max_f
 
 pub data Plan {
   settings: Settings,
+  pattern: Pattern,
   repeat: Repeat,
   shafts_needed: Size,
   shortage: Shortage?,
@@ -26,13 +26,13 @@ pub fn Plan.fits_loom(self) -> Bool {
   @draft.shaft_count() <= loom
 }
 
-pub fn make(take pattern: Pattern, settings: Settings) -> Plan {
-  // This holds because `weave_checked` tests it on every run.
+pub fn make(take drawn: Pattern, settings: Settings) -> Plan {
+  // This holds because the draft is woven on every run.
+  tested claim result.pattern == old drawn
   tested claim if result.shortage is some(shortage) and settings.accepts_merges {
-    changes(result.draft, (old pattern).columns(numbers(old pattern.width)))
-      == shortage.changed_crossings
+    result.draft.changes(result.pattern) == shortage.changed_crossings
   } else {
-    changes(result.draft, (old pattern).columns(numbers(old pattern.width))) == 0
+    result.draft.changes(result.pattern) == 0
   }
 
   // Merges are proposed just when the loom is short, and accepting them makes the draft fit.
@@ -40,32 +40,26 @@ pub fn make(take pattern: Pattern, settings: Settings) -> Plan {
     == (settings.loom is some(loom) and loom < result.shafts_needed)
   tested claim result.fits_loom() == (result.shortage is none or settings.accepts_merges)
 
-  ends = numbers(pattern.width)
-  columns = pattern.columns(ends)
-  draft = Draft.of_columns(columns)
+  draft = Draft.of(drawn)
   var plan = Plan {
     settings,
-    repeat: repeat.smallest(draft, settings.edges),
+    repeat: repeat.smallest(drawn, draft, settings.edges),
     shafts_needed: draft.shaft_count(),
     shortage: none,
+    cloth: weave(drawn, draft),
     draft,
-    cloth: Cloth { rows: pattern.rows(0, pattern.band_count(), ends), columns },
+    pattern: drawn,
   }
 
-  if settings.loom is some(loom) and loom < plan.shafts_needed {
-    plan.add_merges(loom)
-  } else {
-    _ = weave_checked(plan.draft, plan.cloth.columns, 0)
-  }
-
+  if settings.loom is some(loom) and loom < plan.shafts_needed { plan.add_merges(loom) }
   plan
 }
 
 fn Plan.add_merges(edit self, loom: ShaftCount) {
-  proposal = merges.propose(@draft, loom)
+  proposal = merges.propose(@pattern, @draft, loom)
   changed_crossings = proposal.changed_crossings()
-  columns = weave_checked(proposal.merged, @cloth.columns, changed_crossings)
-  merged_cloth = Cloth { rows: columns.transposed(), columns }
+  proposal.merged.check(@pattern, changed_crossings)
+  merged_cloth = weave(@pattern, proposal.merged)
 
   // A merge treats every repeat alike, so the merged cloth still has the pattern's repeat.
   loose_threads = floats.count_loose(merged_cloth, @repeat, @settings.max_float)
@@ -75,21 +69,11 @@ fn Plan.add_merges(edit self, loom: ShaftCount) {
     @cloth = merged_cloth
   } else {
     @draft = take proposal.exact
-    _ = weave_checked(@draft, @cloth.columns, 0)
+    @draft.check(@pattern, 0)
   }
 }
 
-fn changes(draft: Draft, pattern_columns: Grid) -> Int {
-  draft.woven_columns().differences_from(pattern_columns)
-}
-
-// A wrong draft would waste a warp, so each one is woven here before anybody sees it.
-fn weave_checked(draft: Draft, pattern_columns: Grid, promised_changes: Int) -> Grid {
-  woven = draft.woven_columns()
-  changed = woven.differences_from(pattern_columns)
-  if changed != promised_changes {
-    panic("the draft changes {changed} crossings, and should change {promised_changes}")
-  }
-
-  woven
+fn weave(drawn: Pattern, draft: Draft) -> Cloth {
+  sources = draft.sources()
+  Cloth { rows: drawn.rows(0, drawn.band_count(), sources), columns: drawn.columns(sources) }
 }

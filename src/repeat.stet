@@ -1,6 +1,7 @@
 // Finds the smallest part of a pattern that rebuilds it when it's laid side by side.
 import ./draft { Draft }
 import ./groups
+import ./pattern { Pattern }
 
 // The repeat starts at the pattern's first end and first row.
 pub data Repeat { ends: Size, rows: Size }
@@ -9,11 +10,21 @@ pub data Repeat { ends: Size, rows: Size }
 pub type Edges = whole | cropped
 
 // The draft has to have a different column on each shaft, so that equal columns share a number.
-pub fn smallest(draft: Draft, edges: Edges) -> Repeat {
-  Repeat {
-    ends: period(draft.threading, edges),
-    rows: period(groups.of_rows(draft.lifts).group_of_row, edges),
+pub fn smallest(drawn: Pattern, draft: Draft, edges: Edges) -> Repeat {
+  Repeat { ends: period(draft.threading, edges), rows: row_period(drawn, draft.models, edges) }
+}
+
+const sample_size = 64
+
+// Returns the number of rows after which all of these ends repeat.
+fn row_period(drawn: Pattern, ends: [Size], edges: Edges) -> Size {
+  // If a few of many ends don't repeat, the rest needn't be looked at.
+  if ends.size > sample_size {
+    sample = List.filled_by(sample_size, i => ends[i * (ends.size / sample_size)])
+    if row_period(drawn, sample, edges) == drawn.height { return drawn.height }
   }
+
+  period(groups.of_rows(drawn.rows(0, drawn.band_count(), ends)).group_of_row, edges)
 }
 
 fn period(items: [Size], edges: Edges) -> Size {

@@ -1,7 +1,8 @@
-import ./samples { Cells, cells_of, packed, random_cells }
+import ./samples { Cells, cells_of, pattern_of, random_cells }
 
 fn repeat_of(cells: Cells, edges: Edges) -> Repeat {
-  smallest(Draft.of_columns(packed(cells).transposed()), edges)
+  drawn = pattern_of(cells)
+  smallest(drawn, Draft.of(drawn), edges)
 }
 
 expect repeat_of(cells_of("#.#. .#.# #.#. .#.#"), :whole) == Repeat { ends: 2, rows: 2 }
@@ -53,4 +54,13 @@ test "every row of up to ten ends" {
       expect repeat_of(cells, edges) == plain_repeat(cells, edges)
     }
   }
+}
+
+test "one slip in any of many different ends lengthens the repeat" {
+  edges = each(Edges.all)
+  var cells = tiled(random_cells(140, 35, 1), 140, 35, 140, 70)
+  expect repeat_of(cells, edges) == Repeat { ends: 140, rows: 35 }
+  end = each(0, 1, 126, 127, 139)
+  cells[69][end] = not cells[69][end]
+  expect repeat_of(cells, edges) == Repeat { ends: 140, rows: 70 }
 }

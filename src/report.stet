@@ -2,17 +2,18 @@
 import codec
 import ./draft { Draft }
 import ./floats { Float }
+import ./pattern { Pattern }
 import ./plan { Plan, Shortage }
 
 pub fn write<E>(plan: Plan, add: fn([u8]) fails E) {
-  add("pattern: {dimensions(plan.draft.threading.size, plan.draft.lifts.height)}\n")
+  add("pattern: {dimensions(plan.pattern.width, plan.pattern.height)}\n")
   add("repeat: {dimensions(plan.repeat.ends, plan.repeat.rows)}\n")
   add("shafts: {plan.shafts_needed} needed")
   if plan.settings.loom is some(loom) { add(", and the loom has {loom}") }
   add("\n")
   if plan.shortage is some(shortage) { write_merges(shortage, plan.settings.accepts_merges, add) }
   write_loose_threads(plan, add)
-  write_draft(plan.draft, add)
+  write_draft(plan.pattern, plan.draft, add)
 }
 
 // Unlike `with_noun`, this puts no commas in the number, so that a script can read it.
@@ -63,12 +64,15 @@ fn describe_float(float: Float, edit line: Text) {
   }
 }
 
-fn write_draft<E>(draft: Draft, add: fn([u8]) fails E) {
+fn write_draft<E>(drawn: Pattern, draft: Draft, add: fn([u8]) fails E) {
   var threading = "threading:"
   for shaft in draft.threading { threading.add(" {shaft + 1}") }
   add("{threading}\n")
-  for y in 0..draft.lifts.height {
-    add("lift {y + 1}: 0x{lift_word(draft.lifts.row(y), draft.shaft_count())}\n")
+  for band in 0..drawn.band_count() {
+    lifts = draft.lifts(drawn, band)
+    for y in 0..lifts.height {
+      add("lift {64 * band + y + 1}: 0x{lift_word(lifts.row(y), draft.shaft_count())}\n")
+    }
   }
 }
 
