@@ -1,116 +1,99 @@
 // Finds loose threads. A float is a stretch of thread that stays on one side of the cloth, and its
 // length is the number of threads that it passes. The repeat's last cell is followed by its first.
-import masks
 import parallel
-import ./grid { Grid, is_set, words_for }
+import ./draft { Draft }
+import ./grid { is_set, words_for }
+import ./pattern { Pattern }
 import ./repeat { Repeat }
+import ./runs { Finder, Limit, Reach }
 
-pub type Limit = Int where it >= 1, "has to be at least 1"
 pub type Direction = warp | weft
 pub type Side = face | back
 
 // `thread` is an end for the warp and a row for the weft, and `start` is the other of the two.
 pub data Float { direction: Direction, thread: Size, side: Side, start: Size, reach: Reach }
 
-// An endless float is a thread that never changes sides, so it's loose under any limit.
-pub type Reach = inside(length: Int) | across_edge(length: Int) | endless
+// The first repeat of what a draft weaves. It's never held whole, but woven a piece at a time.
+pub data Cloth { drawn: read Pattern, draft: read Draft, repeat: Repeat }
 
-// The same crossings both ways round, so that each thread is a row of bits.
-pub data Cloth { rows: Grid, columns: Grid }
-
-// Visits the floats that start in the first repeat and are longer than the limit: the warp's and
-// then the weft's, by thread and then by start. There can be too many to keep in a list.
-pub fn each_loose<E>(cloth: Cloth, repeat: Repeat, limit: Limit, visit: fn(Float) fails E) {
-  for end in 0..repeat.ends {
-    each_on_thread(:warp, end, cloth.columns.row(end), repeat.rows, limit, visit)
-  }
-
-  for row in 0..repeat.rows {
-    each_on_thread(:weft, row, cloth.rows.row(row), repeat.ends, limit, visit)
-  }
+// How many floats are longer than the limit, and roughly where. There can be too many to keep.
+pub type Tally {
+  pub readonly total: Int,
+  limit: Limit,
+  on_shaft: List<Int>,  // in each of the shaft's ends
+  in_band: List<Int>,
 }
 
-pub fn count_loose(cloth: Cloth, repeat: Repeat, limit: Limit) -> Int {
-  count_long_runs(cloth.columns, repeat.ends, repeat.rows, limit)
-    + count_long_runs(cloth.rows, repeat.rows, repeat.ends, limit)
-}
+const shafts_per_job = 128
 
-fn count_long_runs(threads: Grid, thread_count: Size, period: Size, limit: Limit) -> Int {
-  counts = parallel.filled_by(thread_count, thread => {
+pub fn tally(cloth: Cloth, limit: Limit) -> Tally {
+  models = cloth.draft.models
+  var on_shaft = List.filled(models.size, 0)
+  on_shaft.parallel_chunks(shafts_per_job, (first, edit counts) => {
+    columns = cloth.drawn.columns(models[first..first + counts.size])
+    var finder = Finder(cloth.repeat.rows, limit)
+    for i in 0..counts.size {
+      finder.search(columns.row(i))
+      counts[i] = finder.found.size
+    }
+  })
+
+  sources = cloth.sources()
+  in_band = parallel.filled_by(words_for(cloth.repeat.rows), band => {
     var count = 0
-    each_long_run(threads.row(thread), period, limit, (_, _) => { count += 1 })
+    cloth.each_in_band(band, sources, limit, _ => { count += 1 })
     count
   })
 
-  counts.sum()
+  in_warp = cloth.draft.threading[..cloth.repeat.ends].sum(shaft => on_shaft[shaft])
+  Tally { total: in_warp + in_band.sum(), limit, on_shaft, in_band }
+}
+
+// Visits the floats that were tallied: the warp's and then the weft's, by thread and then by start.
+pub fn each_loose<E>(cloth: Cloth, tallied: Tally, visit: fn(Float) fails E) {
+  if tallied.total == 0 { return }
+
+  sources = cloth.sources()
+  var finder = Finder(cloth.repeat.rows, tallied.limit)
+  for end, source in sources {
+    if tallied.on_shaft[cloth.draft.threading[end]] > 0 {
+      each_on_thread(:warp, end, cloth.drawn.columns([source]).row(0), edit finder, visit)
+    }
+  }
+
+  for band, count in tallied.in_band {
+    if count > 0 { cloth.each_in_band(band, sources, tallied.limit, visit) }
+  }
+}
+
+fn Cloth.sources(self) -> List<Size> {
+  @draft.threading[..@repeat.ends].map(shaft => @draft.models[shaft])
+}
+
+fn Cloth.each_in_band<E>(
+  self,
+  band: Size,
+  sources: [Size],
+  limit: Limit,
+  visit: fn(Float) fails E,
+) {
+  rows = @drawn.rows(band, 1, sources)
+  var finder = Finder(@repeat.ends, limit)
+  for y in 0..min(64, @repeat.rows - 64 * band) {
+    each_on_thread(:weft, 64 * band + y, rows.row(y), edit finder, visit)
+  }
 }
 
 fn each_on_thread<E>(
   direction: Direction,
   thread: Size,
   cells: [u64],
-  period: Size,
-  limit: Limit,
+  edit finder: Finder,
   visit: fn(Float) fails E,
 ) {
-  each_long_run(cells, period, limit, (start, reach) => {
-    is_on_top = is_set(cells, start) == (direction is :warp)
-    visit(Float { direction, thread, side: if is_on_top { :face } else { :back }, start, reach })
-  })
-}
-
-// Visits each run of more than `limit` equal bits, in a ring of the first `period` cells. Short
-// runs are passed over a word at a time.
-fn each_long_run<E>(cells: [u64], period: Size, limit: Limit, visit: fn(Size, Reach) fails E) {
-  require period >= 1
-
-  var first_start: Size? = none, open_start: Size = 0
-  var cell_before = u64(Int(is_set(cells, period - 1)))
-  for index, word in cells[..words_for(period)] {
-    base = 64 * index
-
-    // A run starts at each cell that differs from the one before it.
-    var starts = word ^ ((word <<% 1) | cell_before)
-    if period - base < 64 { starts &= (u64(1) << (period - base)) - 1 }
-    cell_before = word >> 63
-    if starts == 0 { continue }
-
-    // The word's first start closes the run that earlier words left open.
-    closed_at = base + starts.trailing_zeros()
-    if first_start is none {
-      first_start = closed_at
-    } else if closed_at - open_start > limit {
-      visit(open_start, :inside(closed_at - open_start))
-    }
-
-    last = starts.bit_width() - 1
-    var long = starts & ~followed_within(starts, limit) & ~(u64(1) << last)
-    while long != 0 {
-      at = long.trailing_zeros()
-      visit(base + at, :inside((starts >> (at + 1)).trailing_zeros() + 1))
-      long = masks.clear_first_set_bit(long)
-    }
-
-    open_start = base + last
+  finder.search(cells)
+  for run in finder.found {
+    side: Side = if is_set(cells, run.start) == (direction is :warp) { :face } else { :back }
+    visit(Float { direction, thread, side, start: run.start, reach: run.reach })
   }
-
-  // The last run goes on into the next repeat, as far as that one's first start.
-  overhang = first_start else return visit(0, :endless)
-  length = period - open_start + overhang
-  if length > limit {
-    visit(open_start, if overhang > 0 { :across_edge(length) } else { :inside(length) })
-  }
-}
-
-// Returns a bit for each place that has a set bit among the next `distance` places of the word.
-inline fn followed_within(bits: u64, distance: Limit) -> u64 {
-  wanted = min(distance, 63)
-  var followed = bits >> 1, covered = 1
-  while covered < wanted {
-    step = min(covered, wanted - covered)
-    followed |= followed >> step
-    covered += step
-  }
-
-  followed
 }

@@ -1,11 +1,14 @@
 import random
-import ./samples { Cells, cells_of, columns_of, packed }
+import ./samples { Cells, cells_of, columns_of, pattern_of, random_cells }
 
 fn loose(cells: Cells, repeat: Repeat, limit: Limit) -> List<Float> {
-  cloth = Cloth { rows: packed(cells), columns: packed(columns_of(cells)) }
+  drawn = pattern_of(cells)
+  draft = Draft.of(drawn)
+  cloth = Cloth { drawn, draft, repeat }
+  tallied = tally(cloth, limit)
   var found = List<Float>()
-  each_loose(cloth, repeat, limit, float => found.push(float))
-  expect count_loose(cloth, repeat, limit) == found.size
+  each_loose(cloth, tallied, float => found.push(float))
+  expect tallied.total == found.size
   found
 }
 
@@ -64,17 +67,17 @@ test "every pattern of 3 by 3" {
 
 // The runs are about as long as the limit, and the grid goes on past the repeat.
 test "long runs match a plain version, at the edges of words" {
-  period = each(63, 64, 65, 128, 333)
+  period = each(63, 64, 65, 128, 333, 512, 590)
   limit = each(1, 2, 3, 7, 8, 31, 33, 61, 62, 63, 64, 65, 140)
   var rng = random.new(period * limit)
   cells = List.filled_by(12, _ => {
     var row = List<Bool>(), cell = rng.below(2) == 1
-    while row.size < 400 {
+    while row.size < 600 {
       row.grow_by(if rng.below(2) == 0 { limit + rng.below(2) } else { 1 + rng.below(3) }, cell)
       cell = not cell
     }
 
-    row[..400].list()
+    row[..600].list()
   })
 
   wide = Repeat { ends: period, rows: 12 }
@@ -91,4 +94,26 @@ test "a single float is measured wherever it lies in the ring" {
     expect loose(cells, Repeat { ends: 130, rows: 1 }, length - 1)
       .has(Float { direction: :weft, thread: 0, side: :back, start, reach })
   }
+}
+
+type Width = Int where 1 <= it <= 300
+type Height = Int where 1 <= it <= 70
+
+test "the loose threads of a merged cloth match a plain version" (
+  width: Width,
+  height: Height,
+  limit: Height,
+  seed: u16,
+) {
+  cells = random_cells(width, height, seed)
+  var rng = random.new(seed)
+  models = List.filled_by(1 + rng.below(width), _ => Size(rng.below(width)))
+  draft = Draft { threading: List.filled_by(width, _ => Size(rng.below(models.size))), models }
+  drawn = pattern_of(cells)
+  cloth = Cloth { drawn, draft, repeat: Repeat { ends: width, rows: height } }
+  tallied = tally(cloth, limit)
+  var found = List<Float>()
+  each_loose(cloth, tallied, float => found.push(float))
+  woven = cells.map(row => draft.threading.map(shaft => row[models[shaft]]))
+  expect found == plain_loose(woven, cloth.repeat, limit) and tallied.total == found.size
 }

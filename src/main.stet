@@ -2,22 +2,22 @@
 import cli
 import io
 import system
-import ./floats
 import ./merges
 import ./pattern { Pattern }
 import ./pbm
 import ./plan
 import ./report
+import ./runs
 import ./text_grid
 
 // Turns a weaving pattern into a threading, and a lift word for each row.
 data Options {
   // a grid of # (warp on top) and . (weft on top), or a raw PBM picture
   pattern: cli.FileOrDash?,
-  shafts: merges.ShaftCount?,   // how many shafts the loom has (at least 1)
-  accept_merges: Bool,          // make the proposed merges, so that the draft fits the loom
-  max_float: floats.Limit = 7,  // flag a thread that passes more than N others
-  cropped: Bool,                // the grid may stop partway through a repeat
+  shafts: merges.ShaftCount?,  // how many shafts the loom has (at least 1)
+  accept_merges: Bool,         // make the proposed merges, so that the draft fits the loom
+  max_float: runs.Limit = 7,   // flag a thread that passes more than N others
+  cropped: Bool,               // the grid may stop partway through a repeat
 } where not accept_merges or shafts is not none, "--accept-merges needs --shafts"
 
 Options is cli.Cli { pattern as "PATTERN", shafts as "-s --shafts" }

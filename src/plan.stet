@@ -1,12 +1,13 @@
 // Works out everything that the command has to say about a pattern.
 import ./draft { Draft }
-import ./floats { Cloth }
-import ./merges { Merge, ShaftCount }
+import ./floats { Cloth, Tally }
+import ./merges { Merge, Proposal, ShaftCount }
 import ./pattern { Pattern }
 import ./repeat { Edges, Repeat }
+import ./runs { Limit }
 
 // With no `loom`, there are as many shafts as the pattern needs.
-pub data Settings { loom: ShaftCount?, accepts_merges: Bool, edges: Edges, max_float: floats.Limit }
+pub data Settings { loom: ShaftCount?, accepts_merges: Bool, edges: Edges, max_float: Limit }
 
 pub data Plan {
   settings: Settings,
@@ -15,11 +16,13 @@ pub data Plan {
   shafts_needed: Size,
   shortage: Shortage?,
   draft: Draft,
-  cloth: Cloth,  // what the draft weaves
+  loose: Tally,  // in what the draft weaves
 }
 
 // What it would take to fit the loom, and how many loose threads the repeat would then have.
 pub data Shortage { merges: List<Merge>, changed_crossings: Int, loose_threads: Int }
+
+pub fn Plan.cloth(self) -> Cloth { Cloth { drawn: @pattern, draft: @draft, repeat: @repeat } }
 
 pub fn Plan.fits_loom(self) -> Bool {
   loom = @settings.loom else return true
@@ -41,39 +44,35 @@ pub fn make(take drawn: Pattern, settings: Settings) -> Plan {
   tested claim result.fits_loom() == (result.shortage is none or settings.accepts_merges)
 
   draft = Draft.of(drawn)
-  var plan = Plan {
-    settings,
-    repeat: repeat.smallest(drawn, draft, settings.edges),
-    shafts_needed: draft.shaft_count(),
-    shortage: none,
-    cloth: weave(drawn, draft),
-    draft,
-    pattern: drawn,
+  smallest = repeat.smallest(drawn, draft, settings.edges)
+  shafts_needed = draft.shaft_count()
+  (chosen, loose, shortage) = if settings.loom is some(loom) and loom < shafts_needed {
+    with_merges(drawn, merges.propose(drawn, draft, loom), smallest, settings)
+  } else {
+    tally = floats.tally(Cloth { drawn, draft, repeat: smallest }, settings.max_float)
+    (draft, tally, none)
   }
 
-  if settings.loom is some(loom) and loom < plan.shafts_needed { plan.add_merges(loom) }
-  plan
+  Plan { settings, pattern: drawn, repeat: smallest, shafts_needed, shortage, draft: chosen, loose }
 }
 
-fn Plan.add_merges(edit self, loom: ShaftCount) {
-  proposal = merges.propose(@pattern, @draft, loom)
+// Returns the draft to print, the loose threads of its cloth, and what the merges would do.
+fn with_merges(
+  drawn: Pattern,
+  take proposal: Proposal,
+  smallest: Repeat,
+  settings: Settings,
+) -> (Draft, Tally, Shortage?) {
   changed_crossings = proposal.changed_crossings()
-  proposal.merged.check(@pattern, changed_crossings)
-  merged_cloth = weave(@pattern, proposal.merged)
+  Proposal { exact, merges: proposed, merged } = take proposal
+  merged.check(drawn, changed_crossings)
 
   // A merge treats every repeat alike, so the merged cloth still has the pattern's repeat.
-  loose_threads = floats.count_loose(merged_cloth, @repeat, @settings.max_float)
-  @shortage = Shortage { merges: take proposal.merges, changed_crossings, loose_threads }
-  if @settings.accepts_merges {
-    @draft = take proposal.merged
-    @cloth = merged_cloth
-  } else {
-    @draft = take proposal.exact
-    @draft.check(@pattern, 0)
-  }
-}
+  loose = floats.tally(Cloth { drawn, draft: merged, repeat: smallest }, settings.max_float)
+  shortage = Shortage { merges: proposed, changed_crossings, loose_threads: loose.total }
+  if settings.accepts_merges { return (merged, loose, shortage) }
 
-fn weave(drawn: Pattern, draft: Draft) -> Cloth {
-  sources = draft.sources()
-  Cloth { rows: drawn.rows(0, drawn.band_count(), sources), columns: drawn.columns(sources) }
+  exact.check(drawn, 0)
+  tally = floats.tally(Cloth { drawn, draft: exact, repeat: smallest }, settings.max_float)
+  (exact, tally, shortage)
 }

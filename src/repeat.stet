@@ -1,10 +1,10 @@
 // Finds the smallest part of a pattern that rebuilds it when it's laid side by side.
 import ./draft { Draft }
 import ./groups
-import ./pattern { Pattern }
+import ./pattern { Dimension, Pattern }
 
 // The repeat starts at the pattern's first end and first row.
-pub data Repeat { ends: Size, rows: Size }
+pub data Repeat { ends: Dimension, rows: Dimension }
 
 // Whether the pattern holds a whole number of repeats, or may stop partway through its last ones.
 pub type Edges = whole | cropped

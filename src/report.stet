@@ -36,12 +36,9 @@ fn write_merges<E>(shortage: Shortage, are_accepted: Bool, add: fn([u8]) fails E
 
 fn write_loose_threads<E>(plan: Plan, add: fn([u8]) fails E) {
   limit = plan.settings.max_float
-  count = floats.count_loose(plan.cloth, plan.repeat, limit)
-  add("loose threads: {count} longer than {limit} in each repeat\n")
-  if count == 0 { return }
-
+  add("loose threads: {plan.loose.total} longer than {limit} in each repeat\n")
   var line = ""
-  floats.each_loose(plan.cloth, plan.repeat, limit, float => {
+  floats.each_loose(plan.cloth(), plan.loose, float => {
     line.clear()
     describe_float(float, edit line)
     add(line)
