@@ -1,7 +1,8 @@
 // Writes a plan as lines of text, in which ends, rows and shafts count from 1.
-import codec
 import ./draft { Draft }
 import ./floats { Float }
+import ./lifts
+import ./merges { Merge }
 import ./pattern { Pattern }
 import ./plan { Plan, Shortage }
 
@@ -27,11 +28,20 @@ fn write_merges<E>(shortage: Shortage, are_accepted: Bool, add: fn([u8]) fails E
   add("merges: {shortage.merges.size} {if are_accepted { "accepted" } else { "proposed" }}, ")
   add("changing {counted(shortage.changed_crossings, "crossing")} ")
   add("and leaving {counted(shortage.loose_threads, "loose thread")} in each repeat\n")
-  for merge in shortage.merges {
-    add("merge shaft {merge.from + 1} into shaft {merge.into + 1}: ")
-    add("moves {counted(merge.ends, "end")}, ")
-    add("changes {counted(merge.changed_crossings, "crossing")}\n")
+  var lines = ""
+  for batch in shortage.merges.chunks(512) {
+    lines.clear()
+    for merge in batch { describe_merge(merge, edit lines) }
+    add(lines)
   }
+}
+
+fn describe_merge(merge: Merge, edit lines: Text) {
+  lines.add("merge shaft {merge.from + 1} into shaft {merge.into + 1}: moves {merge.ends} end")
+  if merge.ends != 1 { lines.push('s') }
+  lines.add(", changes {merge.changed_crossings} crossing")
+  if merge.changed_crossings != 1 { lines.push('s') }
+  lines.push('\n')
 }
 
 fn write_loose_threads<E>(plan: Plan, add: fn([u8]) fails E) {
@@ -62,26 +72,17 @@ fn describe_float(float: Float, edit line: Text) {
 }
 
 fn write_draft<E>(drawn: Pattern, draft: Draft, add: fn([u8]) fails E) {
-  var threading = "threading:"
-  for shaft in draft.threading { threading.add(" {shaft + 1}") }
-  add("{threading}\n")
+  var text = concat(["threading:"])
+  for shaft in draft.threading {
+    text.push(' ')
+    text.extend_number(shaft + 1, 10)
+  }
+
+  text.push('\n')
+  add(text)
   for band in 0..drawn.band_count() {
-    lifts = draft.lifts(drawn, band)
-    for y in 0..lifts.height {
-      add("lift {64 * band + y + 1}: 0x{lift_word(lifts.row(y), draft.shaft_count())}\n")
-    }
+    text.clear()
+    lifts.add_lines(edit text, draft.lifts(drawn, band), 64 * band)
+    add(text)
   }
 }
-
-// Returns a hexadecimal digit for every four shafts. The first shaft is the lowest bit.
-fn lift_word(raised: [u64], shaft_count: Size) -> Text {
-  var bytes = List<u8>()
-  bytes.put_le64s(raised, word => word)
-  bytes.reverse()
-  codec.hex(bytes).last_bytes(shaft_count.ceil_div(4))
-}
-
-expect lift_word([0b10011], 5) == "13"
-expect lift_word([0b1], 9) == "001"
-expect lift_word([0x0123_4567_89ab_cdef], 64) == "0123456789abcdef"
-expect lift_word([0xf, 0b1], 65) == "1000000000000000f"
