@@ -3,12 +3,10 @@ import cli
 import io
 import system
 import ./merges
-import ./pattern { Pattern }
-import ./pbm
 import ./plan
+import ./reading
 import ./report
 import ./runs
-import ./text_grid
 
 // Turns a weaving pattern into a threading, and a lift word for each row.
 data Options {
@@ -35,23 +33,13 @@ const exit_too_few_shafts: u8 = 1
 const exit_bad_input: u8 = 2
 const exit_output_lost: u8 = 3
 
-fn read_pattern(path: Path?) -> Pattern {
-  var reader = io.reader_or_stdin(path)
-  _ = reader.fill(1)
-  if pbm.is_picture(reader.buffered()) { return pbm.parse(reader.read_all()) }
-
-  var parser = text_grid.Parser()
-  reader.each_line(line => parser.add_line(line))
-  parser.finish()
-}
-
 fn complain(exit_code: u8, message: Str) -> u8 {
   io.report(exit_code, "shafts: {system.unquoted_line(message)}")
 }
 
 fn main() -> u8 {
   options = cli.read<Options>("shafts") catch e { return cli.report(e) }
-  drawn = read_pattern(options.pattern?.path()) catch e { return complain(exit_bad_input, "{e}") }
+  drawn = reading.read(options.pattern?.path()) catch e { return complain(exit_bad_input, "{e}") }
   planned = plan.make(drawn, options.settings())
   io.with_stdout(add => report.write(planned, add)) catch e {
     return complain(exit_output_lost, "the output is incomplete: {e}")

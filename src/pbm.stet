@@ -24,21 +24,29 @@ const digits = ascii_set("0123456789")
 // No pattern that's drawn as text starts with a P, and every Netpbm picture does.
 pub fn is_picture(start: [u8]) -> Bool { start.starts_with("P") }
 
-pub fn parse(file: [u8]) -> Pattern {
-  after_magic = file.strip_prefix("P4") else fail Problem.other_kind
+// `size` is the number of bytes before the first row.
+pub data Header { width: Dimension, height: Dimension, size: Size }
+
+// Reads the start of a file, and checks it against the file's size before any memory is set aside.
+pub fn read_header(start: [u8], file_size: Int) -> Header {
+  after_magic = start.strip_prefix("P4") else fail Problem.other_kind
   (width, after_width) = read_dimension(after_magic)
   (height, after_height) = read_dimension(after_width)
   if after_height.is_empty() or not blanks.has(after_height[0]) { fail Problem.bad_header }
 
-  // The header is checked against the file's size before any memory is set aside for it.
-  pixels = after_height[1..]
+  size = start.size - after_height.size + 1
   row_bytes = width.ceil_div(8)
-  if pixels.size / row_bytes < height { fail Problem.cut_short }
-  if pixels.size > row_bytes * height { fail Problem.extra_bytes }
+  if (file_size - size) / row_bytes < height { fail Problem.cut_short }
+  if file_size - size > row_bytes * height { fail Problem.extra_bytes }
+  Header { width, height, size }
+}
 
+pub fn parse(file: [u8]) -> Pattern {
+  Header { width, height, size } = read_header(file, file.size)
+  row_bytes = width.ceil_div(8)
   var words = List<u64>()
   words.reserve(words_for(height) * width)
-  for rows in pixels.chunks(64 * row_bytes) {
+  for rows in file[size..].chunks(64 * row_bytes) {
     add_band(edit words, rows, row_bytes, width, :highest_first)
   }
 

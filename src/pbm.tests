@@ -1,18 +1,4 @@
-import ./samples { Cells, cells_of, pattern_of, random_cells }
-
-// The padding is all ones, since a reader has to ignore it.
-fn picture(cells: Cells) -> List<u8> {
-  var file = concat(["P4\n{cells[0].size} {cells.size}\n"])
-  for row in cells {
-    for start in 0..row.size by 8 {
-      var byte = 0
-      for x in start..start + 8 { byte = 2 * byte + Int(row.get(x) else true) }
-      file.push(u8(byte))
-    }
-  }
-
-  file
-}
+import ./samples { cells_of, pattern_of, picture, random_cells }
 
 // "A" is 0100 0001, "#" is 0010 0011 and a space is 0010 0000.
 expect parse("P4 8 1 A") == pattern_of(cells_of(".#.....#"))

@@ -48,6 +48,20 @@ pub fn drawn(cells: Cells) -> Text {
   cells.map(row => row.map(cell => if cell { "#" } else { "." }).join("") + "\n").join("")
 }
 
+// The padding is all ones, since a reader has to ignore it.
+pub fn picture(cells: Cells) -> List<u8> {
+  var file = concat(["P4\n{cells[0].size} {cells.size}\n"])
+  for row in cells {
+    for start in 0..row.size by 8 {
+      var byte = 0
+      for x in start..start + 8 { byte = 2 * byte + Int(row.get(x) else true) }
+      file.push(u8(byte))
+    }
+  }
+
+  file
+}
+
 // A pattern whose columns are drawn from a few random ones, so that many are alike.
 pub fn few_shaft_cells(width: Int, height: Int, shafts: Int, seed: Int) -> Cells {
   var rng = random.new(seed)

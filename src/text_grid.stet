@@ -60,7 +60,7 @@ fn Parser.end_band(edit self) {
 }
 
 // Appends a bit for each character, in whole words. If one isn't a cell, it returns its position.
-simd fn pack_cells(line: [u8], edit rows: List<u8>) -> Int? {
+pub simd fn pack_cells(line: [u8], edit rows: List<u8>) -> Int? {
   simd512.enable()
   size = 8 * words_for(line.size)
   rows.grow_by(size, 0)
