@@ -2,10 +2,10 @@
 //
 // A merge moves all of one shaft's ends to a kept shaft, whose lifts stay as they are. No end moves
 // twice, so each merge's count is right whichever others are made, and the counts add up.
+import ./batch_search
 import ./draft { Draft }
 import ./grid { count_differences }
 import ./pattern { Pattern }
-import ./shaft_search
 
 pub type ShaftCount = Int where it >= 1, "has to be at least 1"
 pub data Merge { from: Size, into: Size, ends: Size, changed_crossings: Int }
@@ -22,7 +22,7 @@ pub fn propose(drawn: Pattern, draft: Draft, loom: ShaftCount) -> Proposal {
   shafts = drawn.columns(draft.models)
   var ends_on = List.filled(shafts.height, Size(0))
   for shaft in draft.threading { ends_on[shaft] += 1 }
-  homes = shaft_search.homes(shafts, ends_on, loom)
+  homes = batch_search.homes(drawn, draft.models, ends_on, loom)
 
   var in_new_order = List.filled_by(shafts.height, shaft => Size(shaft))
   in_new_order.sort_by(shaft => homes[shaft] != shaft)

@@ -74,6 +74,17 @@ pub simd fn add_band(
   }
 }
 
+// Returns the pattern that has only these ends, in this order.
+pub fn Pattern.select(self, ends: [Size]) -> Pattern {
+  var words = List<u64>()
+  words.reserve_exact(@band_count() * ends.size)
+  for band in @words.chunks(@width) {
+    for end in ends { words.push(band[end]) }
+  }
+
+  Pattern(ends.size, @height, words)
+}
+
 // Returns a row for each of these ends, which has that end's column.
 pub fn Pattern.columns(self, ends: [Size]) -> Grid {
   stride = @band_count()

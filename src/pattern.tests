@@ -42,6 +42,7 @@ test "any ends can be had as columns or as rows" {
   ends = List.filled_by(each(1, 63, 64, 65, 512, 513, 1100), _ => Size(rng.below(90)))
   chosen = cells.map(row => ends.map(end => row[end]))
   pattern = pattern_of(cells)
+  expect pattern.select(ends) == pattern_of(chosen)
   expect pattern.columns(ends) == packed(columns_of(chosen))
   expect pattern.rows(0, pattern.band_count(), ends) == packed(chosen)
   for number, rows in chosen.chunks(64).list() {

@@ -69,6 +69,16 @@ pub fn few_shaft_cells(width: Int, height: Int, shafts: Int, seed: Int) -> Cells
   random_cells(shafts, height, seed).map(lift => threading.map(shaft => lift[shaft]))
 }
 
+// A five-end satin that changes face inside a few discs, so that many columns are nearly alike.
+pub fn figured_cells(width: Int, height: Int, seed: Int) -> Cells {
+  var rng = random.new(seed)
+  discs = List.filled_by(3, _ => (rng.below(width), rng.below(height), rng.below(width)))
+  List.filled_by(height, y => List.filled_by(width, x => {
+    inside = discs.count(((cx, cy, r)) => (x - cx) * (x - cx) + (y - cy) * (y - cy) < r * r)
+    ((2 * x + y) % 5 == 0) != (inside % 2 == 1)
+  }))
+}
+
 pub fn plain_distance(a: [Bool], b: [Bool]) -> Int {
   var distance = 0
   for i, cell in a { distance += Int(cell != b[i]) }

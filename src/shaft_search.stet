@@ -10,7 +10,7 @@ import ./grid { Grid, count_differences, words_for }
 
 // The swaps stop after about this many words have been compared, which takes a tenth of a second or
 // so. Counting work instead of time gives a pattern the same merges on every machine.
-const default_effort = 1 << 28
+pub const default_effort = 1 << 28
 
 // Returns each shaft's home, which is itself if it's kept. `shafts` has a different row for each
 // shaft, and `ends_on` says how many ends each one holds.

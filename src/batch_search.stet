@@ -1,0 +1,109 @@
+// Makes the very same choice of shafts as `shaft_search`, but tries a batch of newcomers at once.
+import parallel
+import random
+import ./distances { Batch, lanes, max_height }
+import ./first_choice
+import ./pattern { Pattern, numbers }
+import ./shaft_search { default_effort }
+import ./swaps { Part }
+
+// This search keeps the distance from every shaft to every kept one, in narrow numbers. So the
+// plain search does the patterns and looms that are larger than this.
+const max_crossings = (1 << 31) - 1
+const max_keep = 256
+
+const default_part_size = 1024
+
+// Returns each shaft's home, which is itself if it's kept. `models` has the first end with each
+// different column, and `ends_on` says how many ends have it.
+pub fn homes(
+  drawn: Pattern,
+  models: [Size],
+  ends_on: [Size],
+  keep: Size,
+  effort: Int = default_effort,
+  part_size: Size = default_part_size,
+) -> List<Size> {
+  require ends_on.size == models.size, 1 <= keep <= models.size, part_size >= 1
+
+  if drawn.height > max_height or ends_on.sum() > max_crossings / drawn.height or keep > max_keep {
+    return shaft_search.homes(drawn.columns(models), ends_on, keep, effort)
+  }
+
+  // The first choice looks at every end, so leave out the repeated ones if they're the most.
+  if models.size < drawn.width / 2 {
+    return homes(drawn.select(models), numbers(models.size), ends_on, keep, effort, part_size)
+  }
+
+  var search = Search(drawn, models, ends_on, keep, part_size)
+  search.improve(effort)
+  var found = List.filled(models.size, Size(0))
+  for part in search.parts {
+    for index, shaft in part.shafts { found[shaft] = search.kept[part.home(index)] }
+  }
+
+  found
+}
+
+// Each core looks after some of the parts.
+type Search { drawn: read Pattern, models: [Size], kept: List<Size>, parts: List<Part> }
+
+fn Search.new(
+  drawn: Pattern,
+  models: [Size],
+  ends_on: [Size],
+  keep: Size,
+  part_size: Size,
+) -> Search {
+  first = first_choice.make(drawn, models, ends_on, keep)
+
+  // Neighbors that share a home tend to be nearly alike, which makes them quick to measure.
+  var alike = numbers(models.size)
+  alike.sort_by_int(shaft => first.nearest[shaft])
+  kept = first.kept.chunks(lanes).map(shafts => Batch(drawn, shafts.map(shaft => models[shaft])))
+  parts = parallel.map(alike.chunks(part_size).list(), shafts => {
+    Part(drawn, models, ends_on, shafts, kept, keep)
+  })
+
+  Search { drawn, models, kept: take first.kept, parts }
+}
+
+// Swaps shafts until no swap helps, or until the plain search would have spent its effort.
+fn Search.improve(edit self, effort: Int) {
+  count = @models.size
+  var order = numbers(count), rng = random.new(0)
+  rng.shuffle(edit order)
+
+  var comparisons_left = effort / (@drawn.band_count() + 8), tried = 0, tried_in_vain = 0
+  while tried_in_vain < count and comparisons_left > 0 {
+    lane = tried % lanes
+    if lane == 0 {
+      ends = List.filled_by(lanes, ahead => @models[order[(tried + ahead) % count]])
+      newcomers = Batch(@drawn, ends)
+      @parts.parallel_each((_, edit part) => part.consider(newcomers))
+    }
+
+    newcomer = order[tried % count]
+    tried += 1
+    tried_in_vain += 1
+    if @kept.has(newcomer) { continue }
+
+    comparisons_left -= count
+    slot = @slot_to_give_up(lane) else continue
+    @kept[slot] = newcomer
+    @parts.parallel_each((_, edit part) => part.swap(lane, u16(slot)))
+    comparisons_left -= @kept.size * @parts.sum(part => part.displaced)
+    tried_in_vain = 0
+  }
+}
+
+// The slot that's missed least once a newcomer is kept, if swapping them changes fewer crossings.
+fn Search.slot_to_give_up(self, lane: Int) -> Size? {
+  var least = @parts.sum(part => Int(part.gains[lane])), found: Size? = none
+  for slot in 0..@kept.size {
+    loss = @parts.sum(part => Int(part.losses[slot][lane]))
+    if loss < least { (least, found) = (loss, slot) }
+  }
+
+  found
+}

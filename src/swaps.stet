@@ -1,0 +1,202 @@
+// Works out, for some of the shafts, what each swap of a kept shaft for a newcomer would cost them.
+// A slot is a place in the list of kept shafts.
+//
+// The sums wrap so that they can be vector code. No pattern that comes here has 2^31 crossings, so
+// they never really do.
+import masks
+import cpu/simd512
+import ./distances { Batch, Chain, Distances, lanes }
+import ./pattern { Pattern }
+
+// A number of crossings for each newcomer in the batch.
+type Costs = [u32; lanes]
+
+// The two kept shafts that are most like each of a block of shafts, which are one to a lane.
+type Choices {
+  best: Distances,
+  best_slot: [u16; lanes],
+  second: Distances,
+  second_slot: [u16; lanes],
+}
+
+pub type Part {
+  pub readonly shafts: List<Size>,
+  ends_on: List<u32>,
+  chain: Chain,
+  keep: Size,
+  to_kept: List<Distances>,       // for each block, from its shafts to each slot
+  choices: List<Choices>,         // for each block
+  to_newcomers: List<Distances>,  // for each shaft, up to a whole number of blocks
+
+  // What these shafts would gain by a newcomer, and what they'd then lose without each slot.
+  pub readonly gains: Costs = [0; lanes],
+  pub readonly losses: List<Costs>,
+
+  // How many of the shafts had the last slot to be swapped as one of their choices.
+  pub readonly displaced: Int = 0,
+}
+
+// `kept` has the kept shafts in batches, by slot.
+pub fn Part.new(
+  drawn: Pattern,
+  models: [Size],
+  ends_on: [Size],
+  shafts: [Size],
+  kept: [Batch],
+  keep: Size,
+) -> Part {
+  blocks = shafts.size.ceil_div(lanes)
+  chain = Chain(drawn, shafts.map(shaft => models[shaft]))
+  var measured = List.filled(blocks * lanes, [u16(0); lanes])
+  var to_kept = List.filled(blocks * keep, [u16(0); lanes])
+  for number, batch in kept {
+    chain.measure(batch, edit measured)
+    for block in 0..blocks {
+      for lane in 0..min(lanes, keep - lanes * number) {
+        to_kept[block * keep + lanes * number + lane] = lane_of(measured.chunk(block, lanes), lane)
+      }
+    }
+  }
+
+  Part {
+    shafts,
+    ends_on: shafts.map(shaft => u32(ends_on[shaft])),
+    chain,
+    keep,
+    choices: List.filled_by(blocks, block => choose(to_kept.chunk(block, keep))),
+    to_kept,
+    to_newcomers: measured,
+    losses: List.filled(keep, [u32(0); lanes]),
+  }
+}
+
+inline fn lane_of(block: [Distances], lane: Int) -> Distances {
+  require block.size == lanes, 0 <= lane < lanes
+
+  var distances: Distances = [0; lanes]
+  for i in 0..lanes { distances[i] = block[i][lane] }
+  distances
+}
+
+simd fn choose(to_kept: [Distances]) -> Choices {
+  simd512.enable()
+
+  // This is further than any real shaft, so the first offers replace it.
+  far = [u16.max_value(); lanes]
+  var choices = Choices { best: far, best_slot: [0; lanes], second: far, second_slot: [0; lanes] }
+  for slot, distances in to_kept { choices = choices.offered(distances, u16(slot)) }
+  choices
+}
+
+inline fn Choices.offered(self, distances: Distances, slot: u16) -> Choices {
+  var best = @best, best_slot = @best_slot, second = @second, second_slot = @second_slot
+  for i in 0..lanes {
+    runner_up = if distances[i] < second[i] { slot } else { second_slot[i] }
+    second_slot[i] = if distances[i] < best[i] { best_slot[i] } else { runner_up }
+    best_slot[i] = if distances[i] < best[i] { slot } else { best_slot[i] }
+    second[i] = min(second[i], max(best[i], distances[i]))
+    best[i] = min(best[i], distances[i])
+  }
+
+  Choices { best, best_slot, second, second_slot }
+}
+
+// The slot of the kept shaft that's most like one of this part's.
+pub fn Part.home(self, index: Size) -> Size { @choices[index / lanes].best_slot[index % lanes] }
+
+// Starts on another batch of newcomers.
+pub simd fn Part.consider(edit self, newcomers: Batch) {
+  simd512.enable()
+  @chain.measure(newcomers, edit @to_newcomers)
+  @losses.fill([0; lanes])
+  var gains: Costs = [0; lanes]
+  for index, ends in @ends_on {
+    add_costs(
+      edit gains,
+      edit @losses,
+      @to_newcomers[index],
+      @choices[index / lanes],
+      index % lanes,
+      ends,
+    )
+  }
+
+  @gains = gains
+}
+
+// Adds what one shaft, which is in this lane of `choices`, stands to gain and lose.
+inline fn add_costs(
+  edit gains: Costs,
+  edit losses: [Costs],
+  distances: Distances,
+  choices: Choices,
+  lane: Int,
+  ends: u32,
+) {
+  (best, second) = (choices.best[lane], choices.second[lane])
+  var gain: Distances = [0; lanes], loss: Distances = [0; lanes]
+  for i in 0..lanes {
+    with_newcomer = min(distances[i], best)
+    gain[i] = best -% with_newcomer
+    loss[i] = min(distances[i], second) -% with_newcomer
+  }
+
+  edit slot_losses = losses[choices.best_slot[lane]]
+  for i in 0..lanes { gains[i] = gains[i] +% ends *% u32(gain[i]) }
+  for i in 0..lanes { slot_losses[i] = slot_losses[i] +% ends *% u32(loss[i]) }
+}
+
+// Puts the newcomer that's in this lane of the batch into a slot.
+pub simd fn Part.swap(edit self, newcomer: Int, slot: u16) {
+  simd512.enable()
+  var gains = @gains, displaced = 0
+  for block in 0..@choices.size {
+    to_newcomers = @to_newcomers.chunk(block, lanes)
+    distances = lane_of(to_newcomers, newcomer)
+    @to_kept[block * @keep + slot] = distances
+    before = @choices[block]
+    in_use = u32.max_value() >> max(lanes * (block + 1) - @shafts.size, 0)
+    lost = in_use
+      & masks.bitmask_x32(i => (before.best_slot[i] == slot) | (before.second_slot[i] == slot))
+    displaced += lost.count_ones()
+
+    // Only the shafts that lost a choice start afresh, since that settles their ties another way.
+    var after = before.offered(distances, slot)
+    if lost != 0 {
+      after = after.mixed(choose(@to_kept.chunk(block, @keep)), before, slot)
+    }
+
+    @choices[block] = after
+
+    var changed = u64(
+      in_use & masks.bitmask_x32(i => {
+        (before.best[i] != after.best[i])
+          | (before.second[i] != after.second[i])
+          | (before.best_slot[i] != after.best_slot[i])
+      })
+    )
+    while changed != 0 {
+      lane = masks.first_set_bit(changed)
+      changed = masks.clear_first_set_bit(changed)
+      ends = @ends_on[lanes * block + lane]
+      add_costs(edit gains, edit @losses, to_newcomers[lane], before, lane, 0 -% ends)
+      add_costs(edit gains, edit @losses, to_newcomers[lane], after, lane, ends)
+    }
+  }
+
+  (@gains, @displaced) = (gains, displaced)
+}
+
+// Takes the lanes of `afresh` for the shafts that had this slot as a choice before.
+inline fn Choices.mixed(self, afresh: Choices, before: Choices, slot: u16) -> Choices {
+  var mixed = self
+  for i in 0..lanes {
+    lost = (before.best_slot[i] == slot) | (before.second_slot[i] == slot)
+    mixed.best[i] = if lost { afresh.best[i] } else { @best[i] }
+    mixed.best_slot[i] = if lost { afresh.best_slot[i] } else { @best_slot[i] }
+    mixed.second[i] = if lost { afresh.second[i] } else { @second[i] }
+    mixed.second_slot[i] = if lost { afresh.second_slot[i] } else { @second_slot[i] }
+  }
+
+  mixed
+}
