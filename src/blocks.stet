@@ -1,4 +1,6 @@
 // Transposes blocks of 64 by 64 bits, several at a time.
+import hint
+import cpu/simd512
 
 // Neighboring blocks are transposed at once, one in each vector lane. Eight words are a cache line.
 pub const lanes = 8
@@ -8,7 +10,9 @@ pub type Blocks = [[u64; lanes]; 64]
 
 // Six rounds of swaps transpose a block. They're done three at a time, on the eight rows that those
 // three bring together, so that the rows can stay in registers.
-pub inline fn transpose(edit blocks: Blocks) {
+pub simd fn transpose(edit blocks: Blocks) {
+  hint.no_inline()
+  simd512.enable()
   for first in 0..8 { swap_among(edit blocks, first, 8, wide_masks) }
   for group in 0..8 { swap_among(edit blocks, 8 * group, 1, narrow_masks) }
 }
@@ -34,9 +38,9 @@ inline fn swap_corners(edit rows: [[u64; lanes]; 8], apart: Int, half: Int, left
   for pair in 0..4 {
     top = pair / apart * 2 * apart + pair % apart
     for lane in 0..lanes {
-      differing = ((rows[top][lane] >> half) ^ rows[top + apart][lane]) & left_halves
-      rows[top][lane] ^= differing <<% half
-      rows[top + apart][lane] ^= differing
+      (upper, lower) = (rows[top][lane], rows[top + apart][lane])
+      rows[top][lane] = (upper & left_halves) | ((lower <<% half) & ~left_halves)
+      rows[top + apart][lane] = ((upper >> half) & left_halves) | (lower & ~left_halves)
     }
   }
 }

@@ -31,14 +31,20 @@ fn plain_draft(drawn: Pattern) -> Draft {
   Draft { threading: take shafts.group_of_row, models: take shafts.first_rows }
 }
 
-simd fn hash_columns(drawn: Pattern) -> List<u64> {
-  simd512.enable()
+fn hash_columns(drawn: Pattern) -> List<u64> {
   var hashes = List.filled(drawn.width, u64(0))
-  for number in 0..drawn.band_count() {
-    for end, word in drawn.band(number) { hashes[end] = mix(hashes[end] ^ word) }
-  }
+  hashes.parallel_chunks(1024, (first, edit some_hashes) => {
+    for number in 0..drawn.band_count() { mix_in(edit some_hashes, drawn.band(number)[first..]) }
+  })
 
   hashes
+}
+
+simd fn mix_in(edit hashes: [u64], words: [u64]) {
+  require hashes.size <= words.size
+
+  simd512.enable()
+  for i in 0..hashes.size { hashes[i] = mix(hashes[i] ^ words[i]) }
 }
 
 inline fn mix(bits: u64) -> u64 {
@@ -48,11 +54,21 @@ inline fn mix(bits: u64) -> u64 {
 
 // Puts ends that have the same hash on one shaft.
 fn group_by_hash(hashes: [u64]) -> Draft {
-  var shaft_of = Map<u64, Size>(), models = List<Size>()
+  // Each place in this table has a shaft's number plus one, or 0 if it's free.
+  place_bits = u64(hashes.size + hashes.size / 2).bit_width()
+  var table = List.filled(1 << place_bits, Size(0)), models = List<Size>()
   threading = List.filled_by(hashes.size, end => {
-    shaft: Size = shaft_of.get_or_insert(hashes[end], models.size)
-    if shaft == models.size { models.push(end) }
-    shaft
+    var place = Int(hashes[end] >> (64 - place_bits))
+    while table[place] != 0 and hashes[models[table[place] - 1]] != hashes[end] {
+      place = (place + 1) & (table.size - 1)
+    }
+
+    if table[place] == 0 {
+      models.push(end)
+      table[place] = models.size
+    }
+
+    Size(table[place] - 1)
   })
 
   Draft { threading, models }

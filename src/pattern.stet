@@ -106,7 +106,6 @@ pub fn Pattern.columns(self, ends: [Size]) -> Grid {
 pub simd fn Pattern.rows(self, first_band: Size, band_count: Size, ends: [Size]) -> Grid {
   require first_band + band_count <= @band_count()
 
-  simd512.enable()
   stride = words_for(ends.size)
   height = max(min(64 * band_count, @height - 64 * first_band), 0)
   var words = List.filled(height * stride, u64(0)), tile: Blocks = [[0; lanes]; 64]
