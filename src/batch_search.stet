@@ -3,6 +3,7 @@ import parallel
 import random
 import ./distances { Batch, lanes, max_height }
 import ./first_choice
+import ./grid { count_differences }
 import ./pattern { Pattern, numbers }
 import ./shaft_search { default_effort }
 import ./swaps { Part }
@@ -13,6 +14,10 @@ const max_crossings = (1 << 31) - 1
 const max_keep = 256
 
 const default_part_size = 1024
+const deals_per_part = 16
+
+// The kept shaft that a shaft's ends go to, and the number of rows in which the two differ.
+pub data Home { shaft: Size, distance: Size }
 
 // Returns each shaft's home, which is itself if it's kept. `models` has the first end with each
 // different column, and `ends_on` says how many ends have it.
@@ -23,11 +28,11 @@ pub fn homes(
   keep: Size,
   effort: Int = default_effort,
   part_size: Size = default_part_size,
-) -> List<Size> {
+) -> List<Home> {
   require ends_on.size == models.size, 1 <= keep <= models.size, part_size >= 1
 
   if drawn.height > max_height or ends_on.sum() > max_crossings / drawn.height or keep > max_keep {
-    return shaft_search.homes(drawn.columns(models), ends_on, keep, effort)
+    return plain_homes(drawn, models, ends_on, keep, effort)
   }
 
   // The first choice looks at every end, so leave out the repeated ones if they're the most.
@@ -37,12 +42,30 @@ pub fn homes(
 
   var search = Search(drawn, models, ends_on, keep, part_size)
   search.improve(effort)
-  var found = List.filled(models.size, Size(0))
+  var found = List.filled(models.size, Home { shaft: 0, distance: 0 })
   for part in search.parts {
-    for index, shaft in part.shafts { found[shaft] = search.kept[part.home(index)] }
+    for index, shaft in part.shafts {
+      (slot, distance) = part.best_choice(index)
+      found[shaft] = Home { shaft: search.kept[slot], distance }
+    }
   }
 
   found
+}
+
+fn plain_homes(
+  drawn: Pattern,
+  models: [Size],
+  ends_on: [Size],
+  keep: Size,
+  effort: Int,
+) -> List<Home> {
+  shafts = drawn.columns(models)
+  found = shaft_search.homes(shafts, ends_on, keep, effort)
+  List.filled_by(found.size, shaft => Home {
+    shaft: found[shaft],
+    distance: count_differences(shafts.row(shaft), shafts.row(found[shaft])),
+  })
 }
 
 // Each core looks after some of the parts.
@@ -61,7 +84,16 @@ fn Search.new(
   var alike = numbers(models.size)
   alike.sort_by_int(shaft => first.nearest[shaft])
   kept = first.kept.chunks(lanes).map(shafts => Batch(drawn, shafts.map(shaft => models[shaft])))
-  parts = parallel.map(alike.chunks(part_size).list(), shafts => {
+
+  // A swap mostly concerns the shafts of a few homes, so these are dealt out to spread its work.
+  part_count = models.size.ceil_div(part_size)
+  deal_size = part_size.ceil_div(deals_per_part)
+  parts = parallel.filled_by(part_count, number => {
+    var shafts = List<Size>()
+    for start in number * deal_size..alike.size by part_count * deal_size {
+      shafts.extend(alike[start..].first_items(deal_size))
+    }
+
     Part(drawn, models, ends_on, shafts, kept, keep)
   })
 

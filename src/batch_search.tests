@@ -8,7 +8,7 @@ fn check_homes(cells: Cells, loom: Int, effort: Int, part_size: Size) {
   for shaft in draft.threading { ends_on[shaft] += 1 }
   keep = min(loom, draft.shaft_count())
   expect homes(drawn, draft.models, ends_on, keep, effort, part_size)
-    == shaft_search.homes(drawn.columns(draft.models), ends_on, keep, effort)
+    == plain_homes(drawn, draft.models, ends_on, keep, effort)
 }
 
 type Side = Int where 1 <= it <= 140

@@ -22,20 +22,28 @@ pub type Batch {
 }
 
 // The lanes after the last of `ends` are blank.
-pub fn Batch.new(drawn: Pattern, ends: [Size]) -> Batch {
+pub simd fn Batch.new(drawn: Pattern, ends: [Size]) -> Batch {
   require 1 <= ends.size <= lanes
 
-  bands = List.filled_by(drawn.band_count(), number => {
-    var words = [u64(0); lanes]
-    for lane, end in ends { words[lane] = drawn.band(number)[end] }
-    words
-  })
+  simd512.enable()
+  var bands = List.filled(drawn.band_count(), [u64(0); lanes])
+  var unlike = List.filled(128 * bands.size, u32(0))
+  for number in 0..bands.size {
+    band = drawn.band(number)
+    for lane, end in ends { bands[number][lane] = band[end] }
+    edit pairs = unlike.chunk(number, 128)
+    for quarter in 0..4 {
+      var cells = [u16(0); lanes]
+      for lane in 0..lanes {
+        cells[lane] = u16.wrap(bands[number][lane] >> (16 * quarter))
+      }
 
-  rows = drawn.rows(0, drawn.band_count(), ends)
-  var unlike = List.filled(2 * drawn.height, u32(0))
-  for y in 0..drawn.height {
-    raised = u32(rows.row(y)[0])
-    (unlike[2 * y], unlike[2 * y + 1]) = (raised, ~raised)
+      for y in reverse 16 * quarter..16 * quarter + 16 {
+        raised = masks.bitmask_x32(lane => cells[lane] >= 1 << 15)
+        (pairs[2 * y], pairs[2 * y + 1]) = (raised, ~raised)
+        for lane in 0..lanes { cells[lane] = cells[lane] <<% 1 }
+      }
+    }
   }
 
   Batch { bands, unlike }

@@ -4,7 +4,6 @@
 // twice, so each merge's count is right whichever others are made, and the counts add up.
 import ./batch_search
 import ./draft { Draft }
-import ./grid { count_differences }
 import ./pattern { Pattern }
 
 pub type ShaftCount = Int where it >= 1, "has to be at least 1"
@@ -19,14 +18,20 @@ pub fn Proposal.changed_crossings(self) -> Int { @merges.sum(merge => merge.chan
 pub fn propose(drawn: Pattern, draft: Draft, loom: ShaftCount) -> Proposal {
   require loom < draft.shaft_count()
 
-  shafts = drawn.columns(draft.models)
-  var ends_on = List.filled(shafts.height, Size(0))
+  count = draft.shaft_count()
+  var ends_on = List.filled(count, Size(0))
   for shaft in draft.threading { ends_on[shaft] += 1 }
   homes = batch_search.homes(drawn, draft.models, ends_on, loom)
 
-  var in_new_order = List.filled_by(shafts.height, shaft => Size(shaft))
-  in_new_order.sort_by(shaft => homes[shaft] != shaft)
-  var new_number = List.filled(shafts.height, Size(0))
+  var in_new_order = List<Size>()
+  in_new_order.reserve_exact(count)
+  for are_kept in [true, false] {
+    for shaft, home in homes {
+      if (home.shaft == shaft) == are_kept { in_new_order.push(shaft) }
+    }
+  }
+
+  var new_number = List.filled(count, Size(0))
   for number, shaft in in_new_order { new_number[shaft] = number }
 
   Proposal {
@@ -36,13 +41,12 @@ pub fn propose(drawn: Pattern, draft: Draft, loom: ShaftCount) -> Proposal {
     },
     merges: in_new_order[loom..].map(shaft => Merge {
       from: new_number[shaft],
-      into: new_number[homes[shaft]],
+      into: new_number[homes[shaft].shaft],
       ends: ends_on[shaft],
-      changed_crossings: ends_on[shaft]
-        * count_differences(shafts.row(shaft), shafts.row(homes[shaft])),
+      changed_crossings: ends_on[shaft] * homes[shaft].distance,
     }),
     merged: Draft {
-      threading: draft.threading.map(shaft => new_number[homes[shaft]]),
+      threading: draft.threading.map(shaft => new_number[homes[shaft].shaft]),
       models: in_new_order[..loom].map(shaft => draft.models[shaft]),
     },
   }
