@@ -21,8 +21,12 @@ pub type Tally {
   pub readonly total: Int,
   limit: Limit,
   on_shaft: List<Int>,  // in each of the shaft's ends
-  in_band: List<Int>,
+  in_band: List<BandTally>,
 }
+
+// `first` has all of a band's floats if they take less room than the band does, which saves weaving
+// it again to list them.
+type BandTally { count: Int = 0, first: List<Float> = [] }
 
 const shafts_per_job = 128
 
@@ -40,13 +44,17 @@ pub fn tally(cloth: Cloth, limit: Limit) -> Tally {
 
   sources = cloth.sources()
   in_band = parallel.filled_by(words_for(cloth.repeat.rows), band => {
-    var count = 0
-    cloth.each_in_band(band, sources, limit, _ => { count += 1 })
-    count
+    var counted = BandTally {}
+    cloth.each_in_band(band, sources, limit, float => {
+      counted.count += 1
+      if counted.count <= sources.size / 8 { counted.first.push(float) }
+    })
+
+    counted
   })
 
   in_warp = cloth.draft.threading[..cloth.repeat.ends].sum(shaft => on_shaft[shaft])
-  Tally { total: in_warp + in_band.sum(), limit, on_shaft, in_band }
+  Tally { total: in_warp + in_band.sum(band => band.count), limit, on_shaft, in_band }
 }
 
 // Visits the floats that were tallied: the warp's and then the weft's, by thread and then by start.
@@ -61,8 +69,12 @@ pub fn each_loose<E>(cloth: Cloth, tallied: Tally, visit: fn(Float) fails E) {
     }
   }
 
-  for band, count in tallied.in_band {
-    if count > 0 { cloth.each_in_band(band, sources, tallied.limit, visit) }
+  for band, counted in tallied.in_band {
+    if counted.first.size == counted.count {
+      for float in counted.first { visit(float) }
+    } else {
+      cloth.each_in_band(band, sources, tallied.limit, visit)
+    }
   }
 }
 

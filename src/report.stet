@@ -1,20 +1,60 @@
 // Writes a plan as lines of text, in which ends, rows and shafts count from 1.
-import ./draft { Draft }
 import ./floats { Float }
 import ./lifts
 import ./merges { Merge }
-import ./pattern { Pattern }
 import ./plan { Plan, Shortage }
 
 pub fn write<E>(plan: Plan, add: fn([u8]) fails E) {
-  add("pattern: {dimensions(plan.pattern.width, plan.pattern.height)}\n")
-  add("repeat: {dimensions(plan.repeat.ends, plan.repeat.rows)}\n")
-  add("shafts: {plan.shafts_needed} needed")
-  if plan.settings.loom is some(loom) { add(", and the loom has {loom}") }
-  add("\n")
-  if plan.shortage is some(shortage) { write_merges(shortage, plan.settings.accepts_merges, add) }
-  write_loose_threads(plan, add)
-  write_draft(plan.pattern, plan.draft, add)
+  var out = List<u8>()
+  out.extend("pattern: {dimensions(plan.pattern.width, plan.pattern.height)}\n")
+  out.extend("repeat: {dimensions(plan.repeat.ends, plan.repeat.rows)}\n")
+  out.extend("shafts: {plan.shafts_needed} needed")
+  if plan.settings.loom is some(loom) { out.extend(", and the loom has {loom}") }
+  out.push('\n')
+  if plan.shortage is some(shortage) {
+    describe_shortage(edit out, shortage, plan.settings.accepts_merges)
+    for merge in shortage.merges {
+      describe_merge(edit out, merge)
+      send_full_pieces(edit out, add)
+    }
+  }
+
+  limit = plan.settings.max_float
+  out.extend("loose threads: {plan.loose.total} longer than {limit} in each repeat\n")
+  floats.each_loose(plan.cloth(), plan.loose, float => {
+    describe_float(edit out, float)
+    send_full_pieces(edit out, add)
+  })
+
+  out.extend("threading:")
+  for shaft in plan.draft.threading {
+    put(edit out, " ", shaft + 1)
+    send_full_pieces(edit out, add)
+  }
+
+  out.push('\n')
+  for band in 0..plan.pattern.band_count() {
+    lifts.add_lines(edit out, plan.draft.lifts(plan.pattern, band), 64 * band)
+    send_full_pieces(edit out, add)
+  }
+
+  add(out)
+}
+
+// A file takes its bytes fastest in large pieces that start and end on a page's edge.
+const piece_bytes = 1 << 16
+
+inline fn send_full_pieces<E>(edit out: List<u8>, add: fn([u8]) fails E) {
+  if out.size < piece_bytes { return }
+
+  size = out.size / piece_bytes * piece_bytes
+  add(out[..size])
+  out.remove_range(0, size)
+}
+
+inline fn put(edit out: List<u8>, words: Str, number: Int) {
+  out.extend(words)
+  out.extend_number(number, 10)
 }
 
 // Unlike `with_noun`, this puts no commas in the number, so that a script can read it.
@@ -24,65 +64,42 @@ fn counted(n: Int, noun: Str) -> Text {
 
 fn dimensions(ends: Int, rows: Int) -> Text { "{counted(ends, "end")}, {counted(rows, "row")}" }
 
-fn write_merges<E>(shortage: Shortage, are_accepted: Bool, add: fn([u8]) fails E) {
-  add("merges: {shortage.merges.size} {if are_accepted { "accepted" } else { "proposed" }}, ")
-  add("changing {counted(shortage.changed_crossings, "crossing")} ")
-  add("and leaving {counted(shortage.loose_threads, "loose thread")} in each repeat\n")
-  var lines = ""
-  for batch in shortage.merges.chunks(512) {
-    lines.clear()
-    for merge in batch { describe_merge(merge, edit lines) }
-    add(lines)
-  }
+fn describe_shortage(edit out: List<u8>, shortage: Shortage, are_accepted: Bool) {
+  status = if are_accepted { "accepted" } else { "proposed" }
+  out.extend("merges: {shortage.merges.size} {status}, ")
+  out.extend("changing {counted(shortage.changed_crossings, "crossing")} ")
+  out.extend("and leaving {counted(shortage.loose_threads, "loose thread")} in each repeat\n")
 }
 
-fn describe_merge(merge: Merge, edit lines: Text) {
-  lines.add("merge shaft {merge.from + 1} into shaft {merge.into + 1}: moves {merge.ends} end")
-  if merge.ends != 1 { lines.push('s') }
-  lines.add(", changes {merge.changed_crossings} crossing")
-  if merge.changed_crossings != 1 { lines.push('s') }
-  lines.push('\n')
+fn describe_merge(edit out: List<u8>, merge: Merge) {
+  put(edit out, "merge shaft ", merge.from + 1)
+  put(edit out, " into shaft ", merge.into + 1)
+  put(edit out, ": moves ", merge.ends)
+  out.extend(" end")
+  if merge.ends != 1 { out.push('s') }
+  put(edit out, ", changes ", merge.changed_crossings)
+  out.extend(" crossing")
+  if merge.changed_crossings != 1 { out.push('s') }
+  out.push('\n')
 }
 
-fn write_loose_threads<E>(plan: Plan, add: fn([u8]) fails E) {
-  limit = plan.settings.max_float
-  add("loose threads: {plan.loose.total} longer than {limit} in each repeat\n")
-  var line = ""
-  floats.each_loose(plan.cloth(), plan.loose, float => {
-    line.clear()
-    describe_float(float, edit line)
-    add(line)
-  })
-}
-
-fn describe_float(float: Float, edit line: Text) {
-  (along, across) = match float.direction {
-    :warp => ("end", "row")
-    :weft => ("row", "end")
+fn describe_float(edit out: List<u8>, float: Float) {
+  (thread, start) = match float.direction {
+    :warp => ("loose warp, end ", " from row ")
+    :weft => ("loose weft, row ", " from end ")
   }
 
-  line.add("loose {float.direction.name}, {along} {float.thread + 1}: ")
-  side = float.side.name
+  put(edit out, thread, float.thread + 1)
   match float.reach {
-    :inside(length) => line.add("{length} long on the {side} from {across} {float.start + 1}\n")
-    :across_edge(length) =>
-      line.add("{length} long on the {side} from {across} {float.start + 1}, across the edge\n")
-    :endless => line.add("never leaves the {side}\n")
-  }
-}
-
-fn write_draft<E>(drawn: Pattern, draft: Draft, add: fn([u8]) fails E) {
-  var text = concat(["threading:"])
-  for shaft in draft.threading {
-    text.push(' ')
-    text.extend_number(shaft + 1, 10)
+    :inside(length) | :across_edge(length) => {
+      put(edit out, ": ", length)
+      out.extend(" long on the ")
+      out.extend(float.side.name)
+      put(edit out, start, float.start + 1)
+      if float.reach is :across_edge(_) { out.extend(", across the edge") }
+    }
+    :endless => out.extend(": never leaves the {float.side.name}")
   }
 
-  text.push('\n')
-  add(text)
-  for band in 0..drawn.band_count() {
-    text.clear()
-    lifts.add_lines(edit text, draft.lifts(drawn, band), 64 * band)
-    add(text)
-  }
+  out.push('\n')
 }

@@ -44,7 +44,11 @@ pub simd fn Finder.search(edit self, cells: [u64]) {
   starts[end / 64] |= u64(1) << (end % 64)
   for first in 0..size by lanes {
     lonely = lonely_starts(starts[first..first + lanes + 1], min(@limit, 63))
-    var words = u64(masks.bitmask_x16(lane => lane < lanes and lonely[lane % lanes] != 0))
+    var words: u64 = 0
+    for lane in 0..lanes {
+      words |= if lonely[lane] != 0 { u64(1) << lane } else { 0 }
+    }
+
     while words != 0 {
       lane = masks.first_set_bit(words)
       words = masks.clear_first_set_bit(words)
