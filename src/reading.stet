@@ -5,7 +5,7 @@
 import cores
 import io
 import ./grid { words_for }
-import ./pattern { Dimension, Pattern, add_band }
+import ./pattern { Dimension, Pattern, add_band, numbers }
 import ./pbm
 import ./text_grid
 
@@ -52,21 +52,31 @@ fn read_in_bands(file: io.File, job_bytes: Dimension) -> Pattern? {
   layout = try find_layout(file, stat.size)
   bands = words_for(layout.height)
   bands_per_job = job_bytes.ceil_div(64 * layout.line_bytes())
-  firsts = List.filled_by(bands.ceil_div(bands_per_job), job => job * bands_per_job)
-  words = cores.fold(
-    firsts,
-    :any_order,
-    zeros(bands * layout.width),
-    first => (first, read_bands(file, layout, first, min(first + bands_per_job, bands))),
-    (edit all, take done) => {
-      all[done.0 * layout.width..][..done.1.size].copy_from(done.1)
-    },
-  ) catch Irregular(_) {
-    return none
-  }
+  workers = numbers(min(cores.count(), bands.ceil_div(bands_per_job)))
+  with Shelf = SharedBands { words: zeros(bands * layout.width) } {
+    _ = cores.map(workers, _ => read_jobs(file, layout, bands_per_job)) catch Irregular(_) {
+      return none
+    }
 
-  Pattern(layout.width, layout.height, words)
+    Pattern(layout.width, layout.height, Shelf.take_words())
+  }
 }
+
+// The pattern's words, which the cores fill in as they read.
+type SharedBands { words: List<u64>, jobs_taken: Size = 0 }
+
+locked port Shelf = SharedBands { next_job, store, take_words }
+
+fn SharedBands.next_job(edit self) -> Size {
+  @jobs_taken += 1
+  @jobs_taken - 1
+}
+
+fn SharedBands.store(edit self, at: Size, words: [u64]) {
+  @words[at..at + words.size].copy_from(words)
+}
+
+fn SharedBands.take_words(edit self) -> List<u64> { @words.take() }
 
 // One huge page is much quicker to fill than 512 small ones, but a list only starts on one if it's
 // a few megabytes long. The rest is never touched, so it takes no memory.
@@ -111,31 +121,48 @@ const byte_order_mark = "\u{feff}"
 // Text is read in pieces that fit the fastest cache.
 const piece_bytes = 1 << 15
 
-fn read_bands(file: io.File, layout: Layout, first: Size, end: Size) -> List<u64> {
+// Takes jobs until there are none left.
+fn read_jobs(file: io.File, layout: Layout, bands_per_job: Dimension) {
   var words = List<u64>(), rows = List<u8>(), piece = List<u8>()
-  for band in first..end {
-    (top, bottom) = (64 * band, min(64 * band + 64, layout.height))
-    if layout.is_picture() {
-      read_rows(file, layout, top, bottom, edit rows)
-      add_band(edit words, rows, layout.row_bytes, layout.width, :highest_first)
-      continue
-    }
+  loop {
+    first = Shelf.next_job() * bands_per_job
+    end = min(first + bands_per_job, words_for(layout.height))
+    if first >= end { return }
 
-    rows.clear()
-    rows.reserve_exact(8 * words_for(layout.width) * (bottom - top))
-    rows_per_piece = piece_bytes.ceil_div(layout.line_bytes())
-    for y in top..bottom by rows_per_piece {
-      read_rows(file, layout, y, min(y + rows_per_piece, bottom), edit piece)
-      for line in piece.chunks(layout.line_bytes()) {
-        if line.size > layout.width and line[layout.width..] != layout.ending { fail Irregular {} }
-        if text_grid.pack_cells(line[..layout.width], edit rows) is not none { fail Irregular {} }
+    words.clear()
+    for band in first..end {
+      (top, bottom) = (64 * band, min(64 * band + 64, layout.height))
+      if layout.is_picture() {
+        read_rows(file, layout, top, bottom, edit rows)
+        add_band(edit words, rows, layout.row_bytes, layout.width, :highest_first)
+      } else {
+        pack_rows(file, layout, top, bottom, edit piece, edit rows)
+        add_band(edit words, rows, 8 * words_for(layout.width), layout.width, :lowest_first)
       }
     }
 
-    add_band(edit words, rows, 8 * words_for(layout.width), layout.width, :lowest_first)
+    Shelf.store(first * layout.width, words)
   }
+}
 
-  words
+fn pack_rows(
+  file: io.File,
+  layout: Layout,
+  top: Size,
+  bottom: Size,
+  edit piece: List<u8>,
+  edit rows: List<u8>,
+) {
+  rows.clear()
+  rows.reserve_exact(8 * words_for(layout.width) * (bottom - top))
+  rows_per_piece = piece_bytes.ceil_div(layout.line_bytes())
+  for y in top..bottom by rows_per_piece {
+    read_rows(file, layout, y, min(y + rows_per_piece, bottom), edit piece)
+    for line in piece.chunks(layout.line_bytes()) {
+      if line.size > layout.width and line[layout.width..] != layout.ending { fail Irregular {} }
+      if text_grid.pack_cells(line[..layout.width], edit rows) is not none { fail Irregular {} }
+    }
+  }
 }
 
 fn read_rows(file: io.File, layout: Layout, top: Size, bottom: Size, edit bytes: List<u8>) {

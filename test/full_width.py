@@ -20,6 +20,12 @@ def run(*arguments, exit_code=0):
     return result.stdout
 
 
+def complaint(name):
+    result = subprocess.run([os.environ["PROGRAM"], name], capture_output=True, text=True)
+    assert (result.returncode, result.stdout) == (2, ""), (name, result.returncode, result.stderr)
+    return result.stderr
+
+
 def save_picture(name, width, rows):
     with open(name, "wb") as file:
         file.write(b"P4 %d %d\n" % (width, len(rows)))
@@ -58,7 +64,27 @@ report = run("twill.txt", "--shafts", "16")
 assert "repeat: 16 ends, 16 rows\nshafts: 16 needed" in report
 assert changed_crossings(report, rows) == 0
 
-# The same with 300 slips of the pen, which are just what the merges should undo.
+# Several cores read a file at once, and a pipe is read in order. They all have to agree.
+noise = [random.getrandbits(4000) for _ in range(1000)]
+text = "".join(f"{row:04000b}\r\n" for row in noise).encode()
+with open("noise.txt", "wb") as file:
+    file.write(text)
+piped = subprocess.run([os.environ["PROGRAM"]], input=text, capture_output=True).stdout.decode()
+assert changed_crossings(piped, noise) == 0
+for cores in ["1", "2", "8"]:
+    os.environ["STET_CORES"] = cores
+    assert run("noise.txt") == piped
+del os.environ["STET_CORES"]
+
+# Whichever core comes on a fault first, it's the file's first that's reported.
+with open("noise.txt", "r+b") as file:
+    for line in [1000, 513, 512]:
+        file.seek((line - 1) * 4002 + 6)
+        file.write(b"?")
+        file.flush()
+        assert f"line {line}, column 7: expected" in complaint("noise.txt")
+
+# The twill with 300 slips of the pen, which are just what the merges should undo.
 for end in random.sample(range(8192), 300):
     rows[random.randrange(2048)] ^= 1 << end
 save_picture("slips.pbm", 8192, rows)
