@@ -8,10 +8,10 @@ import ./pattern { Pattern, numbers }
 import ./shaft_search { default_effort }
 import ./swaps { Part }
 
-// This search keeps the distance from every shaft to every kept one, in narrow numbers. So the
-// plain search does the patterns and looms that are larger than this.
+// This search counts in narrow numbers, and has a table of the distance from every shaft to every
+// kept one. The plain search takes over where those wouldn't fit, or the table would pass 32 MB.
 const max_crossings = (1 << 31) - 1
-const max_keep = 256
+const max_table_size = 1 << 24
 
 const default_part_size = 1024
 const deals_per_part = 16
@@ -31,7 +31,9 @@ pub fn homes(
 ) -> List<Home> {
   require ends_on.size == models.size, 1 <= keep <= models.size, part_size >= 1
 
-  if drawn.height > max_height or ends_on.sum() > max_crossings / drawn.height or keep > max_keep {
+  if drawn.height > max_height
+      or ends_on.sum() > max_crossings / drawn.height
+      or keep > max_table_size / models.size {
     return plain_homes(drawn, models, ends_on, keep, effort)
   }
 

@@ -44,6 +44,23 @@ test "a pattern that's wider than a stretch or a part gets the plain search's ho
   check_homes(figured_cells(1100, 70, 1), 6, 500_000, default_part_size)
 }
 
-test "the sizes at which the plain search takes over" {
-  check_homes(random_cells(300, 12, 1), each(max_keep, max_keep + 1), 20_000, default_part_size)
+test "nearly all the shafts can be kept" {
+  check_homes(random_cells(300, 12, 1), each(256, 257), 20_000, default_part_size)
+}
+
+test "the tallest pattern that's searched in batches, and the next" {
+  height = max_height + each(0, 1)
+
+  // The first two ends are opposites, and the others are a cell away from them.
+  cells =
+    List.filled_by(height, y => [true, false, y != height - 1, y == height - 1, y != 0].list())
+  check_homes(cells, 2, default_effort, default_part_size)
+}
+
+test "more crossings than the narrow sums can hold" {
+  drawn = pattern_of(random_cells(20, 64, 1))
+  scale = each(17, 24)
+  ends_on = List.filled_by(20, shaft => Size((1 + shaft) << scale))
+  expect homes(drawn, numbers(20), ends_on, 3)
+    == plain_homes(drawn, numbers(20), ends_on, 3, default_effort)
 }
