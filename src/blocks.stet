@@ -1,5 +1,4 @@
 // Transposes blocks of 64 by 64 bits, several at a time.
-import hint
 import cpu/simd512
 
 // Neighboring blocks are transposed at once, one in each vector lane. Eight words are a cache line.
@@ -11,7 +10,6 @@ pub type Blocks = [[u64; lanes]; 64]
 // Six rounds of swaps transpose a block. They're done three at a time, on the eight rows that those
 // three bring together, so that the rows can stay in registers.
 pub simd fn transpose(edit blocks: Blocks) {
-  hint.no_inline()
   simd512.enable()
   for first in 0..8 { swap_among(edit blocks, first, 8, wide_masks) }
   for group in 0..8 { swap_among(edit blocks, 8 * group, 1, narrow_masks) }

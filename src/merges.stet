@@ -23,16 +23,14 @@ pub fn propose(drawn: Pattern, draft: Draft, loom: ShaftCount) -> Proposal {
   for shaft in draft.threading { ends_on[shaft] += 1 }
   homes = batch_search.homes(drawn, draft.models, ends_on, loom)
 
-  var in_new_order = List<Size>()
-  in_new_order.reserve_exact(count)
-  for are_kept in [true, false] {
-    for shaft, home in homes {
-      if (home.shaft == shaft) == are_kept { in_new_order.push(shaft) }
-    }
+  var in_new_order = List.filled(count, Size(0)), new_number = List.filled(count, Size(0))
+  var kept: Size = 0
+  for shaft, home in homes {
+    is_kept = home.shaft == shaft
+    number = if is_kept { kept } else { loom + shaft - kept }
+    (in_new_order[number], new_number[shaft]) = (shaft, number)
+    kept += Int(is_kept)
   }
-
-  var new_number = List.filled(count, Size(0))
-  for number, shaft in in_new_order { new_number[shaft] = number }
 
   Proposal {
     exact: Draft {

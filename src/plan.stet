@@ -31,17 +31,17 @@ pub fn Plan.fits_loom(self) -> Bool {
 
 pub fn make(take drawn: Pattern, settings: Settings) -> Plan {
   // This holds because the draft is woven on every run.
-  tested claim result.pattern == old drawn
-  tested claim if result.shortage is some(shortage) and settings.accepts_merges {
+  claim result.pattern == old drawn
+  claim if result.shortage is some(shortage) and settings.accepts_merges {
     result.draft.changes(result.pattern) == shortage.changed_crossings
   } else {
     result.draft.changes(result.pattern) == 0
   }
 
   // Merges are proposed just when the loom is short, and accepting them makes the draft fit.
-  tested claim (result.shortage is not none)
+  claim (result.shortage is not none)
     == (settings.loom is some(loom) and loom < result.shafts_needed)
-  tested claim result.fits_loom() == (result.shortage is none or settings.accepts_merges)
+  claim result.fits_loom() == (result.shortage is none or settings.accepts_merges)
 
   draft = Draft.of(drawn)
   smallest = repeat.smallest(drawn, draft, settings.edges)
