@@ -1,7 +1,7 @@
 // Makes the very same choice of shafts as `shaft_search`, but tries a batch of newcomers at once.
 import parallel
 import random
-import ./distances { Batch, lanes, max_height }
+import ./distances { Batch, lanes, max_chain_size, max_height }
 import ./first_choice
 import ./grid { count_differences }
 import ./pattern { Pattern, numbers }
@@ -11,6 +11,7 @@ import ./swaps { Part }
 // This search counts in narrow numbers, and has a table of the distance from every shaft to every
 // kept one. The plain search takes over where those wouldn't fit, or the table would pass 32 MB.
 const max_crossings = (1 << 31) - 1
+const max_ends_on_shaft = (1 << 16) - 1
 const max_table_size = 1 << 24
 
 const default_part_size = 1024
@@ -29,10 +30,13 @@ pub fn homes(
   effort: Int = default_effort,
   part_size: Size = default_part_size,
 ) -> List<Home> {
-  require ends_on.size == models.size, 1 <= keep <= models.size, part_size >= 1
+  require ends_on.size == models.size,
+    1 <= keep <= models.size,
+    1 <= part_size <= max_chain_size / 2
 
   if drawn.height > max_height
       or ends_on.sum() > max_crossings / drawn.height
+      or ends_on.any(ends => ends > max_ends_on_shaft)
       or keep > max_table_size / models.size {
     return plain_homes(drawn, models, ends_on, keep, effort)
   }

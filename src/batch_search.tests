@@ -57,10 +57,10 @@ test "the tallest pattern that's searched in batches, and the next" {
   check_homes(cells, 2, default_effort, default_part_size)
 }
 
-test "more crossings than the narrow sums can hold" {
-  drawn = pattern_of(random_cells(20, 64, 1))
-  scale = each(17, 24)
-  ends_on = List.filled_by(20, shaft => Size((1 + shaft) << scale))
+test "the most ends and crossings that narrow numbers can hold, and more" {
+  drawn = pattern_of(random_cells(20, each(64, 1638, 1639), 1))
+  most = max_ends_on_shaft + each(0, 1)
+  ends_on = List.filled_by(20, shaft => Size(most - shaft % 2))
   expect homes(drawn, numbers(20), ends_on, 3)
     == plain_homes(drawn, numbers(20), ends_on, 3, default_effort)
 }

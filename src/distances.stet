@@ -14,10 +14,14 @@ pub const lanes = 32
 pub type Distances = [u16; lanes]
 pub const max_height = (1 << 15) - 1
 
+// Says that a row now has some cell, as 2 + 2 * row + cell. Zero is no flip at all.
+type Flip = u16
+const flips_per_step = 6
+
 pub type Batch {
   bands: List<[u64; lanes]>,
 
-  // Item 2 * y + cell has a bit for each lane whose row y isn't that cell.
+  // For each `Flip`, a bit for each lane whose row isn't that cell.
   unlike: List<u32>,
 }
 
@@ -27,11 +31,11 @@ pub simd fn Batch.new(drawn: Pattern, ends: [Size]) -> Batch {
 
   simd512.enable()
   var bands = List.filled(drawn.band_count(), [u64(0); lanes])
-  var unlike = List.filled(128 * bands.size, u32(0))
+  var unlike = List.filled(2 + 128 * bands.size, u32(0))
   for number in 0..bands.size {
     band = drawn.band(number)
     for lane, end in ends { bands[number][lane] = band[end] }
-    edit pairs = unlike.chunk(number, 128)
+    edit pairs = unlike[2..].chunk(number, 128)
     for quarter in 0..4 {
       var cells = [u16(0); lanes]
       for lane in 0..lanes {
@@ -52,15 +56,27 @@ pub simd fn Batch.new(drawn: Pattern, ends: [Size]) -> Batch {
 // A sequence of columns. Each is given by its flips from the one before, or whole if that's
 // shorter.
 pub type Chain {
-  flip_counts: List<u16> = [],  // for each column, or 0 if it's given whole
-  flips: List<u16> = [],        // twice the row, plus the new cell
-  whole: List<u64> = [],
+  size: Size = 0,
+  links: List<Link> = [],
+  whole: List<u64> = [],  // a column for each link
+  steps: List<Step> = [],
 }
+
+// A column that's given whole, by its place in the chain, and how many steps lead on from it.
+type Link { place: Size, step_count: Size = 0 }
+
+// Some of the flips that lead to the column at a place. A step is always the same amount of work,
+// since a loop whose length changed with each column would take twice as long.
+type Step { flips: [Flip; flips_per_step], count: u16, place: u16 }
+
+pub const max_chain_size = 1 << 16
 
 // Measuring this many flips takes about as long as measuring a word.
 const flips_per_word = 4
 
 pub fn Chain.new(drawn: Pattern, ends: [Size]) -> Chain {
+  require ends.size <= max_chain_size
+
   var chain = Chain {}, last = List<u64>()
   for some_ends in ends.chunks(64) {
     columns = drawn.columns(some_ends)
@@ -76,68 +92,80 @@ pub fn Chain.new(drawn: Pattern, ends: [Size]) -> Chain {
 
 // `before` is empty for the first column.
 simd fn Chain.add(edit self, column: [u64], before: [u64]) {
+  place = @size
+  @size += 1
   count = if before.is_empty() { 0 } else { count_differences(column, before) }
   if not (1 <= count <= flips_per_word * column.size) {
-    @flip_counts.push(0)
+    @links.push(Link { place })
     return @whole.extend(column)
   }
 
-  @flip_counts.push(u16(count))
+  @links[@links.size - 1].step_count += count.ceil_div(flips_per_step)
+  empty = Step { flips: [0; flips_per_step], count: 0, place: u16(place) }
+  @steps.push(empty)
   for number, word in column {
     var flipped = word ^ before[number]
     while flipped != 0 {
       bit = masks.first_set_bit(flipped)
-      @flips.push(u16(2 * (64 * number + bit) + Int((word >> bit) & 1)))
       flipped = masks.clear_first_set_bit(flipped)
+      if @steps[@steps.size - 1].count == flips_per_step { @steps.push(empty) }
+      edit step = @steps[@steps.size - 1]
+      step.flips[step.count] = u16(2 + 2 * (64 * number + bit) + Int((word >> bit) & 1))
+      step.count += 1
     }
   }
 }
 
-// Sets an item of `found` for each column. Every true distance fits its lane, so it doesn't matter
-// if the steps toward it wrap.
+// Sets an item of `found` for each column.
 pub simd fn Chain.measure(self, batch: Batch, edit found: [Distances]) {
   simd512.enable()
-  var distances: Distances = [0; lanes], flips = @flips[..], whole = @whole[..]
+  var steps = @steps[..]
   unlike = batch.unlike[..]
-  for i, count in @flip_counts {
-    if count == 0 {
-      distances = measure_whole(whole[..batch.bands.size], batch.bands)
-      whole = whole[batch.bands.size..]
-    } else {
-      // Each flip is a step away from the lanes that are unlike its new cell, and toward the
-      // others.
-      for flip in flips[..count] {
-        away = unlike[flip]
-        for lane in 0..lanes {
-          distances[lane] = if (away >> lane) & 1 == 1 {
-            distances[lane] +% 2
-          } else {
-            distances[lane]
-          }
-        }
-      }
+  for number, link in @links {
+    var distances = measure_whole(@whole.chunk(number, batch.bands.size), batch.bands)
+    found[link.place] = distances
 
-      for lane in 0..lanes { distances[lane] = distances[lane] -% count }
-      flips = flips[count..]
+    // Each flip is a move away from the lanes that are unlike its new cell, and toward the rest.
+    for step in steps[..link.step_count] {
+      away = count_unlike(step.flips, unlike)
+      for lane in 0..lanes { distances[lane] += 2 * away[lane] }
+      for lane in 0..lanes { distances[lane] -= step.count }
+      found[step.place] = distances
     }
 
-    found[i] = distances
+    steps = steps[link.step_count..]
   }
+}
+
+inline fn count_unlike(flips: [Flip; flips_per_step], unlike: [u32]) -> Distances {
+  var counts: Distances = [0; lanes]
+  for i in 0..flips_per_step {
+    invariant every lane in 0..lanes { counts[lane] <= i }
+
+    bits = unlike[flips[i]]
+    var ones: Distances = [1; lanes]
+    for lane in 0..lanes {
+      ones[lane] = if (bits >> lane) & 1 == 1 { ones[lane] } else { 0 }
+    }
+
+    for lane in 0..lanes { counts[lane] += ones[lane] }
+  }
+
+  counts
 }
 
 inline fn measure_whole(column: [u64], bands: [[u64; lanes]]) -> Distances {
   require column.size == bands.size
 
-  var counts = [[u64(0); 8]; lanes / 8]
+  var counts = [0; lanes]
   for number, word in column {
-    for part in 0..lanes / 8 {
-      for k in 0..8 {
-        counts[part][k] = counts[part][k] +% u64((bands[number][8 * part + k] ^ word).count_ones())
-      }
-    }
+    invariant every lane in 0..lanes { 0 <= counts[lane] <= 64 * number }
+
+    words = bands[number]
+    for lane in 0..lanes { counts[lane] += (words[lane] ^ word).count_ones() }
   }
 
   var distances: Distances = [0; lanes]
-  for lane in 0..lanes { distances[lane] = u16.wrap(counts[lane / 8][lane % 8]) }
+  for lane in 0..lanes { distances[lane] = u16(counts[lane]) }
   distances
 }

@@ -7,7 +7,7 @@ import ./pattern { Pattern }
 pub data FirstChoice { kept: List<Size>, nearest: List<Size> }
 
 // What's known of the ends in one stretch of the pattern. Only a shaft's model has any weight.
-type Stretch { first: Size, weights: List<u32>, distances: List<u16>, nearest: List<u16> }
+type Stretch { first: Size, weights: List<u16>, distances: List<u16>, nearest: List<u16> }
 
 const ends_per_stretch = 1024
 
@@ -19,14 +19,14 @@ pub fn make(drawn: Pattern, models: [Size], ends_on: [Size], keep: Size) -> Firs
     size = min(ends_per_stretch, drawn.width - first)
     Stretch {
       first,
-      weights: List.filled(size, u32(0)),
+      weights: List.filled(size, u16(0)),
       distances: List.filled(size, u16(drawn.height + 1)),
       nearest: List.filled(size, u16(0)),
     }
   })
 
   for shaft, end in models {
-    stretches[end / ends_per_stretch].weights[end % ends_per_stretch] = u32(ends_on[shaft])
+    stretches[end / ends_per_stretch].weights[end % ends_per_stretch] = u16(ends_on[shaft])
   }
 
   var kept = List<Size>(), bids = stretches.map(stretch => stretch.costliest())
@@ -49,14 +49,13 @@ pub fn make(drawn: Pattern, models: [Size], ends_on: [Size], keep: Size) -> Firs
 
 type Bid { end: Size, cost: Int }
 
-// The products fit, since no pattern that comes here has 2^31 crossings.
 simd fn Stretch.costliest(self) -> Bid {
   simd512.enable()
   (weights, distances) = (@weights[..], @distances[..@weights.size])
   var highest: u32 = 0
-  for i in 0..weights.size { highest = max(highest, weights[i] *% u32(distances[i])) }
+  for i in 0..weights.size { highest = max(highest, u32(weights[i]) * u32(distances[i])) }
   for i in 0..weights.size {
-    if weights[i] *% u32(distances[i]) == highest {
+    if u32(weights[i]) * u32(distances[i]) == highest {
       return Bid { end: @first + i, cost: Int(highest) }
     }
   }
@@ -71,13 +70,13 @@ simd fn Stretch.offer(edit self, drawn: Pattern, column: [u64], slot: u16) {
   edit counts = all_counts[..size]
   for number, word in column {
     band = drawn.band(number)[@first..@first + size]
-    for i in 0..size { counts[i] = counts[i] +% u64((band[i] ^ word).count_ones()) }
+    for i in 0..size { counts[i] += u64((band[i] ^ word).count_ones()) }
   }
 
   edit distances = @distances[..size]
   edit nearest = @nearest[..size]
   for i in 0..size {
-    distance = u16.wrap(counts[i])
+    distance = u16(counts[i])
     nearest[i] = if distance < distances[i] { slot } else { nearest[i] }
     distances[i] = min(distances[i], distance)
   }

@@ -1,8 +1,5 @@
 // Works out, for some of the shafts, what each swap of a kept shaft for a newcomer would cost them.
 // A slot is a place in the list of kept shafts.
-//
-// The sums wrap so that they can be vector code. No pattern that comes here has 2^31 crossings, so
-// they never really do.
 import masks
 import cpu/simd512
 import ./distances { Batch, Chain, Distances, lanes }
@@ -21,7 +18,7 @@ type Choices {
 
 pub type Part {
   pub readonly shafts: List<Size>,
-  ends_on: List<u32>,
+  ends_on: List<u16>,
   chain: Chain,
   keep: Size,
   to_kept: List<Distances>,       // for each block, from its shafts to each slot
@@ -60,7 +57,7 @@ pub fn Part.new(
 
   Part {
     shafts,
-    ends_on: shafts.map(shaft => u32(ends_on[shaft])),
+    ends_on: shafts.map(shaft => u16(ends_on[shaft])),
     chain,
     keep,
     choices: List.filled_by(blocks, block => choose(to_kept.chunk(block, keep))),
@@ -114,39 +111,48 @@ pub simd fn Part.consider(edit self, newcomers: Batch) {
   @losses.fill([0; lanes])
   var gains: Costs = [0; lanes]
   for index, ends in @ends_on {
-    add_costs(
-      edit gains,
-      edit @losses,
-      @to_newcomers[index],
-      @choices[index / lanes],
-      index % lanes,
-      ends,
-    )
+    (choices, lane) = (@choices[index / lanes], index % lanes)
+    add(edit gains, choices.gain(lane, @to_newcomers[index], ends))
+    add(edit @losses[choices.best_slot[lane]], choices.loss(lane, @to_newcomers[index], ends))
   }
 
   @gains = gains
 }
 
-// Adds what one shaft, which is in this lane of `choices`, stands to gain and lose.
-inline fn add_costs(
-  edit gains: Costs,
-  edit losses: [Costs],
-  distances: Distances,
-  choices: Choices,
-  lane: Int,
-  ends: u32,
-) {
-  (best, second) = (choices.best[lane], choices.second[lane])
-  var gain: Distances = [0; lanes], loss: Distances = [0; lanes]
-  for i in 0..lanes {
-    with_newcomer = min(distances[i], best)
-    gain[i] = best -% with_newcomer
-    loss[i] = min(distances[i], second) -% with_newcomer
+// What the shaft in this lane would gain by each newcomer.
+inline fn Choices.gain(self, lane: Int, to_newcomers: Distances, ends: u16) -> Costs {
+  best = @best[lane]
+  var rows: Distances = [0; lanes]
+  for i in 0..lanes { rows[i] = best - min(to_newcomers[i], best) }
+  crossings(rows, ends)
+}
+
+// What it would then lose without its best choice.
+inline fn Choices.loss(self, lane: Int, to_newcomers: Distances, ends: u16) -> Costs {
+  (best, second) = (@best[lane], @second[lane])
+  var rows: Distances = [0; lanes]
+  for i in 0..lanes { rows[i] = max(min(to_newcomers[i], second), best) - best }
+  crossings(rows, ends)
+}
+
+inline fn crossings(rows: Distances, ends: u16) -> Costs {
+  var costs: Costs = [0; lanes]
+  for i in 0..lanes { costs[i] = u32(rows[i]) }
+
+  // Where there are many shafts most have one end, and multiplying is slow.
+  if ends != 1 {
+    for i in 0..lanes { costs[i] = u32(rows[i]) * u32(ends) }
   }
 
-  edit slot_losses = losses[choices.best_slot[lane]]
-  for i in 0..lanes { gains[i] = gains[i] +% ends *% u32(gain[i]) }
-  for i in 0..lanes { slot_losses[i] = slot_losses[i] +% ends *% u32(loss[i]) }
+  costs
+}
+
+inline fn add(edit total: Costs, costs: Costs) {
+  for i in 0..lanes { total[i] += costs[i] }
+}
+
+inline fn subtract(edit total: Costs, costs: Costs) {
+  for i in 0..lanes { total[i] -= costs[i] }
 }
 
 // Puts the newcomer that's in this lane of the batch into a slot.
@@ -181,9 +187,11 @@ pub simd fn Part.swap(edit self, newcomer: Int, slot: u16) {
     while changed != 0 {
       lane = masks.first_set_bit(changed)
       changed = masks.clear_first_set_bit(changed)
-      ends = @ends_on[lanes * block + lane]
-      add_costs(edit gains, edit @losses, to_newcomers[lane], before, lane, 0 -% ends)
-      add_costs(edit gains, edit @losses, to_newcomers[lane], after, lane, ends)
+      (to_each, ends) = (to_newcomers[lane], @ends_on[lanes * block + lane])
+      subtract(edit gains, before.gain(lane, to_each, ends))
+      add(edit gains, after.gain(lane, to_each, ends))
+      subtract(edit @losses[before.best_slot[lane]], before.loss(lane, to_each, ends))
+      add(edit @losses[after.best_slot[lane]], after.loss(lane, to_each, ends))
     }
   }
 
