@@ -109,6 +109,10 @@ fn find_layout(file: io.File, size: Int) -> Layout? {
   width = try Dimension.of(line.size + 1 - ending.size - start)
   height = try Dimension.of((size - start + ending.size) / (width + ending.size))
 
+  // A file that's no pattern at all is given up on before any memory is set aside for it.
+  var first_row = List<u8>()
+  if text_grid.pack_cells(line[start..start + width], edit first_row) is not none { return none }
+
   // Only line endings may follow the last row's cells.
   end = start + height * (width + ending.size) - ending.size
   rest = try file.read_exact(end, size - end)

@@ -40,7 +40,7 @@ test "a damaged file is never read in bands as anything but what it is in order"
   text = drawn(cells)
   file = each(concat([text]), concat([text.replace("\n", "\r\n")]), picture(cells))
   for at in 0..file.size {
-    // Damage is tried near the ends of the file and of its first band.
+    // Damage is tried near the file's two ends. The first band stops near the last of them.
     if 12 <= at < file.size - 16 { continue }
 
     var damaged: List<List<u8>> = [file[..at].list(), concat([file[..at], file[at + 1..]])]
