@@ -43,18 +43,22 @@ and doesn't depend on the other merges. Until you accept them, the draft is the 
 The exit code is 0 if the draft fits the loom, even with loose threads, 1 if it needs more shafts, 2
 for a bad pattern or option, and 3 if the output couldn't be written.
 
-On four cores, 8,192 ends by 2,048 rows take about 20 ms, and up to 150 ms with merges for 24 shafts.
-16,384 by 16,384 take 0.1 to 0.9 s and under 200 MB.
+## How fast it is
+On four cores, a towel of 8,192 ends by 2,048 rows takes 2 to 5 ms as a picture, and about 2 ms more
+as text. Merges for 24 shafts add up to 6 ms, if nearly every column differs. It needs 5 to 7 MB.
+16,384 by 16,384 cells of noise take 50 to 100 ms and about 80 MB with merges. A pipe is read on one
+core, so name a file if you can.
+
+`bench/load.py OLD NEW` times two builds on such towels, and checks that their reports agree.
 
 ## How sure it is
 **Proved**
-- Two columns are put in one group just when they're identical. Transposing the pattern into columns,
-  and giving each group one shaft, are only tested.
+- When rows are compared to find the repeat, two are put in one group just when they're identical.
 - Merges are proposed just when the loom has fewer shafts than were found to be needed. The draft
   fits the loom just when none were needed, or they were accepted.
 - The period that's found for a sequence of ends or rows does repeat it. With `--cropped` it's the
   shortest that does, and otherwise it divides the sequence evenly. Making the repeat from the two
-  periods is only tested.
+  periods is only tested, and so is stopping early when a sample of the ends doesn't repeat.
 
 **Checked on every run,** by weaving the draft before it's printed
 - Unless merges are accepted, the draft reproduces the pattern exactly.
@@ -62,11 +66,14 @@ On four cores, 8,192 ends by 2,048 rows take about 20 ms, and up to 150 ms with 
 
 **Only tested,** mostly against plain versions that go a cell at a time
 - The transpose and the weaving, which those checks rely on.
-- Reading patterns, refusing damaged ones, and printing. Tests weave the printed report, at full
-  width too.
+- That identical columns share a shaft, so that no more shafts are said to be needed than are. They're
+  matched by a hash, and if weaving shows that it joined two different ones, they're compared whole.
+- Reading patterns, in order or on several cores, refusing damaged ones, and printing. Tests weave
+  the printed report, at full width too.
 - Each single merge's count.
 - Loose threads, within the repeat and across its edges.
 - That no smaller repeat divides the pattern evenly.
+- That the fast search for merges chooses just what the plain one does.
 - That the merges do little damage. On small patterns, no swap of a kept shaft for a dropped one would
   change fewer crossings. That isn't always the least possible, and on a pattern with many hundreds of
   different columns, the search stops after a fixed amount of work.

@@ -1,4 +1,4 @@
-// A rectangle of bits, such as a pattern, in which a set bit means that the warp lies on top.
+// A rectangle of bits, such as some of a pattern's rows or columns.
 
 // Each row is packed into whole words, with its first cell in the lowest bit of its first word. The
 // bits after a row's last cell are always zero, so rows can be compared a word at a time.

@@ -5,6 +5,9 @@
 // picks shafts greedily, and then swaps a kept one for a dropped one for as long as that helps, in
 // the manner of Schubert and Rousseeuw's FasterPAM. It keeps no table of distances between all
 // shafts.
+//
+// This plain version defines the answer. `batch_search` is tested against it, and does most of the
+// real work, so a change here needs the same change there.
 import random
 import ./grid { Grid, count_differences, words_for }
 
