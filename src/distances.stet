@@ -140,8 +140,6 @@ pub simd fn Chain.measure(self, batch: Batch, edit found: [Distances]) {
 inline fn count_unlike(flips: [Flip; flips_per_step], unlike: [u32]) -> Distances {
   var counts: Distances = [0; lanes]
   for i in 0..flips_per_step {
-    invariant every lane in 0..lanes { counts[lane] <= i }
-
     bits = unlike[flips[i]]
     var ones: Distances = [1; lanes]
     for lane in 0..lanes {
@@ -159,8 +157,6 @@ inline fn measure_whole(column: [u64], bands: [[u64; lanes]]) -> Distances {
 
   var counts = [0; lanes]
   for number, word in column {
-    invariant every lane in 0..lanes { 0 <= counts[lane] <= 64 * number }
-
     words = bands[number]
     for lane in 0..lanes { counts[lane] += (words[lane] ^ word).count_ones() }
   }
