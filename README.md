@@ -46,8 +46,8 @@ for a bad pattern or option, and 3 if the output couldn't be written.
 ## How fast it is
 On four cores, a towel of 8,192 ends by 2,048 rows takes 2 to 5 ms as a picture, and about 2 ms more
 as text. Merges for 24 shafts add up to 6 ms, if nearly every column differs. It needs 5 to 7 MB.
-16,384 by 16,384 cells of noise take 50 to 100 ms and about 80 MB with merges. A pipe is read on one
-core, so name a file if you can.
+16,384 by 16,384 takes 40 to 100 ms and up to about 80 MB, unless there are a great many loose threads
+to list. A pipe is read on one core, so name a file if you can.
 
 `bench/load.py OLD NEW` times two builds on such towels, and checks that their reports agree.
 
