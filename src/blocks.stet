@@ -9,16 +9,18 @@ pub const lanes = 8
 // Item [y][lane] is row y of that lane's block, with its first cell in the lowest bit.
 pub type Blocks = [[u64; lanes]; 64]
 
+pub spec fn is_transpose(before: Blocks, after: Blocks) -> Bool {
+  every lane in 0..lanes {
+    every y in 0..64 {
+      every x in 0..64 { has_bit(after[y][lane], x) == has_bit(before[x][lane], y) }
+    }
+  }
+}
+
 // Six rounds of swaps transpose a block. They're done three at a time, on the eight rows that those
 // three bring together, so that the rows can stay in registers.
 pub simd fn transpose(edit blocks: Blocks) {
-  claim every lane in 0..lanes {
-    every y in 0..64 {
-      every x in 0..64 {
-        has_bit(blocks[y][lane], x) == has_bit((old blocks)[x][lane], y)
-      }
-    }
-  }
+  claim is_transpose(old blocks, blocks)
 
   simd512.enable()
   for first in 0..8 {

@@ -5,15 +5,63 @@
 // alone, and a loop over its ends is a vector loop.
 import cpu/simd512
 import ./blocks { Blocks, lanes }
-import ./grid { Grid, words_for }
+import ./grid { Grid, packed_cell, word_at, words_for }
+
+part proofs/pattern
 
 pub type Dimension = Size where it >= 1
 
 pub type Pattern { pub readonly width: Dimension, pub readonly height: Dimension, words: List<u64> }
+  claim @words.size == words_for(@height) * @width
+  claim every end in 0..@width {
+    every row in @height..64 * words_for(@height) { not @is_up(end, row) }
+  }
 
-// `words` has the bands from the top down, as `add_band` makes them.
+// Whether the warp lies on top at a crossing. Every claim about a pattern is in terms of this.
+pub spec fn Pattern.is_up(self, end: Int, row: Int) -> Bool {
+  banded_cell(@words, @width, end, row)
+}
+
+// The same, for words that aren't a pattern yet.
+pub spec fn banded_cell(words: [u64], width: Int, end: Int, row: Int) -> Bool {
+  0 <= row and has_bit(word_at(words, width, row / 64, end), row % 64)
+}
+
+pub spec fn Pattern.word(self, band: Int, end: Int) -> u64 { word_at(@words, @width, band, end) }
+
+// `words` has the bands from the top down, as `add_band` makes them. Any bits below the last row
+// are dropped.
 pub fn Pattern.new(width: Dimension, height: Dimension, take words: List<u64>) -> Pattern {
   require words.size == words_for(height) * width
+  claim result.width == width and result.height == height
+  claim every end in 0..width {
+    every row in 0..height {
+      result.is_up(end, row) == banded_cell(old words, width, end, row)
+    }
+  }
+
+  if height % 64 != 0 {
+    last = height / 64
+    rows_in_last_band = (u64(1) << (height % 64)) - 1
+    proof grid.low_bits(height % 64)
+    for end in 0..width {
+      invariant words.size == (old words).size
+      invariant every band in 0..last + 1 {
+        every at in 0..width {
+          word_at(words, width, band, at)
+            == if band == last and at < end {
+              word_at(old words, width, band, at) & rows_in_last_band
+            } else {
+              word_at(old words, width, band, at)
+            }
+        }
+      }
+
+      spec before = words
+      words[last * width + end] &= rows_in_last_band
+      proof grid.one_word_changed(before, words, width, last, end)
+    }
+  }
 
   Pattern { width, height, words }
 }
@@ -22,7 +70,10 @@ pub fn Pattern.band_count(self) -> Size { words_for(@height) }
 
 pub fn Pattern.band(self, number: Int) -> [u64] {
   require 0 <= number < @band_count()
+  claim result.size == @width
+  claim every end in 0..@width { result[end] == @word(number, end) }
 
+  proof grid.row_words(@words, @width, @band_count(), number)
   @words.chunk(number, @width)
 }
 
@@ -87,15 +138,37 @@ pub fn Pattern.select(self, ends: [Size]) -> Pattern {
 
 // Returns a row for each of these ends, which has that end's column.
 pub fn Pattern.columns(self, ends: [Size]) -> Grid {
+  claim result.width == @height and result.height == ends.size
+  claim every i in 0..ends.size {
+    every row in 0..@height { result.cell(row, i) == @is_up(ends[i], row) }
+  }
+
   stride = @band_count()
   var words = List.filled(ends.size * stride, u64(0))
 
   // Bands are often a power of two apart, so a cache can't hold a line from each of them at once.
-  for first in 0..ends.size by 64 {
+  for batch_number in 0..words_for(ends.size) {
+    invariant words.size == ends.size * stride
+    invariant has_columns(self, ends, words, 0, min(64 * batch_number, ends.size), stride)
+
+    first = 64 * batch_number
     batch = ends[first..].first_items(64)
     for number in 0..stride {
+      invariant words.size == ends.size * stride
+      invariant has_columns(self, ends, words, 0, first, stride)
+      invariant has_columns(self, ends, words, first, first + batch.size, number)
+
       band = @band(number)
-      for i, end in batch { words[(first + i) * stride + number] = band[end] }
+      for i, end in batch {
+        invariant words.size == ends.size * stride
+        invariant has_columns(self, ends, words, 0, first, stride)
+        invariant has_columns(self, ends, words, first, first + batch.size, number)
+        invariant has_columns(self, ends, words, first, first + i, number + 1)
+
+        spec before = words
+        words[(first + i) * stride + number] = band[end]
+        proof grid.one_word_changed(before, words, stride, first + i, number)
+      }
     }
   }
 
@@ -105,34 +178,125 @@ pub fn Pattern.columns(self, ends: [Size]) -> Grid {
 // Returns the rows of some bands, as they'd be if the pattern had only these ends, in this order.
 pub simd fn Pattern.rows(self, first_band: Size, band_count: Size, ends: [Size]) -> Grid {
   require first_band + band_count <= @band_count()
+  claim result.width == ends.size
+  claim result.height == max(min(64 * band_count, @height - 64 * first_band), 0)
+  claim every y in 0..result.height {
+    every x in 0..ends.size { result.cell(x, y) == @is_up(ends[x], 64 * first_band + y) }
+  }
 
   stride = words_for(ends.size)
   height = max(min(64 * band_count, @height - 64 * first_band), 0)
   var words = List.filled(height * stride, u64(0)), tile: Blocks = [[0; lanes]; 64]
-  for top in 0..height by 64 {
-    band = @band(first_band + top / 64)
-    for first in 0..stride by lanes {
+  for number in 0..words_for(height) {
+    invariant words.size == height * stride
+    invariant has_rows(self, first_band, ends, words, 0, min(64 * number, height), stride)
+
+    top = 64 * number
+    band = @band(first_band + number)
+    for group in 0..stride.ceil_div(lanes) {
+      invariant words.size == height * stride
+      invariant has_rows(self, first_band, ends, words, 0, top, stride)
+      invariant has_rows(self, first_band, ends, words, top, min(top + 64, height), lanes * group)
+
+      first = lanes * group
       used_lanes = min(lanes, stride - first)
-      for lane in 0..used_lanes {
-        for x, end in ends[64 * (first + lane)..].first_items(64) { tile[x][lane] = band[end] }
-      }
-
+      gather(edit tile, band, ends, first, used_lanes)
+      spec gathered = tile
       blocks.transpose(edit tile)
-      for y in 0..min(64, height - top) {
-        at = (top + y) * stride + first
-
-        // A copy whose size is a constant is a vector move, and not a call.
-        if used_lanes == lanes {
-          words[at..at + lanes].copy_from(tile[y])
-        } else {
-          words[at..at + used_lanes].copy_from(tile[y][..used_lanes])
-        }
+      spec before = words
+      store(edit words, stride, top, min(64, height - top), first, tile, used_lanes)
+      prove has_rows(self, first_band, ends, words, top, min(top + 64, height), first + lanes) by {
+        tile_is_stored(
+          self,
+          first_band,
+          ends,
+          before,
+          words,
+          number,
+          min(top + 64, height),
+          first,
+          gathered,
+          tile,
+        )
       }
     }
   }
 
   // This drops the cells after the last end, which are left over from the tile before.
   Grid(ends.size, height, words)
+}
+
+// Puts the words of 64 ends in each lane, starting with the lane for word `first` of a row.
+inline fn gather(edit tile: Blocks, band: [u64], ends: [Size], first: Size, used_lanes: Size) {
+  claim every i in 64 * first..min(64 * (first + used_lanes), ends.size) {
+    i / 64 - first < lanes and ends[i] < band.size and tile[i % 64][i / 64 - first] == band[ends[i]]
+  }
+
+  for lane in 0..used_lanes {
+    invariant every i in 64 * first..min(64 * (first + lane), ends.size) {
+      i / 64 - first < lanes
+        and ends[i] < band.size
+        and tile[i % 64][i / 64 - first] == band[ends[i]]
+    }
+
+    for x, end in ends[64 * (first + lane)..].first_items(64) {
+      invariant every i in 64 * first..min(64 * (first + lane) + x, ends.size) {
+        i / 64 - first < lanes
+          and ends[i] < band.size
+          and tile[i % 64][i / 64 - first] == band[ends[i]]
+      }
+
+      tile[x][lane] = band[end]
+    }
+  }
+}
+
+// Copies a tile's first rows and lanes into the rows from `top` on, at word `first` of each.
+inline fn store(
+  edit words: [u64],
+  stride: Size,
+  top: Size,
+  row_count: Size,
+  first: Size,
+  tile: Blocks,
+  used_lanes: Size,
+) {
+  proved require first + used_lanes <= stride, used_lanes <= lanes, row_count <= 64
+  claim every y in 0..top + row_count {
+    every at in 0..stride {
+      word_at(words, stride, y, at)
+        == if y >= top and first <= at < first + used_lanes {
+          tile[y - top][at - first]
+        } else {
+          word_at(old words, stride, y, at)
+        }
+    }
+  }
+
+  for y in 0..row_count {
+    invariant every row in 0..top + row_count {
+      every at in 0..stride {
+        word_at(words, stride, row, at)
+          == if top <= row < top + y and first <= at < first + used_lanes {
+            tile[row - top][at - first]
+          } else {
+            word_at(old words, stride, row, at)
+          }
+      }
+    }
+
+    at = (top + y) * stride + first
+    spec before = words
+
+    // A copy whose size is a constant is a vector move, and not a call.
+    if used_lanes == lanes {
+      words[at..at + lanes].copy_from(tile[y])
+    } else {
+      words[at..at + used_lanes].copy_from(tile[y][..used_lanes])
+    }
+
+    proof grid.words_changed(before, words, stride, top + y, first, tile[y][..used_lanes])
+  }
 }
 
 // The numbers from 0 up to `count`, such as all of a pattern's ends.

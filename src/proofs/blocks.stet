@@ -162,3 +162,8 @@ proof fn three_rounds(r0: Rows, r1: Rows, r2: Rows, r3: Rows, gap: Int, masks: [
     digits_trade(i, x, gap, i2, x2, i1, x1)
   }
 }
+
+pub proof fn mirrored_cell(before: Blocks, after: Blocks, lane: Int, y: Int, x: Int) {
+  require is_transpose(before, after), 0 <= lane < lanes, 0 <= y < 64, 0 <= x < 64
+  claim has_bit(after[y][lane], x) == has_bit(before[x][lane], y)
+}

@@ -1,0 +1,86 @@
+// Facts about words, and about lists of them that are laid out in rows.
+part of grid
+
+pub proof fn low_bits(count: Int) {
+  require 1 <= count < 64
+  claim every word: u64 {
+    every k in 0..64 {
+      has_bit(word & ((u64(1) << count) - 1), k) == (has_bit(word, k) and k < count)
+    }
+  } by {
+    low_bit(word, count, k)
+  }
+}
+
+proof fn low_bit(word: u64, count: Int, k: Int) {
+  require 1 <= count < 64, 0 <= k < 64
+  claim has_bit(word & ((u64(1) << count) - 1), k) == (has_bit(word, k) and k < count) by bits
+}
+
+pub proof fn row_words(words: [u64], stride: Int, height: Int, y: Int) {
+  require 0 <= y < height, 0 <= stride, words.size == stride * height
+  claim 0 <= y * stride and y * stride + stride <= words.size
+  claim every at in 0..stride { word_at(words, stride, y, at) == words[y * stride + at] } by {
+    unfold word_at(words, stride, y, at)
+  }
+
+  scaling_keeps_order(y, height, stride)
+}
+
+// Writing some of one row's words leaves all the others alone.
+pub proof fn words_changed(
+  before: [u64],
+  after: [u64],
+  stride: Int,
+  y: Int,
+  first: Int,
+  new: [u64],
+) {
+  start = y * stride + first
+
+  require 0 <= y,
+    0 <= first,
+    first + new.size <= stride,
+    0 <= start,
+    start + new.size <= before.size
+  require after.size == before.size
+  require every i in 0..after.size {
+    after[i] == if start <= i < start + new.size { new[i - start] } else { before[i] }
+  }
+
+  claim every row: Int {
+    every at: Int {
+      word_at(after, stride, row, at)
+        == if row == y and first <= at < first + new.size {
+          new[at - first]
+        } else {
+          word_at(before, stride, row, at)
+        }
+    }
+  } by {
+    unfold word_at(after, stride, row, at)
+    unfold word_at(before, stride, row, at)
+    scaling_keeps_order(row, y, stride)
+    scaling_keeps_order(y, row, stride)
+  }
+}
+
+pub proof fn one_word_changed(before: [u64], after: [u64], stride: Int, y: Int, column: Int) {
+  index = y * stride + column
+
+  require 0 <= y, 0 <= column < stride, 0 <= index < before.size, after.size == before.size
+  require every i in 0..after.size { i == index or after[i] == before[i] }
+
+  claim word_at(before, stride, y, column) == before[index] by {
+    unfold word_at(before, stride, y, column)
+  }
+
+  claim every row: Int {
+    every at: Int {
+      word_at(after, stride, row, at)
+        == if row == y and at == column { after[index] } else { word_at(before, stride, row, at) }
+    }
+  }
+
+  words_changed(before, after, stride, y, column, [after[index]])
+}

@@ -1,0 +1,88 @@
+// How far the loops that turn a pattern's bands into columns or rows have got.
+part of pattern
+
+// Whether `words` has the first `bands` words of the columns of `ends[from..to]`.
+spec fn has_columns(
+  drawn: Pattern,
+  ends: [Size],
+  words: [u64],
+  from: Int,
+  to: Int,
+  bands: Int,
+) -> Bool {
+  0 <= from and to <= ends.size and every i in from..to {
+    every band in 0..bands {
+      word_at(words, drawn.band_count(), i, band) == drawn.word(band, ends[i])
+    }
+  }
+}
+
+// Whether the rows `top..bottom` of `words` are right, as far as their first `count` words.
+spec fn has_rows(
+  drawn: Pattern,
+  first_band: Int,
+  ends: [Size],
+  words: [u64],
+  top: Int,
+  bottom: Int,
+  count: Int,
+) -> Bool {
+  every y in top..bottom {
+    every x in 0..min(64 * count, ends.size) {
+      packed_cell(words, words_for(ends.size), x, y) == drawn.is_up(ends[x], 64 * first_band + y)
+    }
+  }
+}
+
+pub proof fn cell_in_band(drawn: Pattern, end: Int, band: Int, bit: Int, row: Int) {
+  require 0 <= band, 0 <= bit < 64, row == 64 * band + bit
+  claim drawn.is_up(end, row) == has_bit(drawn.word(band, end), bit)
+}
+
+proof fn tile_is_stored(
+  drawn: Pattern,
+  first_band: Int,
+  ends: [Size],
+  before: [u64],
+  after: [u64],
+  number: Int,
+  bottom: Int,
+  first: Int,
+  gathered: Blocks,
+  tile: Blocks,
+) {
+  (top, stride) = (64 * number, words_for(ends.size))
+
+  require 0 <= first_band, 0 <= number, bottom <= top + 64, 0 <= first
+  require has_rows(drawn, first_band, ends, before, top, bottom, first)
+  require every i in 64 * first..min(64 * (first + lanes), ends.size) {
+    gathered[i % 64][i / 64 - first] == drawn.word(first_band + number, ends[i])
+  }
+
+  require blocks.is_transpose(gathered, tile)
+  require every y in top..bottom {
+    every at in 0..min(first + lanes, stride) {
+      word_at(after, stride, y, at)
+        == if first <= at { tile[y - top][at - first] } else { word_at(before, stride, y, at) }
+    }
+  }
+
+  claim has_rows(drawn, first_band, ends, after, top, bottom, first + lanes)
+
+  prove every y in top..bottom {
+    every x in 0..min(64 * (first + lanes), ends.size) {
+      packed_cell(after, stride, x, y) == drawn.is_up(ends[x], 64 * first_band + y)
+    }
+  } by {
+    if x >= 64 * first {
+      prove word_at(after, stride, y, x / 64) == tile[y - top][x / 64 - first]
+      prove gathered[x % 64][x / 64 - first] == drawn.word(first_band + number, ends[x])
+      blocks.mirrored_cell(gathered, tile, x / 64 - first, y - top, x % 64)
+      cell_in_band(drawn, ends[x], first_band + number, y - top, 64 * first_band + y)
+      prove packed_cell(after, stride, x, y) == has_bit(tile[y - top][x / 64 - first], x % 64)
+      prove packed_cell(after, stride, x, y) == drawn.is_up(ends[x], 64 * first_band + y)
+    } else {
+      prove packed_cell(after, stride, x, y) == packed_cell(before, stride, x, y)
+    }
+  }
+}
