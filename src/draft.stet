@@ -6,10 +6,31 @@ import ./grid { Grid }
 import ./groups
 import ./pattern { Pattern, numbers }
 
+part proofs/draft
+
 // Every shaft is lifted just as some end of the pattern is, so a draft has no copy of its lifts.
 pub data Draft {
   threading: List<Size>,  // the shaft of each end
   models: List<Size>,     // for each shaft, the end that it's lifted like
+}
+
+pub spec fn Draft.is_for(self, drawn: Pattern) -> Bool {
+  @threading.size == drawn.width
+    and (every shaft in @threading { shaft < @models.size })
+    and every model in @models { model < drawn.width }
+}
+
+// The end of the pattern that an end of the cloth comes out like.
+pub spec fn Draft.source(self, end: Int) -> Int { @models.get(@threading.get(end) else 0) else 0 }
+
+// Whether every crossing comes out as it was drawn.
+pub spec fn Draft.weaves(self, drawn: Pattern) -> Bool {
+  @is_for(drawn) and every end in 0..drawn.width { drawn.are_alike(end, @source(end)) }
+}
+
+// The number of crossings that don't.
+pub spec fn Draft.wrong_crossings(self, drawn: Pattern) -> Int {
+  range_list(0, drawn.width).sum(end => drawn.distance(end, @source(end)))
 }
 
 // Returns the draft that weaves a pattern on the fewest shafts.
@@ -80,21 +101,38 @@ pub fn Draft.shaft_count(self) -> Size { @models.size }
 pub fn Draft.sources(self) -> List<Size> { @threading.map(shaft => @models[shaft]) }
 
 // Has a row for each row in a band of the cloth, with a bit for each shaft.
-pub fn Draft.lifts(self, drawn: Pattern, band: Size) -> Grid { drawn.rows(band, 1, @models) }
+pub fn Draft.lifts(self, drawn: Pattern, band: Size) -> Grid {
+  claim result.width == @models.size and result.height == min(64, drawn.height - 64 * band)
+  claim every y in 0..result.height {
+    every shaft, model in @models { result.cell(shaft, y) == drawn.is_up(model, 64 * band + y) }
+  }
+
+  drawn.rows(band, 1, @models)
+}
 
 // Does what the loom would, and returns the number of crossings that aren't as they were drawn.
 pub fn Draft.changes(self, drawn: Pattern) -> Int {
   require @threading.size == drawn.width
+  claim if @is_for(drawn) { result == @wrong_crossings(drawn) }
 
   sources = @sources()
-  parallel.filled_by(drawn.band_count(), number => changes_in(drawn.band(number), sources)).sum()
+  counts = parallel.filled_by(drawn.band_count(), number => changes_in(drawn, number, sources))
+  proof if @is_for(drawn) { bands_add_up(self, drawn, sources, counts) }
+  counts.sum()
 }
 
-simd fn changes_in(band: [u64], sources: [Size]) -> Int {
-  require sources.size == band.size
+simd fn changes_in(drawn: Pattern, number: Int, sources: [Size]) -> Int {
+  require sources.size == drawn.width
+  claim result == changes_in_first(drawn, number, sources, drawn.width)
 
+  band = drawn.band(number)
   var count = 0
-  for end, word in band { count += (word ^ band[sources[end]]).count_ones() }
+  for end, word in band {
+    invariant count == changes_in_first(drawn, number, sources, end)
+
+    count += (word ^ band[sources[end]]).count_ones()
+  }
+
   count
 }
 

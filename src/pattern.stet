@@ -27,6 +27,17 @@ pub spec fn banded_cell(words: [u64], width: Int, end: Int, row: Int) -> Bool {
   0 <= row and has_bit(word_at(words, width, row / 64, end), row % 64)
 }
 
+// Whether two ends have identical columns.
+pub spec fn Pattern.are_alike(self, a: Int, b: Int) -> Bool {
+  every row in 0..@height { @is_up(a, row) == @is_up(b, row) }
+}
+
+// The number of rows in which two ends differ.
+pub spec fn Pattern.distance(self, a: Int, b: Int) -> Int {
+  opaque
+  range_list(0, @height).count(row => @is_up(a, row) != @is_up(b, row))
+}
+
 pub spec fn Pattern.word(self, band: Int, end: Int) -> u64 { word_at(@words, @width, band, end) }
 
 // `words` has the bands from the top down, as `add_band` makes them. Any bits below the last row

@@ -84,3 +84,17 @@ pub proof fn one_word_changed(before: [u64], after: [u64], stride: Int, y: Int, 
 
   words_changed(before, after, stride, y, column, [after[index]])
 }
+
+// The number of set bits among a word's lowest.
+pub spec fn ones_below(word: u64, count: Int) -> Int {
+  require 0 <= count <= 64
+
+  if count == 64 { word.count_ones() } else { (word & ((u64(1) << count) - 1)).count_ones() }
+}
+
+pub proof fn one_more_bit(a: u64, b: u64, k: Int) {
+  require 0 <= k < 64
+  claim ones_below(a ^ b, k + 1) == ones_below(a ^ b, k) + Int(has_bit(a, k) != has_bit(b, k)) by {
+    cases k
+  }
+}

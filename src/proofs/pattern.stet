@@ -86,3 +86,57 @@ proof fn tile_is_stored(
     }
   }
 }
+
+pub spec fn Pattern.distance_in(self, band: Int, a: Int, b: Int) -> Int {
+  (@word(band, a) ^ @word(band, b)).count_ones()
+}
+
+// Counting the set bits of each band counts the rows that differ.
+pub proof fn distance_by_bands(drawn: Pattern, a: Int, b: Int) {
+  require 0 <= a < drawn.width, 0 <= b < drawn.width
+  claim drawn.distance(a, b)
+    == range_list(0, drawn.band_count()).sum(band => drawn.distance_in(band, a, b))
+
+  unfold drawn.distance(a, b)
+  distance_in_first_bands(drawn, a, b, drawn.band_count())
+  range_list_join(0, drawn.height, 64 * drawn.band_count())
+  count_range(
+    range_list(drawn.height, 64 * drawn.band_count()),
+    row => drawn.is_up(a, row) != drawn.is_up(b, row),
+  )
+}
+
+proof fn distance_in_first_bands(drawn: Pattern, a: Int, b: Int, bands: Int) {
+  require 0 <= bands
+  decreases bands
+  claim range_list(0, 64 * bands).count(row => drawn.is_up(a, row) != drawn.is_up(b, row))
+    == range_list(0, bands).sum(band => drawn.distance_in(band, a, b))
+
+  if bands > 0 {
+    distance_in_first_bands(drawn, a, b, bands - 1)
+    distance_in_first_rows(drawn, a, b, bands - 1, 64)
+  }
+}
+
+proof fn distance_in_first_rows(drawn: Pattern, a: Int, b: Int, band: Int, rows: Int) {
+  require 0 <= band, 0 <= rows <= 64
+  decreases rows
+  claim range_list(0, 64 * band + rows).count(row => drawn.is_up(a, row) != drawn.is_up(b, row))
+    == range_list(0, 64 * band).count(row => drawn.is_up(a, row) != drawn.is_up(b, row))
+      + grid.ones_below(drawn.word(band, a) ^ drawn.word(band, b), rows)
+
+  if rows > 0 {
+    distance_in_first_rows(drawn, a, b, band, rows - 1)
+    grid.one_more_bit(drawn.word(band, a), drawn.word(band, b), rows - 1)
+    cell_in_band(drawn, a, band, rows - 1, 64 * band + rows - 1)
+    cell_in_band(drawn, b, band, rows - 1, 64 * band + rows - 1)
+  }
+}
+
+pub proof fn alike_at_no_distance(drawn: Pattern, a: Int, b: Int) {
+  claim drawn.distance(a, b) >= 0 and (drawn.distance(a, b) == 0) == drawn.are_alike(a, b)
+
+  unfold drawn.distance(a, b)
+  count_range(range_list(0, drawn.height), row => drawn.is_up(a, row) != drawn.is_up(b, row))
+  prove every row in 0..drawn.height { range_list(0, drawn.height)[row] == row }
+}
