@@ -33,36 +33,102 @@ pub spec fn Draft.wrong_crossings(self, drawn: Pattern) -> Int {
   range_list(0, drawn.width).sum(end => drawn.distance(end, @source(end)))
 }
 
+// Any way at all to set up a loom. `lifts` has a row for each row, with an item for each shaft.
+pub spec data Setup { shafts: Int, threading: List<Int>, lifts: List<List<Bool>> }
+
+pub spec fn Setup.weaves(self, drawn: Pattern) -> Bool {
+  @threading.size == drawn.width
+    and (every shaft in @threading { 0 <= shaft < @shafts })
+    and @lifts.size == drawn.height
+    and every row, raised in @lifts {
+      raised.size == @shafts
+        and every end, shaft in @threading { raised[shaft] == drawn.is_up(end, row) }
+    }
+}
+
+// Whether the pattern can be woven on this many shafts, and on no fewer.
+pub spec fn is_fewest_shafts(drawn: Pattern, count: Int) -> Bool {
+  (any draft: Draft { draft.weaves(drawn) and draft.models.size == count }) and every setup: Setup {
+    if setup.weaves(drawn) { setup.shafts >= count }
+  }
+}
+
+// Whether each shaft holds its model, and identical columns are all on one shaft.
+pub spec fn Draft.wastes_no_shaft(self, drawn: Pattern) -> Bool {
+  @is_for(drawn)
+    and (every shaft, model in @models { @threading[model] == shaft })
+    and every a in 0..drawn.width {
+      every b in 0..drawn.width {
+        if drawn.are_alike(a, b) { @threading[a] == @threading[b] }
+      }
+    }
+}
+
 // Returns the draft that weaves a pattern on the fewest shafts.
 pub fn Draft.of(drawn: Pattern) -> Draft {
-  // This holds because it's tested on every run.
-  claim result.changes(drawn) == 0
+  claim result.weaves(drawn) and result.wastes_no_shaft(drawn)
+  claim is_fewest_shafts(drawn, result.models.size) by { none_has_fewer_shafts(result, drawn) }
 
   // Identical columns have the same hash, so the guess can only be wrong by having too few shafts.
   guess = group_by_hash(hash_columns(drawn))
-  if guess.changes(drawn) == 0 { return guess }
+  prove every a in 0..drawn.width {
+    every b in 0..drawn.width {
+      if drawn.are_alike(a, b) { guess.threading[a] == guess.threading[b] }
+    }
+  } by {
+    alike_ends_hash_alike(drawn, a, b, drawn.band_count())
+  }
 
-  draft = plain_draft(drawn)
-  draft.check(drawn, 0)
-  draft
+  proof exact_if_nothing_changes(guess, drawn)
+  if guess.changes(drawn) == 0 { guess } else { plain_draft(drawn) }
 }
 
 fn plain_draft(drawn: Pattern) -> Draft {
-  shafts = groups.of_rows(drawn.columns(numbers(drawn.width)))
+  claim result.weaves(drawn) and result.wastes_no_shaft(drawn)
+
+  columns = drawn.columns(numbers(drawn.width))
+  prove every a in 0..drawn.width {
+    every b in 0..drawn.width { columns.are_alike(a, b) == drawn.are_alike(a, b) }
+  }
+
+  shafts = groups.of_rows(columns)
   Draft { threading: take shafts.group_of_row, models: take shafts.first_rows }
 }
 
 fn hash_columns(drawn: Pattern) -> List<u64> {
+  claim result.size == drawn.width
+  claim every end, hash in result { hash == hash_of(drawn, end, drawn.band_count()) }
+
   var hashes = List.filled(drawn.width, u64(0))
   hashes.parallel_chunks(1024, (first, edit some_hashes) => {
-    for number in 0..drawn.band_count() { mix_in(edit some_hashes, drawn.band(number)[first..]) }
+    invariant hashes.size == drawn.width
+    invariant every end, hash in hashes {
+      hash == if end < first { hash_of(drawn, end, drawn.band_count()) } else { 0 }
+    }
+
+    hash_ends(drawn, first, edit some_hashes)
   })
 
   hashes
 }
 
+fn hash_ends(drawn: Pattern, first: Int, edit hashes: [u64]) {
+  claim every i, hash in hashes {
+    if (old hashes)[i] == 0 { hash == hash_of(drawn, first + i, drawn.band_count()) }
+  }
+
+  for number in 0..drawn.band_count() {
+    invariant every i, hash in hashes {
+      if (old hashes)[i] == 0 { hash == hash_of(drawn, first + i, number) }
+    }
+
+    mix_in(edit hashes, drawn.band(number)[first..])
+  }
+}
+
 simd fn mix_in(edit hashes: [u64], words: [u64]) {
   require hashes.size <= words.size
+  claim every i in 0..hashes.size { hashes[i] == mix((old hashes)[i] ^ words[i]) }
 
   simd512.enable()
   for i in 0..hashes.size { hashes[i] = mix(hashes[i] ^ words[i]) }
@@ -75,25 +141,54 @@ inline fn mix(bits: u64) -> u64 {
 
 // Puts ends that have the same hash on one shaft.
 fn group_by_hash(hashes: [u64]) -> Draft {
+  claim is_grouped(hashes, result.threading, result.models) and result.threading.size == hashes.size
+  claim every a, hash in hashes {
+    every b, other in hashes {
+      if hash == other { result.threading[a] == result.threading[b] }
+    }
+  }
+
   // Each place in this table has a shaft's number plus one, or 0 if it's free.
   place_bits = u64(hashes.size + hashes.size / 2).bit_width()
   var table = List.filled(1 << place_bits, Size(0)), models = List<Size>()
-  threading = List.filled_by(hashes.size, end => {
-    var place = Int(hashes[end] >> (64 - place_bits))
-    while table[place] != 0 and hashes[models[table[place] - 1]] != hashes[end] {
-      place = (place + 1) & (table.size - 1)
+  var threading = List<Size>()
+  threading.reserve_exact(hashes.size)
+  spec var places = List<Int>()
+  for end, hash in hashes {
+    invariant threading.size == end and is_grouped(hashes, threading, models)
+    invariant can_find_all(table, place_bits, hashes, models, places)
+
+    var place = first_place(hash, place_bits)
+    while table[place] != 0 and hashes[models[table[place] - 1]] != hash {
+      invariant every shaft, model in models {
+        if hashes[model] == hash {
+          is_on_path(first_place(hash, place_bits), place, places[shaft])
+        }
+      }
+
+      invariant every passed in 0..table.size {
+        if is_on_path(first_place(hash, place_bits), passed, place) and passed != place {
+          table[passed] != 0
+        }
+      }
+
+      place = if place + 1 == table.size { 0 } else { place + 1 }
     }
 
     if table[place] == 0 {
+      prove every model in models { hashes[model] != hash }
       models.push(end)
+      spec places = places + [place]
       table[place] = models.size
     }
 
-    Size(table[place] - 1)
-  })
+    threading.push(table[place] - 1)
+  }
 
   Draft { threading, models }
 }
+
+inline fn first_place(hash: u64, place_bits: Int) -> Int { Int(hash >> (64 - place_bits)) }
 
 pub fn Draft.shaft_count(self) -> Size { @models.size }
 

@@ -11,7 +11,11 @@ pub type Grid { pub readonly width: Size, pub readonly height: Size, words: List
 
 pub spec fn Grid.cell(self, x: Int, y: Int) -> Bool { packed_cell(@words, words_for(@width), x, y) }
 
-// The same, for words that aren't a grid yet.
+pub spec fn Grid.are_alike(self, a: Int, b: Int) -> Bool {
+  every x in 0..@width { @cell(x, a) == @cell(x, b) }
+}
+
+// A cell of words that aren't a grid yet.
 pub spec fn packed_cell(words: [u64], stride: Int, x: Int, y: Int) -> Bool {
   0 <= x and has_bit(word_at(words, stride, y, x / 64), x % 64)
 }

@@ -38,19 +38,21 @@ pub fn make(take drawn: Pattern, settings: Settings) -> Plan {
     result.draft.changes(result.pattern) == 0
   }
 
+  claim draft.is_fewest_shafts(result.pattern, result.shafts_needed)
+
   // Merges are proposed just when the loom is short, and accepting them makes the draft fit.
   claim (result.shortage is not none)
     == (settings.loom is some(loom) and loom < result.shafts_needed)
   claim result.fits_loom() == (result.shortage is none or settings.accepts_merges)
 
-  draft = Draft.of(drawn)
-  smallest = repeat.smallest(drawn, draft, settings.edges)
-  shafts_needed = draft.shaft_count()
+  exact = Draft.of(drawn)
+  smallest = repeat.smallest(drawn, exact, settings.edges)
+  shafts_needed = exact.shaft_count()
   (chosen, loose, shortage) = if settings.loom is some(loom) and loom < shafts_needed {
-    with_merges(drawn, merges.propose(drawn, draft, loom), smallest, settings)
+    with_merges(drawn, merges.propose(drawn, exact, loom), smallest, settings)
   } else {
-    tally = floats.tally(Cloth { drawn, draft, repeat: smallest }, settings.max_float)
-    (draft, tally, none)
+    tally = floats.tally(Cloth { drawn, draft: exact, repeat: smallest }, settings.max_float)
+    (exact, tally, none)
   }
 
   Plan { settings, pattern: drawn, repeat: smallest, shafts_needed, shortage, draft: chosen, loose }

@@ -54,3 +54,92 @@ proof fn first_ends_are_exact(draft: Draft, drawn: Pattern, count: Int) {
     pattern.alike_at_no_distance(drawn, count - 1, draft.source(count - 1))
   }
 }
+
+spec fn hash_of(drawn: Pattern, end: Int, bands: Int) -> u64 {
+  if bands <= 0 {
+    0
+  } else {
+    mix(hash_of(drawn, end, bands - 1) ^ drawn.word(bands - 1, end))
+  }
+}
+
+proof fn alike_ends_hash_alike(drawn: Pattern, a: Int, b: Int, bands: Int) {
+  require 0 <= a < drawn.width, 0 <= b < drawn.width, 0 <= bands <= drawn.band_count()
+  decreases bands
+  claim if drawn.are_alike(a, b) { hash_of(drawn, a, bands) == hash_of(drawn, b, bands) }
+
+  if bands > 0 and drawn.are_alike(a, b) {
+    alike_ends_hash_alike(drawn, a, b, bands - 1)
+    pattern.alike_ends_have_equal_words(drawn, a, b, bands - 1)
+  }
+}
+
+// Whether the ends that are threaded so far are on one shaft for each different hash.
+spec fn is_grouped(hashes: [u64], threading: [Size], models: [Size]) -> Bool {
+  threading.size <= hashes.size
+    and (every shaft, model in models { model < threading.size and threading[model] == shaft })
+    and (every end, shaft in threading {
+      shaft < models.size and hashes[models[shaft]] == hashes[end]
+    })
+    and every a, model in models {
+      every b, other in models { a == b or hashes[model] != hashes[other] }
+    }
+}
+
+// Whether a search that starts at `first`, and goes round the table, gets to `place` by `last`.
+spec fn is_on_path(first: Int, place: Int, last: Int) -> Bool {
+  if first <= last { first <= place <= last } else { first <= place or place <= last }
+}
+
+// Whether each shaft is at its place in the table, with no free place on the way there.
+spec fn can_find_all(
+  table: [Size],
+  place_bits: Int,
+  hashes: [u64],
+  models: [Size],
+  places: [Int],
+) -> Bool {
+  places.size == models.size and every shaft, model in models {
+    1 <= place_bits <= 64
+      and model < hashes.size
+      and 0 <= places[shaft] < table.size
+      and table[places[shaft]] == shaft + 1
+      and 0 <= first_place(hashes[model], place_bits) < table.size
+      and every place in 0..table.size {
+        if is_on_path(first_place(hashes[model], place_bits), place, places[shaft]) {
+          table[place] != 0
+        }
+      }
+  }
+}
+
+// The models' columns all differ, so any setup has each of them on a shaft of its own.
+proof fn none_has_fewer_shafts(draft: Draft, drawn: Pattern) {
+  require draft.weaves(drawn), draft.wastes_no_shaft(drawn)
+  claim is_fewest_shafts(drawn, draft.models.size)
+
+  prove every setup: Setup {
+    if setup.weaves(drawn) { setup.shafts >= draft.models.size }
+  } by {
+    prove every a in 0..draft.models.size {
+      every b in 0..a {
+        setup.threading[draft.models[a]] != setup.threading[draft.models[b]]
+      }
+    } by {
+      shaft_mates_are_alike(setup, drawn, draft.models[a], draft.models[b])
+    }
+
+    prove 0 <= setup.threading[0] < setup.shafts
+    pigeonhole_in_range(draft.models, model => setup.threading.get(model) else 0, 0, setup.shafts)
+  }
+}
+
+proof fn shaft_mates_are_alike(setup: Setup, drawn: Pattern, a: Int, b: Int) {
+  require setup.weaves(drawn), 0 <= a < drawn.width, 0 <= b < drawn.width
+  claim if setup.threading[a] == setup.threading[b] { drawn.are_alike(a, b) }
+
+  prove every row in 0..drawn.height {
+    setup.lifts[row][setup.threading[a]] == drawn.is_up(a, row)
+      and setup.lifts[row][setup.threading[b]] == drawn.is_up(b, row)
+  }
+}

@@ -98,3 +98,33 @@ pub proof fn one_more_bit(a: u64, b: u64, k: Int) {
     cases k
   }
 }
+
+pub proof fn same_bits(a: u64, b: u64) {
+  claim if every k in 0..64 { has_bit(a, k) == has_bit(b, k) } { a == b } by bits
+}
+
+pub proof fn alike_rows_are_equal(rows: Grid, a: Int, b: Int) {
+  require 0 <= a < rows.height, 0 <= b < rows.height
+  claim (rows.row(a) == rows.row(b)) == rows.are_alike(a, b)
+
+  if rows.are_alike(a, b) {
+    prove every x in 0..64 * words_for(rows.width) {
+      row_cell(rows.row(a), x) == row_cell(rows.row(b), x)
+    }
+
+    same_cells(rows.row(a), rows.row(b))
+  }
+}
+
+proof fn same_cells(a: [u64], b: [u64]) {
+  require a.size == b.size, every x in 0..64 * a.size { row_cell(a, x) == row_cell(b, x) }
+  claim a == b
+
+  prove every at in 0..a.size { a[at] == b[at] } by {
+    prove every k in 0..64 { has_bit(a[at], k) == has_bit(b[at], k) } by {
+      prove row_cell(a, 64 * at + k) == row_cell(b, 64 * at + k)
+    }
+
+    same_bits(a[at], b[at])
+  }
+}

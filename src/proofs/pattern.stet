@@ -140,3 +140,20 @@ pub proof fn alike_at_no_distance(drawn: Pattern, a: Int, b: Int) {
   count_range(range_list(0, drawn.height), row => drawn.is_up(a, row) != drawn.is_up(b, row))
   prove every row in 0..drawn.height { range_list(0, drawn.height)[row] == row }
 }
+
+pub proof fn alike_ends_have_equal_words(drawn: Pattern, a: Int, b: Int, band: Int) {
+  require 0 <= a < drawn.width,
+    0 <= b < drawn.width,
+    drawn.are_alike(a, b),
+    0 <= band < drawn.band_count()
+  claim drawn.word(band, a) == drawn.word(band, b)
+
+  prove every k in 0..64 {
+    has_bit(drawn.word(band, a), k) == has_bit(drawn.word(band, b), k)
+  } by {
+    cell_in_band(drawn, a, band, k, 64 * band + k)
+    cell_in_band(drawn, b, band, k, 64 * band + k)
+  }
+
+  grid.same_bits(drawn.word(band, a), drawn.word(band, b))
+}
