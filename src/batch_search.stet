@@ -3,7 +3,6 @@ import parallel
 import random
 import ./distances { Batch, lanes, max_chain_size, max_height }
 import ./first_choice
-import ./grid { count_differences }
 import ./pattern { Pattern, numbers }
 import ./shaft_search { default_effort }
 import ./swaps { Part }
@@ -17,9 +16,6 @@ const max_table_size = 1 << 24
 const default_part_size = 1024
 const deals_per_part = 16
 
-// The kept shaft that a shaft's ends go to, and the number of rows in which the two differ.
-pub data Home { shaft: Size, distance: Size }
-
 // Returns each shaft's home, which is itself if it's kept. `models` has the first end with each
 // different column, and `ends_on` says how many ends have it.
 pub fn homes(
@@ -29,7 +25,7 @@ pub fn homes(
   keep: Size,
   effort: Int = default_effort,
   part_size: Size = default_part_size,
-) -> List<Home> {
+) -> List<Size> {
   require ends_on.size == models.size,
     1 <= keep <= models.size,
     1 <= part_size <= max_chain_size / 2
@@ -48,12 +44,9 @@ pub fn homes(
 
   var search = Search(drawn, models, ends_on, keep, part_size)
   search.improve(effort)
-  var found = List.filled(models.size, Home { shaft: 0, distance: 0 })
+  var found = List.filled(models.size, Size(0))
   for part in search.parts {
-    for index, shaft in part.shafts {
-      (slot, distance) = part.best_choice(index)
-      found[shaft] = Home { shaft: search.kept[slot], distance }
-    }
+    for index, shaft in part.shafts { found[shaft] = search.kept[part.best_slot(index)] }
   }
 
   found
@@ -65,13 +58,8 @@ fn plain_homes(
   ends_on: [Size],
   keep: Size,
   effort: Int,
-) -> List<Home> {
-  shafts = drawn.columns(models)
-  found = shaft_search.homes(shafts, ends_on, keep, effort)
-  List.filled_by(found.size, shaft => Home {
-    shaft: found[shaft],
-    distance: count_differences(shafts.row(shaft), shafts.row(found[shaft])),
-  })
+) -> List<Size> {
+  shaft_search.homes(drawn.columns(models), ends_on, keep, effort)
 }
 
 // Each core looks after some of the parts.

@@ -230,11 +230,3 @@ simd fn changes_in(drawn: Pattern, number: Int, sources: [Size]) -> Int {
 
   count
 }
-
-// A wrong draft would waste a warp, so each one is woven before anybody sees it.
-pub fn Draft.check(self, drawn: Pattern, promised_changes: Int) {
-  changed = @changes(drawn)
-  if changed != promised_changes {
-    panic("the draft changes {changed} crossings, and should change {promised_changes}")
-  }
-}

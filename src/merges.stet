@@ -4,7 +4,9 @@
 // twice, so each merge's count is right whichever others are made, and the counts add up.
 import ./batch_search
 import ./draft { Draft }
-import ./pattern { Pattern }
+import ./pattern { Pattern, numbers }
+
+part proofs/merges
 
 pub type ShaftCount = Int where it >= 1, "has to be at least 1"
 pub data Merge { from: Size, into: Size, ends: Size, changed_crossings: Int }
@@ -15,37 +17,150 @@ pub data Proposal { exact: Draft, merges: List<Merge>, merged: Draft }
 
 pub fn Proposal.changed_crossings(self) -> Int { @merges.sum(merge => merge.changed_crossings) }
 
+// Whether the proposal does all that it says, for a loom with this many shafts.
+pub spec fn Proposal.is_true(self, drawn: Pattern, loom: Int) -> Bool {
+  @exact.weaves(drawn)
+    and 0 <= loom
+    and @exact.models.size == loom + @merges.size
+    and (every i, merge in @merges {
+      merge.from == loom + i
+        and merge.into < loom
+        and merge.ends == @exact.threading.count(shaft => shaft == merge.from)
+        and merge.changed_crossings == crossings_changed(drawn, @exact, merge.from, merge.into)
+    })
+    and @merged.models == @exact.models[..loom]
+    and @merged.threading.size == drawn.width
+    and every end, shaft in @exact.threading {
+      @merged.threading[end] == if shaft < loom { shaft } else { @merges[shaft - loom].into }
+    }
+}
+
+// The crossings that come out wrong if the ends on one shaft are lifted by another.
+pub spec fn crossings_changed(drawn: Pattern, draft: Draft, from: Int, into: Int) -> Int {
+  range_list(0, drawn.width).sum(end => {
+    if draft.threading.get(end) == from {
+      drawn.distance(end, draft.models.get(into) else 0)
+    } else {
+      0
+    }
+  })
+}
+
+// The search only chooses where each shaft goes. What that changes is counted from the pattern.
 pub fn propose(drawn: Pattern, draft: Draft, loom: ShaftCount) -> Proposal {
   require loom < draft.shaft_count()
+  proved require draft.weaves(drawn)
+  claim result.is_true(drawn, loom) and result.exact.models.size == draft.models.size
 
-  count = draft.shaft_count()
-  var ends_on = List.filled(count, Size(0))
-  for shaft in draft.threading { ends_on[shaft] += 1 }
-  homes = batch_search.homes(drawn, draft.models, ends_on, loom)
-
-  var in_new_order = List.filled(count, Size(0)), new_number = List.filled(count, Size(0))
-  var kept: Size = 0
-  for shaft, home in homes {
-    is_kept = home.shaft == shaft
-    number = if is_kept { kept } else { loom + shaft - kept }
-    (in_new_order[number], new_number[shaft]) = (shaft, number)
-    kept += Int(is_kept)
+  // The merges together change their sum.
+  claim result.merged.is_for(drawn)
+  claim result.merged.wrong_crossings(drawn)
+      == result.merges.sum(merge => merge.changed_crossings) by {
+    all_merges_add_up(result, drawn, loom)
   }
 
-  Proposal {
-    exact: Draft {
-      threading: draft.threading.map(shaft => new_number[shaft]),
-      models: in_new_order.map(shaft => draft.models[shaft]),
-    },
-    merges: in_new_order[loom..].map(shaft => Merge {
-      from: new_number[shaft],
-      into: new_number[homes[shaft].shaft],
-      ends: ends_on[shaft],
-      changed_crossings: ends_on[shaft] * homes[shaft].distance,
+  homes = batch_search.homes(drawn, draft.models, ends_on_shafts(draft), loom)
+  shafts = numbers(draft.shaft_count())
+  kept = shafts.filter(shaft => homes[shaft] == shaft)
+  dropped = shafts.filter(shaft => homes[shaft] != shaft)
+  order = kept + dropped
+  prove every shaft in 0..shafts.size { order.has(shaft) } by { prove shafts[shaft] == shaft }
+  new_number = inverse(order)
+  exact = renumbered(draft, order, new_number)
+  targets = dropped.map(shaft => new_number[homes[shaft]])
+  if kept.size != loom or targets.any(target => target >= loom) {
+    panic("the search has to keep as many shafts as the loom has, and move the rest to those")
+  }
+
+  merge_last_shafts(drawn, exact, targets)
+}
+
+// `order` has each shaft's old number, by its new one.
+fn renumbered(draft: Draft, order: [Size], new_number: [Size]) -> Draft {
+  proved require every shaft in 0..draft.models.size {
+    shaft < new_number.size and order.get(new_number[shaft]) == shaft
+  }
+
+  claim result.models.size == order.size
+  claim every drawn: Pattern {
+    if draft.weaves(drawn) { result.weaves(drawn) }
+  } by {
+    prove every end in 0..drawn.width { result.source(end) == draft.source(end) }
+  }
+
+  Draft {
+    threading: draft.threading.map(shaft => new_number[shaft]),
+    models: order.map(shaft => draft.models[shaft]),
+  }
+}
+
+// Returns where each number is in `order`.
+fn inverse(order: [Size]) -> List<Size> {
+  claim result.size == order.size
+  claim every number in order {
+    number < result.size and result[number] < order.size and order[result[number]] == number
+  }
+
+  var places = List.filled(order.size, Size(0))
+  for place, number in order {
+    invariant places.size == order.size
+    invariant every done in order[..place] {
+      done < places.size and places[done] < order.size and order[places[done]] == done
+    }
+
+    places[number] = place
+  }
+
+  places
+}
+
+// Moves the ends of the last shafts to these others, in order.
+fn merge_last_shafts(drawn: Pattern, take exact: Draft, targets: [Size]) -> Proposal {
+  spec room = (old exact).models.size - targets.size
+  proved require exact.weaves(drawn), room >= 0, every target in targets { target < room }
+  claim result.is_true(drawn, room) and result.exact == old exact
+
+  loom = exact.shaft_count() - targets.size
+  ends_on = ends_on_shafts(exact)
+  distances = drawn.distances(exact.models[loom..], targets.map(target => exact.models[target]))
+  merges = List.filled_by(targets.size, i => Merge {
+    from: loom + i,
+    into: targets[i],
+    ends: ends_on[loom + i],
+    changed_crossings: ends_on[loom + i] * distances[i],
+  })
+
+  prove every merge in merges {
+    merge.changed_crossings == crossings_changed(drawn, exact, merge.from, merge.into)
+  } by {
+    ends_change_alike(drawn, exact, merge.from, merge.into, drawn.width)
+  }
+
+  merged = Draft {
+    threading: exact.threading.map(shaft => if shaft < loom {
+      shaft
+    } else {
+      targets[shaft - loom]
     }),
-    merged: Draft {
-      threading: draft.threading.map(shaft => new_number[homes[shaft].shaft]),
-      models: in_new_order[..loom].map(shaft => draft.models[shaft]),
-    },
+    models: exact.models[..loom].list(),
   }
+
+  Proposal { exact, merges, merged }
+}
+
+fn ends_on_shafts(draft: Draft) -> List<Size> {
+  claim result.size == draft.models.size
+  claim every counted, ends in result { ends == draft.threading.count(shaft => shaft == counted) }
+
+  var ends_on = List.filled(draft.shaft_count(), Size(0))
+  for end, shaft in draft.threading {
+    invariant ends_on.size == draft.models.size
+    invariant every counted, ends in ends_on {
+      ends == draft.threading[..end].count(each => each == counted)
+    }
+
+    ends_on[shaft] += 1
+  }
+
+  ends_on
 }

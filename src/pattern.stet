@@ -136,6 +136,54 @@ pub simd fn add_band(
   }
 }
 
+// Returns the number of rows in which each of some ends differs from its partner.
+pub fn Pattern.distances(self, ends: [Size], partners: [Size]) -> List<Int> {
+  require ends.size == partners.size
+  proved require every i, end in ends { end < @width and partners[i] < @width }
+  claim result.size == ends.size
+  claim every i, distance in result { distance == @distance(ends[i], partners[i]) }
+
+  var counts = List.filled(ends.size, 0)
+  counts.parallel_chunks(1024, (first, edit some_counts) => {
+    invariant counts.size == ends.size
+    invariant every i, count in counts {
+      count == if i < first { @distance_in_first(@band_count(), ends[i], partners[i]) } else { 0 }
+    }
+
+    @add_distances(ends[first..], partners[first..], edit some_counts)
+  })
+
+  prove every i, count in counts { count == @distance(ends[i], partners[i]) } by {
+    distance_by_bands(self, ends[i], partners[i])
+  }
+
+  counts
+}
+
+simd fn Pattern.add_distances(self, ends: [Size], partners: [Size], edit counts: [Int]) {
+  require counts.size <= ends.size, counts.size <= partners.size
+  claim every i, count in counts {
+    count == (old counts)[i] + @distance_in_first(@band_count(), ends[i], partners[i])
+  }
+
+  for number in 0..@band_count() {
+    invariant every i, count in counts {
+      count == (old counts)[i] + @distance_in_first(number, ends[i], partners[i])
+    }
+
+    band = @band(number)
+    for i in 0..counts.size {
+      invariant every j, count in counts {
+        count
+          == (old counts)[j]
+            + @distance_in_first(if j < i { number + 1 } else { number }, ends[j], partners[j])
+      }
+
+      counts[i] += (band[ends[i]] ^ band[partners[i]]).count_ones()
+    }
+  }
+}
+
 // Returns the pattern that has only these ends, in this order.
 pub fn Pattern.select(self, ends: [Size]) -> Pattern {
   var words = List<u64>()

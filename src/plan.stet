@@ -30,12 +30,21 @@ pub fn Plan.fits_loom(self) -> Bool {
 }
 
 pub fn make(take drawn: Pattern, settings: Settings) -> Plan {
-  // This holds because the draft is woven on every run.
-  claim result.pattern == old drawn
+  claim result.pattern == old drawn and result.settings == settings
+  claim result.draft.is_for(result.pattern)
   claim if result.shortage is some(shortage) and settings.accepts_merges {
-    result.draft.changes(result.pattern) == shortage.changed_crossings
+    result.draft.wrong_crossings(result.pattern) == shortage.changed_crossings
   } else {
-    result.draft.changes(result.pattern) == 0
+    result.draft.weaves(result.pattern)
+  }
+
+  // Each merge changes what it says, and the draft is the one from before them or after them all.
+  claim if result.shortage is some(shortage) and settings.loom is some(loom) {
+    any proposal: Proposal {
+      proposal.is_true(result.pattern, loom)
+        and result.draft == draft_to_print(proposal, settings)
+        and shortage.describes(proposal)
+    }
   }
 
   claim draft.is_fewest_shafts(result.pattern, result.shafts_needed)
@@ -58,6 +67,14 @@ pub fn make(take drawn: Pattern, settings: Settings) -> Plan {
   Plan { settings, pattern: drawn, repeat: smallest, shafts_needed, shortage, draft: chosen, loose }
 }
 
+spec fn draft_to_print(proposal: Proposal, settings: Settings) -> Draft {
+  if settings.accepts_merges { proposal.merged } else { proposal.exact }
+}
+
+spec fn Shortage.describes(self, proposal: Proposal) -> Bool {
+  @merges == proposal.merges and @changed_crossings == @merges.sum(merge => merge.changed_crossings)
+}
+
 // Returns the draft to print, the loose threads of its cloth, and what the merges would do.
 fn with_merges(
   drawn: Pattern,
@@ -65,16 +82,17 @@ fn with_merges(
   smallest: Repeat,
   settings: Settings,
 ) -> (Draft, Tally, Shortage?) {
+  claim result.0 == draft_to_print(old proposal, settings)
+  claim result.2 is some(shortage) and shortage.describes(old proposal)
+
   changed_crossings = proposal.changed_crossings()
   Proposal { exact, merges: proposed, merged } = take proposal
-  merged.check(drawn, changed_crossings)
 
   // A merge treats every repeat alike, so the merged cloth still has the pattern's repeat.
   loose = floats.tally(Cloth { drawn, draft: merged, repeat: smallest }, settings.max_float)
   shortage = Shortage { merges: proposed, changed_crossings, loose_threads: loose.total }
   if settings.accepts_merges { return (merged, loose, shortage) }
 
-  exact.check(drawn, 0)
   tally = floats.tally(Cloth { drawn, draft: exact, repeat: smallest }, settings.max_float)
   (exact, tally, shortage)
 }

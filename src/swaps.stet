@@ -98,10 +98,9 @@ inline fn Choices.offered(self, distances: Distances, slot: u16) -> Choices {
   Choices { best, best_slot, second, second_slot }
 }
 
-// Returns the slot of the kept shaft that's most like one of this part's, and its distance.
-pub fn Part.best_choice(self, index: Size) -> (Size, Size) {
-  choices = @choices[index / lanes]
-  (Size(choices.best_slot[index % lanes]), Size(choices.best[index % lanes]))
+// Returns the slot of the kept shaft that's most like one of this part's.
+pub fn Part.best_slot(self, index: Size) -> Size {
+  Size(@choices[index / lanes].best_slot[index % lanes])
 }
 
 // Starts on another batch of newcomers.

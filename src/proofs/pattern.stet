@@ -91,6 +91,16 @@ pub spec fn Pattern.distance_in(self, band: Int, a: Int, b: Int) -> Int {
   (@word(band, a) ^ @word(band, b)).count_ones()
 }
 
+spec fn Pattern.distance_in_first(self, bands: Int, a: Int, b: Int) -> Int {
+  claim result == range_list(0, bands).sum(band => @distance_in(band, a, b))
+
+  if bands <= 0 {
+    0
+  } else {
+    @distance_in_first(bands - 1, a, b) + @distance_in(bands - 1, a, b)
+  }
+}
+
 // Counting the set bits of each band counts the rows that differ.
 pub proof fn distance_by_bands(drawn: Pattern, a: Int, b: Int) {
   require 0 <= a < drawn.width, 0 <= b < drawn.width
@@ -156,4 +166,17 @@ pub proof fn alike_ends_have_equal_words(drawn: Pattern, a: Int, b: Int, band: I
   }
 
   grid.same_bits(drawn.word(band, a), drawn.word(band, b))
+}
+
+pub proof fn alike_ends_are_as_far(drawn: Pattern, a: Int, b: Int, other: Int) {
+  require drawn.are_alike(a, b)
+  claim drawn.distance(a, other) == drawn.distance(b, other)
+
+  unfold drawn.distance(a, other)
+  unfold drawn.distance(b, other)
+  count_same(
+    range_list(0, drawn.height),
+    row => drawn.is_up(a, row) != drawn.is_up(other, row),
+    row => drawn.is_up(b, row) != drawn.is_up(other, row),
+  )
 }
