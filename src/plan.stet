@@ -47,6 +47,7 @@ pub fn make(take drawn: Pattern, settings: Settings) -> Plan {
     }
   }
 
+  claim result.repeat.is_smallest(result.pattern, settings.edges)
   claim draft.is_fewest_shafts(result.pattern, result.shafts_needed)
 
   // Merges are proposed just when the loom is short, and accepting them makes the draft fit.

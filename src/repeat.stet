@@ -1,7 +1,10 @@
 // Finds the smallest part of a pattern that rebuilds it when it's laid side by side.
 import ./draft { Draft }
+import ./grid
 import ./groups
 import ./pattern { Dimension, Pattern }
+
+part proofs/repeat
 
 // The repeat starts at the pattern's first end and first row.
 pub data Repeat { ends: Dimension, rows: Dimension }
@@ -9,8 +12,32 @@ pub data Repeat { ends: Dimension, rows: Dimension }
 // Whether the pattern holds a whole number of repeats, or may stop partway through its last ones.
 pub type Edges = whole | cropped
 
-// The draft has to have a different column on each shaft, so that equal columns share a number.
+// Whether laying this repeat side by side gives the pattern.
+pub spec fn Repeat.rebuilds(self, drawn: Pattern, edges: Edges) -> Bool {
+  fits(@ends, drawn.width, edges)
+    and fits(@rows, drawn.height, edges)
+    and every end in 0..drawn.width {
+      every row in 0..drawn.height {
+        drawn.is_up(end, row) == drawn.is_up(end % @ends, row % @rows)
+      }
+    }
+}
+
+// Whether it does, and no repeat with fewer ends or fewer rows does.
+pub spec fn Repeat.is_smallest(self, drawn: Pattern, edges: Edges) -> Bool {
+  @rebuilds(drawn, edges) and every other: Repeat {
+    if other.rebuilds(drawn, edges) { @ends <= other.ends and @rows <= other.rows }
+  }
+}
+
+spec fn fits(part: Int, whole: Int, edges: Edges) -> Bool {
+  1 <= part <= whole and (edges is :cropped or whole % part == 0)
+}
+
 pub fn smallest(drawn: Pattern, draft: Draft, edges: Edges) -> Repeat {
+  proved require draft.weaves(drawn) and draft.wastes_no_shaft(drawn)
+  claim result.is_smallest(drawn, edges) by { periods_make_the_repeat(drawn, draft, edges, result) }
+
   Repeat { ends: period(draft.threading, edges), rows: row_period(drawn, draft.models, edges) }
 }
 
@@ -18,34 +45,51 @@ const sample_size = 64
 
 // Returns the number of rows after which all of these ends repeat.
 fn row_period(drawn: Pattern, ends: [Size], edges: Edges) -> Size {
+  claim is_shortest_row_period(drawn, ends, edges, result)
+
   // If a few of many ends don't repeat, the rest needn't be looked at.
   if ends.size > sample_size {
     sample = List.filled_by(sample_size, i => ends[i * (ends.size / sample_size)])
-    if row_period(drawn, sample, edges) == drawn.height { return drawn.height }
+    prove every end in sample { ends.has(end) }
+    if row_period(drawn, sample, edges) == drawn.height {
+      prove every rows in 1..drawn.height {
+        if rows_repeat(drawn, ends, rows) { rows_repeat(drawn, sample, rows) }
+      }
+
+      return drawn.height
+    }
   }
 
-  period(groups.of_rows(drawn.rows(0, drawn.band_count(), ends)).group_of_row, edges)
+  cells = drawn.rows(0, drawn.band_count(), ends)
+  grouped = groups.of_rows(cells).group_of_row
+  prove every rows in 1..=drawn.height {
+    is_period(grouped, rows) == rows_repeat(drawn, ends, rows)
+  } by {
+    groups_repeat_as_rows_do(drawn, ends, cells, grouped, rows)
+  }
+
+  period(grouped, edges)
 }
 
 fn period(items: [Size], edges: Edges) -> Size {
   require not items.is_empty()
-  claim 1 <= result <= items.size
-  claim every i in result..items.size { items[i] == items[i - result] }
-  claim edges is :cropped or items.size % result == 0
-
-  // With whole repeats, that no shorter one would do rests on the theorem below, and is only
-  // tested.
-  claim if edges is :cropped {
-    every shorter in 1..result { items[..items.size - shorter] != items[shorter..] }
-  }
+  claim is_shortest_period(items, edges, result)
 
   shortest = items.size - longest_border(items)
-  prove every shorter in 1..shortest { items[..items.size - shorter] != items[shorter..] } by {
+  prove is_period(items, shortest)
+  prove every shorter in 1..shortest { not is_period(items, shorter) } by {
     prove not is_border(items, items.size, items.size - shorter)
+    period_leaves_a_border(items, shorter)
   }
 
   // Any period of at most half the size is a multiple of the shortest (Fine and Wilf's theorem), so
   // if the shortest doesn't divide the size, only the size itself does.
+  prove every other in 1..items.size {
+    if is_period(items, other) and items.size % other == 0 { items.size % shortest == 0 }
+  } by {
+    shortest_divides_too(items, shortest, other)
+  }
+
   if edges is :cropped or items.size % shortest == 0 { shortest } else { items.size }
 }
 
@@ -85,28 +129,4 @@ fn longest_border(items: [Size]) -> Size {
   }
 
   border
-}
-
-// Whether the items before `end` finish with the `size` items that they start with.
-spec fn is_border(items: [Size], end: Int, size: Int) -> Bool {
-  0 <= size < end <= items.size and items[..size] == items[end - size..end]
-}
-
-spec fn is_longest_border(items: [Size], end: Int, size: Int) -> Bool {
-  is_border(items, end, size)
-    and every longer in size + 1..end { not is_border(items, end, longer) }
-}
-
-// A border without its last item is a border of what came before.
-proof fn shortens(items: [Size], end: Int, size: Int) {
-  claim if size >= 1 and is_border(items, end + 1, size) {
-    is_border(items, end, size - 1) and items[end] == items[size - 1]
-  }
-}
-
-// Of two borders, the shorter is a border of the longer.
-proof fn nests(items: [Size], end: Int, short: Int, long: Int) {
-  claim if short < long and is_border(items, end, short) and is_border(items, end, long) {
-    is_border(items, long, short)
-  }
 }

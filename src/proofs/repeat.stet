@@ -1,0 +1,211 @@
+// Why the shortest periods of the ends and of the rows make the smallest repeat.
+part of repeat
+
+// Whether the items before `end` finish with the `size` items that they start with.
+spec fn is_border(items: [Size], end: Int, size: Int) -> Bool {
+  0 <= size < end <= items.size and items[..size] == items[end - size..end]
+}
+
+spec fn is_longest_border(items: [Size], end: Int, size: Int) -> Bool {
+  is_border(items, end, size)
+    and every longer in size + 1..end { not is_border(items, end, longer) }
+}
+
+// A border without its last item is a border of what came before.
+proof fn shortens(items: [Size], end: Int, size: Int) {
+  claim if size >= 1 and is_border(items, end + 1, size) {
+    is_border(items, end, size - 1) and items[end] == items[size - 1]
+  }
+}
+
+// Of two borders, the shorter is a border of the longer.
+proof fn nests(items: [Size], end: Int, short: Int, long: Int) {
+  claim if short < long and is_border(items, end, short) and is_border(items, end, long) {
+    is_border(items, long, short)
+  }
+}
+
+spec fn is_period(items: [Size], step: Int) -> Bool {
+  step >= 1 and every i in step..items.size { items[i] == items[i - step] }
+}
+
+spec fn is_shortest_period(items: [Size], edges: Edges, step: Int) -> Bool {
+  fits(step, items.size, edges) and is_period(items, step) and every shorter in 1..step {
+    not (fits(shorter, items.size, edges) and is_period(items, shorter))
+  }
+}
+
+proof fn period_leaves_a_border(items: [Size], step: Int) {
+  require 1 <= step <= items.size
+  claim if is_period(items, step) { is_border(items, items.size, items.size - step) }
+}
+
+proof fn periods_subtract(items: [Size], short: Int, long: Int) {
+  require short < long, short + long <= items.size, is_period(items, short), is_period(items, long)
+  claim is_period(items, long - short)
+
+  prove every i in long - short..items.size { items[i] == items[i - (long - short)] } by {
+    if i + short < items.size {
+      prove items[i + short] == items[i] and items[i + short] == items[i + short - long]
+    } else {
+      prove items[i] == items[i - long] and items[i - long + short] == items[i - long]
+    }
+  }
+}
+
+// This is the half of Fine and Wilf's theorem that we need.
+proof fn shortest_divides(items: [Size], shortest: Int, other: Int) {
+  require is_period(items, shortest), every shorter in 1..shortest { not is_period(items, shorter) }
+  require is_period(items, other), shortest + other <= items.size
+  decreases other
+  claim other % shortest == 0
+
+  if other > shortest {
+    periods_subtract(items, shortest, other)
+    shortest_divides(items, shortest, other - shortest)
+    one_step_back(other, shortest)
+  }
+}
+
+proof fn shortest_divides_too(items: [Size], shortest: Int, other: Int) {
+  require is_period(items, shortest), every shorter in 1..shortest { not is_period(items, shorter) }
+  require is_period(items, other), other < items.size, items.size % other == 0
+  claim items.size % shortest == 0
+
+  one_step_back(items.size, other)
+  prove 2 * other <= items.size
+  shortest_divides(items, shortest, other)
+  divisors_chain(items.size, other, shortest)
+}
+
+proof fn divisors_chain(whole: Int, part: Int, piece: Int) {
+  require whole >= 0, part >= 1, piece >= 1, whole % part == 0, part % piece == 0
+  claim whole % piece == 0
+
+  multiply_both_sides(part, part / piece * piece, whole / part)
+  division_is_unique(whole, piece, whole / part * (part / piece), 0)
+}
+
+proof fn one_step_back(n: Int, step: Int) {
+  require 1 <= step <= n
+  claim (n - step) % step == n % step
+
+  division_is_unique(n, step, (n - step) / step + 1, (n - step) % step)
+}
+
+spec fn rows_repeat(drawn: Pattern, ends: [Size], step: Int) -> Bool {
+  every end in ends {
+    every row in step..drawn.height { drawn.is_up(end, row) == drawn.is_up(end, row - step) }
+  }
+}
+
+spec fn is_shortest_row_period(drawn: Pattern, ends: [Size], edges: Edges, step: Int) -> Bool {
+  fits(step, drawn.height, edges) and rows_repeat(drawn, ends, step) and every shorter in 1..step {
+    not (fits(shorter, drawn.height, edges) and rows_repeat(drawn, ends, shorter))
+  }
+}
+
+proof fn groups_repeat_as_rows_do(
+  drawn: Pattern,
+  ends: [Size],
+  cells: grid.Grid,
+  grouped: [Size],
+  step: Int,
+) {
+  require step >= 1,
+    cells.width == ends.size,
+    cells.height == drawn.height,
+    grouped.size == drawn.height
+  require every y in 0..drawn.height {
+    every x in 0..ends.size { cells.cell(x, y) == drawn.is_up(ends[x], y) }
+  }
+
+  require every a in 0..drawn.height {
+    every b in 0..drawn.height { (grouped[a] == grouped[b]) == cells.are_alike(a, b) }
+  }
+
+  claim is_period(grouped, step) == rows_repeat(drawn, ends, step)
+
+  if is_period(grouped, step) {
+    prove every x in 0..ends.size {
+      every row in step..drawn.height {
+        drawn.is_up(ends[x], row) == drawn.is_up(ends[x], row - step)
+      }
+    } by {
+      prove cells.are_alike(row, row - step)
+      prove cells.cell(x, row) == cells.cell(x, row - step)
+    }
+  }
+
+  if rows_repeat(drawn, ends, step) {
+    prove every row in step..drawn.height { grouped[row] == grouped[row - step] } by {
+      prove cells.are_alike(row, row - step)
+    }
+  }
+}
+
+proof fn item_of_first_period(items: [Size], step: Int, i: Int) {
+  require is_period(items, step), 0 <= i < items.size
+  decreases i
+  claim items[i] == items[i % step]
+
+  if i >= step {
+    item_of_first_period(items, step, i - step)
+    one_step_back(i, step)
+  }
+}
+
+proof fn row_of_first_period(drawn: Pattern, ends: [Size], step: Int, x: Int, row: Int) {
+  require step >= 1, rows_repeat(drawn, ends, step), 0 <= x < ends.size, 0 <= row < drawn.height
+  decreases row
+  claim drawn.is_up(ends[x], row) == drawn.is_up(ends[x], row % step)
+
+  if row >= step {
+    row_of_first_period(drawn, ends, step, x, row - step)
+    one_step_back(row, step)
+  }
+}
+
+proof fn repeat_has_periods(drawn: Pattern, draft: Draft, edges: Edges, tile: Repeat) {
+  require draft.wastes_no_shaft(drawn), tile.rebuilds(drawn, edges)
+  claim is_period(draft.threading, tile.ends) and rows_repeat(drawn, draft.models, tile.rows)
+
+  prove every end in tile.ends..drawn.width {
+    draft.threading[end] == draft.threading[end - tile.ends]
+  } by {
+    one_step_back(end, tile.ends)
+    prove drawn.are_alike(end, end - tile.ends)
+  }
+
+  prove every end in draft.models {
+    every row in tile.rows..drawn.height {
+      drawn.is_up(end, row) == drawn.is_up(end, row - tile.rows)
+    }
+  } by {
+    one_step_back(row, tile.rows)
+  }
+}
+
+proof fn periods_make_the_repeat(drawn: Pattern, draft: Draft, edges: Edges, tile: Repeat) {
+  require draft.weaves(drawn), draft.wastes_no_shaft(drawn)
+  require is_shortest_period(draft.threading, edges, tile.ends),
+    is_shortest_row_period(drawn, draft.models, edges, tile.rows)
+  claim tile.is_smallest(drawn, edges)
+
+  prove every end in 0..drawn.width {
+    every row in 0..drawn.height {
+      drawn.is_up(end, row) == drawn.is_up(end % tile.ends, row % tile.rows)
+    }
+  } by {
+    item_of_first_period(draft.threading, tile.ends, end)
+    row_of_first_period(drawn, draft.models, tile.rows, draft.threading[end], row)
+    prove drawn.are_alike(end, draft.source(end))
+      and drawn.are_alike(end % tile.ends, draft.source(end))
+  }
+
+  prove every other: Repeat {
+    if other.rebuilds(drawn, edges) { tile.ends <= other.ends and tile.rows <= other.rows }
+  } by {
+    repeat_has_periods(drawn, draft, edges, other)
+  }
+}
