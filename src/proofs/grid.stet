@@ -12,7 +12,7 @@ pub proof fn low_bits(count: Int) {
   }
 }
 
-proof fn low_bit(word: u64, count: Int, k: Int) {
+pub proof fn low_bit(word: u64, count: Int, k: Int) {
   require 1 <= count < 64, 0 <= k < 64
   claim has_bit(word & ((u64(1) << count) - 1), k) == (has_bit(word, k) and k < count) by bits
 }
