@@ -5,7 +5,9 @@ import ./draft { Draft }
 import ./grid { is_set, words_for }
 import ./pattern { Pattern }
 import ./repeat { Repeat }
-import ./runs { Finder, Limit, Reach }
+import ./runs { Finder, Limit, Reach, long_runs, ring_of }
+
+part proofs/floats
 
 pub type Direction = warp | weft
 pub type Side = face | back
@@ -16,69 +18,173 @@ pub data Float { direction: Direction, thread: Size, side: Side, start: Size, re
 // The first repeat of what a draft weaves. It's never held whole, but woven a piece at a time.
 pub data Cloth { drawn: read Pattern, draft: read Draft, repeat: Repeat }
 
+pub spec fn Cloth.is_valid(self) -> Bool {
+  @draft.is_for(@drawn) and @repeat.ends <= @drawn.width and @repeat.rows <= @drawn.height
+}
+
+// The crossings along one end or one row of the repeat. Each is true if the warp is on top.
+pub spec fn Cloth.thread(self, direction: Direction, number: Int) -> [Bool] {
+  match direction {
+    :warp => range_list(0, @repeat.rows).map(row => @drawn.is_up(@draft.source(number), row))
+    :weft => range_list(0, @repeat.ends).map(end => @drawn.is_up(@draft.source(end), number))
+  }
+}
+
+// All the floats that are longer than the limit. `runs.long_runs_are_right` says what those are.
+pub spec fn Cloth.loose_floats(self, limit: Int) -> [Float] {
+  @floats_on(:warp, 0, @repeat.ends, limit) + @floats_on(:weft, 0, @repeat.rows, limit)
+}
+
+spec fn Cloth.floats_on(self, direction: Direction, from: Size, to: Size, limit: Int) -> [Float] {
+  if to <= from { return [] }
+  @floats_on(direction, from, to - 1, limit)
+    + floats_of(direction, to - 1, @thread(direction, to - 1), limit)
+}
+
+spec fn floats_of(direction: Direction, thread: Size, ring: [Bool], limit: Int) -> [Float] {
+  long_runs(ring, limit).map(run => Float {
+    direction,
+    thread,
+    side: if ring.get(run.start) == (direction is :warp) { :face } else { :back },
+    start: run.start,
+    reach: run.reach,
+  })
+}
+
 // How many floats are longer than the limit, and roughly where. There can be too many to keep.
 pub type Tally {
   pub readonly total: Int,
-  limit: Limit,
+  pub readonly limit: Limit,
   on_shaft: List<Int>,  // in each of the shaft's ends
   in_band: List<BandTally>,
 }
 
 // `first` has all of a band's floats if they take less room than the band does, which saves weaving
 // it again to list them.
-type BandTally { count: Int = 0, first: List<Float> = [] }
+type BandTally { count: Int, first: List<Float> }
 
 const shafts_per_job = 128
 
 pub fn tally(cloth: Cloth, limit: Limit) -> Tally {
+  proved require cloth.is_valid()
+  claim result.limit == limit and result.is_of(cloth)
+  claim result.total == cloth.loose_floats(limit).size
+
   models = cloth.draft.models
   var on_shaft = List.filled(models.size, 0)
   on_shaft.parallel_chunks(shafts_per_job, (first, edit counts) => {
-    columns = cloth.drawn.columns(models[first..first + counts.size])
-    var finder = Finder(cloth.repeat.rows, limit)
-    for i in 0..counts.size {
-      finder.search(columns.row(i))
-      counts[i] = finder.found.size
+    invariant on_shaft.size == models.size
+    invariant every shaft in 0..min(first, models.size) {
+      on_shaft[shaft] == cloth.count_on_column(models[shaft], limit)
     }
+
+    cloth.count_on_columns(models[first..first + counts.size], limit, edit counts)
   })
 
   sources = cloth.sources()
-  in_band = parallel.filled_by(words_for(cloth.repeat.rows), band => {
-    var counted = BandTally {}
-    cloth.each_in_band(band, sources, limit, float => {
-      counted.count += 1
-      if counted.count <= sources.size / 8 { counted.first.push(float) }
-    })
-
-    counted
-  })
-
+  in_band =
+    parallel.filled_by(words_for(cloth.repeat.rows), band => cloth.tally_band(band, sources, limit))
   in_warp = cloth.draft.threading[..cloth.repeat.ends].sum(shaft => on_shaft[shaft])
+  proof warp_adds_up(cloth, on_shaft, cloth.repeat.ends, limit)
+  proof weft_adds_up(cloth, in_band, in_band.size, limit)
   Tally { total: in_warp + in_band.sum(band => band.count), limit, on_shaft, in_band }
 }
 
-// Visits the floats that were tallied: the warp's and then the weft's, by thread and then by start.
-pub fn each_loose<E>(cloth: Cloth, tallied: Tally, visit: fn(Float) fails E) {
-  if tallied.total == 0 { return }
+fn Cloth.count_on_columns(self, ends: [Size], limit: Limit, edit counts: [Int]) {
+  proved require @is_valid(), counts.size == ends.size
+  claim every i, end in ends { counts[i] == @count_on_column(end, limit) }
 
+  columns = @drawn.columns(ends)
+  var finder = Finder(@repeat.rows, limit)
+  for i, _end in ends {
+    invariant finder.period == @repeat.rows and finder.limit == limit
+    invariant every done in 0..i { counts[done] == @count_on_column(ends[done], limit) }
+
+    column = columns.row(i)
+    prove ring_of(column, @repeat.rows) == @column(_end)
+    finder.search(column)
+    counts[i] = finder.found.size
+  }
+}
+
+fn Cloth.tally_band(self, band: Size, sources: [Size], limit: Limit) -> BandTally {
+  proved require @is_valid(), @has_sources(sources), 64 * band < @repeat.rows
+  claim result.is_of(self, band, limit)
+
+  rows = @drawn.rows(band, 1, sources)
+  var finder = Finder(@repeat.ends, limit), count = 0, first = List<Float>()
+  for y in 0..min(64, @repeat.rows - 64 * band) {
+    invariant finder.period == @repeat.ends and finder.limit == limit
+    invariant count == @floats_on(:weft, 64 * band, 64 * band + y, limit).size
+      and first.size <= count
+    invariant if first.size == count { first == @floats_on(:weft, 64 * band, 64 * band + y, limit) }
+
+    cells = rows.row(y)
+    prove ring_of(cells, @repeat.ends) == @thread(:weft, 64 * band + y)
+    finder.search(cells)
+    count += finder.found.size
+    if count <= sources.size / 8 { add_floats(edit first, :weft, 64 * band + y, cells, finder) }
+  }
+
+  BandTally { count, first }
+}
+
+// Visits the floats that were tallied: the warp's and then the weft's, by thread and then by start.
+pub fn each_loose<E>(cloth: Cloth, tallied: Tally, visit: fn(Float) fails E) -> Visited {
+  proved require cloth.is_valid(), tallied.is_of(cloth)
+  claim if succeeds { result == cloth.loose_floats(tallied.limit) }
+
+  var visited: Visited = proof_only([])
+  if tallied.total == 0 { return visited }
+
+  limit = tallied.limit
   sources = cloth.sources()
-  var finder = Finder(cloth.repeat.rows, tallied.limit)
+  var finder = Finder(cloth.repeat.rows, limit)
   for end, source in sources {
+    invariant finder.period == cloth.repeat.rows and finder.limit == limit
+    invariant visited == cloth.floats_on(:warp, 0, end, limit)
+
+    prove cloth.thread(:warp, end) == cloth.column(source)
     if tallied.on_shaft[cloth.draft.threading[end]] > 0 {
-      each_on_thread(:warp, end, cloth.drawn.columns([source]).row(0), edit finder, visit)
+      column = cloth.drawn.columns([source])
+      cells = column.row(0)
+      prove ring_of(cells, cloth.repeat.rows) == cloth.column(source)
+      each_on_thread(:warp, end, cells, edit finder, visit, edit visited)
     }
   }
 
+  spec warp = cloth.floats_on(:warp, 0, cloth.repeat.ends, limit)
   for band, counted in tallied.in_band {
+    invariant visited == warp + cloth.floats_on(:weft, 0, min(64 * band, cloth.repeat.rows), limit)
+
+    proof threads_join(cloth, :weft, 64 * band, min(64 * band + 64, cloth.repeat.rows), limit)
     if counted.first.size == counted.count {
-      for float in counted.first { visit(float) }
+      visit_all(counted.first, visit, edit visited)
     } else {
-      cloth.each_in_band(band, sources, tallied.limit, visit)
+      cloth.each_in_band(band, sources, limit, visit, edit visited)
     }
+  }
+
+  visited
+}
+
+// A record for proofs of the floats that were visited, in order. Only `visit_all` adds to it.
+pub type Visited = ProofOnly<List<Float>>
+
+fn visit_all<E>(floats: [Float], visit: fn(Float) fails E, edit visited: Visited) {
+  claim if succeeds { visited == old visited + floats }
+
+  for i, float in floats {
+    invariant visited == old visited + floats[..i]
+
+    visit(float)
+    visited = proof_only(visited + [float])
   }
 }
 
 fn Cloth.sources(self) -> List<Size> {
+  claim if @is_valid() { @has_sources(result) }
+
   @draft.threading[..@repeat.ends].map(shaft => @draft.models[shaft])
 }
 
@@ -88,11 +194,20 @@ fn Cloth.each_in_band<E>(
   sources: [Size],
   limit: Limit,
   visit: fn(Float) fails E,
+  edit visited: Visited,
 ) {
+  proved require @is_valid(), @has_sources(sources), 64 * band < @repeat.rows
+  claim if succeeds { visited == old visited + @floats_in_band(band, limit) }
+
   rows = @drawn.rows(band, 1, sources)
   var finder = Finder(@repeat.ends, limit)
   for y in 0..min(64, @repeat.rows - 64 * band) {
-    each_on_thread(:weft, 64 * band + y, rows.row(y), edit finder, visit)
+    invariant finder.period == @repeat.ends and finder.limit == limit
+    invariant visited == old visited + @floats_on(:weft, 64 * band, 64 * band + y, limit)
+
+    cells = rows.row(y)
+    prove ring_of(cells, @repeat.ends) == @thread(:weft, 64 * band + y)
+    each_on_thread(:weft, 64 * band + y, cells, edit finder, visit, edit visited)
   }
 }
 
@@ -102,10 +217,38 @@ fn each_on_thread<E>(
   cells: [u64],
   edit finder: Finder,
   visit: fn(Float) fails E,
+  edit visited: Visited,
 ) {
+  claim finder.period == old finder.period and finder.limit == old finder.limit
+  claim if succeeds {
+    visited
+      == old visited + floats_of(direction, thread, ring_of(cells, finder.period), finder.limit)
+  }
+
   finder.search(cells)
-  for run in finder.found {
+  var floats = List<Float>()
+  add_floats(edit floats, direction, thread, cells, finder)
+  visit_all(floats, visit, edit visited)
+}
+
+// `finder` has just searched these cells.
+fn add_floats(
+  edit floats: List<Float>,
+  direction: Direction,
+  thread: Size,
+  cells: [u64],
+  finder: Finder,
+) {
+  spec ring = ring_of(cells, finder.period)
+  proved require finder.found == long_runs(ring, finder.limit)
+  claim floats == old floats + floats_of(direction, thread, ring, finder.limit)
+
+  proof runs.long_runs_are_right(ring, finder.limit)
+  for i, run in finder.found {
+    invariant floats == old floats + floats_of(direction, thread, ring, finder.limit)[..i]
+
+    prove runs.is_long_run(ring, finder.limit, run)
     side: Side = if is_set(cells, run.start) == (direction is :warp) { :face } else { :back }
-    visit(Float { direction, thread, side, start: run.start, reach: run.reach })
+    floats.push(Float { direction, thread, side, start: run.start, reach: run.reach })
   }
 }

@@ -7,7 +7,7 @@ fn loose(cells: Cells, repeat: Repeat, limit: Limit) -> List<Float> {
   cloth = Cloth { drawn, draft, repeat }
   tallied = tally(cloth, limit)
   var found = List<Float>()
-  each_loose(cloth, tallied, float => found.push(float))
+  _ = each_loose(cloth, tallied, float => found.push(float))
   expect tallied.total == found.size
   found
 }
@@ -113,7 +113,7 @@ test "the loose threads of a merged cloth match a plain version" (
   cloth = Cloth { drawn, draft, repeat: Repeat { ends: width, rows: height } }
   tallied = tally(cloth, limit)
   var found = List<Float>()
-  each_loose(cloth, tallied, float => found.push(float))
+  _ = each_loose(cloth, tallied, float => found.push(float))
   woven = cells.map(row => draft.threading.map(shaft => row[models[shaft]]))
   expect found == plain_loose(woven, cloth.repeat, limit) and tallied.total == found.size
 }

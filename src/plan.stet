@@ -24,6 +24,12 @@ pub data Shortage { merges: List<Merge>, changed_crossings: Int, loose_threads: 
 
 pub fn Plan.cloth(self) -> Cloth { Cloth { drawn: @pattern, draft: @draft, repeat: @repeat } }
 
+// Whether `loose` is the tally of what the draft weaves.
+pub spec fn Plan.has_tally(self) -> Bool {
+  cloth = Cloth { drawn: @pattern, draft: @draft, repeat: @repeat }
+  cloth.is_valid() and @loose.is_of(cloth) and @loose.limit == @settings.max_float
+}
+
 pub fn Plan.fits_loom(self) -> Bool {
   loom = @settings.loom else return true
   @draft.shaft_count() <= loom
@@ -42,11 +48,14 @@ pub fn make(take drawn: Pattern, settings: Settings) -> Plan {
   claim if result.shortage is some(shortage) and settings.loom is some(loom) {
     any proposal: Proposal {
       proposal.is_true(result.pattern, loom)
+        and shortage.loose_threads
+          == loose_count(result.pattern, proposal.merged, result.repeat, settings)
         and result.draft == draft_to_print(proposal, settings)
         and shortage.describes(proposal)
     }
   }
 
+  claim result.has_tally()
   claim result.repeat.is_smallest(result.pattern, settings.edges)
   claim draft.is_fewest_shafts(result.pattern, result.shafts_needed)
 
@@ -72,6 +81,10 @@ spec fn draft_to_print(proposal: Proposal, settings: Settings) -> Draft {
   if settings.accepts_merges { proposal.merged } else { proposal.exact }
 }
 
+spec fn loose_count(drawn: Pattern, woven: Draft, tile: Repeat, settings: Settings) -> Int {
+  Cloth { drawn, draft: woven, repeat: tile }.loose_floats(settings.max_float).size
+}
+
 spec fn Shortage.describes(self, proposal: Proposal) -> Bool {
   @merges == proposal.merges and @changed_crossings == @merges.sum(merge => merge.changed_crossings)
 }
@@ -83,6 +96,12 @@ fn with_merges(
   smallest: Repeat,
   settings: Settings,
 ) -> (Draft, Tally, Shortage?) {
+  proved require Cloth { drawn, draft: proposal.exact, repeat: smallest }.is_valid(),
+    proposal.merged.is_for(drawn)
+  claim result.1.is_of(Cloth { drawn, draft: result.0, repeat: smallest })
+    and result.1.limit == settings.max_float
+  claim result.2 is some(shortage)
+    and shortage.loose_threads == loose_count(drawn, (old proposal).merged, smallest, settings)
   claim result.0 == draft_to_print(old proposal, settings)
   claim result.2 is some(shortage) and shortage.describes(old proposal)
 

@@ -5,6 +5,8 @@ import ./merges { Merge }
 import ./plan { Plan, Shortage }
 
 pub fn write<E>(plan: Plan, add: fn([u8]) fails E) {
+  proved require plan.has_tally()
+
   var out = List<u8>()
   out.extend("pattern: {dimensions(plan.pattern.width, plan.pattern.height)}\n")
   out.extend("repeat: {dimensions(plan.repeat.ends, plan.repeat.rows)}\n")
@@ -21,7 +23,7 @@ pub fn write<E>(plan: Plan, add: fn([u8]) fails E) {
 
   limit = plan.settings.max_float
   out.extend("loose threads: {plan.loose.total} longer than {limit} in each repeat\n")
-  floats.each_loose(plan.cloth(), plan.loose, float => {
+  _ = floats.each_loose(plan.cloth(), plan.loose, float => {
     describe_float(edit out, float)
     send_full_pieces(edit out, add)
   })
