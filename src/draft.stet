@@ -53,15 +53,18 @@ pub spec fn is_fewest_shafts(drawn: Pattern, count: Int) -> Bool {
   }
 }
 
-// Whether each shaft holds its model, and identical columns are all on one shaft.
-pub spec fn Draft.wastes_no_shaft(self, drawn: Pattern) -> Bool {
-  @is_for(drawn)
-    and (every shaft, model in @models { @threading[model] == shaft })
-    and every a in 0..drawn.width {
-      every b in 0..drawn.width {
-        if drawn.are_alike(a, b) { @threading[a] == @threading[b] }
-      }
+// Whether identical columns are all on one shaft.
+pub spec fn Draft.groups_alike_ends(self, drawn: Pattern) -> Bool {
+  @is_for(drawn) and every a in 0..drawn.width {
+    every b in 0..drawn.width {
+      if drawn.are_alike(a, b) { @threading[a] == @threading[b] }
     }
+  }
+}
+
+// Whether they are, and each shaft holds its model.
+pub spec fn Draft.wastes_no_shaft(self, drawn: Pattern) -> Bool {
+  @groups_alike_ends(drawn) and every shaft, model in @models { @threading[model] == shaft }
 }
 
 // Returns the draft that weaves a pattern on the fewest shafts.

@@ -49,11 +49,12 @@ pub spec fn crossings_changed(drawn: Pattern, draft: Draft, from: Int, into: Int
 // The search only chooses where each shaft goes. What that changes is counted from the pattern.
 pub fn propose(drawn: Pattern, draft: Draft, loom: ShaftCount) -> Proposal {
   require loom < draft.shaft_count()
-  proved require draft.weaves(drawn)
+  proved require draft.weaves(drawn) and draft.groups_alike_ends(drawn)
   claim result.is_true(drawn, loom) and result.exact.models.size == draft.models.size
+  claim result.exact.groups_alike_ends(drawn)
+  claim result.merged.groups_alike_ends(drawn)
 
   // The merges together change their sum.
-  claim result.merged.is_for(drawn)
   claim result.merged.wrong_crossings(drawn)
       == result.merges.sum(merge => merge.changed_crossings) by {
     all_merges_add_up(result, drawn, loom)
@@ -82,6 +83,7 @@ fn renumbered(draft: Draft, order: [Size], new_number: [Size]) -> Draft {
   }
 
   claim result.models.size == order.size
+  claim every end, shaft in draft.threading { result.threading.get(end) == new_number[shaft] }
   claim every drawn: Pattern {
     if draft.weaves(drawn) { result.weaves(drawn) }
   } by {

@@ -31,38 +31,54 @@ pub spec fn Plan.has_tally(self) -> Bool {
 }
 
 pub fn Plan.fits_loom(self) -> Bool {
+  // The harm would be to say so of a draft that names a shaft which the loom doesn't have.
+  claim if result and @draft.is_for(@pattern) and @settings.loom is some(loom) {
+    @draft.models.size <= loom and every shaft in @draft.threading { shaft < loom }
+  }
+
   loom = @settings.loom else return true
   @draft.shaft_count() <= loom
 }
 
 pub fn make(take drawn: Pattern, settings: Settings) -> Plan {
   claim result.pattern == old drawn and result.settings == settings
-  claim result.draft.is_for(result.pattern)
-  claim if result.shortage is some(shortage) and settings.accepts_merges {
-    result.draft.wrong_crossings(result.pattern) == shortage.changed_crossings
-  } else {
+
+  // Rule 1. Unless merges are accepted, the draft weaves every crossing as it was drawn.
+  claim if result.shortage is none or not settings.accepts_merges {
     result.draft.weaves(result.pattern)
   }
 
-  // Each merge changes what it says, and the draft is the one from before them or after them all.
+  // Rule 2. Each merge changes what it says, and once they're accepted they change their sum.
   claim if result.shortage is some(shortage) and settings.loom is some(loom) {
     any proposal: Proposal {
       proposal.is_true(result.pattern, loom)
-        and shortage.loose_threads
-          == loose_count(result.pattern, proposal.merged, result.repeat, settings)
         and result.draft == draft_to_print(proposal, settings)
         and shortage.describes(proposal)
+        and shortage.loose_threads
+          == loose_count(result.pattern, proposal.merged, result.repeat, settings)
     }
   }
 
-  claim result.has_tally()
-  claim result.repeat.is_smallest(result.pattern, settings.edges)
-  claim draft.is_fewest_shafts(result.pattern, result.shafts_needed)
+  claim if result.shortage is some(shortage) and settings.accepts_merges {
+    result.draft.wrong_crossings(result.pattern) == shortage.changed_crossings
+  }
 
-  // Merges are proposed just when the loom is short, and accepting them makes the draft fit.
+  // Rule 3. Merges are proposed just when no threading could do with the loom's shafts, and
+  // accepting them makes the draft fit.
+  claim draft.is_fewest_shafts(result.pattern, result.shafts_needed)
+  claim result.draft.groups_alike_ends(result.pattern)
   claim (result.shortage is not none)
     == (settings.loom is some(loom) and loom < result.shafts_needed)
   claim result.fits_loom() == (result.shortage is none or settings.accepts_merges)
+
+  // Rule 4. The loose threads are those of what the draft weaves, which is all made of its repeat.
+  claim result.has_tally()
+  claim result.repeat.rebuilds_cloth(result.pattern, result.draft) by {
+    repeat.cloth_repeats_too(result.pattern, result.draft, settings.edges, result.repeat)
+  }
+
+  // Rule 5. The repeat rebuilds the pattern, and no smaller one does.
+  claim result.repeat.is_smallest(result.pattern, settings.edges)
 
   exact = Draft.of(drawn)
   smallest = repeat.smallest(drawn, exact, settings.edges)

@@ -30,6 +30,15 @@ pub spec fn Repeat.is_smallest(self, drawn: Pattern, edges: Edges) -> Bool {
   }
 }
 
+// Whether laying its part of what a draft weaves side by side gives all that the draft weaves.
+pub spec fn Repeat.rebuilds_cloth(self, drawn: Pattern, draft: Draft) -> Bool {
+  every end in 0..drawn.width {
+    every row in 0..drawn.height {
+      drawn.is_up(draft.source(end), row) == drawn.is_up(draft.source(end % @ends), row % @rows)
+    }
+  }
+}
+
 spec fn fits(part: Int, whole: Int, edges: Edges) -> Bool {
   1 <= part <= whole and (edges is :cropped or whole % part == 0)
 }

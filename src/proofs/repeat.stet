@@ -209,3 +209,29 @@ proof fn periods_make_the_repeat(drawn: Pattern, draft: Draft, edges: Edges, til
     repeat_has_periods(drawn, draft, edges, other)
   }
 }
+
+// A merge treats every repeat alike, so the merged cloth still has the pattern's repeat.
+pub proof fn cloth_repeats_too(drawn: Pattern, draft: Draft, edges: Edges, tile: Repeat) {
+  require draft.groups_alike_ends(drawn), tile.rebuilds(drawn, edges)
+  claim tile.rebuilds_cloth(drawn, draft)
+
+  prove every end in 0..drawn.width {
+    every row in 0..drawn.height {
+      drawn.is_up(draft.source(end), row)
+        == drawn.is_up(draft.source(end % tile.ends), row % tile.rows)
+    }
+  } by {
+    end_of_first_repeat(drawn, edges, tile, end)
+    prove draft.source(end) == draft.source(end % tile.ends)
+    prove 0 <= row % tile.rows <= row and row % tile.rows % tile.rows == row % tile.rows
+    prove drawn.is_up(draft.source(end), row % tile.rows)
+      == drawn.is_up(draft.source(end) % tile.ends, row % tile.rows)
+  }
+}
+
+proof fn end_of_first_repeat(drawn: Pattern, edges: Edges, tile: Repeat, end: Int) {
+  require tile.rebuilds(drawn, edges), 0 <= end < drawn.width
+  claim 0 <= end % tile.ends <= end and drawn.are_alike(end, end % tile.ends)
+
+  prove 0 <= end % tile.ends <= end and end % tile.ends % tile.ends == end % tile.ends
+}
