@@ -23,7 +23,7 @@ test "the lines match a plain version, at the edges of digits, words and vectors
   shafts = each(1, 4, 5, 64, 65, 252, 253, 256, 257, 512, 1000)
   lifts = packed(random_cells(shafts, 2, 1))
   var out = List<u8>()
-  add_lines(edit out, lifts, 98)
+  for y in 0..2 { add_line(edit out, lifts, y, 98 + y) }
   expect out.into_text_lossy()
     == "lift 99: 0x{plain_word(lifts.row(0), shafts)}\n"
       + "lift 100: 0x{plain_word(lifts.row(1), shafts)}\n"

@@ -1,13 +1,17 @@
 // Writes a plan as lines of text, in which ends, rows and shafts count from 1.
+import ./draft { Draft }
 import ./floats { Float }
 import ./lifts
 import ./merges { Merge }
+import ./pattern { Pattern }
 import ./plan { Plan, Shortage }
 
 pub fn write<E>(plan: Plan, add: fn([u8]) fails E) {
   proved require plan.has_tally()
+  claim before write_draft(written, drawn) { written == plan.draft and drawn == plan.pattern }
+  claim if succeeds { write_draft returned _ }
 
-  var out = List<u8>()
+  var out = List<u8>(), sent: Sent = proof_only([])
   out.extend("pattern: {dimensions(plan.pattern.width, plan.pattern.height)}\n")
   out.extend("repeat: {dimensions(plan.repeat.ends, plan.repeat.rows)}\n")
   out.extend("shafts: {plan.shafts_needed} needed")
@@ -17,7 +21,7 @@ pub fn write<E>(plan: Plan, add: fn([u8]) fails E) {
     describe_shortage(edit out, shortage, plan.settings.accepts_merges)
     for merge in shortage.merges {
       describe_merge(edit out, merge)
-      send_full_pieces(edit out, add)
+      send_full_pieces(edit out, edit sent, add)
     }
   }
 
@@ -25,32 +29,96 @@ pub fn write<E>(plan: Plan, add: fn([u8]) fails E) {
   out.extend("loose threads: {plan.loose.total} longer than {limit} in each repeat\n")
   _ = floats.each_loose(plan.cloth(), plan.loose, float => {
     describe_float(edit out, float)
-    send_full_pieces(edit out, add)
+    send_full_pieces(edit out, edit sent, add)
   })
 
+  write_draft(plan.draft, plan.pattern, edit out, edit sent, add)
+}
+
+// The last lines of a report, which are all that the loom is given.
+spec fn draft_text(draft: Draft, drawn: Pattern) -> [u8] {
+  "threading:" + shafts_text(draft.threading) + "\n" + lifts_text(draft, drawn, drawn.height)
+}
+
+spec fn shafts_text(threading: [Size]) -> [u8] {
+  threading.flat_map(shaft => " " + signed_decimal(shaft + 1))
+}
+
+// In each row, a shaft is raised just if its model is.
+spec fn lifts_text(draft: Draft, drawn: Pattern, rows: Int) -> [u8] {
+  if rows <= 0 { return [] }
+  lifts_text(draft, drawn, rows - 1)
+    + lifts.line(rows - 1, draft.models.map(model => drawn.is_up(model, rows - 1)))
+}
+
+// Ends the report with a draft, and sends all that's left of it.
+fn write_draft<E>(
+  draft: Draft,
+  drawn: Pattern,
+  edit out: List<u8>,
+  edit sent: Sent,
+  add: fn([u8]) fails E,
+) {
+  spec before = old sent + old out
+  claim if succeeds { sent == before + draft_text(draft, drawn) }
+
   out.extend("threading:")
-  for shaft in plan.draft.threading {
+  for end, shaft in draft.threading {
+    invariant sent + out == before + "threading:" + shafts_text(draft.threading[..end])
+
     put(edit out, " ", shaft + 1)
-    send_full_pieces(edit out, add)
+    send_full_pieces(edit out, edit sent, add)
   }
 
   out.push('\n')
-  for band in 0..plan.pattern.band_count() {
-    lifts.add_lines(edit out, plan.draft.lifts(plan.pattern, band), 64 * band)
-    send_full_pieces(edit out, add)
+  spec threaded = sent + out
+  for band in 0..drawn.band_count() {
+    invariant sent + out == threaded + lifts_text(draft, drawn, min(64 * band, drawn.height))
+
+    add_lifts(edit out, draft, drawn, band)
+    send_full_pieces(edit out, edit sent, add)
   }
 
-  add(out)
+  send(out, edit sent, add)
+}
+
+fn add_lifts(edit out: List<u8>, draft: Draft, drawn: Pattern, band: Size) {
+  claim lifts_text(draft, drawn, min(64 * band + 64, drawn.height))
+      == lifts_text(draft, drawn, 64 * band) + out[(old out).size..]
+    and (old out).is_prefix_of(out)
+
+  rows = draft.lifts(drawn, band)
+  for y in 0..rows.height {
+    invariant (old out).is_prefix_of(out)
+    invariant lifts_text(draft, drawn, 64 * band + y)
+      == lifts_text(draft, drawn, 64 * band) + out[(old out).size..]
+
+    prove range_list(0, rows.width).map(shaft => rows.cell(shaft, y))
+      == draft.models.map(model => drawn.is_up(model, 64 * band + y))
+    lifts.add_line(edit out, rows, y, 64 * band + y)
+  }
+}
+
+// A record for proofs of the bytes that were sent. Only `send` adds to it.
+type Sent = ProofOnly<List<u8>>
+
+inline fn send<E>(bytes: [u8], edit sent: Sent, add: fn([u8]) fails E) {
+  claim if succeeds { sent == old sent + bytes }
+
+  add(bytes)
+  sent = proof_only(sent + bytes)
 }
 
 // A file takes its bytes fastest in large pieces that start and end on a page's edge.
 const piece_bytes = 1 << 16
 
-inline fn send_full_pieces<E>(edit out: List<u8>, add: fn([u8]) fails E) {
+inline fn send_full_pieces<E>(edit out: List<u8>, edit sent: Sent, add: fn([u8]) fails E) {
+  claim if succeeds { sent + out == old sent + old out }
+
   if out.size < piece_bytes { return }
 
   size = out.size / piece_bytes * piece_bytes
-  add(out[..size])
+  send(out[..size], edit sent, add)
   out.remove_range(0, size)
 }
 

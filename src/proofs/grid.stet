@@ -128,3 +128,10 @@ proof fn same_cells(a: [u64], b: [u64]) {
     same_bits(a[at], b[at])
   }
 }
+
+// Bytes count from a word's lowest.
+pub spec fn byte_of(word: u64, k: Int) -> u8 {
+  require 0 <= k < 8
+
+  u8.wrap(word >> (8 * k))
+}
