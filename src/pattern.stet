@@ -91,6 +91,30 @@ pub fn Pattern.band(self, number: Int) -> [u64] {
 // Which bit of a byte holds the leftmost of its eight cells.
 pub type BitOrder = lowest_first | highest_first
 
+// A cell of the row that's packed into bytes from `start` on.
+pub spec fn byte_cell(bytes: [u8], start: Int, end: Int, order: BitOrder) -> Bool {
+  has_bit(
+    bytes.get(start + end / 8) else 0,
+    if order is :lowest_first { end % 8 } else { 7 - end % 8 },
+  )
+}
+
+// Whether `after` is `before` and one more band, which has these rows.
+pub spec fn adds_band(
+  before: [u64],
+  after: [u64],
+  rows: [u8],
+  row_bytes: Dimension,
+  width: Int,
+  order: BitOrder,
+) -> Bool {
+  after.size == before.size + width and before.is_prefix_of(after) and every end in 0..width {
+    every y in 0..rows.size / row_bytes {
+      has_bit(after[before.size + end], y) == byte_cell(rows, y * row_bytes, end, order)
+    }
+  }
+}
+
 // Transposes up to 64 rows, each packed into `row_bytes`, and appends the band that they make.
 pub simd fn add_band(
   edit words: List<u64>,
@@ -100,38 +124,110 @@ pub simd fn add_band(
   order: BitOrder,
 ) {
   require rows.size <= 64 * row_bytes, width <= 8 * row_bytes
+  claim adds_band(old words, words, rows, row_bytes, width, order)
 
   simd512.enable()
   row_count = rows.size / row_bytes
-  flip = if order is :highest_first { 7 } else { 0 }
+  proof quotient_bound(rows.size, row_bytes, 65)
   words.grow_by(width, 0)
   edit band = words.last_items(width)
   var tile: Blocks = [[0; lanes]; 64]
-  for first in 0..width by 64 * lanes {
-    for y in 0..row_count {
-      // At the right edge this runs on into the next row, whose cells are then dropped.
-      at = y * row_bytes + first / 8
-      if at + 8 * lanes <= rows.size {
-        bytes = rows[at..at + 8 * lanes]
-        var row = [u64(0); lanes]
-        for lane in 0..lanes { row[lane] = bytes.load_le64(8 * lane) }
-        tile[y] = row
-      } else {
-        for lane in 0..lanes {
-          tile[y][lane] = rows[min(at + 8 * lane, rows.size)..].load_le64_padded()
+  for group in 0..width.ceil_div(64 * lanes) {
+    invariant has_ends(band, min(64 * lanes * group, width), rows, row_bytes, row_count, order)
+
+    first = 64 * lanes * group
+    load_rows(edit tile, rows, row_bytes, row_count, first / 8)
+    spec loaded = tile
+    blocks.transpose(edit tile)
+    spec before = band
+    store_ends(edit band, first, tile, order)
+    proof ends_are_stored(before, band, first, rows, row_bytes, row_count, order, loaded, tile)
+  }
+}
+
+// Fills a tile with each row's bytes from `offset` on.
+inline fn load_rows(
+  edit tile: Blocks,
+  rows: [u8],
+  row_bytes: Dimension,
+  row_count: Size,
+  offset: Size,
+) {
+  claim row_count <= 64
+    and every y in 0..row_count { has_bytes(tile[y], rows, y * row_bytes + offset) }
+
+  for y in 0..row_count {
+    invariant y <= 64
+      and every done in 0..y { has_bytes(tile[done], rows, done * row_bytes + offset) }
+
+    tile[y] = load_row(rows, y * row_bytes + offset)
+  }
+
+  for y in row_count..64 {
+    invariant every done in 0..row_count { has_bytes(tile[done], rows, done * row_bytes + offset) }
+
+    tile[y] = [0; lanes]
+  }
+}
+
+// At the right edge this runs on into the next row, whose cells are then dropped.
+inline fn load_row(rows: [u8], at: Size) -> [u64; lanes] {
+  claim has_bytes(result, rows, at)
+
+  var row = [u64(0); lanes]
+  if at + 8 * lanes <= rows.size {
+    bytes = rows[at..at + 8 * lanes]
+    for lane in 0..lanes {
+      invariant every done in 0..lane { is_loaded(row[done], rows, at + 8 * done) }
+
+      row[lane] = bytes.load_le64(8 * lane)
+      prove is_loaded(row[lane], rows, at + 8 * lane) by { whole_word_is_loaded(rows, at, lane) }
+    }
+  } else {
+    for lane in 0..lanes {
+      invariant every done in 0..lane { is_loaded(row[done], rows, at + 8 * done) }
+
+      row[lane] = rows[min(at + 8 * lane, rows.size)..].load_le64_padded()
+    }
+  }
+
+  row
+}
+
+// Takes the words of the ends from `first` on out of a transposed tile.
+inline fn store_ends(edit band: [u64], first: Size, tile: Blocks, order: BitOrder) {
+  claim every end in 0..min(first + 64 * lanes, band.size) {
+    band[end] == if end < first { (old band)[end] } else { word_of_end(tile, end - first, order) }
+  }
+
+  flip = if order is :highest_first { 7 } else { 0 }
+  if first + 64 * lanes <= band.size {
+    edit ends = band[first..first + 64 * lanes]
+    for x in 0..64 {
+      invariant every end in 0..64 * lanes {
+        if end % 64 < x { ends[end] == word_of_end(tile, end, order) }
+      }
+
+      proof flipped(x)
+      for lane in 0..lanes {
+        invariant every end in 0..64 * lanes {
+          if end % 64 < x or (end % 64 == x and end / 64 < lane) {
+            ends[end] == word_of_end(tile, end, order)
+          }
         }
+
+        ends[64 * lane + x] = tile[x ^ flip][lane]
       }
     }
-
-    for y in row_count..64 { tile[y] = [0; lanes] }
-    blocks.transpose(edit tile)
-    if first + 64 * lanes <= width {
-      edit ends = band[first..first + 64 * lanes]
-      for x in 0..64 {
-        for lane in 0..lanes { ends[64 * lane + x] = tile[x ^ flip][lane] }
+  } else {
+    for x in 0..band.size - first {
+      invariant every end in 0..min(first + x, band.size) {
+        band[end]
+          == if end < first { (old band)[end] } else { word_of_end(tile, end - first, order) }
       }
-    } else {
-      for x in 0..width - first { band[first + x] = tile[(x % 64) ^ flip][x / 64] }
+
+      proof flipped(x % 64)
+      band[first + x] = tile[(x % 64) ^ flip][x / 64]
     }
   }
 }

@@ -135,3 +135,8 @@ pub spec fn byte_of(word: u64, k: Int) -> u8 {
 
   u8.wrap(word >> (8 * k))
 }
+
+pub proof fn bit_of_byte(word: u64, k: Int, bit: Int) {
+  require 0 <= k < 8, 0 <= bit < 8
+  claim has_bit(byte_of(word, k), bit) == has_bit(word, 8 * k + bit) by bits
+}

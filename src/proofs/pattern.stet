@@ -180,3 +180,162 @@ pub proof fn alike_ends_are_as_far(drawn: Pattern, a: Int, b: Int, other: Int) {
     row => drawn.is_up(b, row) != drawn.is_up(other, row),
   )
 }
+
+// Reading rows into a band
+
+// Whether a band has the words of its first `count` ends.
+spec fn has_ends(
+  band: [u64],
+  count: Int,
+  rows: [u8],
+  row_bytes: Int,
+  row_count: Int,
+  order: BitOrder,
+) -> Bool {
+  count <= band.size and every end in 0..count {
+    every y in 0..row_count {
+      has_bit(band[end], y) == byte_cell(rows, y * row_bytes, end, order)
+    }
+  }
+}
+
+spec fn is_loaded(word: u64, bytes: [u8], at: Int) -> Bool {
+  every k in 0..8 { grid.byte_of(word, k) == (bytes.get(at + k) else 0) }
+}
+
+spec fn has_bytes(row: [u64; lanes], bytes: [u8], at: Int) -> Bool {
+  every lane in 0..lanes { is_loaded(row[lane], bytes, at + 8 * lane) }
+}
+
+proof fn whole_word_is_loaded(rows: [u8], at: Size, lane: Int) {
+  require 0 <= lane < lanes, at + 8 * lanes <= rows.size
+
+  word = rows[at..at + 8 * lanes].load_le64(8 * lane)
+  claim is_loaded(word, rows, at + 8 * lane)
+
+  prove every k in 0..8 { grid.byte_of(word, k) == rows[at + 8 * lane + k] } by { cases k }
+}
+
+// Where an end's cell is among the 64 that were loaded as a word.
+spec fn bit_of_end(end: Int, order: BitOrder) -> Int {
+  end % 64 / 8 * 8 + if order is :lowest_first { end % 8 } else { 7 - end % 8 }
+}
+
+spec fn word_of_end(tile: Blocks, end: Int, order: BitOrder) -> u64 {
+  if 0 <= end < 64 * lanes { tile[bit_of_end(end, order)][end / 64] } else { 0 }
+}
+
+proof fn flipped(x: Int) {
+  require 0 <= x < 64
+  claim x ^ 7 == x / 8 * 8 + 7 - x % 8 and x ^ 0 == x by bits
+}
+
+proof fn end_is_stored(
+  loaded: Blocks,
+  tile: Blocks,
+  rows: [u8],
+  start: Int,
+  first: Int,
+  end: Int,
+  y: Int,
+  order: BitOrder,
+) {
+  require 0 <= first <= end < first + 64 * lanes, first % 64 == 0, 0 <= y < 64
+  require has_bytes(loaded[y], rows, start + first / 8), blocks.is_transpose(loaded, tile)
+  claim has_bit(word_of_end(tile, end - first, order), y) == byte_cell(rows, start, end, order)
+
+  (lane, k) = ((end - first) / 64, (end - first) % 64 / 8)
+  blocks.mirrored_cell(loaded, tile, lane, bit_of_end(end - first, order), y)
+  prove is_loaded(loaded[y][lane], rows, start + first / 8 + 8 * lane)
+  prove first / 8 + 8 * lane + k == end / 8 and (end - first) % 8 == end % 8
+  prove grid.byte_of(loaded[y][lane], k) == (rows.get(start + end / 8) else 0)
+  grid.bit_of_byte(loaded[y][lane], k, if order is :lowest_first { end % 8 } else { 7 - end % 8 })
+}
+
+proof fn ends_are_stored(
+  before: [u64],
+  after: [u64],
+  first: Int,
+  rows: [u8],
+  row_bytes: Int,
+  row_count: Int,
+  order: BitOrder,
+  loaded: Blocks,
+  tile: Blocks,
+) {
+  count = min(first + 64 * lanes, after.size)
+
+  require 0 <= first, first % 64 == 0, row_count <= 64, before.size == after.size
+  require has_ends(before, first, rows, row_bytes, row_count, order),
+    blocks.is_transpose(loaded, tile)
+  require every y in 0..row_count { has_bytes(loaded[y], rows, y * row_bytes + first / 8) }
+  require every end in 0..count {
+    after[end] == if end < first { before[end] } else { word_of_end(tile, end - first, order) }
+  }
+
+  claim has_ends(after, count, rows, row_bytes, row_count, order)
+
+  prove every end in 0..count {
+    every y in 0..row_count {
+      has_bit(after[end], y) == byte_cell(rows, y * row_bytes, end, order)
+    }
+  } by {
+    if end >= first {
+      end_is_stored(loaded, tile, rows, y * row_bytes, first, end, y, order)
+    } else {
+      end_was_stored(before, first, rows, row_bytes, row_count, order, end, y)
+    }
+  }
+}
+
+proof fn end_was_stored(
+  band: [u64],
+  count: Int,
+  rows: [u8],
+  row_bytes: Int,
+  row_count: Int,
+  order: BitOrder,
+  end: Int,
+  y: Int,
+) {
+  require has_ends(band, count, rows, row_bytes, row_count, order),
+    0 <= end < count,
+    0 <= y < row_count
+  claim has_bit(band[end], y) == byte_cell(rows, y * row_bytes, end, order)
+}
+
+// What a crossing is, once a band has been added to some others.
+pub proof fn cell_after_band(
+  before: [u64],
+  after: [u64],
+  rows: [u8],
+  row_bytes: Dimension,
+  width: Int,
+  order: BitOrder,
+  bands: Int,
+  end: Int,
+  row: Int,
+) {
+  require adds_band(before, after, rows, row_bytes, width, order),
+    0 <= bands,
+    before.size == bands * width
+  require 0 <= end < width, 0 <= row < 64 * bands + min(rows.size / row_bytes, 64)
+  claim banded_cell(after, width, end, row)
+    == if row < 64 * bands {
+      banded_cell(before, width, end, row)
+    } else {
+      byte_cell(rows, (row - 64 * bands) * row_bytes, end, order)
+    }
+
+  grid.row_words(after, width, bands + 1, row / 64)
+  if row < 64 * bands {
+    grid.row_words(before, width, bands, row / 64)
+    prove word_at(after, width, row / 64, end) == word_at(before, width, row / 64, end)
+  } else {
+    multiply_both_sides(row / 64, bands, width)
+    prove word_at(after, width, row / 64, end) == after[before.size + end]
+      and row % 64 == row - 64 * bands
+    prove has_bit(after[before.size + end], row - 64 * bands)
+      == byte_cell(rows, (row - 64 * bands) * row_bytes, end, order)
+  }
+}
