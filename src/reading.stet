@@ -89,7 +89,7 @@ fn zeros(count: Size) -> List<u64> {
   words
 }
 
-fn find_layout(file: io.File, size: Int) -> Layout? {
+fn find_layout(file: io.File, size: Size) -> Layout? {
   var reader = file.reader()
   _ = reader.fill(1)
   if pbm.is_picture(reader.buffered()) {
