@@ -27,7 +27,12 @@ fn read_in_order(take reader: io.Reader) -> Pattern {
   if pbm.is_picture(reader.buffered()) { return pbm.parse(reader.read_all()) }
 
   var parser = text_grid.Parser()
-  reader.each_line(line => parser.add_line(line))
+  reader.each_line(line => {
+    invariant parser.is_sound()
+
+    parser.add_line(line)
+  })
+
   parser.finish()
 }
 
