@@ -5,9 +5,11 @@
 import cores
 import io
 import ./grid { words_for }
-import ./pattern { Dimension, Pattern, add_band, numbers }
+import ./pattern { Dimension, Pattern, add_band, byte_cell, numbers }
 import ./pbm
 import ./text_grid
+
+part proofs/reading
 
 // A core takes about this much of a file at a time. A smaller file isn't worth sharing out.
 const default_job_bytes = 1 << 16
@@ -43,10 +45,36 @@ type Layout {
   start: Size,
   row_bytes: Dimension,
   ending: List<u8>,
-}
+} where row_bytes == if ending.is_empty() { (width + 7) / 8 } else { width }
 
 fn Layout.is_picture(self) -> Bool { @ending.is_empty() }
 fn Layout.line_bytes(self) -> Dimension { @row_bytes + @ending.size }
+
+spec fn Layout.row_start(self, row: Int) -> Int { @start + row * (@row_bytes + @ending.size) }
+
+// Whether a file has all of this row, with nothing but cells in it, and the right ending after it.
+spec fn Layout.has_row(self, file: [u8], row: Int) -> Bool {
+  (from, to) = (@row_start(row), @row_start(row) + @row_bytes)
+  0 <= from
+    and to <= file.size
+    and (@is_picture() or text_grid.is_row(file[from..to]))
+    and (row + 1 == @height or @ending.is_prefix_of(file[to..]))
+}
+
+spec fn Layout.is_up(self, file: [u8], end: Int, row: Int) -> Bool {
+  if @is_picture() {
+    byte_cell(file, @row_start(row), end, :highest_first)
+  } else {
+    text_grid.means_warp(file.get(@row_start(row) + end) else 0)
+  }
+}
+
+spec fn Layout.has_band(self, file: [u8], band: Int, words: [u64]) -> Bool {
+  words.size == @width and every y in 0..min(64, @height - 64 * band) {
+    @has_row(file, 64 * band + y)
+      and every end in 0..@width { has_bit(words[end], y) == @is_up(file, end, 64 * band + y) }
+  }
+}
 
 type Irregular {}
 
@@ -68,7 +96,7 @@ fn read_in_bands(file: io.File, job_bytes: Dimension) -> Pattern? {
 }
 
 // The pattern's words, which the cores fill in as they read.
-type SharedBands { words: List<u64>, jobs_taken: Size = 0 }
+type SharedBands { words: List<u64>, jobs_taken: Size = 0, words_stored: Size = 0 }
 
 locked port Shelf = SharedBands { next_job, store, take_words }
 
@@ -79,9 +107,14 @@ fn SharedBands.next_job(edit self) -> Size {
 
 fn SharedBands.store(edit self, at: Size, words: [u64]) {
   @words[at..at + words.size].copy_from(words)
+  @words_stored += words.size
 }
 
-fn SharedBands.take_words(edit self) -> List<u64> { @words.take() }
+// A band that no core stored would be woven as all weft.
+fn SharedBands.take_words(edit self) -> List<u64> {
+  if @words_stored != @words.size { panic("every band is stored once") }
+  @words.take()
+}
 
 // One huge page is much quicker to fill than 512 small ones, but a list only starts on one if it's
 // a few megabytes long. The rest is never touched, so it takes no memory.
@@ -140,17 +173,53 @@ fn read_jobs(file: io.File, layout: Layout, bands_per_job: Dimension) {
 
     words.clear()
     for band in first..end {
-      (top, bottom) = (64 * band, min(64 * band + 64, layout.height))
-      if layout.is_picture() {
-        read_rows(file, layout, top, bottom, edit rows)
-        add_band(edit words, rows, layout.row_bytes, layout.width, :highest_first)
-      } else {
-        pack_rows(file, layout, top, bottom, edit piece, edit rows)
-        add_band(edit words, rows, 8 * words_for(layout.width), layout.width, :lowest_first)
-      }
+      read_band(file, layout, band, edit words, edit piece, edit rows)
     }
 
     Shelf.store(first * layout.width, words)
+  }
+}
+
+// Appends a band to `words`. The other two lists are only buffers.
+fn read_band(
+  file: io.File,
+  layout: Layout,
+  band: Size,
+  edit words: List<u64>,
+  edit piece: List<u8>,
+  edit rows: List<u8>,
+) {
+  spec start = old words.size
+  require 64 * band < layout.height
+  claim never uses files except [files.read]
+  claim if succeeds {
+    words.size == start + layout.width and (old words).is_prefix_of(words)
+  }
+
+  // Its rows are all in the file and undamaged, and it has their cells.
+  claim every contents: List<u8> {
+    if succeeds and io.holds(file.name, contents) {
+      layout.has_band(contents, band, words[start..])
+    }
+  }
+
+  (top, bottom) = (64 * band, min(64 * band + 64, layout.height))
+  if layout.is_picture() {
+    read_rows(file, layout, top, bottom, edit rows)
+    add_band(edit words, rows, layout.row_bytes, layout.width, :highest_first)
+    prove every contents: List<u8> {
+      if io.holds(file.name, contents) { layout.has_band(contents, band, words[start..]) }
+    } by {
+      picture_band_is_read(layout, contents, band, rows, old words, words)
+    }
+  } else {
+    pack_rows(file, layout, top, bottom, edit piece, edit rows)
+    add_band(edit words, rows, 8 * words_for(layout.width), layout.width, :lowest_first)
+    prove every contents: List<u8> {
+      if io.holds(file.name, contents) { layout.has_band(contents, band, words[start..]) }
+    } by {
+      text_band_is_read(layout, contents, band, rows, old words, words)
+    }
   }
 }
 
@@ -162,22 +231,81 @@ fn pack_rows(
   edit piece: List<u8>,
   edit rows: List<u8>,
 ) {
+  proved require not layout.is_picture(), top < bottom <= layout.height
+  claim every contents: List<u8> {
+    if succeeds and io.holds(file.name, contents) { layout.are_packed(contents, top, bottom, rows) }
+  }
+
   rows.clear()
   rows.reserve_exact(8 * words_for(layout.width) * (bottom - top))
   rows_per_piece = piece_bytes.ceil_div(layout.line_bytes())
-  for y in top..bottom by rows_per_piece {
-    read_rows(file, layout, y, min(y + rows_per_piece, bottom), edit piece)
-    for line in piece.chunks(layout.line_bytes()) {
-      if line.size > layout.width and line[layout.width..] != layout.ending { fail Irregular {} }
-      if text_grid.pack_cells(line[..layout.width], edit rows) is not none { fail Irregular {} }
+  var y = top
+  while y < bottom {
+    invariant top <= y <= bottom
+    invariant every contents: List<u8> {
+      if io.holds(file.name, contents) { layout.are_packed(contents, top, y, rows) }
+    }
+
+    next = min(y + rows_per_piece, bottom)
+    read_rows(file, layout, y, next, edit piece)
+    pack_piece(layout, piece, y, next, edit rows, proof_only(top))
+    y = next
+  }
+}
+
+// Checks and packs the lines of the rows `from..to`, which follow those from `top` on.
+fn pack_piece(
+  layout: Layout,
+  piece: [u8],
+  from: Size,
+  to: Size,
+  edit rows: List<u8>,
+  top: ProofOnly<Size>,
+) {
+  proved require not layout.is_picture(), from <= to <= layout.height
+  claim every contents: List<u8> {
+    if succeeds
+        and layout.has_bytes(contents, from, to, piece)
+        and layout.are_packed(contents, top, from, old rows) {
+      layout.are_packed(contents, top, to, rows)
+    }
+  }
+
+  for y in from..to {
+    invariant every contents: List<u8> {
+      if layout.has_bytes(contents, from, to, piece)
+          and layout.are_packed(contents, top, from, old rows) {
+        layout.are_packed(contents, top, y, rows)
+      }
+    }
+
+    line = piece[(y - from) * layout.line_bytes()..].first_items(layout.line_bytes())
+    if y + 1 < layout.height and line[layout.width..] != layout.ending { fail Irregular {} }
+    spec before = rows
+    if text_grid.pack_cells(line[..layout.width], edit rows) is not none { fail Irregular {} }
+    prove every contents: List<u8> {
+      if layout.has_bytes(contents, from, to, piece)
+          and layout.are_packed(contents, top, y, before) {
+        layout.are_packed(contents, top, y + 1, rows)
+      }
+    } by {
+      line_is_in_piece(layout, contents, from, to, piece, y)
+      one_more_line(layout, contents, top, y, line[..layout.width], before, rows)
     }
   }
 }
 
 fn read_rows(file: io.File, layout: Layout, top: Size, bottom: Size, edit bytes: List<u8>) {
+  claim every contents: List<u8> {
+    if succeeds and io.holds(file.name, contents) and top < bottom {
+      layout.has_bytes(contents, top, bottom, bytes)
+    }
+  }
+
   size = (bottom - top) * layout.line_bytes()
     - if bottom == layout.height { layout.ending.size } else { 0 }
   bytes.grow_to(size, 0)
   bytes.truncate(size)
+  proof mul_monotonic(1, max(bottom - top, 1), layout.line_bytes())
   if file.read_at(layout.start + top * layout.line_bytes(), edit bytes) < size { fail Irregular {} }
 }
