@@ -1,4 +1,5 @@
 import random
+import ./plain { plain_loose }
 import ./samples { Cells, cells_of, columns_of, pattern_of, random_cells }
 
 fn loose(cells: Cells, repeat: Repeat, limit: Limit) -> List<Float> {
@@ -9,34 +10,6 @@ fn loose(cells: Cells, repeat: Repeat, limit: Limit) -> List<Float> {
   var found = List<Float>()
   _ = each_loose(cloth, tallied, float => found.push(float))
   expect tallied.total == found.size
-  found
-}
-
-// Walks along each thread a cell at a time, and on into the next repeat.
-fn plain_loose(cells: Cells, repeat: Repeat, limit: Int) -> List<Float> {
-  tile = cells[..repeat.rows].map(row => row[..repeat.ends].list())
-  plain_floats(:warp, columns_of(tile), limit)
-    + plain_floats(:weft, tile.map(row => row.map(is_warp => not is_warp)), limit)
-}
-
-fn plain_floats(direction: Direction, threads: Cells, limit: Int) -> List<Float> {
-  var found = List<Float>()
-  for thread, on_top in threads {
-    n = on_top.size
-    for start in 0..n {
-      side: Side = if on_top[start] { :face } else { :back }
-      if start == 0 and not on_top.has(not on_top[0]) {
-        found.push(Float { direction, thread, side, start, reach: :endless })
-      }
-
-      if on_top[start] == on_top[(start + n - 1) % n] { continue }
-      var length = 1
-      while on_top[(start + length) % n] == on_top[start] { length += 1 }
-      reach: Reach = if start + length > n { :across_edge(length) } else { :inside(length) }
-      if length > limit { found.push(Float { direction, thread, side, start, reach }) }
-    }
-  }
-
   found
 }
 

@@ -1,5 +1,7 @@
 // These tests run the real main on a simulated machine.
 import server/scenarios { CommandResult, run_command, start_command, write_file }
+import ./floats { Float }
+import ./plain { plain_loose, plain_repeat, tiled }
 import ./samples { Cells, columns_of, drawn, few_shaft_cells, plain_distance }
 
 const point_twill = "##...#\n.##.##\n..###.\n#..#..\n"
@@ -170,6 +172,121 @@ test "the printed draft weaves the pattern, but for the changes of accepted merg
   accepts: Bool,
 ) with scenarios {
   with_tool(() => check_printed_draft(few_shaft_cells(width, height, shafts, seed), loom, accepts))
+}
+
+fn plural(count: Int, noun: Str) -> Text { "{count} {noun}{if count == 1 { "" } else { "s" }}" }
+
+fn plain_float_line(float: Float) -> Text {
+  (thread, other) = if float.direction is :warp {
+    ("warp, end", "row")
+  } else {
+    ("weft, row", "end")
+  }
+
+  place = "on the {float.side} from {other} {float.start + 1}"
+  "loose {thread} {float.thread + 1}: " + match float.reach {
+    :inside(length) => "{length} long {place}\n"
+    :across_edge(length) => "{length} long {place}, across the edge\n"
+    :endless => "never leaves the {float.side}\n"
+  }
+}
+
+fn plain_draft_lines(ends: Cells, shafts: Cells) -> Text {
+  var lines = "threading:"
+  for end in ends { lines.add(" {shaft_of(end, shafts) + 1}") }
+  lines.add("\n")
+  for y, raised in columns_of(shafts) {
+    var word = 0
+    for shaft, is_raised in raised { word += Int(is_raised) << shaft }
+    lines.add("lift {y + 1}: 0x{word.hex(shafts.size.ceil_div(4))}\n")
+  }
+
+  lines
+}
+
+fn shaft_of(end: List<Bool>, shafts: Cells) -> Int {
+  shafts.find(end) else panic("it has no shaft")
+}
+
+// The whole report. The spec leaves the choice of merges open, so that's taken from `proposal`,
+// which is a report whose merges weren't accepted.
+fn plain_report(cells: Cells, settings: plan.Settings, proposal: Str) -> Text {
+  ends = columns_of(cells)
+  different = Set.of(ends).keys()
+  loom = settings.loom else different.size
+  proposed_threading = fields(proposal, "threading:")[0]
+  kept = different.filter(column => number(proposed_threading[shaft_of(column, ends)]) <= loom)
+  dropped = different.filter(column => not kept.has(column))
+  expect kept.size == min(loom, different.size)
+
+  var merged = copy ends, merge_lines = ""
+  for i, column in dropped {
+    home = number(fields(proposal, "merge shaft ")[i][3].trim_suffix(":")) - 1
+    distance = plain_distance(column, kept[home])
+    expect kept.all(other => plain_distance(column, other) >= distance)
+    moved = ends.count(end => end == column)
+    merge_lines.add("merge shaft {loom + i + 1} into shaft {home + 1}: ")
+    merge_lines.add(
+      "moves {plural(moved, "end")}, changes {plural(moved * distance, "crossing")}\n"
+    )
+    merged = merged.map(end => if end == column { kept[home] } else { end })
+  }
+
+  repeat = plain_repeat(cells, settings.edges)
+  var report = "pattern: {plural(ends.size, "end")}, {plural(cells.size, "row")}\n"
+  report.add("repeat: {plural(repeat.ends, "end")}, {plural(repeat.rows, "row")}\n")
+  report.add("shafts: {different.size} needed")
+  report.add(if settings.loom is none { "\n" } else { ", and the loom has {loom}\n" })
+  if not dropped.is_empty() {
+    changed = plural(plain_distance(merged.flatten(), ends.flatten()), "crossing")
+    left = plural(plain_loose(columns_of(merged), repeat, settings.max_float).size, "loose thread")
+    status = if settings.accepts_merges { "accepted" } else { "proposed" }
+    report.add(
+      "merges: {dropped.size} {status}, changing {changed} and leaving {left} in each repeat\n"
+    )
+    report.add(merge_lines)
+  }
+
+  (woven, shafts) = if settings.accepts_merges { (merged, kept) } else { (ends, kept + dropped) }
+  loose = plain_loose(columns_of(woven), repeat, settings.max_float)
+  report.add("loose threads: {loose.size} longer than {settings.max_float} in each repeat\n")
+  for float in loose { report.add(plain_float_line(float)) }
+  report + plain_draft_lines(woven, shafts)
+}
+
+type Few = Int where 1 <= it <= 6
+
+test "the whole report is what a plain version prints" (
+  tile: (Side, Side),
+  size: (Side, Side),
+  loom: Few?,
+  max_float: Few,
+  accepts: Bool,
+  cropped: Bool,
+  seed: u16,
+) with scenarios {
+  cells = tiled(few_shaft_cells(tile.0, tile.1, 9, seed), tile.0, tile.1, size.0, size.1)
+  settings = plan.Settings {
+    loom: loom.map(shafts => merges.ShaftCount(shafts)),
+    accepts_merges: accepts and loom is not none,
+    edges: if cropped { :cropped } else { :whole },
+    max_float,
+  }
+
+  var options = "--max-float {max_float}"
+  if loom is some(shafts) { options.add(" --shafts {shafts}") }
+  if cropped { options.add(" --cropped") }
+  with_tool(() => {
+    proposal = run_command(options, input: drawn(cells))
+    run = if settings.accepts_merges {
+      run_command("{options} --accept-merges", input: drawn(cells))
+    } else {
+      proposal
+    }
+
+    expect run.stdout == plain_report(cells, settings, proposal.stdout)
+    expect run.exit_code == u8(Int(run.stdout.contains(" proposed, ")))
+  })
 }
 
 test "a lift word can have more than 64 shafts" with scenarios {

@@ -1,3 +1,4 @@
+import ./plain { plain_repeat, tiled }
 import ./samples { Cells, cells_of, pattern_of, random_cells }
 
 fn repeat_of(cells: Cells, edges: Edges) -> Repeat {
@@ -9,27 +10,6 @@ expect repeat_of(cells_of("#.#. .#.# #.#. .#.#"), :whole) == Repeat { ends: 2, r
 expect repeat_of(cells_of("### ###"), :whole) == Repeat { ends: 1, rows: 1 }
 expect repeat_of(cells_of("##....##"), :whole) == Repeat { ends: 8, rows: 1 }
 expect repeat_of(cells_of("##....##"), :cropped) == Repeat { ends: 6, rows: 1 }
-
-// Tries every rectangle, and keeps the smallest that rebuilds the pattern.
-fn plain_repeat(cells: Cells, edges: Edges) -> Repeat {
-  width = cells[0].size
-  var best = Repeat { ends: width, rows: cells.size }
-  for ends in 1..=width {
-    for rows in 1..=cells.size {
-      if edges is :whole and (width % ends != 0 or cells.size % rows != 0) { continue }
-      if ends * rows < best.ends * best.rows
-          and tiled(cells, ends, rows, width, cells.size) == cells {
-        best = Repeat { ends, rows }
-      }
-    }
-  }
-
-  best
-}
-
-fn tiled(tile: Cells, ends: Int, rows: Int, width: Int, height: Int) -> Cells {
-  List.filled_by(height, y => List.filled_by(width, x => tile[y % rows][x % ends]))
-}
 
 type Side = Int where 1 <= it <= 12
 type TileSide = Int where 1 <= it <= 4
