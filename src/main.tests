@@ -65,6 +65,15 @@ test "loose threads are listed once for the repeat, and measured across its edge
   })
 }
 
+test "a limit may be longer than a word" with scenarios {
+  input = "#".repeat(100) + ".\n" + ".".repeat(100) + "#\n"
+  with_tool(() => {
+    expect run_command("--max-float 99", input: input).stdout.contains("threads: 2 longer than 99 ")
+    expect run_command("--max-float 100", input: input).stdout
+      .contains("threads: 0 longer than 100 ")
+  })
+}
+
 // A plain weave of 6 by 4, with a slip in the first end.
 const slipped = "#.#.#.\n##.#.#\n#.#.#.\n.#.#.#\n"
 

@@ -170,6 +170,15 @@ test "a stray byte anywhere in the first row or after the last is refused" {
   }
 }
 
+test "a job may have several bands, and the last job fewer" {
+  cells = random_cells(16, 450, 1)
+  Fs.files["pattern"] = file_of(cells, each(Form.unix, :pbm))
+  for job_bytes in [129, 384, 900, 1089, 3000] {
+    if job_bytes >= Fs.files["pattern"].size { continue }
+    expect read_in_bands(io.open("pattern"), job_bytes) == pattern_of(cells)
+  }
+}
+
 test "cores that read at the same time put every band in its place" {
   cells = random_cells(5, 260, 1)
   Fs.files["pattern"] = file_of(cells, each(Form.unix, :pbm))

@@ -49,6 +49,31 @@ def stated_changes(report):
     return sum(map(int, re.findall(r"^merge shaft .* changes (\d+) ", report, re.M)))
 
 
+def check_merges(report, columns):
+    """Each merge's line has to agree with the columns that the exact threading puts on its shafts."""
+    on_shaft = {}
+    for shaft, column in zip(re.search(r"^threading: (.*)", report, re.M)[1].split(), columns):
+        on_shaft.setdefault(shaft, []).append(int(column, 2))
+
+    merges = re.findall(r"^merge shaft (\d+) into shaft (\d+): moves (\d+) .* (\d+) ", report, re.M)
+    for moved, kept, ends, changes in merges:
+        assert int(ends) == len(on_shaft[moved])
+        assert int(changes) == sum(bin(end ^ on_shaft[kept][0]).count("1") for end in on_shaft[moved])
+    return len(merges)
+
+
+def loose_lines(name, other, face, threads, limit):
+    """The lines for threads of 0s and 1s, none of which stays on one side."""
+    for number, cells in enumerate(threads, 1):
+        size = len(cells)
+        for found in re.finditer("0{%d,}|1{%d,}" % (limit + 1, limit + 1), cells * 3):
+            start, length = found.start() - size, len(found[0])
+            if 0 <= start < size:
+                side = "face" if found[0][0] == face else "back"
+                edge = ", across the edge" if start + length > size else ""
+                yield f"{name} {number}: {length} long on the {side} from {other} {start + 1}{edge}"
+
+
 def twill(width, height):
     first_row = "1110010011011000" * (width // 16 + 1)
     return [int(first_row[y % 16 : y % 16 + width], 2) for y in range(height)]
@@ -92,6 +117,21 @@ assert changed_crossings(run("slips.pbm", "--shafts", "16", exit_code=1), rows) 
 report = run("slips.pbm", "--shafts", "16", "--accept-merges")
 assert changed_crossings(report, rows) == stated_changes(report) == 300
 assert changed_crossings(report, twill(8192, 2048)) == 0
+
+# Every line about a merge or a loose thread, in a report whose bands each fill several pieces.
+rows = [random.getrandbits(9000) for _ in range(200)]
+save_picture("wide.pbm", 9000, rows)
+report = run("wide.pbm", "--shafts", "24", exit_code=1)
+weft = [f"{row:09000b}" for row in rows]
+warp = ["".join(column) for column in zip(*weft)]
+assert changed_crossings(report, rows) == 0
+assert check_merges(report, warp) == 9000 - 24
+loose = [
+    *loose_lines("loose warp, end", "row", "1", warp, 7),
+    *loose_lines("loose weft, row", "end", "0", weft, 7),
+]
+assert re.findall(r"^loose w.*", report, re.M) == loose
+assert f"loose threads: {len(loose)} longer than 7 " in report
 
 # Far larger than a loom, and with every column different.
 rows = [random.getrandbits(16384) for _ in range(16384)]
