@@ -96,12 +96,12 @@ fn Cloth.count_on_columns(self, ends: [Size], limit: Limit, edit counts: [Int]) 
 
   columns = @drawn.columns(ends)
   var finder = Finder(@repeat.rows, limit)
-  for i, _end in ends {
+  for i in 0..ends.size {
     invariant finder.period == @repeat.rows and finder.limit == limit
     invariant every done in 0..i { counts[done] == @count_on_column(ends[done], limit) }
 
     column = columns.row(i)
-    prove ring_of(column, @repeat.rows) == @column(_end)
+    prove ring_of(column, @repeat.rows) == @column(ends[i])
     finder.search(column)
     counts[i] = finder.found.size
   }

@@ -46,6 +46,10 @@ pub fn of_rows(rows: Grid) -> Groups {
     every b in 0..rows.height { (group_of_row[a] == group_of_row[b]) == rows.are_alike(a, b) }
   } by {
     grid.alike_rows_are_equal(rows, a, b)
+
+    // Without this, the proof needs a long search.
+    prove rows.row(first_rows[group_of_row[a]]) == rows.row(a)
+      and rows.row(first_rows[group_of_row[b]]) == rows.row(b)
   }
 
   Groups { group_of_row, first_rows }
