@@ -114,14 +114,9 @@ inline fn swap_corners(edit rows: [[u64; lanes]; 8], apart: Int, half: Int, left
     }
 
     top = pair / apart * 2 * apart + pair % apart
-    prove is_upper(top, apart) and top + apart < 8 and not is_upper(top + apart, apart) by {
-      cases apart
-    }
 
     prove every i in 0..8 {
       (pair_of(i, apart) == pair) == (i == top or i == top + apart)
-    } by {
-      cases apart
     }
 
     spec before = rows

@@ -104,7 +104,6 @@ fn hash_columns(drawn: Pattern) -> List<u64> {
 
   var hashes = List.filled(drawn.width, u64(0))
   hashes.parallel_chunks(1024, (first, edit some_hashes) => {
-    invariant hashes.size == drawn.width
     invariant every end, hash in hashes {
       hash == if end < first { hash_of(drawn, end, drawn.band_count()) } else { 0 }
     }

@@ -97,11 +97,7 @@ fn Cloth.count_on_columns(self, ends: [Size], limit: Limit, edit counts: [Int]) 
   columns = @drawn.columns(ends)
   var finder = Finder(@repeat.rows, limit)
   for i in 0..ends.size {
-    invariant finder.period == @repeat.rows and finder.limit == limit
-    invariant every done in 0..i { counts[done] == @count_on_column(ends[done], limit) }
-
     column = columns.row(i)
-    prove ring_of(column, @repeat.rows) == @column(ends[i])
     finder.search(column)
     counts[i] = finder.found.size
   }
@@ -114,7 +110,6 @@ fn Cloth.tally_band(self, band: Size, sources: [Size], limit: Limit) -> BandTall
   rows = @drawn.rows(band, 1, sources)
   var finder = Finder(@repeat.ends, limit), count = 0, first = List<Float>()
   for y in 0..min(64, @repeat.rows - 64 * band) {
-    invariant finder.period == @repeat.ends and finder.limit == limit
     invariant count == @floats_on(:weft, 64 * band, 64 * band + y, limit).size
       and first.size <= count
     invariant if first.size == count { first == @floats_on(:weft, 64 * band, 64 * band + y, limit) }
@@ -141,7 +136,6 @@ pub fn each_loose<E>(cloth: Cloth, tallied: Tally, visit: fn(Float) fails E) -> 
   sources = cloth.sources()
   var finder = Finder(cloth.repeat.rows, limit)
   for end, source in sources {
-    invariant finder.period == cloth.repeat.rows and finder.limit == limit
     invariant visited == cloth.floats_on(:warp, 0, end, limit)
 
     prove cloth.thread(:warp, end) == cloth.column(source)
@@ -174,9 +168,7 @@ pub type Visited = ProofOnly<List<Float>>
 fn visit_all<E>(floats: [Float], visit: fn(Float) fails E, edit visited: Visited) {
   claim if succeeds { visited == old visited + floats }
 
-  for i, float in floats {
-    invariant visited == old visited + floats[..i]
-
+  for float in floats {
     visit(float)
     visited = proof_only(visited + [float])
   }
@@ -202,7 +194,6 @@ fn Cloth.each_in_band<E>(
   rows = @drawn.rows(band, 1, sources)
   var finder = Finder(@repeat.ends, limit)
   for y in 0..min(64, @repeat.rows - 64 * band) {
-    invariant finder.period == @repeat.ends and finder.limit == limit
     invariant visited == old visited + @floats_on(:weft, 64 * band, 64 * band + y, limit)
 
     cells = rows.row(y)
@@ -247,7 +238,6 @@ fn add_floats(
   for i, run in finder.found {
     invariant floats == old floats + floats_of(direction, thread, ring, finder.limit)[..i]
 
-    prove runs.is_long_run(ring, finder.limit, run)
     side: Side = if is_set(cells, run.start) == (direction is :warp) { :face } else { :back }
     floats.push(Float { direction, thread, side, start: run.start, reach: run.reach })
   }

@@ -49,7 +49,6 @@ pub fn Grid.new(width: Size, height: Size, take words: List<u64>) -> Grid {
     cells_in_last_word = (u64(1) << (width % 64)) - 1
     proof low_bits(width % 64)
     for y in 0..height {
-      invariant words.size == (old words).size
       invariant every row in 0..height {
         every at in 0..stride {
           word_at(words, stride, row, at)
@@ -75,7 +74,6 @@ pub fn Grid.row(self, y: Int) -> [u64] {
   claim result.size == words_for(@width)
   claim every x in 0..64 * result.size { row_cell(result, x) == @cell(x, y) }
 
-  proof row_words(@words, words_for(@width), @height, y)
   @words.chunk(y, words_for(@width))
 }
 

@@ -60,7 +60,6 @@ simd fn add_word(edit out: List<u8>, raised: [u64], count: Size) {
     invariant out == old out + digits_down_to(raised, count, 64 * group)
 
     digits = digits_of(raised[4 * group..4 * group + 4])
-    proof one_more_group(raised, count, group, digits)
     out.extend(digits)
   }
 }
@@ -74,7 +73,6 @@ inline fn digits_of(words: [u64]) -> [u8; 64] {
     invariant every at in 0..8 * i { bytes[at] == grid.byte_of(words[at / 8], at % 8) }
 
     bytes.store_le64(8 * i, words[i])
-    prove every k in 0..8 { bytes[8 * i + k] == grid.byte_of(words[i], k) } by { cases k }
   }
 
   for i in 0..64 { digits[i] = bytes[31 - i / 2] }

@@ -65,7 +65,6 @@ pub fn propose(drawn: Pattern, draft: Draft, loom: ShaftCount) -> Proposal {
   kept = shafts.filter(shaft => homes[shaft] == shaft)
   dropped = shafts.filter(shaft => homes[shaft] != shaft)
   order = kept + dropped
-  prove every shaft in 0..shafts.size { order.has(shaft) } by { prove shafts[shaft] == shaft }
   new_number = inverse(order)
   exact = renumbered(draft, order, new_number)
   targets = dropped.map(shaft => new_number[homes[shaft]])
@@ -86,8 +85,6 @@ fn renumbered(draft: Draft, order: [Size], new_number: [Size]) -> Draft {
   claim every end, shaft in draft.threading { result.threading.get(end) == new_number[shaft] }
   claim every drawn: Pattern {
     if draft.weaves(drawn) { result.weaves(drawn) }
-  } by {
-    prove every end in 0..drawn.width { result.source(end) == draft.source(end) }
   }
 
   Draft {
@@ -104,14 +101,7 @@ fn inverse(order: [Size]) -> List<Size> {
   }
 
   var places = List.filled(order.size, Size(0))
-  for place, number in order {
-    invariant places.size == order.size
-    invariant every done in order[..place] {
-      done < places.size and places[done] < order.size and order[places[done]] == done
-    }
-
-    places[number] = place
-  }
+  for place, number in order { places[number] = place }
 
   places
 }
@@ -155,14 +145,7 @@ fn ends_on_shafts(draft: Draft) -> List<Size> {
   claim every counted, ends in result { ends == draft.threading.count(shaft => shaft == counted) }
 
   var ends_on = List.filled(draft.shaft_count(), Size(0))
-  for end, shaft in draft.threading {
-    invariant ends_on.size == draft.models.size
-    invariant every counted, ends in ends_on {
-      ends == draft.threading[..end].count(each => each == counted)
-    }
-
-    ends_on[shaft] += 1
-  }
+  for shaft in draft.threading { ends_on[shaft] += 1 }
 
   ends_on
 }

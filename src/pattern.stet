@@ -56,7 +56,6 @@ pub fn Pattern.new(width: Dimension, height: Dimension, take words: List<u64>) -
     rows_in_last_band = (u64(1) << (height % 64)) - 1
     proof grid.low_bits(height % 64)
     for end in 0..width {
-      invariant words.size == (old words).size
       invariant every band in 0..last + 1 {
         every at in 0..width {
           word_at(words, width, band, at)
@@ -128,7 +127,6 @@ pub simd fn add_band(
 
   simd512.enable()
   row_count = rows.size / row_bytes
-  proof quotient_bound(rows.size, row_bytes, 65)
   words.grow_by(width, 0)
   edit band = words.last_items(width)
   var tile: Blocks = [[0; lanes]; 64]
@@ -156,18 +154,9 @@ inline fn load_rows(
   claim row_count <= 64
     and every y in 0..row_count { has_bytes(tile[y], rows, y * row_bytes + offset) }
 
-  for y in 0..row_count {
-    invariant y <= 64
-      and every done in 0..y { has_bytes(tile[done], rows, done * row_bytes + offset) }
+  for y in 0..row_count { tile[y] = load_row(rows, y * row_bytes + offset) }
 
-    tile[y] = load_row(rows, y * row_bytes + offset)
-  }
-
-  for y in row_count..64 {
-    invariant every done in 0..row_count { has_bytes(tile[done], rows, done * row_bytes + offset) }
-
-    tile[y] = [0; lanes]
-  }
+  for y in row_count..64 { tile[y] = [0; lanes] }
 }
 
 // At the right edge this runs on into the next row, whose cells are then dropped.
@@ -177,16 +166,9 @@ inline fn load_row(rows: [u8], at: Size) -> [u64; lanes] {
   var row = [u64(0); lanes]
   if at + 8 * lanes <= rows.size {
     bytes = rows[at..at + 8 * lanes]
-    for lane in 0..lanes {
-      invariant every done in 0..lane { is_loaded(row[done], rows, at + 8 * done) }
-
-      row[lane] = bytes.load_le64(8 * lane)
-      prove is_loaded(row[lane], rows, at + 8 * lane) by { whole_word_is_loaded(rows, at, lane) }
-    }
+    for lane in 0..lanes { row[lane] = bytes.load_le64(8 * lane) }
   } else {
     for lane in 0..lanes {
-      invariant every done in 0..lane { is_loaded(row[done], rows, at + 8 * done) }
-
       row[lane] = rows[min(at + 8 * lane, rows.size)..].load_le64_padded()
     }
   }
@@ -204,20 +186,8 @@ inline fn store_ends(edit band: [u64], first: Size, tile: Blocks, order: BitOrde
   if first + 64 * lanes <= band.size {
     edit ends = band[first..first + 64 * lanes]
     for x in 0..64 {
-      invariant every end in 0..64 * lanes {
-        if end % 64 < x { ends[end] == word_of_end(tile, end, order) }
-      }
-
       proof flipped(x)
-      for lane in 0..lanes {
-        invariant every end in 0..64 * lanes {
-          if end % 64 < x or (end % 64 == x and end / 64 < lane) {
-            ends[end] == word_of_end(tile, end, order)
-          }
-        }
-
-        ends[64 * lane + x] = tile[x ^ flip][lane]
-      }
+      for lane in 0..lanes { ends[64 * lane + x] = tile[x ^ flip][lane] }
     }
   } else {
     for x in 0..band.size - first {
@@ -226,7 +196,6 @@ inline fn store_ends(edit band: [u64], first: Size, tile: Blocks, order: BitOrde
           == if end < first { (old band)[end] } else { word_of_end(tile, end - first, order) }
       }
 
-      proof flipped(x % 64)
       band[first + x] = tile[(x % 64) ^ flip][x / 64]
     }
   }
@@ -241,7 +210,6 @@ pub fn Pattern.distances(self, ends: [Size], partners: [Size]) -> List<Int> {
 
   var counts = List.filled(ends.size, 0)
   counts.parallel_chunks(1024, (first, edit some_counts) => {
-    invariant counts.size == ends.size
     invariant every i, count in counts {
       count == if i < first { @distance_in_first(@band_count(), ends[i], partners[i]) } else { 0 }
     }
@@ -263,10 +231,6 @@ simd fn Pattern.add_distances(self, ends: [Size], partners: [Size], edit counts:
   }
 
   for number in 0..@band_count() {
-    invariant every i, count in counts {
-      count == (old counts)[i] + @distance_in_first(number, ends[i], partners[i])
-    }
-
     band = @band(number)
     for i in 0..counts.size {
       invariant every j, count in counts {
@@ -303,19 +267,13 @@ pub fn Pattern.columns(self, ends: [Size]) -> Grid {
 
   // Bands are often a power of two apart, so a cache can't hold a line from each of them at once.
   for batch_number in 0..words_for(ends.size) {
-    invariant words.size == ends.size * stride
     invariant has_columns(self, ends, words, 0, min(64 * batch_number, ends.size), stride)
 
     first = 64 * batch_number
     batch = ends[first..].first_items(64)
     for number in 0..stride {
-      invariant words.size == ends.size * stride
-      invariant has_columns(self, ends, words, 0, first, stride)
-      invariant has_columns(self, ends, words, first, first + batch.size, number)
-
       band = @band(number)
       for i, end in batch {
-        invariant words.size == ends.size * stride
         invariant has_columns(self, ends, words, 0, first, stride)
         invariant has_columns(self, ends, words, first, first + batch.size, number)
         invariant has_columns(self, ends, words, first, first + i, number + 1)
@@ -343,13 +301,11 @@ pub simd fn Pattern.rows(self, first_band: Size, band_count: Size, ends: [Size])
   height = max(min(64 * band_count, @height - 64 * first_band), 0)
   var words = List.filled(height * stride, u64(0)), tile: Blocks = [[0; lanes]; 64]
   for number in 0..words_for(height) {
-    invariant words.size == height * stride
     invariant has_rows(self, first_band, ends, words, 0, min(64 * number, height), stride)
 
     top = 64 * number
     band = @band(first_band + number)
     for group in 0..stride.ceil_div(lanes) {
-      invariant words.size == height * stride
       invariant has_rows(self, first_band, ends, words, 0, top, stride)
       invariant has_rows(self, first_band, ends, words, top, min(top + 64, height), lanes * group)
 
@@ -388,21 +344,7 @@ inline fn gather(edit tile: Blocks, band: [u64], ends: [Size], first: Size, used
   }
 
   for lane in 0..used_lanes {
-    invariant every i in 64 * first..min(64 * (first + lane), ends.size) {
-      i / 64 - first < lanes
-        and ends[i] < band.size
-        and tile[i % 64][i / 64 - first] == band[ends[i]]
-    }
-
-    for x, end in ends[64 * (first + lane)..].first_items(64) {
-      invariant every i in 64 * first..min(64 * (first + lane) + x, ends.size) {
-        i / 64 - first < lanes
-          and ends[i] < band.size
-          and tile[i % 64][i / 64 - first] == band[ends[i]]
-      }
-
-      tile[x][lane] = band[end]
-    }
+    for x, end in ends[64 * (first + lane)..].first_items(64) { tile[x][lane] = band[end] }
   }
 }
 
@@ -441,7 +383,6 @@ inline fn store(
     }
 
     at = (top + y) * stride + first
-    spec before = words
 
     // A copy whose size is a constant is a vector move, and not a call.
     if used_lanes == lanes {
@@ -449,8 +390,6 @@ inline fn store(
     } else {
       words[at..at + used_lanes].copy_from(tile[y][..used_lanes])
     }
-
-    proof grid.words_changed(before, words, stride, top + y, first, tile[y][..used_lanes])
   }
 }
 

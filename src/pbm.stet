@@ -92,11 +92,7 @@ pub fn read_header(start: [u8], file_size: Size) -> Header {
 
   size = after_height + 1
   row_bytes = width.ceil_div(8)
-  prove every header: Header {
-    if header.starts(start) { header == Header { width, height, size } }
-  }
 
-  proof if file_size >= size { quotient_bound(file_size - size, row_bytes, height) }
   if (file_size - size) / row_bytes < height { fail Problem.cut_short }
   if file_size - size > row_bytes * height { fail Problem.extra_bytes }
   Header { width, height, size }
@@ -159,11 +155,9 @@ fn read_dimension(bytes: [u8], at: Size) -> (Dimension, Size) {
 
     line_end = start + bytes[start..].find_in_or_end(line_ends)
     proof comment_is_skipped(bytes, start + 1, line_end)
-    proof blanks_are_skipped(bytes, line_end)
     start = bytes.skip(line_end, blanks)
   }
 
-  prove start == gap_end(bytes, at, false)
   if start == at { fail Problem.bad_header }
   end = bytes.skip(start, digits)
   proof digits_are_skipped(bytes, start)

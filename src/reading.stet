@@ -29,11 +29,7 @@ fn read_in_order(take reader: io.Reader) -> Pattern {
   if pbm.is_picture(reader.buffered()) { return pbm.parse(reader.read_all()) }
 
   var parser = text_grid.Parser()
-  reader.each_line(line => {
-    invariant parser.is_sound()
-
-    parser.add_line(line)
-  })
+  reader.each_line(line => { parser.add_line(line) })
 
   parser.finish()
 }
@@ -207,11 +203,6 @@ fn read_band(
   if layout.is_picture() {
     read_rows(file, layout, top, bottom, edit rows)
     add_band(edit words, rows, layout.row_bytes, layout.width, :highest_first)
-    prove every contents: List<u8> {
-      if io.holds(file.name, contents) { layout.has_band(contents, band, words[start..]) }
-    } by {
-      picture_band_is_read(layout, contents, band, rows, old words, words)
-    }
   } else {
     pack_rows(file, layout, top, bottom, edit piece, edit rows)
     add_band(edit words, rows, 8 * words_for(layout.width), layout.width, :lowest_first)
@@ -241,11 +232,6 @@ fn pack_rows(
   rows_per_piece = piece_bytes.ceil_div(layout.line_bytes())
   var y = top
   while y < bottom {
-    invariant top <= y <= bottom
-    invariant every contents: List<u8> {
-      if io.holds(file.name, contents) { layout.are_packed(contents, top, y, rows) }
-    }
-
     next = min(y + rows_per_piece, bottom)
     read_rows(file, layout, y, next, edit piece)
     pack_piece(layout, piece, y, next, edit rows, proof_only(top))
@@ -289,7 +275,6 @@ fn pack_piece(
         layout.are_packed(contents, top, y + 1, rows)
       }
     } by {
-      line_is_in_piece(layout, contents, from, to, piece, y)
       one_more_line(layout, contents, top, y, line[..layout.width], before, rows)
     }
   }
@@ -306,6 +291,5 @@ fn read_rows(file: io.File, layout: Layout, top: Size, bottom: Size, edit bytes:
     - if bottom == layout.height { layout.ending.size } else { 0 }
   bytes.grow_to(size, 0)
   bytes.truncate(size)
-  proof mul_monotonic(1, max(bottom - top, 1), layout.line_bytes())
   if file.read_at(layout.start + top * layout.line_bytes(), edit bytes) < size { fail Irregular {} }
 }

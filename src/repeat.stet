@@ -59,14 +59,7 @@ fn row_period(drawn: Pattern, ends: [Size], edges: Edges) -> Size {
   // If a few of many ends don't repeat, the rest needn't be looked at.
   if ends.size > sample_size {
     sample = List.filled_by(sample_size, i => ends[i * (ends.size / sample_size)])
-    prove every end in sample { ends.has(end) }
-    if row_period(drawn, sample, edges) == drawn.height {
-      prove every rows in 1..drawn.height {
-        if rows_repeat(drawn, ends, rows) { rows_repeat(drawn, sample, rows) }
-      }
-
-      return drawn.height
-    }
+    if row_period(drawn, sample, edges) == drawn.height { return drawn.height }
   }
 
   cells = drawn.rows(0, drawn.band_count(), ends)
@@ -85,10 +78,8 @@ fn period(items: [Size], edges: Edges) -> Size {
   claim is_shortest_period(items, edges, result)
 
   shortest = items.size - longest_border(items)
-  prove is_period(items, shortest)
   prove every shorter in 1..shortest { not is_period(items, shorter) } by {
     prove not is_border(items, items.size, items.size - shorter)
-    period_leaves_a_border(items, shorter)
   }
 
   // Any period of at most half the size is a multiple of the shortest (Fine and Wilf's theorem), so

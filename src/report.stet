@@ -89,7 +89,6 @@ fn add_lifts(edit out: List<u8>, draft: Draft, drawn: Pattern, band: Size) {
 
   rows = draft.lifts(drawn, band)
   for y in 0..rows.height {
-    invariant (old out).is_prefix_of(out)
     invariant lifts_text(draft, drawn, 64 * band + y)
       == lifts_text(draft, drawn, 64 * band) + out[(old out).size..]
 

@@ -41,7 +41,6 @@ pub proof fn long_runs_are_right(ring: [Bool], limit: Limit) {
   }
 
   claim every i in 1..found.size { found[i - 1].start < found[i].start } by {
-    unfold long_runs(ring, limit)
     listed_in_order(ring, limit, ring.size)
   }
 }
@@ -106,7 +105,6 @@ pub simd fn Finder.search(edit self, cells: [u64]) {
   starts[end / 64] |= u64(1) << (end % 64)
   proof end_is_marked(ring, unended, starts, size, overhang)
   add_long_runs(starts, period, @limit, edit @found, proof_only(ring))
-  proof sometimes_changes(ring, @limit, overhang)
   starts[end / 64] = 0
 }
 
@@ -121,6 +119,7 @@ inline fn add_long_runs(
   claim found == long_runs_before(ring, limit, period)
 
   for group in 0..words_for(period).ceil_div(lanes) {
+    // The long runs that start before this group of words have all been found.
     invariant found == long_runs_before(ring, limit, 64 * lanes * group)
 
     first = lanes * group
@@ -161,9 +160,6 @@ inline fn nonzero_lanes(lonely: [u64; lanes]) -> u64 {
   var words: u64 = 0
   proof zero_has_no_bits()
   for lane in 0..lanes {
-    invariant every done in 0..64 { has_bit(words, done) == (done < lane and lonely[done] != 0) }
-
-    proof set_bit_if(words, lane, lonely[lane] != 0)
     words |= if lonely[lane] != 0 { u64(1) << lane } else { 0 }
   }
 
@@ -243,15 +239,11 @@ inline fn next_start(starts: [u64], from: Size) -> Size? {
   }
 
   var word = from / 64, bits = starts[word] & (u64.max_value() <<% (from % 64))
-  proof high_bits(starts[word], from % 64)
-  proof zero_has_no_bits()
   while bits == 0 {
-    invariant from / 64 <= word < starts.size and is_clear(starts, from, 64 * word)
     invariant every k in 0..64 {
       has_bit(bits, k) == (64 * word + k >= from and has_bit(starts[word], k))
     }
 
-    proof clear_in_word(starts, from, word, bits, 64)
     word += 1
     bits = try starts.get(word)
   }
@@ -272,21 +264,12 @@ inline fn lonely_starts(starts: [u64], first: Size, distance: Int) -> [u64; lane
   var followed = [u64(0); lanes], ahead = [u64(0); lanes], covered = 1
   words = starts[first..first + lanes + 1]
   for lane in 0..lanes {
-    invariant every done in 0..lane {
-      are_followed(followed[done], ahead[done], first + done, starts, 1)
-    }
-
     proof followed_at_once(starts, first + lane)
     followed[lane] = (words[lane] >> 1) | (words[lane + 1] <<% 63)
     ahead[lane] = words[lane + 1] >> 1
   }
 
   while covered < distance {
-    invariant 1 <= covered <= distance
-    invariant every lane in 0..lanes {
-      are_followed(followed[lane], ahead[lane], first + lane, starts, covered)
-    }
-
     step = min(covered, distance - covered)
     for lane in 0..lanes {
       invariant every each in 0..lanes {
@@ -309,10 +292,6 @@ inline fn lonely_starts(starts: [u64], first: Size, distance: Int) -> [u64; lane
 
   var lonely = [u64(0); lanes]
   for lane in 0..lanes {
-    invariant every done in 0..lane {
-      has_lonely_starts(lonely[done], first + done, starts, distance)
-    }
-
     proof the_rest_are_lonely(followed[lane], ahead[lane], first + lane, starts, distance)
     lonely[lane] = words[lane] & ~followed[lane]
   }

@@ -65,16 +65,11 @@ pub fn Parser.add_line(edit self, line: [u8]) {
     every height: Size {
       if is_drawing(old @lines + [line], width, height) { succeeds }
     }
-  } by {
-    drawing_goes_on(old @lines, line, old @width, old @height, width, height)
   }
 
   @lines_seen += 1
   @lines = proof_only(@lines + [line])
-  if line.is_empty() {
-    proof one_more_line(old @lines, line, @width, @height, @bands, @rows)
-    return
-  }
+  if line.is_empty() { return }
 
   // Blank lines may end the file. Anywhere else, one could be a row that was lost.
   if @lines_seen > @height + 1 { fail Problem.blank_line(@height + 1) }
@@ -100,7 +95,6 @@ pub fn Parser.finish(take self) -> Pattern {
   claim fails == every line in lines { line.is_empty() }
 
   if @height == 0 { fail Problem.no_rows }
-  prove not @lines[0].is_empty()
   if @height % 64 != 0 { @end_band(proof_only(@height / 64)) }
   Pattern(@width, @height, take @bands)
 }
@@ -142,10 +136,8 @@ pub simd fn pack_cells(line: [u8], edit rows: List<u8>) -> Int? {
     invariant has_cells(row, line, 64 * word)
     invariant if known == u64.max_value() { is_row(line[..64 * word]) }
 
-    spec before = row
     bits = pack_word(line[64 * word..64 * word + 64], edit known)
     store_word(edit row, word, bits)
-    proof word_is_packed(before, row, line, word, bits)
   }
 
   rest = line.last_items(line.size % 64)
@@ -153,15 +145,10 @@ pub simd fn pack_cells(line: [u8], edit rows: List<u8>) -> Int? {
     var cells = [u8('.'); 64]
     cells[..rest.size].copy_from(rest)
     prove every k in 0..rest.size { cells[k] == line[line.size / 64 * 64 + k] }
-    spec before = row
     bits = pack_word(cells, edit known)
     store_word(edit row, line.size / 64, bits)
-    proof word_is_packed(before, row, line, line.size / 64, bits)
   }
 
-  prove has_cells(row, line, line.size)
-  spec packed = row
-  proof row_is_appended(packed, line, rows, old rows.size)
   if known == u64.max_value() { return none }
   line.find_where(cell => not is_warp(cell) and not is_weft(cell))
 }
@@ -170,7 +157,6 @@ inline fn store_word(edit row: [u8], word: Size, bits: u64) {
   claim is_stored(old row, row, word, bits)
 
   row.store_le64(8 * word, bits)
-  prove every k in 0..8 { row[8 * word + k] == grid.byte_of(bits, k) } by { cases k }
 }
 
 // Clears the bit in `known` of each character that isn't a cell.
@@ -181,7 +167,6 @@ inline fn pack_word(cells: [u8], edit known: u64) -> u64 {
 
   warp = masks.bitmask_x64(i => is_warp(cells[i]))
   weft = masks.bitmask_x64(i => is_weft(cells[i]))
-  proof all_are_known(known, warp, weft)
   known &= warp | weft
   warp
 }

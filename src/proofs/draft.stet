@@ -16,7 +16,6 @@ proof fn bands_add_up(draft: Draft, drawn: Pattern, sources: [Size], counts: [In
   claim counts.sum() == draft.wrong_crossings(drawn)
 
   (bands, ends) = (range_list(0, counts.size), range_list(0, drawn.width))
-  prove counts == bands.map(band => changes_in_first(drawn, band, sources, drawn.width))
   prove every end in ends {
     drawn.distance(end, draft.source(end))
       == bands.sum(band => drawn.distance_in(band, end, sources.get(end) else 0))
@@ -125,21 +124,8 @@ proof fn none_has_fewer_shafts(draft: Draft, drawn: Pattern) {
       every b in 0..a {
         setup.threading[draft.models[a]] != setup.threading[draft.models[b]]
       }
-    } by {
-      shaft_mates_are_alike(setup, drawn, draft.models[a], draft.models[b])
     }
 
-    prove 0 <= setup.threading[0] < setup.shafts
     pigeonhole_in_range(draft.models, model => setup.threading.get(model) else 0, 0, setup.shafts)
-  }
-}
-
-proof fn shaft_mates_are_alike(setup: Setup, drawn: Pattern, a: Int, b: Int) {
-  require setup.weaves(drawn), 0 <= a < drawn.width, 0 <= b < drawn.width
-  claim if setup.threading[a] == setup.threading[b] { drawn.are_alike(a, b) }
-
-  prove every row in 0..drawn.height {
-    setup.lifts[row][setup.threading[a]] == drawn.is_up(a, row)
-      and setup.lifts[row][setup.threading[b]] == drawn.is_up(b, row)
   }
 }

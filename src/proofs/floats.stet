@@ -51,10 +51,7 @@ proof fn warp_adds_up(cloth: Cloth, on_shaft: [Int], ends: Size, limit: Int) {
   claim cloth.draft.threading[..ends].sum(shaft => on_shaft[shaft])
     == cloth.floats_on(:warp, 0, ends, limit).size
 
-  if ends > 0 {
-    warp_adds_up(cloth, on_shaft, ends - 1, limit)
-    prove cloth.thread(:warp, ends - 1) == cloth.column(cloth.draft.source(ends - 1))
-  }
+  if ends > 0 { warp_adds_up(cloth, on_shaft, ends - 1, limit) }
 }
 
 proof fn weft_adds_up(cloth: Cloth, in_band: [BandTally], bands: Size, limit: Int) {

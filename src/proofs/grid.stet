@@ -7,8 +7,6 @@ pub proof fn low_bits(count: Int) {
     every k in 0..64 {
       has_bit(word & ((u64(1) << count) - 1), k) == (has_bit(word, k) and k < count)
     }
-  } by {
-    low_bit(word, count, k)
   }
 }
 
@@ -20,11 +18,7 @@ pub proof fn low_bit(word: u64, count: Int, k: Int) {
 pub proof fn row_words(words: [u64], stride: Int, height: Int, y: Int) {
   require 0 <= y < height, 0 <= stride, words.size == stride * height
   claim 0 <= y * stride and y * stride + stride <= words.size
-  claim every at in 0..stride { word_at(words, stride, y, at) == words[y * stride + at] } by {
-    unfold word_at(words, stride, y, at)
-  }
-
-  scaling_keeps_order(y, height, stride)
+  claim every at in 0..stride { word_at(words, stride, y, at) == words[y * stride + at] }
 }
 
 // Writing some of one row's words leaves all the others alone.
@@ -57,11 +51,6 @@ pub proof fn words_changed(
           word_at(before, stride, row, at)
         }
     }
-  } by {
-    unfold word_at(after, stride, row, at)
-    unfold word_at(before, stride, row, at)
-    scaling_keeps_order(row, y, stride)
-    scaling_keeps_order(y, row, stride)
   }
 }
 
@@ -71,9 +60,7 @@ pub proof fn one_word_changed(before: [u64], after: [u64], stride: Int, y: Int, 
   require 0 <= y, 0 <= column < stride, 0 <= index < before.size, after.size == before.size
   require every i in 0..after.size { i == index or after[i] == before[i] }
 
-  claim word_at(before, stride, y, column) == before[index] by {
-    unfold word_at(before, stride, y, column)
-  }
+  claim word_at(before, stride, y, column) == before[index]
 
   claim every row: Int {
     every at: Int {
@@ -81,8 +68,6 @@ pub proof fn one_word_changed(before: [u64], after: [u64], stride: Int, y: Int, 
         == if row == y and at == column { after[index] } else { word_at(before, stride, row, at) }
     }
   }
-
-  words_changed(before, after, stride, y, column, [after[index]])
 }
 
 // The number of set bits among a word's lowest.
@@ -94,9 +79,7 @@ pub spec fn ones_below(word: u64, count: Int) -> Int {
 
 pub proof fn one_more_bit(a: u64, b: u64, k: Int) {
   require 0 <= k < 64
-  claim ones_below(a ^ b, k + 1) == ones_below(a ^ b, k) + Int(has_bit(a, k) != has_bit(b, k)) by {
-    cases k
-  }
+  claim ones_below(a ^ b, k + 1) == ones_below(a ^ b, k) + Int(has_bit(a, k) != has_bit(b, k))
 }
 
 pub proof fn same_bits(a: u64, b: u64) {
@@ -107,26 +90,14 @@ pub proof fn alike_rows_are_equal(rows: Grid, a: Int, b: Int) {
   require 0 <= a < rows.height, 0 <= b < rows.height
   claim (rows.row(a) == rows.row(b)) == rows.are_alike(a, b)
 
-  if rows.are_alike(a, b) {
-    prove every x in 0..64 * words_for(rows.width) {
-      row_cell(rows.row(a), x) == row_cell(rows.row(b), x)
-    }
-
-    same_cells(rows.row(a), rows.row(b))
-  }
+  if rows.are_alike(a, b) { same_cells(rows.row(a), rows.row(b)) }
 }
 
 proof fn same_cells(a: [u64], b: [u64]) {
   require a.size == b.size, every x in 0..64 * a.size { row_cell(a, x) == row_cell(b, x) }
   claim a == b
 
-  prove every at in 0..a.size { a[at] == b[at] } by {
-    prove every k in 0..64 { has_bit(a[at], k) == has_bit(b[at], k) } by {
-      prove row_cell(a, 64 * at + k) == row_cell(b, 64 * at + k)
-    }
-
-    same_bits(a[at], b[at])
-  }
+  prove every at in 0..a.size { a[at] == b[at] } by { same_bits(a[at], b[at]) }
 }
 
 // Bytes count from a word's lowest.

@@ -10,36 +10,11 @@ spec fn digits_down_to(words: [u64], count: Int, place: Int) -> [u8] {
   range_list(0, count - place).map(i => word_digit(words, count - 1 - i))
 }
 
-proof fn one_more_group(words: [u64], count: Int, group: Int, digits: [u8]) {
-  require 0 <= group, 64 * group + 64 <= count <= 16 * words.size, digits.size == 64
-  require every i in 0..64 {
-    digits[i] == word_digit(words[4 * group..4 * group + 4], 63 - i)
-  }
-
-  claim digits_down_to(words, count, 64 * group)
-    == digits_down_to(words, count, 64 * group + 64) + digits
-
-  prove every i in 0..64 { digits[i] == word_digit(words, 64 * group + 63 - i) }
-}
-
 proof fn digit_of_byte(words: [u64], i: Int, byte: u8) {
   require words.size == 4,
     0 <= i < 64,
     byte == grid.byte_of(words[(31 - i / 2) / 8], (31 - i / 2) % 8)
   claim hex_digits[Int(if i % 2 == 0 { byte >> 4 } else { byte & 15 })] == word_digit(words, 63 - i)
-
-  half_of_byte(words[(63 - i) / 16], (63 - i) % 16)
-}
-
-proof fn half_of_byte(word: u64, place: Int) {
-  require 0 <= place < 16
-  claim Int((word >> (place * 4)) & 15) == Int(
-    if place % 2 == 1 {
-      grid.byte_of(word, place / 2) >> 4
-    } else {
-      grid.byte_of(word, place / 2) & 15
-    }
-  ) by bits
 }
 
 proof fn four_bits(word: u64, place: Int) {
@@ -60,15 +35,6 @@ proof fn one_digit(words: [u64], raised: [Bool], place: Int) {
   claim word_digit(words, place) == digit(raised, place)
 
   four_bits(words[place / 16], place % 16)
-  prove every k in 0..4 {
-    bit(raised, 4 * place + k) == Int(has_bit(words[place / 16], 4 * (place % 16) + k))
-  } by {
-    prove row_cell(words, 4 * place + k) == has_bit(words[place / 16], 4 * (place % 16) + k)
-  }
-
-  prove every value in 0..16 {
-    hex_digits[value] == if value < 10 { '0' + value } else { 'a' + value - 10 }
-  }
 }
 
 proof fn digits_are_the_shafts(rows: Grid, y: Int, words: [u64]) {

@@ -62,7 +62,6 @@ pub proof fn any_merges_add_up(
       })
 
   if count == 0 {
-    draft.exact_if_nothing_changes(proposal.exact, drawn)
     prove every end in 0..drawn.width {
       proposal.source_after(end, skipped, 0) == proposal.exact.source(end)
     }

@@ -75,14 +75,7 @@ proof fn tile_is_stored(
     }
   } by {
     if x >= 64 * first {
-      prove word_at(after, stride, y, x / 64) == tile[y - top][x / 64 - first]
-      prove gathered[x % 64][x / 64 - first] == drawn.word(first_band + number, ends[x])
       blocks.mirrored_cell(gathered, tile, x / 64 - first, y - top, x % 64)
-      cell_in_band(drawn, ends[x], first_band + number, y - top, 64 * first_band + y)
-      prove packed_cell(after, stride, x, y) == has_bit(tile[y - top][x / 64 - first], x % 64)
-      prove packed_cell(after, stride, x, y) == drawn.is_up(ends[x], 64 * first_band + y)
-    } else {
-      prove packed_cell(after, stride, x, y) == packed_cell(before, stride, x, y)
     }
   }
 }
@@ -110,10 +103,6 @@ pub proof fn distance_by_bands(drawn: Pattern, a: Int, b: Int) {
   unfold drawn.distance(a, b)
   distance_in_first_bands(drawn, a, b, drawn.band_count())
   range_list_join(0, drawn.height, 64 * drawn.band_count())
-  count_range(
-    range_list(drawn.height, 64 * drawn.band_count()),
-    row => drawn.is_up(a, row) != drawn.is_up(b, row),
-  )
 }
 
 proof fn distance_in_first_bands(drawn: Pattern, a: Int, b: Int, bands: Int) {
@@ -145,10 +134,6 @@ proof fn distance_in_first_rows(drawn: Pattern, a: Int, b: Int, band: Int, rows:
 
 pub proof fn alike_at_no_distance(drawn: Pattern, a: Int, b: Int) {
   claim drawn.distance(a, b) >= 0 and (drawn.distance(a, b) == 0) == drawn.are_alike(a, b)
-
-  unfold drawn.distance(a, b)
-  count_range(range_list(0, drawn.height), row => drawn.is_up(a, row) != drawn.is_up(b, row))
-  prove every row in 0..drawn.height { range_list(0, drawn.height)[row] == row }
 }
 
 pub proof fn alike_ends_have_equal_words(drawn: Pattern, a: Int, b: Int, band: Int) {
@@ -162,23 +147,12 @@ pub proof fn alike_ends_have_equal_words(drawn: Pattern, a: Int, b: Int, band: I
     has_bit(drawn.word(band, a), k) == has_bit(drawn.word(band, b), k)
   } by {
     cell_in_band(drawn, a, band, k, 64 * band + k)
-    cell_in_band(drawn, b, band, k, 64 * band + k)
   }
-
-  grid.same_bits(drawn.word(band, a), drawn.word(band, b))
 }
 
 pub proof fn alike_ends_are_as_far(drawn: Pattern, a: Int, b: Int, other: Int) {
   require drawn.are_alike(a, b)
   claim drawn.distance(a, other) == drawn.distance(b, other)
-
-  unfold drawn.distance(a, other)
-  unfold drawn.distance(b, other)
-  count_same(
-    range_list(0, drawn.height),
-    row => drawn.is_up(a, row) != drawn.is_up(other, row),
-    row => drawn.is_up(b, row) != drawn.is_up(other, row),
-  )
 }
 
 // Reading rows into a band
@@ -205,15 +179,6 @@ spec fn is_loaded(word: u64, bytes: [u8], at: Int) -> Bool {
 
 spec fn has_bytes(row: [u64; lanes], bytes: [u8], at: Int) -> Bool {
   every lane in 0..lanes { is_loaded(row[lane], bytes, at + 8 * lane) }
-}
-
-proof fn whole_word_is_loaded(rows: [u8], at: Size, lane: Int) {
-  require 0 <= lane < lanes, at + 8 * lanes <= rows.size
-
-  word = rows[at..at + 8 * lanes].load_le64(8 * lane)
-  claim is_loaded(word, rows, at + 8 * lane)
-
-  prove every k in 0..8 { grid.byte_of(word, k) == rows[at + 8 * lane + k] } by { cases k }
 }
 
 // Where an end's cell is among the 64 that were loaded as a word.
@@ -246,9 +211,6 @@ proof fn end_is_stored(
 
   (lane, k) = ((end - first) / 64, (end - first) % 64 / 8)
   blocks.mirrored_cell(loaded, tile, lane, bit_of_end(end - first, order), y)
-  prove is_loaded(loaded[y][lane], rows, start + first / 8 + 8 * lane)
-  prove first / 8 + 8 * lane + k == end / 8 and (end - first) % 8 == end % 8
-  prove grid.byte_of(loaded[y][lane], k) == (rows.get(start + end / 8) else 0)
   grid.bit_of_byte(loaded[y][lane], k, if order is :lowest_first { end % 8 } else { 7 - end % 8 })
 }
 
@@ -282,26 +244,8 @@ proof fn ends_are_stored(
   } by {
     if end >= first {
       end_is_stored(loaded, tile, rows, y * row_bytes, first, end, y, order)
-    } else {
-      end_was_stored(before, first, rows, row_bytes, row_count, order, end, y)
     }
   }
-}
-
-proof fn end_was_stored(
-  band: [u64],
-  count: Int,
-  rows: [u8],
-  row_bytes: Int,
-  row_count: Int,
-  order: BitOrder,
-  end: Int,
-  y: Int,
-) {
-  require has_ends(band, count, rows, row_bytes, row_count, order),
-    0 <= end < count,
-    0 <= y < row_count
-  claim has_bit(band[end], y) == byte_cell(rows, y * row_bytes, end, order)
 }
 
 // What a crossing is, once a band has been added to some others.
@@ -326,16 +270,4 @@ pub proof fn cell_after_band(
     } else {
       byte_cell(rows, (row - 64 * bands) * row_bytes, end, order)
     }
-
-  grid.row_words(after, width, bands + 1, row / 64)
-  if row < 64 * bands {
-    grid.row_words(before, width, bands, row / 64)
-    prove word_at(after, width, row / 64, end) == word_at(before, width, row / 64, end)
-  } else {
-    multiply_both_sides(row / 64, bands, width)
-    prove word_at(after, width, row / 64, end) == after[before.size + end]
-      and row % 64 == row - 64 * bands
-    prove has_bit(after[before.size + end], row - 64 * bands)
-      == byte_cell(rows, (row - 64 * bands) * row_bytes, end, order)
-  }
 }

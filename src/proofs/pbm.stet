@@ -54,7 +54,6 @@ proof fn one_more_band(
 
   claim header.has_pixels(file, after, bottom)
 
-  quotient_bound(rows.size, row_bytes, bottom - top)
   prove every end in 0..header.width {
     every row in 0..bottom {
       banded_cell(after, header.width, end, row) == header.is_black(file, end, row)
@@ -63,11 +62,5 @@ proof fn one_more_band(
     pattern.cell_after_band(
       before, after, rows, row_bytes, header.width, :highest_first, band, end, row,
     )
-    if row >= top {
-      scaling_keeps_order(row - top, bottom - top, row_bytes)
-      mul_nonnegative(row - top, row_bytes)
-      prove rows.get((row - top) * row_bytes + end / 8)
-        == file.get(header.size + row * row_bytes + end / 8)
-    }
   }
 }

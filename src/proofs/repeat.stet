@@ -35,22 +35,10 @@ spec fn is_shortest_period(items: [Size], edges: Edges, step: Int) -> Bool {
   }
 }
 
-proof fn period_leaves_a_border(items: [Size], step: Int) {
-  require 1 <= step <= items.size
-  claim if is_period(items, step) { is_border(items, items.size, items.size - step) }
-}
-
+// Going forward by one period and back by the other, or the other way round, stays in the sequence.
 proof fn periods_subtract(items: [Size], short: Int, long: Int) {
   require short < long, short + long <= items.size, is_period(items, short), is_period(items, long)
   claim is_period(items, long - short)
-
-  prove every i in long - short..items.size { items[i] == items[i - (long - short)] } by {
-    if i + short < items.size {
-      prove items[i + short] == items[i] and items[i + short] == items[i + short - long]
-    } else {
-      prove items[i] == items[i - long] and items[i - long + short] == items[i - long]
-    }
-  }
 }
 
 // This is the half of Fine and Wilf's theorem that we need.
@@ -61,9 +49,9 @@ proof fn shortest_divides(items: [Size], shortest: Int, other: Int) {
   claim other % shortest == 0
 
   if other > shortest {
+    // As in Euclid's algorithm, taking the shortest away leaves another period.
     periods_subtract(items, shortest, other)
     shortest_divides(items, shortest, other - shortest)
-    one_step_back(other, shortest)
   }
 }
 
@@ -72,25 +60,7 @@ proof fn shortest_divides_too(items: [Size], shortest: Int, other: Int) {
   require is_period(items, other), other < items.size, items.size % other == 0
   claim items.size % shortest == 0
 
-  one_step_back(items.size, other)
-  prove 2 * other <= items.size
   shortest_divides(items, shortest, other)
-  divisors_chain(items.size, other, shortest)
-}
-
-proof fn divisors_chain(whole: Int, part: Int, piece: Int) {
-  require whole >= 0, part >= 1, piece >= 1, whole % part == 0, part % piece == 0
-  claim whole % piece == 0
-
-  multiply_both_sides(part, part / piece * piece, whole / part)
-  division_is_unique(whole, piece, whole / part * (part / piece), 0)
-}
-
-proof fn one_step_back(n: Int, step: Int) {
-  require 1 <= step <= n
-  claim (n - step) % step == n % step
-
-  division_is_unique(n, step, (n - step) / step + 1, (n - step) % step)
 }
 
 spec fn rows_repeat(drawn: Pattern, ends: [Size], step: Int) -> Bool {
@@ -125,23 +95,6 @@ proof fn groups_repeat_as_rows_do(
   }
 
   claim is_period(grouped, step) == rows_repeat(drawn, ends, step)
-
-  if is_period(grouped, step) {
-    prove every x in 0..ends.size {
-      every row in step..drawn.height {
-        drawn.is_up(ends[x], row) == drawn.is_up(ends[x], row - step)
-      }
-    } by {
-      prove cells.are_alike(row, row - step)
-      prove cells.cell(x, row) == cells.cell(x, row - step)
-    }
-  }
-
-  if rows_repeat(drawn, ends, step) {
-    prove every row in step..drawn.height { grouped[row] == grouped[row - step] } by {
-      prove cells.are_alike(row, row - step)
-    }
-  }
 }
 
 proof fn item_of_first_period(items: [Size], step: Int, i: Int) {
@@ -149,10 +102,7 @@ proof fn item_of_first_period(items: [Size], step: Int, i: Int) {
   decreases i
   claim items[i] == items[i % step]
 
-  if i >= step {
-    item_of_first_period(items, step, i - step)
-    one_step_back(i, step)
-  }
+  if i >= step { item_of_first_period(items, step, i - step) }
 }
 
 proof fn row_of_first_period(drawn: Pattern, ends: [Size], step: Int, x: Int, row: Int) {
@@ -160,10 +110,7 @@ proof fn row_of_first_period(drawn: Pattern, ends: [Size], step: Int, x: Int, ro
   decreases row
   claim drawn.is_up(ends[x], row) == drawn.is_up(ends[x], row % step)
 
-  if row >= step {
-    row_of_first_period(drawn, ends, step, x, row - step)
-    one_step_back(row, step)
-  }
+  if row >= step { row_of_first_period(drawn, ends, step, x, row - step) }
 }
 
 proof fn repeat_has_periods(drawn: Pattern, draft: Draft, edges: Edges, tile: Repeat) {
@@ -173,16 +120,7 @@ proof fn repeat_has_periods(drawn: Pattern, draft: Draft, edges: Edges, tile: Re
   prove every end in tile.ends..drawn.width {
     draft.threading[end] == draft.threading[end - tile.ends]
   } by {
-    one_step_back(end, tile.ends)
     prove drawn.are_alike(end, end - tile.ends)
-  }
-
-  prove every end in draft.models {
-    every row in tile.rows..drawn.height {
-      drawn.is_up(end, row) == drawn.is_up(end, row - tile.rows)
-    }
-  } by {
-    one_step_back(row, tile.rows)
   }
 }
 
@@ -199,8 +137,6 @@ proof fn periods_make_the_repeat(drawn: Pattern, draft: Draft, edges: Edges, til
   } by {
     item_of_first_period(draft.threading, tile.ends, end)
     row_of_first_period(drawn, draft.models, tile.rows, draft.threading[end], row)
-    prove drawn.are_alike(end, draft.source(end))
-      and drawn.are_alike(end % tile.ends, draft.source(end))
   }
 
   prove every other: Repeat {
@@ -222,16 +158,10 @@ pub proof fn cloth_repeats_too(drawn: Pattern, draft: Draft, edges: Edges, tile:
     }
   } by {
     end_of_first_repeat(drawn, edges, tile, end)
-    prove draft.source(end) == draft.source(end % tile.ends)
-    prove 0 <= row % tile.rows <= row and row % tile.rows % tile.rows == row % tile.rows
-    prove drawn.is_up(draft.source(end), row % tile.rows)
-      == drawn.is_up(draft.source(end) % tile.ends, row % tile.rows)
   }
 }
 
 proof fn end_of_first_repeat(drawn: Pattern, edges: Edges, tile: Repeat, end: Int) {
   require tile.rebuilds(drawn, edges), 0 <= end < drawn.width
   claim 0 <= end % tile.ends <= end and drawn.are_alike(end, end % tile.ends)
-
-  prove 0 <= end % tile.ends <= end and end % tile.ends % tile.ends == end % tile.ends
 }

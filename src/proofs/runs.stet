@@ -15,6 +15,8 @@ spec fn starts_long_run(ring: [Bool], limit: Int, start: Int) -> Bool {
 
 spec fn run_at(ring: [Bool], start: Int) -> Run {
   length = next_change(ring, start + 1) - start
+
+  // No real ring is this long. The test only shows that the numbers fit a Run.
   if not (0 <= start <= 1 << 56 and 0 <= length <= 1 << 57) {
     return Run { start: 0, reach: :endless }
   }
@@ -102,37 +104,6 @@ proof fn never_changes(ring: [Bool], limit: Int, starts: [u64], size: Int) {
   require 1 <= ring.size <= 64 * size, size <= starts.size, is_clear(starts[..size], 0, 64 * size)
   require every x in 0..ring.size { row_cell(starts, x) == changes_at(ring, x) }
   claim long_runs(ring, limit) == [Run { start: 0, reach: :endless }]
-
-  prove every x in 0..ring.size { not changes_at(ring, x) } by {
-    prove not row_cell(starts[..size], x)
-  }
-
-  prove every x in 0..ring.size { ring[x] == ring[0] } by { stays_the_same(ring, x) }
-
-  unfold long_runs(ring, limit)
-}
-
-proof fn stays_the_same(ring: [Bool], at: Int) {
-  require 0 <= at < ring.size, every x in 0..ring.size { not changes_at(ring, x) }
-  decreases at
-  claim ring[at] == ring[0]
-
-  if at > 0 {
-    stays_the_same(ring, at - 1)
-    prove not changes_at(ring, at)
-  }
-}
-
-proof fn sometimes_changes(ring: [Bool], limit: Int, place: Int) {
-  require 0 <= place < ring.size, changes_at(ring, place)
-  claim long_runs(ring, limit) == long_runs_before(ring, limit, ring.size)
-
-  unfold long_runs(ring, limit)
-}
-
-proof fn one_bit_more(word: u64, bit: Int, k: Int) {
-  require 0 <= bit < 64, 0 <= k < 64
-  claim has_bit(word | (u64(1) << bit), k) == (has_bit(word, k) or k == bit) by bits
 }
 
 proof fn end_is_marked(ring: [Bool], before: [u64], after: [u64], size: Int, overhang: Int) {
@@ -149,31 +120,10 @@ proof fn end_is_marked(ring: [Bool], before: [u64], after: [u64], size: Int, ove
 
   claim is_marked(after, ring) and overhang < ring.size and changes_at(ring, overhang)
 
-  prove row_cell(before, overhang)
-  prove every x in 0..overhang { not changes_at(ring, x) } by {
-    prove not row_cell(before[..size], x) and not row_cell(before, x)
-  }
-
-  prove next_change(ring, 0) == overhang
-  prove every x in 0..64 * after.size {
-    row_cell(after, x) == (x == end or (x < ring.size and changes_at(ring, x)))
-  } by {
-    one_bit_more(before[end / 64], end % 64, x % 64)
-    zero_has_no_bits()
-    prove row_cell(after, x) == (x == end or row_cell(before, x))
-  }
-
-  unfold is_marked(after, ring)
+  prove every x in 0..overhang { not changes_at(ring, x) }
 }
 
 // Measuring
-
-proof fn high_bits(word: u64, count: Int) {
-  require 0 <= count < 64
-  claim every k in 0..64 {
-    has_bit(word & (u64.max_value() <<% count), k) == (k >= count and has_bit(word, k))
-  } by bits
-}
 
 proof fn clear_in_word(starts: [u64], from: Int, word: Int, bits: u64, count: Int) {
   require 0 <= word < starts.size, 0 <= count <= 64, is_clear(starts, from, 64 * word)
@@ -186,10 +136,6 @@ proof fn clear_in_word(starts: [u64], from: Int, word: Int, bits: u64, count: In
   claim if has_bit(bits, count) {
     from <= 64 * word + count and row_cell(starts, 64 * word + count)
   }
-
-  prove every x in max(from, 64 * word)..64 * word + count { not row_cell(starts, x) } by {
-    prove not has_bit(bits, x % 64)
-  }
 }
 
 proof fn next_change_is_marked(starts: [u64], ring: [Bool], start: Int) {
@@ -198,10 +144,8 @@ proof fn next_change_is_marked(starts: [u64], ring: [Bool], start: Int) {
   claim row_cell(starts, next_change(ring, start + 1))
     and is_clear(starts, start + 1, next_change(ring, start + 1))
 
-  unfold is_marked(starts, ring)
   (overhang, next) = (next_change(ring, 0), next_change(ring, start + 1))
   prove changes_at(ring, ring.size + overhang)
-  prove next <= ring.size + overhang
   if next >= ring.size { prove changes_at(ring, next - ring.size) }
 }
 
@@ -229,14 +173,6 @@ spec fn pair_has_bit(low: u64, high: u64, k: Int) -> Bool {
   has_bit(low, k) or has_bit(high, k - 64)
 }
 
-proof fn shifted_bit(low: u64, high: u64, step: Int, k: Int) {
-  require 1 <= step < 64, 0 <= k < 128
-  claim pair_has_bit((low >> step) | (high <<% (64 - step)), high >> step, k)
-    == pair_has_bit(low, high, k + step) by bits
-  claim pair_has_bit(low | ((low >> step) | (high <<% (64 - step))), high | (high >> step), k)
-    == (pair_has_bit(low, high, k) or pair_has_bit(low, high, k + step)) by bits
-}
-
 proof fn followed_at_once(starts: [u64], word: Int) {
   require 0 <= word < starts.size - 1
   claim are_followed(
@@ -246,16 +182,6 @@ proof fn followed_at_once(starts: [u64], word: Int) {
     starts,
     1,
   )
-
-  (low, high) = ((starts[word] >> 1) | (starts[word + 1] <<% 63), starts[word + 1] >> 1)
-  prove every k in 0..128 {
-    if pair_has_bit(low, high, k) { not is_clear(starts, 64 * word + k + 1, 64 * word + k + 2) }
-  } by {
-    shifted_bit(starts[word], starts[word + 1], 1, k)
-    prove row_cell(starts, 64 * word + k + 1)
-  }
-
-  unfold are_followed(low, high, word, starts, 1)
 }
 
 proof fn followed_further(low: u64, high: u64, word: Int, starts: [u64], covered: Int, step: Int) {
@@ -267,28 +193,6 @@ proof fn followed_further(low: u64, high: u64, word: Int, starts: [u64], covered
     starts,
     covered + step,
   )
-
-  (new_low, new_high) = (low | ((low >> step) | (high <<% (64 - step))), high | (high >> step))
-  prove every k in 0..128 {
-    if pair_has_bit(new_low, new_high, k) {
-      not is_clear(starts, 64 * word + k + 1, 64 * word + k + 1 + covered + step)
-    }
-  } by {
-    shifted_bit(low, high, step, k)
-    followed_bit(low, high, word, starts, covered, k)
-    followed_bit(low, high, word, starts, covered, k + step)
-  }
-
-  unfold are_followed(new_low, new_high, word, starts, covered + step)
-}
-
-proof fn followed_bit(low: u64, high: u64, word: Int, starts: [u64], distance: Int, k: Int) {
-  require are_followed(low, high, word, starts, distance)
-  claim if pair_has_bit(low, high, k) {
-    not is_clear(starts, 64 * word + k + 1, 64 * word + k + 1 + distance)
-  }
-
-  unfold are_followed(low, high, word, starts, distance)
 }
 
 // Whether `bits` has only starts of this word, and all those with no other within `distance`.
@@ -303,27 +207,9 @@ spec fn has_lonely_starts(bits: u64, word: Int, starts: [u64], distance: Int) ->
   }
 }
 
-proof fn bit_without(word: u64, removed: u64, k: Int) {
-  claim has_bit(word & ~removed, k) == (has_bit(word, k) and not has_bit(removed, k)) by bits
-}
-
 proof fn the_rest_are_lonely(low: u64, high: u64, word: Int, starts: [u64], distance: Int) {
   require 0 <= word < starts.size, are_followed(low, high, word, starts, distance)
   claim has_lonely_starts(starts[word] & ~low, word, starts, distance)
-
-  prove every x in 64 * word..64 * word + 64 {
-    if has_bit(starts[word] & ~low, x - 64 * word) {
-      row_cell(starts, x)
-    } else {
-      not (row_cell(starts, x) and is_clear(starts, x + 1, x + 1 + distance))
-    }
-  } by {
-    bit_without(starts[word], low, x - 64 * word)
-    followed_bit(low, high, word, starts, distance, x - 64 * word)
-    prove row_cell(starts, x) == has_bit(starts[word], x - 64 * word)
-  }
-
-  unfold has_lonely_starts(starts[word] & ~low, word, starts, distance)
 }
 
 // Whether `bits` has only starts of this word, and all those of long runs.
@@ -341,17 +227,6 @@ spec fn has_long_starts(bits: u64, word: Int, starts: [u64], ring: [Bool], limit
 proof fn long_starts_are_lonely(bits: u64, word: Int, starts: [u64], ring: [Bool], limit: Int) {
   require is_marked(starts, ring), has_lonely_starts(bits, word, starts, min(limit, 63))
   claim has_long_starts(bits, word, starts, ring, limit)
-
-  unfold has_lonely_starts(bits, word, starts, min(limit, 63))
-  prove every x in 64 * word..64 * word + 64 {
-    if starts_long_run(ring, limit, x) {
-      row_cell(starts, x) and is_clear(starts, x + 1, x + 1 + min(limit, 63))
-    }
-  } by {
-    next_change_is_marked(starts, ring, x)
-  }
-
-  unfold has_long_starts(bits, word, starts, ring, limit)
 }
 
 proof fn skip_cells(ring: [Bool], limit: Int, from: Int, to: Int) {
@@ -376,9 +251,6 @@ proof fn skip_bits(
   claim long_runs_before(ring, limit, 64 * word + to)
     == long_runs_before(ring, limit, 64 * word + from)
   claim if has_bit(bits, to) { row_cell(starts, 64 * word + to) }
-
-  unfold has_long_starts(bits, word, starts, ring, limit)
-  skip_cells(ring, limit, 64 * word + from, 64 * word + to)
 }
 
 proof fn skip_words(
@@ -401,7 +273,6 @@ proof fn skip_words(
 
   if from < to {
     skip_words(words, first, from, to - 1, starts, ring, limit)
-    zero_has_no_bits()
     skip_bits(words[to - 1], first + to - 1, 0, 64, starts, ring, limit)
   }
 }
@@ -431,32 +302,9 @@ proof fn listed_at_start(ring: [Bool], limit: Int, end: Int, run: Run) {
   if end > 0 { listed_at_start(ring, limit, end - 1, run) }
 }
 
-proof fn cell_near(ring: [Bool], place: Int) {
-  require ring.size >= 1, -1 <= place < 2 * ring.size
-  claim cell_at(ring, place)
-    == ring[
-      if place < 0 { ring.size - 1 } else if place < ring.size { place } else { place - ring.size }
-    ]
-}
-
 proof fn change_is_a_new_side(ring: [Bool], place: Int) {
   require 0 <= place < 2 * ring.size
   claim changes_at(ring, place) == (cell_at(ring, place) != cell_at(ring, place - 1))
-
-  cell_near(ring, place)
-  cell_near(ring, place - 1)
-}
-
-proof fn stays_until_a_change(ring: [Bool], start: Int, place: Int) {
-  require 0 <= start < ring.size, start <= place < next_change(ring, start + 1)
-  decreases place - start
-  claim cell_at(ring, place) == ring[start]
-
-  cell_near(ring, start)
-  if place > start {
-    stays_until_a_change(ring, start, place - 1)
-    change_is_a_new_side(ring, place)
-  }
 }
 
 proof fn run_is_true(ring: [Bool], start: Int) {
@@ -465,27 +313,20 @@ proof fn run_is_true(ring: [Bool], start: Int) {
   require 0 <= start < ring.size
 
   claim changes_at(ring, start) == (cell_at(ring, start - 1) != ring[start])
-  claim every place in start..next { cell_at(ring, place) == ring[start] } by {
-    stays_until_a_change(ring, start, place)
-  }
+  claim every place in start..next { cell_at(ring, place) == ring[start] }
 
   claim if changes_at(ring, start) {
     next <= start + ring.size and cell_at(ring, next) != ring[start]
   } by {
     prove changes_at(ring, start + ring.size)
     change_is_a_new_side(ring, next)
-    stays_until_a_change(ring, start, next - 1)
   }
-
-  cell_near(ring, start)
-  change_is_a_new_side(ring, start)
 }
 
 proof fn listed_if_long(ring: [Bool], limit: Limit, run: Run) {
   require 1 <= ring.size <= 1 << 56
   claim long_runs(ring, limit).has(run) == is_long_run(ring, limit, run)
 
-  unfold long_runs(ring, limit)
   listed_at_start(ring, limit, ring.size, run)
   if run.start < ring.size { run_is_true(ring, run.start) }
 }

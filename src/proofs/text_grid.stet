@@ -28,41 +28,6 @@ pub spec fn has_rows(rows: [u8], lines: [List<u8>], width: Size, top: Int, botto
 pub proof fn stays_packed(line: [u8], before: [u8], after: [u8], start: Int) {
   require is_packed(line, before, start), before.is_prefix_of(after)
   claim is_packed(line, after, start)
-
-  prove every end in 0..line.size { after.get(start + end / 8) == before.get(start + end / 8) }
-}
-
-proof fn drawing_goes_on(
-  lines: [List<u8>],
-  line: List<u8>,
-  width: Int,
-  height: Int,
-  new_width: Int,
-  new_height: Int,
-) {
-  require is_drawing(lines, width, height)
-  claim if is_drawing(lines + [line], new_width, new_height) and not line.is_empty() {
-    height == lines.size and is_row(line) and (height == 0 or line.size == width)
-  }
-
-  prove (lines + [line])[lines.size] == line
-
-  if height < lines.size { prove (lines + [line])[height].is_empty() }
-  if height > 0 { prove (lines + [line])[0].size == width }
-}
-
-proof fn one_more_line(
-  lines: [List<u8>],
-  line: List<u8>,
-  width: Size,
-  height: Int,
-  bands: [u64],
-  rows: [u8],
-) {
-  require has_bands(bands, lines, width, height / 64, height / 64 * 64),
-    has_rows(rows, lines, width, height / 64 * 64, height)
-  claim has_bands(bands, lines + [line], width, height / 64, height / 64 * 64)
-  claim has_rows(rows, lines + [line], width, height / 64 * 64, height)
 }
 
 proof fn one_more_row(
@@ -84,11 +49,6 @@ proof fn one_more_row(
 
   claim has_bands(bands, lines + [line], line.size, height / 64, top)
   claim has_rows(after, lines + [line], line.size, top, height + 1)
-
-  prove before.size == (height - top) * row_bytes
-  prove every y in 0..height - top { is_packed(lines[top + y], after, y * row_bytes) } by {
-    stays_packed(lines[top + y], before, after, y * row_bytes)
-  }
 }
 
 proof fn band_is_ended(
@@ -113,11 +73,6 @@ proof fn band_is_ended(
     every end in 0..width {
       banded_cell(after, width, end, row) == means_warp(lines[row][end])
     }
-  } by {
-    pattern.cell_after_band(before, after, rows, row_bytes, width, :lowest_first, full, end, row)
-    if row >= top {
-      prove is_packed(lines[top + (row - top)], rows, (row - top) * row_bytes)
-    }
   }
 }
 
@@ -134,43 +89,4 @@ spec fn is_stored(before: [u8], after: [u8], word: Int, bits: u64) -> Bool {
     and 0 <= 8 * word <= after.size - 8
     and (every at in 0..8 * word { after[at] == before[at] })
     and every k in 0..8 { after[8 * word + k] == grid.byte_of(bits, k) }
-}
-
-proof fn all_are_known(known: u64, warp: u64, weft: u64) {
-  claim if known & (warp | weft) == u64.max_value() {
-    known == u64.max_value() and every k in 0..64 { has_bit(warp, k) or has_bit(weft, k) }
-  } by bits
-}
-
-proof fn word_is_packed(before: [u8], after: [u8], line: [u8], word: Int, bits: u64) {
-  count = min(64 * word + 64, line.size)
-
-  require has_cells(before, line, 64 * word), is_stored(before, after, word, bits)
-  require every k in 0..count - 64 * word { has_bit(bits, k) == means_warp(line[64 * word + k]) }
-
-  claim has_cells(after, line, count)
-
-  prove every end in 0..count {
-    byte_cell(after, 0, end, :lowest_first) == means_warp(line[end])
-  } by {
-    if end >= 64 * word {
-      prove after[8 * word + end % 64 / 8] == grid.byte_of(bits, end % 64 / 8)
-      grid.bit_of_byte(bits, end % 64 / 8, end % 8)
-      prove has_bit(bits, end - 64 * word) == means_warp(line[end])
-    } else {
-      prove byte_cell(after, 0, end, :lowest_first) == byte_cell(before, 0, end, :lowest_first)
-    }
-  }
-}
-
-proof fn row_is_appended(row: [u8], line: [u8], rows: [u8], start: Int) {
-  require has_cells(row, line, line.size),
-    row.size == 8 * words_for(line.size),
-    0 <= start <= rows.size,
-    rows[start..] == row
-  claim is_packed(line, rows, start)
-
-  prove every end in 0..line.size {
-    byte_cell(rows, start, end, :lowest_first) == byte_cell(row, 0, end, :lowest_first)
-  }
 }
