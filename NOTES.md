@@ -9,6 +9,9 @@
   the cloth, in the warp or the weft. `--max-float` changes the 7. Terry pile is loose on purpose,
   and isn't told apart.
 - **Are all crossings worth the same?** We measure a merge's damage only by how many it changes.
+- **What counts as a damaged file?** Neither format has a checksum, so we can only refuse a file that
+  isn't a pattern any more. A cell that became another cell, or a text that was cut off at the end of a
+  row or inside its first one, is a valid pattern and is woven. The report's first line gives its size.
 
 ## Rules that must always hold
 1. Unless I accept the merges, the threading and the lift words weave exactly my pattern.

@@ -52,27 +52,44 @@ to list. A pipe is read on one core, so name a file if you can.
 `bench/load.py OLD NEW` times two builds on such towels, and checks that their reports agree.
 
 ## How sure it is
-**Proved**
-- When rows are compared to find the repeat, two are put in one group just when they're identical.
-- Merges are proposed just when the loom has fewer shafts than were found to be needed. The draft
-  fits the loom just when none were needed, or they were accepted.
-- The period that's found for a sequence of ends or rows does repeat it. With `--cropped` it's the
-  shortest that does, and otherwise it divides the sequence evenly. Making the repeat from the two
-  periods is only tested, and so is stopping early when a sample of the ends doesn't repeat.
+The numbers are those of the rules in NOTES.md. The claims for 1 to 5 are on `plan.make`, and the
+lemmas are in src/proofs/. They're about runs that finish: that none panics or hangs is only tested.
 
-**Checked on every run,** by weaving the draft before it's printed
-- Unless merges are accepted, the draft reproduces the pattern exactly.
-- The merges together change exactly the total that's stated.
+**Proved,** for every pattern and all options, a crossing at a time, through the transpose
+1. Unless merges are accepted, the draft weaves every crossing as it was drawn. The `threading:` and
+   `lift` lines are that draft's, byte for byte, up to the call that hands them to standard output.
+2. Each merge moves as many ends and changes as many crossings as it says. Any choice of the merges
+   changes the sum of their counts, and the accepted draft is the one with all of them made.
+3. The shafts that are said to be needed are enough, and no threading and lifts could do with fewer.
+   Identical columns share a shaft. Merges are proposed just when the loom has fewer than that, and
+   the draft fits the loom just when none were needed, or they were accepted.
+4. The loose threads that are counted and listed are just those over the limit in the repeat of what
+   the draft weaves, each once and at its true length and side, inside the repeat or across its edge.
+   The number that's foretold for the merged cloth is right too, and that cloth has the same repeat.
+5. The repeat rebuilds the pattern, and none with fewer ends or fewer rows does. Without `--cropped`,
+   that's among the repeats that divide the grid evenly.
+6. Only these parts of reading:
+   - A picture that's read in order is accepted just when it's a valid header and exactly its rows,
+     and the pattern then has its pixels.
+   - Lines of text that are read in order are accepted just when they're rows of one width and then
+     blank lines, and the pattern then has their cells.
+   - When a large file is read on several cores, each band of 64 rows is given up on unless its rows
+     are whole and undamaged where they're expected, and then it has their cells. This supposes that
+     the file doesn't change meanwhile.
+
+For 2 to 5, the proofs stop at the numbers that the report is given, and don't cover its wording.
+
+**Checked on every run** that gets that far, which stops with a panic if it's false
+- The search for merges kept as many shafts as the loom has, and sent every other to one of those.
+- The cores stored as many words as the pattern has.
 
 **Only tested,** mostly against plain versions that go a cell at a time
-- The transpose and the weaving, which those checks rely on.
-- That identical columns share a shaft, so that no more shafts are said to be needed than are. They're
-  matched by a hash, and if weaving shows that it joined two different ones, they're compared whole.
-- Reading patterns, in order or on several cores, refusing damaged ones, and printing. Tests weave
-  the printed report, at full width too.
-- Each single merge's count.
-- Loose threads, within the repeat and across its edges.
-- That no smaller repeat divides the pattern evenly.
+- The rest of rule 6: telling text from a picture, splitting text into lines, the byte-order mark,
+  working out where a large file's rows are and what may follow them, putting the cores' bands in
+  their places, and going back to read a file in order. Both readers are tried on damaged files, and
+  the one on several cores with a failing disk and with the cores in different orders.
+- The options, the exit codes, and the report's lines before `threading:`. Whole reports are compared
+  with a plain version's, and the built program's are woven at full width.
 - That the fast search for merges chooses just what the plain one does.
 - That the merges do little damage. On small patterns, no swap of a kept shaft for a dropped one would
   change fewer crossings. That isn't always the least possible, and on a pattern with many hundreds of
