@@ -1,4 +1,6 @@
 // These tests run the real main on a simulated machine.
+import sim
+import tasks
 import server/scenarios { CommandResult, run_command, start_command, write_file }
 import ./floats { Float }
 import ./plain { plain_loose, plain_repeat, tiled }
@@ -330,6 +332,29 @@ test "a pattern that can't be read is refused, and nothing is printed" with scen
     expect run_command("", input: "#.\n\n.#") == refusal("line 2 is blank, and more rows follow it")
     expect run_command("", input: "#.\n.?")
       == refusal("line 2, column 2: expected # X x or 1 for warp on top, or . - or 0 for weft")
+  })
+}
+
+// Runs the command on a file, which is saved over just before one of the command's file operations.
+// Returns none if there aren't that many.
+fn run_while_saving(first: [u8], second: [u8], operation: Int) -> CommandResult? {
+  write_file("towel", first)
+  _ = tasks.sleep(1s)
+  (run, saved) = sim.pause_at_file_operation(
+    operation,
+    1m,
+    () => run_command("towel"),
+    _ => write_file("towel", second),
+  )
+
+  if saved is none { none } else { run }
+}
+
+test "a text that's saved over while it's read isn't woven as half of each" with scenarios {
+  (first, second) = ("#.#.\n.#.#\n".repeat(500), "##..\n..##\n".repeat(500))
+  with_tool(() => {
+    run = run_while_saving(first, second, each(1..=8)) else return
+    expect run.exit_code == 2 or run.stdout.contains("shafts: 2 needed")
   })
 }
 
