@@ -4,7 +4,7 @@ import tasks
 import server/scenarios { CommandResult, run_command, start_command, write_file }
 import ./floats { Float }
 import ./plain { plain_loose, plain_repeat, tiled }
-import ./samples { Cells, columns_of, drawn, few_shaft_cells, plain_distance }
+import ./samples { Cells, columns_of, drawn, few_shaft_cells, picture, plain_distance }
 
 const point_twill = "##...#\n.##.##\n..###.\n#..#..\n"
 
@@ -355,6 +355,40 @@ test "a text that's saved over while it's read isn't woven as half of each" with
   with_tool(() => {
     run = run_while_saving(first, second, each(1..=8)) else return
     expect run.exit_code == 2 or run.stdout.contains("shafts: 2 needed")
+  })
+}
+
+// A large file is read in bands, unless its rows end in different ways.
+type Stored = small_text | small_picture | large_text | large_picture | mixed_endings
+
+fn stored(kind: Stored, height: Int, seed: Int) -> List<u8> {
+  width = match kind {
+    :small_text => 40
+    :small_picture | :large_text | :mixed_endings => 520
+    :large_picture => 4096
+  }
+
+  cells = few_shaft_cells(width, height, 6, seed)
+  match kind {
+    :small_text | :large_text => concat([drawn(cells)])
+    :small_picture | :large_picture => picture(cells)
+    :mixed_endings => concat([drawn(cells).replace_first("\n", "\r\n")])
+  }
+}
+
+test "a file that's saved over at any moment is woven as one version, or refused" with scenarios {
+  set_time_limit(120s)
+  kind = each(Stored.all)
+  versions = [stored(kind, 130, 1), stored(kind, each(129, 130, 131), 2)]
+  with_tool(() => {
+    reports = versions.map(version => run_command("", input: version))
+    var operation = 1
+    while run_while_saving(versions[0], versions[1], operation) is some(run) {
+      expect reports.has(run) or (run.exit_code == 2 and run.stdout.is_empty())
+      operation += 1
+    }
+
+    expect operation > 3  // So the saves did come between the reads.
   })
 }
 
