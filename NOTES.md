@@ -12,6 +12,11 @@
 - **What counts as a damaged file?** Neither format has a checksum, so we can only refuse a file that
   isn't a pattern any more. A cell that became another cell, or a text that was cut off at the end of a
   row or inside its first one, is a valid pattern and is woven. The report's first line gives its size.
+- **Should a file that another program has open for writing be refused?** We only refuse one whose size
+  or time changes while it's read. That misses a save that has paused, a long write that had already
+  begun, and a change within one tick of the disk's clock, so a half-saved pattern can still be woven.
+  Linux can often tell that a file is open for writing, but we'd then also refuse a finished pattern
+  that a design program keeps open.
 
 ## Rules that must always hold
 1. Unless I accept the merges, the threading and the lift words weave exactly my pattern.
@@ -35,3 +40,5 @@
   pattern's, though the merged cloth may have a smaller one.
 - A text pattern may have CR LF, a byte-order mark and blank lines at its end. Any other blank line, a
   space, or a row of another width is refused. So is a picture with any bytes after its last row.
+- A file whose size or time changes while it's read is refused, and isn't read again. That goes for
+  standard input too, if it's a whole file that's open only for reading.

@@ -88,6 +88,7 @@ For 2 to 5, the proofs stop at the numbers that the report is given, and don't c
   working out where a large file's rows are and what may follow them, putting the cores' bands in
   their places, and going back to read a file in order. Both readers are tried on damaged files, and
   the one on several cores with a failing disk and with the cores in different orders.
+- That a file which is saved over between two reads is refused. NOTES.md says which saves are missed.
 - The options, the exit codes, and the report's lines before `threading:`. Whole reports are compared
   with a plain version's, and the built program's are woven at full width.
 - That the fast search for merges chooses just what the plain one does.

@@ -21,7 +21,12 @@ pub fn read(path: Path?) -> Pattern {
     io.open_stdin() else return read_in_order(io.stdin())
   }
 
-  read_in_bands(file, default_job_bytes) else read_in_order(file.into_reader())
+  before = file.stat()
+  drawn = read_in_bands(file, default_job_bytes) else read_in_order(file.reader())
+
+  // A file is read in pieces, so if it was saved over meanwhile, they may be of different versions.
+  if before.kind == :file and file.stat() != before { fail file.error(:changed) }
+  drawn
 }
 
 fn read_in_order(take reader: io.Reader) -> Pattern {
