@@ -118,6 +118,17 @@ report = run("slips.pbm", "--shafts", "16", "--accept-merges")
 assert changed_crossings(report, rows) == stated_changes(report) == 300
 assert changed_crossings(report, twill(8192, 2048)) == 0
 
+# A ground on 32 shafts with a slip in every end, and a label of 100 ends that are like no other.
+# It's enough to mend the slips and give up the label, so no part of the ground should be lost.
+ground = [random.getrandbits(32).to_bytes(4, "big") * 256 for _ in range(8192)]
+ground = [int.from_bytes(row, "big") for row in ground]
+rows = [row ^ random.getrandbits(100) ^ 1 << y for y, row in enumerate(ground)]
+save_picture("label.pbm", 8192, rows)
+report = run("label.pbm", "--shafts", "32", "--accept-merges")
+enough = sum(bin(row ^ plain).count("1") for row, plain in zip(rows, ground))
+assert changed_crossings(report, rows) == stated_changes(report)
+assert stated_changes(report) < 1.1 * enough, (stated_changes(report), enough)
+
 # Every line about a merge or a loose thread, in a report whose bands each fill several pieces.
 rows = [random.getrandbits(9000) for _ in range(200)]
 save_picture("wide.pbm", 9000, rows)
