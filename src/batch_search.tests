@@ -1,5 +1,6 @@
 import ./draft { Draft }
-import ./samples { Cells, few_shaft_cells, figured_cells, pattern_of, random_cells }
+import ./samples { Cells, columns_of, few_shaft_cells, figured_cells, pattern_of, plain_distance }
+import ./samples { random_cells }
 
 fn check_homes(cells: Cells, loom: Int, effort: Int, part_size: Size) {
   drawn = pattern_of(cells)
@@ -63,4 +64,50 @@ test "the most ends and crossings that narrow numbers can hold, and more" {
   ends_on = List.filled_by(20, shaft => Size(most - shaft % 2))
   expect homes(drawn, numbers(20), ends_on, 3)
     == plain_homes(drawn, numbers(20), ends_on, 3, default_effort)
+}
+
+// The columns of a design: families of ends that are each a slip away from one column, and then
+// some strays that are like no other.
+fn families_and_strays(sizes: [Int], strays: Int, seed: Int) -> Cells {
+  var rng = random.new(seed), ends: Cells = []
+  columns = random_cells(200, sizes.size + strays, seed)
+  for family, size in sizes {
+    for _ in 0..size {
+      slip = rng.below(200)
+      ends.push(List.filled_by(200, row => columns[family][row] != (row == slip)))
+    }
+  }
+
+  ends + columns[sizes.size..]
+}
+
+fn damage(ends: Cells, kept: Cells) -> Int {
+  ends.sum(end => kept.map(home => plain_distance(end, home)).min() else panic("none is kept"))
+}
+
+type Strays = Int where 0 <= it <= 20
+
+test "however little effort there is, the damage is near that of keeping a shaft for each family" (
+  families: Few,
+  largest: Side,
+  strays: Strays,
+  effort: u16,
+  seed: u16,
+) {
+  // The families get smaller, as a border's are beside the ground's.
+  sizes = List.filled_by(families, family => largest.ceil_div(family + 1))
+  ends = families_and_strays(sizes, strays, seed)
+  one_of_each = List.filled_by(families, family => ends[sizes[..family].sum()])
+
+  drawn = pattern_of(columns_of(ends))
+  draft = Draft.of(drawn)
+  ends_on =
+    numbers(draft.shaft_count()).map(shaft => Size(draft.threading.count(on => on == shaft)))
+  for found in [
+    homes(drawn, draft.models, ends_on, families, effort),
+    plain_homes(drawn, draft.models, ends_on, families, effort),
+  ] {
+    kept = Set.of(found).map(shaft => ends[draft.models[shaft]])
+    expect damage(ends, kept) <= 2 * damage(ends, one_of_each)
+  }
 }
