@@ -93,5 +93,7 @@ For 2 to 5, the proofs stop at the numbers that the report is given, and don't c
   with a plain version's, and the built program's are woven at full width.
 - That the fast search for merges chooses just what the plain one does.
 - That the merges do little damage. On small patterns, no swap of a kept shaft for a dropped one would
-  change fewer crossings. That isn't always the least possible, and on a pattern with many hundreds of
-  different columns, the search stops after a fixed amount of work.
+  change fewer crossings, though that isn't always the least possible. With many hundreds of different
+  columns not every swap is tried, and the search ends by trying the columns that are damaged most.
+  On designs that have a shaft for each family of nearly alike ends, and strays besides, the damage is
+  at most twice that of keeping one end of each family.

@@ -4,7 +4,7 @@ import random
 import ./distances { Batch, lanes, max_chain_size, max_height }
 import ./first_choice
 import ./pattern { Pattern, numbers }
-import ./shaft_search { default_effort }
+import ./shaft_search { default_effort, draw_newcomers, is_worth_another_round }
 import ./swaps { Part }
 
 // This search counts in narrow numbers, and has a table of the distance from every shaft to every
@@ -94,7 +94,8 @@ fn Search.new(
   Search { drawn, models, kept: take first.kept, parts }
 }
 
-// Swaps shafts until no swap helps, or until the plain search would have spent its effort.
+// Swaps shafts until no swap helps. If the plain search would have spent its effort first, it mends
+// just the worst damage.
 fn Search.improve(edit self, effort: Int) {
   count = @models.size
   var order = numbers(count), rng = random.new(0)
@@ -104,9 +105,7 @@ fn Search.improve(edit self, effort: Int) {
   while tried_in_vain < count and comparisons_left > 0 {
     lane = tried % lanes
     if lane == 0 {
-      ends = List.filled_by(lanes, ahead => @models[order[(tried + ahead) % count]])
-      newcomers = Batch(@drawn, ends)
-      @parts.parallel_each((_, edit part) => part.consider(newcomers))
+      @consider(List.filled_by(lanes, ahead => order[(tried + ahead) % count]))
     }
 
     newcomer = order[tried % count]
@@ -115,12 +114,52 @@ fn Search.improve(edit self, effort: Int) {
     if @kept.has(newcomer) { continue }
 
     comparisons_left -= count
-    slot = @slot_to_give_up(lane) else continue
-    @kept[slot] = newcomer
-    @parts.parallel_each((_, edit part) => part.swap(lane, u16(slot)))
+    if not @try_swap(newcomer, lane) { continue }
     comparisons_left -= @kept.size * @parts.sum(part => part.displaced)
     tried_in_vain = 0
   }
+
+  if tried_in_vain < count { @mend_worst(edit rng) }
+}
+
+// Each round is one batch.
+fn Search.mend_worst(edit self, edit rng: random.Rng) {
+  var costs = @costs()
+  while costs.sum() > 0 {
+    damage_before = costs.sum()
+    newcomers = draw_newcomers(costs, edit rng)
+    @consider(newcomers)
+    for lane, newcomer in newcomers {
+      if not @kept.has(newcomer) { _ = @try_swap(newcomer, lane) }
+    }
+
+    costs = @costs()
+    if not is_worth_another_round(damage_before, costs.sum()) { return }
+  }
+}
+
+// The crossings that would change on each shaft.
+fn Search.costs(self) -> List<Int> {
+  var costs = List.filled(@models.size, 0)
+  for part in @parts {
+    for index, shaft in part.shafts { costs[shaft] = part.cost(index) }
+  }
+
+  costs
+}
+
+// Starts on a batch of newcomers, which are one to a lane.
+fn Search.consider(edit self, newcomers: [Size]) {
+  batch = Batch(@drawn, newcomers.map(shaft => @models[shaft]))
+  @parts.parallel_each((_, edit part) => part.consider(batch))
+}
+
+// Keeps the newcomer that's in this lane, if that changes fewer crossings.
+fn Search.try_swap(edit self, newcomer: Size, lane: Int) -> Bool {
+  slot = @slot_to_give_up(lane) else return false
+  @kept[slot] = newcomer
+  @parts.parallel_each((_, edit part) => part.swap(lane, u16(slot)))
+  true
 }
 
 // The slot that's missed least once a newcomer is kept, if swapping them changes fewer crossings.

@@ -4,16 +4,39 @@
 // This is the weighted k-medoids problem, whose best answer is too slow to find. So the search
 // picks shafts greedily, and then swaps a kept one for a dropped one for as long as that helps, in
 // the manner of Schubert and Rousseeuw's FasterPAM. It keeps no table of distances between all
-// shafts.
+// shafts. If there are too many to try them all, it ends by trying those that are damaged most.
 //
 // This plain version defines the answer. `batch_search` is tested against it, and does most of the
 // real work, so a change here needs the same change there.
 import random
 import ./grid { Grid, count_differences, words_for }
 
-// The swaps stop after about this many words have been compared, which takes a tenth of a second or
-// so. Counting work instead of time gives a pattern the same merges on every machine.
+// Shafts are tried in turn until about this many words have been compared, which takes a tenth of a
+// second or so. Counting work instead of time gives a pattern the same merges on every machine.
 pub const default_effort = 1 << 28
+
+// After that they're drawn in rounds. A round has to fit in one of `batch_search`'s batches.
+const draws_per_round = 32
+
+// The rounds go on while each saves more than one crossing in a hundred.
+pub fn is_worth_another_round(damage_before: Int, damage: Int) -> Bool {
+  damage_before - damage > damage_before / 100
+}
+
+// Draws a round of shafts, each as likely as its share of the crossings that would change. So if
+// much of the damage is to shafts that are nearly alike, one of them is all but sure to come up.
+pub fn draw_newcomers(costs: [Int], edit rng: random.Rng) -> List<Size> {
+  var total = 0
+  totals = costs.map(cost => {
+    total += cost
+    total
+  })
+
+  List.filled_by(draws_per_round, _ => {
+    crossing = rng.below(total)
+    Size(totals.partition_point(so_far => so_far <= crossing))
+  })
+}
 
 // Returns each shaft's home, which is itself if it's kept. `shafts` has a different row for each
 // shaft, and `ends_on` says how many ends each one holds.
@@ -99,7 +122,7 @@ fn Search.keep_costliest(edit self) {
   @kept.push(costliest)
 }
 
-// Swaps shafts until no swap helps, or the effort is spent.
+// Swaps shafts until no swap helps. If the effort is spent first, it mends just the worst damage.
 fn Search.improve(edit self, effort: Int) {
   // The order is shuffled so that a search that's cut short has looked all across the pattern.
   var order = List.filled_by(@shafts.height, shaft => Size(shaft)), rng = random.new(0)
@@ -112,6 +135,25 @@ fn Search.improve(edit self, effort: Int) {
     tried_in_vain = if @try_swap(order[next]) { 0 } else { tried_in_vain + 1 }
     next = (next + 1) % order.size
   }
+
+  if tried_in_vain < order.size { @mend_worst(edit rng) }
+}
+
+// The first choice favors strays that are like no other shaft. It may have kept one in place of a
+// whole family of shafts that are nearly alike, none of which has been tried since.
+fn Search.mend_worst(edit self, edit rng: random.Rng) {
+  var costs = @costs()
+  while costs.sum() > 0 {
+    damage_before = costs.sum()
+    for newcomer in draw_newcomers(costs, edit rng) { _ = @try_swap(newcomer) }
+    costs = @costs()
+    if not is_worth_another_round(damage_before, costs.sum()) { return }
+  }
+}
+
+// The crossings that would change on each shaft.
+fn Search.costs(self) -> List<Int> {
+  List.filled_by(@choices.size, shaft => @ends_on[shaft] * @choices[shaft].best.distance)
 }
 
 // Keeps this shaft in place of the one that's then missed least, if that changes fewer crossings.

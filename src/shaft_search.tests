@@ -31,10 +31,19 @@ test "the shaft with few ends moves, and not the one with many" {
   expect homes(shafts, [9, 9, 1], 2) == [0, 1, 0]
 }
 
-test "a swap mends a poor first choice, unless there's no effort to spend" {
+test "a swap mends a poor first choice, even if there's no effort to spend" {
   shafts = packed(cells_of(".... ##.. ####"))
-  expect homes(shafts, [3, 2, 2], 1) == [1, 1, 1]
-  expect homes(shafts, [3, 2, 2], 1, effort: 0) == [0, 0, 0]
+  ends_on: List<Size> = [3, 2, 2]
+  var search = Search(shafts, ends_on)
+  search.keep_costliest()
+  expect search.kept == [0]
+  expect homes(shafts, ends_on, 1) == [1, 1, 1]
+  expect homes(shafts, ends_on, 1, effort: 0) == [1, 1, 1]
+}
+
+test "only shafts that would be damaged are drawn" {
+  var rng = random.new(0)
+  expect Set.of(draw_newcomers([0, 1, 0, 0, 1, 0], edit rng)).keys().sorted() == [1, 4]
 }
 
 type Few = Int where 1 <= it <= 10

@@ -103,6 +103,11 @@ pub fn Part.best_slot(self, index: Size) -> Size {
   Size(@choices[index / lanes].best_slot[index % lanes])
 }
 
+// Returns the crossings that change if it's moved there.
+pub fn Part.cost(self, index: Size) -> Int {
+  Int(@ends_on[index]) * Int(@choices[index / lanes].best[index % lanes])
+}
+
 // Starts on another batch of newcomers.
 pub simd fn Part.consider(edit self, newcomers: Batch) {
   simd512.enable()
