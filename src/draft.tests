@@ -49,3 +49,11 @@ test "a draft weaves its pattern, on as many shafts as there are different colum
 test "columns that differ in a single row get their own shafts" {
   check_draft(List.filled_by(130, y => List.filled_by(131, x => x == y)))
 }
+
+// Anyone can undo `mix`, and so draw columns that have these hashes.
+test "hashes that are nearly the same are grouped as quickly as any others" {
+  count = 500_000
+  shift = each(0, 22, 44)
+  draft = group_by_hash(List.filled_by(count, end => u64(end) << shift))
+  expect draft.threading == numbers(count) and draft.models == numbers(count)
+}
