@@ -150,47 +150,22 @@ fn group_by_hash(hashes: [u64]) -> Draft {
     }
   }
 
-  // Each place in this table has a shaft's number plus one, or 0 if it's free.
-  place_bits = u64(hashes.size + hashes.size / 2).bit_width()
-  var table = List.filled(1 << place_bits, Size(0)), models = List<Size>()
-  var threading = List<Size>()
+  var shaft_of = Map<u64, Size>(), threading = List<Size>(), models = List<Size>()
   threading.reserve_exact(hashes.size)
-  spec var places = List<Int>()
   for end, hash in hashes {
     invariant threading.size == end and is_grouped(hashes, threading, models)
-    invariant can_find_all(table, place_bits, hashes, models, places)
-
-    var place = first_place(hash, place_bits)
-    while table[place] != 0 and hashes[models[table[place] - 1]] != hash {
-      invariant every shaft, model in models {
-        if hashes[model] == hash {
-          is_on_path(first_place(hash, place_bits), place, places[shaft])
-        }
-      }
-
-      invariant every passed in 0..table.size {
-        if is_on_path(first_place(hash, place_bits), passed, place) and passed != place {
-          table[passed] != 0
-        }
-      }
-
-      place = if place + 1 == table.size { 0 } else { place + 1 }
+    invariant every shaft, model in models { shaft_of.get(hashes[model]) == shaft }
+    invariant every seen, shaft in shaft_of {
+      shaft < models.size and hashes[models[shaft]] == seen
     }
 
-    if table[place] == 0 {
-      prove every model in models { hashes[model] != hash }
-      models.push(end)
-      spec places = places + [place]
-      table[place] = models.size
-    }
-
-    threading.push(table[place] - 1)
+    shaft: Size = shaft_of.get_or_insert(hash, models.size)
+    if shaft == models.size { models.push(end) }
+    threading.push(shaft)
   }
 
   Draft { threading, models }
 }
-
-inline fn first_place(hash: u64, place_bits: Int) -> Int { Int(hash >> (64 - place_bits)) }
 
 pub fn Draft.shaft_count(self) -> Size { @models.size }
 

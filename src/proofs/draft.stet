@@ -85,33 +85,6 @@ spec fn is_grouped(hashes: [u64], threading: [Size], models: [Size]) -> Bool {
     }
 }
 
-// Whether a search that starts at `first`, and goes round the table, gets to `place` by `last`.
-spec fn is_on_path(first: Int, place: Int, last: Int) -> Bool {
-  if first <= last { first <= place <= last } else { first <= place or place <= last }
-}
-
-// Whether each shaft is at its place in the table, with no free place on the way there.
-spec fn can_find_all(
-  table: [Size],
-  place_bits: Int,
-  hashes: [u64],
-  models: [Size],
-  places: [Int],
-) -> Bool {
-  places.size == models.size and every shaft, model in models {
-    1 <= place_bits <= 64
-      and model < hashes.size
-      and 0 <= places[shaft] < table.size
-      and table[places[shaft]] == shaft + 1
-      and 0 <= first_place(hashes[model], place_bits) < table.size
-      and every place in 0..table.size {
-        if is_on_path(first_place(hashes[model], place_bits), place, places[shaft]) {
-          table[place] != 0
-        }
-      }
-  }
-}
-
 // The models' columns all differ, so any setup has each of them on a shaft of its own.
 proof fn none_has_fewer_shafts(draft: Draft, drawn: Pattern) {
   require draft.weaves(drawn), draft.wastes_no_shaft(drawn)
