@@ -23,6 +23,13 @@ expect_exit 0 "$PROGRAM" plain
 expect_text out 'threading: 1 2 1 2'
 expect_text out 'lift 2: 0x2'
 
+# A named pipe's time changes with each write, and that isn't a save.
+mkfifo pipe
+(cat plain; sleep 0.3; cat plain) > pipe &
+expect_exit 0 "$PROGRAM" pipe
+wait
+expect_text out 'pattern: 4 ends, 4 rows'
+
 if [ -w /dev/full ]; then
   expect_exit 3 sh -c '"$PROGRAM" plain > /dev/full'
   expect_text err 'the output is incomplete'
