@@ -71,6 +71,15 @@ pub fn make(take drawn: Pattern, settings: Settings) -> Plan {
     == (settings.loom is some(loom) and loom < result.shafts_needed)
   claim result.fits_loom() == (result.shortage is none or settings.accepts_merges)
 
+  // The draft has no spare shafts, and there's a merge for just each shaft that the loom lacks.
+  claim if result.shortage is none or not settings.accepts_merges {
+    result.draft.models.size == result.shafts_needed
+  }
+
+  claim if result.shortage is some(shortage) and settings.loom is some(loom) {
+    shortage.merges.size == result.shafts_needed - loom
+  }
+
   // Rule 4. The loose threads are those of what the draft weaves, which is all made of its repeat.
   claim result.has_tally()
   claim result.repeat.rebuilds_cloth(result.pattern, result.draft) by {
