@@ -9,6 +9,9 @@
   the cloth, in the warp or the weft. `--max-float` changes the 7. Terry pile is loose on purpose,
   and isn't told apart.
 - **Are all crossings worth the same?** We measure a merge's damage only by how many it changes.
+- **Is the `merges:` line clear?** In "changing 300 crossings and leaving 2 loose threads in each
+  repeat", the crossings are for the whole pattern, and only the threads are for each repeat. It could
+  say so, but that would change a line that a script may read.
 - **What counts as a damaged file?** Neither format has a checksum, so we can only refuse a file that
   isn't a pattern any more. A cell that became another cell, or a text that was cut off at the end of a
   row or inside its first one, is a valid pattern and is woven. The report's first line gives its size.

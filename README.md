@@ -49,6 +49,9 @@ as text. Merges for 24 shafts add up to 6 ms, if nearly every column differs. It
 16,384 by 16,384 takes 40 to 100 ms and up to about 80 MB, unless there are a great many loose threads
 to list. A pipe is read on one core, so name a file if you can.
 
+Merges take longer for a larger loom, in proportion to its shafts and the pattern's size. For thousands
+of shafts that's up to about 0.6 s on the towel, and 6 s or more on 16,384 by 16,384.
+
 `bench/load.py OLD NEW` times two builds on such towels, and checks that their reports agree.
 
 ## How sure it is
@@ -57,13 +60,14 @@ lemmas are in src/proofs/. They're about runs that finish: that none panics or h
 
 **Proved,** for every pattern and all options, a crossing at a time, through the transpose
 1. Unless merges are accepted, the draft weaves every crossing as it was drawn. The `threading:` and
-   `lift` lines are that draft's, byte for byte, up to the call that hands them to standard output.
+   `lift` lines that are made ready to print are that draft's, byte for byte.
 2. Each merge moves as many ends and changes as many crossings as it says. Any choice of the merges
    changes the sum of their counts, and the accepted draft is the one with all of them made.
 3. The shafts that are said to be needed are enough, and no threading and lifts could do with fewer.
    Identical columns share a shaft. Merges are proposed just when the loom has fewer than that, and
-   the draft fits the loom just when none were needed, or they were accepted.
-4. The loose threads that are counted and listed are just those over the limit in the repeat of what
+   the draft fits the loom just when none were needed, or they were accepted. There's a merge for each
+   shaft that the loom lacks, and unless they're accepted, the draft has just the needed shafts.
+4. The loose threads that are counted and found are just those over the limit in the repeat of what
    the draft weaves, each once and at its true length and side, inside the repeat or across its edge.
    The number that's foretold for the merged cloth is right too, and that cloth has the same repeat.
 5. The repeat rebuilds the pattern, and none with fewer ends or fewer rows does. Without `--cropped`,
@@ -89,8 +93,10 @@ For 2 to 5, the proofs stop at the numbers that the report is given, and don't c
   their places, and going back to read a file in order. Both readers are tried on damaged files, and
   the one on several cores with a failing disk and with the cores in different orders.
 - That a file which is saved over between two reads is refused. NOTES.md says which saves are missed.
-- The options, the exit codes, and the report's lines before `threading:`. Whole reports are compared
-  with a plain version's, and the built program's are woven at full width.
+- The options, the exit codes, and the report's lines before `threading:`. Also that each loose thread
+  that's found gets a line, and that standard output is given each line once and nothing else, since no
+  claim sees the calls of `add` and `visit`. Whole reports are compared with a plain version's, and the
+  built program's are woven at full width.
 - That the fast search for merges chooses just what the plain one does.
 - That the merges do little damage. On small patterns, no swap of a kept shaft for a dropped one would
   change fewer crossings, though that isn't always the least possible. With many hundreds of different
