@@ -153,6 +153,7 @@ fn group_by_hash(hashes: [u64]) -> Draft {
   var shaft_of = Map<u64, Size>(), threading = List<Size>(), models = List<Size>()
   threading.reserve_exact(hashes.size)
   for end, hash in hashes {
+    // The ends so far are grouped, and the map has just their shafts.
     invariant threading.size == end and is_grouped(hashes, threading, models)
     invariant every shaft, model in models { shaft_of.get(hashes[model]) == shaft }
     invariant every seen, shaft in shaft_of {

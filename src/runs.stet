@@ -158,7 +158,6 @@ inline fn nonzero_lanes(lonely: [u64; lanes]) -> u64 {
   }
 
   var words: u64 = 0
-  proof zero_has_no_bits()
   for lane in 0..lanes {
     words |= if lonely[lane] != 0 { u64(1) << lane } else { 0 }
   }

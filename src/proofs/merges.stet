@@ -61,11 +61,7 @@ pub proof fn any_merges_add_up(
         0
       })
 
-  if count == 0 {
-    prove every end in 0..drawn.width {
-      proposal.source_after(end, skipped, 0) == proposal.exact.source(end)
-    }
-  } else {
+  if count > 0 {
     any_merges_add_up(proposal, drawn, loom, skipped, count - 1)
     one_more_merge(proposal, drawn, loom, skipped, count - 1, drawn.width)
   }

@@ -119,8 +119,6 @@ proof fn end_is_marked(ring: [Bool], before: [u64], after: [u64], size: Int, ove
   require after == before.with_item_at(end / 64, before[end / 64] | (u64(1) << (end % 64)))
 
   claim is_marked(after, ring) and overhang < ring.size and changes_at(ring, overhang)
-
-  prove every x in 0..overhang { not changes_at(ring, x) }
 }
 
 // Measuring

@@ -68,7 +68,6 @@ proof fn band_is_ended(
 
   claim has_bands(after, lines, width, full + 1, height)
 
-  quotient_bound(rows.size, row_bytes, height - top)
   prove every row in 0..height {
     every end in 0..width {
       banded_cell(after, width, end, row) == means_warp(lines[row][end])
