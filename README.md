@@ -34,6 +34,14 @@ lengthwise thread), on a loom with two shafts:
 **A pattern** is text with a line for each row, in which `#`, `X`, `x` or `1` is warp on top, and `.`,
 `-` or `0` is weft on top. It can also be a raw PBM picture (P4), in which black is warp on top.
 
+**A damaged file** is refused, within two limits:
+- Neither format has a checksum. So a text that was cut off at the end of a row, or inside its first
+  one, is a pattern and is woven, as is a file in which a cell became another. The report's first line
+  gives the size that was read.
+- A file isn't refused for being open for writing, but only if its size or time changes while it's read.
+  That misses a save that has paused, a long write that had already begun, and a change within one tick
+  of the disk's clock, so a half-saved pattern can still be woven.
+
 **The threading** gives the shaft of each end, from the left. **A lift word** is hexadecimal, and
 shaft 1 is its lowest bit. Row 1 is the top of the pattern.
 
@@ -92,7 +100,7 @@ For 2 to 5, the proofs stop at the numbers that the report is given, and don't c
   working out where a large file's rows are and what may follow them, putting the cores' bands in
   their places, and going back to read a file in order. Both readers are tried on damaged files, and
   the one on several cores with a failing disk and with the cores in different orders.
-- That a file which is saved over between two reads is refused. NOTES.md says which saves are missed.
+- That a file which is saved over between two reads is refused.
 - The options, the exit codes, and the report's lines before `threading:`. Also that each loose thread
   that's found gets a line, and that standard output is given each line once and nothing else, since no
   claim sees the calls of `add` and `visit`. Whole reports are compared with a plain version's, and the
