@@ -17,7 +17,7 @@ const default_part_size = 1024
 const deals_per_part = 16
 
 // Returns each shaft's home, which is itself if it's kept. `models` has the first end with each
-// different column, and `ends_on` says how many ends have it.
+// different column, and `ends_on` says how many ends have it. The `pinned` shafts are always kept.
 pub fn homes(
   drawn: Pattern,
   models: [Size],
@@ -25,25 +25,35 @@ pub fn homes(
   keep: Size,
   effort: Int = default_effort,
   part_size: Size = default_part_size,
+  pinned: [Size] = [],
 ) -> List<Size> {
   require ends_on.size == models.size,
     1 <= keep <= models.size,
+    pinned.size <= keep,
     1 <= part_size <= max_chain_size / 2
 
   if drawn.height > max_height
       or ends_on.sum() > max_crossings / drawn.height
       or ends_on.any(ends => ends > max_ends_on_shaft)
       or keep > max_table_size / models.size {
-    return plain_homes(drawn, models, ends_on, keep, effort)
+    return plain_homes(drawn, models, ends_on, keep, effort, pinned)
   }
 
   // The first choice looks at every end, so leave out the repeated ones if they're the most.
   if models.size < drawn.width / 2 {
-    return homes(drawn.select(models), numbers(models.size), ends_on, keep, effort, part_size)
+    return homes(
+      drawn.select(models),
+      numbers(models.size),
+      ends_on,
+      keep,
+      effort,
+      part_size,
+      pinned,
+    )
   }
 
-  var search = Search(drawn, models, ends_on, keep, part_size)
-  search.improve(effort)
+  var search = Search(drawn, models, ends_on, keep, part_size, pinned)
+  if pinned.size < keep { search.improve(effort) }
   var found = List.filled(models.size, Size(0))
   for part in search.parts {
     for index, shaft in part.shafts { found[shaft] = search.kept[part.best_slot(index)] }
@@ -58,12 +68,19 @@ fn plain_homes(
   ends_on: [Size],
   keep: Size,
   effort: Int,
+  pinned: [Size] = [],
 ) -> List<Size> {
-  shaft_search.homes(drawn.columns(models), ends_on, keep, effort)
+  shaft_search.homes(drawn.columns(models), ends_on, keep, effort, pinned)
 }
 
 // Each core looks after some of the parts.
-type Search { drawn: read Pattern, models: [Size], kept: List<Size>, parts: List<Part> }
+type Search {
+  drawn: read Pattern,
+  models: [Size],
+  kept: List<Size>,
+  pinned_slots: Size,  // the first slots, which are never given up
+  parts: List<Part>,
+}
 
 fn Search.new(
   drawn: Pattern,
@@ -71,8 +88,9 @@ fn Search.new(
   ends_on: [Size],
   keep: Size,
   part_size: Size,
+  pinned: [Size],
 ) -> Search {
-  first = first_choice.make(drawn, models, ends_on, keep)
+  first = first_choice.make(drawn, models, ends_on, keep, pinned)
 
   // Neighbors that share a home tend to be nearly alike, which makes them quick to measure.
   var alike = numbers(models.size)
@@ -91,7 +109,7 @@ fn Search.new(
     Part(drawn, models, ends_on, shafts, kept, keep)
   })
 
-  Search { drawn, models, kept: take first.kept, parts }
+  Search { drawn, models, kept: take first.kept, pinned_slots: pinned.size, parts }
 }
 
 // Swaps shafts until no swap helps. If the plain search would have spent its effort first, it mends
@@ -165,7 +183,7 @@ fn Search.try_swap(edit self, newcomer: Size, lane: Int) -> Bool {
 // The slot that's missed least once a newcomer is kept, if swapping them changes fewer crossings.
 fn Search.slot_to_give_up(self, lane: Int) -> Size? {
   var least = @parts.sum(part => Int(part.gains[lane])), found: Size? = none
-  for slot in 0..@kept.size {
+  for slot in @pinned_slots..@kept.size {
     loss = @parts.sum(part => Int(part.losses[slot][lane]))
     if loss < least { (least, found) = (loss, slot) }
   }

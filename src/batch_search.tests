@@ -1,6 +1,6 @@
 import ./draft { Draft }
 import ./samples { Cells, columns_of, few_shaft_cells, figured_cells, pattern_of, plain_distance }
-import ./samples { random_cells }
+import ./samples { random_cells, some_numbers }
 
 fn check_homes(cells: Cells, loom: Int, effort: Int, part_size: Size) {
   drawn = pattern_of(cells)
@@ -8,8 +8,12 @@ fn check_homes(cells: Cells, loom: Int, effort: Int, part_size: Size) {
   var ends_on = List.filled(draft.shaft_count(), Size(0))
   for shaft in draft.threading { ends_on[shaft] += 1 }
   keep = min(loom, draft.shaft_count())
-  expect homes(drawn, draft.models, ends_on, keep, effort, part_size)
-    == plain_homes(drawn, draft.models, ends_on, keep, effort)
+  for pinned_count in Set.of([0, 1, keep / 2, keep].list()) {
+    pinned = some_numbers(pinned_count, draft.shaft_count(), loom)
+    found = homes(drawn, draft.models, ends_on, keep, effort, part_size, pinned)
+    expect found == plain_homes(drawn, draft.models, ends_on, keep, effort, pinned)
+    expect pinned.all(shaft => found[shaft] == shaft)
+  }
 }
 
 type Side = Int where 1 <= it <= 140

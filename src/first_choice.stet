@@ -11,9 +11,15 @@ type Stretch { first: Size, weights: List<u16>, distances: List<u16>, nearest: L
 
 const ends_per_stretch = 1024
 
-// Keeps the shaft whose ends would suffer most from being moved, again and again. The models have
-// to be in order, and the sizes have to be such as `batch_search` takes.
-pub fn make(drawn: Pattern, models: [Size], ends_on: [Size], keep: Size) -> FirstChoice {
+// Keeps the pinned shafts, and then the one whose ends would suffer most from being moved, again
+// and again. The models have to be in order, and the sizes have to be such as `batch_search` takes.
+pub fn make(
+  drawn: Pattern,
+  models: [Size],
+  ends_on: [Size],
+  keep: Size,
+  pinned: [Size],
+) -> FirstChoice {
   var stretches = List.filled_by(drawn.width.ceil_div(ends_per_stretch), number => {
     first = number * ends_per_stretch
     size = min(ends_per_stretch, drawn.width - first)
@@ -32,8 +38,9 @@ pub fn make(drawn: Pattern, models: [Size], ends_on: [Size], keep: Size) -> Firs
   var kept = List<Size>(), bids = stretches.map(stretch => stretch.costliest())
   for slot in 0..keep {
     costliest = (bids.min_by(bid => -bid.cost) else panic("a pattern has ends")).end
-    kept.push(models.partition_point(end => end < costliest))
-    column = drawn.columns([costliest])
+    shaft = pinned.get(slot) else models.partition_point(end => end < costliest)
+    kept.push(shaft)
+    column = drawn.columns([models[shaft]])
     parallel.each_index(stretches.size, number => {
       stretches[number].offer(drawn, column.row(0), u16(slot))
       bids[number] = stretches[number].costliest()

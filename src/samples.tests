@@ -84,3 +84,10 @@ pub fn plain_distance(a: [Bool], b: [Bool]) -> Int {
   for i, cell in a { distance += Int(cell != b[i]) }
   distance
 }
+
+// Different numbers below `limit`, in no order.
+pub fn some_numbers(count: Int, limit: Size, seed: Int) -> List<Size> {
+  var all = pattern.numbers(limit), rng = random.new(seed)
+  rng.shuffle(edit all)
+  all[..count].list()
+}

@@ -39,18 +39,20 @@ pub fn draw_newcomers(costs: [Int], edit rng: random.Rng) -> List<Size> {
 }
 
 // Returns each shaft's home, which is itself if it's kept. `shafts` has a different row for each
-// shaft, and `ends_on` says how many ends each one holds.
+// shaft, and `ends_on` says how many ends each one holds. The `pinned` shafts are always kept.
 pub fn homes(
   shafts: Grid,
   ends_on: [Size],
   keep: Size,
   effort: Int = default_effort,
+  pinned: [Size] = [],
 ) -> List<Size> {
-  require ends_on.size == shafts.height, 1 <= keep <= shafts.height
+  require ends_on.size == shafts.height, 1 <= keep <= shafts.height, pinned.size <= keep
 
   var search = Search(shafts, ends_on)
-  for _ in 0..keep { search.keep_costliest() }
-  search.improve(effort)
+  for shaft in pinned { search.pin(shaft) }
+  for _ in pinned.size..keep { search.keep_costliest() }
+  if pinned.size < keep { search.improve(effort) }
   search.choices.map(choices => search.kept[choices.best.slot])
 }
 
@@ -80,6 +82,7 @@ type Search {
   shafts: read Grid,
   ends_on: [Size],
   kept: List<Size> = [],
+  pinned_slots: Size = 0,  // the first slots, which are never given up
   choices: List<Choices>,  // for each shaft
   distances: List<Int>,    // from each shaft to the one that was last measured
   comparisons: Int = 0,    // of one shaft with another
@@ -106,6 +109,11 @@ fn Search.measure(edit self, shaft: Size) {
   @comparisons += shafts.height
 }
 
+fn Search.pin(edit self, shaft: Size) {
+  @keep(shaft)
+  @pinned_slots += 1
+}
+
 // Keeps the shaft whose ends would suffer most from being moved, which at first is the fullest.
 fn Search.keep_costliest(edit self) {
   var costliest: Size = 0, highest_cost = 0
@@ -114,12 +122,16 @@ fn Search.keep_costliest(edit self) {
     if cost > highest_cost { (costliest, highest_cost) = (shaft, cost) }
   }
 
-  @measure(costliest)
+  @keep(costliest)
+}
+
+fn Search.keep(edit self, newcomer: Size) {
+  @measure(newcomer)
   for shaft in 0..@choices.size {
     @choices[shaft].offer(Candidate { slot: @kept.size, distance: @distances[shaft] })
   }
 
-  @kept.push(costliest)
+  @kept.push(newcomer)
 }
 
 // Swaps shafts until no swap helps. If the effort is spent first, it mends just the worst damage.
@@ -170,7 +182,8 @@ fn Search.try_swap(edit self, newcomer: Size) -> Bool {
     losses[choices.best.slot] += @ends_on[shaft] * (without_best - with_newcomer)
   }
 
-  slot = losses.find_min_by(loss => loss) else panic("at least one shaft is kept")
+  least = losses[@pinned_slots..].find_min_by(loss => loss) else panic("some slot isn't pinned")
+  slot = @pinned_slots + least
   if losses[slot] >= gain { return false }
 
   @kept[slot] = newcomer

@@ -1,4 +1,4 @@
-import ./samples { Cells, cells_of, packed, plain_distance, random_cells }
+import ./samples { Cells, cells_of, packed, plain_distance, random_cells, some_numbers }
 
 // The crossings that change if every shaft goes to the most similar of these.
 fn plain_damage(shafts: Cells, ends_on: [Size], kept: [Size]) -> Int {
@@ -12,8 +12,15 @@ fn plain_damage(shafts: Cells, ends_on: [Size], kept: [Size]) -> Int {
 }
 
 // Checks that enough shafts are kept and that the others go to their nearest, and returns the kept.
-fn checked_search(shafts: Cells, ends_on: [Size], keep: Size, effort: Int) -> List<Size> {
-  found = homes(packed(shafts), ends_on, keep, effort)
+fn checked_search(
+  shafts: Cells,
+  ends_on: [Size],
+  keep: Size,
+  effort: Int,
+  pinned: [Size] = [],
+) -> List<Size> {
+  found = homes(packed(shafts), ends_on, keep, effort, pinned)
+  expect pinned.all(shaft => found[shaft] == shaft)
   kept = Set.of(found).keys()
   expect kept.size == keep and kept.all(shaft => found[shaft] == shaft)
   for shaft, home in found {
@@ -29,6 +36,12 @@ test "the shaft with few ends moves, and not the one with many" {
   expect homes(shafts, [1, 9, 1], 2) == [1, 1, 2]
   expect homes(shafts, [9, 1, 1], 2) == [0, 0, 2]
   expect homes(shafts, [9, 9, 1], 2) == [0, 1, 0]
+}
+
+test "a pinned shaft stays, however few ends it has, and others may move to it" {
+  shafts = packed(cells_of("##.. ###. ...#"))
+  expect homes(shafts, [1, 9, 1], 2, pinned: [0]) == [0, 1, 0]
+  expect homes(shafts, [1, 9, 1], 2, pinned: [0, 2]) == [0, 0, 2]
 }
 
 test "a swap mends a poor first choice, even if there's no effort to spend" {
@@ -48,13 +61,20 @@ test "only shafts that would be damaged are drawn" {
 
 type Few = Int where 1 <= it <= 10
 
-test "no single swap would change fewer crossings" (count: Few, wanted: Few, seed: u16) {
+test "no single swap that spares the pinned shafts would change fewer crossings" (
+  count: Few,
+  wanted: Few,
+  seed: u16,
+) {
   shafts = Set.of(random_cells(each(4, 70), count, seed)).keys()
   var rng = random.new(seed)
   ends_on = shafts.map(_ => Size(1 + rng.below(5)))
-  kept = checked_search(shafts, ends_on, min(wanted, shafts.size), default_effort)
+  keep = min(wanted, shafts.size)
+  pinned = some_numbers(min(each(0, 1, 3), keep), shafts.size, seed)
+  kept = checked_search(shafts, ends_on, keep, default_effort, pinned)
   damage = plain_damage(shafts, ends_on, kept)
   for slot in 0..kept.size {
+    if pinned.has(kept[slot]) { continue }
     for newcomer in 0..shafts.size {
       var swapped = copy kept
       swapped[slot] = newcomer
