@@ -3,22 +3,31 @@ import ./floats { Direction, Float, Side }
 import ./repeat { Edges, Repeat }
 import ./runs { Reach }
 import ./samples { Cells, columns_of }
+import ./selvedges { Selvedges }
 
 // Tries every rectangle, and keeps the smallest that rebuilds the pattern.
-pub fn plain_repeat(cells: Cells, edges: Edges) -> Repeat {
-  width = cells[0].size
+pub fn plain_repeat(cells: Cells, edges: Edges, sides: Selvedges = selvedges.empty) -> Repeat {
+  width = cells[0].size - sides.left - sides.right
   var best = Repeat { ends: width, rows: cells.size }
   for ends in 1..=width {
     for rows in 1..=cells.size {
       if edges is :whole and (width % ends != 0 or cells.size % rows != 0) { continue }
-      if ends * rows < best.ends * best.rows
-          and tiled(cells, ends, rows, width, cells.size) == cells {
+      if ends * rows < best.ends * best.rows and rebuilt(cells, sides, ends, rows) == cells {
         best = Repeat { ends, rows }
       }
     }
   }
 
   best
+}
+
+// Weaves a pattern's first rows again and again, and repeats its body's first ends across the body.
+pub fn rebuilt(cells: Cells, sides: Selvedges, ends: Int, rows: Int) -> Cells {
+  List.filled_by(cells.size, y => {
+    row = cells[y % rows]
+    body = List.filled_by(row.size - sides.left - sides.right, x => row[sides.left + x % ends])
+    row[..sides.left].list() + body + row.last_items(sides.right)
+  })
 }
 
 pub fn tiled(tile: Cells, ends: Int, rows: Int, width: Int, height: Int) -> Cells {

@@ -5,6 +5,7 @@ import ./merges { Merge, Proposal, ShaftCount }
 import ./pattern { Pattern }
 import ./repeat { Edges, Repeat }
 import ./runs { Limit }
+import ./selvedges
 
 // With no `loom`, there are as many shafts as the pattern needs.
 pub data Settings { loom: ShaftCount?, accepts_merges: Bool, edges: Edges, max_float: Limit }
@@ -82,15 +83,17 @@ pub fn make(take drawn: Pattern, settings: Settings) -> Plan {
 
   // Rule 4. The loose threads are those of what the draft weaves, which is all made of its repeat.
   claim result.has_tally()
-  claim result.repeat.rebuilds_cloth(result.pattern, result.draft) by {
-    repeat.cloth_repeats_too(result.pattern, result.draft, settings.edges, result.repeat)
+  claim result.repeat.rebuilds_cloth(result.pattern, selvedges.empty, result.draft) by {
+    repeat.cloth_repeats_too(
+      result.pattern, result.draft, selvedges.empty, settings.edges, result.repeat,
+    )
   }
 
   // Rule 5. The repeat rebuilds the pattern, and no smaller one does.
-  claim result.repeat.is_smallest(result.pattern, settings.edges)
+  claim result.repeat.is_smallest(result.pattern, selvedges.empty, settings.edges)
 
   exact = Draft.of(drawn)
-  smallest = repeat.smallest(drawn, exact, settings.edges)
+  smallest = repeat.smallest(drawn, exact, selvedges.empty, settings.edges)
   shafts_needed = exact.shaft_count()
   (chosen, loose, shortage) = if settings.loom is some(loom) and loom < shafts_needed {
     with_merges(drawn, merges.propose(drawn, exact, loom), smallest, settings)

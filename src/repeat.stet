@@ -3,38 +3,45 @@ import ./draft { Draft }
 import ./grid
 import ./groups
 import ./pattern { Dimension, Pattern }
+import ./selvedges { Selvedges }
 
 part proofs/repeat
 
-// The repeat starts at the pattern's first end and first row.
+// The repeat starts at the body's first end, in the first row. Its rows also rebuild the selvedges.
 pub data Repeat { ends: Dimension, rows: Dimension }
 
-// Whether the pattern holds a whole number of repeats, or may stop partway through its last ones.
+// Whether the body holds a whole number of repeats, or may stop partway through its last ones.
 pub type Edges = whole | cropped
 
-// Whether laying this repeat side by side gives the pattern.
-pub spec fn Repeat.rebuilds(self, drawn: Pattern, edges: Edges) -> Bool {
-  fits(@ends, drawn.width, edges)
+// The end of the first repeat that a body end is a copy of. A selvedge end stands for itself.
+spec fn Repeat.original(self, end: Int, sides: Selvedges, width: Int) -> Int {
+  if sides.hold(end, width) { end } else { sides.left + (end - sides.left) % @ends }
+}
+
+// Whether laying this repeat side by side, between the selvedges, gives the pattern.
+pub spec fn Repeat.rebuilds(self, drawn: Pattern, sides: Selvedges, edges: Edges) -> Bool {
+  fits(@ends, drawn.width - sides.left - sides.right, edges)
     and fits(@rows, drawn.height, edges)
     and every end in 0..drawn.width {
       every row in 0..drawn.height {
-        drawn.is_up(end, row) == drawn.is_up(end % @ends, row % @rows)
+        drawn.is_up(end, row) == drawn.is_up(@original(end, sides, drawn.width), row % @rows)
       }
     }
 }
 
 // Whether it does, and no repeat with fewer ends or fewer rows does.
-pub spec fn Repeat.is_smallest(self, drawn: Pattern, edges: Edges) -> Bool {
-  @rebuilds(drawn, edges) and every other: Repeat {
-    if other.rebuilds(drawn, edges) { @ends <= other.ends and @rows <= other.rows }
+pub spec fn Repeat.is_smallest(self, drawn: Pattern, sides: Selvedges, edges: Edges) -> Bool {
+  @rebuilds(drawn, sides, edges) and every other: Repeat {
+    if other.rebuilds(drawn, sides, edges) { @ends <= other.ends and @rows <= other.rows }
   }
 }
 
 // Whether laying its part of what a draft weaves side by side gives all that the draft weaves.
-pub spec fn Repeat.rebuilds_cloth(self, drawn: Pattern, draft: Draft) -> Bool {
+pub spec fn Repeat.rebuilds_cloth(self, drawn: Pattern, sides: Selvedges, draft: Draft) -> Bool {
   every end in 0..drawn.width {
     every row in 0..drawn.height {
-      drawn.is_up(draft.source(end), row) == drawn.is_up(draft.source(end % @ends), row % @rows)
+      drawn.is_up(draft.source(end), row)
+        == drawn.is_up(draft.source(@original(end, sides, drawn.width)), row % @rows)
     }
   }
 }
@@ -43,11 +50,15 @@ spec fn fits(part: Int, whole: Int, edges: Edges) -> Bool {
   1 <= part <= whole and (edges is :cropped or whole % part == 0)
 }
 
-pub fn smallest(drawn: Pattern, draft: Draft, edges: Edges) -> Repeat {
+pub fn smallest(drawn: Pattern, draft: Draft, sides: Selvedges, edges: Edges) -> Repeat {
+  require sides.leave_a_body(drawn.width)
   proved require draft.weaves(drawn) and draft.wastes_no_shaft(drawn)
-  claim result.is_smallest(drawn, edges) by { periods_make_the_repeat(drawn, draft, edges, result) }
+  claim result.is_smallest(drawn, sides, edges) by {
+    periods_make_the_repeat(drawn, draft, sides, edges, result)
+  }
 
-  Repeat { ends: period(draft.threading, edges), rows: row_period(drawn, draft.models, edges) }
+  body = draft.threading[sides.left..drawn.width - sides.right]
+  Repeat { ends: period(body, edges), rows: row_period(drawn, draft.models, edges) }
 }
 
 const sample_size = 64

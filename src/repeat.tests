@@ -1,9 +1,9 @@
-import ./plain { plain_repeat, tiled }
+import ./plain { plain_repeat, rebuilt, tiled }
 import ./samples { Cells, cells_of, pattern_of, random_cells }
 
-fn repeat_of(cells: Cells, edges: Edges) -> Repeat {
+fn repeat_of(cells: Cells, edges: Edges, sides: Selvedges = selvedges.empty) -> Repeat {
   drawn = pattern_of(cells)
-  smallest(drawn, Draft.of(drawn), edges)
+  smallest(drawn, Draft.of(drawn), sides, edges)
 }
 
 expect repeat_of(cells_of("#.#. .#.# #.#. .#.#"), :whole) == Repeat { ends: 2, rows: 2 }
@@ -43,4 +43,27 @@ test "one slip in any of many different ends lengthens the repeat" {
   end = each(0, 1, 126, 127, 139)
   cells[69][end] = not cells[69][end]
   expect repeat_of(cells, edges) == Repeat { ends: 140, rows: 70 }
+}
+
+test "the selvedges add to the repeat's rows, but not to its ends" {
+  cells = cells_of("##.#.#.. #.#.#.## .#.#.#.. ..#.#.##")
+  expect repeat_of(cells, :whole, Selvedges { left: 1, right: 1 }) == Repeat { ends: 2, rows: 4 }
+  expect repeat_of(cells, :whole, Selvedges { left: 1, right: 2 }) == Repeat { ends: 5, rows: 4 }
+  expect repeat_of(cells, :cropped, Selvedges { left: 1, right: 2 }) == Repeat { ends: 2, rows: 4 }
+}
+
+type SelvedgeEnds = Int where 0 <= it <= 3
+
+test "the repeat is the smallest that rebuilds the pattern between its selvedges" (
+  tile: (TileSide, TileSide),
+  body: Side,
+  height: Side,
+  left: SelvedgeEnds,
+  right: SelvedgeEnds,
+  seed: u16,
+  edges: Edges,
+) {
+  sides = Selvedges { left, right }
+  cells = rebuilt(random_cells(left + body + right, height, seed), sides, tile.0, tile.1)
+  expect repeat_of(cells, edges, sides) == plain_repeat(cells, edges, sides)
 }

@@ -113,55 +113,92 @@ proof fn row_of_first_period(drawn: Pattern, ends: [Size], step: Int, x: Int, ro
   if row >= step { row_of_first_period(drawn, ends, step, x, row - step) }
 }
 
-proof fn repeat_has_periods(drawn: Pattern, draft: Draft, edges: Edges, tile: Repeat) {
-  require draft.wastes_no_shaft(drawn), tile.rebuilds(drawn, edges)
-  claim is_period(draft.threading, tile.ends) and rows_repeat(drawn, draft.models, tile.rows)
+// The shafts of the body's ends.
+spec fn body_of(draft: Draft, sides: Selvedges) -> [Size] {
+  require sides.left + sides.right <= draft.threading.size
 
-  prove every end in tile.ends..drawn.width {
+  draft.threading[sides.left..draft.threading.size - sides.right]
+}
+
+proof fn repeat_has_periods(
+  drawn: Pattern,
+  draft: Draft,
+  sides: Selvedges,
+  edges: Edges,
+  tile: Repeat,
+) {
+  require draft.wastes_no_shaft(drawn), tile.rebuilds(drawn, sides, edges)
+  claim is_period(body_of(draft, sides), tile.ends) and rows_repeat(drawn, draft.models, tile.rows)
+
+  prove every end in sides.left + tile.ends..drawn.width - sides.right {
     draft.threading[end] == draft.threading[end - tile.ends]
   } by {
     prove drawn.are_alike(end, end - tile.ends)
   }
 }
 
-proof fn periods_make_the_repeat(drawn: Pattern, draft: Draft, edges: Edges, tile: Repeat) {
-  require draft.weaves(drawn), draft.wastes_no_shaft(drawn)
-  require is_shortest_period(draft.threading, edges, tile.ends),
+proof fn periods_make_the_repeat(
+  drawn: Pattern,
+  draft: Draft,
+  sides: Selvedges,
+  edges: Edges,
+  tile: Repeat,
+) {
+  require draft.weaves(drawn), draft.wastes_no_shaft(drawn), sides.leave_a_body(drawn.width)
+  require is_shortest_period(body_of(draft, sides), edges, tile.ends),
     is_shortest_row_period(drawn, draft.models, edges, tile.rows)
-  claim tile.is_smallest(drawn, edges)
+  claim tile.is_smallest(drawn, sides, edges)
 
   prove every end in 0..drawn.width {
     every row in 0..drawn.height {
-      drawn.is_up(end, row) == drawn.is_up(end % tile.ends, row % tile.rows)
+      drawn.is_up(end, row) == drawn.is_up(tile.original(end, sides, drawn.width), row % tile.rows)
     }
   } by {
-    item_of_first_period(draft.threading, tile.ends, end)
+    if not sides.hold(end, drawn.width) {
+      item_of_first_period(body_of(draft, sides), tile.ends, end - sides.left)
+    }
+
     row_of_first_period(drawn, draft.models, tile.rows, draft.threading[end], row)
   }
 
   prove every other: Repeat {
-    if other.rebuilds(drawn, edges) { tile.ends <= other.ends and tile.rows <= other.rows }
+    if other.rebuilds(drawn, sides, edges) { tile.ends <= other.ends and tile.rows <= other.rows }
   } by {
-    repeat_has_periods(drawn, draft, edges, other)
+    repeat_has_periods(drawn, draft, sides, edges, other)
   }
 }
 
 // A merge treats every repeat alike, so the merged cloth still has the pattern's repeat.
-pub proof fn cloth_repeats_too(drawn: Pattern, draft: Draft, edges: Edges, tile: Repeat) {
-  require draft.groups_alike_ends(drawn), tile.rebuilds(drawn, edges)
-  claim tile.rebuilds_cloth(drawn, draft)
+pub proof fn cloth_repeats_too(
+  drawn: Pattern,
+  draft: Draft,
+  sides: Selvedges,
+  edges: Edges,
+  tile: Repeat,
+) {
+  require draft.groups_alike_ends(drawn), tile.rebuilds(drawn, sides, edges)
+  claim tile.rebuilds_cloth(drawn, sides, draft)
 
   prove every end in 0..drawn.width {
     every row in 0..drawn.height {
       drawn.is_up(draft.source(end), row)
-        == drawn.is_up(draft.source(end % tile.ends), row % tile.rows)
+        == drawn.is_up(draft.source(tile.original(end, sides, drawn.width)), row % tile.rows)
     }
   } by {
-    end_of_first_repeat(drawn, edges, tile, end)
+    end_of_first_repeat(drawn, sides, edges, tile, end)
   }
 }
 
-proof fn end_of_first_repeat(drawn: Pattern, edges: Edges, tile: Repeat, end: Int) {
-  require tile.rebuilds(drawn, edges), 0 <= end < drawn.width
-  claim 0 <= end % tile.ends <= end and drawn.are_alike(end, end % tile.ends)
+proof fn end_of_first_repeat(
+  drawn: Pattern,
+  sides: Selvedges,
+  edges: Edges,
+  tile: Repeat,
+  end: Int,
+) {
+  original = tile.original(end, sides, drawn.width)
+
+  require tile.rebuilds(drawn, sides, edges), 0 <= end < drawn.width
+
+  claim 0 <= original <= end and drawn.are_alike(end, original)
 }
