@@ -47,12 +47,17 @@ pub spec fn crossings_changed(drawn: Pattern, draft: Draft, from: Int, into: Int
 }
 
 // The search only chooses where each shaft goes. What that changes is counted from the pattern.
-pub fn propose(drawn: Pattern, draft: Draft, loom: ShaftCount) -> Proposal {
-  require loom < draft.shaft_count()
+pub fn propose(drawn: Pattern, draft: Draft, loom: ShaftCount, pinned: [Size] = []) -> Proposal {
+  require pinned.size <= loom < draft.shaft_count()
   proved require draft.weaves(drawn) and draft.groups_alike_ends(drawn)
   claim result.is_true(drawn, loom) and result.exact.models.size == draft.models.size
   claim result.exact.groups_alike_ends(drawn)
   claim result.merged.groups_alike_ends(drawn)
+
+  // An end on a pinned shaft is on a kept one, so no merge moves it.
+  claim every end, shaft in draft.threading {
+    if pinned.has(shaft) { result.exact.threading[end] < loom }
+  }
 
   // The merges together change their sum.
   claim result.merged.wrong_crossings(drawn)
@@ -60,7 +65,7 @@ pub fn propose(drawn: Pattern, draft: Draft, loom: ShaftCount) -> Proposal {
     all_merges_add_up(result, drawn, loom)
   }
 
-  homes = batch_search.homes(drawn, draft.models, ends_on_shafts(draft), loom)
+  homes = batch_search.homes(drawn, draft.models, ends_on_shafts(draft), loom, pinned: pinned)
   shafts = numbers(draft.shaft_count())
   kept = shafts.filter(shaft => homes[shaft] == shaft)
   dropped = shafts.filter(shaft => homes[shaft] != shaft)
@@ -70,6 +75,10 @@ pub fn propose(drawn: Pattern, draft: Draft, loom: ShaftCount) -> Proposal {
   targets = dropped.map(shaft => new_number[homes[shaft]])
   if kept.size != loom or targets.any(target => target >= loom) {
     panic("the search has to keep as many shafts as the loom has, and move the rest to those")
+  }
+
+  if pinned.any(shaft => new_number[shaft] >= loom) {
+    panic("the search has to keep the pinned shafts")
   }
 
   merge_last_shafts(drawn, exact, targets)

@@ -18,6 +18,13 @@ test "a slip in a plain weave is merged away, and its shaft is numbered last" {
   expect proposal.merged == Draft { threading: [1, 0, 1, 0, 1, 0], models: [1, 2] }
 }
 
+test "a slip on a pinned shaft is kept, and the ends that are most like it move there" {
+  drawn = pattern_of(cells_of("#.#.#. ##.#.# #.#.#. .#.#.#"))
+  proposal = propose(drawn, Draft.of(drawn), 2, pinned: [0])
+  expect proposal.exact.threading == [0, 1, 2, 1, 2, 1]
+  expect proposal.merges == [Merge { from: 2, into: 0, ends: 2, changed_crossings: 2 }]
+}
+
 type Side = Int where 1 <= it <= 80
 
 test "each merge changes what it says, alone or after the others" (

@@ -1,5 +1,6 @@
 // A towel's selvedges are a few ends at each side that bind the weft. The ends between are its
 // body.
+import ./draft { Draft }
 
 // How many ends each selvedge has.
 pub data Selvedges { left: Size, right: Size }
@@ -27,4 +28,10 @@ pub fn Selvedges.leave_a_body(self, width: Size) -> Bool { @left + @right < widt
 // Whether this is a selvedge end, in a pattern of this width.
 pub spec fn Selvedges.hold(self, end: Int, width: Int) -> Bool {
   end < @left or end >= width - @right
+}
+
+// Returns the shafts that hold a selvedge end.
+pub fn Selvedges.shafts(self, draft: Draft) -> List<Size> {
+  threading = draft.threading
+  Set.of(threading[..@left].list() + threading[threading.size - @right..]).keys()
 }
