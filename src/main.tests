@@ -198,6 +198,7 @@ fn plain_float_line(float: Float) -> Text {
   "loose {thread} {float.thread + 1}: " + match float.reach {
     :inside(length) => "{length} long {place}\n"
     :across_edge(length) => "{length} long {place}, across the edge\n"
+    :at_selvedge(length) => "{length} long {place}, at the selvedge\n"
     :endless => "never leaves the {float.side}\n"
   }
 }

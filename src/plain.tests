@@ -1,9 +1,10 @@
 // Slow and obvious versions of the rules, which go a cell at a time.
 import ./floats { Direction, Float, Side }
 import ./repeat { Edges, Repeat }
-import ./runs { Reach }
+import ./runs { Reach, Run }
 import ./samples { Cells, columns_of }
 import ./selvedges { Selvedges }
+import ./pattern
 
 // Tries every rectangle, and keeps the smallest that rebuilds the pattern.
 pub fn plain_repeat(cells: Cells, edges: Edges, sides: Selvedges = selvedges.empty) -> Repeat {
@@ -57,6 +58,32 @@ fn plain_floats(direction: Direction, threads: Cells, limit: Int) -> List<Float>
       reach: Reach = if start + length > n { :across_edge(length) } else { :inside(length) }
       if length > limit { found.push(Float { direction, thread, side, start, reach }) }
     }
+  }
+
+  found
+}
+
+// Walks along a row of a towel from its first end to its last, and leaves out the copies.
+pub fn plain_across(row: [Bool], sides: Selvedges, repeat_ends: Int, limit: Int) -> List<Run> {
+  if not row.has(not row[0]) { return [Run { start: 0, reach: :endless }] }
+
+  // Each thread is the ends that it passes.
+  threads = pattern.numbers(row.size).chunks_by(end => row[end]).map(ends => ends.list())
+  in_body = threads.filter(ends => ends.all(end => sides.left <= end < row.size - sides.right))
+  var found = List<Run>()
+  for ends in threads {
+    is_copy = in_body.has(ends)
+      and in_body.any(other => other.size == ends.size and other[0] + repeat_ends == ends[0])
+    if ends.size <= limit or is_copy { continue }
+    reach: Reach = if not in_body.has(ends) {
+      :at_selvedge(ends.size)
+    } else if Set.of(ends.map(end => (end - sides.left) / repeat_ends)).size >= 2 {
+      :across_edge(ends.size)
+    } else {
+      :inside(ends.size)
+    }
+
+    found.push(Run { start: ends[0], reach })
   }
 
   found

@@ -1,6 +1,7 @@
 // Finds the long runs of equal bits in a ring, where the last cell is followed by the first.
 import masks
 import cpu/simd512
+import ./across { Layout }
 import ./grid { is_set, row_cell, words_for }
 import ./pattern { Dimension }
 
@@ -9,8 +10,8 @@ part proofs/runs
 pub type Limit = Int where it >= 1, "has to be at least 1"
 pub data Run { start: Size, reach: Reach }
 
-// An endless run never changes sides, so it's long under any limit.
-pub type Reach = inside(length: Int) | across_edge(length: Int) | endless
+// An endless run never changes sides, so it's long under any limit. A ring has no selvedge.
+pub type Reach = inside(length: Int) | across_edge(length: Int) | at_selvedge(length: Int) | endless
 
 // The cell at any place in a thread that's made of this ring, again and again in both directions.
 pub spec fn cell_at(ring: [Bool], place: Int) -> Bool {
@@ -21,6 +22,7 @@ pub spec fn cell_at(ring: [Bool], place: Int) -> Bool {
 pub spec fn is_long_run(ring: [Bool], limit: Int, run: Run) -> Bool {
   match run.reach {
     :endless => run.start == 0 and every cell in ring { cell == ring[0] }
+    :at_selvedge(_) => false
     :inside(length) | :across_edge(length) => run.start < ring.size
       and length > limit
       and (run.reach is :across_edge(_)) == (run.start + length > ring.size)
@@ -106,6 +108,14 @@ pub simd fn Finder.search(edit self, cells: [u64]) {
   proof end_is_marked(ring, unended, starts, size, overhang)
   add_long_runs(starts, period, @limit, edit @found, proof_only(ring))
   starts[end / 64] = 0
+}
+
+// Sets `found` to the runs to list for a row of a towel, which has `period` ends and isn't a ring.
+pub fn Finder.search_across(edit self, cells: [u64], layout: Layout) {
+  require layout.width == @period
+
+  @search(cells)
+  @found = layout.to_list(@found, @limit)
 }
 
 inline fn add_long_runs(
