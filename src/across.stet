@@ -9,6 +9,48 @@ pub data Layout { width: Dimension, sides: Selvedges, repeat_ends: Dimension }
 // A thread stays on one side for `length` ends.
 data Stretch { start: Size, length: Int }
 
+// The runs to list for a row, in order of their starts.
+pub spec fn Layout.listed_runs(self, row: [Bool], limit: Int) -> [Run] {
+  opaque
+  if every cell in row { cell == row[0] } { return [Run { start: 0, reach: :endless }] }
+  @listed_before(row, limit, @width)
+}
+
+spec fn Layout.listed_before(self, row: [Bool], limit: Int, end: Size) -> [Run] {
+  if end == 0 { return [] }
+  stretch = Stretch { start: end - 1, length: length_from(row, end - 1, @width) }
+  @listed_before(row, limit, end - 1)
+    + if stretch.length > limit and stretch.is_in(row) and not @is_copy(row, stretch) {
+      [Run { start: stretch.start, reach: @reach(stretch) }]
+    } else {
+      []
+    }
+}
+
+// How many of a row's ends it stays on one side for, from this one on.
+spec fn length_from(row: [Bool], start: Size, width: Size) -> Size {
+  decreases width - start
+  claim result <= max(width - start, 0)
+
+  if start >= width { return 0 }
+  if row.get(start + 1) == row.get(start) { 1 + length_from(row, start + 1, width) } else { 1 }
+}
+
+// Whether the row really has this stretch, at just this length.
+spec fn Stretch.is_in(self, row: [Bool]) -> Bool {
+  @start < @start + @length <= row.size
+    and row.get(@start - 1) != row[@start]
+    and (every end in @start..@start + @length { row[end] == row[@start] })
+    and row.get(@start + @length) != row[@start]
+}
+
+// Whether it lies wholly in the body, and so does another as long that starts a repeat to its left.
+spec fn Layout.is_copy(self, row: [Bool], stretch: Stretch) -> Bool {
+  @sides.left + @repeat_ends <= stretch.start
+    and stretch.start + stretch.length <= @width - @sides.right
+    and Stretch { ..stretch, start: stretch.start - @repeat_ends }.is_in(row)
+}
+
 // Returns the runs to list for a row, from the long runs of a ring that's made of all its cells.
 pub fn Layout.to_list(self, ring_runs: [Run], limit: Limit) -> List<Run> {
   if ring_runs.first() is some(first) and first.reach is :endless { return [first] }

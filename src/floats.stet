@@ -1,11 +1,14 @@
 // Finds loose threads. A float is a stretch of thread that stays on one side of the cloth, and its
-// length is the number of threads that it passes. The repeat's last cell is followed by its first.
+// length is the number of threads that it passes. The repeat's last cell is followed by its first,
+// except that between selvedges the weft goes straight across the whole width.
 import parallel
+import ./across { Layout }
 import ./draft { Draft }
 import ./grid { is_set, words_for }
-import ./pattern { Pattern }
+import ./pattern { Dimension, Pattern }
 import ./repeat { Repeat }
-import ./runs { Finder, Limit, Reach, long_runs, ring_of }
+import ./runs { Finder, Limit, Reach, Run, long_runs, ring_of }
+import ./selvedges { Selvedges }
 
 part proofs/floats
 
@@ -15,34 +18,66 @@ pub type Side = face | back
 // `thread` is an end for the warp and a row for the weft, and `start` is the other of the two.
 pub data Float { direction: Direction, thread: Size, side: Side, start: Size, reach: Reach }
 
-// The first repeat of what a draft weaves. It's never held whole, but woven a piece at a time.
-pub data Cloth { drawn: read Pattern, draft: read Draft, repeat: Repeat }
-
-pub spec fn Cloth.is_valid(self) -> Bool {
-  @draft.is_for(@drawn) and @repeat.ends <= @drawn.width and @repeat.rows <= @drawn.height
+// The first repeat of what a draft weaves, or with selvedges that repeat's rows at their full
+// width. It's never held whole, but woven a piece at a time.
+pub data Cloth {
+  drawn: read Pattern,
+  draft: read Draft,
+  repeat: Repeat,
+  selvedges: Selvedges? = none,
 }
 
-// The crossings along one end or one row of the repeat. Each is true if the warp is on top.
+pub spec fn Cloth.is_valid(self) -> Bool {
+  @draft.is_for(@drawn) and @first_repeat_stop() <= @body_stop() and @repeat.rows <= @drawn.height
+}
+
+// The warp is listed for the ends before this one, and for those from `body_stop` on.
+fn Cloth.first_repeat_stop(self) -> Int { (@selvedges?.left else 0) + @repeat.ends }
+
+fn Cloth.body_stop(self) -> Int { @drawn.width - (@selvedges?.right else 0) }
+
+// The number of ends that the weft is measured over.
+fn Cloth.row_size(self) -> Dimension {
+  if @selvedges is none { @repeat.ends } else { @drawn.width }
+}
+
+fn Cloth.layout(self, sides: Selvedges) -> Layout {
+  Layout { width: @drawn.width, sides, repeat_ends: @repeat.ends }
+}
+
+// The crossings along one end or one row. Each is true if the warp is on top.
 pub spec fn Cloth.thread(self, direction: Direction, number: Int) -> [Bool] {
   match direction {
     :warp => range_list(0, @repeat.rows).map(row => @drawn.is_up(@draft.source(number), row))
-    :weft => range_list(0, @repeat.ends).map(end => @drawn.is_up(@draft.source(end), number))
+    :weft => range_list(0, @row_size()).map(end => @drawn.is_up(@draft.source(end), number))
   }
 }
 
-// All the floats that are longer than the limit. `runs.long_runs_are_right` says what those are.
+// All the floats to list under this limit.
 pub spec fn Cloth.loose_floats(self, limit: Int) -> [Float] {
-  @floats_on(:warp, 0, @repeat.ends, limit) + @floats_on(:weft, 0, @repeat.rows, limit)
+  if not @is_valid() { return [] }
+  @floats_on(:warp, 0, @first_repeat_stop(), limit)
+    + @floats_on(:warp, @body_stop(), @drawn.width, limit)
+    + @floats_on(:weft, 0, @repeat.rows, limit)
 }
 
 spec fn Cloth.floats_on(self, direction: Direction, from: Size, to: Size, limit: Int) -> [Float] {
   if to <= from { return [] }
   @floats_on(direction, from, to - 1, limit)
-    + floats_of(direction, to - 1, @thread(direction, to - 1), limit)
+    + floats_of(direction, to - 1, @thread(direction, to - 1), @runs_on(direction, to - 1, limit))
 }
 
-spec fn floats_of(direction: Direction, thread: Size, ring: [Bool], limit: Int) -> [Float] {
-  long_runs(ring, limit).map(run => Float {
+// `across.listed_runs_are_right` and `runs.long_runs_are_right` say what these are.
+spec fn Cloth.runs_on(self, direction: Direction, number: Int, limit: Int) -> [Run] {
+  if direction is :weft and @selvedges is some(sides) {
+    @layout(sides).listed_runs(@thread(direction, number), limit)
+  } else {
+    long_runs(@thread(direction, number), limit)
+  }
+}
+
+spec fn floats_of(direction: Direction, thread: Size, ring: [Bool], found: [Run]) -> [Float] {
+  found.map(run => Float {
     direction,
     thread,
     side: if ring.get(run.start) == (direction is :warp) { :face } else { :back },
@@ -84,8 +119,11 @@ pub fn tally(cloth: Cloth, limit: Limit) -> Tally {
   sources = cloth.sources()
   in_band =
     parallel.filled_by(words_for(cloth.repeat.rows), band => cloth.tally_band(band, sources, limit))
-  in_warp = cloth.draft.threading[..cloth.repeat.ends].sum(shaft => on_shaft[shaft])
-  proof warp_adds_up(cloth, on_shaft, cloth.repeat.ends, limit)
+  threading = cloth.draft.threading[..]
+  in_warp = threading[..cloth.first_repeat_stop()].sum(shaft => on_shaft[shaft])
+    + threading[cloth.body_stop()..].sum(shaft => on_shaft[shaft])
+  proof warp_adds_up(cloth, on_shaft, 0, cloth.first_repeat_stop(), limit)
+  proof warp_adds_up(cloth, on_shaft, cloth.body_stop(), threading.size, limit)
   proof weft_adds_up(cloth, in_band, in_band.size, limit)
   Tally { total: in_warp + in_band.sum(band => band.count), limit, on_shaft, in_band }
 }
@@ -108,20 +146,32 @@ fn Cloth.tally_band(self, band: Size, sources: [Size], limit: Limit) -> BandTall
   claim result.is_of(self, band, limit)
 
   rows = @drawn.rows(band, 1, sources)
-  var finder = Finder(@repeat.ends, limit), count = 0, first = List<Float>()
+  var finder = Finder(@row_size(), limit), count = 0, first = List<Float>()
   for y in 0..min(64, @repeat.rows - 64 * band) {
     invariant count == @floats_on(:weft, 64 * band, 64 * band + y, limit).size
       and first.size <= count
     invariant if first.size == count { first == @floats_on(:weft, 64 * band, 64 * band + y, limit) }
 
     cells = rows.row(y)
-    prove ring_of(cells, @repeat.ends) == @thread(:weft, 64 * band + y)
-    finder.search(cells)
+    prove ring_of(cells, @row_size()) == @thread(:weft, 64 * band + y)
+    @search_row(cells, edit finder, proof_only(64 * band + y))
     count += finder.found.size
     if count <= sources.size / 8 { add_floats(edit first, :weft, 64 * band + y, cells, finder) }
   }
 
   BandTally { count, first }
+}
+
+inline fn Cloth.search_row(self, cells: [u64], edit finder: Finder, row: ProofOnly<Int>) {
+  proved require finder.period == @row_size(), ring_of(cells, finder.period) == @thread(:weft, row)
+  claim finder.period == old finder.period and finder.limit == old finder.limit
+  claim finder.found == @runs_on(:weft, row, finder.limit)
+
+  if @selvedges is some(sides) {
+    finder.search_across(cells, @layout(sides))
+  } else {
+    finder.search(cells)
+  }
 }
 
 // Visits the floats that were tallied: the warp's and then the weft's, by thread and then by start.
@@ -133,21 +183,11 @@ pub fn each_loose<E>(cloth: Cloth, tallied: Tally, visit: fn(Float) fails E) -> 
   if tallied.total == 0 { return visited }
 
   limit = tallied.limit
+  cloth.each_in_warp(0, cloth.first_repeat_stop(), tallied, visit, edit visited)
+  cloth.each_in_warp(cloth.body_stop(), cloth.drawn.width, tallied, visit, edit visited)
+
+  spec warp = visited
   sources = cloth.sources()
-  var finder = Finder(cloth.repeat.rows, limit)
-  for end, source in sources {
-    invariant visited == cloth.floats_on(:warp, 0, end, limit)
-
-    prove cloth.thread(:warp, end) == cloth.column(source)
-    if tallied.on_shaft[cloth.draft.threading[end]] > 0 {
-      column = cloth.drawn.columns([source])
-      cells = column.row(0)
-      prove ring_of(cells, cloth.repeat.rows) == cloth.column(source)
-      each_on_thread(:warp, end, cells, edit finder, visit, edit visited)
-    }
-  }
-
-  spec warp = cloth.floats_on(:warp, 0, cloth.repeat.ends, limit)
   for band, counted in tallied.in_band {
     invariant visited == warp + cloth.floats_on(:weft, 0, min(64 * band, cloth.repeat.rows), limit)
 
@@ -177,7 +217,37 @@ fn visit_all<E>(floats: [Float], visit: fn(Float) fails E, edit visited: Visited
 fn Cloth.sources(self) -> List<Size> {
   claim if @is_valid() { @has_sources(result) }
 
-  @draft.threading[..@repeat.ends].map(shaft => @draft.models[shaft])
+  @draft.threading[..@row_size()].map(shaft => @draft.models[shaft])
+}
+
+fn Cloth.each_in_warp<E>(
+  self,
+  from: Size,
+  to: Size,
+  tallied: Tally,
+  visit: fn(Float) fails E,
+  edit visited: Visited,
+) {
+  proved require @is_valid(), tallied.is_of(self), from <= to <= @drawn.width
+  claim if succeeds {
+    visited == old visited + @floats_on(:warp, from, to, tallied.limit)
+  }
+
+  var finder = Finder(@repeat.rows, tallied.limit)
+  for end in from..to {
+    invariant visited == old visited + @floats_on(:warp, from, end, tallied.limit)
+
+    shaft = @draft.threading[end]
+    source = @draft.models[shaft]
+    prove @thread(:warp, end) == @column(source)
+    if tallied.on_shaft[shaft] > 0 {
+      column = @drawn.columns([source])
+      cells = column.row(0)
+      prove ring_of(cells, @repeat.rows) == @column(source)
+      finder.search(cells)
+      each_on_thread(:warp, end, cells, finder, visit, edit visited)
+    }
+  }
 }
 
 fn Cloth.each_in_band<E>(
@@ -192,31 +262,31 @@ fn Cloth.each_in_band<E>(
   claim if succeeds { visited == old visited + @floats_in_band(band, limit) }
 
   rows = @drawn.rows(band, 1, sources)
-  var finder = Finder(@repeat.ends, limit)
+  var finder = Finder(@row_size(), limit)
   for y in 0..min(64, @repeat.rows - 64 * band) {
     invariant visited == old visited + @floats_on(:weft, 64 * band, 64 * band + y, limit)
 
     cells = rows.row(y)
-    prove ring_of(cells, @repeat.ends) == @thread(:weft, 64 * band + y)
-    each_on_thread(:weft, 64 * band + y, cells, edit finder, visit, edit visited)
+    prove ring_of(cells, @row_size()) == @thread(:weft, 64 * band + y)
+    @search_row(cells, edit finder, proof_only(64 * band + y))
+    each_on_thread(:weft, 64 * band + y, cells, finder, visit, edit visited)
   }
 }
 
+// `finder` has just searched these cells.
 fn each_on_thread<E>(
   direction: Direction,
   thread: Size,
   cells: [u64],
-  edit finder: Finder,
+  finder: Finder,
   visit: fn(Float) fails E,
   edit visited: Visited,
 ) {
-  claim finder.period == old finder.period and finder.limit == old finder.limit
   claim if succeeds {
     visited
-      == old visited + floats_of(direction, thread, ring_of(cells, finder.period), finder.limit)
+      == old visited + floats_of(direction, thread, ring_of(cells, finder.period), finder.found)
   }
 
-  finder.search(cells)
   var floats = List<Float>()
   add_floats(edit floats, direction, thread, cells, finder)
   visit_all(floats, visit, edit visited)
@@ -231,12 +301,10 @@ fn add_floats(
   finder: Finder,
 ) {
   spec ring = ring_of(cells, finder.period)
-  proved require finder.found == long_runs(ring, finder.limit)
-  claim floats == old floats + floats_of(direction, thread, ring, finder.limit)
+  claim floats == old floats + floats_of(direction, thread, ring, finder.found)
 
-  proof runs.long_runs_are_right(ring, finder.limit)
   for i, run in finder.found {
-    invariant floats == old floats + floats_of(direction, thread, ring, finder.limit)[..i]
+    invariant floats == old floats + floats_of(direction, thread, ring, finder.found)[..i]
 
     side: Side = if is_set(cells, run.start) == (direction is :warp) { :face } else { :back }
     floats.push(Float { direction, thread, side, start: run.start, reach: run.reach })

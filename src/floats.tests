@@ -1,11 +1,11 @@
 import random
-import ./plain { plain_loose }
+import ./plain { plain_loose, plain_towel_loose, rebuilt }
 import ./samples { Cells, cells_of, columns_of, pattern_of, random_cells }
 
-fn loose(cells: Cells, repeat: Repeat, limit: Limit) -> List<Float> {
+fn loose(cells: Cells, repeat: Repeat, limit: Limit, sides: Selvedges? = none) -> List<Float> {
   drawn = pattern_of(cells)
   draft = Draft.of(drawn)
-  cloth = Cloth { drawn, draft, repeat }
+  cloth = Cloth { drawn, draft, repeat, selvedges: sides }
   tallied = tally(cloth, limit)
   var found = List<Float>()
   _ = each_loose(cloth, tallied, float => found.push(float))
@@ -89,4 +89,21 @@ test "the loose threads of a merged cloth match a plain version" (
   _ = each_loose(cloth, tallied, float => found.push(float))
   woven = cells.map(row => draft.threading.map(shaft => row[models[shaft]]))
   expect found == plain_loose(woven, cloth.repeat, limit) and tallied.total == found.size
+}
+
+test "the warp is listed for both selvedges and the body's first repeat" {
+  sides = Selvedges { left: 1, right: 1 }
+  found = loose(cells_of("#.#.#. ###### #.#.#."), Repeat { ends: 2, rows: 3 }, 1, sides)
+  expect found.filter(float => float.direction is :warp).map(float => Int(float.thread))
+    == [0, 1, 2, 5]
+}
+
+// A small limit gives a band too many floats to keep, so it's woven again to list them.
+test "a towel's loose threads match a plain version, at the edges of words and bands" {
+  (width, ends) = each((64, 1), (65, 7), (128, 50), (200, 64), (530, 200))
+  sides = Selvedges { left: each(0, 5), right: each(0, 3) }
+  limit = each(2, 9)
+  cells = rebuilt(random_cells(width, 66, width), sides, ends, 66)
+  repeat = Repeat { ends, rows: 66 }
+  expect loose(cells, repeat, limit, sides) == plain_towel_loose(cells, repeat, limit, sides)
 }

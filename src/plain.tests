@@ -42,6 +42,26 @@ pub fn plain_loose(cells: Cells, repeat: Repeat, limit: Int) -> List<Float> {
     + plain_floats(:weft, tile.map(row => row.map(is_warp => not is_warp)), limit)
 }
 
+// Lists the warp but for the body's later repeats, and the weft across the whole width.
+pub fn plain_towel_loose(
+  cells: Cells,
+  repeat: Repeat,
+  limit: Int,
+  sides: Selvedges,
+) -> List<Float> {
+  rows = cells[..repeat.rows].list()
+  var found = plain_floats(:warp, columns_of(rows), limit)
+    .filter(float => not (sides.left + repeat.ends <= float.thread < rows[0].size - sides.right))
+  for thread, row in rows {
+    for run in plain_across(row, sides, repeat.ends, limit) {
+      side: Side = if row[run.start] { :back } else { :face }
+      found.push(Float { direction: :weft, thread, side, start: run.start, reach: run.reach })
+    }
+  }
+
+  found
+}
+
 fn plain_floats(direction: Direction, threads: Cells, limit: Int) -> List<Float> {
   var found = List<Float>()
   for thread, on_top in threads {

@@ -77,6 +77,7 @@ pub type Finder {
   // read a vector past that.
   starts: List<u64>,
 }
+  claim every run in @found { run.start < @period }
   claim @starts.size == 2 * words_for(@period) + lanes
   claim every at in words_for(@period)..@starts.size { @starts[at] == 0 }
 
@@ -113,6 +114,8 @@ pub simd fn Finder.search(edit self, cells: [u64]) {
 // Sets `found` to the runs to list for a row of a towel, which has `period` ends and isn't a ring.
 pub fn Finder.search_across(edit self, cells: [u64], layout: Layout) {
   require layout.width == @period
+  claim @period == old @period and @limit == old @limit
+  claim @found == layout.listed_runs(ring_of(cells, @period), @limit)
 
   @search(cells)
   @found = layout.to_list(@found, @limit)

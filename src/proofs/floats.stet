@@ -33,7 +33,7 @@ spec fn Cloth.count_on_column(self, end: Int, limit: Int) -> Int {
 }
 
 spec fn Cloth.has_sources(self, sources: [Size]) -> Bool {
-  sources.size == @repeat.ends and every end, source in sources { source == @draft.source(end) }
+  sources.size == @row_size() and every end, source in sources { source == @draft.source(end) }
 }
 
 proof fn threads_join(cloth: Cloth, direction: Direction, middle: Size, to: Size, limit: Int) {
@@ -45,13 +45,13 @@ proof fn threads_join(cloth: Cloth, direction: Direction, middle: Size, to: Size
   if middle < to { threads_join(cloth, direction, middle, to - 1, limit) }
 }
 
-proof fn warp_adds_up(cloth: Cloth, on_shaft: [Int], ends: Size, limit: Int) {
-  require cloth.is_valid(), cloth.has_shaft_counts(on_shaft, limit), ends <= cloth.repeat.ends
-  decreases ends
-  claim cloth.draft.threading[..ends].sum(shaft => on_shaft[shaft])
-    == cloth.floats_on(:warp, 0, ends, limit).size
+proof fn warp_adds_up(cloth: Cloth, on_shaft: [Int], from: Size, to: Size, limit: Int) {
+  require cloth.is_valid(), cloth.has_shaft_counts(on_shaft, limit), from <= to <= cloth.drawn.width
+  decreases to
+  claim cloth.draft.threading[from..to].sum(shaft => on_shaft[shaft])
+    == cloth.floats_on(:warp, from, to, limit).size
 
-  if ends > 0 { warp_adds_up(cloth, on_shaft, ends - 1, limit) }
+  if from < to { warp_adds_up(cloth, on_shaft, from, to - 1, limit) }
 }
 
 proof fn weft_adds_up(cloth: Cloth, in_band: [BandTally], bands: Size, limit: Int) {
