@@ -7,6 +7,7 @@ import ./plan
 import ./reading
 import ./report
 import ./runs
+import ./selvedges { Selvedges }
 
 // Turns a weaving pattern into a threading, and a lift word for each row.
 data Options {
@@ -16,9 +17,13 @@ data Options {
   accept_merges: Bool,         // make the proposed merges, so that the draft fits the loom
   max_float: runs.Limit = 7,   // flag a thread that passes more than N others
   cropped: Bool,               // the grid may stop partway through a repeat
+  // the grid is a full towel, whose first L and last R ends are selvedges (N means N,N)
+  selvedge: Selvedges?,
 } where not accept_merges or shafts is not none, "--accept-merges needs --shafts"
 
-Options is cli.Cli { pattern as "PATTERN", shafts as "-s --shafts" }
+Options is cli.Cli {
+  pattern as "PATTERN", shafts as "-s --shafts", selvedge as "--selvedge L,R"
+}
 
 fn Options.settings(self) -> plan.Settings {
   plan.Settings {
@@ -26,6 +31,7 @@ fn Options.settings(self) -> plan.Settings {
     accepts_merges: @accept_merges,
     edges: if @cropped { :cropped } else { :whole },
     max_float: @max_float,
+    selvedges: @selvedge,
   }
 }
 
@@ -40,9 +46,24 @@ fn complain(exit_code: u8, message: Str) -> u8 {
 fn main() -> u8 {
   options = cli.read<Options>("shafts") catch e { return cli.report(e) }
   drawn = reading.read(options.pattern?.path()) catch e { return complain(exit_bad_input, "{e}") }
-  planned = plan.make(drawn, options.settings())
+  settings = options.settings()
+  if not settings.sides().leave_a_body(drawn.width) {
+    return complain(
+      exit_bad_input,
+      "the selvedges leave no body, since the pattern has a width of {drawn.width}",
+    )
+  }
+
+  planned = plan.make(drawn, settings)
   io.with_stdout(add => report.write(planned, add)) catch e {
     return complain(exit_output_lost, "the output is incomplete: {e}")
+  }
+
+  if planned.selvedges_overfill_loom() {
+    return complain(
+      exit_too_few_shafts,
+      "the loom has too few shafts for the selvedges alone, which no merge may change",
+    )
   }
 
   if not planned.fits_loom() {

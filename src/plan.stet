@@ -5,17 +5,30 @@ import ./merges { Merge, Proposal, ShaftCount }
 import ./pattern { Pattern }
 import ./repeat { Edges, Repeat }
 import ./runs { Limit }
-import ./selvedges
+import ./selvedges { Selvedges }
 
 // With no `loom`, there are as many shafts as the pattern needs.
-pub data Settings { loom: ShaftCount?, accepts_merges: Bool, edges: Edges, max_float: Limit }
+pub data Settings {
+  loom: ShaftCount?,
+  accepts_merges: Bool,
+  edges: Edges,
+  max_float: Limit,
+  selvedges: Selvedges?,
+}
+
+pub fn Settings.sides(self) -> Selvedges { @selvedges else selvedges.empty }
+
+fn Settings.cloth(self, drawn: Pattern, woven: Draft, tile: Repeat) -> Cloth {
+  Cloth { drawn, draft: woven, repeat: tile, selvedges: @selvedges }
+}
 
 pub data Plan {
   settings: Settings,
   pattern: Pattern,
   repeat: Repeat,
   shafts_needed: Size,
-  shortage: Shortage?,
+  selvedge_shafts: Size,  // how many of those hold a selvedge end
+  shortage: Shortage?,    // none if the loom has enough shafts, or no merges could make it so
   draft: Draft,
   loose: Tally,  // in what the draft weaves
 }
@@ -23,11 +36,11 @@ pub data Plan {
 // What it would take to fit the loom, and how many loose threads the repeat would then have.
 pub data Shortage { merges: List<Merge>, changed_crossings: Int, loose_threads: Int }
 
-pub fn Plan.cloth(self) -> Cloth { Cloth { drawn: @pattern, draft: @draft, repeat: @repeat } }
+pub fn Plan.cloth(self) -> Cloth { @settings.cloth(@pattern, @draft, @repeat) }
 
 // Whether `loose` is the tally of what the draft weaves.
 pub spec fn Plan.has_tally(self) -> Bool {
-  cloth = Cloth { drawn: @pattern, draft: @draft, repeat: @repeat }
+  cloth = @settings.cloth(@pattern, @draft, @repeat)
   cloth.is_valid() and @loose.is_of(cloth) and @loose.limit == @settings.max_float
 }
 
@@ -41,7 +54,13 @@ pub fn Plan.fits_loom(self) -> Bool {
   @draft.shaft_count() <= loom
 }
 
+// Whether the selvedges alone need more shafts than the loom has, so that no merge would help.
+pub fn Plan.selvedges_overfill_loom(self) -> Bool {
+  @settings.loom is some(loom) and loom < @selvedge_shafts
+}
+
 pub fn make(take drawn: Pattern, settings: Settings) -> Plan {
+  proved require settings.sides().leave_a_body(drawn.width)
   claim result.pattern == old drawn and result.settings == settings
 
   // Rule 1. Unless merges are accepted, the draft weaves every crossing as it was drawn.
@@ -64,13 +83,19 @@ pub fn make(take drawn: Pattern, settings: Settings) -> Plan {
     result.draft.wrong_crossings(result.pattern) == shortage.changed_crossings
   }
 
-  // Rule 3. Merges are proposed just when no threading could do with the loom's shafts, and
-  // accepting them makes the draft fit.
+  // Rule 3. Merges are proposed just when no threading could do with the loom's shafts, unless
+  // the selvedges alone need more. Accepting them makes the draft fit.
   claim draft.is_fewest_shafts(result.pattern, result.shafts_needed)
+  claim settings.sides().need(result.pattern, result.selvedge_shafts)
   claim result.draft.groups_alike_ends(result.pattern)
   claim (result.shortage is not none)
-    == (settings.loom is some(loom) and loom < result.shafts_needed)
-  claim result.fits_loom() == (result.shortage is none or settings.accepts_merges)
+    == (settings.loom is some(loom) and result.selvedge_shafts <= loom < result.shafts_needed)
+  claim result.fits_loom()
+    == if result.shortage is none {
+      not (settings.loom is some(loom) and loom < result.shafts_needed)
+    } else {
+      settings.accepts_merges
+    }
 
   // The draft has no spare shafts, and there's a merge for just each shaft that the loom lacks.
   claim if result.shortage is none or not settings.accepts_merges {
@@ -83,26 +108,54 @@ pub fn make(take drawn: Pattern, settings: Settings) -> Plan {
 
   // Rule 4. The loose threads are those of what the draft weaves, which is all made of its repeat.
   claim result.has_tally()
-  claim result.repeat.rebuilds_cloth(result.pattern, selvedges.empty, result.draft) by {
+  claim result.repeat.rebuilds_cloth(result.pattern, settings.sides(), result.draft) by {
     repeat.cloth_repeats_too(
-      result.pattern, result.draft, selvedges.empty, settings.edges, result.repeat,
+      result.pattern,
+      result.draft,
+      settings.sides(),
+      settings.edges,
+      result.repeat,
     )
   }
 
   // Rule 5. The repeat rebuilds the pattern, and no smaller one does.
-  claim result.repeat.is_smallest(result.pattern, selvedges.empty, settings.edges)
+  claim result.repeat.is_smallest(result.pattern, settings.sides(), settings.edges)
+
+  // Rule 7. No merge moves a selvedge end, and the harm would be for one not to be woven as drawn.
+  claim every end in 0..result.pattern.width {
+    if settings.sides().hold(end, result.pattern.width) and result.shortage is some(shortage) {
+      every merge in shortage.merges { merge.from != result.draft.threading[end] }
+    }
+  }
+
+  claim every end in 0..result.pattern.width {
+    if settings.sides().hold(end, result.pattern.width) {
+      result.pattern.are_alike(end, result.draft.source(end))
+    }
+  }
 
   exact = Draft.of(drawn)
-  smallest = repeat.smallest(drawn, exact, selvedges.empty, settings.edges)
+  smallest = repeat.smallest(drawn, exact, settings.sides(), settings.edges)
   shafts_needed = exact.shaft_count()
-  (chosen, loose, shortage) = if settings.loom is some(loom) and loom < shafts_needed {
-    with_merges(drawn, merges.propose(drawn, exact, loom), smallest, settings)
+  pinned = settings.sides().shafts(exact)
+  (chosen, loose, shortage) = if settings.loom is some(loom)
+      and pinned.size <= loom < shafts_needed {
+    with_merges(drawn, merges.propose(drawn, exact, loom, pinned), smallest, settings)
   } else {
-    tally = floats.tally(Cloth { drawn, draft: exact, repeat: smallest }, settings.max_float)
+    tally = floats.tally(settings.cloth(drawn, exact, smallest), settings.max_float)
     (exact, tally, none)
   }
 
-  Plan { settings, pattern: drawn, repeat: smallest, shafts_needed, shortage, draft: chosen, loose }
+  Plan {
+    settings,
+    pattern: drawn,
+    repeat: smallest,
+    shafts_needed,
+    selvedge_shafts: pinned.size,
+    shortage,
+    draft: chosen,
+    loose,
+  }
 }
 
 spec fn draft_to_print(proposal: Proposal, settings: Settings) -> Draft {
@@ -110,7 +163,7 @@ spec fn draft_to_print(proposal: Proposal, settings: Settings) -> Draft {
 }
 
 spec fn loose_count(drawn: Pattern, woven: Draft, tile: Repeat, settings: Settings) -> Int {
-  Cloth { drawn, draft: woven, repeat: tile }.loose_floats(settings.max_float).size
+  settings.cloth(drawn, woven, tile).loose_floats(settings.max_float).size
 }
 
 spec fn Shortage.describes(self, proposal: Proposal) -> Bool {
@@ -124,9 +177,9 @@ fn with_merges(
   smallest: Repeat,
   settings: Settings,
 ) -> (Draft, Tally, Shortage?) {
-  proved require Cloth { drawn, draft: proposal.exact, repeat: smallest }.is_valid(),
+  proved require settings.cloth(drawn, proposal.exact, smallest).is_valid(),
     proposal.merged.is_for(drawn)
-  claim result.1.is_of(Cloth { drawn, draft: result.0, repeat: smallest })
+  claim result.1.is_of(settings.cloth(drawn, result.0, smallest))
     and result.1.limit == settings.max_float
   claim result.2 is some(shortage)
     and shortage.loose_threads == loose_count(drawn, (old proposal).merged, smallest, settings)
@@ -137,10 +190,10 @@ fn with_merges(
   Proposal { exact, merges: proposed, merged } = take proposal
 
   // A merge treats every repeat alike, so the merged cloth still has the pattern's repeat.
-  loose = floats.tally(Cloth { drawn, draft: merged, repeat: smallest }, settings.max_float)
+  loose = floats.tally(settings.cloth(drawn, merged, smallest), settings.max_float)
   shortage = Shortage { merges: proposed, changed_crossings, loose_threads: loose.total }
   if settings.accepts_merges { return (merged, loose, shortage) }
 
-  tally = floats.tally(Cloth { drawn, draft: exact, repeat: smallest }, settings.max_float)
+  tally = floats.tally(settings.cloth(drawn, exact, smallest), settings.max_float)
   (exact, tally, shortage)
 }

@@ -4,7 +4,7 @@ import ./floats { Float }
 import ./lifts
 import ./merges { Merge }
 import ./pattern { Pattern }
-import ./plan { Plan, Shortage }
+import ./plan { Plan, Settings, Shortage }
 
 pub fn write<E>(plan: Plan, add: fn([u8]) fails E) {
   proved require plan.has_tally()
@@ -13,12 +13,21 @@ pub fn write<E>(plan: Plan, add: fn([u8]) fails E) {
 
   var out = List<u8>(), sent: Sent = proof_only([])
   out.extend("pattern: {dimensions(plan.pattern.width, plan.pattern.height)}\n")
+  if plan.settings.selvedges is some(sides) {
+    out.extend("selvedges: {counted(sides.left, "end")} on the left, ")
+    out.extend("{counted(sides.right, "end")} on the right\n")
+  }
+
   out.extend("repeat: {dimensions(plan.repeat.ends, plan.repeat.rows)}\n")
   out.extend("shafts: {plan.shafts_needed} needed")
   if plan.settings.loom is some(loom) { out.extend(", and the loom has {loom}") }
   out.push('\n')
+  if plan.selvedges_overfill_loom() {
+    out.extend("merges: none possible, since the selvedges need {plan.selvedge_shafts} shafts\n")
+  }
+
   if plan.shortage is some(shortage) {
-    describe_shortage(edit out, shortage, plan.settings.accepts_merges)
+    describe_shortage(edit out, shortage, plan.settings)
     for merge in shortage.merges {
       describe_merge(edit out, merge)
       send_full_pieces(edit out, edit sent, add)
@@ -26,7 +35,7 @@ pub fn write<E>(plan: Plan, add: fn([u8]) fails E) {
   }
 
   limit = plan.settings.max_float
-  out.extend("loose threads: {plan.loose.total} longer than {limit} in each repeat\n")
+  out.extend("loose threads: {plan.loose.total} longer than {limit} {scope(plan.settings)}\n")
   _ = floats.each_loose(plan.cloth(), plan.loose, float => {
     describe_float(edit out, float)
     send_full_pieces(edit out, edit sent, add)
@@ -133,11 +142,16 @@ fn counted(n: Int, noun: Str) -> Text {
 
 fn dimensions(ends: Int, rows: Int) -> Text { "{counted(ends, "end")}, {counted(rows, "row")}" }
 
-fn describe_shortage(edit out: List<u8>, shortage: Shortage, are_accepted: Bool) {
-  status = if are_accepted { "accepted" } else { "proposed" }
+// Where the loose threads are counted.
+fn scope(settings: Settings) -> Str {
+  if settings.selvedges is none { "in each repeat" } else { "in each repeat and the selvedges" }
+}
+
+fn describe_shortage(edit out: List<u8>, shortage: Shortage, settings: Settings) {
+  status = if settings.accepts_merges { "accepted" } else { "proposed" }
   out.extend("merges: {shortage.merges.size} {status}, ")
   out.extend("changing {counted(shortage.changed_crossings, "crossing")} ")
-  out.extend("and leaving {counted(shortage.loose_threads, "loose thread")} in each repeat\n")
+  out.extend("and leaving {counted(shortage.loose_threads, "loose thread")} {scope(settings)}\n")
 }
 
 fn describe_merge(edit out: List<u8>, merge: Merge) {

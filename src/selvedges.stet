@@ -1,6 +1,7 @@
 // A towel's selvedges are a few ends at each side that bind the weft. The ends between are its
 // body.
 import ./draft { Draft }
+import ./pattern { Pattern }
 
 // How many ends each selvedge has.
 pub data Selvedges { left: Size, right: Size }
@@ -8,11 +9,11 @@ pub data Selvedges { left: Size, right: Size }
 // With these, the body is the whole pattern.
 pub const empty = Selvedges { left: 0, right: 0 }
 
-Selvedges is Shown {
+pub Selvedges is Shown {
   fn text(self) -> Text { "{@left},{@right}" }
 }
 
-Selvedges is FromText {
+pub Selvedges is FromText {
   misfit = "must be N or L,R, which are numbers of ends"
 
   fn read(text: Str) -> Selvedges? {
@@ -28,6 +29,25 @@ pub fn Selvedges.leave_a_body(self, width: Size) -> Bool { @left + @right < widt
 // Whether this is a selvedge end, in a pattern of this width.
 pub spec fn Selvedges.hold(self, end: Int, width: Int) -> Bool {
   end < @left or end >= width - @right
+}
+
+// Whether the selvedge ends have just this many different columns, which each need a shaft.
+pub spec fn Selvedges.need(self, drawn: Pattern, shafts: Int) -> Bool {
+  any models: List<Size> { models.size == shafts and @have_columns_of(drawn, models) }
+}
+
+// Whether these are selvedge ends that all differ, and every selvedge end is like one of them.
+spec fn Selvedges.have_columns_of(self, drawn: Pattern, models: [Size]) -> Bool {
+  (every a, model in models {
+    model < drawn.width
+      and @hold(model, drawn.width)
+      and every b in 0..a { not drawn.are_alike(model, models[b]) }
+  })
+    and every end in 0..drawn.width {
+      if @hold(end, drawn.width) {
+        any model in models { drawn.are_alike(end, model) }
+      }
+    }
 }
 
 // Returns the shafts that hold a selvedge end.
