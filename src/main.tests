@@ -3,7 +3,8 @@ import sim
 import tasks
 import server/scenarios { CommandResult, run_command, start_command, write_file }
 import ./floats { Float }
-import ./plain { plain_loose, plain_repeat, tiled }
+import ./plain { plain_loose, plain_repeat, plain_towel_loose, rebuilt, tiled }
+import ./repeat { Repeat }
 import ./samples { Cells, columns_of, drawn, few_shaft_cells, picture, plain_distance }
 
 const point_twill = "##...#\n.##.##\n..###.\n#..#..\n"
@@ -465,16 +466,27 @@ fn shaft_of(end: List<Bool>, shafts: Cells) -> Int {
   shafts.find(end) else panic("it has no shaft")
 }
 
+fn plain_listed(ends: Cells, repeat: Repeat, settings: plan.Settings) -> List<Float> {
+  sides = settings.selvedges else return plain_loose(columns_of(ends), repeat, settings.max_float)
+  plain_towel_loose(columns_of(ends), repeat, settings.max_float, sides)
+}
+
 // The whole report. The spec leaves the choice of merges open, so that's taken from `proposal`,
 // which is a report whose merges weren't accepted.
 fn plain_report(cells: Cells, settings: plan.Settings, proposal: Str) -> Text {
   ends = columns_of(cells)
   different = Set.of(ends).keys()
   loom = settings.loom else different.size
+  sides = settings.selvedges else Selvedges { left: 0, right: 0 }
+  in_selvedges = Set.of(ends[..sides.left].list() + ends.last_items(sides.right))
+  can_merge = in_selvedges.size <= loom
   proposed_threading = fields(proposal, "threading:")[0]
-  kept = different.filter(column => number(proposed_threading[shaft_of(column, ends)]) <= loom)
+  kept = different.filter(
+    column => not can_merge or number(proposed_threading[shaft_of(column, ends)]) <= loom
+  )
   dropped = different.filter(column => not kept.has(column))
-  expect kept.size == min(loom, different.size)
+  expect not can_merge or kept.size == min(loom, different.size)
+  expect in_selvedges.all(column => kept.has(column))
 
   var merged = copy ends, merge_lines = ""
   for i, column in dropped {
@@ -489,26 +501,57 @@ fn plain_report(cells: Cells, settings: plan.Settings, proposal: Str) -> Text {
     merged = merged.map(end => if end == column { kept[home] } else { end })
   }
 
-  repeat = plain_repeat(cells, settings.edges)
+  repeat = plain_repeat(cells, settings.edges, sides)
+  scope = if settings.selvedges is none {
+    "in each repeat"
+  } else {
+    "in each repeat and the selvedges"
+  }
+
   var report = "pattern: {plural(ends.size, "end")}, {plural(cells.size, "row")}\n"
+  if settings.selvedges is not none {
+    report.add(
+      "selvedges: {plural(sides.left, "end")} on the left, {plural(sides.right, "end")} on the right\n"
+    )
+  }
+
   report.add("repeat: {plural(repeat.ends, "end")}, {plural(repeat.rows, "row")}\n")
   report.add("shafts: {different.size} needed")
   report.add(if settings.loom is none { "\n" } else { ", and the loom has {loom}\n" })
+  if not can_merge {
+    report.add("merges: none possible, since the selvedges need {in_selvedges.size} shafts\n")
+  }
+
   if not dropped.is_empty() {
     changed = plural(plain_distance(merged.flatten(), ends.flatten()), "crossing")
-    left = plural(plain_loose(columns_of(merged), repeat, settings.max_float).size, "loose thread")
+    left = plural(plain_listed(merged, repeat, settings).size, "loose thread")
     status = if settings.accepts_merges { "accepted" } else { "proposed" }
-    report.add(
-      "merges: {dropped.size} {status}, changing {changed} and leaving {left} in each repeat\n"
-    )
+    report.add("merges: {dropped.size} {status}, changing {changed} and leaving {left} {scope}\n")
     report.add(merge_lines)
   }
 
   (woven, shafts) = if settings.accepts_merges { (merged, kept) } else { (ends, kept + dropped) }
-  loose = plain_loose(columns_of(woven), repeat, settings.max_float)
-  report.add("loose threads: {loose.size} longer than {settings.max_float} in each repeat\n")
+  loose = plain_listed(woven, repeat, settings)
+  report.add("loose threads: {loose.size} longer than {settings.max_float} {scope}\n")
   for float in loose { report.add(plain_float_line(float)) }
   report + plain_draft_lines(woven, shafts)
+}
+
+fn check_report(cells: Cells, settings: plan.Settings) {
+  var options = "--max-float {settings.max_float}"
+  if settings.loom is some(shafts) { options.add(" --shafts {shafts}") }
+  if settings.edges is :cropped { options.add(" --cropped") }
+  if settings.selvedges is some(sides) { options.add(" --selvedge {sides.left},{sides.right}") }
+  proposal = run_command(options, input: drawn(cells))
+  run = if settings.accepts_merges {
+    run_command("{options} --accept-merges", input: drawn(cells))
+  } else {
+    proposal
+  }
+
+  expect run.stdout == plain_report(cells, settings, proposal.stdout)
+  is_short = run.stdout.contains(" proposed, ") or run.stdout.contains("merges: none possible")
+  expect run.exit_code == u8(Int(is_short))
 }
 
 type Few = Int where 1 <= it <= 6
@@ -531,20 +574,38 @@ test "the whole report is what a plain version prints" (
     selvedges: none,
   }
 
-  var options = "--max-float {max_float}"
-  if loom is some(shafts) { options.add(" --shafts {shafts}") }
-  if cropped { options.add(" --cropped") }
-  with_tool(() => {
-    proposal = run_command(options, input: drawn(cells))
-    run = if settings.accepts_merges {
-      run_command("{options} --accept-merges", input: drawn(cells))
-    } else {
-      proposal
-    }
+  with_tool(() => check_report(cells, settings))
+}
 
-    expect run.stdout == plain_report(cells, settings, proposal.stdout)
-    expect run.exit_code == u8(Int(run.stdout.contains(" proposed, ")))
-  })
+type SelvedgeEnds = Int where 0 <= it <= 3
+
+test "a towel's whole report is what a plain version prints" (
+  tile: (Few, Side),
+  size: (Side, Side),
+  selvedge: (SelvedgeEnds, SelvedgeEnds),
+  loom: Few?,
+  max_float: Few,
+  accepts: Bool,
+  cropped: Bool,
+  seed: u16,
+) with scenarios {
+  sides = Selvedges { left: selvedge.0, right: selvedge.1 }
+  body = if cropped { size.0 } else { size.0.round_up(tile.0) }
+  cells = rebuilt(
+    few_shaft_cells(sides.left + body + sides.right, size.1, 9, seed),
+    sides,
+    tile.0,
+    tile.1,
+  )
+  settings = plan.Settings {
+    loom: loom.map(shafts => merges.ShaftCount(shafts)),
+    accepts_merges: accepts and loom is not none,
+    edges: if cropped { :cropped } else { :whole },
+    max_float,
+    selvedges: sides,
+  }
+
+  with_tool(() => check_report(cells, settings))
 }
 
 test "a lift word can have more than 64 shafts" with scenarios {

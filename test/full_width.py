@@ -32,8 +32,11 @@ def save_picture(name, width, rows):
         file.writelines(row.to_bytes(width // 8, "big") for row in rows)
 
 
-def changed_crossings(report, rows):
-    """Weaves the report's draft, and compares it with rows whose first end is the highest bit."""
+def changed_crossings(report, rows, among=-1):
+    """Weaves the report's draft, and compares it with rows whose first end is the highest bit.
+
+    `among` has a bit for each end to compare.
+    """
     threading = re.search(r"^threading: (.*)", report, re.M)[1].split()
     ends_on = {}
     for bit, shaft in enumerate(reversed(threading)):
@@ -42,7 +45,7 @@ def changed_crossings(report, rows):
     lifts = [int(word, 16) for word in re.findall(r"^lift \d+: (.*)", report, re.M)]
     assert len(lifts) == len(rows)
     woven = (sum(ends for shaft, ends in ends_on.items() if lift >> shaft & 1) for lift in lifts)
-    return sum(bin(row ^ woven_row).count("1") for row, woven_row in zip(rows, woven))
+    return sum(bin((row ^ woven_row) & among).count("1") for row, woven_row in zip(rows, woven))
 
 
 def stated_changes(report):
@@ -72,6 +75,23 @@ def loose_lines(name, other, face, threads, limit):
                 side = "face" if found[0][0] == face else "back"
                 edge = ", across the edge" if start + length > size else ""
                 yield f"{name} {number}: {length} long on the {side} from {other} {start + 1}{edge}"
+
+
+def towel_lines(weft, left, right, repeat, limit):
+    """The weft's lines for a towel's rows of 0s and 1s, none of which stays on one side."""
+    for number, cells in enumerate(weft, 1):
+        runs = re.finditer("0{%d,}|1{%d,}" % (limit + 1, limit + 1), cells)
+        spans = [found.span() for found in runs]
+        in_body = {(start, stop) for start, stop in spans if left <= start and stop <= len(cells) - right}
+        for start, stop in spans:
+            if (start, stop) not in in_body:
+                where = ", at the selvedge"
+            elif (start - repeat, stop - repeat) in in_body:
+                continue
+            else:
+                where = ", across the edge" if (start - left) // repeat < (stop - 1 - left) // repeat else ""
+            side = "face" if cells[start] == "0" else "back"
+            yield f"loose weft, row {number}: {stop - start} long on the {side} from end {start + 1}{where}"
 
 
 def twill(width, height):
@@ -144,9 +164,32 @@ loose = [
 assert re.findall(r"^loose w.*", report, re.M) == loose
 assert f"loose threads: {len(loose)} longer than 7 " in report
 
+# A towel with plain selvedges, whose body is a design on 24 of its ends that's set 340 times.
+design = [f"{random.getrandbits(24):024b}" for _ in range(200)]
+weft = [edge + cells * 340 + edge for edge, cells in zip(["01" * 8, "10" * 8] * 100, design)]
+rows = [int(cells, 2) for cells in weft] * 10
+save_picture("towel.pbm", 8192, rows)
+report = run("towel.pbm", "--selvedge", "16", "--max-float", "3")
+assert "repeat: 24 ends, 200 rows\nshafts: 26 needed" in report
+assert changed_crossings(report, rows) == 0
+warp = ["".join(column) for column in zip(*weft)]
+loose = [*loose_lines("loose warp, end", "row", "1", warp[:40], 3), *towel_lines(weft, 16, 16, 24, 3)]
+assert re.findall(r"^loose w.*", report, re.M) == loose
+assert f"loose threads: {len(loose)} longer than 3 in each repeat and the selvedges" in report
+
+# The selvedges' shafts have the fewest ends, so they're the first to go unless they're named.
+selvedges = int("1" * 16 + "0" * 8160 + "1" * 16, 2)
+assert changed_crossings(run("towel.pbm", "--shafts", "24", "--accept-merges"), rows, selvedges) > 0
+report = run("towel.pbm", "--selvedge", "16", "--shafts", "24", "--accept-merges")
+assert changed_crossings(report, rows, selvedges) == 0
+assert changed_crossings(report, rows) == stated_changes(report)
+
 # Far larger than a loom, and with every column different.
 rows = [random.getrandbits(16384) for _ in range(16384)]
 save_picture("noise.pbm", 16384, rows)
 report = run("noise.pbm", "--shafts", "24", "--accept-merges", "--max-float", "30")
 assert "shafts: 16384 needed" in report and "merges: 16360 accepted" in report
+assert changed_crossings(report, rows) == stated_changes(report)
+report = run("noise.pbm", "--selvedge", "8", "--shafts", "24", "--accept-merges", "--max-float", "30")
+assert changed_crossings(report, rows, int("1" * 8 + "0" * 16368 + "1" * 8, 2)) == 0
 assert changed_crossings(report, rows) == stated_changes(report)
