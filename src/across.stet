@@ -1,13 +1,97 @@
 // Measures a weft thread straight across a towel, from its first end to its last.
 import ./pattern { Dimension }
-import ./runs { Limit, Reach, Run, long_runs }
+import ./runs { Limit, Reach, Run, cell_at, is_long_run, long_runs }
 import ./selvedges { Selvedges }
+
+part proofs/across
 
 // A towel's ends are its selvedges, and between them a body that repeats every `repeat_ends`.
 pub data Layout { width: Dimension, sides: Selvedges, repeat_ends: Dimension }
 
 // A thread stays on one side for `length` ends.
-data Stretch { start: Size, length: Int }
+data Stretch { start: Size, length: Size }
+
+// Whether the row really stays on one side from `start`, for just this length.
+spec fn is_stretch(row: [Bool], start: Int, length: Int) -> Bool {
+  0 <= start < start + length <= row.size
+    and (start == 0 or row[start - 1] != row[start])
+    and (every end in start..start + length { row[end] == row[start] })
+    and (start + length == row.size or row[start + length] != row[start])
+}
+
+// Whether a stretch lies wholly in the body, as does another as long that's one repeat to its left.
+spec fn Layout.is_copy(self, row: [Bool], start: Int, length: Int) -> Bool {
+  @sides.left <= start - @repeat_ends
+    and start + length <= @width - @sides.right
+    and is_stretch(row, start - @repeat_ends, length)
+}
+
+// Whether the row has this run, it's loose and no copy, and it says truly where it lies.
+spec fn Layout.is_to_list(self, row: [Bool], limit: Int, run: Run) -> Bool {
+  match run.reach {
+    :endless => run.start == 0 and is_stretch(row, 0, row.size)
+    :inside(length) | :across_edge(length) | :at_selvedge(length) => {
+      (first, last) = (run.start, run.start + length - 1)
+      limit < length < row.size
+        and is_stretch(row, first, length)
+        and not @is_copy(row, first, length)
+        and if @sides.hold(first, @width) or @sides.hold(last, @width) {
+          run.reach is :at_selvedge(_)
+        } else if (first - @sides.left) / @repeat_ends < (last - @sides.left) / @repeat_ends {
+          run.reach is :across_edge(_)
+        } else {
+          run.reach is :inside(_)
+        }
+    }
+  }
+}
+
+// Just those runs are listed, once each.
+pub proof fn listed_runs_are_right(layout: Layout, row: [Bool], limit: Limit) {
+  listed = layout.listed_runs(row, limit)
+
+  require row.size == layout.width
+
+  claim every run: Run { listed.has(run) == layout.is_to_list(row, limit, run) } by {
+    listed_if_due(layout, row, limit, run)
+  }
+
+  claim every i in 1..listed.size { listed[i - 1].start < listed[i].start } by {
+    listed_in_order(layout, row, limit, layout.width)
+  }
+}
+
+pub spec fn Layout.repeats_along(self, row: [Bool]) -> Bool {
+  row.size == @width and every end in @sides.left + @repeat_ends..@width - @sides.right {
+    row[end] == row[end - @repeat_ends]
+  }
+}
+
+// The harm would be for a loose thread to go unseen. If it isn't listed, one that's just as long
+// and on the same side is, a whole number of repeats to its left.
+pub proof fn no_loose_thread_is_lost(
+  layout: Layout,
+  row: [Bool],
+  limit: Limit,
+  start: Size,
+  length: Int,
+) {
+  require layout.repeats_along(row), limit < length < row.size, is_stretch(row, start, length)
+  decreases start
+  claim any run in layout.listed_runs(row, limit) {
+    (run.reach is :inside(listed) | :across_edge(listed) | :at_selvedge(listed)
+        and listed == length)
+      and run.start <= start
+      and (start - run.start) % layout.repeat_ends == 0
+      and row[run.start] == row[start]
+  }
+
+  if layout.is_copy(row, start, length) {
+    no_loose_thread_is_lost(layout, row, limit, start - layout.repeat_ends, length)
+  } else {
+    listed_if_due(layout, row, limit, Run { start, reach: layout.reach(Stretch { start, length }) })
+  }
+}
 
 // The runs to list for a row, in order of their starts.
 pub spec fn Layout.listed_runs(self, row: [Bool], limit: Int) -> [Run] {
@@ -16,54 +100,46 @@ pub spec fn Layout.listed_runs(self, row: [Bool], limit: Int) -> [Run] {
   @listed_before(row, limit, @width)
 }
 
-spec fn Layout.listed_before(self, row: [Bool], limit: Int, end: Size) -> [Run] {
-  if end == 0 { return [] }
-  stretch = Stretch { start: end - 1, length: length_from(row, end - 1, @width) }
-  @listed_before(row, limit, end - 1)
-    + if stretch.length > limit and stretch.is_in(row) and not @is_copy(row, stretch) {
-      [Run { start: stretch.start, reach: @reach(stretch) }]
-    } else {
-      []
-    }
-}
-
-// How many of a row's ends it stays on one side for, from this one on.
-spec fn length_from(row: [Bool], start: Size, width: Size) -> Size {
-  decreases width - start
-  claim result <= max(width - start, 0)
-
-  if start >= width { return 0 }
-  if row.get(start + 1) == row.get(start) { 1 + length_from(row, start + 1, width) } else { 1 }
-}
-
-// Whether the row really has this stretch, at just this length.
-spec fn Stretch.is_in(self, row: [Bool]) -> Bool {
-  @start < @start + @length <= row.size
-    and row.get(@start - 1) != row[@start]
-    and (every end in @start..@start + @length { row[end] == row[@start] })
-    and row.get(@start + @length) != row[@start]
-}
-
-// Whether it lies wholly in the body, and so does another as long that starts a repeat to its left.
-spec fn Layout.is_copy(self, row: [Bool], stretch: Stretch) -> Bool {
-  @sides.left + @repeat_ends <= stretch.start
-    and stretch.start + stretch.length <= @width - @sides.right
-    and Stretch { ..stretch, start: stretch.start - @repeat_ends }.is_in(row)
-}
-
 // Returns the runs to list for a row, from the long runs of a ring that's made of all its cells.
-pub fn Layout.to_list(self, ring_runs: [Run], limit: Limit) -> List<Run> {
+pub fn Layout.to_list(
+  self,
+  ring_runs: [Run],
+  limit: Limit,
+  row: ProofOnly<List<Bool>>,
+) -> List<Run> {
+  proved require row.size == @width, ring_runs == long_runs(row, limit)
+  claim result == @listed_runs(row, limit)
+
+  proof endless_if_unchanging(self, row, limit)
   if ring_runs.first() is some(first) and first.reach is :endless { return [first] }
 
   stretches = @cut_open(ring_runs, limit)
+  proof cut_finds_long_stretches(row, limit, stretches)
+  proof none_listed_between(self, row, limit, stretches, 0)
   var listed = List<Run>(), earlier: Size = 0
-  for stretch in stretches {
+  for i, stretch in stretches {
+    invariant listed == @listed_before(row, limit, start_of(stretches, i, @width))
+    invariant earlier <= i and every passed in 0..earlier {
+      stretches[passed].start < start_of(stretches, i, @width) - @repeat_ends
+    }
+
     original = stretch.start - @repeat_ends
-    while stretches[earlier].start < original { earlier += 1 }
+    while stretches[earlier].start < original {
+      invariant earlier <= i and every passed in 0..earlier { stretches[passed].start < original }
+
+      earlier += 1
+    }
+
     is_copy = stretches[earlier].start == original
       and stretches[earlier].length == stretch.length
       and @is_in_body(stretches[earlier])
       and @is_in_body(stretch)
+    prove is_copy == @is_copy(row, stretch.start, stretch.length) by {
+      found_at_start(row, limit, stretches, earlier, original, stretch.length)
+    }
+
+    proof none_listed_between(self, row, limit, stretches, i + 1)
+    proof listed_at(self, row, limit, stretches, i)
     if not is_copy {
       listed.push(Run { start: stretch.start, reach: @reach(stretch) })
     }
@@ -74,6 +150,8 @@ pub fn Layout.to_list(self, ring_runs: [Run], limit: Limit) -> List<Run> {
 
 // Only a ring's last run can go round its edge. In a row that's two stretches, which may be short.
 fn Layout.cut_open(self, ring_runs: [Run], limit: Limit) -> List<Stretch> {
+  claim result == head_of(ring_runs, @width, limit) + clipped(ring_runs, @width, limit)
+
   var stretches = List<Stretch>()
   stretches.reserve(ring_runs.size + 1)
   if ring_runs.last() is some(last) {
@@ -81,7 +159,10 @@ fn Layout.cut_open(self, ring_runs: [Run], limit: Limit) -> List<Stretch> {
     if overhang > limit { stretches.push(Stretch { start: 0, length: overhang }) }
   }
 
-  for run in ring_runs {
+  for i, run in ring_runs {
+    invariant stretches
+      == head_of(ring_runs, @width, limit) + clipped(ring_runs[..i], @width, limit)
+
     length = min(length_of(run), @width - run.start)
     if length > limit { stretches.push(Stretch { start: run.start, length }) }
   }
@@ -90,6 +171,8 @@ fn Layout.cut_open(self, ring_runs: [Run], limit: Limit) -> List<Stretch> {
 }
 
 fn length_of(run: Run) -> Int {
+  claim result == span(run)
+
   match run.reach {
     :inside(length) | :across_edge(length) | :at_selvedge(length) => length
     :endless => panic("an endless run is its ring's only one")

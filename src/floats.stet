@@ -165,7 +165,7 @@ fn Cloth.tally_band(self, band: Size, sources: [Size], limit: Limit) -> BandTall
 inline fn Cloth.search_row(self, cells: [u64], edit finder: Finder, row: ProofOnly<Int>) {
   proved require finder.period == @row_size(), ring_of(cells, finder.period) == @thread(:weft, row)
   claim finder.period == old finder.period and finder.limit == old finder.limit
-  claim finder.found == @runs_on(:weft, row, finder.limit)
+  claim finder.found == @runs_on(:weft, row, finder.limit) and finder.starts_in_range()
 
   if @selvedges is some(sides) {
     finder.search_across(cells, @layout(sides))
@@ -282,6 +282,7 @@ fn each_on_thread<E>(
   visit: fn(Float) fails E,
   edit visited: Visited,
 ) {
+  proved require finder.starts_in_range()
   claim if succeeds {
     visited
       == old visited + floats_of(direction, thread, ring_of(cells, finder.period), finder.found)
@@ -301,6 +302,7 @@ fn add_floats(
   finder: Finder,
 ) {
   spec ring = ring_of(cells, finder.period)
+  proved require finder.starts_in_range()
   claim floats == old floats + floats_of(direction, thread, ring, finder.found)
 
   for i, run in finder.found {

@@ -138,6 +138,7 @@ pub fn make(take drawn: Pattern, settings: Settings) -> Plan {
   smallest = repeat.smallest(drawn, exact, settings.sides(), settings.edges)
   shafts_needed = exact.shaft_count()
   pinned = settings.sides().shafts(exact)
+  proof selvedges.need_their_shafts(settings.sides(), drawn, exact, pinned)
   (chosen, loose, shortage) = if settings.loom is some(loom)
       and pinned.size <= loom < shafts_needed {
     with_merges(drawn, merges.propose(drawn, exact, loom, pinned), smallest, settings)

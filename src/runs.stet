@@ -77,9 +77,12 @@ pub type Finder {
   // read a vector past that.
   starts: List<u64>,
 }
-  claim every run in @found { run.start < @period }
   claim @starts.size == 2 * words_for(@period) + lanes
   claim every at in words_for(@period)..@starts.size { @starts[at] == 0 }
+
+pub spec fn Finder.starts_in_range(self) -> Bool {
+  every run in @found { run.start < @period }
+}
 
 pub fn Finder.new(period: Dimension, limit: Limit) -> Finder {
   Finder { period, limit, starts: List.filled(2 * words_for(period) + lanes, u64(0)) }
@@ -89,6 +92,7 @@ pub fn Finder.new(period: Dimension, limit: Limit) -> Finder {
 pub simd fn Finder.search(edit self, cells: [u64]) {
   claim @period == old @period and @limit == old @limit
   claim @found == long_runs(ring_of(cells, @period), @limit)
+  claim @starts_in_range() by { long_runs_are_right(ring_of(cells, @period), @limit) }
 
   simd512.enable()
   period = @period
@@ -116,9 +120,12 @@ pub fn Finder.search_across(edit self, cells: [u64], layout: Layout) {
   require layout.width == @period
   claim @period == old @period and @limit == old @limit
   claim @found == layout.listed_runs(ring_of(cells, @period), @limit)
+  claim @starts_in_range() by {
+    across.listed_runs_are_right(layout, ring_of(cells, @period), @limit)
+  }
 
   @search(cells)
-  @found = layout.to_list(@found, @limit)
+  @found = layout.to_list(@found, @limit, proof_only(ring_of(cells, @period)))
 }
 
 inline fn add_long_runs(

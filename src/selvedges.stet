@@ -36,13 +36,14 @@ pub spec fn Selvedges.need(self, drawn: Pattern, shafts: Int) -> Bool {
   any models: List<Size> { models.size == shafts and @have_columns_of(drawn, models) }
 }
 
-// Whether these are selvedge ends that all differ, and every selvedge end is like one of them.
+// Whether these ends all differ, and have just the columns that the selvedge ends have.
 spec fn Selvedges.have_columns_of(self, drawn: Pattern, models: [Size]) -> Bool {
   (every a, model in models {
-    model < drawn.width
-      and @hold(model, drawn.width)
-      and every b in 0..a { not drawn.are_alike(model, models[b]) }
+    every b in 0..a { not drawn.are_alike(model, models[b]) }
   })
+    and (every model in models {
+      any end in 0..drawn.width { @hold(end, drawn.width) and drawn.are_alike(end, model) }
+    })
     and every end in 0..drawn.width {
       if @hold(end, drawn.width) {
         any model in models { drawn.are_alike(end, model) }
@@ -50,8 +51,33 @@ spec fn Selvedges.have_columns_of(self, drawn: Pattern, models: [Size]) -> Bool 
     }
 }
 
-// Returns the shafts that hold a selvedge end.
+// Whether these are the shafts that hold a selvedge end, once each.
+pub spec fn Selvedges.are_on(self, draft: Draft, shafts: [Size]) -> Bool {
+  (every a, shaft in shafts {
+    every b in 0..a { shafts[b] != shaft }
+  })
+    and (every shaft in shafts {
+      any end, on in draft.threading { on == shaft and @hold(end, draft.threading.size) }
+    })
+    and every end, shaft in draft.threading {
+      if @hold(end, draft.threading.size) { shafts.has(shaft) }
+    }
+}
+
 pub fn Selvedges.shafts(self, draft: Draft) -> List<Size> {
+  claim @are_on(draft, result)
+
   threading = draft.threading
   Set.of(threading[..@left].list() + threading[threading.size - @right..]).keys()
+}
+
+// An exact draft has a shaft for each different column.
+pub proof fn need_their_shafts(sides: Selvedges, drawn: Pattern, draft: Draft, shafts: List<Size>) {
+  require draft.weaves(drawn), draft.wastes_no_shaft(drawn), sides.are_on(draft, shafts)
+  claim sides.need(drawn, shafts.size)
+
+  prove every shaft in shafts { shaft < draft.models.size }
+
+  models = shafts.map(shaft => draft.models.get(shaft) else 0)
+  prove sides.have_columns_of(drawn, models)
 }

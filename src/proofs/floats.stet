@@ -66,3 +66,10 @@ proof fn weft_adds_up(cloth: Cloth, in_band: [BandTally], bands: Size, limit: In
     threads_join(cloth, :weft, 64 * bands - 64, min(64 * bands, cloth.repeat.rows), limit)
   }
 }
+
+// So `across.no_loose_thread_is_lost` applies to every row of a plan's cloth.
+pub proof fn body_repeats_along(cloth: Cloth, sides: Selvedges, row: Size) {
+  require cloth.is_valid(), cloth.selvedges == sides, row < cloth.repeat.rows
+  require cloth.repeat.rebuilds_cloth(cloth.drawn, sides, cloth.draft)
+  claim cloth.layout(sides).repeats_along(cloth.thread(:weft, row))
+}
