@@ -86,6 +86,7 @@ pub proof fn no_loose_thread_is_lost(
       and row[run.start] == row[start]
   }
 
+  // Going left from copy to copy ends at a thread that isn't one, and that's listed.
   if layout.is_copy(row, start, length) {
     no_loose_thread_is_lost(layout, row, limit, start - layout.repeat_ends, length)
   } else {
@@ -124,11 +125,7 @@ pub fn Layout.to_list(
     }
 
     original = stretch.start - @repeat_ends
-    while stretches[earlier].start < original {
-      invariant earlier <= i and every passed in 0..earlier { stretches[passed].start < original }
-
-      earlier += 1
-    }
+    while stretches[earlier].start < original { earlier += 1 }
 
     is_copy = stretches[earlier].start == original
       and stretches[earlier].length == stretch.length
@@ -159,10 +156,7 @@ fn Layout.cut_open(self, ring_runs: [Run], limit: Limit) -> List<Stretch> {
     if overhang > limit { stretches.push(Stretch { start: 0, length: overhang }) }
   }
 
-  for i, run in ring_runs {
-    invariant stretches
-      == head_of(ring_runs, @width, limit) + clipped(ring_runs[..i], @width, limit)
-
+  for run in ring_runs {
     length = min(length_of(run), @width - run.start)
     if length > limit { stretches.push(Stretch { start: run.start, length }) }
   }

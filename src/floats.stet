@@ -153,7 +153,6 @@ fn Cloth.tally_band(self, band: Size, sources: [Size], limit: Limit) -> BandTall
     invariant if first.size == count { first == @floats_on(:weft, 64 * band, 64 * band + y, limit) }
 
     cells = rows.row(y)
-    prove ring_of(cells, @row_size()) == @thread(:weft, 64 * band + y)
     @search_row(cells, edit finder, proof_only(64 * band + y))
     count += finder.found.size
     if count <= sources.size / 8 { add_floats(edit first, :weft, 64 * band + y, cells, finder) }
@@ -267,7 +266,6 @@ fn Cloth.each_in_band<E>(
     invariant visited == old visited + @floats_on(:weft, 64 * band, 64 * band + y, limit)
 
     cells = rows.row(y)
-    prove ring_of(cells, @row_size()) == @thread(:weft, 64 * band + y)
     @search_row(cells, edit finder, proof_only(64 * band + y))
     each_on_thread(:weft, 64 * band + y, cells, finder, visit, edit visited)
   }
@@ -305,9 +303,7 @@ fn add_floats(
   proved require finder.starts_in_range()
   claim floats == old floats + floats_of(direction, thread, ring, finder.found)
 
-  for i, run in finder.found {
-    invariant floats == old floats + floats_of(direction, thread, ring, finder.found)[..i]
-
+  for run in finder.found {
     side: Side = if is_set(cells, run.start) == (direction is :warp) { :face } else { :back }
     floats.push(Float { direction, thread, side, start: run.start, reach: run.reach })
   }

@@ -30,11 +30,6 @@ spec fn Layout.listed_before(self, row: [Bool], limit: Int, end: Size) -> [Run] 
     + if @starts_listed(row, limit, end - 1) { [@run_at(row, end - 1)] } else { [] }
 }
 
-proof fn one_length(row: [Bool], start: Size, length: Int, width: Size) {
-  require row.size == width
-  claim if is_stretch(row, start, length) { length == length_from(row, start, width) }
-}
-
 // Cutting the ring open
 
 spec fn span(run: Run) -> Int {
@@ -85,10 +80,6 @@ proof fn endless_if_unchanging(layout: Layout, row: [Bool], limit: Limit) {
   } else {
     ring_runs == [Run { start: 0, reach: :endless }] and layout.listed_runs(row, limit) == ring_runs
   }
-
-  runs.long_runs_are_right(row, limit)
-  unfold long_runs(row, limit)
-  unfold layout.listed_runs(row, limit)
 }
 
 proof fn cell_of_row(row: [Bool], place: Int) {
@@ -116,15 +107,7 @@ proof fn long_run_in_row(row: [Bool], limit: Limit, run: Run) {
   require changes(row), is_long_run(row, limit, run)
   claim span(run) > limit and is_ring_run(row, run.start, span(run))
 
-  cell_of_row(row, run.start - 1)
   cell_of_row(row, run.start + row.size - 1)
-  prove span(run) < row.size
-  cell_of_row(row, run.start + span(run))
-  prove every end in run.start..min(run.start + span(run), row.size) {
-    row[end] == row[run.start]
-  } by {
-    cell_of_row(row, end)
-  }
 
   prove every end in 0..run.start + span(run) - row.size { row[end] == row[run.start] } by {
     cell_of_row(row, end + row.size)
@@ -141,12 +124,7 @@ proof fn run_is_found(row: [Bool], limit: Limit, start: Size, length: Size) {
 
   claim long_runs(row, limit).has(run)
 
-  prove length < row.size
   cell_of_row(row, start - 1)
-  cell_of_row(row, start + length)
-  prove every place in start..start + length { cell_at(row, place) == row[start] } by {
-    cell_of_row(row, place)
-  }
 
   prove is_long_run(row, limit, run)
   runs.long_runs_are_right(row, limit)
@@ -163,20 +141,11 @@ spec fn runs_are_in_order(ring_runs: [Run]) -> Bool {
   }
 }
 
-proof fn neighbors_give_order(ring_runs: [Run]) {
-  require every i in 1..ring_runs.size { ring_runs[i - 1].start < ring_runs[i].start }
-  decreases ring_runs.size
-  claim runs_are_in_order(ring_runs)
-
-  if ring_runs.size > 0 { neighbors_give_order(ring_runs[..ring_runs.size - 1]) }
-}
-
 proof fn found_runs_are_in_row(row: [Bool], limit: Limit) {
   require 1 <= row.size <= 1 << 56, changes(row)
   claim are_ring_runs(long_runs(row, limit), row)
 
   runs.long_runs_are_right(row, limit)
-  neighbors_give_order(long_runs(row, limit))
   prove every run in long_runs(row, limit) { is_ring_run(row, run.start, span(run)) } by {
     long_run_in_row(row, limit, run)
   }
@@ -229,15 +198,9 @@ proof fn first_stretch_is_head(row: [Bool], limit: Limit, width: Dimension, leng
     row[0] == row[width - 1]
   claim head_of(long_runs(row, limit), width, limit) == [Stretch { start: 0, length }]
 
-  ring_runs = long_runs(row, limit)
   start = start_before(row, width - 1)
-  prove start > length
   run_is_found(row, limit, start, width - start + length)
   found_runs_are_in_row(row, limit)
-  last = ring_runs[ring_runs.size - 1]
-  prove is_ring_run(row, last.start, span(last))
-  prove last.start <= start
-  prove last == Run { start, reach: :across_edge(width - start + length) }
 }
 
 proof fn long_stretch_is_cut(row: [Bool], limit: Limit, width: Dimension, stretch: Stretch) {
@@ -255,7 +218,6 @@ proof fn long_stretch_is_cut(row: [Bool], limit: Limit, width: Dimension, stretc
   if row[0] == row[width - 1] and stretch.start == 0 {
     first_stretch_is_head(row, limit, width, stretch.length)
   } else if row[0] == row[width - 1] and stretch.start + stretch.length == width {
-    prove length_from(row, 0, width) < stretch.start
     run_is_found(row, limit, stretch.start, stretch.length + length_from(row, 0, width))
   } else {
     run_is_found(row, limit, stretch.start, stretch.length)
@@ -273,8 +235,6 @@ proof fn cut_is_long_stretch(
   require head_of(ring_runs, width, limit).has(stretch)
     or clipped(ring_runs, width, limit).has(stretch)
   claim stretch.length > limit and is_stretch(row, stretch.start, stretch.length)
-
-  what_is_clipped(ring_runs, width, limit, stretch)
 }
 
 proof fn cut_in_order(ring_runs: [Run], row: [Bool], limit: Limit, width: Dimension) {
@@ -282,13 +242,6 @@ proof fn cut_in_order(ring_runs: [Run], row: [Bool], limit: Limit, width: Dimens
   claim are_in_order(head_of(ring_runs, width, limit) + clipped(ring_runs, width, limit))
 
   clipped_in_order(ring_runs, width, limit)
-  if head_of(ring_runs, width, limit).size > 0 {
-    last = ring_runs[ring_runs.size - 1]
-    prove is_ring_run(row, last.start, span(last))
-      and is_ring_run(row, ring_runs[0].start, span(ring_runs[0]))
-    prove row[0] == row[width - 1]
-    prove ring_runs[0].start > 0
-  }
 }
 
 proof fn cut_finds_long_stretches(row: [Bool], limit: Limit, stretches: [Stretch]) {
@@ -349,12 +302,8 @@ proof fn none_listed_between(
       layout.listed_before(row, limit, stretches[next - 1].start + 1)
     }
 
-  if next > 0 { prove stretches.has(stretches[next - 1]) }
   from = if next == 0 { 0 } else { stretches[next - 1].start + 1 }
   to = start_of(stretches, next, layout.width)
-  prove every end in from..to { not layout.starts_listed(row, limit, end) } by {
-    prove not stretches.has(Stretch { start: end, length: length_from(row, end, layout.width) })
-  }
 
   skip_ends(layout, row, limit, from, to)
 }
@@ -369,10 +318,6 @@ proof fn listed_at(layout: Layout, row: [Bool], limit: Int, stretches: [Stretch]
       } else {
         [Run { start: stretches[i].start, reach: layout.reach(stretches[i]) }]
       }
-
-  prove stretches.has(stretches[i])
-
-  one_length(row, stretches[i].start, stretches[i].length, layout.width)
 }
 
 // If a long stretch starts here, it's the first in the list that doesn't start sooner.
@@ -388,10 +333,6 @@ proof fn found_at_start(
   require start <= stretches[at].start, every passed in 0..at { stretches[passed].start < start }
   claim is_stretch(row, start, length)
     == (stretches[at].start == start and stretches[at].length == length)
-
-  prove stretches.has(stretches[at])
-
-  if is_stretch(row, start, length) { prove stretches.has(Stretch { start, length }) }
 }
 
 // What the list means
@@ -417,20 +358,9 @@ proof fn listed_at_start(layout: Layout, row: [Bool], limit: Int, end: Size, run
   if end > 0 { listed_at_start(layout, row, limit, end - 1, run) }
 }
 
-proof fn passes_an_edge(offset: Int, length: Int, repeat_ends: Dimension) {
-  require offset >= 0, length >= 1
-  claim (offset % repeat_ends + length > repeat_ends)
-    == (offset / repeat_ends < (offset + length - 1) / repeat_ends)
-}
-
 proof fn listed_if_due(layout: Layout, row: [Bool], limit: Limit, run: Run) {
   require row.size == layout.width
   claim layout.listed_runs(row, limit).has(run) == layout.is_to_list(row, limit, run)
 
-  unfold layout.listed_runs(row, limit)
   listed_at_start(layout, row, limit, layout.width, run)
-  one_length(row, run.start, span(run), layout.width)
-  if run.start >= layout.sides.left and span(run) >= 1 {
-    passes_an_edge(run.start - layout.sides.left, span(run), layout.repeat_ends)
-  }
 }
