@@ -30,6 +30,7 @@ lengthwise thread), on a loom with two shafts:
 | `--accept-merges` | Make all the proposed merges, so that the draft fits the loom |
 | `--max-float N` | Flag a thread that passes more than N others. The default is 7 |
 | `--cropped` | The grid may stop partway through a repeat. Otherwise the repeat divides it evenly |
+| `--selvedge L,R` | The grid is a towel's full width, and its first L and last R ends are selvedges. `N` means `N,N` |
 
 **A pattern** is text with a line for each row, in which `#`, `X`, `x` or `1` is warp on top, and `.`,
 `-` or `0` is weft on top. It can also be a raw PBM picture (P4), in which black is warp on top.
@@ -48,6 +49,20 @@ shaft 1 is its lowest bit. Row 1 is the top of the pattern.
 **A merge** moves all of one shaft's ends to a shaft that's kept. Its count is for the whole pattern,
 and doesn't depend on the other merges. Until you accept them, the draft is the exact one.
 
+**With `--selvedge`,** the ends between the selvedges are the body, which needs at least one. Either
+selvedge may have 0 ends. Ends keep their numbers in the whole pattern, and the draft covers it all.
+- The repeat has the fewest ends that rebuild the body, from its first end, and the fewest rows that
+  rebuild every end, selvedges included.
+- A shaft that holds a selvedge end is always kept, and others may be merged into it. If the selvedges
+  alone need more shafts than the loom has, the report says `merges: none possible`, the draft is the
+  exact one, and the exit code is 1, even with `--accept-merges`.
+- Loose warp is listed for both selvedges and the body's first repeat.
+- Weft is measured in each row of the repeat, straight from end 1 to the last end, and doesn't wrap
+  round. Its line ends in `at the selvedge` if it passes a selvedge end, or else in `across the edge` if
+  it passes ends of two or more repeats.
+- A loose weft thread that lies wholly in the body is a copy if its row has another there of the same
+  length, which starts just one repeat to its left. Copies aren't listed or counted.
+
 The exit code is 0 if the draft fits the loom, even with loose threads, 1 if it needs more shafts, 2
 for a bad pattern or option, and 3 if the output couldn't be written.
 
@@ -57,13 +72,17 @@ as text. Merges for 24 shafts add up to 6 ms, if nearly every column differs. It
 16,384 by 16,384 takes 40 to 100 ms and up to about 80 MB, unless there are a great many loose threads
 to list. A pipe is read on one core, so name a file if you can.
 
+With `--selvedge`, the repeat's rows are searched at their full width. On the towel that adds up to
+about 10 ms, if no row repeats and every row is full of loose threads, and on 16,384 by 16,384 up to
+about 0.2 s.
+
 Merges take longer for a larger loom, in proportion to its shafts and the pattern's size. For thousands
 of shafts that's up to about 0.6 s on the towel, and 6 s or more on 16,384 by 16,384.
 
 `bench/load.py OLD NEW` times two builds on such towels, and checks that their reports agree.
 
 ## How sure it is
-The numbers are those of the rules in NOTES.md. The claims for 1 to 5 are on `plan.make`, and the
+The numbers are those of the rules in NOTES.md. The claims for 1 to 5 and 7 are on `plan.make`, and the
 lemmas are in src/proofs/. They're about runs that finish: that none panics or hangs is only tested.
 
 **Proved,** for every pattern and all options, a crossing at a time, through the transpose
@@ -72,14 +91,18 @@ lemmas are in src/proofs/. They're about runs that finish: that none panics or h
 2. Each merge moves as many ends and changes as many crossings as it says. Any choice of the merges
    changes the sum of their counts, and the accepted draft is the one with all of them made.
 3. The shafts that are said to be needed are enough, and no threading and lifts could do with fewer.
-   Identical columns share a shaft. Merges are proposed just when the loom has fewer than that, and
-   the draft fits the loom just when none were needed, or they were accepted. There's a merge for each
-   shaft that the loom lacks, and unless they're accepted, the draft has just the needed shafts.
+   Identical columns share a shaft. Merges are proposed just when the loom has fewer than that, but
+   at least one for each different column in the selvedges, whose number is right too. The draft fits
+   the loom just when no merges were needed, or some were proposed and accepted. A proposal has a merge
+   for each shaft that the loom lacks, and unless it's accepted, the draft has just the needed shafts.
 4. The loose threads that are counted and found are just those over the limit in the repeat of what
    the draft weaves, each once and at its true length and side, inside the repeat or across its edge.
    The number that's foretold for the merged cloth is right too, and that cloth has the same repeat.
-5. The repeat rebuilds the pattern, and none with fewer ends or fewer rows does. Without `--cropped`,
-   that's among the repeats that divide the grid evenly.
+   With selvedges, a row's are just those straight along it that aren't copies, each once, at its true
+   length, and rightly said to be at the selvedge or across the edge. For each copy, a thread as long
+   and on the same side is found, whole repeats to its left.
+5. The repeat, with any selvedges, rebuilds the pattern, and none with fewer ends or fewer rows does.
+   Without `--cropped`, that's among the repeats that divide the body's ends and the rows evenly.
 6. Only these parts of reading:
    - A picture that's read in order is accepted just when it's a valid header and exactly its rows,
      and the pattern then has its pixels.
@@ -93,6 +116,8 @@ For 2 to 5, the proofs stop at the numbers that the report is given, and don't c
 
 **Checked on every run** that gets that far, which stops with a panic if it's false
 - The search for merges kept as many shafts as the loom has, and sent every other to one of those.
+- It kept every shaft that holds a selvedge end. From that check, rule 7 is proved: no merge moves a
+  selvedge end, and the draft weaves each one as it was drawn, whether or not merges are accepted.
 - The cores stored as many words as the pattern has.
 
 **Only tested,** mostly against plain versions that go a cell at a time
@@ -101,13 +126,16 @@ For 2 to 5, the proofs stop at the numbers that the report is given, and don't c
   their places, and going back to read a file in order. Both readers are tried on damaged files, and
   the one on several cores with a failing disk and with the cores in different orders.
 - That a file which is saved over between two reads is refused.
+- With selvedges, that the warp is listed for just their ends and the body's first repeat, and that a
+  row is taken at its full width. The claims share those bounds with the code.
 - The options, the exit codes, and the report's lines before `threading:`. Also that each loose thread
   that's found gets a line, and that standard output is given each line once and nothing else, since no
   claim sees the calls of `add` and `visit`. Whole reports are compared with a plain version's, and the
   built program's are woven at full width.
 - That the fast search for merges chooses just what the plain one does.
-- That the merges do little damage. On small patterns, no swap of a kept shaft for a dropped one would
-  change fewer crossings, though that isn't always the least possible. With many hundreds of different
-  columns not every swap is tried, and the search ends by trying the columns that are damaged most.
+- That the merges do little damage. On small patterns, no swap of a dropped shaft for a kept one that
+  holds no selvedge end would change fewer crossings, though that isn't always the least possible. With
+  many hundreds of different columns not every swap is tried, and the search ends by trying the columns
+  that are damaged most.
   On designs that have a shaft for each family of nearly alike ends, and strays besides, the damage is
   at most twice that of keeping one end of each family.
