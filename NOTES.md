@@ -1,23 +1,27 @@
 # Notes
 
 ## Open questions about the spec
-- **Is a weft that never leaves one side loose, if the towel is no wider than my limit?** With
-  `--selvedge` it has a length, which is the towel's width. We still flag it under any limit, as we do
-  without the option, since nothing binds it into the cloth.
+- **How should `--by-repeat` write a cropped grid's last, partial repeat?** The ticket doesn't say, and
+  rule 1 needs it written. We count only whole repeats, and write the ends and rows that are left over
+  after the count, as they are without the option. So less than two whole repeats isn't shortened.
 
 ## Rules that must always hold
-1. Unless I accept the merges, the threading and the lift words weave exactly my pattern.
+1. Unless I accept the merges, the threading and the lift words weave exactly my pattern. So they do
+   with `--by-repeat`, once each repeat is counted out.
 2. A merge changes exactly as many crossings as it says, and the merges together change their sum.
 3. I'm told that my loom has too few shafts only when no threading could weave the pattern on it,
    and always then. Merges are then proposed, unless the selvedges alone need more shafts than the
    loom has. Once I accept the merges, the draft fits the loom.
 4. Every loose thread over my limit is flagged at its true length, even if it crosses the edge of the
    repeat, or a merge made it. With selvedges, it may instead be a copy of a flagged one, whole repeats
-   away. No other is flagged.
+   away. A thread that never changes sides is over any limit, however narrow the towel. No other is
+   flagged.
 5. The repeat that I'm given, with any selvedges, rebuilds my pattern, and no smaller repeat does.
 6. A damaged pattern file is refused, and never woven as something else, within the two limits that
    README.md gives.
 7. No merge, proposed or accepted, changes a crossing of a selvedge end.
+8. `--by-repeat` changes only how the draft is written. The lines before `threading:` and the exit code
+   stay the same, shafts keep their numbers, and lift words keep their digits.
 
 ## Other rules
 - Shafts are numbered in the order that their first ends appear. When the loom is short, the kept
@@ -29,12 +33,12 @@
 - The limit is the same for the warp and the weft, and for both sides of the cloth. Terry pile is loose
   on purpose, and isn't told apart.
 - Without selvedges, loose threads are listed once, for the repeat that starts at end 1 and row 1.
-- A thread that never changes sides is flagged under any limit.
 - A selvedge's width is written in digits alone, with no sign or space.
 - `--selvedge 0` isn't the same as no option, since the weft then stops at the grid's sides.
 - A body end that's identical to a selvedge end shares its shaft, so no merge changes it either.
 - After merges are accepted, the loose threads are the merged cloth's. The repeat is still the
-  pattern's, though the merged cloth may have a smaller one.
+  pattern's, though the merged cloth may have a smaller one, and `--by-repeat` shortens the draft by it.
+- With `--by-repeat`, a selvedge's ends stay outside the brackets, even if they carry on the repeat.
 - A text pattern may have CR LF, a byte-order mark and blank lines at its end. Any other blank line, a
   space, or a row of another width is refused. So is a picture with any bytes after its last row.
 - A file whose size or time changes while it's read is refused, and isn't read again. That goes for
