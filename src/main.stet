@@ -19,6 +19,7 @@ data Options {
   cropped: Bool,               // the grid may stop partway through a repeat
   // the grid is a full towel, whose first L and last R ends are selvedges (N means N,N)
   selvedge: Selvedges?,
+  by_repeat: Bool,  // write the draft's repeat once, and then how many times it comes
 } where not accept_merges or shafts is not none, "--accept-merges needs --shafts"
 
 Options is cli.Cli {
@@ -55,7 +56,7 @@ fn main() -> u8 {
   }
 
   planned = plan.make(drawn, settings)
-  io.with_stdout(add => report.write(planned, add)) catch e {
+  io.with_stdout(add => report.write(planned, options.by_repeat, add)) catch e {
     return complain(exit_output_lost, "the output is incomplete: {e}")
   }
 

@@ -382,6 +382,69 @@ test "any other form of the selvedges is refused" with scenarios {
   })
 }
 
+test "by repeat, rows that make just one repeat get no count" with scenarios {
+  input = """
+    #..#..#..#..#..#..#..#..#..#..#
+    .#..#..#..#..#..#..#..#..#..#..
+    ..#..#..#..#..#..#..#..#..#..##
+
+    """
+  stdout = """
+    pattern: 31 ends, 3 rows
+    selvedges: 0 ends on the left, 1 end on the right
+    repeat: 3 ends, 3 rows
+    shafts: 4 needed
+    loose threads: 0 longer than 7 in each repeat and the selvedges
+    threading: (1 2 3) x10 4
+    lift 1: 0x9
+    lift 2: 0x2
+    lift 3: 0xc
+
+    """
+  with_tool(() => {
+    expect run_command("--by-repeat --selvedge 0,1", input: input) == CommandResult { stdout }
+  })
+}
+
+test "by repeat, a towel of just one repeat is written out" with scenarios {
+  input = """
+    #.##..#.
+    .#.##..#
+    #...###.
+    .##..#.#
+
+    """
+  stdout = """
+    pattern: 8 ends, 4 rows
+    selvedges: 2 ends on the left, 2 ends on the right
+    repeat: 4 ends, 4 rows
+    shafts: 6 needed
+    loose threads: 0 longer than 7 in each repeat and the selvedges
+    threading: 1 2 3 4 5 6 1 2
+    lift 1: 0x0d
+    lift 2: 0x1a
+    lift 3: 0x31
+    lift 4: 0x26
+
+    """
+  with_tool(() => {
+    expect run_command("--by-repeat --selvedge 2", input: input) == CommandResult { stdout }
+  })
+}
+
+test "by repeat, the ends after a cropped body's last whole repeat are written out" with scenarios {
+  (input, options, threading) = each(
+    ("#..#..#.\n.#..#..#\n", "", "(1 2 3) x2 1 2"),
+    ("#..#.\n.#..#\n", "", "1 2 3 1 2"),
+    ("##.#.##\n#.#.#.#\n", "--selvedge 1", "1 (2 3) x2 2 1"),
+    ("#.#.#.#.\n.#.#.#.#\n", "--selvedge 1,2", "1 (2 1) x2 2 1 2"),
+  )
+  with_tool(() => {
+    expect run_command("--by-repeat --cropped {options}", input: input).stdout
+      .contains("\nthreading: {threading}\n")
+  })
+}
+
 // The words that follow the prefix, in each line that has it.
 fn fields(report: Str, prefix: Str) -> List<List<Text>> {
   report.lines().filter_map(line => (try line.strip_prefix(prefix)).words().map(word => "{word}"))

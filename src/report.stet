@@ -1,14 +1,15 @@
 // Writes a plan as lines of text, in which ends, rows and shafts count from 1.
 import ./draft { Draft }
 import ./floats { Float }
+import ./folds { Fold, Folds }
 import ./lifts
 import ./merges { Merge }
 import ./pattern { Pattern }
 import ./plan { Plan, Settings, Shortage }
 
-pub fn write<E>(plan: Plan, add: fn([u8]) fails E) {
+pub fn write<E>(plan: Plan, by_repeat: Bool, add: fn([u8]) fails E) {
   proved require plan.has_tally()
-  claim before write_draft(written, drawn) { written == plan.draft and drawn == plan.pattern }
+  claim before write_draft(written, drawn, _) { written == plan.draft and drawn == plan.pattern }
   claim if succeeds { write_draft returned _ }
 
   var out = List<u8>(), sent: Sent = proof_only([])
@@ -41,12 +42,32 @@ pub fn write<E>(plan: Plan, add: fn([u8]) fails E) {
     send_full_pieces(edit out, edit sent, add)
   })
 
-  write_draft(plan.draft, plan.pattern, edit out, edit sent, add)
+  folded = if by_repeat {
+    folds.by_repeat(plan.pattern, plan.settings.sides(), plan.repeat)
+  } else {
+    Folds {}
+  }
+
+  write_draft(plan.draft, plan.pattern, folded, edit out, edit sent, add)
 }
 
 // The last lines of a report, which are all that the loom is given.
-spec fn draft_text(draft: Draft, drawn: Pattern) -> [u8] {
-  "threading:" + shafts_text(draft.threading) + "\n" + lifts_text(draft, drawn, drawn.height)
+spec fn draft_text(draft: Draft, drawn: Pattern, folded: Folds) -> [u8] {
+  "threading:"
+    + threading_text(draft.threading, folded.ends)
+    + "\n"
+    + lifts_text(draft, drawn, drawn.height)
+}
+
+spec fn threading_text(threading: [Size], folded: Fold?) -> [u8] {
+  fold = folded else return shafts_text(threading)
+  shafts_text(threading[..fold.start])
+    + " ("
+    + signed_decimal(threading[fold.start] + 1)
+    + shafts_text(threading[fold.start + 1..fold.start + fold.size])
+    + ") x"
+    + signed_decimal(fold.times)
+    + shafts_text(threading[fold.start + fold.size * fold.times..])
 }
 
 spec fn shafts_text(threading: [Size]) -> [u8] {
@@ -64,21 +85,16 @@ spec fn lifts_text(draft: Draft, drawn: Pattern, rows: Int) -> [u8] {
 fn write_draft<E>(
   draft: Draft,
   drawn: Pattern,
+  folded: Folds,
   edit out: List<u8>,
   edit sent: Sent,
   add: fn([u8]) fails E,
 ) {
   spec before = old sent + old out
-  claim if succeeds { sent == before + draft_text(draft, drawn) }
+  claim if succeeds { sent == before + draft_text(draft, drawn, folded) }
 
   out.extend("threading:")
-  for end, shaft in draft.threading {
-    invariant sent + out == before + "threading:" + shafts_text(draft.threading[..end])
-
-    put(edit out, " ", shaft + 1)
-    send_full_pieces(edit out, edit sent, add)
-  }
-
+  write_threading(draft.threading, folded.ends, edit out, edit sent, add)
   out.push('\n')
   spec threaded = sent + out
   for band in 0..drawn.band_count() {
@@ -89,6 +105,37 @@ fn write_draft<E>(
   }
 
   send(out, edit sent, add)
+}
+
+fn write_threading<E>(
+  threading: [Size],
+  folded: Fold?,
+  edit out: List<u8>,
+  edit sent: Sent,
+  add: fn([u8]) fails E,
+) {
+  claim if succeeds {
+    sent + out == old sent + old out + threading_text(threading, folded)
+  }
+
+  fold = folded else return write_shafts(threading, edit out, edit sent, add)
+  write_shafts(threading[..fold.start], edit out, edit sent, add)
+  put(edit out, " (", threading[fold.start] + 1)
+  write_shafts(threading[fold.start + 1..fold.start + fold.size], edit out, edit sent, add)
+  put(edit out, ") x", fold.times)
+  write_shafts(threading[fold.stop()..], edit out, edit sent, add)
+}
+
+fn write_shafts<E>(shafts: [Size], edit out: List<u8>, edit sent: Sent, add: fn([u8]) fails E) {
+  spec before = old sent + old out
+  claim if succeeds { sent + out == before + shafts_text(shafts) }
+
+  for end, shaft in shafts {
+    invariant sent + out == before + shafts_text(shafts[..end])
+
+    put(edit out, " ", shaft + 1)
+    send_full_pieces(edit out, edit sent, add)
+  }
 }
 
 fn add_lifts(edit out: List<u8>, draft: Draft, drawn: Pattern, band: Size) {
