@@ -10,10 +10,13 @@ pub data Fold { start: Size, size: Dimension, times: Size }
 pub fn Fold.stop(self) -> Size { @start + @size * @times }
 
 // With no fold, everything is written out.
-pub data Folds { ends: Fold? = none }
+pub data Folds { ends: Fold? = none, rows: Fold? = none }
 
 pub fn by_repeat(drawn: Pattern, sides: Selvedges, tile: Repeat) -> Folds {
-  Folds { ends: whole_repeats(sides.left, drawn.width - sides.right, tile.ends) }
+  Folds {
+    ends: whole_repeats(sides.left, drawn.width - sides.right, tile.ends),
+    rows: whole_repeats(0, drawn.height, tile.rows),
+  }
 }
 
 // A cropped grid's last, partial repeat is left out of the fold.

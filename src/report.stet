@@ -56,7 +56,7 @@ spec fn draft_text(draft: Draft, drawn: Pattern, folded: Folds) -> [u8] {
   "threading:"
     + threading_text(draft.threading, folded.ends)
     + "\n"
-    + lifts_text(draft, drawn, drawn.height)
+    + rows_text(draft, drawn, folded.rows)
 }
 
 spec fn threading_text(threading: [Size], folded: Fold?) -> [u8] {
@@ -74,11 +74,24 @@ spec fn shafts_text(threading: [Size]) -> [u8] {
   threading.flat_map(shaft => " " + signed_decimal(shaft + 1))
 }
 
+spec fn rows_text(draft: Draft, drawn: Pattern, folded: Fold?) -> [u8] {
+  fold = folded else return lifts_text(draft, drawn, 0, drawn.height)
+  lifts_text(draft, drawn, 0, fold.start + fold.size)
+    + "lifts "
+    + signed_decimal(fold.start + 1)
+    + " to "
+    + signed_decimal(fold.start + fold.size)
+    + ": "
+    + signed_decimal(fold.times)
+    + " times\n"
+    + lifts_text(draft, drawn, fold.start + fold.size * fold.times, drawn.height)
+}
+
 // In each row, a shaft is raised just if its model is.
-spec fn lifts_text(draft: Draft, drawn: Pattern, rows: Int) -> [u8] {
-  if rows <= 0 { return [] }
-  lifts_text(draft, drawn, rows - 1)
-    + lifts.line(rows - 1, draft.models.map(model => drawn.is_up(model, rows - 1)))
+spec fn lifts_text(draft: Draft, drawn: Pattern, from: Int, to: Int) -> [u8] {
+  if to <= from { return [] }
+  lifts_text(draft, drawn, from, to - 1)
+    + lifts.line(to - 1, draft.models.map(model => drawn.is_up(model, to - 1)))
 }
 
 // Ends the report with a draft, and sends all that's left of it.
@@ -96,14 +109,7 @@ fn write_draft<E>(
   out.extend("threading:")
   write_threading(draft.threading, folded.ends, edit out, edit sent, add)
   out.push('\n')
-  spec threaded = sent + out
-  for band in 0..drawn.band_count() {
-    invariant sent + out == threaded + lifts_text(draft, drawn, min(64 * band, drawn.height))
-
-    add_lifts(edit out, draft, drawn, band)
-    send_full_pieces(edit out, edit sent, add)
-  }
-
+  write_rows(draft, drawn, folded.rows, edit out, edit sent, add)
   send(out, edit sent, add)
 }
 
@@ -138,19 +144,65 @@ fn write_shafts<E>(shafts: [Size], edit out: List<u8>, edit sent: Sent, add: fn(
   }
 }
 
-fn add_lifts(edit out: List<u8>, draft: Draft, drawn: Pattern, band: Size) {
-  claim lifts_text(draft, drawn, min(64 * band + 64, drawn.height))
-      == lifts_text(draft, drawn, 64 * band) + out[(old out).size..]
-    and (old out).is_prefix_of(out)
+fn write_rows<E>(
+  draft: Draft,
+  drawn: Pattern,
+  folded: Fold?,
+  edit out: List<u8>,
+  edit sent: Sent,
+  add: fn([u8]) fails E,
+) {
+  claim if succeeds {
+    sent + out == old sent + old out + rows_text(draft, drawn, folded)
+  }
 
+  fold = folded else return write_lifts(draft, drawn, 0, drawn.height, edit out, edit sent, add)
+  write_lifts(draft, drawn, 0, fold.start + fold.size, edit out, edit sent, add)
+  put(edit out, "lifts ", fold.start + 1)
+  put(edit out, " to ", fold.start + fold.size)
+  put(edit out, ": ", fold.times)
+  out.extend(" times\n")
+  write_lifts(draft, drawn, fold.stop(), drawn.height, edit out, edit sent, add)
+}
+
+fn write_lifts<E>(
+  draft: Draft,
+  drawn: Pattern,
+  from: Size,
+  to: Size,
+  edit out: List<u8>,
+  edit sent: Sent,
+  add: fn([u8]) fails E,
+) {
+  spec before = old sent + old out
+  require from <= to <= drawn.height
+  claim if succeeds { sent + out == before + lifts_text(draft, drawn, from, to) }
+
+  var row = from
+  while row < to {
+    invariant from <= row <= to and sent + out == before + lifts_text(draft, drawn, from, row)
+
+    stop = min(row / 64 * 64 + 64, to)
+    add_lifts(edit out, draft, drawn, row, stop)
+    send_full_pieces(edit out, edit sent, add)
+    row = stop
+  }
+}
+
+// Appends the lines for some rows of one band.
+fn add_lifts(edit out: List<u8>, draft: Draft, drawn: Pattern, from: Size, to: Size) {
+  require from < to <= min(from / 64 * 64 + 64, drawn.height)
+  claim out == old out + lifts_text(draft, drawn, from, to)
+
+  band = from / 64
   rows = draft.lifts(drawn, band)
-  for y in 0..rows.height {
-    invariant lifts_text(draft, drawn, 64 * band + y)
-      == lifts_text(draft, drawn, 64 * band) + out[(old out).size..]
+  for row in from..to {
+    invariant out == old out + lifts_text(draft, drawn, from, row)
 
+    y = row - 64 * band
     prove range_list(0, rows.width).map(shaft => rows.cell(shaft, y))
-      == draft.models.map(model => drawn.is_up(model, 64 * band + y))
-    lifts.add_line(edit out, rows, y, 64 * band + y)
+      == draft.models.map(model => drawn.is_up(model, row))
+    lifts.add_line(edit out, rows, y, row)
   }
 }
 
