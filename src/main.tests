@@ -800,6 +800,32 @@ fn plain_report(cells: Cells, settings: plan.Settings, proposal: Str) -> Text {
   report + plain_draft_lines(woven, shafts)
 }
 
+// Cuts a whole report down, as a weaver would by hand. Its repeat is the one that it gives.
+fn plain_by_repeat(report: Str, sides: Selvedges) -> Text {
+  repeat = fields(report, "repeat:")[0]
+  (ends, rows) = (number(repeat[0]), number(repeat[2]))
+  var lines = report.lines().filter(line => not line.starts_with("lift ")).map(line => "{line}")
+
+  threading = fields(report, "threading:")[0]
+  body = threading[sides.left..threading.size - sides.right]
+  threaded = body.size / ends
+  if threaded > 1 {
+    words = threading[..sides.left].list()
+      + ["({body[..ends].join(" ")}) x{threaded}"]
+      + threading[sides.left + threaded * ends..]
+    lines[lines.size - 1] = "threading: {words.join(" ")}"
+  }
+
+  lifts = report.lines().filter(line => line.starts_with("lift "))
+  woven = lifts.size / rows
+  for y, lift in lifts {
+    if y < rows or y >= woven * rows { lines.push(lift) }
+    if y == rows - 1 and woven > 1 { lines.push("lifts 1 to {rows}: {woven} times") }
+  }
+
+  lines.join("\n") + "\n"
+}
+
 fn check_report(cells: Cells, settings: plan.Settings) {
   var options = "--max-float {settings.max_float}"
   if settings.loom is some(shafts) { options.add(" --shafts {shafts}") }
@@ -815,6 +841,10 @@ fn check_report(cells: Cells, settings: plan.Settings) {
   expect run.stdout == plain_report(cells, settings, proposal.stdout)
   is_short = run.stdout.contains(" proposed, ") or run.stdout.contains("merges: none possible")
   expect run.exit_code == u8(Int(is_short))
+
+  if settings.accepts_merges { options.add(" --accept-merges") }
+  expect run_command("{options} --by-repeat", input: drawn(cells))
+    == CommandResult { ..run, stdout: plain_by_repeat(run.stdout, settings.sides()) }
 }
 
 type Few = Int where 1 <= it <= 6
@@ -869,6 +899,16 @@ test "a towel's whole report is what a plain version prints" (
   }
 
   with_tool(() => check_report(cells, settings))
+}
+
+test "by repeat, the lifts may stop and start anywhere in a band of 64 rows" with scenarios {
+  (rows, height) = each((3, 65), (63, 188), (64, 128), (64, 129), (65, 194), (100, 299))
+  input = drawn(tiled(few_shaft_cells(9, rows, 9, 1), 9, rows, 9, height))
+  with_tool(() => {
+    stdout = run_command("--cropped --by-repeat", input: input).stdout
+    expect stdout.contains("\nlifts 1 to {rows}: ")
+    expect stdout == plain_by_repeat(run_command("--cropped", input: input).stdout, selvedges.empty)
+  })
 }
 
 test "a lift word can have more than 64 shafts" with scenarios {

@@ -94,6 +94,23 @@ def towel_lines(weft, left, right, repeat, limit):
             yield f"loose weft, row {number}: {stop - start} long on the {side} from end {start + 1}{where}"
 
 
+def counted_out(report):
+    """Turns a report that's written by its repeat into the whole one."""
+    report = re.sub(r"\((.*)\) x(\d+)", lambda found: " ".join([found[1]] * int(found[2])), report)
+    lines, words = [], []
+    for line in report.splitlines():
+        if found := re.fullmatch(r"lifts 1 to (\d+): (\d+) times", line):
+            assert len(words) == int(found[1])
+            words *= int(found[2])
+        elif found := re.fullmatch(r"lift (\d+): (.*)", line):
+            words.append(found[2])
+            assert len(words) == int(found[1])
+        else:
+            lines.append(line)
+    lines += [f"lift {row}: {word}" for row, word in enumerate(words, 1)]
+    return "\n".join(lines) + "\n"
+
+
 def twill(width, height):
     first_row = "1110010011011000" * (width // 16 + 1)
     return [int(first_row[y % 16 : y % 16 + width], 2) for y in range(height)]
@@ -183,6 +200,19 @@ assert changed_crossings(run("towel.pbm", "--shafts", "24", "--accept-merges"), 
 report = run("towel.pbm", "--selvedge", "16", "--shafts", "24", "--accept-merges")
 assert changed_crossings(report, rows, selvedges) == 0
 assert changed_crossings(report, rows) == stated_changes(report)
+
+# By its repeat, that towel's draft is short, and it's the same draft once it's counted out.
+short = run("towel.pbm", "--selvedge", "16", "--shafts", "24", "--accept-merges", "--by-repeat")
+assert re.search(r"^threading:( \d+){16} \((\d+ ){23}\d+\) x340( \d+){16}$", short, re.M)
+assert short.endswith("\nlifts 1 to 200: 10 times\n") and counted_out(short) == report
+
+# A cropped repeat that's so large that it, and what's left over, each fill several pieces.
+design = [f"{random.getrandbits(20000):020000b}" for _ in range(300)]
+save_picture("cropped.pbm", 56000, [int((design[y % 300] * 3)[:56000], 2) for y in range(850)])
+options = ["cropped.pbm", "--cropped", "--max-float", "30"]
+short = run(*options, "--by-repeat")
+assert ") x2 1 2 " in short and "\nlifts 1 to 300: 2 times\nlift 601: " in short
+assert counted_out(short) == run(*options)
 
 # Far larger than a loom, and with every column different.
 rows = [random.getrandbits(16384) for _ in range(16384)]
