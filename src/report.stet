@@ -7,9 +7,23 @@ import ./merges { Merge }
 import ./pattern { Pattern }
 import ./plan { Plan, Settings, Shortage }
 
+part proofs/report
+
 pub fn write<E>(plan: Plan, by_repeat: Bool, add: fn([u8]) fails E) {
-  proved require plan.has_tally()
+  proved require plan.has_tally(), plan.draft.groups_alike_ends(plan.pattern)
+  proved require plan.repeat.rebuilds(plan.pattern, plan.settings.sides(), plan.settings.edges)
   claim before write_draft(written, drawn, _) { written == plan.draft and drawn == plan.pattern }
+
+  // The draft is shortened just when that's asked for, by the plan's repeat, and nothing is lost.
+  claim before write_draft(_, _, shortened) {
+    if by_repeat {
+      shortened.are_by(plan.pattern, plan.settings.sides(), plan.repeat)
+    } else {
+      shortened.ends is none and shortened.rows is none
+    }
+  }
+
+  claim before write_draft(_, _, shortened) { shortened.lose_nothing(plan.draft, plan.pattern) }
   claim if succeeds { write_draft returned _ }
 
   var out = List<u8>(), sent: Sent = proof_only([])
@@ -46,6 +60,17 @@ pub fn write<E>(plan: Plan, by_repeat: Bool, add: fn([u8]) fails E) {
     folds.by_repeat(plan.pattern, plan.settings.sides(), plan.repeat)
   } else {
     Folds {}
+  }
+
+  proof if by_repeat {
+    folds.repeats_lose_nothing(
+      folded,
+      plan.draft,
+      plan.pattern,
+      plan.settings.sides(),
+      plan.settings.edges,
+      plan.repeat,
+    )
   }
 
   write_draft(plan.draft, plan.pattern, folded, edit out, edit sent, add)
@@ -89,6 +114,8 @@ spec fn rows_text(draft: Draft, drawn: Pattern, folded: Fold?) -> [u8] {
 
 // In each row, a shaft is raised just if its model is.
 spec fn lifts_text(draft: Draft, drawn: Pattern, from: Int, to: Int) -> [u8] {
+  decreases max(to - from, 0)
+
   if to <= from { return [] }
   lifts_text(draft, drawn, from, to - 1)
     + lifts.line(to - 1, draft.models.map(model => drawn.is_up(model, to - 1)))
@@ -183,6 +210,7 @@ fn write_lifts<E>(
     invariant from <= row <= to and sent + out == before + lifts_text(draft, drawn, from, row)
 
     stop = min(row / 64 * 64 + 64, to)
+    proof lifts_join(draft, drawn, from, row, stop)
     add_lifts(edit out, draft, drawn, row, stop)
     send_full_pieces(edit out, edit sent, add)
     row = stop

@@ -189,7 +189,7 @@ pub proof fn cloth_repeats_too(
   }
 }
 
-proof fn end_of_first_repeat(
+pub proof fn end_of_first_repeat(
   drawn: Pattern,
   sides: Selvedges,
   edges: Edges,
