@@ -28,10 +28,14 @@ pub data Cloth {
 }
 
 pub spec fn Cloth.is_valid(self) -> Bool {
-  @draft.is_for(@drawn) and @first_repeat_stop() <= @body_stop() and @repeat.rows <= @drawn.height
+  in_selvedges = if @selvedges is some(sides) { sides.left + sides.right } else { 0 }
+  @draft.is_for(@drawn)
+    and in_selvedges + @repeat.ends <= @drawn.width
+    and @repeat.rows <= @drawn.height
 }
 
-// The warp is listed for the ends before this one, and for those from `body_stop` on.
+// The warp is listed for the ends before this one, and for those from `body_stop` on. The specs
+// below call none of these four functions, since a slip in one would then change the claims too.
 fn Cloth.first_repeat_stop(self) -> Int { (@selvedges?.left else 0) + @repeat.ends }
 
 fn Cloth.body_stop(self) -> Int { @drawn.width - (@selvedges?.right else 0) }
@@ -47,18 +51,24 @@ fn Cloth.layout(self, sides: Selvedges) -> Layout {
 
 // The crossings along one end or one row. Each is true if the warp is on top.
 pub spec fn Cloth.thread(self, direction: Direction, number: Int) -> [Bool] {
+  ends = if @selvedges is none { @repeat.ends } else { @drawn.width }
   match direction {
     :warp => range_list(0, @repeat.rows).map(row => @drawn.is_up(@draft.source(number), row))
-    :weft => range_list(0, @row_size()).map(end => @drawn.is_up(@draft.source(end), number))
+    :weft => range_list(0, ends).map(end => @drawn.is_up(@draft.source(end), number))
   }
 }
 
 // All the floats to list under this limit.
 pub spec fn Cloth.loose_floats(self, limit: Int) -> [Float] {
   if not @is_valid() { return [] }
-  @floats_on(:warp, 0, @first_repeat_stop(), limit)
-    + @floats_on(:warp, @body_stop(), @drawn.width, limit)
-    + @floats_on(:weft, 0, @repeat.rows, limit)
+  in_warp = if @selvedges is some(sides) {
+    @floats_on(:warp, 0, sides.left + @repeat.ends, limit)
+      + @floats_on(:warp, @drawn.width - sides.right, @drawn.width, limit)
+  } else {
+    @floats_on(:warp, 0, @repeat.ends, limit)
+  }
+
+  in_warp + @floats_on(:weft, 0, @repeat.rows, limit)
 }
 
 spec fn Cloth.floats_on(self, direction: Direction, from: Size, to: Size, limit: Int) -> [Float] {
@@ -70,7 +80,8 @@ spec fn Cloth.floats_on(self, direction: Direction, from: Size, to: Size, limit:
 // `across.listed_runs_are_right` and `runs.long_runs_are_right` say what these are.
 spec fn Cloth.runs_on(self, direction: Direction, number: Int, limit: Int) -> [Run] {
   if direction is :weft and @selvedges is some(sides) {
-    @layout(sides).listed_runs(@thread(direction, number), limit)
+    layout = Layout { width: @drawn.width, sides, repeat_ends: @repeat.ends }
+    layout.listed_runs(@thread(direction, number), limit)
   } else {
     long_runs(@thread(direction, number), limit)
   }
@@ -84,6 +95,30 @@ spec fn floats_of(direction: Direction, thread: Size, ring: [Bool], found: [Run]
     start: run.start,
     reach: run.reach,
   })
+}
+
+// The harm would be for an end or a row to go unsearched. This is whether each one in the whole
+// cloth is just like one whose loose floats are all listed.
+pub spec fn Cloth.misses_no_thread(self, limit: Int) -> Bool {
+  (every end in 0..@drawn.width {
+    any searched in 0..@drawn.width {
+      @lists_all_of(:warp, searched, limit)
+        and @drawn.are_alike(@draft.source(end), @draft.source(searched))
+    }
+  })
+    and every row in 0..@drawn.height {
+      any searched in 0..@drawn.height {
+        @lists_all_of(:weft, searched, limit) and every end in 0..@drawn.width {
+          @drawn.is_up(@draft.source(end), row) == @drawn.is_up(@draft.source(end), searched)
+        }
+      }
+    }
+}
+
+spec fn Cloth.lists_all_of(self, direction: Direction, number: Size, limit: Int) -> Bool {
+  every float in @floats_on(direction, number, number + 1, limit) {
+    @loose_floats(limit).has(float)
+  }
 }
 
 // How many floats are longer than the limit, and roughly where. There can be too many to keep.

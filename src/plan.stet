@@ -16,7 +16,15 @@ pub data Settings {
   selvedges: Selvedges?,
 }
 
-pub fn Settings.sides(self) -> Selvedges { @selvedges else selvedges.empty }
+pub fn Settings.sides(self) -> Selvedges {
+  claim if @selvedges is some(sides) {
+    result == sides
+  } else {
+    result.left == 0 and result.right == 0
+  }
+
+  @selvedges else selvedges.empty
+}
 
 fn Settings.cloth(self, drawn: Pattern, woven: Draft, tile: Repeat) -> Cloth {
   Cloth { drawn, draft: woven, repeat: tile, selvedges: @selvedges }
@@ -38,10 +46,14 @@ pub data Shortage { merges: List<Merge>, changed_crossings: Int, loose_threads: 
 
 pub fn Plan.cloth(self) -> Cloth { @settings.cloth(@pattern, @draft, @repeat) }
 
+// The cloth that claims are about. It's apart from the code's, so that a slip there is caught.
+pub spec fn Plan.woven(self) -> Cloth {
+  Cloth { drawn: @pattern, draft: @draft, repeat: @repeat, selvedges: @settings.selvedges }
+}
+
 // Whether `loose` is the tally of what the draft weaves.
 pub spec fn Plan.has_tally(self) -> Bool {
-  cloth = @settings.cloth(@pattern, @draft, @repeat)
-  cloth.is_valid() and @loose.is_of(cloth) and @loose.limit == @settings.max_float
+  @woven().is_valid() and @loose.is_of(@woven()) and @loose.limit == @settings.max_float
 }
 
 pub fn Plan.fits_loom(self) -> Bool {
@@ -118,6 +130,10 @@ pub fn make(take drawn: Pattern, settings: Settings) -> Plan {
     )
   }
 
+  claim result.woven().misses_no_thread(settings.max_float) by {
+    floats.no_thread_is_missed(result.woven(), settings.sides(), settings.max_float)
+  }
+
   // Rule 5. The repeat rebuilds the pattern, and no smaller one does.
   claim result.repeat.is_smallest(result.pattern, settings.sides(), settings.edges)
 
@@ -164,7 +180,8 @@ spec fn draft_to_print(proposal: Proposal, settings: Settings) -> Draft {
 }
 
 spec fn loose_count(drawn: Pattern, woven: Draft, tile: Repeat, settings: Settings) -> Int {
-  settings.cloth(drawn, woven, tile).loose_floats(settings.max_float).size
+  cloth = Cloth { drawn, draft: woven, repeat: tile, selvedges: settings.selvedges }
+  cloth.loose_floats(settings.max_float).size
 }
 
 spec fn Shortage.describes(self, proposal: Proposal) -> Bool {

@@ -14,7 +14,7 @@ pub data Repeat { ends: Dimension, rows: Dimension }
 pub type Edges = whole | cropped
 
 // The end of the first repeat that a body end is a copy of. A selvedge end stands for itself.
-spec fn Repeat.original(self, end: Int, sides: Selvedges, width: Int) -> Int {
+pub spec fn Repeat.original(self, end: Int, sides: Selvedges, width: Int) -> Int {
   if sides.hold(end, width) { end } else { sides.left + (end - sides.left) % @ends }
 }
 

@@ -12,6 +12,10 @@ part proofs/report
 pub fn write<E>(plan: Plan, by_repeat: Bool, add: fn([u8]) fails E) {
   proved require plan.has_tally(), plan.draft.groups_alike_ends(plan.pattern)
   proved require plan.repeat.rebuilds(plan.pattern, plan.settings.sides(), plan.settings.edges)
+  claim before floats.each_loose(cloth, tallied, _) {
+    cloth == plan.woven() and tallied == plan.loose
+  }
+
   claim before write_draft(written, drawn, _) { written == plan.draft and drawn == plan.pattern }
 
   // The draft is shortened just when that's asked for, by the plan's repeat, and nothing is lost.

@@ -71,5 +71,79 @@ proof fn weft_adds_up(cloth: Cloth, in_band: [BandTally], bands: Size, limit: In
 pub proof fn body_repeats_along(cloth: Cloth, sides: Selvedges, row: Size) {
   require cloth.is_valid(), cloth.selvedges == sides, row < cloth.repeat.rows
   require cloth.repeat.rebuilds_cloth(cloth.drawn, sides, cloth.draft)
-  claim cloth.layout(sides).repeats_along(cloth.thread(:weft, row))
+  claim Layout { width: cloth.drawn.width, sides, repeat_ends: cloth.repeat.ends }.repeats_along(
+    cloth.thread(:weft, row)
+  )
+}
+
+proof fn thread_is_among(
+  cloth: Cloth,
+  direction: Direction,
+  from: Size,
+  number: Size,
+  to: Size,
+  limit: Int,
+) {
+  require from <= number < to
+  decreases to
+  claim every float in cloth.floats_on(direction, number, number + 1, limit) {
+    cloth.floats_on(direction, from, to, limit).has(float)
+  }
+
+  if number + 1 < to {
+    thread_is_among(cloth, direction, from, number, to - 1, limit)
+  }
+}
+
+proof fn end_is_searched(cloth: Cloth, sides: Selvedges, end: Size, limit: Int) {
+  require cloth.is_valid(), sides == (cloth.selvedges else selvedges.empty), end < cloth.drawn.width
+  require sides.hold(end, cloth.drawn.width) or end < sides.left + cloth.repeat.ends
+  claim cloth.lists_all_of(:warp, end, limit)
+
+  if end < sides.left + cloth.repeat.ends {
+    thread_is_among(cloth, :warp, 0, end, sides.left + cloth.repeat.ends, limit)
+  } else {
+    thread_is_among(cloth, :warp, cloth.drawn.width - sides.right, end, cloth.drawn.width, limit)
+  }
+}
+
+proof fn row_is_searched(cloth: Cloth, row: Size, limit: Int) {
+  require cloth.is_valid(), row < cloth.repeat.rows
+  claim cloth.lists_all_of(:weft, row, limit)
+
+  thread_is_among(cloth, :weft, 0, row, cloth.repeat.rows, limit)
+}
+
+// Every end and row is like the one of the first repeat that it's a copy of, which is searched.
+pub proof fn no_thread_is_missed(cloth: Cloth, sides: Selvedges, limit: Int) {
+  (drawn, draft, tile) = (cloth.drawn, cloth.draft, cloth.repeat)
+
+  require cloth.is_valid(), sides == (cloth.selvedges else selvedges.empty)
+  require tile.rebuilds_cloth(drawn, sides, draft)
+
+  claim cloth.misses_no_thread(limit)
+
+  prove every end in 0..drawn.width {
+    any searched in 0..drawn.width {
+      cloth.lists_all_of(:warp, searched, limit)
+        and drawn.are_alike(draft.source(end), draft.source(searched))
+    }
+  } by {
+    original = tile.original(end, sides, drawn.width)
+    end_is_searched(cloth, sides, original, limit)
+    prove drawn.are_alike(draft.source(end), draft.source(original))
+  }
+
+  prove every row in 0..drawn.height {
+    any searched in 0..drawn.height {
+      cloth.lists_all_of(:weft, searched, limit) and every end in 0..drawn.width {
+        drawn.is_up(draft.source(end), row) == drawn.is_up(draft.source(end), searched)
+      }
+    }
+  } by {
+    row_is_searched(cloth, row % tile.rows, limit)
+    prove every end in 0..drawn.width {
+      drawn.is_up(draft.source(end), row) == drawn.is_up(draft.source(end), row % tile.rows)
+    }
+  }
 }
