@@ -334,6 +334,13 @@ test "with empty selvedges the weft still stops at the sides" with scenarios {
   })
 }
 
+test "a weft that never leaves one side is flagged, however narrow the towel" with scenarios {
+  with_tool(() => {
+    expect run_command("--selvedge 1 --max-float {each(3, 100)}", input: "###\n...\n").stdout
+      .contains("row 1: never leaves the back\nloose weft, row 2: never leaves the face\n")
+  })
+}
+
 test "a cropped body may stop partway through its repeat" with scenarios {
   input = """
     #.#.##.##..#
