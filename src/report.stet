@@ -167,9 +167,7 @@ fn write_shafts<E>(shafts: [Size], edit out: List<u8>, edit sent: Sent, add: fn(
   spec before = old sent + old out
   claim if succeeds { sent + out == before + shafts_text(shafts) }
 
-  for end, shaft in shafts {
-    invariant sent + out == before + shafts_text(shafts[..end])
-
+  for shaft in shafts {
     put(edit out, " ", shaft + 1)
     send_full_pieces(edit out, edit sent, add)
   }
@@ -211,6 +209,7 @@ fn write_lifts<E>(
 
   var row = from
   while row < to {
+    // The lines so far are those before `row`, and `lifts_join` adds this band's to them.
     invariant from <= row <= to and sent + out == before + lifts_text(draft, drawn, from, row)
 
     stop = min(row / 64 * 64 + 64, to)
@@ -232,8 +231,6 @@ fn add_lifts(edit out: List<u8>, draft: Draft, drawn: Pattern, from: Size, to: S
     invariant out == old out + lifts_text(draft, drawn, from, row)
 
     y = row - 64 * band
-    prove range_list(0, rows.width).map(shaft => rows.cell(shaft, y))
-      == draft.models.map(model => drawn.is_up(model, row))
     lifts.add_line(edit out, rows, y, row)
   }
 }

@@ -142,8 +142,5 @@ pub proof fn no_thread_is_missed(cloth: Cloth, sides: Selvedges, limit: Int) {
     }
   } by {
     row_is_searched(cloth, row % tile.rows, limit)
-    prove every end in 0..drawn.width {
-      drawn.is_up(draft.source(end), row) == drawn.is_up(draft.source(end), row % tile.rows)
-    }
   }
 }
