@@ -31,6 +31,7 @@ lengthwise thread), on a loom with two shafts:
 | `--max-float N` | Flag a thread that passes more than N others. The default is 7 |
 | `--cropped` | The grid may stop partway through a repeat. Otherwise the repeat divides it evenly |
 | `--selvedge L,R` | The grid is a towel's full width, and its first L and last R ends are selvedges. `N` means `N,N` |
+| `--by-repeat` | Write the draft's repeat once, and then how many times it comes |
 
 **A pattern** is text with a line for each row, in which `#`, `X`, `x` or `1` is warp on top, and `.`,
 `-` or `0` is weft on top. It can also be a raw PBM picture (P4), in which black is warp on top.
@@ -63,6 +64,21 @@ selvedge may have 0 ends. Ends keep their numbers in the whole pattern, and the 
 - A loose weft thread that lies wholly in the body is a copy if its row has another there of the same
   length, which starts just one repeat to its left. Copies aren't listed or counted.
 
+**With `--by-repeat`,** the draft is shortened by the repeat on the `repeat:` line, even after merges
+are accepted. Nothing else in the report changes.
+
+    threading: 1 2 (3 4 5 6) x40 1 2
+    lift 1: 0x0d
+    lift 2: 0x1a
+    lift 3: 0x31
+    lift 4: 0x26
+    lifts 1 to 4: 24 times
+
+- Each count includes the repeat that's written. Ends that make fewer than two whole repeats get no
+  brackets, and such rows get no `lifts` line.
+- With `--cropped`, the ends and rows after the last whole repeat follow the count, and are written as
+  they are without the option. Those rows keep their numbers.
+
 The exit code is 0 if the draft fits the loom, even with loose threads, 1 if it needs more shafts, 2
 for a bad pattern or option, and 3 if the output couldn't be written.
 
@@ -82,12 +98,15 @@ of shafts that's up to about 0.6 s on the towel, and 6 s or more on 16,384 by 16
 `bench/load.py OLD NEW` times two builds on such towels, and checks that their reports agree.
 
 ## How sure it is
-The numbers are those of the rules in NOTES.md. The claims for 1 to 5 and 7 are on `plan.make`, and the
-lemmas are in src/proofs/. They're about runs that finish: that none panics or hangs is only tested.
+The numbers are those of the rules in NOTES.md. The claims for 1 to 5 and 7 are on `plan.make`, those
+on how the draft is written are in src/report.stet, and the lemmas are in src/proofs/. They're about runs
+that finish: that none panics or hangs is only tested.
 
 **Proved,** for every pattern and all options, a crossing at a time, through the transpose
 1. Unless merges are accepted, the draft weaves every crossing as it was drawn. The `threading:` and
-   `lift` lines that are made ready to print are that draft's, byte for byte.
+   `lift` lines that are made ready to print are that draft's, byte for byte. With `--by-repeat`, just
+   the whole repeats are counted, wherever there are two or more, and each end or row that isn't written
+   has the same shaft or lift word as the written one that stands for it.
 2. Each merge moves as many ends and changes as many crossings as it says. Any choice of the merges
    changes the sum of their counts, and the accepted draft is the one with all of them made.
 3. The shafts that are said to be needed are enough, and no threading and lifts could do with fewer.
@@ -98,9 +117,11 @@ lemmas are in src/proofs/. They're about runs that finish: that none panics or h
 4. The loose threads that are counted and found are just those over the limit in the repeat of what
    the draft weaves, each once and at its true length and side, inside the repeat or across its edge.
    The number that's foretold for the merged cloth is right too, and that cloth has the same repeat.
-   With selvedges, a row's are just those straight along it that aren't copies, each once, at its true
-   length, and rightly said to be at the selvedge or across the edge. For each copy, a thread as long
-   and on the same side is found, whole repeats to its left.
+   The ends that are searched are just those of the first repeat and of any selvedges, and the rows are
+   just the first repeat's. Every other end and row of the cloth is woven like one of those.
+   With selvedges, a row's are just those straight along its full width that aren't copies, each once,
+   at its true length, and rightly said to be at the selvedge or across the edge. For each copy, a thread
+   as long and on the same side is found, whole repeats to its left.
 5. The repeat, with any selvedges, rebuilds the pattern, and none with fewer ends or fewer rows does.
    Without `--cropped`, that's among the repeats that divide the body's ends and the rows evenly.
 6. Only these parts of reading:
@@ -126,12 +147,11 @@ For 2 to 5, the proofs stop at the numbers that the report is given, and don't c
   their places, and going back to read a file in order. Both readers are tried on damaged files, and
   the one on several cores with a failing disk and with the cores in different orders.
 - That a file which is saved over between two reads is refused.
-- With selvedges, that the warp is listed for just their ends and the body's first repeat, and that a
-  row is taken at its full width. The claims share those bounds with the code.
 - The options, the exit codes, and the report's lines before `threading:`. Also that each loose thread
   that's found gets a line, and that standard output is given each line once and nothing else, since no
   claim sees the calls of `add` and `visit`. Whole reports are compared with a plain version's, and the
   built program's are woven at full width.
+- That `--by-repeat` leaves those lines and the exit code as they are, which is the rest of rule 8.
 - That the fast search for merges chooses just what the plain one does.
 - That the merges do little damage. On small patterns, no swap of a dropped shaft for a kept one that
   holds no selvedge end would change fewer crossings, though that isn't always the least possible. With
