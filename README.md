@@ -99,47 +99,58 @@ of shafts that's up to about 0.6 s on the towel, and 6 s or more on 16,384 by 16
 
 ## How sure it is
 The numbers are those of the rules in NOTES.md. The claims for 1 to 5 and 7 are on `plan.make`, those
-on how the draft is written are in src/report.stet, and the lemmas are in src/proofs/. They're about runs
-that finish: that none panics or hangs is only tested.
+on how the draft is written are in src/report.stet, and the lemmas are in src/proofs/.
 
-**Proved,** for every pattern and all options, a crossing at a time, through the transpose
-1. Unless merges are accepted, the draft weaves every crossing as it was drawn. The `threading:` and
-   `lift` lines that are made ready to print are that draft's, byte for byte. With `--by-repeat`, just
-   the whole repeats are counted, wherever there are two or more, and each end or row that isn't written
-   has the same shaft or lift word as the written one that stands for it.
-2. Each merge moves as many ends and changes as many crossings as it says. Any choice of the merges
-   changes the sum of their counts, and the accepted draft is the one with all of them made.
-3. The shafts that are said to be needed are enough, and no threading and lifts could do with fewer.
-   Identical columns share a shaft. Merges are proposed just when the loom has fewer than that, but
-   at least one for each different column in the selvedges, whose number is right too. The draft fits
-   the loom just when no merges were needed, or some were proposed and accepted. A proposal has a merge
-   for each shaft that the loom lacks, and unless it's accepted, the draft has just the needed shafts.
-4. The loose threads that are counted and found are just those over the limit in the repeat of what
-   the draft weaves, each once and at its true length and side, inside the repeat or across its edge.
-   The number that's foretold for the merged cloth is right too, and that cloth has the same repeat.
-   The ends that are searched are just those of the first repeat and of any selvedges, and the rows are
-   just the first repeat's. Every other end and row of the cloth is woven like one of those.
-   With selvedges, a row's are just those straight along its full width that aren't copies, each once,
-   at its true length, and rightly said to be at the selvedge or across the edge. For each copy, a thread
-   as long and on the same side is found, whole repeats to its left.
-5. The repeat, with any selvedges, rebuilds the pattern, and none with fewer ends or fewer rows does.
-   Without `--cropped`, that's among the repeats that divide the body's ends and the rows evenly.
-6. Only these parts of reading:
-   - A picture that's read in order is accepted just when it's a valid header and exactly its rows,
-     and the pattern then has its pixels.
-   - Lines of text that are read in order are accepted just when they're rows of one width and then
-     blank lines, and the pattern then has their cells.
-   - When a large file is read on several cores, each band of 64 rows is given up on unless its rows
-     are whole and undamaged where they're expected, and then it has their cells. This supposes that
-     the file doesn't change meanwhile.
+Three limits apply to all the proofs:
+- Rules 1 to 5 and 7 start from the pattern that was read. That it's the one in your file is rule 6,
+  which is only partly proved.
+- Rules 2 to 5 stop at the numbers that the report is given. Writing those into its lines is only tested.
+- They're about runs that finish. That none panics or hangs is only tested.
 
-For 2 to 5, the proofs stop at the numbers that the report is given, and don't cover its wording.
+**Proved,** for every pattern and all options
+1. **The draft.** Unless merges are accepted, it weaves every crossing as it was drawn.
+   - The `threading:` and `lift` lines that are made ready to print are the draft's, byte for byte.
+   - With `--by-repeat`, just the whole repeats are counted, wherever there are two or more. Counting them
+     out gives the full draft again.
+2. **Merges.** Each moves as many ends and changes as many crossings as it says. Any choice of them changes
+   the sum of their counts, and the accepted draft has all of them made. That they do little damage isn't
+   proved.
+3. **Shafts.** The number that's said to be needed is enough, and no threading could do with fewer.
+   - Identical columns share a shaft. Unless merges are accepted, the draft has just the needed shafts.
+   - The selvedges are said to need one shaft for each different column in them.
+   - Merges are proposed just when the loom has too few shafts for the pattern, but enough for the
+     selvedges.
+   - The draft is said to fit the loom just when the loom had enough shafts, or merges were proposed and
+     accepted.
+4. **Loose threads.** In the repeat of what the draft weaves, just the loose threads are found and counted.
+   Those are the ones over the limit, and any that never changes sides, however high the limit.
+   - Each is found once, at its true length and on its true side, even across the repeat's edge.
+   - The ends of the first repeat and of any selvedges are searched, and so are the first repeat's rows.
+     Every other end and row is woven like one of those.
+   - With selvedges, the weft is measured straight across the full width, and is rightly said to be at the
+     selvedge or across the edge. Only copies are left out. For each copy, a thread as long and on the same
+     side is found, whole repeats to its left.
+   - The number of loose threads that proposed merges would leave is right.
+5. **The repeat,** with any selvedges, rebuilds the pattern, and none with fewer ends or fewer rows does.
+   - Without `--cropped`, that's among the repeats that divide the body's ends and the rows evenly.
+   - After merges are accepted it rebuilds the merged cloth too, though a smaller one may also do so.
+6. **Reading,** in part. A pipe or a small file is read in order. A file of over 64 KB, as a full towel is,
+   is normally read on several cores, and less of that is proved.
+   - A picture that's read in order is accepted just when it's a valid header and exactly its rows. The
+     pattern then has its pixels.
+   - Lines of text that are read in order are accepted just when they're one or more rows of one width, and
+     then only blank lines. The pattern then has their cells.
+   - On several cores, a band of 64 rows is used only if its rows are whole and undamaged where they're
+     expected. It then has their cells, if the file didn't change meanwhile. Finding the rows and joining
+     the bands are only tested.
 
 **Checked on every run** that gets that far, which stops with a panic if it's false
-- The search for merges kept as many shafts as the loom has, and sent every other to one of those.
+- The search for merges kept as many shafts as the loom has, and sent every other to one of those. From
+  that check, the rest of rule 3 is proved: there's a merge for each shaft that the loom lacks, so accepting
+  them makes the draft fit.
 - It kept every shaft that holds a selvedge end. From that check, rule 7 is proved: no merge moves a
   selvedge end, and the draft weaves each one as it was drawn, whether or not merges are accepted.
-- The cores stored as many words as the pattern has.
+- The cores that read a file stored as many cells as the pattern has.
 
 **Only tested,** mostly against plain versions that go a cell at a time
 - The rest of rule 6: telling text from a picture, splitting text into lines, the byte-order mark,
@@ -158,4 +169,5 @@ For 2 to 5, the proofs stop at the numbers that the report is given, and don't c
   many hundreds of different columns not every swap is tried, and the search ends by trying the columns
   that are damaged most.
   On designs that have a shaft for each family of nearly alike ends, and strays besides, the damage is
-  at most twice that of keeping one end of each family.
+  meant to be at most twice that of keeping one end of each family. That's tested only on small looms.
+  With thousands of shafts it can fail, and 3.5 times has been seen (see REVIEWS.md).
