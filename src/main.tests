@@ -652,6 +652,281 @@ test "by repeat, the rows after a cropped grid's last whole repeat keep their li
   })
 }
 
+test "warp is measured across a cropped grid's join" with scenarios {
+  input = """
+    #.#.#
+    #.#.#
+    #.#.#
+    #.#.#
+    .#.#.
+    #.#.#
+    .#.#.
+    #.#.#
+    #.#.#
+    #.#.#
+    #.#.#
+
+    """
+  stdout = """
+    pattern: 5 ends, 11 rows
+    repeat: 2 ends, 7 rows
+    shafts: 2 needed
+    loose threads: 2 longer than 7 in each repeat
+    loose warp, end 1: 8 long on the face from row 8, across the join
+    loose warp, end 2: 8 long on the back from row 8, across the join
+    threading: 1 2 1 2 1
+    lift 1: 0x1
+    lift 2: 0x1
+    lift 3: 0x1
+    lift 4: 0x1
+    lift 5: 0x2
+    lift 6: 0x1
+    lift 7: 0x2
+    lift 8: 0x1
+    lift 9: 0x1
+    lift 10: 0x1
+    lift 11: 0x1
+
+    """
+  with_tool(() => {
+    expect run_command("--cropped", input: input) == CommandResult { stdout }
+  })
+}
+
+test "weft is measured across a cropped grid's join" with scenarios {
+  input = """
+    ####.#.####
+    ....#.#....
+
+    """
+  stdout = """
+    pattern: 11 ends, 2 rows
+    repeat: 7 ends, 2 rows
+    shafts: 2 needed
+    loose threads: 2 longer than 7 in each repeat
+    loose weft, row 1: 8 long on the back from end 8, across the join
+    loose weft, row 2: 8 long on the face from end 8, across the join
+    threading: 1 1 1 1 2 1 2 1 1 1 1
+    lift 1: 0x1
+    lift 2: 0x2
+
+    """
+  with_tool(() => {
+    expect run_command("--cropped", input: input) == CommandResult { stdout }
+  })
+}
+
+test "a twill's leftover row makes loose warp at the join" with scenarios {
+  input = """
+    ##..
+    .##.
+    ..##
+    #..#
+    ##..
+    .##.
+    ..##
+    #..#
+    ##..
+
+    """
+  stdout = """
+    pattern: 4 ends, 9 rows
+    repeat: 4 ends, 4 rows
+    shafts: 4 needed
+    loose threads: 4 longer than 2 in each repeat
+    loose warp, end 1: 3 long on the face from row 8, across the join
+    loose warp, end 2: 3 long on the face from row 9, across the join
+    loose warp, end 3: 3 long on the back from row 8, across the join
+    loose warp, end 4: 3 long on the back from row 9, across the join
+    threading: 1 2 3 4
+    lift 1: 0x3
+    lift 2: 0x6
+    lift 3: 0xc
+    lift 4: 0x9
+    lifts 1 to 4: 2 times
+    lift 9: 0x3
+
+    """
+  with_tool(() => {
+    expect run_command("--cropped --by-repeat --max-float 2", input: input)
+      == CommandResult { stdout }
+  })
+}
+
+test "between selvedges, only the warp is measured across the join" with scenarios {
+  input = """
+    #.##..##..##
+    .#.##..##...
+    #...##..##.#
+    .##..##..##.
+    #.##..##..##
+    .#.##..##...
+    #...##..##.#
+    .##..##..##.
+    #.##..##..##
+
+    """
+  stdout = """
+    pattern: 12 ends, 9 rows
+    selvedges: 2 ends on the left, 1 end on the right
+    repeat: 4 ends, 4 rows
+    shafts: 6 needed
+    loose threads: 6 longer than 2 in each repeat and the selvedges
+    loose warp, end 3: 3 long on the face from row 8, across the join
+    loose warp, end 4: 3 long on the face from row 9, across the join
+    loose warp, end 5: 3 long on the back from row 8, across the join
+    loose warp, end 6: 3 long on the back from row 9, across the join
+    loose weft, row 2: 3 long on the face from end 10, at the selvedge
+    loose weft, row 3: 3 long on the face from end 2, at the selvedge
+    threading: 1 2 (3 4 5 6) x2 3 1
+    lift 1: 0x0d
+    lift 2: 0x1a
+    lift 3: 0x31
+    lift 4: 0x26
+    lifts 1 to 4: 2 times
+    lift 9: 0x0d
+
+    """
+  with_tool(() => {
+    expect run_command("--cropped --max-float 2 --selvedge 2,1 --by-repeat", input: input)
+      == CommandResult { stdout }
+  })
+}
+
+test "proposed merges count the loose threads that they'd leave at the join" with scenarios {
+  input = """
+    #.#.#.
+    ####.#
+    .#.#.#
+    #.#.#.
+    .#.#.#
+    #.#.#.
+    ####.#
+    .#.#.#
+    #.#.#.
+    .#.#.#
+    #.#.#.
+    ####.#
+
+    """
+  stdout = """
+    pattern: 6 ends, 12 rows
+    repeat: 6 ends, 5 rows
+    shafts: 3 needed, and the loom has 2
+    merges: 1 proposed, changing 3 crossings and leaving 4 loose threads in each repeat
+    merge shaft 3 into shaft 1: moves 1 end, changes 3 crossings
+    loose threads: 3 longer than 3 in each repeat
+    loose warp, end 1: 4 long on the face from row 11, across the join
+    loose warp, end 3: 4 long on the face from row 11, across the join
+    loose weft, row 2: 5 long on the back from end 6, across the edge
+    threading: 1 2 1 2 3 2
+    lift 1: 0x5
+    lift 2: 0x3
+    lift 3: 0x2
+    lift 4: 0x5
+    lift 5: 0x2
+    lift 6: 0x5
+    lift 7: 0x3
+    lift 8: 0x2
+    lift 9: 0x5
+    lift 10: 0x2
+    lift 11: 0x5
+    lift 12: 0x3
+
+    """
+  stderr = "shafts: the loom has too few shafts; --accept-merges makes the draft fit\n"
+  with_tool(() => {
+    expect run_command("--cropped -s 2 --max-float 3", input: input)
+      == CommandResult { exit_code: 1, stdout, stderr }
+  })
+}
+
+test "after merges are accepted, the threads at the join are the merged cloth's" with scenarios {
+  input = """
+    #.#.#.
+    ####.#
+    .#.#.#
+    #.#.#.
+    .#.#.#
+    #.#.#.
+    ####.#
+    .#.#.#
+    #.#.#.
+    .#.#.#
+    #.#.#.
+    ####.#
+
+    """
+  stdout = """
+    pattern: 6 ends, 12 rows
+    repeat: 6 ends, 5 rows
+    shafts: 3 needed, and the loom has 2
+    merges: 1 accepted, changing 3 crossings and leaving 4 loose threads in each repeat
+    merge shaft 3 into shaft 1: moves 1 end, changes 3 crossings
+    loose threads: 4 longer than 3 in each repeat
+    loose warp, end 1: 4 long on the face from row 11, across the join
+    loose warp, end 3: 4 long on the face from row 11, across the join
+    loose warp, end 5: 4 long on the face from row 11, across the join
+    loose weft, row 2: never leaves the back
+    threading: 1 2 1 2 1 2
+    lift 1: 0x1
+    lift 2: 0x3
+    lift 3: 0x2
+    lift 4: 0x1
+    lift 5: 0x2
+    lift 6: 0x1
+    lift 7: 0x3
+    lift 8: 0x2
+    lift 9: 0x1
+    lift 10: 0x2
+    lift 11: 0x1
+    lift 12: 0x3
+
+    """
+  with_tool(() => {
+    expect run_command("--cropped -s 2 --max-float 3 --accept-merges", input: input)
+      == CommandResult { stdout }
+  })
+}
+
+test "a thread at the join follows its end's other lines, unless it never changes sides"
+    with scenarios {
+  input = """
+    #.#
+    #.#
+    #..
+    #.#
+    ###
+    #.#
+    #.#
+
+    """
+  stdout = """
+    pattern: 3 ends, 7 rows
+    repeat: 3 ends, 5 rows
+    shafts: 3 needed
+    loose threads: 6 longer than 2 in each repeat
+    loose warp, end 1: never leaves the face
+    loose warp, end 2: 4 long on the back from row 1
+    loose warp, end 2: 6 long on the back from row 6, across the join
+    loose warp, end 3: 4 long on the face from row 4, across the edge
+    loose warp, end 3: 6 long on the face from row 4, across the join
+    loose weft, row 5: never leaves the back
+    threading: 1 2 3
+    lift 1: 0x5
+    lift 2: 0x5
+    lift 3: 0x1
+    lift 4: 0x5
+    lift 5: 0x7
+    lift 6: 0x5
+    lift 7: 0x5
+
+    """
+  with_tool(() => {
+    expect run_command("--cropped --max-float 2", input: input) == CommandResult { stdout }
+  })
+}
+
 // The words that follow the prefix, in each line that has it.
 fn fields(report: Str, prefix: Str) -> List<List<Text>> {
   report.lines().filter_map(line => (try line.strip_prefix(prefix)).words().map(word => "{word}"))
