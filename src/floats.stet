@@ -121,6 +121,41 @@ spec fn Cloth.lists_all_of(self, direction: Direction, number: Size, limit: Int)
   }
 }
 
+// The crossings along all of one end or row, as the loom weaves it. The join is where the last of
+// them meets the first.
+spec fn Cloth.whole_thread(self, direction: Direction, number: Int) -> [Bool] {
+  match direction {
+    :warp => range_list(0, @drawn.height).map(row => @drawn.is_up(@draft.source(number), row))
+    :weft => range_list(0, @drawn.width).map(end => @drawn.is_up(@draft.source(end), number))
+  }
+}
+
+// The harm would be for the loom to go round a cropped grid and leave a loose thread that nobody
+// was told of. After a whole number of repeats, the join is just the repeat's edge.
+pub spec fn Cloth.misses_no_join(self, limit: Int) -> Bool {
+  (if @drawn.height % @repeat.rows != 0 {
+    every end in 0..@drawn.width { @lists_join_of(:warp, @whole_thread(:warp, end), limit) }
+  })
+    and if @drawn.width % @repeat.ends != 0 and @selvedges is none {
+      every row in 0..@drawn.height { @lists_join_of(:weft, @whole_thread(:weft, row), limit) }
+    }
+}
+
+// Whether any loose float that crosses this thread's join is listed, for a thread just like it.
+spec fn Cloth.lists_join_of(self, direction: Direction, whole: [Bool], limit: Int) -> Bool {
+  every run: Run {
+    if runs.is_long_run(whole, limit, run) and run.reach is :across_edge(length) {
+      any float in @loose_floats(limit) {
+        float.direction == direction
+          and @whole_thread(direction, float.thread) == whole
+          and float.start == run.start
+          and (float.side is :face) == (whole[run.start] == (direction is :warp))
+          and (float.reach is :inside(listed) | :across_edge(listed) and listed == length)
+      }
+    }
+  }
+}
+
 // How many floats are longer than the limit, and roughly where. There can be too many to keep.
 pub type Tally {
   pub readonly total: Int,

@@ -1154,6 +1154,53 @@ test "the whole report is what a plain version prints" (
 
 type SelvedgeEnds = Int where 0 <= it <= 3
 
+// Whether the report has a line for a float that the loom weaves, in the first repeat's thread.
+fn is_flagged(float: Float, report: Str, thread: Int, thread_size: Int) -> Bool {
+  name = if float.direction is :warp { "warp, end" } else { "weft, row" }
+  lines = fields(report, "loose {name} {thread + 1}:")
+  (:inside(length) | :across_edge(length)) = float.reach
+    else return lines.size == 1 and lines[0].join(" ") == "never leaves the {float.side}"
+
+  // A float that stops at the join may be part of one that's longer in the repeat.
+  stops_at_join = float.start == 0 or float.start + length == thread_size
+  lines.any(words => {
+    words[4] == float.side.name
+      and (number(words[0]) == length or (stops_at_join and number(words[0]) > length))
+  })
+}
+
+test "a loom that goes round a cropped draft weaves no loose thread that isn't flagged" (
+  tile: (Few, Few),
+  size: (Side, Side),
+  selvedge: SelvedgeEnds?,
+  loom: Side,
+  max_float: Few,
+  seed: u16,
+) with scenarios {
+  sides = Selvedges { left: selvedge else 0, right: selvedge else 0 }
+  (width, height) = (sides.left + size.0 + sides.right, size.1)
+  cells = rebuilt(few_shaft_cells(width, height, 9, seed), sides, tile.0, tile.1)
+  var options = "--cropped --max-float {max_float} --shafts {loom} --accept-merges"
+  if selvedge is some(ends) { options.add(" --selvedge {ends}") }
+  with_tool(() => {
+    report = run_command(options, input: drawn(cells)).stdout
+    repeat = plain_repeat(cells, :cropped, sides)
+    for float in plain_loose(
+      weave_report(report),
+      Repeat { ends: width, rows: height },
+      max_float,
+    ) {
+      if float.direction is :warp {
+        is_in_body = sides.left <= float.thread < width - sides.right
+        original = sides.left + (float.thread - sides.left) % repeat.ends
+        expect is_flagged(float, report, if is_in_body { original } else { float.thread }, height)
+      } else if selvedge is none {
+        expect is_flagged(float, report, float.thread % repeat.rows, width)
+      }
+    }
+  })
+}
+
 test "a towel's whole report is what a plain version prints" (
   tile: (Few, Side),
   size: (Side, Side),
