@@ -13,9 +13,9 @@
    and always then. Merges are then proposed, unless the selvedges alone need more shafts than the
    loom has. Once I accept the merges, the draft fits the loom.
 4. Every loose thread over my limit is flagged at its true length, even if it crosses the edge of the
-   repeat, or a merge made it. With selvedges, it may instead be a copy of a flagged one, whole repeats
-   away. A thread that never changes sides is over any limit, however narrow the towel. No other is
-   flagged.
+   repeat or a cropped grid's join, or a merge made it. With selvedges, it may instead be a copy of a
+   flagged one, whole repeats away. A thread that never changes sides is over any limit, however narrow
+   the towel. No other is flagged.
 5. The repeat that I'm given, with any selvedges, rebuilds my pattern, and no smaller repeat does.
 6. A damaged pattern file is refused, and never woven as something else, within the two limits that
    README.md gives.
@@ -33,6 +33,8 @@
 - The limit is the same for the warp and the weft, and for both sides of the cloth. Terry pile is loose
   on purpose, and isn't told apart.
 - Without selvedges, loose threads are listed once, for the repeat that starts at end 1 and row 1.
+- A thread that changes sides just at a cropped grid's join doesn't cross it. It's flagged at the length
+  that it has in the repeat, which may be greater.
 - A selvedge's width is written in digits alone, with no sign or space.
 - `--selvedge 0` isn't the same as no option, since the weft then stops at the grid's sides.
 - A body end that's identical to a selvedge end shares its shaft, so no merge changes it either.

@@ -50,6 +50,18 @@ shaft 1 is its lowest bit. Row 1 is the top of the pattern.
 **A merge** moves all of one shaft's ends to a shaft that's kept. Its count is for the whole pattern,
 and doesn't depend on the other merges. Until you accept them, the draft is the exact one.
 
+**With `--cropped`,** the loom still goes round the whole grid, so threads are also measured across its join.
+- If the rows aren't a whole number of repeats, warp is measured where the last row meets the first.
+  That's for the first repeat's ends, and any selvedges'.
+- If the ends aren't a whole number of repeats, and there's no `--selvedge`, the weft of the first
+  repeat's rows is measured where the last end meets the first.
+- A thread that crosses a join and is over the limit gets a line after the others of its end or row, as in
+  `loose warp, end 1: 8 long on the face from row 8, across the join`. Its start is numbered in the whole
+  pattern. It's listed even if the repeat has one like it, but a thread that never changes sides gets
+  only its `never leaves` line.
+- These threads count on the `loose threads:` line, and among those that merges leave. Once merges are
+  accepted, they're the merged cloth's.
+
 **With `--selvedge`,** the ends between the selvedges are the body, which needs at least one. Either
 selvedge may have 0 ends. Ends keep their numbers in the whole pattern, and the draft covers it all.
 - The repeat has the fewest ends that rebuild the body, from its first end, and the fewest rows that
@@ -122,14 +134,17 @@ Three limits apply to all the proofs:
      selvedges.
    - The draft is said to fit the loom just when the loom had enough shafts, or merges were proposed and
      accepted.
-4. **Loose threads.** In the repeat of what the draft weaves, just the loose threads are found and counted.
-   Those are the ones over the limit, and any that never changes sides, however high the limit.
+4. **Loose threads.** In the repeat of what the draft weaves, and across a cropped grid's join, just the
+   loose threads are found and counted. Those are the ones over the limit, and any that never changes
+   sides, however high the limit.
    - Each is found once, at its true length and on its true side, even across the repeat's edge.
    - The ends of the first repeat and of any selvedges are searched, and so are the first repeat's rows.
      Every other end and row is woven like one of those.
    - With selvedges, the weft is measured straight across the full width, and is rightly said to be at the
      selvedge or across the edge. Only copies are left out. For each copy, a thread as long and on the same
      side is found, whole repeats to its left.
+   - Where a cropped grid's join is measured, every loose thread that crosses it, in any end or row, is
+     found at its true start, length and side, in a searched end or row that's woven alike.
    - The number of loose threads that proposed merges would leave is right.
 5. **The repeat,** with any selvedges, rebuilds the pattern, and none with fewer ends or fewer rows does.
    - Without `--cropped`, that's among the repeats that divide the body's ends and the rows evenly.

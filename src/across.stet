@@ -30,6 +30,7 @@ spec fn Layout.is_copy(self, row: [Bool], start: Int, length: Int) -> Bool {
 spec fn Layout.is_to_list(self, row: [Bool], limit: Int, run: Run) -> Bool {
   match run.reach {
     :endless => run.start == 0 and is_stretch(row, 0, row.size)
+    :across_join(_) => false
     :inside(length) | :across_edge(length) | :at_selvedge(length) => {
       (first, last) = (run.start, run.start + length - 1)
       limit < length < row.size
@@ -168,7 +169,7 @@ fn length_of(run: Run) -> Int {
   claim result == span(run)
 
   match run.reach {
-    :inside(length) | :across_edge(length) | :at_selvedge(length) => length
+    :inside(length) | :across_edge(length) | :at_selvedge(length) | :across_join(length) => length
     :endless => panic("an endless run is its ring's only one")
   }
 }

@@ -1,13 +1,14 @@
 // Finds loose threads. A float is a stretch of thread that stays on one side of the cloth, and its
 // length is the number of threads that it passes. The repeat's last cell is followed by its first,
-// except that between selvedges the weft goes straight across the whole width.
+// except that between selvedges the weft goes straight across the whole width. A grid that stops
+// partway through a repeat also has a join, where its own last cell is followed by its first.
 import parallel
 import ./across { Layout }
 import ./draft { Draft }
 import ./grid { is_set, words_for }
 import ./pattern { Dimension, Pattern }
 import ./repeat { Repeat }
-import ./runs { Finder, Limit, Reach, Run, long_runs, ring_of }
+import ./runs { Finder, Limit, Reach, Run, join_runs, long_runs, ring_of, search_join }
 import ./selvedges { Selvedges }
 
 part proofs/floats
@@ -18,8 +19,8 @@ pub type Side = face | back
 // `thread` is an end for the warp and a row for the weft, and `start` is the other of the two.
 pub data Float { direction: Direction, thread: Size, side: Side, start: Size, reach: Reach }
 
-// The first repeat of what a draft weaves, or with selvedges that repeat's rows at their full
-// width. It's never held whole, but woven a piece at a time.
+// The first repeat of what a draft weaves, which is followed to the grid's sides if it has
+// selvedges or a join. It's never held whole, but woven a piece at a time.
 pub data Cloth {
   drawn: read Pattern,
   draft: read Draft,
@@ -35,7 +36,7 @@ pub spec fn Cloth.is_valid(self) -> Bool {
 }
 
 // The warp is listed for the ends before this one, and for those from `body_stop` on. The specs
-// below call none of these four functions, since a slip in one would then change the claims too.
+// below call none of these five functions, since a slip in one would then change the claims too.
 fn Cloth.first_repeat_stop(self) -> Int { (@selvedges?.left else 0) + @repeat.ends }
 
 fn Cloth.body_stop(self) -> Int { @drawn.width - (@selvedges?.right else 0) }
@@ -49,12 +50,29 @@ fn Cloth.layout(self, sides: Selvedges) -> Layout {
   Layout { width: @drawn.width, sides, repeat_ends: @repeat.ends }
 }
 
+// Whether the threads that go this way are measured across a join.
+fn Cloth.has_join(self, direction: Direction) -> Bool {
+  match direction {
+    :warp => @drawn.height % @repeat.rows != 0
+    :weft => @drawn.width % @repeat.ends != 0 and @selvedges is none
+  }
+}
+
 // The crossings along one end or one row. Each is true if the warp is on top.
 pub spec fn Cloth.thread(self, direction: Direction, number: Int) -> [Bool] {
   ends = if @selvedges is none { @repeat.ends } else { @drawn.width }
   match direction {
     :warp => range_list(0, @repeat.rows).map(row => @drawn.is_up(@draft.source(number), row))
     :weft => range_list(0, ends).map(end => @drawn.is_up(@draft.source(end), number))
+  }
+}
+
+// The crossings along all of one end or row, as the loom weaves it. The join is where the last of
+// them meets the first.
+spec fn Cloth.whole_thread(self, direction: Direction, number: Int) -> [Bool] {
+  match direction {
+    :warp => range_list(0, @drawn.height).map(row => @drawn.is_up(@draft.source(number), row))
+    :weft => range_list(0, @drawn.width).map(end => @drawn.is_up(@draft.source(end), number))
   }
 }
 
@@ -75,6 +93,21 @@ spec fn Cloth.floats_on(self, direction: Direction, from: Size, to: Size, limit:
   if to <= from { return [] }
   @floats_on(direction, from, to - 1, limit)
     + floats_of(direction, to - 1, @thread(direction, to - 1), @runs_on(direction, to - 1, limit))
+    + @floats_at_join(direction, to - 1, limit)
+}
+
+spec fn Cloth.floats_at_join(self, direction: Direction, number: Size, limit: Int) -> [Float] {
+  whole = @whole_thread(direction, number)
+  floats_of(direction, number, whole, @runs_at_join(direction, whole, limit))
+}
+
+spec fn Cloth.runs_at_join(self, direction: Direction, whole: [Bool], limit: Int) -> [Run] {
+  is_measured = match direction {
+    :warp => whole.size % @repeat.rows != 0
+    :weft => whole.size % @repeat.ends != 0 and @selvedges is none
+  }
+
+  if is_measured { join_runs(whole, limit) } else { [] }
 }
 
 // `across.listed_runs_are_right` and `runs.long_runs_are_right` say what these are.
@@ -121,15 +154,6 @@ spec fn Cloth.lists_all_of(self, direction: Direction, number: Size, limit: Int)
   }
 }
 
-// The crossings along all of one end or row, as the loom weaves it. The join is where the last of
-// them meets the first.
-spec fn Cloth.whole_thread(self, direction: Direction, number: Int) -> [Bool] {
-  match direction {
-    :warp => range_list(0, @drawn.height).map(row => @drawn.is_up(@draft.source(number), row))
-    :weft => range_list(0, @drawn.width).map(end => @drawn.is_up(@draft.source(end), number))
-  }
-}
-
 // The harm would be for the loom to go round a cropped grid and leave a loose thread that nobody
 // was told of. After a whole number of repeats, the join is just the repeat's edge.
 pub spec fn Cloth.misses_no_join(self, limit: Int) -> Bool {
@@ -146,14 +170,24 @@ spec fn Cloth.lists_join_of(self, direction: Direction, whole: [Bool], limit: In
   every run: Run {
     if runs.is_long_run(whole, limit, run) and run.reach is :across_edge(length) {
       any float in @loose_floats(limit) {
-        float.direction == direction
+        float.is_at_join(direction, whole, run.start, length)
           and @whole_thread(direction, float.thread) == whole
-          and float.start == run.start
-          and (float.side is :face) == (whole[run.start] == (direction is :warp))
-          and (float.reach is :inside(listed) | :across_edge(listed) and listed == length)
       }
     }
   }
+}
+
+spec fn Float.is_at_join(
+  self,
+  direction: Direction,
+  whole: [Bool],
+  start: Int,
+  length: Int,
+) -> Bool {
+  @direction == direction
+    and @start == start
+    and (@side is :face) == (whole.get(start) == (direction is :warp))
+    and (@reach is :across_join(listed) and listed == length)
 }
 
 // How many floats are longer than the limit, and roughly where. There can be too many to keep.
@@ -208,6 +242,9 @@ fn Cloth.count_on_columns(self, ends: [Size], limit: Limit, edit counts: [Int]) 
     column = columns.row(i)
     finder.search(column)
     counts[i] = finder.found.size
+    if @has_join(:warp) {
+      counts[i] += search_join(column, @drawn.height, limit).found.size
+    }
   }
 }
 
@@ -226,6 +263,12 @@ fn Cloth.tally_band(self, band: Size, sources: [Size], limit: Limit) -> BandTall
     @search_row(cells, edit finder, proof_only(64 * band + y))
     count += finder.found.size
     if count <= sources.size / 8 { add_floats(edit first, :weft, 64 * band + y, cells, finder) }
+    if @has_join(:weft) {
+      prove ring_of(cells, @drawn.width) == @whole_thread(:weft, 64 * band + y)
+      join = search_join(cells, @drawn.width, limit)
+      count += join.found.size
+      if count <= sources.size / 8 { add_floats(edit first, :weft, 64 * band + y, cells, join) }
+    }
   }
 
   BandTally { count, first }
@@ -243,7 +286,8 @@ inline fn Cloth.search_row(self, cells: [u64], edit finder: Finder, row: ProofOn
   }
 }
 
-// Visits the floats that were tallied: the warp's and then the weft's, by thread and then by start.
+// Visits the floats that were tallied: the warp's and then the weft's, by thread and then by start,
+// with any that crosses the join as its thread's last.
 pub fn each_loose<E>(cloth: Cloth, tallied: Tally, visit: fn(Float) fails E) -> Visited {
   proved require cloth.is_valid(), tallied.is_of(cloth)
   claim if succeeds { result == cloth.loose_floats(tallied.limit) }
@@ -286,7 +330,8 @@ fn visit_all<E>(floats: [Float], visit: fn(Float) fails E, edit visited: Visited
 fn Cloth.sources(self) -> List<Size> {
   claim if @is_valid() { @has_sources(result) }
 
-  @draft.threading[..@row_size()].map(shaft => @draft.models[shaft])
+  ends = if @has_join(:weft) { @drawn.width } else { @row_size() }
+  @draft.threading[..ends].map(shaft => @draft.models[shaft])
 }
 
 fn Cloth.each_in_warp<E>(
@@ -309,12 +354,15 @@ fn Cloth.each_in_warp<E>(
     shaft = @draft.threading[end]
     source = @draft.models[shaft]
     prove @thread(:warp, end) == @column(source)
+    prove @whole_thread(:warp, end) == @whole_column(source)
     if tallied.on_shaft[shaft] > 0 {
       column = @drawn.columns([source])
       cells = column.row(0)
       prove ring_of(cells, @repeat.rows) == @column(source)
       finder.search(cells)
       each_on_thread(:warp, end, cells, finder, visit, edit visited)
+      prove ring_of(cells, @drawn.height) == @whole_column(source)
+      @each_at_join(:warp, end, cells, tallied.limit, visit, edit visited)
     }
   }
 }
@@ -338,7 +386,29 @@ fn Cloth.each_in_band<E>(
     cells = rows.row(y)
     @search_row(cells, edit finder, proof_only(64 * band + y))
     each_on_thread(:weft, 64 * band + y, cells, finder, visit, edit visited)
+    @each_at_join(:weft, 64 * band + y, cells, limit, visit, edit visited)
   }
+}
+
+fn Cloth.each_at_join<E>(
+  self,
+  direction: Direction,
+  thread: Size,
+  cells: [u64],
+  limit: Limit,
+  visit: fn(Float) fails E,
+  edit visited: Visited,
+) {
+  spec whole = @whole_thread(direction, thread)
+  proved require if @has_join(direction) { ring_of(cells, whole.size) == whole }
+  claim if succeeds {
+    visited == old visited + @floats_at_join(direction, thread, limit)
+  }
+
+  if not @has_join(direction) { return }
+
+  join = search_join(cells, if direction is :warp { @drawn.height } else { @drawn.width }, limit)
+  each_on_thread(direction, thread, cells, join, visit, edit visited)
 }
 
 // `finder` has just searched these cells.

@@ -107,3 +107,19 @@ test "a towel's loose threads match a plain version, at the edges of words and b
   repeat = Repeat { ends, rows: 66 }
   expect loose(cells, repeat, limit, sides) == plain_towel_loose(cells, repeat, limit, sides)
 }
+
+// The runs are about as long as a word. With `is_busy`, a band has too many floats to keep.
+test "floats at a join match a plain version, at the edges of words and bands" {
+  (period, size) = each((50, 64), (64, 65), (100, 128), (129, 200), (300, 577))
+  (limit, is_busy) = each((2, true), (2, false), (64, false))
+  var rng = random.new(size)
+  cells = List.filled_by(66, _ => {
+    (turn, length) = (rng.below(period), if is_busy { 3 } else { 1 + rng.below(period) })
+    List.filled_by(size, x => (x + turn) % period / length % 2 == 0)
+  })
+
+  wide = Repeat { ends: period, rows: 66 }
+  expect loose(cells, wide, limit) == plain_loose(cells, wide, limit)
+  tall = Repeat { ends: 66, rows: period }
+  expect loose(columns_of(cells), tall, limit) == plain_loose(columns_of(cells), tall, limit)
+}

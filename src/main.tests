@@ -990,6 +990,7 @@ fn plain_float_line(float: Float) -> Text {
     :inside(length) => "{length} long {place}\n"
     :across_edge(length) => "{length} long {place}, across the edge\n"
     :at_selvedge(length) => "{length} long {place}, at the selvedge\n"
+    :across_join(length) => "{length} long {place}, across the join\n"
     :endless => "never leaves the {float.side}\n"
   }
 }

@@ -38,8 +38,41 @@ pub fn tiled(tile: Cells, ends: Int, rows: Int, width: Int, height: Int) -> Cell
 // Walks along each thread a cell at a time, and on into the next repeat.
 pub fn plain_loose(cells: Cells, repeat: Repeat, limit: Int) -> List<Float> {
   tile = cells[..repeat.rows].map(row => row[..repeat.ends].list())
-  plain_floats(:warp, columns_of(tile), limit)
-    + plain_floats(:weft, tile.map(row => row.map(is_warp => not is_warp)), limit)
+  weft = plain_floats(:weft, weft_on_top(tile), limit)
+  with_joins(
+    plain_floats(:warp, columns_of(tile), limit),
+    :warp,
+    columns_of(cells)[..repeat.ends],
+    repeat.rows,
+    limit,
+  ) + with_joins(weft, :weft, weft_on_top(cells[..repeat.rows]), repeat.ends, limit)
+}
+
+fn weft_on_top(rows: [List<Bool>]) -> Cells { rows.map(row => row.map(is_warp => not is_warp)) }
+
+// If whole threads stop partway through a repeat, walks each way from their join. A long float
+// there goes after the others of its thread.
+fn with_joins(
+  take found: List<Float>,
+  direction: Direction,
+  threads: [List<Bool>],
+  period: Int,
+  limit: Int,
+) -> List<Float> {
+  for thread, on_top in threads {
+    n = on_top.size
+    if n % period == 0 or on_top[n - 1] != on_top[0] or not on_top.has(not on_top[0]) { continue }
+    var start = n - 1, stop = 1
+    while on_top[start - 1] == on_top[0] { start -= 1 }
+    while on_top[stop] == on_top[0] { stop += 1 }
+    length = n - start + stop
+    side: Side = if on_top[0] { :face } else { :back }
+    if length > limit {
+      found.push(Float { direction, thread, side, start, reach: :across_join(length) })
+    }
+  }
+
+  found.sorted_by(float => float.thread)
 }
 
 // Lists the warp but for the body's later repeats, and the weft across the whole width.
@@ -50,7 +83,8 @@ pub fn plain_towel_loose(
   sides: Selvedges,
 ) -> List<Float> {
   rows = cells[..repeat.rows].list()
-  var found = plain_floats(:warp, columns_of(rows), limit)
+  warp = plain_floats(:warp, columns_of(rows), limit)
+  var found = with_joins(warp, :warp, columns_of(cells), repeat.rows, limit)
     .filter(float => not (sides.left + repeat.ends <= float.thread < rows[0].size - sides.right))
   for thread, row in rows {
     for run in plain_across(row, sides, repeat.ends, limit) {

@@ -134,7 +134,9 @@ pub fn make(take drawn: Pattern, settings: Settings) -> Plan {
     floats.no_thread_is_missed(result.woven(), settings.sides(), settings.max_float)
   }
 
-  claim result.woven().misses_no_join(settings.max_float)
+  claim result.woven().misses_no_join(settings.max_float) by {
+    floats.no_join_is_missed(result.woven(), settings.sides(), settings.max_float)
+  }
 
   // Rule 5. The repeat rebuilds the pattern, and no smaller one does.
   claim result.repeat.is_smallest(result.pattern, settings.sides(), settings.edges)

@@ -302,13 +302,14 @@ fn describe_float(edit out: List<u8>, float: Float) {
 
   put(edit out, thread, float.thread + 1)
   match float.reach {
-    :inside(length) | :across_edge(length) | :at_selvedge(length) => {
+    :inside(length) | :across_edge(length) | :at_selvedge(length) | :across_join(length) => {
       put(edit out, ": ", length)
       out.extend(" long on the ")
       out.extend(float.side.name)
       put(edit out, start, float.start + 1)
       if float.reach is :across_edge(_) { out.extend(", across the edge") }
       if float.reach is :at_selvedge(_) { out.extend(", at the selvedge") }
+      if float.reach is :across_join(_) { out.extend(", across the join") }
     }
     :endless => out.extend(": never leaves the {float.side.name}")
   }

@@ -10,8 +10,14 @@ part proofs/runs
 pub type Limit = Int where it >= 1, "has to be at least 1"
 pub data Run { start: Size, reach: Reach }
 
-// An endless run never changes sides, so it's long under any limit. A ring has no selvedge.
-pub type Reach = inside(length: Int) | across_edge(length: Int) | at_selvedge(length: Int) | endless
+// An endless run never changes sides, so it's long under any limit. A ring has no selvedge, and
+// its edge is called the join only when it's a whole end or row of a cropped grid.
+pub type Reach =
+  | inside(length: Int)
+  | across_edge(length: Int)
+  | at_selvedge(length: Int)
+  | across_join(length: Int)
+  | endless
 
 // The cell at any place in a thread that's made of this ring, again and again in both directions.
 pub spec fn cell_at(ring: [Bool], place: Int) -> Bool {
@@ -22,7 +28,7 @@ pub spec fn cell_at(ring: [Bool], place: Int) -> Bool {
 pub spec fn is_long_run(ring: [Bool], limit: Int, run: Run) -> Bool {
   match run.reach {
     :endless => run.start == 0 and every cell in ring { cell == ring[0] }
-    :at_selvedge(_) => false
+    :at_selvedge(_) | :across_join(_) => false
     :inside(length) | :across_edge(length) => run.start < ring.size
       and length > limit
       and (run.reach is :across_edge(_)) == (run.start + length > ring.size)
@@ -52,6 +58,17 @@ pub spec fn long_runs(ring: [Bool], limit: Int) -> [Run] {
   opaque
   if every cell in ring { cell == ring[0] } { return [Run { start: 0, reach: :endless }] }
   long_runs_before(ring, limit, ring.size)
+}
+
+// The long run, if there's one, that goes on from a whole thread's last cell to its first.
+pub spec fn join_runs(whole: [Bool], limit: Int) -> [Run] {
+  long_runs(whole, limit).filter_map(run => {
+    if run.reach is :across_edge(length) {
+      Run { ..run, reach: :across_join(length) }
+    } else {
+      none
+    }
+  })
 }
 
 // The first cells of a packed row.
@@ -126,6 +143,24 @@ pub fn Finder.search_across(edit self, cells: [u64], layout: Layout) {
 
   @search(cells)
   @found = layout.to_list(@found, @limit, proof_only(ring_of(cells, @period)))
+}
+
+// Returns a finder that has found just any long run across the join, in a thread of `size` cells.
+pub fn search_join(cells: [u64], size: Dimension, limit: Limit) -> Finder {
+  claim result.period == size and result.starts_in_range()
+  claim result.found == join_runs(ring_of(cells, size), limit)
+
+  var finder = Finder(size, limit)
+  finder.search(cells)
+  finder.found = finder.found.filter_map(run => {
+    if run.reach is :across_edge(length) {
+      Run { ..run, reach: :across_join(length) }
+    } else {
+      none
+    }
+  })
+
+  finder
 }
 
 inline fn add_long_runs(

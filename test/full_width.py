@@ -77,6 +77,16 @@ def loose_lines(name, other, face, threads, limit):
                 yield f"{name} {number}: {length} long on the {side} from {other} {start + 1}{edge}"
 
 
+def join_lines(name, other, face, threads, limit):
+    """The lines for whole threads of a cropped grid, none of which stays on one side."""
+    for number, cells in enumerate(threads, 1):
+        start = len(cells.rstrip(cells[0]))
+        length = 2 * len(cells) - start - len(cells.lstrip(cells[0]))
+        if start < len(cells) and length > limit:
+            side = "face" if cells[0] == face else "back"
+            yield f"{name} {number}: {length} long on the {side} from {other} {start + 1}, across the join"
+
+
 def towel_lines(weft, left, right, repeat, limit):
     """The weft's lines for a towel's rows of 0s and 1s, none of which stays on one side."""
     for number, cells in enumerate(weft, 1):
@@ -213,6 +223,16 @@ options = ["cropped.pbm", "--cropped", "--max-float", "30"]
 short = run(*options, "--by-repeat")
 assert ") x2 1 2 " in short and "\nlifts 1 to 300: 2 times\nlift 601: " in short
 assert counted_out(short) == run(*options)
+
+# The threads at its joins are measured over the whole grid.
+weft = [(design[y % 300] * 3)[:56000] for y in range(850)]
+warp = ["".join(column) for column in zip(*(cells[:20000] for cells in weft))]
+loose = [
+    *join_lines("loose warp, end", "row", "1", warp, 7),
+    *join_lines("loose weft, row", "end", "0", weft[:300], 7),
+]
+assert loose[0].startswith("loose warp") and loose[-1].startswith("loose weft")
+assert re.findall(r"^.*join$", run("cropped.pbm", "--cropped", "--by-repeat"), re.M) == loose
 
 # Far larger than a loom, and with every column different.
 rows = [random.getrandbits(16384) for _ in range(16384)]

@@ -34,7 +34,7 @@ spec fn Layout.listed_before(self, row: [Bool], limit: Int, end: Size) -> [Run] 
 
 spec fn span(run: Run) -> Int {
   match run.reach {
-    :inside(length) | :across_edge(length) | :at_selvedge(length) => length
+    :inside(length) | :across_edge(length) | :at_selvedge(length) | :across_join(length) => length
     :endless => 0
   }
 }

@@ -28,12 +28,17 @@ spec fn Cloth.column(self, end: Int) -> [Bool] {
   range_list(0, @repeat.rows).map(row => @drawn.is_up(end, row))
 }
 
+spec fn Cloth.whole_column(self, end: Int) -> [Bool] {
+  range_list(0, @drawn.height).map(row => @drawn.is_up(end, row))
+}
+
 spec fn Cloth.count_on_column(self, end: Int, limit: Int) -> Int {
-  long_runs(@column(end), limit).size
+  long_runs(@column(end), limit).size + @runs_at_join(:warp, @whole_column(end), limit).size
 }
 
 spec fn Cloth.has_sources(self, sources: [Size]) -> Bool {
-  sources.size == @row_size() and every end, source in sources { source == @draft.source(end) }
+  sources.size == (if @has_join(:weft) { @drawn.width } else { @row_size() })
+    and every end, source in sources { source == @draft.source(end) }
 }
 
 proof fn threads_join(cloth: Cloth, direction: Direction, middle: Size, to: Size, limit: Int) {
@@ -142,5 +147,64 @@ pub proof fn no_thread_is_missed(cloth: Cloth, sides: Selvedges, limit: Int) {
     }
   } by {
     row_is_searched(cloth, row % tile.rows, limit)
+  }
+}
+
+proof fn join_is_listed(cloth: Cloth, direction: Direction, number: Size, limit: Limit) {
+  whole = cloth.whole_thread(direction, number)
+
+  require number < max(cloth.drawn.width, cloth.drawn.height)
+  require cloth.has_join(direction), cloth.lists_all_of(direction, number, limit)
+
+  claim cloth.lists_join_of(direction, whole, limit)
+
+  runs.long_runs_are_right(whole, limit)
+  at_join = cloth.floats_at_join(direction, number, limit)
+  prove at_join == floats_of(direction, number, whole, join_runs(whole, limit))
+  prove every float in at_join {
+    cloth.floats_on(direction, number, number + 1, limit).has(float)
+  }
+
+  prove every run: Run {
+    if runs.is_long_run(whole, limit, run) and run.reach is :across_edge(length) {
+      any float in at_join {
+        float.is_at_join(direction, whole, run.start, length) and float.thread == number
+      }
+    }
+  } by {
+    if runs.is_long_run(whole, limit, run) and run.reach is :across_edge(length) {
+      prove join_runs(whole, limit).has(Run { ..run, reach: :across_join(length) })
+    }
+  }
+}
+
+// Every whole end and row is woven like one of the first repeat's, whose join is measured.
+pub proof fn no_join_is_missed(cloth: Cloth, sides: Selvedges, limit: Limit) {
+  (drawn, tile) = (cloth.drawn, cloth.repeat)
+
+  require cloth.is_valid(), sides == (cloth.selvedges else selvedges.empty)
+  require tile.rebuilds_cloth(drawn, sides, cloth.draft)
+
+  claim cloth.misses_no_join(limit)
+
+  if cloth.has_join(:warp) {
+    prove every end in 0..drawn.width {
+      cloth.lists_join_of(:warp, cloth.whole_thread(:warp, end), limit)
+    } by {
+      original = tile.original(end, sides, drawn.width)
+      prove cloth.whole_thread(:warp, end) == cloth.whole_thread(:warp, original)
+      end_is_searched(cloth, sides, original, limit)
+      join_is_listed(cloth, :warp, original, limit)
+    }
+  }
+
+  if cloth.has_join(:weft) {
+    prove every row in 0..drawn.height {
+      cloth.lists_join_of(:weft, cloth.whole_thread(:weft, row), limit)
+    } by {
+      prove cloth.whole_thread(:weft, row) == cloth.whole_thread(:weft, row % tile.rows)
+      row_is_searched(cloth, row % tile.rows, limit)
+      join_is_listed(cloth, :weft, row % tile.rows, limit)
+    }
   }
 }
