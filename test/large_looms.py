@@ -1,0 +1,59 @@
+#!/usr/bin/env python3
+# Tries the merges that the built program, $PROGRAM, proposes for looms with thousands of shafts.
+import os
+import random
+import re
+import subprocess
+
+MAX_SECONDS = 10
+
+
+def save_picture(name, ends, height):
+    """Each end is a number whose highest bit is the first row."""
+    padded = ends + [0] * (-len(ends) % 8)
+    with open(name, "wb") as file:
+        file.write(b"P4 %d %d\n" % (len(ends), height))
+        for stop in range(height, 0, -512):
+            rows = min(stop, 512)
+            cells = "".join(f"{end >> stop - rows & (1 << rows) - 1:0{rows}b}" for end in padded)
+            for y in range(rows):
+                file.write(int(cells[y::rows], 2).to_bytes(len(padded) // 8, "big"))
+
+
+def propose(name, shafts, *options):
+    arguments = [os.environ["PROGRAM"], name, "--shafts", str(shafts), "--max-float", "99", *options]
+    result = subprocess.run(arguments, capture_output=True, text=True, timeout=MAX_SECONDS)
+    assert result.returncode == 1, (arguments, result.returncode, result.stderr)
+    return result.stdout
+
+
+def damage(report):
+    return int(re.search(r"^merges: \d+ proposed, changing (\d+) ", report, re.M)[1])
+
+
+def flecks(rng, count, rows):
+    return sum(1 << row for row in rng.sample(rows, count))
+
+
+def check_families(ends, height, families):
+    """The first ends are one of each family, and a selvedge of those shows what keeping them costs."""
+    save_picture("design.pbm", ends, height)
+    enough = damage(propose("design.pbm", families, "--selvedge", f"{families},0"))
+    save_picture("shuffled.pbm", random.Random(1).sample(ends, len(ends)), height)
+    for name in ["design.pbm", "shuffled.pbm"]:
+        changed = damage(propose(name, families))
+        assert changed <= 2 * enough, (name, len(ends), families, changed, enough)
+    return enough
+
+
+def jacquard(families, size):
+    """Families of ends that are a crossing away from their first, and then as many strays."""
+    rng = random.Random(1)
+    bits = lambda: rng.getrandbits(2048)
+    firsts = [int("01" * 1024, 2) ^ (bits() & bits()) for _ in range(families)]
+    ends = firsts + [end ^ (1 << rng.randrange(2048)) for _ in range(size - 1) for end in firsts]
+    return ends + [bits() for _ in range(families)]
+
+
+assert check_families(jacquard(2688, 5), 2048, 2688) == 2578024
+check_families(jacquard(4096, 3), 2048, 4096)
