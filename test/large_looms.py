@@ -57,3 +57,32 @@ def jacquard(families, size):
 
 assert check_families(jacquard(2688, 5), 2048, 2688) == 2578024
 check_families(jacquard(4096, 3), 2048, 4096)
+
+
+def drawn_design(rng, families, strays):
+    """Returns the ends and the height of any design that README.md makes its promise for."""
+    height = rng.choice([400, 512, 1000])
+    rows, bits = range(height), lambda: rng.getrandbits(height)
+
+    # The strays are further out than the families, so the first choice favors them.
+    first, stray = rng.choice([
+        (lambda: bits() & bits(), bits),
+        (lambda: flecks(rng, 40, rows), lambda: flecks(rng, 50, rows)),
+    ])
+    firsts = [first() for _ in range(families)]
+
+    # It also favors any end of a family that has more slips than the rest.
+    largest, slips = 1 + min(15000 // families, 100), rng.choice([[1], [1, 2, 3], [2] * 50 + [4]])
+    smallest = rng.choice([2, largest, largest])
+    others = [
+        end ^ flecks(rng, rng.choice(slips), rows)
+        for end in firsts
+        for _ in range(rng.randint(smallest, largest) - 1)
+    ]
+    return firsts + others + [stray() for _ in range(strays)], height
+
+
+rng = random.Random(1)
+for families in [24, 150, 1000, 3500, 6000]:
+    for strays in [0, 10, families // 3, families]:
+        check_families(*drawn_design(rng, families, strays), families)
