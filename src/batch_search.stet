@@ -4,7 +4,7 @@ import random
 import ./distances { Batch, lanes, max_chain_size, max_height }
 import ./first_choice
 import ./pattern { Pattern, numbers }
-import ./shaft_search { default_effort, draw_newcomers, is_worth_another_round }
+import ./shaft_search { batches_per_round, default_effort, draw_newcomers, is_worth_another_round }
 import ./swaps { Part }
 
 // This search counts in narrow numbers, and has a table of the distance from every shaft to every
@@ -140,18 +140,20 @@ fn Search.improve(edit self, effort: Int) {
   if tried_in_vain < count { @mend_worst(edit rng) }
 }
 
-// Each round is one batch.
 fn Search.mend_worst(edit self, edit rng: random.Rng) {
   var costs = @costs()
   while costs.sum() > 0 {
     damage_before = costs.sum()
-    newcomers = draw_newcomers(costs, edit rng)
-    @consider(newcomers)
-    for lane, newcomer in newcomers {
-      if not @kept.has(newcomer) { _ = @try_swap(newcomer, lane) }
+    for _ in 0..batches_per_round(@models.size, @kept.size) {
+      newcomers = draw_newcomers(costs, edit rng)
+      @consider(newcomers)
+      for lane, newcomer in newcomers {
+        if not @kept.has(newcomer) { _ = @try_swap(newcomer, lane) }
+      }
+
+      costs = @costs()
     }
 
-    costs = @costs()
     if not is_worth_another_round(damage_before, costs.sum()) { return }
   }
 }

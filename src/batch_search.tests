@@ -45,6 +45,10 @@ test "more shafts than a batch has can be kept" {
   check_homes(figured_cells(100, 130, 1), each(31, 32, 33, 70), default_effort, 64)
 }
 
+test "a loom whose rounds have several batches gets the plain search's homes" {
+  check_homes(figured_cells(300, 130, each(1, 2)), each(33, 65, 100), 0, 64)
+}
+
 test "a pattern that's wider than a stretch or a part gets the plain search's homes" {
   check_homes(figured_cells(1100, 70, 1), 6, 500_000, default_part_size)
 }

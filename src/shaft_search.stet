@@ -15,15 +15,22 @@ import ./grid { Grid, count_differences, words_for }
 // second or so. Counting work instead of time gives a pattern the same merges on every machine.
 pub const default_effort = 1 << 28
 
-// After that they're drawn in rounds. A round has to fit in one of `batch_search`'s batches.
-const draws_per_round = 32
+// After that they're drawn in rounds, this many at a time, which has to fit in one of
+// `batch_search`'s batches.
+const draws_per_batch = 32
+
+// A swap mends about one shaft's share of the damage, so a round that's to be judged by its share
+// needs a draw for each shaft that could be swapped.
+pub fn batches_per_round(shaft_count: Size, keep: Size) -> Int {
+  min(keep, shaft_count - keep).ceil_div(draws_per_batch)
+}
 
 // The rounds go on while each saves more than one crossing in a hundred.
 pub fn is_worth_another_round(damage_before: Int, damage: Int) -> Bool {
   damage_before - damage > damage_before / 100
 }
 
-// Draws a round of shafts, each as likely as its share of the crossings that would change. So if
+// Draws a batch of shafts, each as likely as its share of the crossings that would change. So if
 // much of the damage is to shafts that are nearly alike, one of them is all but sure to come up.
 pub fn draw_newcomers(costs: [Int], edit rng: random.Rng) -> List<Size> {
   var total = 0
@@ -32,7 +39,7 @@ pub fn draw_newcomers(costs: [Int], edit rng: random.Rng) -> List<Size> {
     total
   })
 
-  List.filled_by(draws_per_round, _ => {
+  List.filled_by(draws_per_batch, _ => {
     crossing = rng.below(total)
     Size(totals.partition_point(so_far => so_far <= crossing))
   })
@@ -157,8 +164,11 @@ fn Search.mend_worst(edit self, edit rng: random.Rng) {
   var costs = @costs()
   while costs.sum() > 0 {
     damage_before = costs.sum()
-    for newcomer in draw_newcomers(costs, edit rng) { _ = @try_swap(newcomer) }
-    costs = @costs()
+    for _ in 0..batches_per_round(@shafts.height, @kept.size) {
+      for newcomer in draw_newcomers(costs, edit rng) { _ = @try_swap(newcomer) }
+      costs = @costs()
+    }
+
     if not is_worth_another_round(damage_before, costs.sum()) { return }
   }
 }
