@@ -86,3 +86,23 @@ rng = random.Random(1)
 for families in [24, 150, 1000, 3500, 6000]:
     for strays in [0, 10, families // 3, families]:
         check_families(*drawn_design(rng, families, strays), families)
+
+
+def flecked(width, height):
+    """A plain weave with flecks in its border, and motifs that vary a little from end to end."""
+    rng = random.Random(1)
+    border, field = range(height // 8), range(height // 8, height)
+    ends = [0] * 16
+    while len(ends) < width:
+        ends += [flecks(rng, 8, border)] * 4
+        motif = flecks(rng, 13, field)
+        ends += [motif ^ flecks(rng, 1, field) for _ in range(12)]
+    plain = [int(pair * (height // 2), 2) for pair in ("01", "10")]
+    return [end ^ plain[x % 2] for x, end in enumerate(ends)]
+
+
+# One kept shaft after another is the second choice of nearly all the others.
+for width, height, looms in [(16384, 16384, [1152, 1200, 2688]), (8192, 40000, [640])]:
+    save_picture("flecked.pbm", flecked(width, height), height)
+    for shafts in looms:
+        propose("flecked.pbm", shafts)
