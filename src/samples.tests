@@ -79,6 +79,24 @@ pub fn figured_cells(width: Int, height: Int, seed: Int) -> Cells {
   }))
 }
 
+// The columns of a blank ground, of ends with a few flecks that each come four times, and of motifs
+// whose ends are each a slip away from a few more flecks. Once the ends that come four times are
+// kept, one after another of them is among the nearest two of nearly every column.
+pub fn flecked_columns(motifs: Int, ends_per_motif: Int, blank_ends: Int, seed: Int) -> Cells {
+  var rng = random.new(seed), ends = List.filled(blank_ends, List.filled(2 * motifs + 320, false))
+  for number in 0..motifs {
+    ends.grow_by(4, List.filled_by(2 * motifs + 320, row => row / 2 == number))
+    var motif = List.filled(2 * motifs + 320, false)
+    for _ in 0..3 { motif[2 * motifs + rng.below(320)] = true }
+    for _ in 0..ends_per_motif {
+      ends.push(motif)
+      ends[ends.size - 1][2 * motifs + rng.below(320)] = true
+    }
+  }
+
+  ends
+}
+
 pub fn plain_distance(a: [Bool], b: [Bool]) -> Int {
   var distance = 0
   for i, cell in a { distance += Int(cell != b[i]) }

@@ -1,4 +1,5 @@
 import ./samples { Cells, cells_of, packed, plain_distance, random_cells, some_numbers }
+import ./samples { columns_of, figured_cells, flecked_columns }
 
 // The crossings that change if every shaft goes to the most similar of these.
 fn plain_damage(shafts: Cells, ends_on: [Size], kept: [Size]) -> Int {
@@ -86,4 +87,31 @@ test "no single swap that spares the pinned shafts would change fewer crossings"
 test "a search that's cut short still gives every shaft its nearest home" {
   shafts = random_cells(70, 40, 1)
   _ = checked_search(shafts, shafts.map(_ => Size(1)), each(1, 2, 9), each(0, 1, 1000, 5000))
+}
+
+type Design = flecked | flecked_on_blank | figured | noise
+type Loom = Int where 33 <= it <= 200
+
+// The first choice compares every shaft with each kept one, which is the measure here.
+test "the work is in proportion to the loom's shafts and the pattern's" (
+  design: Design,
+  keep: Loom,
+  seed: u16,
+) {
+  ends = match design {
+    :flecked => flecked_columns(keep, 8, 0, seed)
+    :flecked_on_blank => flecked_columns(keep, 8, 16, seed)
+    :figured => columns_of(figured_cells(5 * keep, 200, seed))
+    :noise => random_cells(64, 5 * keep, seed)
+  }
+
+  var ends_on = Map<List<Bool>, Size>()
+  for end in ends { ends_on.get_or_insert(end, 0) += 1 }
+  if ends_on.size <= keep { return }
+
+  (shafts, weights) = (packed(ends_on.keys()), ends_on.values())
+  var search = Search(shafts, weights)
+  for _ in 0..keep { search.keep_costliest() }
+  search.improve(0)
+  expect search.comparisons <= 25 * shafts.height * keep
 }
