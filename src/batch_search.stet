@@ -4,7 +4,8 @@ import random
 import ./distances { Batch, lanes, max_chain_size, max_height }
 import ./first_choice
 import ./pattern { Pattern, numbers }
-import ./shaft_search { batches_per_round, default_effort, draw_newcomers, is_worth_another_round }
+import ./shaft_search { batches_per_round, default_effort, displaced_per_draw, draw_newcomers }
+import ./shaft_search { is_worth_another_round }
 import ./swaps { Part }
 
 // This search counts in narrow numbers, and has a table of the distance from every shaft to every
@@ -132,8 +133,8 @@ fn Search.improve(edit self, effort: Int) {
     if @kept.has(newcomer) { continue }
 
     comparisons_left -= count
-    if not @try_swap(newcomer, lane) { continue }
-    comparisons_left -= @kept.size * @parts.sum(part => part.displaced)
+    displaced = @try_swap(newcomer, lane, count) else continue
+    comparisons_left -= @kept.size * displaced
     tried_in_vain = 0
   }
 
@@ -141,14 +142,16 @@ fn Search.improve(edit self, effort: Int) {
 }
 
 fn Search.mend_worst(edit self, edit rng: random.Rng) {
-  var costs = @costs()
+  var costs = @costs(), may_displace = 0
   while costs.sum() > 0 {
     damage_before = costs.sum()
     for _ in 0..batches_per_round(@models.size, @kept.size) {
       newcomers = draw_newcomers(costs, edit rng)
       @consider(newcomers)
       for lane, newcomer in newcomers {
-        if not @kept.has(newcomer) { _ = @try_swap(newcomer, lane) }
+        may_displace += displaced_per_draw(@models.size, @kept.size)
+        if @kept.has(newcomer) { continue }
+        if @try_swap(newcomer, lane, may_displace) is some(displaced) { may_displace -= displaced }
       }
 
       costs = @costs()
@@ -174,20 +177,29 @@ fn Search.consider(edit self, newcomers: [Size]) {
   @parts.parallel_each((_, edit part) => part.consider(batch))
 }
 
-// Keeps the newcomer that's in this lane, if that changes fewer crossings.
-fn Search.try_swap(edit self, newcomer: Size, lane: Int) -> Bool {
-  slot = @slot_to_give_up(lane) else return false
+// Keeps the newcomer that's in this lane, if that changes fewer crossings. Returns how many shafts
+// it displaced.
+fn Search.try_swap(edit self, newcomer: Size, lane: Int, may_displace: Int) -> Int? {
+  var slot = try @slot_to_give_up(lane, _ => true)
+
+  // Counting who chose each slot is slow, so it's only done where it could matter.
+  if may_displace < @models.size {
+    var choosers = List.filled(@kept.size, 0)
+    for part in @parts { part.count_choosers(edit choosers) }
+    slot = try @slot_to_give_up(lane, other => choosers[other] <= may_displace)
+  }
+
   @kept[slot] = newcomer
   @parts.parallel_each((_, edit part) => part.swap(lane, u16(slot)))
-  true
+  @parts.sum(part => part.displaced)
 }
 
 // The slot that's missed least once a newcomer is kept, if swapping them changes fewer crossings.
-fn Search.slot_to_give_up(self, lane: Int) -> Size? {
+fn Search.slot_to_give_up(self, lane: Int, is_allowed: fn(Size) -> Bool) -> Size? {
   var least = @parts.sum(part => Int(part.gains[lane])), found: Size? = none
   for slot in @pinned_slots..@kept.size {
     loss = @parts.sum(part => Int(part.losses[slot][lane]))
-    if loss < least { (least, found) = (loss, slot) }
+    if loss < least and is_allowed(slot) { (least, found) = (loss, slot) }
   }
 
   found

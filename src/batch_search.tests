@@ -1,6 +1,6 @@
 import ./draft { Draft }
 import ./samples { Cells, columns_of, few_shaft_cells, figured_cells, pattern_of, plain_distance }
-import ./samples { random_cells, some_numbers }
+import ./samples { flecked_columns, random_cells, some_numbers }
 
 fn check_homes(cells: Cells, loom: Int, effort: Int, part_size: Size) {
   drawn = pattern_of(cells)
@@ -47,6 +47,11 @@ test "more shafts than a batch has can be kept" {
 
 test "a loom whose rounds have several batches gets the plain search's homes" {
   check_homes(figured_cells(300, 130, each(1, 2)), each(33, 65, 100), 0, 64)
+}
+
+test "slots that many shafts chose wait as they do in the plain search" {
+  cells = columns_of(flecked_columns(70, 8, each(0, 16), 1))
+  check_homes(cells, each(32, 33, 70), each(0, 100_000), 64)
 }
 
 test "a pattern that's wider than a stretch or a part gets the plain search's homes" {

@@ -25,6 +25,17 @@ pub fn batches_per_round(shaft_count: Size, keep: Size) -> Int {
   min(keep, shaft_count - keep).ceil_div(draws_per_batch)
 }
 
+// A swap displaces the shafts that had its slot as a choice, and each of those is then compared
+// with every kept shaft. That's usually a few, but one slot after another may be a choice of nearly
+// all. So each draw earns the right to displace this many, and a slot waits until that's saved up.
+pub fn displaced_per_draw(shaft_count: Size, keep: Size) -> Int {
+  // On a small loom even the worst swap is quick.
+  if keep <= draws_per_batch { return shaft_count }
+
+  // Every shaft has two choices, so a round earns enough to give up all the slots once.
+  (2 * shaft_count).ceil_div(draws_per_batch * batches_per_round(shaft_count, keep))
+}
+
 // The rounds go on while each saves more than one crossing in a hundred.
 pub fn is_worth_another_round(damage_before: Int, damage: Int) -> Bool {
   damage_before - damage > damage_before / 100
@@ -151,7 +162,8 @@ fn Search.improve(edit self, effort: Int) {
   give_up_at = @comparisons + effort / (words_for(@shafts.width) + 8)
   var next = 0, tried_in_vain = 0
   while tried_in_vain < order.size and @comparisons < give_up_at {
-    tried_in_vain = if @try_swap(order[next]) { 0 } else { tried_in_vain + 1 }
+    is_swapped = @try_swap(order[next], order.size) is not none
+    tried_in_vain = if is_swapped { 0 } else { tried_in_vain + 1 }
     next = (next + 1) % order.size
   }
 
@@ -161,11 +173,15 @@ fn Search.improve(edit self, effort: Int) {
 // The first choice favors strays that are like no other shaft. It may have kept one in place of a
 // whole family of shafts that are nearly alike, none of which has been tried since.
 fn Search.mend_worst(edit self, edit rng: random.Rng) {
-  var costs = @costs()
+  var costs = @costs(), may_displace = 0
   while costs.sum() > 0 {
     damage_before = costs.sum()
     for _ in 0..batches_per_round(@shafts.height, @kept.size) {
-      for newcomer in draw_newcomers(costs, edit rng) { _ = @try_swap(newcomer) }
+      for newcomer in draw_newcomers(costs, edit rng) {
+        may_displace += displaced_per_draw(@shafts.height, @kept.size)
+        if @try_swap(newcomer, may_displace) is some(displaced) { may_displace -= displaced }
+      }
+
       costs = @costs()
     }
 
@@ -178,24 +194,31 @@ fn Search.costs(self) -> List<Int> {
   List.filled_by(@choices.size, shaft => @ends_on[shaft] * @choices[shaft].best.distance)
 }
 
-// Keeps this shaft in place of the one that's then missed least, if that changes fewer crossings.
-fn Search.try_swap(edit self, newcomer: Size) -> Bool {
+// Keeps this shaft in place of the one that's then missed least, of those that displace few enough,
+// if that changes fewer crossings. Returns how many shafts it displaced.
+fn Search.try_swap(edit self, newcomer: Size, may_displace: Int) -> Int? {
   is_kept = @choices[newcomer].best.distance == 0
-  if is_kept { return false }
+  if is_kept { return none }
 
   @measure(newcomer)
-  var gain = 0, losses = List.filled(@kept.size, 0)
+  var gain = 0, losses = List.filled(@kept.size, 0), choosers = List.filled(@kept.size, 0)
   for shaft, choices in @choices {
     with_newcomer = min(@distances[shaft], choices.best.distance)
     without_best = min(@distances[shaft], choices.second.distance)
     gain += @ends_on[shaft] * (choices.best.distance - with_newcomer)
     losses[choices.best.slot] += @ends_on[shaft] * (without_best - with_newcomer)
+    choosers[choices.best.slot] += 1
+    if choices.second.slot != choices.best.slot { choosers[choices.second.slot] += 1 }
   }
 
-  least = losses[@pinned_slots..].find_min_by(loss => loss) else panic("some slot isn't pinned")
-  slot = @pinned_slots + least
-  if losses[slot] >= gain { return false }
+  var least = gain, found: Size? = none
+  for slot in @pinned_slots..@kept.size {
+    if losses[slot] < least and choosers[slot] <= may_displace {
+      (least, found) = (losses[slot], slot)
+    }
+  }
 
+  slot = try found
   @kept[slot] = newcomer
   for shaft in 0..@choices.size {
     if @choices[shaft].best.slot == slot or @choices[shaft].second.slot == slot {
@@ -205,7 +228,7 @@ fn Search.try_swap(edit self, newcomer: Size) -> Bool {
     }
   }
 
-  true
+  choosers[slot]
 }
 
 fn Search.choose_again(edit self, shaft: Size) {

@@ -108,6 +108,16 @@ pub fn Part.cost(self, index: Size) -> Int {
   Int(@ends_on[index]) * Int(@choices[index / lanes].best[index % lanes])
 }
 
+// Adds to each slot's count the shafts that have it as one of their two choices.
+pub fn Part.count_choosers(self, edit counts: [Int]) {
+  require @keep >= 2
+
+  for index in 0..@shafts.size {
+    counts[@choices[index / lanes].best_slot[index % lanes]] += 1
+    counts[@choices[index / lanes].second_slot[index % lanes]] += 1
+  }
+}
+
 // Starts on another batch of newcomers.
 pub simd fn Part.consider(edit self, newcomers: Batch) {
   simd512.enable()
