@@ -151,7 +151,8 @@ fn Search.mend_worst(edit self, edit rng: random.Rng) {
       for lane, newcomer in newcomers {
         may_displace += displaced_per_draw(@models.size, @kept.size)
         if @kept.has(newcomer) { continue }
-        if @try_swap(newcomer, lane, may_displace) is some(displaced) { may_displace -= displaced }
+        displaced = @try_swap(newcomer, lane, may_displace) else continue
+        may_displace -= displaced
       }
 
       costs = @costs()

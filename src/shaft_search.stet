@@ -9,7 +9,9 @@
 // This plain version defines the answer. `batch_search` is tested against it, and does most of the
 // real work, so a change here needs the same change there.
 import random
-import ./grid { Grid, count_differences, words_for }
+import ./comparing { Comparison }
+import ./grid { Grid, words_for }
+import ./pattern { numbers }
 
 // Shafts are tried in turn until about this many words have been compared, which takes a tenth of a
 // second or so. Counting work instead of time gives a pattern the same merges on every machine.
@@ -102,7 +104,7 @@ type Search {
   kept: List<Size> = [],
   pinned_slots: Size = 0,  // the first slots, which are never given up
   choices: List<Choices>,  // for each shaft
-  distances: List<Int>,    // from each shaft to the one that was last measured
+  all: List<Size>,         // every shaft's number
   comparisons: Int = 0,    // of one shaft with another
 }
 
@@ -111,21 +113,11 @@ fn Search.new(shafts: Grid, ends_on: [Size]) -> Search {
     shafts,
     ends_on,
     choices: List.filled(shafts.height, Choices(shafts.width)),
-    distances: List.filled(shafts.height, 0),
+    all: numbers(shafts.height),
   }
 }
 
-fn Search.measure(edit self, shaft: Size) {
-  shafts = @shafts
-  shafts_per_job = (1 << 15).ceil_div(words_for(shafts.width))
-  @distances.parallel_chunks(shafts_per_job, (first, edit distances) => {
-    for i in 0..distances.size {
-      distances[i] = count_differences(shafts.row(shaft), shafts.row(first + i))
-    }
-  })
-
-  @comparisons += shafts.height
-}
+fn Search.measure(self, newcomers: [Size]) -> Comparison { Comparison(@shafts, newcomers, @all) }
 
 fn Search.pin(edit self, shaft: Size) {
   @keep(shaft)
@@ -144,9 +136,10 @@ fn Search.keep_costliest(edit self) {
 }
 
 fn Search.keep(edit self, newcomer: Size) {
-  @measure(newcomer)
+  distances = @measure([newcomer]).distances(0)
+  @comparisons += distances.size
   for shaft in 0..@choices.size {
-    @choices[shaft].offer(Candidate { slot: @kept.size, distance: @distances[shaft] })
+    @choices[shaft].offer(Candidate { slot: @kept.size, distance: distances[shaft] })
   }
 
   @kept.push(newcomer)
@@ -162,7 +155,8 @@ fn Search.improve(edit self, effort: Int) {
   give_up_at = @comparisons + effort / (words_for(@shafts.width) + 8)
   var next = 0, tried_in_vain = 0
   while tried_in_vain < order.size and @comparisons < give_up_at {
-    is_swapped = @try_swap(order[next], order.size) is not none
+    distances = @measure([order[next]]).distances(0)
+    is_swapped = @try_swap(order[next], distances, order.size) is not none
     tried_in_vain = if is_swapped { 0 } else { tried_in_vain + 1 }
     next = (next + 1) % order.size
   }
@@ -177,9 +171,12 @@ fn Search.mend_worst(edit self, edit rng: random.Rng) {
   while costs.sum() > 0 {
     damage_before = costs.sum()
     for _ in 0..batches_per_round(@shafts.height, @kept.size) {
-      for newcomer in draw_newcomers(costs, edit rng) {
+      newcomers = draw_newcomers(costs, edit rng)
+      measured = @measure(newcomers)
+      for place, newcomer in newcomers {
         may_displace += displaced_per_draw(@shafts.height, @kept.size)
-        if @try_swap(newcomer, may_displace) is some(displaced) { may_displace -= displaced }
+        displaced = @try_swap(newcomer, measured.distances(place), may_displace) else continue
+        may_displace -= displaced
       }
 
       costs = @costs()
@@ -196,15 +193,15 @@ fn Search.costs(self) -> List<Int> {
 
 // Keeps this shaft in place of the one that's then missed least, of those that displace few enough,
 // if that changes fewer crossings. Returns how many shafts it displaced.
-fn Search.try_swap(edit self, newcomer: Size, may_displace: Int) -> Int? {
+fn Search.try_swap(edit self, newcomer: Size, distances: [Int], may_displace: Int) -> Int? {
   is_kept = @choices[newcomer].best.distance == 0
   if is_kept { return none }
 
-  @measure(newcomer)
+  @comparisons += distances.size
   var gain = 0, losses = List.filled(@kept.size, 0), choosers = List.filled(@kept.size, 0)
   for shaft, choices in @choices {
-    with_newcomer = min(@distances[shaft], choices.best.distance)
-    without_best = min(@distances[shaft], choices.second.distance)
+    with_newcomer = min(distances[shaft], choices.best.distance)
+    without_best = min(distances[shaft], choices.second.distance)
     gain += @ends_on[shaft] * (choices.best.distance - with_newcomer)
     losses[choices.best.slot] += @ends_on[shaft] * (without_best - with_newcomer)
     choosers[choices.best.slot] += 1
@@ -220,24 +217,26 @@ fn Search.try_swap(edit self, newcomer: Size, may_displace: Int) -> Int? {
 
   slot = try found
   @kept[slot] = newcomer
+  var displaced = List<Size>()
   for shaft in 0..@choices.size {
     if @choices[shaft].best.slot == slot or @choices[shaft].second.slot == slot {
-      @choose_again(shaft)
+      displaced.push(shaft)
     } else {
-      @choices[shaft].offer(Candidate { slot, distance: @distances[shaft] })
+      @choices[shaft].offer(Candidate { slot, distance: distances[shaft] })
     }
   }
 
-  choosers[slot]
+  for some_shafts in displaced.chunks(draws_per_batch) { @choose_again(some_shafts) }
+  displaced.size
 }
 
-fn Search.choose_again(edit self, shaft: Size) {
-  var choices = Choices(@shafts.width)
-  for slot, kept in @kept {
-    distance = count_differences(@shafts.row(shaft), @shafts.row(kept))
-    choices.offer(Candidate { slot, distance })
+fn Search.choose_again(edit self, displaced: [Size]) {
+  to_kept = Comparison(@shafts, displaced, @kept)
+  for place, shaft in displaced {
+    var choices = Choices(@shafts.width)
+    for slot, distance in to_kept.distances(place) { choices.offer(Candidate { slot, distance }) }
+    @choices[shaft] = choices
   }
 
-  @choices[shaft] = choices
-  @comparisons += @kept.size
+  @comparisons += displaced.size * @kept.size
 }

@@ -1,0 +1,47 @@
+// Counts the rows in which each of a few shafts differs from each of many, on all cores.
+//
+// The many seldom fit in a core's cache, so each is fetched once and compared with all the few.
+import parallel
+import cpu/simd512
+import ./grid { Grid, words_for }
+
+// A job compares about this many words.
+const words_per_job = 1 << 17
+
+// Each job took some of the many, and has their distances from one of the few after another.
+pub type Comparison { few: Size, many: Size, jobs: List<List<Int>> }
+
+// `shafts` has a row for each shaft.
+pub fn Comparison.new(shafts: Grid, few: [Size], many: [Size]) -> Comparison {
+  require not few.is_empty()
+
+  per_job = words_per_job.ceil_div(few.size * words_for(shafts.width))
+  jobs = parallel.filled_by(many.size.ceil_div(per_job), job => {
+    compare(shafts, few, many[job * per_job..].first_items(per_job))
+  })
+
+  Comparison { few: few.size, many: many.size, jobs }
+}
+
+// Returns the distance of each of the many from one of the few, by its place among those.
+pub fn Comparison.distances(self, place: Size) -> List<Int> {
+  var distances = List<Int>()
+  distances.reserve_exact(@many)
+  for job in @jobs { distances.extend(job.chunk(place, job.size / @few)) }
+  distances
+}
+
+simd fn compare(shafts: Grid, few: [Size], many: [Size]) -> List<Int> {
+  simd512.enable()
+  var distances = List.filled(few.size * many.size, 0)
+  for i, shaft in many {
+    words = shafts.row(shaft)
+    for place, other in few {
+      var count = 0
+      for at, word in shafts.row(other)[..words.size] { count += (word ^ words[at]).count_ones() }
+      distances[place * many.size + i] = count
+    }
+  }
+
+  distances
+}
