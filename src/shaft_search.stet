@@ -21,10 +21,10 @@ pub const default_effort = 1 << 28
 // `batch_search`'s batches.
 const draws_per_batch = 32
 
-// A swap mends about one shaft's share of the damage, so a round that's to be judged by its share
-// needs a draw for each shaft that could be swapped.
+// A swap mends about one shaft's share of the damage, and a round is judged by the share that it
+// saves. So it has a draw for every two shafts that could be swapped.
 pub fn batches_per_round(shaft_count: Size, keep: Size) -> Int {
-  min(keep, shaft_count - keep).ceil_div(draws_per_batch)
+  min(keep, shaft_count - keep).ceil_div(2 * draws_per_batch)
 }
 
 // A swap displaces the shafts that had its slot as a choice, and each of those is then compared
@@ -34,8 +34,8 @@ pub fn displaced_per_draw(shaft_count: Size, keep: Size) -> Int {
   // On a small loom even the worst swap is quick.
   if keep <= draws_per_batch { return shaft_count }
 
-  // Every shaft has two choices, so a round earns enough to give up all the slots once.
-  (2 * shaft_count).ceil_div(draws_per_batch * batches_per_round(shaft_count, keep))
+  // A round earns enough for the worst swap, so no slot waits for ever.
+  shaft_count.ceil_div(draws_per_batch * batches_per_round(shaft_count, keep))
 }
 
 // The rounds go on while each saves more than one crossing in a hundred.
@@ -119,6 +119,8 @@ fn Search.new(shafts: Grid, ends_on: [Size]) -> Search {
 
 fn Search.measure(self, newcomers: [Size]) -> Comparison { Comparison(@shafts, newcomers, @all) }
 
+fn Search.is_kept(self, shaft: Size) -> Bool { @choices[shaft].best.distance == 0 }
+
 fn Search.pin(edit self, shaft: Size) {
   @keep(shaft)
   @pinned_slots += 1
@@ -155,8 +157,9 @@ fn Search.improve(edit self, effort: Int) {
   give_up_at = @comparisons + effort / (words_for(@shafts.width) + 8)
   var next = 0, tried_in_vain = 0
   while tried_in_vain < order.size and @comparisons < give_up_at {
-    distances = @measure([order[next]]).distances(0)
-    is_swapped = @try_swap(order[next], distances, order.size) is not none
+    newcomer = order[next]
+    is_swapped = not @is_kept(newcomer)
+      and @try_swap(newcomer, @measure([newcomer]).distances(0), order.size) is not none
     tried_in_vain = if is_swapped { 0 } else { tried_in_vain + 1 }
     next = (next + 1) % order.size
   }
@@ -175,6 +178,7 @@ fn Search.mend_worst(edit self, edit rng: random.Rng) {
       measured = @measure(newcomers)
       for place, newcomer in newcomers {
         may_displace += displaced_per_draw(@shafts.height, @kept.size)
+        if @is_kept(newcomer) { continue }
         displaced = @try_swap(newcomer, measured.distances(place), may_displace) else continue
         may_displace -= displaced
       }
@@ -194,9 +198,6 @@ fn Search.costs(self) -> List<Int> {
 // Keeps this shaft in place of the one that's then missed least, of those that displace few enough,
 // if that changes fewer crossings. Returns how many shafts it displaced.
 fn Search.try_swap(edit self, newcomer: Size, distances: [Int], may_displace: Int) -> Int? {
-  is_kept = @choices[newcomer].best.distance == 0
-  if is_kept { return none }
-
   @comparisons += distances.size
   var gain = 0, losses = List.filled(@kept.size, 0), choosers = List.filled(@kept.size, 0)
   for shaft, choices in @choices {
