@@ -5,8 +5,9 @@ import parallel
 import cpu/simd512
 import ./grid { Grid, words_for }
 
-// A job compares about this many words.
-const words_per_job = 1 << 17
+// A smaller job isn't worth handing to a core, and more jobs are slow to put together.
+const min_words_per_job = 1 << 15
+const max_jobs = 32
 
 // Each job took some of the many, and has their distances from one of the few after another.
 pub type Comparison { few: Size, many: Size, jobs: List<List<Int>> }
@@ -15,7 +16,8 @@ pub type Comparison { few: Size, many: Size, jobs: List<List<Int>> }
 pub fn Comparison.new(shafts: Grid, few: [Size], many: [Size]) -> Comparison {
   require not few.is_empty()
 
-  per_job = words_per_job.ceil_div(few.size * words_for(shafts.width))
+  words_each = few.size * words_for(shafts.width)
+  per_job = max(min_words_per_job.ceil_div(words_each), many.size.ceil_div(max_jobs))
   jobs = parallel.filled_by(many.size.ceil_div(per_job), job => {
     compare(shafts, few, many[job * per_job..].first_items(per_job))
   })

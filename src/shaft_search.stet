@@ -106,6 +106,11 @@ type Search {
   choices: List<Choices>,  // for each shaft
   all: List<Size>,         // every shaft's number
   comparisons: Int = 0,    // of one shaft with another
+
+  // Once the first choice is made, these have for each slot the crossings that giving it up would
+  // cost with no newcomer, and how many shafts have it as a choice.
+  losses: List<Int> = [],
+  choosers: List<Int> = [],
 }
 
 fn Search.new(shafts: Grid, ends_on: [Size]) -> Search {
@@ -149,6 +154,9 @@ fn Search.keep(edit self, newcomer: Size) {
 
 // Swaps shafts until no swap helps. If the effort is spent first, it mends just the worst damage.
 fn Search.improve(edit self, effort: Int) {
+  (@losses, @choosers) = (List.filled(@kept.size, 0), List.filled(@kept.size, 0))
+  for shaft in 0..@choices.size { @count_choices(shaft, 1) }
+
   // The order is shuffled so that a search that's cut short has looked all across the pattern.
   var order = List.filled_by(@shafts.height, shaft => Size(shaft)), rng = random.new(0)
   rng.shuffle(edit order)
@@ -199,19 +207,18 @@ fn Search.costs(self) -> List<Int> {
 // if that changes fewer crossings. Returns how many shafts it displaced.
 fn Search.try_swap(edit self, newcomer: Size, distances: [Int], may_displace: Int) -> Int? {
   @comparisons += distances.size
-  var gain = 0, losses = List.filled(@kept.size, 0), choosers = List.filled(@kept.size, 0)
+  var gain = 0, losses = copy @losses
   for shaft, choices in @choices {
-    with_newcomer = min(distances[shaft], choices.best.distance)
-    without_best = min(distances[shaft], choices.second.distance)
-    gain += @ends_on[shaft] * (choices.best.distance - with_newcomer)
-    losses[choices.best.slot] += @ends_on[shaft] * (without_best - with_newcomer)
-    choosers[choices.best.slot] += 1
-    if choices.second.slot != choices.best.slot { choosers[choices.second.slot] += 1 }
+    // Few shafts are nearer to the newcomer than to their second choice, and only they notice it.
+    if distances[shaft] >= choices.second.distance { continue }
+    gain += @ends_on[shaft] * max(choices.best.distance - distances[shaft], 0)
+    without_best = max(distances[shaft], choices.best.distance)
+    losses[choices.best.slot] -= @ends_on[shaft] * (choices.second.distance - without_best)
   }
 
   var least = gain, found: Size? = none
   for slot in @pinned_slots..@kept.size {
-    if losses[slot] < least and choosers[slot] <= may_displace {
+    if losses[slot] < least and @choosers[slot] <= may_displace {
       (least, found) = (losses[slot], slot)
     }
   }
@@ -222,8 +229,10 @@ fn Search.try_swap(edit self, newcomer: Size, distances: [Int], may_displace: In
   for shaft in 0..@choices.size {
     if @choices[shaft].best.slot == slot or @choices[shaft].second.slot == slot {
       displaced.push(shaft)
-    } else {
-      @choices[shaft].offer(Candidate { slot, distance: distances[shaft] })
+    } else if distances[shaft] < @choices[shaft].second.distance {
+      var choices = copy @choices[shaft]
+      choices.offer(Candidate { slot, distance: distances[shaft] })
+      @set_choices(shaft, choices)
     }
   }
 
@@ -236,8 +245,22 @@ fn Search.choose_again(edit self, displaced: [Size]) {
   for place, shaft in displaced {
     var choices = Choices(@shafts.width)
     for slot, distance in to_kept.distances(place) { choices.offer(Candidate { slot, distance }) }
-    @choices[shaft] = choices
+    @set_choices(shaft, choices)
   }
 
   @comparisons += displaced.size * @kept.size
+}
+
+fn Search.set_choices(edit self, shaft: Size, choices: Choices) {
+  @count_choices(shaft, -1)
+  @choices[shaft] = choices
+  @count_choices(shaft, 1)
+}
+
+// Adds a shaft's part to `losses` and `choosers`, or with a sign of -1 takes it away.
+fn Search.count_choices(edit self, shaft: Size, sign: Int) {
+  Choices { best, second } = @choices[shaft]
+  @losses[best.slot] += sign * @ends_on[shaft] * (second.distance - best.distance)
+  @choosers[best.slot] += sign
+  if second.slot != best.slot { @choosers[second.slot] += sign }
 }
