@@ -4,7 +4,8 @@ import random
 import re
 import subprocess
 
-MAX_SECONDS = 10
+# Without --thorough, `stet test` gives scripts a build that's about eight times slower.
+MAX_SECONDS = 60
 
 
 def save_picture(name, ends, height):
@@ -66,3 +67,16 @@ def drawn_design(rng, families, strays):
         for _ in range(rng.randint(smallest, largest) - 1)
     ]
     return firsts + others + [stray() for _ in range(strays)], height
+
+
+def flecked(width, height):
+    """A plain weave with flecks in its border, and motifs that vary a little from end to end."""
+    rng = random.Random(1)
+    border, field = range(height // 8), range(height // 8, height)
+    ends = [0] * 16
+    while len(ends) < width:
+        ends += [flecks(rng, 8, border)] * 4
+        motif = flecks(rng, 13, field)
+        ends += [motif ^ flecks(rng, 1, field) for _ in range(12)]
+    plain = [int(pair * (height // 2), 2) for pair in ("01", "10")]
+    return [end ^ plain[x % 2] for x, end in enumerate(ends)]

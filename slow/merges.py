@@ -1,0 +1,29 @@
+#!/usr/bin/env python3
+"""Tries README.md's promises of quick merges and low damage, which takes over a minute.
+
+    PROGRAM=shafts slow/merges.py [SEED]
+
+It needs what `stet build` makes, and four cores to itself.
+"""
+import os
+import random
+import sys
+import tempfile
+
+sys.path.insert(0, os.path.join(os.path.dirname(os.path.abspath(__file__)), "..", "test"))
+import looms
+from looms import check_families, drawn_design, flecked, propose, save_picture
+
+looms.MAX_SECONDS = 10
+os.environ["PROGRAM"] = os.path.abspath(os.environ["PROGRAM"])
+rng = random.Random(int(sys.argv[1]) if sys.argv[1:] else 1)
+with tempfile.TemporaryDirectory() as folder:
+    os.chdir(folder)
+    for width, height, shaft_counts in [(16384, 16384, [1152, 1200, 2688]), (8192, 40000, [640])]:
+        save_picture("flecked.pbm", flecked(width, height), height)
+        for shafts in shaft_counts:
+            propose("flecked.pbm", shafts)
+
+    for families in [24, 150, 1000, 3500, 6000]:
+        for strays in [0, 10, families // 3, families]:
+            check_families(*drawn_design(rng, families, strays), families)
