@@ -12,7 +12,7 @@ import tempfile
 
 sys.path.insert(0, os.path.join(os.path.dirname(os.path.abspath(__file__)), "..", "test"))
 import looms
-from looms import check_families, drawn_design, flecked, propose, save_picture
+from looms import check_families, drawn_design, flecked, large_families, propose, save_picture
 
 looms.MAX_SECONDS = 10
 os.environ["PROGRAM"] = os.path.abspath(os.environ["PROGRAM"])
@@ -27,3 +27,7 @@ with tempfile.TemporaryDirectory() as folder:
     for families in [24, 150, 1000, 3500, 6000]:
         for strays in [0, 10, families // 3, families]:
             check_families(*drawn_design(rng, families, strays), families)
+
+    for families in [24, 32, 33, 64, 150, 500]:
+        for slips in [2, rng.randint(3, 20)]:
+            check_families(*large_families(rng, families, 30000 // families, slips), families)

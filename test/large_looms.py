@@ -2,7 +2,7 @@
 # Tries the damage and the time of merges on looms with thousands of shafts.
 import random
 
-from looms import check_families, drawn_design, flecked, propose, save_picture
+from looms import check_families, drawn_design, flecked, large_families, propose, save_picture
 
 
 def jacquard(families, size):
@@ -16,6 +16,7 @@ def jacquard(families, size):
 
 assert check_families(jacquard(2688, 5), 2048, 2688) == 2578024
 check_families(jacquard(4096, 3), 2048, 4096)
+check_families(*large_families(random.Random(1), 300, 300, 5), 300)
 
 # slow/merges.py draws many more of these.
 rng = random.Random(2)

@@ -80,3 +80,10 @@ def flecked(width, height):
         ends += [motif ^ flecks(rng, 1, field) for _ in range(12)]
     plain = [int(pair * (height // 2), 2) for pair in ("01", "10")]
     return [end ^ plain[x % 2] for x, end in enumerate(ends)]
+
+
+def large_families(rng, families, size, slips):
+    """Keeping any end but a family's first does nearly twice the damage, and its second does more."""
+    firsts = [flecks(rng, 300, range(4096)) for _ in range(families)]
+    counts = [slips + 1] + [slips] * (size - 2)
+    return firsts + [end ^ flecks(rng, count, range(4096)) for end in firsts for count in counts], 4096
