@@ -5,7 +5,7 @@ import ./distances { Batch, lanes, max_chain_size, max_height }
 import ./first_choice
 import ./pattern { Pattern, numbers }
 import ./shaft_search { batches_per_round, default_effort, displaced_per_draw, draw_newcomers }
-import ./shaft_search { is_worth_another_round }
+import ./shaft_search { comparisons_for, is_worth_another_round }
 import ./swaps { Part }
 
 // This search counts in narrow numbers, and has a table of the distance from every shaft to every
@@ -120,7 +120,7 @@ fn Search.improve(edit self, effort: Int) {
   var order = numbers(count), rng = random.new(0)
   rng.shuffle(edit order)
 
-  var comparisons_left = effort / (@drawn.band_count() + 8), tried = 0, tried_in_vain = 0
+  var comparisons_left = comparisons_for(effort, @drawn.height), tried = 0, tried_in_vain = 0
   while tried_in_vain < count and comparisons_left > 0 {
     lane = tried % lanes
     if lane == 0 {

@@ -5,6 +5,9 @@ import parallel
 import cpu/simd512
 import ./grid { Grid, words_for }
 
+// This many stay in the cache together, and keep a comparison small.
+pub const max_few = 32
+
 // A smaller job isn't worth handing to a core, and more jobs are slow to put together.
 const min_words_per_job = 1 << 15
 const max_jobs = 32
@@ -14,7 +17,7 @@ pub type Comparison { few: Size, many: Size, jobs: List<List<Int>> }
 
 // `shafts` has a row for each shaft.
 pub fn Comparison.new(shafts: Grid, few: [Size], many: [Size]) -> Comparison {
-  require not few.is_empty()
+  require 1 <= few.size <= max_few
 
   words_each = few.size * words_for(shafts.width)
   per_job = max(min_words_per_job.ceil_div(words_each), many.size.ceil_div(max_jobs))

@@ -3,6 +3,7 @@
 // A merge moves all of one shaft's ends to a kept shaft, whose lifts stay as they are. No end moves
 // twice, so each merge's count is right whichever others are made, and the counts add up.
 import ./batch_search
+import ./centers
 import ./draft { Draft }
 import ./pattern { Pattern, numbers }
 
@@ -65,7 +66,9 @@ pub fn propose(drawn: Pattern, draft: Draft, loom: ShaftCount, pinned: [Size] = 
     all_merges_add_up(result, drawn, loom)
   }
 
-  homes = batch_search.homes(drawn, draft.models, ends_on_shafts(draft), loom, pinned: pinned)
+  ends_on = ends_on_shafts(draft)
+  searched = batch_search.homes(drawn, draft.models, ends_on, loom, pinned: pinned)
+  homes = centers.improve(drawn, draft.models, ends_on, searched, loom, pinned)
   shafts = numbers(draft.shaft_count())
   kept = shafts.filter(shaft => homes[shaft] == shaft)
   dropped = shafts.filter(shaft => homes[shaft] != shaft)

@@ -17,8 +17,11 @@ import ./pattern { numbers }
 // second or so. Counting work instead of time gives a pattern the same merges on every machine.
 pub const default_effort = 1 << 28
 
-// After that they're drawn in rounds, this many at a time, which has to fit in one of
-// `batch_search`'s batches.
+// Besides its words, each comparison has bookkeeping that takes about as long as eight more.
+pub fn comparisons_for(effort: Int, rows: Size) -> Int { effort / (words_for(rows) + 8) }
+
+// Once the effort is spent, shafts are drawn in rounds, this many at a time, which has to fit in
+// one of `batch_search`'s batches.
 const draws_per_batch = 32
 
 // A swap mends about one shaft's share of the damage, and a round is judged by the share that it
@@ -161,8 +164,7 @@ fn Search.improve(edit self, effort: Int) {
   var order = List.filled_by(@shafts.height, shaft => Size(shaft)), rng = random.new(0)
   rng.shuffle(edit order)
 
-  // Besides its words, each comparison has bookkeeping that takes about as long as eight more.
-  give_up_at = @comparisons + effort / (words_for(@shafts.width) + 8)
+  give_up_at = @comparisons + comparisons_for(effort, @shafts.width)
   var next = 0, tried_in_vain = 0
   while tried_in_vain < order.size and @comparisons < give_up_at {
     newcomer = order[next]
@@ -236,7 +238,7 @@ fn Search.try_swap(edit self, newcomer: Size, distances: [Int], may_displace: In
     }
   }
 
-  for some_shafts in displaced.chunks(draws_per_batch) { @choose_again(some_shafts) }
+  for some_shafts in displaced.chunks(comparing.max_few) { @choose_again(some_shafts) }
   displaced.size
 }
 
