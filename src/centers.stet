@@ -25,6 +25,9 @@ pub fn improve(
   pinned: [Size],
   effort: Int = default_effort,
 ) -> List<Size> {
+  require homes.size == models.size, ends_on.size == models.size
+  proved require every model in models { model < drawn.width }
+
   if shaft_search.comparisons_for(effort, drawn.height) / models.size >= enough_tries * keep {
     return homes
   }
