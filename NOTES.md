@@ -17,8 +17,8 @@
    flagged one, whole repeats away. A thread that never changes sides is over any limit, however narrow
    the towel. No other is flagged.
 5. The repeat that I'm given, with any selvedges, rebuilds my pattern, and no smaller repeat does.
-6. A damaged pattern file is refused, and never woven as something else, within the two limits that
-   README.md gives.
+6. A damaged pattern file is refused, and never woven as something else, unless the damage leaves a valid
+   pattern, or a save goes unseen as README.md describes.
 7. No merge, proposed or accepted, changes a crossing of a selvedge end.
 8. `--by-repeat` changes only how the draft is written. The lines before `threading:` and the exit code
    stay the same, shafts keep their numbers, and lift words keep their digits.

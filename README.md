@@ -37,9 +37,10 @@ lengthwise thread), on a loom with two shafts:
 `-` or `0` is weft on top. It can also be a raw PBM picture (P4), in which black is warp on top.
 
 **A damaged file** is refused, within two limits:
-- Neither format has a checksum. So a text that was cut off at the end of a row, or inside its first
-  one, is a pattern and is woven, as is a file in which a cell became another. The report's first line
-  gives the size that was read.
+- Neither format has a checksum, so any damage that leaves a valid pattern goes unnoticed, and that
+  pattern is woven. For example, a cell may have become another, a text may have lost whole rows or been
+  cut off inside its first, or a picture's header may say 12 for a width of 16, which drops its last four
+  ends. The report's first line gives the size that was read.
 - A file isn't refused for being open for writing, but only if its size or time changes while it's read.
   That misses a save that has paused, a long write that had already begun, and a change within one tick
   of the disk's clock, so a half-saved pattern can still be woven.

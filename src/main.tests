@@ -1265,6 +1265,28 @@ test "a picture gives the same report as its drawing" with scenarios {
   })
 }
 
+test "damage that leaves a valid pattern goes unnoticed, and the report gives the size that was read"
+    with scenarios {
+  stdout = """
+    pattern: 12 ends, 2 rows
+    repeat: 12 ends, 2 rows
+    shafts: 3 needed
+    loose threads: 2 longer than 7 in each repeat
+    loose warp, end 1: never leaves the back
+    loose warp, end 9: never leaves the back
+    threading: 1 2 3 2 3 2 3 2 1 2 3 2
+    lift 1: 0x4
+    lift 2: 0x2
+
+    """
+  with_tool(() => {
+    expect run_command("", input: "P4\n12 2\n*/UU") == CommandResult { stdout }
+
+    shortened = run_command("", input: point_twill.replace(".##.##\n", ""))
+    expect shortened.exit_code == 0 and shortened.stdout.starts_with("pattern: 6 ends, 3 rows\n")
+  })
+}
+
 test "a pattern that can't be read is refused, and nothing is printed" with scenarios {
   with_tool(() => {
     expect run_command("x") == refusal("\"x\": no such file or folder")
