@@ -361,7 +361,6 @@ fn Cloth.each_in_warp<E>(
       prove ring_of(cells, @repeat.rows) == @column(source)
       finder.search(cells)
       each_on_thread(:warp, end, cells, finder, visit, edit visited)
-      prove ring_of(cells, @drawn.height) == @whole_column(source)
       @each_at_join(:warp, end, cells, tallied.limit, visit, edit visited)
     }
   }

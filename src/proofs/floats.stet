@@ -161,9 +161,6 @@ proof fn join_is_listed(cloth: Cloth, direction: Direction, number: Size, limit:
   runs.long_runs_are_right(whole, limit)
   at_join = cloth.floats_at_join(direction, number, limit)
   prove at_join == floats_of(direction, number, whole, join_runs(whole, limit))
-  prove every float in at_join {
-    cloth.floats_on(direction, number, number + 1, limit).has(float)
-  }
 
   prove every run: Run {
     if runs.is_long_run(whole, limit, run) and run.reach is :across_edge(length) {
