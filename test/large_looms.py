@@ -1,5 +1,6 @@
 #!/usr/bin/env python3
 # Tries the damage and the time of merges on looms with thousands of shafts.
+import os
 import random
 
 from looms import check_families, drawn_design, flecked, large_families, propose, save_picture
@@ -22,6 +23,15 @@ check_families(*large_families(random.Random(1), 300, 300, 5), 300)
 rng = random.Random(2)
 for families, strays in [(24, 8), (150, 0), (1000, 10), (3500, 3500)]:
     check_families(*drawn_design(rng, families, strays), families)
+
+# However the work is shared out, the merges are the same.
+save_picture("flecked.pbm", flecked(2048, 40000), 40000)
+reports = set()
+for cores in ["1", "3", "8"]:
+    os.environ["STET_CORES"] = cores
+    reports.add(propose("flecked.pbm", 100))
+del os.environ["STET_CORES"]
+assert len(reports) == 1
 
 # One kept shaft after another is the second choice of nearly all the others, so a search that lets
 # every swap through takes minutes. slow/merges.py holds such designs to ten seconds.
