@@ -1,14 +1,13 @@
 # Notes
 
 ## Open questions about the spec
-- **How should `--by-repeat` write a cropped grid's last, partial repeat?** The ticket doesn't say, and
-  rule 1 needs it written. We count only whole repeats, and write the ends and rows that are left over
-  after the count, as they are without the option. So less than two whole repeats isn't shortened.
+None.
 
 ## Rules that must always hold
 1. Unless I accept the merges, the threading and the lift words weave exactly my pattern. So they do
    with `--by-repeat`, once each repeat is counted out.
-2. A merge changes exactly as many crossings as it says, and the merges together change their sum.
+2. A merge changes exactly as many crossings as it says, and the merges together change their sum. The same
+   pattern and options always give the same merges.
 3. I'm told that my loom has too few shafts only when no threading could weave the pattern on it,
    and always then. Merges are then proposed, unless the selvedges alone need more shafts than the
    loom has. Once I accept the merges, the draft fits the loom.
@@ -28,7 +27,6 @@
   shafts come first, so accepting the merges changes no kept shaft's number.
 - An end that's never raised still takes a shaft.
 - A merge never invents a column: every end is woven like some end that the designer drew.
-- The same pattern and options always give the same merges.
 - A merge's damage is measured only by how many crossings it changes.
 - The limit is the same for the warp and the weft, and for both sides of the cloth. Terry pile is loose
   on purpose, and isn't told apart.

@@ -105,10 +105,14 @@ With `--selvedge`, the repeat's rows are searched at their full width. On the to
 about 10 ms, if no row repeats and every row is full of loose threads, and on 16,384 by 16,384 up to
 about 0.2 s.
 
-Merges take longer for a larger loom, in proportion to its shafts and the pattern's size. For thousands
-of shafts that's up to about 0.6 s on the towel, and 6 s or more on 16,384 by 16,384.
+Measuring a cropped grid's join adds up to about 4 ms on the towel.
+
+Merges take longer for a larger loom, in proportion to its shafts and the pattern's size. For 2,688 shafts
+that's up to about 1 s on the towel. On 16,384 by 16,384 it's 2 to 5 s, or up to about 10 s on a processor
+without AVX-512.
 
 `bench/load.py OLD NEW` times two builds on such towels, and checks that their reports agree.
+`PROGRAM=shafts slow/merges.py` checks the time and the damage of merges on large looms.
 
 ## How sure it is
 The numbers are those of the rules in NOTES.md. The claims for 1 to 5 and 7 are on `plan.make`, those
@@ -182,8 +186,9 @@ Three limits apply to all the proofs:
 - That the fast search for merges chooses just what the plain one does.
 - That the merges do little damage. On small patterns, no swap of a dropped shaft for a kept one that
   holds no selvedge end would change fewer crossings, though that isn't always the least possible. With
-  many hundreds of different columns not every swap is tried, and the search ends by trying the columns
-  that are damaged most.
-  On designs that have a shaft for each family of nearly alike ends, and strays besides, the damage is
-  meant to be at most twice that of keeping one end of each family. That's tested only on small looms.
-  With thousands of shafts it can fail, and 3.5 times has been seen (see REVIEWS.md).
+  many hundreds of different columns not every swap is tried. The search then tries the columns that are
+  damaged most, and may end by keeping the most central column of each family of nearly alike ends.
+  On designs that have a shaft for each such family, and strays besides, the damage is at most twice that
+  of keeping one end of each family, on a loom of any size. That's tested on up to 6,000 shafts.
+- That the time for merges is in proportion to the shafts and the pattern's size. The search goes in
+  rounds that each do a bounded share of work, and stops at the first that saves no more than 1%.

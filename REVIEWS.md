@@ -1,4 +1,6 @@
 # Reviews
+These are as they were written. Both bugs have been fixed since, gaps 4 to 6 are now flagged at the join, and
+README.md covers gap 7.
 
 ## 2027-01-07, of b6449f2
 I found one bug, which shows only on looms with thousands of shafts. I saw no wrong threading, lift word,
