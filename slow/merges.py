@@ -28,6 +28,7 @@ with tempfile.TemporaryDirectory() as folder:
         for strays in [0, 10, families // 3, families]:
             check_families(*drawn_design(rng, families, strays), families)
 
+    check_families(*large_families(random.Random(1), 300, 300, 5), 300)
     for families in [24, 32, 33, 64, 150, 500]:
         for slips in [2, rng.randint(3, 20)]:
             check_families(*large_families(rng, families, 30000 // families, slips), families)

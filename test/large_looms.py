@@ -17,7 +17,9 @@ def jacquard(families, size):
 
 assert check_families(jacquard(2688, 5), 2048, 2688) == 2578024
 check_families(jacquard(4096, 3), 2048, 4096)
-check_families(*large_families(random.Random(1), 300, 300, 5), 300)
+
+# With no strays, each family is found at its center.
+check_families(*large_families(random.Random(1), 64, 250, 2), 64, times=1)
 
 # slow/merges.py draws many more of these.
 rng = random.Random(2)

@@ -35,14 +35,14 @@ def flecks(rng, count, rows):
     return sum(1 << row for row in rng.sample(rows, count))
 
 
-def check_families(ends, height, families):
+def check_families(ends, height, families, times=2):
     """The first ends are one of each family, and a selvedge of those shows what keeping them costs."""
     save_picture("design.pbm", ends, height)
     enough = damage(propose("design.pbm", families, "--selvedge", f"{families},0"))
     save_picture("shuffled.pbm", random.Random(1).sample(ends, len(ends)), height)
     for name in ["design.pbm", "shuffled.pbm"]:
         changed = damage(propose(name, families))
-        assert changed <= 2 * enough, (name, len(ends), families, changed, enough)
+        assert changed <= times * enough, (name, len(ends), families, changed, enough)
     return enough
 
 
