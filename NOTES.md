@@ -4,8 +4,7 @@
 None.
 
 ## Rules that must always hold
-1. Unless I accept the merges, the threading and the lift words weave exactly my pattern. So they do
-   with `--by-repeat`, once each repeat is counted out.
+1. Unless I accept the merges, the threading and the lift words weave exactly my pattern.
 2. A merge changes exactly as many crossings as it says, and the merges together change their sum. The same
    pattern and options always give the same merges.
 3. I'm told that my loom has too few shafts only when no threading could weave the pattern on it,
@@ -18,28 +17,24 @@ None.
 5. The repeat that I'm given, with any selvedges, rebuilds my pattern, and no smaller repeat does.
 6. A damaged pattern file is refused, and never woven as something else, unless the damage leaves a valid
    pattern, or a save goes unseen as README.md describes.
-7. No merge, proposed or accepted, changes a crossing of a selvedge end.
-8. `--by-repeat` changes only how the draft is written. The lines before `threading:` and the exit code
-   stay the same, shafts keep their numbers, and lift words keep their digits.
+7. No merge, proposed or accepted, changes a crossing of a selvedge end, or of a body end that's identical
+   to one and so shares its shaft.
+8. `--by-repeat` changes only how the draft is written. Once each repeat is counted out, the report and
+   the exit code are just as they are without it.
 
 ## Other rules
 - Shafts are numbered in the order that their first ends appear. When the loom is short, the kept
   shafts come first, so accepting the merges changes no kept shaft's number.
 - An end that's never raised still takes a shaft.
-- A merge never invents a column: every end is woven like some end that the designer drew.
 - A merge's damage is measured only by how many crossings it changes.
-- The limit is the same for the warp and the weft, and for both sides of the cloth. Terry pile is loose
-  on purpose, and isn't told apart.
+- The limit on loose threads is the same for the warp and the weft, and for both sides of the cloth. Terry
+  pile is loose on purpose, and isn't told apart.
 - Without selvedges, loose threads are listed once, for the repeat that starts at end 1 and row 1.
 - A thread that changes sides just at a cropped grid's join doesn't cross it. It's flagged at the length
   that it has in the repeat, which may be greater.
 - A selvedge's width is written in digits alone, with no sign or space.
-- `--selvedge 0` isn't the same as no option, since the weft then stops at the grid's sides.
-- A body end that's identical to a selvedge end shares its shaft, so no merge changes it either.
-- After merges are accepted, the loose threads are the merged cloth's. The repeat is still the
-  pattern's, though the merged cloth may have a smaller one, and `--by-repeat` shortens the draft by it.
 - With `--by-repeat`, a selvedge's ends stay outside the brackets, even if they carry on the repeat.
 - A text pattern may have CR LF, a byte-order mark and blank lines at its end. Any other blank line, a
   space, or a row of another width is refused. So is a picture with any bytes after its last row.
-- A file whose size or time changes while it's read is refused, and isn't read again. That goes for
-  standard input too, if it's a whole file that's open only for reading.
+- Standard input counts as a file, and so is refused if it changes while it's read, when it's a whole file
+  that's open only for reading.

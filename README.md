@@ -42,14 +42,16 @@ lengthwise thread), on a loom with two shafts:
   cut off inside its first, or a picture's header may say 12 for a width of 16, which drops its last four
   ends. The report's first line gives the size that was read.
 - A file isn't refused for being open for writing, but only if its size or time changes while it's read.
-  That misses a save that has paused, a long write that had already begun, and a change within one tick
-  of the disk's clock, so a half-saved pattern can still be woven.
+  It isn't then read again. That test misses a save that has paused, a long write that had already begun,
+  and a change within one tick of the disk's clock, so a half-saved pattern can still be woven.
 
 **The threading** gives the shaft of each end, from the left. **A lift word** is hexadecimal, and
 shaft 1 is its lowest bit. Row 1 is the top of the pattern.
 
-**A merge** moves all of one shaft's ends to a shaft that's kept. Its count is for the whole pattern,
-and doesn't depend on the other merges. Until you accept them, the draft is the exact one.
+**A merge** moves all of one shaft's ends to a shaft that's kept, so every end is still woven like one that
+you drew. Its count is for the whole pattern, and doesn't depend on the other merges. Until you accept them,
+the draft is the exact one. After that, the loose threads are the merged cloth's, but the repeat is still the
+pattern's, though the merged cloth may have a smaller one.
 
 **With `--cropped`,** the loom still goes round the whole grid, so threads are also measured across its join.
 - If the rows aren't a whole number of repeats, warp is measured where the last row meets the first.
@@ -64,7 +66,8 @@ and doesn't depend on the other merges. Until you accept them, the draft is the 
   accepted, they're the merged cloth's.
 
 **With `--selvedge`,** the ends between the selvedges are the body, which needs at least one. Either
-selvedge may have 0 ends. Ends keep their numbers in the whole pattern, and the draft covers it all.
+selvedge may have 0 ends, and even with `--selvedge 0` the weft stops at the grid's first and last ends.
+Ends keep their numbers in the whole pattern, and the draft covers it all.
 - The repeat has the fewest ends that rebuild the body, from its first end, and the fewest rows that
   rebuild every end, selvedges included.
 - A shaft that holds a selvedge end is always kept, and others may be merged into it. If the selvedges
