@@ -927,6 +927,204 @@ test "a thread at the join follows its end's other lines, unless it never change
   })
 }
 
+test "a text may mix its marks, and have a byte-order mark, CR LF and blank lines at its end"
+    with scenarios {
+  input = "\u{feff}X1-0\r\n.x#-\r\n0-1X\r\n#0.x\r\n\r\n\r\n"
+  stdout = """
+    pattern: 4 ends, 4 rows
+    repeat: 4 ends, 4 rows
+    shafts: 4 needed
+    loose threads: 0 longer than 7 in each repeat
+    threading: 1 2 3 4
+    lift 1: 0x3
+    lift 2: 0x6
+    lift 3: 0xc
+    lift 4: 0x9
+
+    """
+  with_tool(() => {
+    expect run_command("-", input: input) == CommandResult { stdout }
+  })
+}
+
+test "accepting merges changes nothing if the loom has enough shafts" with scenarios {
+  stdout = """
+    pattern: 6 ends, 3 rows
+    repeat: 6 ends, 3 rows
+    shafts: 5 needed, and the loom has 5
+    loose threads: 1 longer than 7 in each repeat
+    loose warp, end 1: never leaves the back
+    threading: 1 2 3 4 3 5
+    lift 1: 0x1a
+    lift 2: 0x06
+    lift 3: 0x14
+
+    """
+  with_tool(() => {
+    write_file("border.pbm", "P4\n# a border\n6 3\nWk/")
+    expect run_command("border.pbm --shafts 5 --accept-merges") == CommandResult { stdout }
+  })
+}
+
+test "a lift word for 66 shafts has 17 digits" with scenarios {
+  input = """
+    ...............................................................###
+    ...............................################################...
+    ...............################................################...
+    .......########........########........########........########...
+    ...####....####....####....####....####....####....####....####...
+    .##..##..##..##..##..##..##..##..##..##..##..##..##..##..##..##..#
+    #.#.#.#.#.#.#.#.#.#.#.#.#.#.#.#.#.#.#.#.#.#.#.#.#.#.#.#.#.#.#.#.#.
+
+    """
+  stdout = """
+    pattern: 66 ends, 7 rows
+    repeat: 66 ends, 7 rows
+    shafts: 66 needed
+    loose threads: 0 longer than 70 in each repeat
+    threading: 1 2 3 4 5 6 7 8 9 10 11 12 13 14 15 16 17 18 19 20 21 22 23 24 25 26 27 28 29 30 31 32 33 34 35 36 37 38 39 40 41 42 43 44 45 46 47 48 49 50 51 52 53 54 55 56 57 58 59 60 61 62 63 64 65 66
+    lift 1: 0x38000000000000000
+    lift 2: 0x07fffffff80000000
+    lift 3: 0x07fff80007fff8000
+    lift 4: 0x07f807f807f807f80
+    lift 5: 0x07878787878787878
+    lift 6: 0x26666666666666666
+    lift 7: 0x15555555555555555
+
+    """
+  with_tool(() => {
+    expect run_command("--max-float 70", input: input) == CommandResult { stdout }
+  })
+}
+
+test "a thread that changes sides just at the join is flagged at its length in the repeat"
+    with scenarios {
+  input = """
+    #.
+    #.
+    .#
+    .#
+    #.
+    #.
+    #.
+    .#
+    .#
+
+    """
+  stdout = """
+    pattern: 2 ends, 9 rows
+    repeat: 2 ends, 5 rows
+    shafts: 2 needed
+    loose threads: 2 longer than 2 in each repeat
+    loose warp, end 1: 3 long on the face from row 5, across the edge
+    loose warp, end 2: 3 long on the back from row 5, across the edge
+    threading: 1 2
+    lift 1: 0x1
+    lift 2: 0x1
+    lift 3: 0x2
+    lift 4: 0x2
+    lift 5: 0x1
+    lift 6: 0x1
+    lift 7: 0x1
+    lift 8: 0x2
+    lift 9: 0x2
+
+    """
+  with_tool(() => {
+    expect run_command("--cropped --max-float 2", input: input) == CommandResult { stdout }
+  })
+}
+
+test "a grid that's cropped both ways has its warp and its weft measured across the join"
+    with scenarios {
+  input = """
+    ##..##..#
+    .##..##..
+    ..##..##.
+    #..##..##
+    ##..##..#
+    .##..##..
+    ..##..##.
+    #..##..##
+    ##..##..#
+
+    """
+  stdout = """
+    pattern: 9 ends, 9 rows
+    repeat: 4 ends, 4 rows
+    shafts: 4 needed
+    loose threads: 8 longer than 2 in each repeat
+    loose warp, end 1: 3 long on the face from row 8, across the join
+    loose warp, end 2: 3 long on the face from row 9, across the join
+    loose warp, end 3: 3 long on the back from row 8, across the join
+    loose warp, end 4: 3 long on the back from row 9, across the join
+    loose weft, row 1: 3 long on the back from end 9, across the join
+    loose weft, row 2: 3 long on the face from end 8, across the join
+    loose weft, row 3: 3 long on the face from end 9, across the join
+    loose weft, row 4: 3 long on the back from end 8, across the join
+    threading: (1 2 3 4) x2 1
+    lift 1: 0x3
+    lift 2: 0x6
+    lift 3: 0xc
+    lift 4: 0x9
+    lifts 1 to 4: 2 times
+    lift 9: 0x3
+
+    """
+  with_tool(() => {
+    expect run_command("--cropped --max-float 2 --by-repeat", input: input)
+      == CommandResult { stdout }
+  })
+}
+
+test "by repeat, a towel's accepted merges are counted out between its selvedges" with scenarios {
+  input = """
+    #.###########.
+    .#.####.####.#
+    #.#....#....#.
+    .#.####.####.#
+    #.#....#....#.
+    .#.###..###..#
+
+    """
+  stdout = """
+    pattern: 14 ends, 6 rows
+    selvedges: 2 ends on the left, 2 ends on the right
+    repeat: 5 ends, 6 rows
+    shafts: 4 needed, and the loom has 3
+    merges: 1 accepted, changing 2 crossings and leaving 1 loose thread in each repeat and the selvedges
+    merge shaft 4 into shaft 3: moves 2 ends, changes 2 crossings
+    loose threads: 1 longer than 7 in each repeat and the selvedges
+    loose weft, row 1: 11 long on the back from end 3, at the selvedge
+    threading: 1 2 (1 3 3 3 3) x2 1 2
+    lift 1: 0x5
+    lift 2: 0x6
+    lift 3: 0x1
+    lift 4: 0x6
+    lift 5: 0x1
+    lift 6: 0x6
+
+    """
+  with_tool(() => {
+    expect run_command("--selvedge 2 -s 3 --accept-merges --by-repeat", input: input)
+      == CommandResult { stdout }
+  })
+}
+
+test "a blank line between rows is refused" with scenarios {
+  with_tool(() => {
+    expect run_command("", input: "#.#.\n\n.#.#\n")
+      == refusal("line 2 is blank, and more rows follow it")
+  })
+}
+
+test "merges can't be accepted without a number of shafts" with scenarios {
+  with_tool(() => {
+    run = run_command("--accept-merges", input: "#.#.\n.#.#\n")
+    expect run.exit_code == 2 and run.stdout.is_empty() and run.stderr.contains("--shafts")
+  })
+}
+
 // The words that follow the prefix, in each line that has it.
 fn fields(report: Str, prefix: Str) -> List<List<Text>> {
   report.lines().filter_map(line => (try line.strip_prefix(prefix)).words().map(word => "{word}"))
