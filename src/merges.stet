@@ -2,8 +2,8 @@
 //
 // A merge moves all of one shaft's ends to a kept shaft, whose lifts stay as they are. No end moves
 // twice, so each merge's count is right whichever others are made, and the counts add up.
-import ./batch_search
-import ./centers
+import ./search/batch_search
+import ./search/centers
 import ./draft { Draft }
 import ./pattern { Pattern, numbers }
 

@@ -1,6 +1,7 @@
-import ./draft { Draft }
-import ./samples { Cells, columns_of, few_shaft_cells, figured_cells, pattern_of, plain_distance }
-import ./samples { flecked_columns, random_cells, some_numbers }
+import ../draft { Draft }
+import ../samples { Cells, columns_of, few_shaft_cells, figured_cells, pattern_of, plain_distance }
+import ../samples { flecked_columns, random_cells, some_numbers }
+import ./policy
 
 fn check_homes(cells: Cells, loom: Int, effort: Int, part_size: Size) {
   drawn = pattern_of(cells)
@@ -28,7 +29,12 @@ test "ties are settled as the plain search settles them" (
   part_size: Side,
   seed: u16,
 ) {
-  check_homes(few_shaft_cells(width, height, shafts, seed), loom, default_effort, 8 + part_size)
+  check_homes(
+    few_shaft_cells(width, height, shafts, seed),
+    loom,
+    policy.default_effort,
+    8 + part_size,
+  )
 }
 
 test "a figured satin gets the plain search's homes, wherever its effort runs out" (
@@ -42,7 +48,7 @@ test "a figured satin gets the plain search's homes, wherever its effort runs ou
 }
 
 test "more shafts than a batch has can be kept" {
-  check_homes(figured_cells(100, 130, 1), each(31, 32, 33, 70), default_effort, 64)
+  check_homes(figured_cells(100, 130, 1), each(31, 32, 33, 70), policy.default_effort, 64)
 }
 
 test "a loom whose rounds have several batches gets the plain search's homes" {
@@ -68,7 +74,7 @@ test "the tallest pattern that's searched in batches, and the next" {
   // The first two ends are opposites, and the others are a cell away from them.
   cells =
     List.filled_by(height, y => [true, false, y != height - 1, y == height - 1, y != 0].list())
-  check_homes(cells, 2, default_effort, default_part_size)
+  check_homes(cells, 2, policy.default_effort, default_part_size)
 }
 
 test "the most ends and crossings that narrow numbers can hold, and more" {
@@ -76,7 +82,7 @@ test "the most ends and crossings that narrow numbers can hold, and more" {
   most = max_ends_on_shaft + each(0, 1)
   ends_on = List.filled_by(20, shaft => Size(most - shaft % 2))
   expect homes(drawn, numbers(20), ends_on, 3)
-    == plain_homes(drawn, numbers(20), ends_on, 3, default_effort)
+    == plain_homes(drawn, numbers(20), ends_on, 3, policy.default_effort)
 }
 
 // The columns of a design: families of ends that are each a slip away from one column, and then

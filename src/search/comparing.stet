@@ -3,7 +3,7 @@
 // The many seldom fit in a core's cache, so each is fetched once and compared with all the few.
 import parallel
 import cpu/simd512
-import ./grid { Grid, words_for }
+import ../grid { Grid, words_for }
 
 // This many stay in the cache together, and keep a comparison small.
 pub const max_few = 32

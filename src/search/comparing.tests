@@ -1,4 +1,4 @@
-import ./samples { packed, plain_distance, random_cells, some_numbers }
+import ../samples { packed, plain_distance, random_cells, some_numbers }
 
 test "every distance matches a plain version's, in one job or several" {
   (rows, few, many) = each((1, 1, 1), (65, 3, 40), (2100, 32, 130), (9000, 31, 70))

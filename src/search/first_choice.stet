@@ -1,7 +1,7 @@
 // Makes the search's first, greedy choice of shafts to keep, straight from the pattern's bands.
 import parallel
 import cpu/simd512
-import ./pattern { Pattern }
+import ../pattern { Pattern }
 
 // `nearest` has a place in `kept` for each shaft.
 pub data FirstChoice { kept: List<Size>, nearest: List<Size> }

@@ -4,8 +4,8 @@
 // after another, each one's distances follow from those of the last and the few cells that flip.
 import masks
 import cpu/simd512
-import ./grid { count_differences }
-import ./pattern { Pattern }
+import ../grid { count_differences }
+import ../pattern { Pattern }
 
 pub const lanes = 32
 

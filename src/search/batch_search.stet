@@ -1,11 +1,11 @@
-// Makes the very same choice of shafts as `shaft_search`, but tries a batch of newcomers at once.
+// Makes the very same choice of shafts as `plain_search`, but tries a batch of newcomers at once.
 import parallel
 import random
+import ../pattern { Pattern, numbers }
 import ./distances { Batch, lanes, max_chain_size, max_height }
 import ./first_choice
-import ./pattern { Pattern, numbers }
-import ./shaft_search { batches_per_round, default_effort, displaced_per_draw, draw_newcomers }
-import ./shaft_search { comparisons_for, is_worth_another_round }
+import ./plain_search
+import ./policy
 import ./swaps { Part }
 
 // This search counts in narrow numbers, and has a table of the distance from every shaft to every
@@ -24,7 +24,7 @@ pub fn homes(
   models: [Size],
   ends_on: [Size],
   keep: Size,
-  effort: Int = default_effort,
+  effort: Int = policy.default_effort,
   part_size: Size = default_part_size,
   pinned: [Size] = [],
 ) -> List<Size> {
@@ -71,7 +71,7 @@ fn plain_homes(
   effort: Int,
   pinned: [Size] = [],
 ) -> List<Size> {
-  shaft_search.homes(drawn.columns(models), ends_on, keep, effort, pinned)
+  plain_search.homes(drawn.columns(models), ends_on, keep, effort, pinned)
 }
 
 // Each core looks after some of the parts.
@@ -120,7 +120,7 @@ fn Search.improve(edit self, effort: Int) {
   var order = numbers(count), rng = random.new(0)
   rng.shuffle(edit order)
 
-  var comparisons_left = comparisons_for(effort, @drawn.height), tried = 0, tried_in_vain = 0
+  var comparisons_left = policy.comparisons_for(effort, @drawn.height), tried = 0, tried_in_vain = 0
   while tried_in_vain < count and comparisons_left > 0 {
     lane = tried % lanes
     if lane == 0 {
@@ -145,11 +145,11 @@ fn Search.mend_worst(edit self, edit rng: random.Rng) {
   var costs = @costs(), may_displace = 0
   while costs.sum() > 0 {
     damage_before = costs.sum()
-    for _ in 0..batches_per_round(@models.size, @kept.size) {
-      newcomers = draw_newcomers(costs, edit rng)
+    for _ in 0..policy.batches_per_round(@models.size, @kept.size) {
+      newcomers = policy.draw_newcomers(costs, edit rng)
       @consider(newcomers)
       for lane, newcomer in newcomers {
-        may_displace += displaced_per_draw(@models.size, @kept.size)
+        may_displace += policy.displaced_per_draw(@models.size, @kept.size)
         if @kept.has(newcomer) { continue }
         displaced = @try_swap(newcomer, lane, may_displace) else continue
         may_displace -= displaced
@@ -158,7 +158,7 @@ fn Search.mend_worst(edit self, edit rng: random.Rng) {
       costs = @costs()
     }
 
-    if not is_worth_another_round(damage_before, costs.sum()) { return }
+    if not policy.is_worth_another_round(damage_before, costs.sum()) { return }
   }
 }
 

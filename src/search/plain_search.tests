@@ -1,5 +1,7 @@
-import ./samples { Cells, cells_of, packed, plain_distance, random_cells, some_numbers }
-import ./samples { columns_of, figured_cells, flecked_columns }
+import random
+import ../samples { Cells, cells_of, packed, plain_distance, random_cells, some_numbers }
+import ../samples { columns_of, figured_cells, flecked_columns }
+import ./policy
 
 // The crossings that change if every shaft goes to the most similar of these.
 fn plain_damage(shafts: Cells, ends_on: [Size], kept: [Size]) -> Int {
@@ -55,11 +57,6 @@ test "a swap mends a poor first choice, even if there's no effort to spend" {
   expect homes(shafts, ends_on, 1, effort: 0) == [1, 1, 1]
 }
 
-test "only shafts that would be damaged are drawn" {
-  var rng = random.new(0)
-  expect Set.of(draw_newcomers([0, 1, 0, 0, 1, 0], edit rng)).keys().sorted() == [1, 4]
-}
-
 type Few = Int where 1 <= it <= 10
 
 test "no single swap that spares the pinned shafts would change fewer crossings" (
@@ -72,7 +69,7 @@ test "no single swap that spares the pinned shafts would change fewer crossings"
   ends_on = shafts.map(_ => Size(1 + rng.below(5)))
   keep = min(wanted, shafts.size)
   pinned = some_numbers(min(each(0, 1, 3), keep), shafts.size, seed)
-  kept = checked_search(shafts, ends_on, keep, default_effort, pinned)
+  kept = checked_search(shafts, ends_on, keep, policy.default_effort, pinned)
   damage = plain_damage(shafts, ends_on, kept)
   for slot in 0..kept.size {
     if pinned.has(kept[slot]) { continue }

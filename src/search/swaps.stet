@@ -3,7 +3,7 @@
 import masks
 import cpu/simd512
 import ./distances { Batch, Chain, Distances, lanes }
-import ./pattern { Pattern }
+import ../pattern { Pattern }
 
 // A number of crossings for each newcomer in the batch.
 type Costs = [u32; lanes]

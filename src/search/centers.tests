@@ -1,5 +1,5 @@
 import random
-import ./samples { Cells, cells_of, columns_of, packed, pattern_of, plain_distance, random_cells }
+import ../samples { Cells, cells_of, columns_of, packed, pattern_of, plain_distance, random_cells }
 
 type Few = Int where 1 <= it <= 12
 

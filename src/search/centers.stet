@@ -4,10 +4,10 @@
 // damage. The search tries shafts at random, so on a large design it seldom comes on that one.
 import masks
 import parallel
+import ../grid { Grid }
+import ../pattern { Pattern, numbers }
 import ./comparing { Comparison }
-import ./grid { Grid }
-import ./pattern { Pattern, numbers }
-import ./shaft_search { default_effort, is_worth_another_round }
+import ./policy
 
 // If the search could try this many shafts for each that's kept, it has found a good one for each.
 const enough_tries = 8
@@ -23,12 +23,12 @@ pub fn improve(
   take homes: List<Size>,
   keep: Size,
   pinned: [Size],
-  effort: Int = default_effort,
+  effort: Int = policy.default_effort,
 ) -> List<Size> {
   require homes.size == models.size, ends_on.size == models.size
   proved require every model in models { model < drawn.width }
 
-  if shaft_search.comparisons_for(effort, drawn.height) / models.size >= enough_tries * keep {
+  if policy.comparisons_for(effort, drawn.height) / models.size >= enough_tries * keep {
     return homes
   }
 
@@ -43,7 +43,7 @@ pub fn improve(
     if pinned.has(home) { Center { shaft: home } } else { center(shafts, ends_on, family, home) }
   })
 
-  if not is_worth_another_round(damage, damage - centers.sum(found => found.saving)) {
+  if not policy.is_worth_another_round(damage, damage - centers.sum(found => found.saving)) {
     return homes
   }
 

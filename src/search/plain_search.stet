@@ -9,57 +9,10 @@
 // This plain version defines the answer. `batch_search` is tested against it, and does most of the
 // real work, so a change here needs the same change there.
 import random
+import ../grid { Grid }
+import ../pattern { numbers }
 import ./comparing { Comparison }
-import ./grid { Grid, words_for }
-import ./pattern { numbers }
-
-// Shafts are tried in turn until about this many words have been compared, which takes a tenth of a
-// second or so. Counting work instead of time gives a pattern the same merges on every machine.
-pub const default_effort = 1 << 28
-
-// Besides its words, each comparison has bookkeeping that takes about as long as eight more.
-pub fn comparisons_for(effort: Int, rows: Size) -> Int { effort / (words_for(rows) + 8) }
-
-// Once the effort is spent, shafts are drawn in rounds, this many at a time, which has to fit in
-// one of `batch_search`'s batches.
-const draws_per_batch = 32
-
-// A swap mends about one shaft's share of the damage, and a round is judged by the share that it
-// saves. So it has a draw for every two shafts that could be swapped.
-pub fn batches_per_round(shaft_count: Size, keep: Size) -> Int {
-  min(keep, shaft_count - keep).ceil_div(2 * draws_per_batch)
-}
-
-// A swap displaces the shafts that had its slot as a choice, and each of those is then compared
-// with every kept shaft. That's usually a few, but one slot after another may be a choice of nearly
-// all. So each draw earns the right to displace this many, and a slot waits until that's saved up.
-pub fn displaced_per_draw(shaft_count: Size, keep: Size) -> Int {
-  // On a small loom even the worst swap is quick.
-  if keep <= draws_per_batch { return shaft_count }
-
-  // A round earns enough for the worst swap, so no slot waits for ever.
-  shaft_count.ceil_div(draws_per_batch * batches_per_round(shaft_count, keep))
-}
-
-// The rounds go on while each saves more than one crossing in a hundred.
-pub fn is_worth_another_round(damage_before: Int, damage: Int) -> Bool {
-  damage_before - damage > damage_before / 100
-}
-
-// Draws a batch of shafts, each as likely as its share of the crossings that would change. So if
-// much of the damage is to shafts that are nearly alike, one of them is all but sure to come up.
-pub fn draw_newcomers(costs: [Int], edit rng: random.Rng) -> List<Size> {
-  var total = 0
-  totals = costs.map(cost => {
-    total += cost
-    total
-  })
-
-  List.filled_by(draws_per_batch, _ => {
-    crossing = rng.below(total)
-    Size(totals.partition_point(so_far => so_far <= crossing))
-  })
-}
+import ./policy
 
 // Returns each shaft's home, which is itself if it's kept. `shafts` has a different row for each
 // shaft, and `ends_on` says how many ends each one holds. The `pinned` shafts are always kept.
@@ -67,7 +20,7 @@ pub fn homes(
   shafts: Grid,
   ends_on: [Size],
   keep: Size,
-  effort: Int = default_effort,
+  effort: Int = policy.default_effort,
   pinned: [Size] = [],
 ) -> List<Size> {
   require ends_on.size == shafts.height, 1 <= keep <= shafts.height, pinned.size <= keep
@@ -164,7 +117,7 @@ fn Search.improve(edit self, effort: Int) {
   var order = List.filled_by(@shafts.height, shaft => Size(shaft)), rng = random.new(0)
   rng.shuffle(edit order)
 
-  give_up_at = @comparisons + comparisons_for(effort, @shafts.width)
+  give_up_at = @comparisons + policy.comparisons_for(effort, @shafts.width)
   var next = 0, tried_in_vain = 0
   while tried_in_vain < order.size and @comparisons < give_up_at {
     newcomer = order[next]
@@ -183,11 +136,11 @@ fn Search.mend_worst(edit self, edit rng: random.Rng) {
   var costs = @costs(), may_displace = 0
   while costs.sum() > 0 {
     damage_before = costs.sum()
-    for _ in 0..batches_per_round(@shafts.height, @kept.size) {
-      newcomers = draw_newcomers(costs, edit rng)
+    for _ in 0..policy.batches_per_round(@shafts.height, @kept.size) {
+      newcomers = policy.draw_newcomers(costs, edit rng)
       measured = @measure(newcomers)
       for place, newcomer in newcomers {
-        may_displace += displaced_per_draw(@shafts.height, @kept.size)
+        may_displace += policy.displaced_per_draw(@shafts.height, @kept.size)
         if @is_kept(newcomer) { continue }
         displaced = @try_swap(newcomer, measured.distances(place), may_displace) else continue
         may_displace -= displaced
@@ -196,7 +149,7 @@ fn Search.mend_worst(edit self, edit rng: random.Rng) {
       costs = @costs()
     }
 
-    if not is_worth_another_round(damage_before, costs.sum()) { return }
+    if not policy.is_worth_another_round(damage_before, costs.sum()) { return }
   }
 }
 
