@@ -83,8 +83,9 @@ pub fn is_set(row: [u64], x: Size) -> Bool {
   (row[x / 64] >> (x % 64)) & 1 == 1
 }
 
-// Returns the number of cells in which two packed rows differ.
-pub simd fn count_differences(a: [u64], b: [u64]) -> Int {
+// Returns the number of cells in which two packed rows differ. It's inline so that it has the
+// vectors of the `simd fn` that calls it.
+pub inline fn count_differences(a: [u64], b: [u64]) -> Int {
   require a.size == b.size
 
   var count = 0

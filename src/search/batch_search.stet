@@ -158,7 +158,7 @@ fn Search.mend_worst(edit self, edit rng: random.Rng) {
       costs = @costs()
     }
 
-    if not policy.is_worth_another_round(damage_before, costs.sum()) { return }
+    if not policy.saves_enough(damage_before - costs.sum(), damage_before) { return }
   }
 }
 

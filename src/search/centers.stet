@@ -43,9 +43,7 @@ pub fn improve(
     if pinned.has(home) { Center { shaft: home } } else { center(shafts, ends_on, family, home) }
   })
 
-  if not policy.is_worth_another_round(damage, damage - centers.sum(found => found.saving)) {
-    return homes
-  }
+  if not policy.saves_enough(centers.sum(found => found.saving), damage) { return homes }
 
   nearest_homes(shafts, centers.map(found => found.shaft))
 }
@@ -84,7 +82,7 @@ fn each_difference(a: [u64], b: [u64], visit: fn(Int)) {
 fn nearest_homes(shafts: Grid, kept: [Size]) -> List<Size> {
   all = numbers(shafts.height)
   var homes = List.filled(all.size, kept[0]), least = List.filled(all.size, shafts.width + 1)
-  for batch in kept.chunks(comparing.max_few) {
+  for batch in kept.chunks(policy.batch_size) {
     measured = Comparison(shafts, batch, all)
     for place, home in batch {
       for shaft, distance in measured.distances(place) {

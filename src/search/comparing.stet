@@ -1,12 +1,11 @@
 // Counts the rows in which each of a few shafts differs from each of many, on all cores.
 //
 // The many seldom fit in a core's cache, so each is fetched once and compared with all the few.
+// Those are a batch at most, which stays in the cache.
 import parallel
 import cpu/simd512
-import ../grid { Grid, words_for }
-
-// This many stay in the cache together, and keep a comparison small.
-pub const max_few = 32
+import ../grid { Grid, count_differences, words_for }
+import ./policy { batch_size }
 
 // A smaller job isn't worth handing to a core, and more jobs are slow to put together.
 const min_words_per_job = 1 << 15
@@ -17,7 +16,7 @@ pub type Comparison { few: Size, many: Size, jobs: List<List<Int>> }
 
 // `shafts` has a row for each shaft.
 pub fn Comparison.new(shafts: Grid, few: [Size], many: [Size]) -> Comparison {
-  require 1 <= few.size <= max_few
+  require 1 <= few.size <= batch_size
 
   words_each = few.size * words_for(shafts.width)
   per_job = max(min_words_per_job.ceil_div(words_each), many.size.ceil_div(max_jobs))
@@ -42,9 +41,7 @@ simd fn compare(shafts: Grid, few: [Size], many: [Size]) -> List<Int> {
   for i, shaft in many {
     words = shafts.row(shaft)
     for place, other in few {
-      var count = 0
-      for at, word in shafts.row(other)[..words.size] { count += (word ^ words[at]).count_ones() }
-      distances[place * many.size + i] = count
+      distances[place * many.size + i] = count_differences(words, shafts.row(other))
     }
   }
 

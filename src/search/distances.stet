@@ -6,8 +6,9 @@ import masks
 import cpu/simd512
 import ../grid { count_differences }
 import ../pattern { Pattern }
+import ./policy
 
-pub const lanes = 32
+pub const lanes = policy.batch_size
 
 // A distance for each column of a batch. No pattern that comes here has more than `max_height`
 // rows.

@@ -149,7 +149,7 @@ fn Search.mend_worst(edit self, edit rng: random.Rng) {
       costs = @costs()
     }
 
-    if not policy.is_worth_another_round(damage_before, costs.sum()) { return }
+    if not policy.saves_enough(damage_before - costs.sum(), damage_before) { return }
   }
 }
 
@@ -191,7 +191,7 @@ fn Search.try_swap(edit self, newcomer: Size, distances: [Int], may_displace: In
     }
   }
 
-  for some_shafts in displaced.chunks(comparing.max_few) { @choose_again(some_shafts) }
+  for some_shafts in displaced.chunks(policy.batch_size) { @choose_again(some_shafts) }
   displaced.size
 }
 
