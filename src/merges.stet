@@ -2,10 +2,10 @@
 //
 // A merge moves all of one shaft's ends to a kept shaft, whose lifts stay as they are. No end moves
 // twice, so each merge's count is right whichever others are made, and the counts add up.
-import ./search/batch_search
-import ./search/centers
 import ./draft { Draft }
 import ./pattern { Pattern, numbers }
+import ./search/request { Request }
+import ./search/search
 
 part proofs/merges
 
@@ -67,8 +67,7 @@ pub fn propose(drawn: Pattern, draft: Draft, loom: ShaftCount, pinned: [Size] = 
   }
 
   ends_on = ends_on_shafts(draft)
-  searched = batch_search.homes(drawn, draft.models, ends_on, loom, pinned: pinned)
-  homes = centers.improve(drawn, draft.models, ends_on, searched, loom, pinned)
+  homes = search.homes(Request { drawn, models: draft.models, ends_on, keep: loom, pinned })
   shafts = numbers(draft.shaft_count())
   kept = shafts.filter(shaft => homes[shaft] == shaft)
   dropped = shafts.filter(shaft => homes[shaft] != shaft)

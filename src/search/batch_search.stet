@@ -4,12 +4,12 @@ import random
 import ../pattern { Pattern, numbers }
 import ./distances { Batch, lanes, max_chain_size, max_height }
 import ./first_choice
-import ./plain_search
 import ./policy
+import ./request { Request }
 import ./swaps { Part }
 
 // This search counts in narrow numbers, and has a table of the distance from every shaft to every
-// kept one. The plain search takes over where those wouldn't fit, or the table would pass 32 MB.
+// kept one. It can't take a request if those wouldn't fit, or the table would pass 32 MB.
 const max_crossings = (1 << 31) - 1
 const max_ends_on_shaft = (1 << 16) - 1
 const max_table_size = 1 << 24
@@ -17,61 +17,32 @@ const max_table_size = 1 << 24
 const default_part_size = 1024
 const deals_per_part = 16
 
-// Returns each shaft's home, which is itself if it's kept. `models` has the first end with each
-// different column, and `ends_on` says how many ends have it. The `pinned` shafts are always kept.
-pub fn homes(
-  drawn: Pattern,
-  models: [Size],
-  ends_on: [Size],
-  keep: Size,
-  effort: Int = policy.default_effort,
-  part_size: Size = default_part_size,
-  pinned: [Size] = [],
-) -> List<Size> {
-  require ends_on.size == models.size,
-    1 <= keep <= models.size,
-    pinned.size <= keep,
-    1 <= part_size <= max_chain_size / 2
+pub fn can_take(request: Request) -> Bool {
+  request.drawn.height <= max_height
+    and request.ends_on.sum() <= max_crossings / request.drawn.height
+    and request.ends_on.all(ends => ends <= max_ends_on_shaft)
+    and request.keep <= max_table_size / request.models.size
+}
 
-  if drawn.height > max_height
-      or ends_on.sum() > max_crossings / drawn.height
-      or ends_on.any(ends => ends > max_ends_on_shaft)
-      or keep > max_table_size / models.size {
-    return plain_homes(drawn, models, ends_on, keep, effort, pinned)
-  }
+// Returns each shaft's home, which is itself if it's kept.
+pub fn homes(request: Request, part_size: Size = default_part_size) -> List<Size> {
+  require can_take(request), 1 <= part_size <= max_chain_size / 2
 
   // The first choice looks at every end, so leave out the repeated ones if they're the most.
-  if models.size < drawn.width / 2 {
-    return homes(
-      drawn.select(models),
-      numbers(models.size),
-      ends_on,
-      keep,
-      effort,
-      part_size,
-      pinned,
-    )
+  count = request.models.size
+  if count < request.drawn.width / 2 {
+    (drawn, models) = (request.drawn.select(request.models), numbers(count))
+    return homes(Request { ..request, drawn, models }, part_size)
   }
 
-  var search = Search(drawn, models, ends_on, keep, part_size, pinned)
-  if pinned.size < keep { search.improve(effort) }
-  var found = List.filled(models.size, Size(0))
+  var search = Search(request, part_size)
+  if request.pinned.size < request.keep { search.improve(request.effort) }
+  var found = List.filled(count, Size(0))
   for part in search.parts {
     for index, shaft in part.shafts { found[shaft] = search.kept[part.best_slot(index)] }
   }
 
   found
-}
-
-fn plain_homes(
-  drawn: Pattern,
-  models: [Size],
-  ends_on: [Size],
-  keep: Size,
-  effort: Int,
-  pinned: [Size] = [],
-) -> List<Size> {
-  plain_search.homes(drawn.columns(models), ends_on, keep, effort, pinned)
 }
 
 // Each core looks after some of the parts.
@@ -83,15 +54,9 @@ type Search {
   parts: List<Part>,
 }
 
-fn Search.new(
-  drawn: Pattern,
-  models: [Size],
-  ends_on: [Size],
-  keep: Size,
-  part_size: Size,
-  pinned: [Size],
-) -> Search {
-  first = first_choice.make(drawn, models, ends_on, keep, pinned)
+fn Search.new(request: Request, part_size: Size) -> Search {
+  (drawn, models) = (request.drawn, request.models)
+  first = first_choice.make(request)
 
   // Neighbors that share a home tend to be nearly alike, which makes them quick to measure.
   var alike = numbers(models.size)
@@ -107,10 +72,10 @@ fn Search.new(
       shafts.extend(alike[start..].first_items(deal_size))
     }
 
-    Part(drawn, models, ends_on, shafts, kept, keep)
+    Part(request, shafts, kept)
   })
 
-  Search { drawn, models, kept: take first.kept, pinned_slots: pinned.size, parts }
+  Search { drawn, models, kept: take first.kept, pinned_slots: request.pinned.size, parts }
 }
 
 // Swaps shafts until no swap helps. If the plain search would have spent its effort first, it mends

@@ -5,9 +5,10 @@
 import masks
 import parallel
 import ../grid { Grid }
-import ../pattern { Pattern, numbers }
+import ../pattern { numbers }
 import ./comparing { Comparison }
 import ./policy
+import ./request { Request }
 
 // If the search could try this many shafts for each that's kept, it has found a good one for each.
 const enough_tries = 8
@@ -15,22 +16,13 @@ const enough_tries = 8
 // Shafts aren't nearly alike if they differ from their homes in more than one of this many rows.
 const rows_per_difference = 16
 
-// Takes and returns each shaft's home, as `batch_search.homes` has them.
-pub fn improve(
-  drawn: Pattern,
-  models: [Size],
-  ends_on: [Size],
-  take homes: List<Size>,
-  keep: Size,
-  pinned: [Size],
-  effort: Int = policy.default_effort,
-) -> List<Size> {
-  require homes.size == models.size, ends_on.size == models.size
-  proved require every model in models { model < drawn.width }
+// Takes and returns each shaft's home, which is itself if it's kept.
+pub fn improve(request: Request, take homes: List<Size>) -> List<Size> {
+  require homes.size == request.models.size
 
-  if policy.comparisons_for(effort, drawn.height) / models.size >= enough_tries * keep {
-    return homes
-  }
+  (drawn, models, ends_on) = (request.drawn, request.models, request.ends_on)
+  tries = policy.comparisons_for(request.effort, drawn.height) / models.size
+  if tries >= enough_tries * request.keep { return homes }
 
   distances = drawn.distances(models, homes.map(home => models[home]))
   damage = numbers(models.size).sum(shaft => ends_on[shaft] * distances[shaft])
@@ -40,7 +32,11 @@ pub fn improve(
   families = numbers(models.size).group_by(shaft => homes[shaft]).values()
   centers = parallel.map(families, family => {
     home = homes[family[0]]
-    if pinned.has(home) { Center { shaft: home } } else { center(shafts, ends_on, family, home) }
+    if request.pinned.has(home) {
+      Center { shaft: home }
+    } else {
+      center(shafts, ends_on, family, home)
+    }
   })
 
   if not policy.saves_enough(centers.sum(found => found.saving), damage) { return homes }

@@ -1,5 +1,6 @@
 import random
-import ../samples { Cells, cells_of, columns_of, packed, pattern_of, plain_distance, random_cells }
+import ../samples { Cells, cells_of, packed, plain_distance, random_cells }
+import ./request { Shafts }
 
 type Few = Int where 1 <= it <= 12
 
@@ -26,11 +27,11 @@ test "every family moves to its center unless it's pinned, or the search had eno
     )
   })
 
-  (drawn, models) = (pattern_of(columns_of(ends)), numbers(ends.size))
-  (ends_on, homes) = (models.map(_ => Size(1)), models.map(shaft => Size(shaft / 5 * 5 + 4)))
-  expect improve(drawn, models, ends_on, homes, count, [4], effort: 0)
-    == models.map(shaft => Size(if shaft < 5 { 4 } else { shaft / 5 * 5 }))
-  expect improve(drawn, models, ends_on, homes, count, [4]) == homes
+  shafts = Shafts.of(ends)
+  homes = numbers(ends.size).map(shaft => Size(shaft / 5 * 5 + 4))
+  expect improve(shafts.request(count, pinned: [4], effort: 0), homes)
+    == numbers(ends.size).map(shaft => Size(if shaft < 5 { 4 } else { shaft / 5 * 5 }))
+  expect improve(shafts.request(count, pinned: [4]), homes) == homes
 }
 
 test "every shaft goes to the nearest of the kept ones" {

@@ -1,7 +1,9 @@
-// Makes the search's first, greedy choice of shafts to keep, straight from the pattern's bands.
+// Makes the batch search's first, greedy choice of shafts to keep, straight from the pattern's
+// bands.
 import parallel
 import cpu/simd512
 import ../pattern { Pattern }
+import ./request { Request }
 
 // `nearest` has a place in `kept` for each shaft.
 pub data FirstChoice { kept: List<Size>, nearest: List<Size> }
@@ -12,14 +14,9 @@ type Stretch { first: Size, weights: List<u16>, distances: List<u16>, nearest: L
 const ends_per_stretch = 1024
 
 // Keeps the pinned shafts, and then the one whose ends would suffer most from being moved, again
-// and again. The models have to be in order, and the sizes have to be such as `batch_search` takes.
-pub fn make(
-  drawn: Pattern,
-  models: [Size],
-  ends_on: [Size],
-  keep: Size,
-  pinned: [Size],
-) -> FirstChoice {
+// and again. The models have to be in order, and `batch_search` has to be able to take the request.
+pub fn make(request: Request) -> FirstChoice {
+  (drawn, models) = (request.drawn, request.models)
   var stretches = List.filled_by(drawn.width.ceil_div(ends_per_stretch), number => {
     first = number * ends_per_stretch
     size = min(ends_per_stretch, drawn.width - first)
@@ -32,13 +29,13 @@ pub fn make(
   })
 
   for shaft, end in models {
-    stretches[end / ends_per_stretch].weights[end % ends_per_stretch] = u16(ends_on[shaft])
+    stretches[end / ends_per_stretch].weights[end % ends_per_stretch] = u16(request.ends_on[shaft])
   }
 
   var kept = List<Size>(), bids = stretches.map(stretch => stretch.costliest())
-  for slot in 0..keep {
+  for slot in 0..request.keep {
     costliest = (bids.min_by(bid => -bid.cost) else panic("a pattern has ends")).end
-    shaft = pinned.get(slot) else models.partition_point(end => end < costliest)
+    shaft = request.pinned.get(slot) else models.partition_point(end => end < costliest)
     kept.push(shaft)
     column = drawn.columns([models[shaft]])
     parallel.each_index(stretches.size, number => {

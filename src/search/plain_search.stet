@@ -1,34 +1,22 @@
-// Chooses which shafts to keep when a loom has too few, so that moving every other shaft's ends to
-// the most similar kept one changes few crossings.
+// Makes a first choice of shafts and improves it by swaps, one newcomer at a time. It keeps no
+// table of distances between shafts, so it can take a request of any size.
 //
-// This is the weighted k-medoids problem, whose best answer is too slow to find. So the search
-// picks shafts greedily, and then swaps a kept one for a dropped one for as long as that helps, in
-// the manner of Schubert and Rousseeuw's FasterPAM. It keeps no table of distances between all
-// shafts. If there are too many to try them all, it ends by trying those that are damaged most.
-//
-// This plain version defines the answer. `batch_search` is tested against it, and does most of the
-// real work, so a change here needs the same change there.
+// This defines those two steps. `batch_search` is tested against it, and does most of the real
+// work, so a change here needs the same change there.
 import random
 import ../grid { Grid }
 import ../pattern { numbers }
 import ./comparing { Comparison }
 import ./policy
+import ./request { Request }
 
-// Returns each shaft's home, which is itself if it's kept. `shafts` has a different row for each
-// shaft, and `ends_on` says how many ends each one holds. The `pinned` shafts are always kept.
-pub fn homes(
-  shafts: Grid,
-  ends_on: [Size],
-  keep: Size,
-  effort: Int = policy.default_effort,
-  pinned: [Size] = [],
-) -> List<Size> {
-  require ends_on.size == shafts.height, 1 <= keep <= shafts.height, pinned.size <= keep
-
-  var search = Search(shafts, ends_on)
-  for shaft in pinned { search.pin(shaft) }
-  for _ in pinned.size..keep { search.keep_costliest() }
-  if pinned.size < keep { search.improve(effort) }
+// Returns each shaft's home, which is itself if it's kept.
+pub fn homes(request: Request) -> List<Size> {
+  shafts = request.drawn.columns(request.models)
+  var search = Search(shafts, request.ends_on)
+  for shaft in request.pinned { search.pin(shaft) }
+  for _ in request.pinned.size..request.keep { search.keep_costliest() }
+  if request.pinned.size < request.keep { search.improve(request.effort) }
   search.choices.map(choices => search.kept[choices.best.slot])
 }
 
@@ -55,7 +43,7 @@ fn Choices.offer(edit self, candidate: Candidate) {
 }
 
 type Search {
-  shafts: read Grid,
+  shafts: read Grid,  // a row for each shaft
   ends_on: [Size],
   kept: List<Size> = [],
   pinned_slots: Size = 0,  // the first slots, which are never given up

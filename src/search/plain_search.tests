@@ -1,60 +1,43 @@
 import random
-import ../samples { Cells, cells_of, packed, plain_distance, random_cells, some_numbers }
-import ../samples { columns_of, figured_cells, flecked_columns }
-import ./policy
-
-// The crossings that change if every shaft goes to the most similar of these.
-fn plain_damage(shafts: Cells, ends_on: [Size], kept: [Size]) -> Int {
-  var damage = 0
-  for shaft, cells in shafts {
-    nearest = kept.map(other => plain_distance(cells, shafts[other])).min() else panic("none kept")
-    damage += ends_on[shaft] * nearest
-  }
-
-  damage
-}
+import ../samples { cells_of, columns_of, figured_cells, flecked_columns, packed, plain_distance }
+import ../samples { random_cells, some_numbers }
+import ./request { Shafts }
 
 // Checks that enough shafts are kept and that the others go to their nearest, and returns the kept.
-fn checked_search(
-  shafts: Cells,
-  ends_on: [Size],
-  keep: Size,
-  effort: Int,
-  pinned: [Size] = [],
-) -> List<Size> {
-  found = homes(packed(shafts), ends_on, keep, effort, pinned)
+fn checked_search(shafts: Shafts, keep: Size, pinned: [Size], effort: Int) -> List<Size> {
+  found = homes(shafts.request(keep, pinned, effort))
   expect pinned.all(shaft => found[shaft] == shaft)
   kept = Set.of(found).keys()
   expect kept.size == keep and kept.all(shaft => found[shaft] == shaft)
-  for shaft, home in found {
-    distance = plain_distance(shafts[shaft], shafts[home])
-    expect kept.all(other => plain_distance(shafts[shaft], shafts[other]) >= distance)
+  for shaft, column in shafts.columns {
+    distance = plain_distance(column, shafts.columns[found[shaft]])
+    expect kept.all(other => plain_distance(column, shafts.columns[other]) >= distance)
   }
 
   kept
 }
 
 test "the shaft with few ends moves, and not the one with many" {
-  shafts = packed(cells_of("##.. ###. ...#"))
-  expect homes(shafts, [1, 9, 1], 2) == [1, 1, 2]
-  expect homes(shafts, [9, 1, 1], 2) == [0, 0, 2]
-  expect homes(shafts, [9, 9, 1], 2) == [0, 1, 0]
+  columns = cells_of("##.. ###. ...#")
+  expect homes(Shafts.holding(columns, [1, 9, 1]).request(2)) == [1, 1, 2]
+  expect homes(Shafts.holding(columns, [9, 1, 1]).request(2)) == [0, 0, 2]
+  expect homes(Shafts.holding(columns, [9, 9, 1]).request(2)) == [0, 1, 0]
 }
 
 test "a pinned shaft stays, however few ends it has, and others may move to it" {
-  shafts = packed(cells_of("##.. ###. ...#"))
-  expect homes(shafts, [1, 9, 1], 2, pinned: [0]) == [0, 1, 0]
-  expect homes(shafts, [1, 9, 1], 2, pinned: [0, 2]) == [0, 0, 2]
+  shafts = Shafts.holding(cells_of("##.. ###. ...#"), [1, 9, 1])
+  expect homes(shafts.request(2, pinned: [0])) == [0, 1, 0]
+  expect homes(shafts.request(2, pinned: [0, 2])) == [0, 0, 2]
 }
 
 test "a swap mends a poor first choice, even if there's no effort to spend" {
-  shafts = packed(cells_of(".... ##.. ####"))
-  ends_on: List<Size> = [3, 2, 2]
-  var search = Search(shafts, ends_on)
+  shafts = Shafts.holding(cells_of(".... ##.. ####"), [3, 2, 2])
+  columns = packed(shafts.columns)
+  var search = Search(columns, shafts.ends_on)
   search.keep_costliest()
   expect search.kept == [0]
-  expect homes(shafts, ends_on, 1) == [1, 1, 1]
-  expect homes(shafts, ends_on, 1, effort: 0) == [1, 1, 1]
+  expect homes(shafts.request(1)) == [1, 1, 1]
+  expect homes(shafts.request(1, effort: 0)) == [1, 1, 1]
 }
 
 type Few = Int where 1 <= it <= 10
@@ -64,26 +47,26 @@ test "no single swap that spares the pinned shafts would change fewer crossings"
   wanted: Few,
   seed: u16,
 ) {
-  shafts = Set.of(random_cells(each(4, 70), count, seed)).keys()
+  columns = Set.of(random_cells(each(4, 70), count, seed)).keys()
   var rng = random.new(seed)
-  ends_on = shafts.map(_ => Size(1 + rng.below(5)))
-  keep = min(wanted, shafts.size)
-  pinned = some_numbers(min(each(0, 1, 3), keep), shafts.size, seed)
-  kept = checked_search(shafts, ends_on, keep, policy.default_effort, pinned)
-  damage = plain_damage(shafts, ends_on, kept)
+  shafts = Shafts.holding(columns, columns.map(_ => Size(1 + rng.below(5))))
+  keep = min(wanted, columns.size)
+  pinned = some_numbers(min(each(0, 1, 3), keep), columns.size, seed)
+  kept = checked_search(shafts, keep, pinned, policy.default_effort)
+  damage = shafts.damage(kept)
   for slot in 0..kept.size {
     if pinned.has(kept[slot]) { continue }
-    for newcomer in 0..shafts.size {
+    for newcomer in 0..columns.size {
       var swapped = copy kept
       swapped[slot] = newcomer
-      expect plain_damage(shafts, ends_on, swapped) >= damage
+      expect shafts.damage(swapped) >= damage
     }
   }
 }
 
 test "a search that's cut short still gives every shaft its nearest home" {
-  shafts = random_cells(70, 40, 1)
-  _ = checked_search(shafts, shafts.map(_ => Size(1)), each(1, 2, 9), each(0, 1, 1000, 5000))
+  shafts = Shafts.of(random_cells(70, 40, 1))
+  _ = checked_search(shafts, each(1, 2, 9), [], each(0, 1, 1000, 5000))
 }
 
 type Design = flecked | flecked_on_blank | figured | noise
@@ -102,13 +85,12 @@ test "the work is in proportion to the loom's shafts and the pattern's" (
     :noise => random_cells(64, 5 * keep, seed)
   }
 
-  var ends_on = Map<List<Bool>, Size>()
-  for end in ends { ends_on.get_or_insert(end, 0) += 1 }
-  if ends_on.size <= keep { return }
+  shafts = Shafts.of(ends)
+  if shafts.models.size <= keep { return }
 
-  (shafts, weights) = (packed(ends_on.keys()), ends_on.values())
-  var search = Search(shafts, weights)
+  columns = packed(shafts.columns)
+  var search = Search(columns, shafts.ends_on)
   for _ in 0..keep { search.keep_costliest() }
   search.improve(0)
-  expect search.comparisons <= 25 * shafts.height * keep
+  expect search.comparisons <= 25 * columns.height * keep
 }

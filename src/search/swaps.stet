@@ -3,7 +3,7 @@
 import masks
 import cpu/simd512
 import ./distances { Batch, Chain, Distances, lanes }
-import ../pattern { Pattern }
+import ./request { Request }
 
 // A number of crossings for each newcomer in the batch.
 type Costs = [u32; lanes]
@@ -34,16 +34,9 @@ pub type Part {
 }
 
 // `kept` has the kept shafts in batches, by slot.
-pub fn Part.new(
-  drawn: Pattern,
-  models: [Size],
-  ends_on: [Size],
-  shafts: [Size],
-  kept: [Batch],
-  keep: Size,
-) -> Part {
-  blocks = shafts.size.ceil_div(lanes)
-  chain = Chain(drawn, shafts.map(shaft => models[shaft]))
+pub fn Part.new(request: Request, shafts: [Size], kept: [Batch]) -> Part {
+  (keep, blocks) = (request.keep, shafts.size.ceil_div(lanes))
+  chain = Chain(request.drawn, shafts.map(shaft => request.models[shaft]))
   var measured = List.filled(blocks * lanes, [u16(0); lanes])
   var to_kept = List.filled(blocks * keep, [u16(0); lanes])
   for number, batch in kept {
@@ -57,7 +50,7 @@ pub fn Part.new(
 
   Part {
     shafts,
-    ends_on: shafts.map(shaft => u16(ends_on[shaft])),
+    ends_on: shafts.map(shaft => u16(request.ends_on[shaft])),
     chain,
     keep,
     choices: List.filled_by(blocks, block => choose(to_kept.chunk(block, keep))),
