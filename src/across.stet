@@ -6,7 +6,7 @@ import ./selvedges { Selvedges }
 part proofs/across
 
 // A towel's ends are its selvedges, and between them a body that repeats every `repeat_ends`.
-pub data Layout { width: Dimension, sides: Selvedges, repeat_ends: Dimension }
+pub data Towel { width: Dimension, sides: Selvedges, repeat_ends: Dimension }
 
 // A thread stays on one side for `length` ends.
 data Stretch { start: Size, length: Size }
@@ -20,14 +20,14 @@ spec fn is_stretch(row: [Bool], start: Int, length: Int) -> Bool {
 }
 
 // Whether a stretch lies wholly in the body, as does another as long that's one repeat to its left.
-spec fn Layout.is_copy(self, row: [Bool], start: Int, length: Int) -> Bool {
+spec fn Towel.is_copy(self, row: [Bool], start: Int, length: Int) -> Bool {
   @sides.left <= start - @repeat_ends
     and start + length <= @width - @sides.right
     and is_stretch(row, start - @repeat_ends, length)
 }
 
 // Whether the row has this run, it's loose and no copy, and it says truly where it lies.
-spec fn Layout.is_to_list(self, row: [Bool], limit: Int, run: Run) -> Bool {
+spec fn Towel.is_to_list(self, row: [Bool], limit: Int, run: Run) -> Bool {
   match run.reach {
     :endless => run.start == 0 and is_stretch(row, 0, row.size)
     :across_join(_) => false
@@ -48,21 +48,21 @@ spec fn Layout.is_to_list(self, row: [Bool], limit: Int, run: Run) -> Bool {
 }
 
 // Just those runs are listed, once each.
-pub proof fn listed_runs_are_right(layout: Layout, row: [Bool], limit: Limit) {
-  listed = layout.listed_runs(row, limit)
+pub proof fn listed_runs_are_right(towel: Towel, row: [Bool], limit: Limit) {
+  listed = towel.listed_runs(row, limit)
 
-  require row.size == layout.width
+  require row.size == towel.width
 
-  claim every run: Run { listed.has(run) == layout.is_to_list(row, limit, run) } by {
-    listed_if_due(layout, row, limit, run)
+  claim every run: Run { listed.has(run) == towel.is_to_list(row, limit, run) } by {
+    listed_if_due(towel, row, limit, run)
   }
 
   claim every i in 1..listed.size { listed[i - 1].start < listed[i].start } by {
-    listed_in_order(layout, row, limit, layout.width)
+    listed_in_order(towel, row, limit, towel.width)
   }
 }
 
-pub spec fn Layout.repeats_along(self, row: [Bool]) -> Bool {
+pub spec fn Towel.repeats_along(self, row: [Bool]) -> Bool {
   row.size == @width and every end in @sides.left + @repeat_ends..@width - @sides.right {
     row[end] == row[end - @repeat_ends]
   }
@@ -71,39 +71,39 @@ pub spec fn Layout.repeats_along(self, row: [Bool]) -> Bool {
 // The harm would be for a loose thread to go unseen. If it isn't listed, one that's just as long
 // and on the same side is, a whole number of repeats to its left.
 pub proof fn no_loose_thread_is_lost(
-  layout: Layout,
+  towel: Towel,
   row: [Bool],
   limit: Limit,
   start: Size,
   length: Int,
 ) {
-  require layout.repeats_along(row), limit < length < row.size, is_stretch(row, start, length)
+  require towel.repeats_along(row), limit < length < row.size, is_stretch(row, start, length)
   decreases start
-  claim any run in layout.listed_runs(row, limit) {
+  claim any run in towel.listed_runs(row, limit) {
     (run.reach is :inside(listed) | :across_edge(listed) | :at_selvedge(listed)
         and listed == length)
       and run.start <= start
-      and (start - run.start) % layout.repeat_ends == 0
+      and (start - run.start) % towel.repeat_ends == 0
       and row[run.start] == row[start]
   }
 
   // Going left from copy to copy ends at a thread that isn't one, and that's listed.
-  if layout.is_copy(row, start, length) {
-    no_loose_thread_is_lost(layout, row, limit, start - layout.repeat_ends, length)
+  if towel.is_copy(row, start, length) {
+    no_loose_thread_is_lost(towel, row, limit, start - towel.repeat_ends, length)
   } else {
-    listed_if_due(layout, row, limit, Run { start, reach: layout.reach(Stretch { start, length }) })
+    listed_if_due(towel, row, limit, Run { start, reach: towel.reach(Stretch { start, length }) })
   }
 }
 
 // The runs to list for a row, in order of their starts.
-pub spec fn Layout.listed_runs(self, row: [Bool], limit: Int) -> [Run] {
+pub spec fn Towel.listed_runs(self, row: [Bool], limit: Int) -> [Run] {
   opaque
   if every cell in row { cell == row[0] } { return [Run { start: 0, reach: :endless }] }
   @listed_before(row, limit, @width)
 }
 
 // Returns the runs to list for a row, from the long runs of a ring that's made of all its cells.
-pub fn Layout.to_list(
+pub fn Towel.to_list(
   self,
   ring_runs: [Run],
   limit: Limit,
@@ -147,7 +147,7 @@ pub fn Layout.to_list(
 }
 
 // Only a ring's last run can go round its edge. In a row that's two stretches, which may be short.
-fn Layout.cut_open(self, ring_runs: [Run], limit: Limit) -> List<Stretch> {
+fn Towel.cut_open(self, ring_runs: [Run], limit: Limit) -> List<Stretch> {
   claim result == head_of(ring_runs, @width, limit) + clipped(ring_runs, @width, limit)
 
   var stretches = List<Stretch>()
@@ -174,11 +174,11 @@ fn length_of(run: Run) -> Int {
   }
 }
 
-fn Layout.is_in_body(self, stretch: Stretch) -> Bool {
+fn Towel.is_in_body(self, stretch: Stretch) -> Bool {
   @sides.left <= stretch.start and stretch.start + stretch.length <= @width - @sides.right
 }
 
-fn Layout.reach(self, stretch: Stretch) -> Reach {
+fn Towel.reach(self, stretch: Stretch) -> Reach {
   if not @is_in_body(stretch) { return :at_selvedge(stretch.length) }
 
   place_in_repeat = (stretch.start - @sides.left) % @repeat_ends

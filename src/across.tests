@@ -10,8 +10,8 @@ fn found_in(
   limit: Limit,
 ) -> List<Run> {
   var finder = Finder(row.size, limit)
-  layout = Layout { width: row.size, sides: Selvedges { left, right }, repeat_ends }
-  finder.search_across(packed([row]).row(0), layout)
+  towel = Towel { width: row.size, sides: Selvedges { left, right }, repeat_ends }
+  finder.search_across(packed([row]).row(0), towel)
   finder.found
 }
 

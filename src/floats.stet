@@ -3,7 +3,7 @@
 // except that between selvedges the weft goes straight across the whole width. A grid that stops
 // partway through a repeat also has a join, where its own last cell is followed by its first.
 import parallel
-import ./across { Layout }
+import ./across { Towel }
 import ./draft { Draft }
 import ./grid { is_set, words_for }
 import ./pattern { Dimension, Pattern }
@@ -46,8 +46,8 @@ fn Cloth.row_size(self) -> Dimension {
   if @selvedges is none { @repeat.ends } else { @drawn.width }
 }
 
-fn Cloth.layout(self, sides: Selvedges) -> Layout {
-  Layout { width: @drawn.width, sides, repeat_ends: @repeat.ends }
+fn Cloth.towel(self, sides: Selvedges) -> Towel {
+  Towel { width: @drawn.width, sides, repeat_ends: @repeat.ends }
 }
 
 // Whether the threads that go this way are measured across a join.
@@ -113,8 +113,8 @@ spec fn Cloth.runs_at_join(self, direction: Direction, whole: [Bool], limit: Int
 // `across.listed_runs_are_right` and `runs.long_runs_are_right` say what these are.
 spec fn Cloth.runs_on(self, direction: Direction, number: Int, limit: Int) -> [Run] {
   if direction is :weft and @selvedges is some(sides) {
-    layout = Layout { width: @drawn.width, sides, repeat_ends: @repeat.ends }
-    layout.listed_runs(@thread(direction, number), limit)
+    towel = Towel { width: @drawn.width, sides, repeat_ends: @repeat.ends }
+    towel.listed_runs(@thread(direction, number), limit)
   } else {
     long_runs(@thread(direction, number), limit)
   }
@@ -280,7 +280,7 @@ inline fn Cloth.search_row(self, cells: [u64], edit finder: Finder, row: ProofOn
   claim finder.found == @runs_on(:weft, row, finder.limit) and finder.starts_in_range()
 
   if @selvedges is some(sides) {
-    finder.search_across(cells, @layout(sides))
+    finder.search_across(cells, @towel(sides))
   } else {
     finder.search(cells)
   }
@@ -304,7 +304,7 @@ pub fn each_loose<E>(cloth: Cloth, tallied: Tally, visit: fn(Float) fails E) -> 
   for band, counted in tallied.in_band {
     invariant visited == warp + cloth.floats_on(:weft, 0, min(64 * band, cloth.repeat.rows), limit)
 
-    proof threads_join(cloth, :weft, 64 * band, min(64 * band + 64, cloth.repeat.rows), limit)
+    proof floats_on_splits(cloth, :weft, 64 * band, min(64 * band + 64, cloth.repeat.rows), limit)
     if counted.first.size == counted.count {
       visit_all(counted.first, visit, edit visited)
     } else {

@@ -39,30 +39,38 @@ fn read_in_order(take reader: io.Reader) -> Pattern {
   parser.finish()
 }
 
-// Where a file's rows are. Each is `row_bytes` long, and in text all but the last have an `ending`.
-type Layout {
+// How a file has its rows. In text, each but the last has an ending.
+table Format | ending: Str {
+  picture    | ""
+  lf_text    | "\n"
+  crlf_text  | "\r\n"
+}
+
+// Where a file's rows are. Each is `row_bytes` long, apart from its ending.
+type FileLayout {
+  format: Format,
   width: Dimension,
   height: Dimension,
   start: Size,
   row_bytes: Dimension,
-  ending: List<u8>,
-} where row_bytes == if ending.is_empty() { (width + 7) / 8 } else { width }
+} where row_bytes == if format is :picture { (width + 7) / 8 } else { width }
 
-fn Layout.is_picture(self) -> Bool { @ending.is_empty() }
-fn Layout.line_bytes(self) -> Dimension { @row_bytes + @ending.size }
+fn FileLayout.is_picture(self) -> Bool { @format is :picture }
+fn FileLayout.ending(self) -> [u8] { @format.ending.bytes }
+fn FileLayout.line_bytes(self) -> Dimension { @row_bytes + @ending().size }
 
-spec fn Layout.row_start(self, row: Int) -> Int { @start + row * (@row_bytes + @ending.size) }
+spec fn FileLayout.row_start(self, row: Int) -> Int { @start + row * (@row_bytes + @ending().size) }
 
 // Whether a file has all of this row, with nothing but cells in it, and the right ending after it.
-spec fn Layout.has_row(self, file: [u8], row: Int) -> Bool {
+spec fn FileLayout.has_row(self, file: [u8], row: Int) -> Bool {
   (from, to) = (@row_start(row), @row_start(row) + @row_bytes)
   0 <= from
     and to <= file.size
     and (@is_picture() or text_grid.is_row(file[from..to]))
-    and (row + 1 == @height or @ending.is_prefix_of(file[to..]))
+    and (row + 1 == @height or @ending().is_prefix_of(file[to..]))
 }
 
-spec fn Layout.is_up(self, file: [u8], end: Int, row: Int) -> Bool {
+spec fn FileLayout.is_up(self, file: [u8], end: Int, row: Int) -> Bool {
   if @is_picture() {
     byte_cell(file, @row_start(row), end, :highest_first)
   } else {
@@ -70,7 +78,7 @@ spec fn Layout.is_up(self, file: [u8], end: Int, row: Int) -> Bool {
   }
 }
 
-spec fn Layout.has_band(self, file: [u8], band: Int, words: [u64]) -> Bool {
+spec fn FileLayout.has_band(self, file: [u8], band: Int, words: [u64]) -> Bool {
   words.size == @width and every y in 0..min(64, @height - 64 * band) {
     @has_row(file, 64 * band + y)
       and every end in 0..@width { has_bit(words[end], y) == @is_up(file, end, 64 * band + y) }
@@ -128,23 +136,24 @@ fn zeros(count: Size) -> List<u64> {
   words
 }
 
-fn find_layout(file: io.File, size: Size) -> Layout? {
+fn find_layout(file: io.File, size: Size) -> FileLayout? {
   var reader = file.reader()
   _ = reader.fill(1)
   if pbm.is_picture(reader.buffered()) {
     header = pbm.read_header(reader.buffered(), size) catch _ { return none }
-    return Layout {
+    return FileLayout {
+      format: :picture,
       width: header.width,
       height: header.height,
       start: header.size,
       row_bytes: header.width.ceil_div(8),
-      ending: [],
     }
   }
 
   line = try reader.read_until('\n')
   start = if line.starts_with(byte_order_mark) { byte_order_mark.size } else { 0 }
-  ending = concat([if line.ends_with("\r") { "\r\n" } else { "\n" }])
+  format: Format = if line.ends_with("\r") { :crlf_text } else { :lf_text }
+  ending = format.ending.bytes
   width = try Dimension.of(line.size + 1 - ending.size - start)
   height = try Dimension.of((size - start + ending.size) / (width + ending.size))
 
@@ -156,7 +165,7 @@ fn find_layout(file: io.File, size: Size) -> Layout? {
   end = start + height * (width + ending.size) - ending.size
   rest = try file.read_exact(end, size - end)
   if rest != ending.repeat(rest.size / ending.size) { return none }
-  Layout { width, height, start, row_bytes: width, ending }
+  FileLayout { format, width, height, start, row_bytes: width }
 }
 
 const byte_order_mark = "\u{feff}"
@@ -165,7 +174,7 @@ const byte_order_mark = "\u{feff}"
 const piece_bytes = 1 << 15
 
 // Takes jobs until there are none left.
-fn read_jobs(file: io.File, layout: Layout, bands_per_job: Dimension) {
+fn read_jobs(file: io.File, layout: FileLayout, bands_per_job: Dimension) {
   var words = List<u64>(), rows = List<u8>(), piece = List<u8>()
   loop {
     first = Shelf.next_job() * bands_per_job
@@ -184,7 +193,7 @@ fn read_jobs(file: io.File, layout: Layout, bands_per_job: Dimension) {
 // Appends a band to `words`. The other two lists are only buffers.
 fn read_band(
   file: io.File,
-  layout: Layout,
+  layout: FileLayout,
   band: Size,
   edit words: List<u64>,
   edit piece: List<u8>,
@@ -221,7 +230,7 @@ fn read_band(
 
 fn pack_rows(
   file: io.File,
-  layout: Layout,
+  layout: FileLayout,
   top: Size,
   bottom: Size,
   edit piece: List<u8>,
@@ -246,7 +255,7 @@ fn pack_rows(
 
 // Checks and packs the lines of the rows `from..to`, which follow those from `top` on.
 fn pack_piece(
-  layout: Layout,
+  layout: FileLayout,
   piece: [u8],
   from: Size,
   to: Size,
@@ -271,7 +280,7 @@ fn pack_piece(
     }
 
     line = piece[(y - from) * layout.line_bytes()..].first_items(layout.line_bytes())
-    if y + 1 < layout.height and line[layout.width..] != layout.ending { fail Irregular {} }
+    if y + 1 < layout.height and line[layout.width..] != layout.ending() { fail Irregular {} }
     spec before = rows
     if text_grid.pack_cells(line[..layout.width], edit rows) is not none { fail Irregular {} }
     prove every contents: List<u8> {
@@ -285,7 +294,7 @@ fn pack_piece(
   }
 }
 
-fn read_rows(file: io.File, layout: Layout, top: Size, bottom: Size, edit bytes: List<u8>) {
+fn read_rows(file: io.File, layout: FileLayout, top: Size, bottom: Size, edit bytes: List<u8>) {
   claim every contents: List<u8> {
     if succeeds and io.holds(file.name, contents) and top < bottom {
       layout.has_bytes(contents, top, bottom, bytes)
@@ -293,7 +302,7 @@ fn read_rows(file: io.File, layout: Layout, top: Size, bottom: Size, edit bytes:
   }
 
   size = (bottom - top) * layout.line_bytes()
-    - if bottom == layout.height { layout.ending.size } else { 0 }
+    - if bottom == layout.height { layout.ending().size } else { 0 }
   bytes.grow_to(size, 0)
   bytes.truncate(size)
   if file.read_at(layout.start + top * layout.line_bytes(), edit bytes) < size { fail Irregular {} }

@@ -209,11 +209,11 @@ fn write_lifts<E>(
 
   var row = from
   while row < to {
-    // The lines so far are those before `row`, and `lifts_join` adds this band's to them.
+    // The lines so far are those before `row`, and `lifts_text_splits` adds this band's to them.
     invariant from <= row <= to and sent + out == before + lifts_text(draft, drawn, from, row)
 
     stop = min(row / 64 * 64 + 64, to)
-    proof lifts_join(draft, drawn, from, row, stop)
+    proof lifts_text_splits(draft, drawn, from, row, stop)
     add_lifts(edit out, draft, drawn, row, stop)
     send_full_pieces(edit out, edit sent, add)
     row = stop

@@ -1,7 +1,7 @@
 // Finds the long runs of equal bits in a ring, where the last cell is followed by the first.
 import masks
 import cpu/simd512
-import ./across { Layout }
+import ./across { Towel }
 import ./grid { is_set, row_cell, words_for }
 import ./pattern { Dimension }
 
@@ -133,16 +133,16 @@ pub simd fn Finder.search(edit self, cells: [u64]) {
 }
 
 // Sets `found` to the runs to list for a row of a towel, which has `period` ends and isn't a ring.
-pub fn Finder.search_across(edit self, cells: [u64], layout: Layout) {
-  require layout.width == @period
+pub fn Finder.search_across(edit self, cells: [u64], towel: Towel) {
+  require towel.width == @period
   claim @period == old @period and @limit == old @limit
-  claim @found == layout.listed_runs(ring_of(cells, @period), @limit)
+  claim @found == towel.listed_runs(ring_of(cells, @period), @limit)
   claim @starts_in_range() by {
-    across.listed_runs_are_right(layout, ring_of(cells, @period), @limit)
+    across.listed_runs_are_right(towel, ring_of(cells, @period), @limit)
   }
 
   @search(cells)
-  @found = layout.to_list(@found, @limit, proof_only(ring_of(cells, @period)))
+  @found = towel.to_list(@found, @limit, proof_only(ring_of(cells, @period)))
 }
 
 // Returns a finder that has found just any long run across the join, in a thread of `size` cells.

@@ -15,16 +15,16 @@ spec fn length_from(row: [Bool], start: Size, width: Size) -> Size {
   if row.get(start + 1) == row.get(start) { 1 + length_from(row, start + 1, width) } else { 1 }
 }
 
-spec fn Layout.starts_listed(self, row: [Bool], limit: Int, start: Size) -> Bool {
+spec fn Towel.starts_listed(self, row: [Bool], limit: Int, start: Size) -> Bool {
   length = length_from(row, start, @width)
   length > limit and is_stretch(row, start, length) and not @is_copy(row, start, length)
 }
 
-spec fn Layout.run_at(self, row: [Bool], start: Size) -> Run {
+spec fn Towel.run_at(self, row: [Bool], start: Size) -> Run {
   Run { start, reach: @reach(Stretch { start, length: length_from(row, start, @width) }) }
 }
 
-spec fn Layout.listed_before(self, row: [Bool], limit: Int, end: Size) -> [Run] {
+spec fn Towel.listed_before(self, row: [Bool], limit: Int, end: Size) -> [Run] {
   if end == 0 { return [] }
   @listed_before(row, limit, end - 1)
     + if @starts_listed(row, limit, end - 1) { [@run_at(row, end - 1)] } else { [] }
@@ -69,16 +69,16 @@ spec fn changes(row: [Bool]) -> Bool {
   not every cell in row { cell == row[0] }
 }
 
-proof fn endless_if_unchanging(layout: Layout, row: [Bool], limit: Limit) {
+proof fn endless_if_unchanging(towel: Towel, row: [Bool], limit: Limit) {
   ring_runs = long_runs(row, limit)
 
-  require row.size == layout.width
+  require row.size == towel.width
 
   claim if changes(row) {
-    layout.listed_runs(row, limit) == layout.listed_before(row, limit, layout.width)
+    towel.listed_runs(row, limit) == towel.listed_before(row, limit, towel.width)
       and every run in ring_runs { run.reach is not :endless }
   } else {
-    ring_runs == [Run { start: 0, reach: :endless }] and layout.listed_runs(row, limit) == ring_runs
+    ring_runs == [Run { start: 0, reach: :endless }] and towel.listed_runs(row, limit) == ring_runs
   }
 }
 
@@ -272,51 +272,49 @@ spec fn start_of(stretches: [Stretch], i: Int, width: Size) -> Size {
   if 0 <= i < stretches.size { stretches[i].start } else { width }
 }
 
-proof fn skip_ends(layout: Layout, row: [Bool], limit: Int, from: Size, to: Size) {
-  require from <= to, every end in from..to { not layout.starts_listed(row, limit, end) }
+proof fn skip_ends(towel: Towel, row: [Bool], limit: Int, from: Size, to: Size) {
+  require from <= to, every end in from..to { not towel.starts_listed(row, limit, end) }
   decreases to
-  claim layout.listed_before(row, limit, to) == layout.listed_before(row, limit, from)
+  claim towel.listed_before(row, limit, to) == towel.listed_before(row, limit, from)
 
-  if from < to { skip_ends(layout, row, limit, from, to - 1) }
+  if from < to { skip_ends(towel, row, limit, from, to - 1) }
 }
 
 // Nothing is listed between the start of one long stretch and that of the next.
 proof fn none_listed_between(
-  layout: Layout,
+  towel: Towel,
   row: [Bool],
   limit: Int,
   stretches: [Stretch],
   next: Size,
 ) {
-  require row.size == layout.width,
-    are_long_stretches(stretches, row, limit),
-    next <= stretches.size
+  require row.size == towel.width, are_long_stretches(stretches, row, limit), next <= stretches.size
   claim if next > 0 {
-    stretches[next - 1].start < start_of(stretches, next, layout.width)
+    stretches[next - 1].start < start_of(stretches, next, towel.width)
   }
 
-  claim layout.listed_before(row, limit, start_of(stretches, next, layout.width))
+  claim towel.listed_before(row, limit, start_of(stretches, next, towel.width))
     == if next == 0 {
       []
     } else {
-      layout.listed_before(row, limit, stretches[next - 1].start + 1)
+      towel.listed_before(row, limit, stretches[next - 1].start + 1)
     }
 
   from = if next == 0 { 0 } else { stretches[next - 1].start + 1 }
-  to = start_of(stretches, next, layout.width)
+  to = start_of(stretches, next, towel.width)
 
-  skip_ends(layout, row, limit, from, to)
+  skip_ends(towel, row, limit, from, to)
 }
 
-proof fn listed_at(layout: Layout, row: [Bool], limit: Int, stretches: [Stretch], i: Size) {
-  require row.size == layout.width, are_long_stretches(stretches, row, limit), i < stretches.size
-  claim stretches[i].length > limit and stretches[i].start < layout.width
-  claim layout.listed_before(row, limit, stretches[i].start + 1)
-    == layout.listed_before(row, limit, stretches[i].start)
-      + if layout.is_copy(row, stretches[i].start, stretches[i].length) {
+proof fn listed_at(towel: Towel, row: [Bool], limit: Int, stretches: [Stretch], i: Size) {
+  require row.size == towel.width, are_long_stretches(stretches, row, limit), i < stretches.size
+  claim stretches[i].length > limit and stretches[i].start < towel.width
+  claim towel.listed_before(row, limit, stretches[i].start + 1)
+    == towel.listed_before(row, limit, stretches[i].start)
+      + if towel.is_copy(row, stretches[i].start, stretches[i].length) {
         []
       } else {
-        [Run { start: stretches[i].start, reach: layout.reach(stretches[i]) }]
+        [Run { start: stretches[i].start, reach: towel.reach(stretches[i]) }]
       }
 }
 
@@ -337,30 +335,30 @@ proof fn found_at_start(
 
 // What the list means
 
-proof fn listed_in_order(layout: Layout, row: [Bool], limit: Int, end: Size) {
-  listed = layout.listed_before(row, limit, end)
+proof fn listed_in_order(towel: Towel, row: [Bool], limit: Int, end: Size) {
+  listed = towel.listed_before(row, limit, end)
 
   decreases end
 
   claim every run in listed { run.start < end }
   claim every i in 1..listed.size { listed[i - 1].start < listed[i].start }
 
-  if end > 0 { listed_in_order(layout, row, limit, end - 1) }
+  if end > 0 { listed_in_order(towel, row, limit, end - 1) }
 }
 
-proof fn listed_at_start(layout: Layout, row: [Bool], limit: Int, end: Size, run: Run) {
+proof fn listed_at_start(towel: Towel, row: [Bool], limit: Int, end: Size, run: Run) {
   decreases end
-  claim layout.listed_before(row, limit, end).has(run)
+  claim towel.listed_before(row, limit, end).has(run)
     == (run.start < end
-      and layout.starts_listed(row, limit, run.start)
-      and run == layout.run_at(row, run.start))
+      and towel.starts_listed(row, limit, run.start)
+      and run == towel.run_at(row, run.start))
 
-  if end > 0 { listed_at_start(layout, row, limit, end - 1, run) }
+  if end > 0 { listed_at_start(towel, row, limit, end - 1, run) }
 }
 
-proof fn listed_if_due(layout: Layout, row: [Bool], limit: Limit, run: Run) {
-  require row.size == layout.width
-  claim layout.listed_runs(row, limit).has(run) == layout.is_to_list(row, limit, run)
+proof fn listed_if_due(towel: Towel, row: [Bool], limit: Limit, run: Run) {
+  require row.size == towel.width
+  claim towel.listed_runs(row, limit).has(run) == towel.is_to_list(row, limit, run)
 
-  listed_at_start(layout, row, limit, layout.width, run)
+  listed_at_start(towel, row, limit, towel.width, run)
 }

@@ -41,13 +41,13 @@ spec fn Cloth.has_sources(self, sources: [Size]) -> Bool {
     and every end, source in sources { source == @draft.source(end) }
 }
 
-proof fn threads_join(cloth: Cloth, direction: Direction, middle: Size, to: Size, limit: Int) {
+proof fn floats_on_splits(cloth: Cloth, direction: Direction, middle: Size, to: Size, limit: Int) {
   require middle <= to
   decreases to
   claim cloth.floats_on(direction, 0, to, limit)
     == cloth.floats_on(direction, 0, middle, limit) + cloth.floats_on(direction, middle, to, limit)
 
-  if middle < to { threads_join(cloth, direction, middle, to - 1, limit) }
+  if middle < to { floats_on_splits(cloth, direction, middle, to - 1, limit) }
 }
 
 proof fn warp_adds_up(cloth: Cloth, on_shaft: [Int], from: Size, to: Size, limit: Int) {
@@ -68,7 +68,7 @@ proof fn weft_adds_up(cloth: Cloth, in_band: [BandTally], bands: Size, limit: In
 
   if bands > 0 {
     weft_adds_up(cloth, in_band, bands - 1, limit)
-    threads_join(cloth, :weft, 64 * bands - 64, min(64 * bands, cloth.repeat.rows), limit)
+    floats_on_splits(cloth, :weft, 64 * bands - 64, min(64 * bands, cloth.repeat.rows), limit)
   }
 }
 
@@ -76,7 +76,7 @@ proof fn weft_adds_up(cloth: Cloth, in_band: [BandTally], bands: Size, limit: In
 pub proof fn body_repeats_along(cloth: Cloth, sides: Selvedges, row: Size) {
   require cloth.is_valid(), cloth.selvedges == sides, row < cloth.repeat.rows
   require cloth.repeat.rebuilds_cloth(cloth.drawn, sides, cloth.draft)
-  claim Layout { width: cloth.drawn.width, sides, repeat_ends: cloth.repeat.ends }.repeats_along(
+  claim Towel { width: cloth.drawn.width, sides, repeat_ends: cloth.repeat.ends }.repeats_along(
     cloth.thread(:weft, row)
   )
 }

@@ -2,28 +2,28 @@
 part of reading
 
 // Whether `bytes` is the part of the file that has the rows `top..bottom`.
-spec fn Layout.has_bytes(self, file: [u8], top: Int, bottom: Int, bytes: [u8]) -> Bool {
+spec fn FileLayout.has_bytes(self, file: [u8], top: Int, bottom: Int, bytes: [u8]) -> Bool {
   (from, to) =
-    (@row_start(top), @row_start(bottom) - if bottom == @height { @ending.size } else { 0 })
+    (@row_start(top), @row_start(bottom) - if bottom == @height { @ending().size } else { 0 })
   0 <= from <= to <= file.size and bytes == file[from..to]
 }
 
 // Whether `rows` has the file's lines `top..bottom`, which are undamaged.
-spec fn Layout.are_packed(self, file: [u8], top: Int, bottom: Int, rows: [u8]) -> Bool {
+spec fn FileLayout.are_packed(self, file: [u8], top: Int, bottom: Int, rows: [u8]) -> Bool {
   row_bytes = 8 * words_for(@width)
   top <= bottom
     and rows.size == (bottom - top) * row_bytes
     and every y in 0..bottom - top { @is_packed(file, top + y, rows, y * row_bytes) }
 }
 
-spec fn Layout.is_packed(self, file: [u8], row: Int, rows: [u8], start: Int) -> Bool {
+spec fn FileLayout.is_packed(self, file: [u8], row: Int, rows: [u8], start: Int) -> Bool {
   opaque
   @has_row(file, row)
     and text_grid.is_packed(file[@row_start(row)..@row_start(row) + @row_bytes], rows, start)
 }
 
 proof fn one_more_line(
-  layout: Layout,
+  layout: FileLayout,
   file: [u8],
   top: Int,
   row: Int,
@@ -43,7 +43,7 @@ proof fn one_more_line(
 }
 
 proof fn text_band_is_read(
-  layout: Layout,
+  layout: FileLayout,
   file: [u8],
   band: Size,
   rows: [u8],

@@ -54,7 +54,7 @@ test "slots that many shafts chose wait as they do in the plain search" {
   check_homes(cells, each(32, 33, 70), each(0, 100_000), 64)
 }
 
-test "a pattern that's wider than a stretch or a part gets the plain search's homes" {
+test "a pattern that's wider than a strip or a part gets the plain search's homes" {
   check_homes(figured_cells(1100, 70, 1), 6, 500_000, default_part_size)
 }
 
