@@ -19,6 +19,7 @@ const rows_per_difference = 16
 // Takes and returns each shaft's home, which is itself if it's kept.
 pub fn improve(request: Request, take homes: List<Size>) -> List<Size> {
   require homes.size == request.models.size
+  proved require every model in request.models { model < request.drawn.width }
 
   (drawn, models, ends_on) = (request.drawn, request.models, request.ends_on)
   tries = policy.comparisons_for(request.effort, drawn.height) / models.size

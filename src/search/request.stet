@@ -10,8 +10,4 @@ pub data Request {
   keep: Size,           // how many shafts the loom has
   pinned: [Size] = [],  // the shafts that have to be kept
   effort: Int = policy.default_effort,
-}
-  where ends_on.size == models.size
-    and 1 <= keep <= models.size
-    and pinned.size <= keep
-    and every model in models { model < drawn.width }
+} where ends_on.size == models.size and 1 <= keep <= models.size and pinned.size <= keep

@@ -24,7 +24,11 @@ import ./plain_search
 import ./request { Request }
 
 // Returns each shaft's home, which is itself if it's kept.
-pub fn homes(request: Request) -> List<Size> { centers.improve(request, choose_and_swap(request)) }
+pub fn homes(request: Request) -> List<Size> {
+  proved require every model in request.models { model < request.drawn.width }
+
+  centers.improve(request, choose_and_swap(request))
+}
 
 fn choose_and_swap(request: Request) -> List<Size> {
   if batch_search.can_take(request) {
