@@ -6,7 +6,7 @@ import ./selvedges { Selvedges }
 part proofs/across
 
 // A towel's ends are its selvedges, and between them a body that repeats every `repeat_ends`.
-pub data Towel { width: Dimension, sides: Selvedges, repeat_ends: Dimension }
+pub data Towel { width: Dimension, selvedges: Selvedges, repeat_ends: Dimension }
 
 // A thread stays on one side for `length` ends.
 data Stretch { start: Size, length: Size }
@@ -21,8 +21,8 @@ spec fn is_stretch(row: [Bool], start: Int, length: Int) -> Bool {
 
 // Whether a stretch lies wholly in the body, as does another as long that's one repeat to its left.
 spec fn Towel.is_copy(self, row: [Bool], start: Int, length: Int) -> Bool {
-  @sides.left <= start - @repeat_ends
-    and start + length <= @width - @sides.right
+  @selvedges.left <= start - @repeat_ends
+    and start + length <= @width - @selvedges.right
     and is_stretch(row, start - @repeat_ends, length)
 }
 
@@ -36,13 +36,14 @@ spec fn Towel.is_to_list(self, row: [Bool], limit: Int, run: Run) -> Bool {
       limit < length < row.size
         and is_stretch(row, first, length)
         and not @is_copy(row, first, length)
-        and if @sides.hold(first, @width) or @sides.hold(last, @width) {
+        and if @selvedges.hold(first, @width) or @selvedges.hold(last, @width) {
           run.reach is :at_selvedge(_)
-        } else if (first - @sides.left) / @repeat_ends < (last - @sides.left) / @repeat_ends {
-          run.reach is :across_edge(_)
-        } else {
-          run.reach is :inside(_)
-        }
+        } else if (first - @selvedges.left) / @repeat_ends
+            < (last - @selvedges.left) / @repeat_ends {
+              run.reach is :across_edge(_)
+            } else {
+              run.reach is :inside(_)
+            }
     }
   }
 }
@@ -63,7 +64,7 @@ pub proof fn listed_runs_are_right(towel: Towel, row: [Bool], limit: Limit) {
 }
 
 pub spec fn Towel.repeats_along(self, row: [Bool]) -> Bool {
-  row.size == @width and every end in @sides.left + @repeat_ends..@width - @sides.right {
+  row.size == @width and every end in @selvedges.left + @repeat_ends..@width - @selvedges.right {
     row[end] == row[end - @repeat_ends]
   }
 }
@@ -175,13 +176,13 @@ fn length_of(run: Run) -> Int {
 }
 
 fn Towel.is_in_body(self, stretch: Stretch) -> Bool {
-  @sides.left <= stretch.start and stretch.start + stretch.length <= @width - @sides.right
+  @selvedges.left <= stretch.start and stretch.start + stretch.length <= @width - @selvedges.right
 }
 
 fn Towel.reach(self, stretch: Stretch) -> Reach {
   if not @is_in_body(stretch) { return :at_selvedge(stretch.length) }
 
-  place_in_repeat = (stretch.start - @sides.left) % @repeat_ends
+  place_in_repeat = (stretch.start - @selvedges.left) % @repeat_ends
   if place_in_repeat + stretch.length > @repeat_ends {
     :across_edge(stretch.length)
   } else {

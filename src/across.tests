@@ -10,7 +10,7 @@ fn found_in(
   limit: Limit,
 ) -> List<Run> {
   var finder = Finder(row.size, limit)
-  towel = Towel { width: row.size, sides: Selvedges { left, right }, repeat_ends }
+  towel = Towel { width: row.size, selvedges: Selvedges { left, right }, repeat_ends }
   finder.search_across(packed([row]).row(0), towel)
   finder.found
 }

@@ -35,12 +35,12 @@ test "weaving a wrong draft counts every crossing that it changes" {
   expect draft.changes(pattern_of(cells)) == plain_distance(woven.flatten(), cells.flatten())
 }
 
-type Side = Int where 1 <= it <= 140
+type Extent = Int where 1 <= it <= 140
 
 test "a draft weaves its pattern, on as many shafts as there are different columns" (
-  width: Side,
-  height: Side,
-  shafts: Side,
+  width: Extent,
+  height: Extent,
+  shafts: Extent,
   seed: u16,
 ) {
   check_draft(few_shaft_cells(width, height, shafts, seed))

@@ -9,7 +9,7 @@ import ./grid { is_set, words_for }
 import ./pattern { Dimension, Pattern }
 import ./repeat { Repeat }
 import ./runs { Finder, Limit, Reach, Run, join_runs, long_runs, ring_of, search_join }
-import ./selvedges { Selvedges }
+import ./selvedges { Selvedges, no_selvedges }
 
 part proofs/floats
 
@@ -19,7 +19,7 @@ pub type Side = face | back
 // `thread` is an end for the warp and a row for the weft, and `start` is the other of the two.
 pub data Float { direction: Direction, thread: Size, side: Side, start: Size, reach: Reach }
 
-// The first repeat of what a draft weaves, which is followed to the grid's sides if it has
+// The first repeat of what a draft weaves, which is followed across the whole grid if it has
 // selvedges or a join. It's never held whole, but woven a piece at a time.
 pub data Cloth {
   drawn: read Pattern,
@@ -29,7 +29,7 @@ pub data Cloth {
 }
 
 pub spec fn Cloth.is_valid(self) -> Bool {
-  in_selvedges = if @selvedges is some(sides) { sides.left + sides.right } else { 0 }
+  in_selvedges = if @selvedges is some(selvedges) { selvedges.left + selvedges.right } else { 0 }
   @draft.is_for(@drawn)
     and in_selvedges + @repeat.ends <= @drawn.width
     and @repeat.rows <= @drawn.height
@@ -46,8 +46,8 @@ fn Cloth.row_size(self) -> Dimension {
   if @selvedges is none { @repeat.ends } else { @drawn.width }
 }
 
-fn Cloth.towel(self, sides: Selvedges) -> Towel {
-  Towel { width: @drawn.width, sides, repeat_ends: @repeat.ends }
+fn Cloth.towel(self, selvedges: Selvedges) -> Towel {
+  Towel { width: @drawn.width, selvedges, repeat_ends: @repeat.ends }
 }
 
 // Whether the threads that go this way are measured across a join.
@@ -79,9 +79,9 @@ spec fn Cloth.whole_thread(self, direction: Direction, number: Int) -> [Bool] {
 // All the floats to list under this limit.
 pub spec fn Cloth.loose_floats(self, limit: Int) -> [Float] {
   if not @is_valid() { return [] }
-  in_warp = if @selvedges is some(sides) {
-    @floats_on(:warp, 0, sides.left + @repeat.ends, limit)
-      + @floats_on(:warp, @drawn.width - sides.right, @drawn.width, limit)
+  in_warp = if @selvedges is some(selvedges) {
+    @floats_on(:warp, 0, selvedges.left + @repeat.ends, limit)
+      + @floats_on(:warp, @drawn.width - selvedges.right, @drawn.width, limit)
   } else {
     @floats_on(:warp, 0, @repeat.ends, limit)
   }
@@ -112,8 +112,8 @@ spec fn Cloth.runs_at_join(self, direction: Direction, whole: [Bool], limit: Int
 
 // `across.listed_runs_are_right` and `runs.long_runs_are_right` say what these are.
 spec fn Cloth.runs_on(self, direction: Direction, number: Int, limit: Int) -> [Run] {
-  if direction is :weft and @selvedges is some(sides) {
-    towel = Towel { width: @drawn.width, sides, repeat_ends: @repeat.ends }
+  if direction is :weft and @selvedges is some(selvedges) {
+    towel = Towel { width: @drawn.width, selvedges, repeat_ends: @repeat.ends }
     towel.listed_runs(@thread(direction, number), limit)
   } else {
     long_runs(@thread(direction, number), limit)
@@ -279,8 +279,8 @@ inline fn Cloth.search_row(self, cells: [u64], edit finder: Finder, row: ProofOn
   claim finder.period == old finder.period and finder.limit == old finder.limit
   claim finder.found == @runs_on(:weft, row, finder.limit) and finder.starts_in_range()
 
-  if @selvedges is some(sides) {
-    finder.search_across(cells, @towel(sides))
+  if @selvedges is some(selvedges) {
+    finder.search_across(cells, @towel(selvedges))
   } else {
     finder.search(cells)
   }

@@ -2,10 +2,10 @@ import random
 import ./plain { plain_loose, plain_towel_loose, rebuilt }
 import ./samples { Cells, cells_of, columns_of, pattern_of, random_cells }
 
-fn loose(cells: Cells, repeat: Repeat, limit: Limit, sides: Selvedges? = none) -> List<Float> {
+fn loose(cells: Cells, repeat: Repeat, limit: Limit, selvedges: Selvedges? = none) -> List<Float> {
   drawn = pattern_of(cells)
   draft = Draft.of(drawn)
-  cloth = Cloth { drawn, draft, repeat, selvedges: sides }
+  cloth = Cloth { drawn, draft, repeat, selvedges }
   tallied = tally(cloth, limit)
   var found = List<Float>()
   _ = each_loose(cloth, tallied, float => found.push(float))
@@ -92,8 +92,8 @@ test "the loose threads of a merged cloth match a plain version" (
 }
 
 test "the warp is listed for both selvedges and the body's first repeat" {
-  sides = Selvedges { left: 1, right: 1 }
-  found = loose(cells_of("#.#.#. ###### #.#.#."), Repeat { ends: 2, rows: 3 }, 1, sides)
+  selvedges = Selvedges { left: 1, right: 1 }
+  found = loose(cells_of("#.#.#. ###### #.#.#."), Repeat { ends: 2, rows: 3 }, 1, selvedges)
   expect found.filter(float => float.direction is :warp).map(float => Int(float.thread))
     == [0, 1, 2, 5]
 }
@@ -101,11 +101,12 @@ test "the warp is listed for both selvedges and the body's first repeat" {
 // A small limit gives a band too many floats to keep, so it's woven again to list them.
 test "a towel's loose threads match a plain version, at the edges of words and bands" {
   (width, ends) = each((64, 1), (65, 7), (128, 50), (200, 64), (530, 200))
-  sides = Selvedges { left: each(0, 5), right: each(0, 3) }
+  selvedges = Selvedges { left: each(0, 5), right: each(0, 3) }
   limit = each(2, 9)
-  cells = rebuilt(random_cells(width, 66, width), sides, ends, 66)
+  cells = rebuilt(random_cells(width, 66, width), selvedges, ends, 66)
   repeat = Repeat { ends, rows: 66 }
-  expect loose(cells, repeat, limit, sides) == plain_towel_loose(cells, repeat, limit, sides)
+  expect loose(cells, repeat, limit, selvedges)
+    == plain_towel_loose(cells, repeat, limit, selvedges)
 }
 
 // The runs are about as long as a word. With `is_busy`, a band has too many floats to keep.

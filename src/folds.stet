@@ -1,7 +1,7 @@
 // Says which parts of a draft are written once and then counted.
 import ./draft { Draft }
 import ./pattern { Dimension, Pattern }
-import ./repeat { Edges, Repeat }
+import ./repeat { Edges, Repeat, end_of_first_repeat }
 import ./selvedges { Selvedges }
 
 part proofs/folds
@@ -16,9 +16,9 @@ pub fn Fold.stop(self) -> Size { @start + @size * @times }
 pub data Folds { ends: Fold? = none, rows: Fold? = none }
 
 // Whether just the whole repeats are folded, in the body and down the rows.
-pub spec fn Folds.are_by(self, drawn: Pattern, sides: Selvedges, tile: Repeat) -> Bool {
-  has_whole_repeats(@ends, sides.left, drawn.width - sides.right, tile.ends)
-    and has_whole_repeats(@rows, 0, drawn.height, tile.rows)
+pub spec fn Folds.are_by(self, drawn: Pattern, selvedges: Selvedges, repeat: Repeat) -> Bool {
+  has_whole_repeats(@ends, selvedges.left, drawn.width - selvedges.right, repeat.ends)
+    and has_whole_repeats(@rows, 0, drawn.height, repeat.rows)
 }
 
 // Whether the fold has all the whole repeats in this range, or there's none for want of two.
@@ -48,12 +48,12 @@ pub spec fn Folds.lose_nothing(self, draft: Draft, drawn: Pattern) -> Bool {
     }
 }
 
-pub fn by_repeat(drawn: Pattern, sides: Selvedges, tile: Repeat) -> Folds {
-  claim result.are_by(drawn, sides, tile)
+pub fn by_repeat(drawn: Pattern, selvedges: Selvedges, repeat: Repeat) -> Folds {
+  claim result.are_by(drawn, selvedges, repeat)
 
   Folds {
-    ends: whole_repeats(sides.left, drawn.width - sides.right, tile.ends),
-    rows: whole_repeats(0, drawn.height, tile.rows),
+    ends: whole_repeats(selvedges.left, drawn.width - selvedges.right, repeat.ends),
+    rows: whole_repeats(0, drawn.height, repeat.rows),
   }
 }
 

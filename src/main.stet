@@ -48,7 +48,7 @@ fn main() -> u8 {
   options = cli.read<Options>("shafts") catch e { return cli.report(e) }
   drawn = reading.read(options.pattern?.path()) catch e { return complain(exit_bad_input, "{e}") }
   settings = options.settings()
-  if not settings.sides().leave_a_body(drawn.width) {
+  if not settings.selvedges_or_empty().leave_a_body(drawn.width) {
     return complain(
       exit_bad_input,
       "the selvedges leave no body, since the pattern has a width of {drawn.width}",

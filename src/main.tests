@@ -5,7 +5,8 @@ import server/scenarios { CommandResult, run_command, start_command, write_file 
 import ./floats { Float }
 import ./plain { plain_loose, plain_repeat, plain_towel_loose, rebuilt, tiled }
 import ./repeat { Repeat }
-import ./samples { Cells, columns_of, drawn, few_shaft_cells, picture, plain_distance }
+import ./samples { Cells, columns_of, text_of, few_shaft_cells, picture, plain_distance }
+import ./selvedges { no_selvedges }
 
 const point_twill = "##...#\n.##.##\n..###.\n#..#..\n"
 
@@ -307,7 +308,7 @@ test "a loose weft thread is listed once, and again where it meets a selvedge" w
   })
 }
 
-test "with empty selvedges the weft still stops at the sides" with scenarios {
+test "with empty selvedges the weft still stops at the first and last ends" with scenarios {
   input = """
     ###.#.##
     ...#.#..
@@ -1145,7 +1146,10 @@ fn weave_report(report: Str) -> Cells {
 }
 
 fn check_printed_draft(cells: Cells, loom: Int, accepts: Bool) {
-  run = run_command("-s {loom}{if accepts { " --accept-merges" } else { "" }}", input: drawn(cells))
+  run = run_command(
+    "-s {loom}{if accepts { " --accept-merges" } else { "" }}",
+    input: text_of(cells),
+  )
   needed = Set.of(columns_of(cells)).size
   expect run.exit_code == if needed > loom and not accepts { 1 } else { 0 }
 
@@ -1161,13 +1165,13 @@ fn check_printed_draft(cells: Cells, loom: Int, accepts: Bool) {
   }
 }
 
-type Side = Int where 1 <= it <= 20
+type Extent = Int where 1 <= it <= 20
 
 test "the printed draft weaves the pattern, but for the changes of accepted merges" (
-  width: Side,
-  height: Side,
-  shafts: Side,
-  loom: Side,
+  width: Extent,
+  height: Extent,
+  shafts: Extent,
+  loom: Extent,
   seed: u16,
   accepts: Bool,
 ) with scenarios {
@@ -1211,8 +1215,9 @@ fn shaft_of(end: List<Bool>, shafts: Cells) -> Int {
 }
 
 fn plain_listed(ends: Cells, repeat: Repeat, settings: plan.Settings) -> List<Float> {
-  sides = settings.selvedges else return plain_loose(columns_of(ends), repeat, settings.max_float)
-  plain_towel_loose(columns_of(ends), repeat, settings.max_float, sides)
+  selvedges =
+    settings.selvedges else return plain_loose(columns_of(ends), repeat, settings.max_float)
+  plain_towel_loose(columns_of(ends), repeat, settings.max_float, selvedges)
 }
 
 // The whole report. The spec leaves the choice of merges open, so that's taken from `proposal`,
@@ -1221,8 +1226,8 @@ fn plain_report(cells: Cells, settings: plan.Settings, proposal: Str) -> Text {
   ends = columns_of(cells)
   different = Set.of(ends).keys()
   loom = settings.loom else different.size
-  sides = settings.selvedges else Selvedges { left: 0, right: 0 }
-  in_selvedges = Set.of(ends[..sides.left].list() + ends.last_items(sides.right))
+  selvedges = settings.selvedges else Selvedges { left: 0, right: 0 }
+  in_selvedges = Set.of(ends[..selvedges.left].list() + ends.last_items(selvedges.right))
   can_merge = in_selvedges.size <= loom
   proposed_threading = fields(proposal, "threading:")[0]
   kept = different.filter(
@@ -1245,7 +1250,7 @@ fn plain_report(cells: Cells, settings: plan.Settings, proposal: Str) -> Text {
     merged = merged.map(end => if end == column { kept[home] } else { end })
   }
 
-  repeat = plain_repeat(cells, settings.edges, sides)
+  repeat = plain_repeat(cells, settings.edges, selvedges)
   scope = if settings.selvedges is none {
     "in each repeat"
   } else {
@@ -1255,7 +1260,7 @@ fn plain_report(cells: Cells, settings: plan.Settings, proposal: Str) -> Text {
   var report = "pattern: {plural(ends.size, "end")}, {plural(cells.size, "row")}\n"
   if settings.selvedges is not none {
     report.add(
-      "selvedges: {plural(sides.left, "end")} on the left, {plural(sides.right, "end")} on the right\n"
+      "selvedges: {plural(selvedges.left, "end")} on the left, {plural(selvedges.right, "end")} on the right\n"
     )
   }
 
@@ -1282,18 +1287,18 @@ fn plain_report(cells: Cells, settings: plan.Settings, proposal: Str) -> Text {
 }
 
 // Cuts a whole report down, as a weaver would by hand. Its repeat is the one that it gives.
-fn plain_by_repeat(report: Str, sides: Selvedges) -> Text {
+fn plain_by_repeat(report: Str, selvedges: Selvedges) -> Text {
   repeat = fields(report, "repeat:")[0]
   (ends, rows) = (number(repeat[0]), number(repeat[2]))
   var lines = report.lines().filter(line => not line.starts_with("lift ")).map(line => "{line}")
 
   threading = fields(report, "threading:")[0]
-  body = threading[sides.left..threading.size - sides.right]
+  body = threading[selvedges.left..threading.size - selvedges.right]
   threaded = body.size / ends
   if threaded > 1 {
-    words = threading[..sides.left].list()
+    words = threading[..selvedges.left].list()
       + ["({body[..ends].join(" ")}) x{threaded}"]
-      + threading[sides.left + threaded * ends..]
+      + threading[selvedges.left + threaded * ends..]
     lines[lines.size - 1] = "threading: {words.join(" ")}"
   }
 
@@ -1311,10 +1316,13 @@ fn check_report(cells: Cells, settings: plan.Settings) {
   var options = "--max-float {settings.max_float}"
   if settings.loom is some(shafts) { options.add(" --shafts {shafts}") }
   if settings.edges is :cropped { options.add(" --cropped") }
-  if settings.selvedges is some(sides) { options.add(" --selvedge {sides.left},{sides.right}") }
-  proposal = run_command(options, input: drawn(cells))
+  if settings.selvedges is some(selvedges) {
+    options.add(" --selvedge {selvedges.left},{selvedges.right}")
+  }
+
+  proposal = run_command(options, input: text_of(cells))
   run = if settings.accepts_merges {
-    run_command("{options} --accept-merges", input: drawn(cells))
+    run_command("{options} --accept-merges", input: text_of(cells))
   } else {
     proposal
   }
@@ -1324,22 +1332,22 @@ fn check_report(cells: Cells, settings: plan.Settings) {
   expect run.exit_code == u8(Int(is_short))
 
   if settings.accepts_merges { options.add(" --accept-merges") }
-  expect run_command("{options} --by-repeat", input: drawn(cells))
-    == CommandResult { ..run, stdout: plain_by_repeat(run.stdout, settings.sides()) }
+  expect run_command("{options} --by-repeat", input: text_of(cells))
+    == CommandResult { ..run, stdout: plain_by_repeat(run.stdout, settings.selvedges_or_empty()) }
 }
 
 type Few = Int where 1 <= it <= 6
 
 test "the whole report is what a plain version prints" (
-  tile: (Side, Side),
-  size: (Side, Side),
+  period: (Extent, Extent),
+  size: (Extent, Extent),
   loom: Few?,
   max_float: Few,
   accepts: Bool,
   cropped: Bool,
   seed: u16,
 ) with scenarios {
-  cells = tiled(few_shaft_cells(tile.0, tile.1, 9, seed), tile.0, tile.1, size.0, size.1)
+  cells = tiled(few_shaft_cells(period.0, period.1, 9, seed), period.0, period.1, size.0, size.1)
   settings = plan.Settings {
     loom: loom.map(shafts => merges.ShaftCount(shafts)),
     accepts_merges: accepts and loom is not none,
@@ -1369,29 +1377,29 @@ fn is_flagged(float: Float, report: Str, thread: Int, thread_size: Int) -> Bool 
 }
 
 test "a loom that goes round a cropped draft weaves no loose thread that isn't flagged" (
-  tile: (Few, Few),
-  size: (Side, Side),
+  period: (Few, Few),
+  size: (Extent, Extent),
   selvedge: SelvedgeEnds?,
-  loom: Side,
+  loom: Extent,
   max_float: Few,
   seed: u16,
 ) with scenarios {
-  sides = Selvedges { left: selvedge else 0, right: selvedge else 0 }
-  (width, height) = (sides.left + size.0 + sides.right, size.1)
-  cells = rebuilt(few_shaft_cells(width, height, 9, seed), sides, tile.0, tile.1)
+  selvedges = Selvedges { left: selvedge else 0, right: selvedge else 0 }
+  (width, height) = (selvedges.left + size.0 + selvedges.right, size.1)
+  cells = rebuilt(few_shaft_cells(width, height, 9, seed), selvedges, period.0, period.1)
   var options = "--cropped --max-float {max_float} --shafts {loom} --accept-merges"
   if selvedge is some(ends) { options.add(" --selvedge {ends}") }
   with_tool(() => {
-    report = run_command(options, input: drawn(cells)).stdout
-    repeat = plain_repeat(cells, :cropped, sides)
+    report = run_command(options, input: text_of(cells)).stdout
+    repeat = plain_repeat(cells, :cropped, selvedges)
     for float in plain_loose(
       weave_report(report),
       Repeat { ends: width, rows: height },
       max_float,
     ) {
       if float.direction is :warp {
-        is_in_body = sides.left <= float.thread < width - sides.right
-        original = sides.left + (float.thread - sides.left) % repeat.ends
+        is_in_body = selvedges.left <= float.thread < width - selvedges.right
+        original = selvedges.left + (float.thread - selvedges.left) % repeat.ends
         expect is_flagged(float, report, if is_in_body { original } else { float.thread }, height)
       } else if selvedge is none {
         expect is_flagged(float, report, float.thread % repeat.rows, width)
@@ -1401,8 +1409,8 @@ test "a loom that goes round a cropped draft weaves no loose thread that isn't f
 }
 
 test "a towel's whole report is what a plain version prints" (
-  tile: (Few, Side),
-  size: (Side, Side),
+  period: (Few, Extent),
+  size: (Extent, Extent),
   selvedge: (SelvedgeEnds, SelvedgeEnds),
   loom: Few?,
   max_float: Few,
@@ -1410,20 +1418,20 @@ test "a towel's whole report is what a plain version prints" (
   cropped: Bool,
   seed: u16,
 ) with scenarios {
-  sides = Selvedges { left: selvedge.0, right: selvedge.1 }
-  body = if cropped { size.0 } else { size.0.round_up(tile.0) }
+  selvedges = Selvedges { left: selvedge.0, right: selvedge.1 }
+  body = if cropped { size.0 } else { size.0.round_up(period.0) }
   cells = rebuilt(
-    few_shaft_cells(sides.left + body + sides.right, size.1, 9, seed),
-    sides,
-    tile.0,
-    tile.1,
+    few_shaft_cells(selvedges.left + body + selvedges.right, size.1, 9, seed),
+    selvedges,
+    period.0,
+    period.1,
   )
   settings = plan.Settings {
     loom: loom.map(shafts => merges.ShaftCount(shafts)),
     accepts_merges: accepts and loom is not none,
     edges: if cropped { :cropped } else { :whole },
     max_float,
-    selvedges: sides,
+    selvedges,
   }
 
   with_tool(() => check_report(cells, settings))
@@ -1431,11 +1439,11 @@ test "a towel's whole report is what a plain version prints" (
 
 test "by repeat, the lifts may stop and start anywhere in a band of 64 rows" with scenarios {
   (rows, height) = each((3, 65), (63, 188), (64, 128), (64, 129), (65, 194), (100, 299))
-  input = drawn(tiled(few_shaft_cells(9, rows, 9, 1), 9, rows, 9, height))
+  input = text_of(tiled(few_shaft_cells(9, rows, 9, 1), 9, rows, 9, height))
   with_tool(() => {
     stdout = run_command("--cropped --by-repeat", input: input).stdout
     expect stdout.contains("\nlifts 1 to {rows}: ")
-    expect stdout == plain_by_repeat(run_command("--cropped", input: input).stdout, selvedges.empty)
+    expect stdout == plain_by_repeat(run_command("--cropped", input: input).stdout, no_selvedges)
   })
 }
 
@@ -1531,9 +1539,9 @@ fn stored(kind: Stored, height: Int, seed: Int) -> List<u8> {
 
   cells = few_shaft_cells(width, height, 6, seed)
   match kind {
-    :small_text | :large_text => concat([drawn(cells)])
+    :small_text | :large_text => concat([text_of(cells)])
     :small_picture | :large_picture => picture(cells)
-    :mixed_endings => concat([drawn(cells).replace_first("\n", "\r\n")])
+    :mixed_endings => concat([text_of(cells).replace_first("\n", "\r\n")])
   }
 }
 

@@ -25,13 +25,13 @@ test "a slip on a pinned shaft is kept, and the ends that are most like it move 
   expect proposal.merges == [Merge { from: 2, into: 0, ends: 2, changed_crossings: 2 }]
 }
 
-type Side = Int where 1 <= it <= 80
+type Extent = Int where 1 <= it <= 80
 
 test "each merge changes what it says, alone or after the others" (
-  extra_width: Side,
-  extra_height: Side,
-  shafts: Side,
-  shortage: Side,
+  extra_width: Extent,
+  extra_height: Extent,
+  shafts: Extent,
+  shortage: Extent,
   seed: u16,
 ) {
   cells = few_shaft_cells(8 + extra_width, 2 + extra_height, 2 + shafts, seed)

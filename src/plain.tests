@@ -3,17 +3,17 @@ import ./floats { Direction, Float, Side }
 import ./repeat { Edges, Repeat }
 import ./runs { Reach, Run }
 import ./samples { Cells, columns_of }
-import ./selvedges { Selvedges }
+import ./selvedges { Selvedges, no_selvedges }
 import ./pattern
 
 // Tries every rectangle, and keeps the smallest that rebuilds the pattern.
-pub fn plain_repeat(cells: Cells, edges: Edges, sides: Selvedges = selvedges.empty) -> Repeat {
-  width = cells[0].size - sides.left - sides.right
+pub fn plain_repeat(cells: Cells, edges: Edges, selvedges: Selvedges = no_selvedges) -> Repeat {
+  width = cells[0].size - selvedges.left - selvedges.right
   var best = Repeat { ends: width, rows: cells.size }
   for ends in 1..=width {
     for rows in 1..=cells.size {
       if edges is :whole and (width % ends != 0 or cells.size % rows != 0) { continue }
-      if ends * rows < best.ends * best.rows and rebuilt(cells, sides, ends, rows) == cells {
+      if ends * rows < best.ends * best.rows and rebuilt(cells, selvedges, ends, rows) == cells {
         best = Repeat { ends, rows }
       }
     }
@@ -23,24 +23,27 @@ pub fn plain_repeat(cells: Cells, edges: Edges, sides: Selvedges = selvedges.emp
 }
 
 // Weaves a pattern's first rows again and again, and repeats its body's first ends across the body.
-pub fn rebuilt(cells: Cells, sides: Selvedges, ends: Int, rows: Int) -> Cells {
+pub fn rebuilt(cells: Cells, selvedges: Selvedges, ends: Int, rows: Int) -> Cells {
   List.filled_by(cells.size, y => {
     row = cells[y % rows]
-    body = List.filled_by(row.size - sides.left - sides.right, x => row[sides.left + x % ends])
-    row[..sides.left].list() + body + row.last_items(sides.right)
+    body = List.filled_by(
+      row.size - selvedges.left - selvedges.right,
+      x => row[selvedges.left + x % ends],
+    )
+    row[..selvedges.left].list() + body + row.last_items(selvedges.right)
   })
 }
 
-pub fn tiled(tile: Cells, ends: Int, rows: Int, width: Int, height: Int) -> Cells {
-  List.filled_by(height, y => List.filled_by(width, x => tile[y % rows][x % ends]))
+pub fn tiled(first_repeat: Cells, ends: Int, rows: Int, width: Int, height: Int) -> Cells {
+  List.filled_by(height, y => List.filled_by(width, x => first_repeat[y % rows][x % ends]))
 }
 
 // Walks along each thread a cell at a time, and on into the next repeat.
 pub fn plain_loose(cells: Cells, repeat: Repeat, limit: Int) -> List<Float> {
-  tile = cells[..repeat.rows].map(row => row[..repeat.ends].list())
-  weft = plain_floats(:weft, weft_on_top(tile), limit)
+  first_repeat = cells[..repeat.rows].map(row => row[..repeat.ends].list())
+  weft = plain_floats(:weft, weft_on_top(first_repeat), limit)
   with_joins(
-    plain_floats(:warp, columns_of(tile), limit),
+    plain_floats(:warp, columns_of(first_repeat), limit),
     :warp,
     columns_of(cells)[..repeat.ends],
     repeat.rows,
@@ -80,14 +83,15 @@ pub fn plain_towel_loose(
   cells: Cells,
   repeat: Repeat,
   limit: Int,
-  sides: Selvedges,
+  selvedges: Selvedges,
 ) -> List<Float> {
   rows = cells[..repeat.rows].list()
   warp = plain_floats(:warp, columns_of(rows), limit)
-  var found = with_joins(warp, :warp, columns_of(cells), repeat.rows, limit)
-    .filter(float => not (sides.left + repeat.ends <= float.thread < rows[0].size - sides.right))
+  var found = with_joins(warp, :warp, columns_of(cells), repeat.rows, limit).filter(
+    float => not (selvedges.left + repeat.ends <= float.thread < rows[0].size - selvedges.right)
+  )
   for thread, row in rows {
-    for run in plain_across(row, sides, repeat.ends, limit) {
+    for run in plain_across(row, selvedges, repeat.ends, limit) {
       side: Side = if row[run.start] { :back } else { :face }
       found.push(Float { direction: :weft, thread, side, start: run.start, reach: run.reach })
     }
@@ -118,12 +122,13 @@ fn plain_floats(direction: Direction, threads: Cells, limit: Int) -> List<Float>
 }
 
 // Walks along a row of a towel from its first end to its last, and leaves out the copies.
-pub fn plain_across(row: [Bool], sides: Selvedges, repeat_ends: Int, limit: Int) -> List<Run> {
+pub fn plain_across(row: [Bool], selvedges: Selvedges, repeat_ends: Int, limit: Int) -> List<Run> {
   if not row.has(not row[0]) { return [Run { start: 0, reach: :endless }] }
 
   // Each thread is the ends that it passes.
   threads = pattern.numbers(row.size).chunks_by(end => row[end]).map(ends => ends.list())
-  in_body = threads.filter(ends => ends.all(end => sides.left <= end < row.size - sides.right))
+  in_body =
+    threads.filter(ends => ends.all(end => selvedges.left <= end < row.size - selvedges.right))
   var found = List<Run>()
   for ends in threads {
     is_copy = in_body.has(ends)
@@ -131,7 +136,7 @@ pub fn plain_across(row: [Bool], sides: Selvedges, repeat_ends: Int, limit: Int)
     if ends.size <= limit or is_copy { continue }
     reach: Reach = if not in_body.has(ends) {
       :at_selvedge(ends.size)
-    } else if Set.of(ends.map(end => (end - sides.left) / repeat_ends)).size >= 2 {
+    } else if Set.of(ends.map(end => (end - selvedges.left) / repeat_ends)).size >= 2 {
       :across_edge(ends.size)
     } else {
       :inside(ends.size)

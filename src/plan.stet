@@ -5,7 +5,7 @@ import ./merges { Merge, Proposal, ShaftCount }
 import ./pattern { Pattern }
 import ./repeat { Edges, Repeat }
 import ./runs { Limit }
-import ./selvedges { Selvedges }
+import ./selvedges { Selvedges, no_selvedges }
 
 // With no `loom`, there are as many shafts as the pattern needs.
 pub data Settings {
@@ -16,18 +16,18 @@ pub data Settings {
   selvedges: Selvedges?,
 }
 
-pub fn Settings.sides(self) -> Selvedges {
-  claim if @selvedges is some(sides) {
-    result == sides
+pub fn Settings.selvedges_or_empty(self) -> Selvedges {
+  claim if @selvedges is some(selvedges) {
+    result == selvedges
   } else {
     result.left == 0 and result.right == 0
   }
 
-  @selvedges else selvedges.empty
+  @selvedges else no_selvedges
 }
 
-fn Settings.cloth(self, drawn: Pattern, woven: Draft, tile: Repeat) -> Cloth {
-  Cloth { drawn, draft: woven, repeat: tile, selvedges: @selvedges }
+fn Settings.cloth(self, drawn: Pattern, woven: Draft, repeat: Repeat) -> Cloth {
+  Cloth { drawn, draft: woven, repeat, selvedges: @selvedges }
 }
 
 pub data Plan {
@@ -72,7 +72,7 @@ pub fn Plan.selvedges_overfill_loom(self) -> Bool {
 }
 
 pub fn make(take drawn: Pattern, settings: Settings) -> Plan {
-  proved require settings.sides().leave_a_body(drawn.width)
+  proved require settings.selvedges_or_empty().leave_a_body(drawn.width)
   claim result.pattern == old drawn and result.settings == settings
 
   // Rule 1. Unless merges are accepted, the draft weaves every crossing as it was drawn.
@@ -98,7 +98,7 @@ pub fn make(take drawn: Pattern, settings: Settings) -> Plan {
   // Rule 3. Merges are proposed just when no threading could do with the loom's shafts, unless
   // the selvedges alone need more. Accepting them makes the draft fit.
   claim draft.is_fewest_shafts(result.pattern, result.shafts_needed)
-  claim settings.sides().need(result.pattern, result.selvedge_shafts)
+  claim settings.selvedges_or_empty().need(result.pattern, result.selvedge_shafts)
   claim result.draft.groups_alike_ends(result.pattern)
   claim (result.shortage is not none)
     == (settings.loom is some(loom) and result.selvedge_shafts <= loom < result.shafts_needed)
@@ -120,45 +120,50 @@ pub fn make(take drawn: Pattern, settings: Settings) -> Plan {
 
   // Rule 4. The loose threads are those of what the draft weaves, which is all made of its repeat.
   claim result.has_tally()
-  claim result.repeat.rebuilds_cloth(result.pattern, settings.sides(), result.draft) by {
+  claim result.repeat.rebuilds_cloth(
+    result.pattern,
+    settings.selvedges_or_empty(),
+    result.draft,
+  ) by {
     repeat.cloth_repeats_too(
       result.pattern,
       result.draft,
-      settings.sides(),
+      settings.selvedges_or_empty(),
       settings.edges,
       result.repeat,
     )
   }
 
   claim result.woven().misses_no_thread(settings.max_float) by {
-    floats.no_thread_is_missed(result.woven(), settings.sides(), settings.max_float)
+    floats.no_thread_is_missed(result.woven(), settings.selvedges_or_empty(), settings.max_float)
   }
 
   claim result.woven().misses_no_join(settings.max_float) by {
-    floats.no_join_is_missed(result.woven(), settings.sides(), settings.max_float)
+    floats.no_join_is_missed(result.woven(), settings.selvedges_or_empty(), settings.max_float)
   }
 
   // Rule 5. The repeat rebuilds the pattern, and no smaller one does.
-  claim result.repeat.is_smallest(result.pattern, settings.sides(), settings.edges)
+  claim result.repeat.is_smallest(result.pattern, settings.selvedges_or_empty(), settings.edges)
 
   // Rule 7. No merge moves a selvedge end, and the harm would be for one not to be woven as drawn.
   claim every end in 0..result.pattern.width {
-    if settings.sides().hold(end, result.pattern.width) and result.shortage is some(shortage) {
+    if settings.selvedges_or_empty().hold(end, result.pattern.width)
+        and result.shortage is some(shortage) {
       every merge in shortage.merges { merge.from != result.draft.threading[end] }
     }
   }
 
   claim every end in 0..result.pattern.width {
-    if settings.sides().hold(end, result.pattern.width) {
+    if settings.selvedges_or_empty().hold(end, result.pattern.width) {
       result.pattern.are_alike(end, result.draft.source(end))
     }
   }
 
   exact = Draft.of(drawn)
-  smallest = repeat.smallest(drawn, exact, settings.sides(), settings.edges)
+  smallest = repeat.smallest(drawn, exact, settings.selvedges_or_empty(), settings.edges)
   shafts_needed = exact.shaft_count()
-  pinned = settings.sides().shafts(exact)
-  proof selvedges.need_their_shafts(settings.sides(), drawn, exact, pinned)
+  pinned = settings.selvedges_or_empty().shafts(exact)
+  proof selvedges.need_their_shafts(settings.selvedges_or_empty(), drawn, exact, pinned)
   (chosen, loose, shortage) = if settings.loom is some(loom)
       and pinned.size <= loom < shafts_needed {
     with_merges(drawn, merges.propose(drawn, exact, loom, pinned), smallest, settings)
@@ -183,8 +188,8 @@ spec fn draft_to_print(proposal: Proposal, settings: Settings) -> Draft {
   if settings.accepts_merges { proposal.merged } else { proposal.exact }
 }
 
-spec fn loose_count(drawn: Pattern, woven: Draft, tile: Repeat, settings: Settings) -> Int {
-  cloth = Cloth { drawn, draft: woven, repeat: tile, selvedges: settings.selvedges }
+spec fn loose_count(drawn: Pattern, woven: Draft, repeat: Repeat, settings: Settings) -> Int {
+  cloth = Cloth { drawn, draft: woven, repeat, selvedges: settings.selvedges }
   cloth.loose_floats(settings.max_float).size
 }
 

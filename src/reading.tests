@@ -1,6 +1,6 @@
 import sim
 import system { FakeDisk }
-import ./samples { Cells, drawn, pattern_of, picture, random_cells }
+import ./samples { Cells, text_of, pattern_of, picture, random_cells }
 
 with Fs, Disk, FileInfo, FileControl = FakeDisk.new()
 
@@ -17,7 +17,7 @@ fn in_order(contents: [u8]) -> Pattern? {
 
 test "the usual kinds of file are read in bands" {
   cells = random_cells(each(9, 64, 600), each(1, 64, 130), 1)
-  text = drawn(cells)
+  text = text_of(cells)
   for usual in [text, text + "\n\n", "\u{feff}" + text.replace("\n", "\r\n")] {
     expect in_bands(usual) == pattern_of(cells)
   }
@@ -27,18 +27,18 @@ test "the usual kinds of file are read in bands" {
 
 test "the last row needs no ending" {
   cells = random_cells(70, each(2, 64, 65), 1)
-  expect in_bands(drawn(cells).trim_end()) == pattern_of(cells)
+  expect in_bands(text_of(cells).trim_end()) == pattern_of(cells)
 }
 
 test "a file with mixed endings is still read" {
-  text = drawn(random_cells(300, 300, 1))
+  text = text_of(random_cells(300, 300, 1))
   Fs.files["pattern"] = text.replace_first("\n", "\r\n").bytes
   expect read("pattern") == pattern_of(random_cells(300, 300, 1))
 }
 
 test "a damaged file is never read in bands as anything but what it is in order" {
   cells = random_cells(each(1, 3), 66, 1)
-  text = drawn(cells)
+  text = text_of(cells)
   file = each(concat([text]), concat([text.replace("\n", "\r\n")]), picture(cells))
   for at in 0..file.size {
     // Damage is tried near the file's two ends. The first band stops near the last of them.
@@ -110,9 +110,9 @@ type Form = unix | windows | marked | pbm | commented_pbm
 
 fn file_of(cells: Cells, form: Form) -> List<u8> {
   match form {
-    :unix => concat([drawn(cells)])
-    :windows => concat([drawn(cells).replace("\n", "\r\n")])
-    :marked => concat(["\u{feff}", drawn(cells), "\n"])
+    :unix => concat([text_of(cells)])
+    :windows => concat([text_of(cells).replace("\n", "\r\n")])
+    :marked => concat(["\u{feff}", text_of(cells), "\n"])
     :pbm => picture(cells)
     :commented_pbm => concat(["P4 # a towel\r\n\t", picture(cells)[3..]])
   }

@@ -14,34 +14,39 @@ pub data Repeat { ends: Dimension, rows: Dimension }
 pub type Edges = whole | cropped
 
 // The end of the first repeat that a body end is a copy of. A selvedge end stands for itself.
-pub spec fn Repeat.original(self, end: Int, sides: Selvedges, width: Int) -> Int {
-  if sides.hold(end, width) { end } else { sides.left + (end - sides.left) % @ends }
+pub spec fn Repeat.original(self, end: Int, selvedges: Selvedges, width: Int) -> Int {
+  if selvedges.hold(end, width) { end } else { selvedges.left + (end - selvedges.left) % @ends }
 }
 
 // Whether laying this repeat side by side, between the selvedges, gives the pattern.
-pub spec fn Repeat.rebuilds(self, drawn: Pattern, sides: Selvedges, edges: Edges) -> Bool {
-  fits(@ends, drawn.width - sides.left - sides.right, edges)
+pub spec fn Repeat.rebuilds(self, drawn: Pattern, selvedges: Selvedges, edges: Edges) -> Bool {
+  fits(@ends, drawn.width - selvedges.left - selvedges.right, edges)
     and fits(@rows, drawn.height, edges)
     and every end in 0..drawn.width {
       every row in 0..drawn.height {
-        drawn.is_up(end, row) == drawn.is_up(@original(end, sides, drawn.width), row % @rows)
+        drawn.is_up(end, row) == drawn.is_up(@original(end, selvedges, drawn.width), row % @rows)
       }
     }
 }
 
 // Whether it does, and no repeat with fewer ends or fewer rows does.
-pub spec fn Repeat.is_smallest(self, drawn: Pattern, sides: Selvedges, edges: Edges) -> Bool {
-  @rebuilds(drawn, sides, edges) and every other: Repeat {
-    if other.rebuilds(drawn, sides, edges) { @ends <= other.ends and @rows <= other.rows }
+pub spec fn Repeat.is_smallest(self, drawn: Pattern, selvedges: Selvedges, edges: Edges) -> Bool {
+  @rebuilds(drawn, selvedges, edges) and every other: Repeat {
+    if other.rebuilds(drawn, selvedges, edges) { @ends <= other.ends and @rows <= other.rows }
   }
 }
 
 // Whether laying its part of what a draft weaves side by side gives all that the draft weaves.
-pub spec fn Repeat.rebuilds_cloth(self, drawn: Pattern, sides: Selvedges, draft: Draft) -> Bool {
+pub spec fn Repeat.rebuilds_cloth(
+  self,
+  drawn: Pattern,
+  selvedges: Selvedges,
+  draft: Draft,
+) -> Bool {
   every end in 0..drawn.width {
     every row in 0..drawn.height {
       drawn.is_up(draft.source(end), row)
-        == drawn.is_up(draft.source(@original(end, sides, drawn.width)), row % @rows)
+        == drawn.is_up(draft.source(@original(end, selvedges, drawn.width)), row % @rows)
     }
   }
 }
@@ -50,14 +55,14 @@ spec fn fits(part: Int, whole: Int, edges: Edges) -> Bool {
   1 <= part <= whole and (edges is :cropped or whole % part == 0)
 }
 
-pub fn smallest(drawn: Pattern, draft: Draft, sides: Selvedges, edges: Edges) -> Repeat {
-  require sides.leave_a_body(drawn.width)
+pub fn smallest(drawn: Pattern, draft: Draft, selvedges: Selvedges, edges: Edges) -> Repeat {
+  require selvedges.leave_a_body(drawn.width)
   proved require draft.weaves(drawn) and draft.wastes_no_shaft(drawn)
-  claim result.is_smallest(drawn, sides, edges) by {
-    periods_make_the_repeat(drawn, draft, sides, edges, result)
+  claim result.is_smallest(drawn, selvedges, edges) by {
+    periods_make_the_repeat(drawn, draft, selvedges, edges, result)
   }
 
-  body = draft.threading[sides.left..drawn.width - sides.right]
+  body = draft.threading[selvedges.left..drawn.width - selvedges.right]
   Repeat { ends: period(body, edges), rows: row_period(drawn, draft.models, edges) }
 }
 

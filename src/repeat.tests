@@ -1,9 +1,10 @@
 import ./plain { plain_repeat, rebuilt, tiled }
 import ./samples { Cells, cells_of, pattern_of, random_cells }
+import ./selvedges { no_selvedges }
 
-fn repeat_of(cells: Cells, edges: Edges, sides: Selvedges = selvedges.empty) -> Repeat {
+fn repeat_of(cells: Cells, edges: Edges, selvedges: Selvedges = no_selvedges) -> Repeat {
   drawn = pattern_of(cells)
-  smallest(drawn, Draft.of(drawn), sides, edges)
+  smallest(drawn, Draft.of(drawn), selvedges, edges)
 }
 
 expect repeat_of(cells_of("#.#. .#.# #.#. .#.#"), :whole) == Repeat { ends: 2, rows: 2 }
@@ -11,14 +12,14 @@ expect repeat_of(cells_of("### ###"), :whole) == Repeat { ends: 1, rows: 1 }
 expect repeat_of(cells_of("##....##"), :whole) == Repeat { ends: 8, rows: 1 }
 expect repeat_of(cells_of("##....##"), :cropped) == Repeat { ends: 6, rows: 1 }
 
-type Side = Int where 1 <= it <= 12
-type TileSide = Int where 1 <= it <= 4
+type Extent = Int where 1 <= it <= 12
+type RepeatExtent = Int where 1 <= it <= 4
 
 test "the repeat is the smallest that rebuilds the pattern" (
-  ends: TileSide,
-  rows: TileSide,
-  width: Side,
-  height: Side,
+  ends: RepeatExtent,
+  rows: RepeatExtent,
+  width: Extent,
+  height: Extent,
   seed: u16,
   edges: Edges,
 ) {
@@ -55,15 +56,15 @@ test "the selvedges add to the repeat's rows, but not to its ends" {
 type SelvedgeEnds = Int where 0 <= it <= 3
 
 test "the repeat is the smallest that rebuilds the pattern between its selvedges" (
-  tile: (TileSide, TileSide),
-  body: Side,
-  height: Side,
+  period: (RepeatExtent, RepeatExtent),
+  body: Extent,
+  height: Extent,
   left: SelvedgeEnds,
   right: SelvedgeEnds,
   seed: u16,
   edges: Edges,
 ) {
-  sides = Selvedges { left, right }
-  cells = rebuilt(random_cells(left + body + right, height, seed), sides, tile.0, tile.1)
-  expect repeat_of(cells, edges, sides) == plain_repeat(cells, edges, sides)
+  selvedges = Selvedges { left, right }
+  cells = rebuilt(random_cells(left + body + right, height, seed), selvedges, period.0, period.1)
+  expect repeat_of(cells, edges, selvedges) == plain_repeat(cells, edges, selvedges)
 }

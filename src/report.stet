@@ -11,7 +11,11 @@ part proofs/report
 
 pub fn write<E>(plan: Plan, by_repeat: Bool, add: fn([u8]) fails E) {
   proved require plan.has_tally(), plan.draft.groups_alike_ends(plan.pattern)
-  proved require plan.repeat.rebuilds(plan.pattern, plan.settings.sides(), plan.settings.edges)
+  proved require plan.repeat.rebuilds(
+    plan.pattern,
+    plan.settings.selvedges_or_empty(),
+    plan.settings.edges,
+  )
   claim before floats.each_loose(cloth, tallied, _) {
     cloth == plan.woven() and tallied == plan.loose
   }
@@ -21,7 +25,7 @@ pub fn write<E>(plan: Plan, by_repeat: Bool, add: fn([u8]) fails E) {
   // The draft is shortened just when that's asked for, by the plan's repeat, and nothing is lost.
   claim before write_draft(_, _, shortened) {
     if by_repeat {
-      shortened.are_by(plan.pattern, plan.settings.sides(), plan.repeat)
+      shortened.are_by(plan.pattern, plan.settings.selvedges_or_empty(), plan.repeat)
     } else {
       shortened.ends is none and shortened.rows is none
     }
@@ -32,9 +36,9 @@ pub fn write<E>(plan: Plan, by_repeat: Bool, add: fn([u8]) fails E) {
 
   var out = List<u8>(), sent: Sent = proof_only([])
   out.extend("pattern: {dimensions(plan.pattern.width, plan.pattern.height)}\n")
-  if plan.settings.selvedges is some(sides) {
-    out.extend("selvedges: {counted(sides.left, "end")} on the left, ")
-    out.extend("{counted(sides.right, "end")} on the right\n")
+  if plan.settings.selvedges is some(selvedges) {
+    out.extend("selvedges: {counted(selvedges.left, "end")} on the left, ")
+    out.extend("{counted(selvedges.right, "end")} on the right\n")
   }
 
   out.extend("repeat: {dimensions(plan.repeat.ends, plan.repeat.rows)}\n")
@@ -61,7 +65,7 @@ pub fn write<E>(plan: Plan, by_repeat: Bool, add: fn([u8]) fails E) {
   })
 
   folded = if by_repeat {
-    folds.by_repeat(plan.pattern, plan.settings.sides(), plan.repeat)
+    folds.by_repeat(plan.pattern, plan.settings.selvedges_or_empty(), plan.repeat)
   } else {
     Folds {}
   }
@@ -71,7 +75,7 @@ pub fn write<E>(plan: Plan, by_repeat: Bool, add: fn([u8]) fails E) {
       folded,
       plan.draft,
       plan.pattern,
-      plan.settings.sides(),
+      plan.settings.selvedges_or_empty(),
       plan.settings.edges,
       plan.repeat,
     )

@@ -44,7 +44,7 @@ pub fn pattern_of(cells: Cells) -> Pattern {
   Pattern(width, cells.size, words)
 }
 
-pub fn drawn(cells: Cells) -> Text {
+pub fn text_of(cells: Cells) -> Text {
   cells.map(row => row.map(cell => if cell { "#" } else { "." }).join("") + "\n").join("")
 }
 

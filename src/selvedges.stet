@@ -1,5 +1,5 @@
-// A towel's selvedges are a few ends at each side that bind the weft. The ends between are its
-// body.
+// A towel's selvedges are a few ends at its left and right that bind the weft. The ends between are
+// its body.
 import ./draft { Draft }
 import ./pattern { Pattern }
 
@@ -7,7 +7,7 @@ import ./pattern { Pattern }
 pub data Selvedges { left: Size, right: Size }
 
 // With these, the body is the whole pattern.
-pub const empty = Selvedges { left: 0, right: 0 }
+pub const no_selvedges = Selvedges { left: 0, right: 0 }
 
 pub Selvedges is Shown {
   fn text(self) -> Text { "{@left},{@right}" }
@@ -72,12 +72,17 @@ pub fn Selvedges.shafts(self, draft: Draft) -> List<Size> {
 }
 
 // An exact draft has a shaft for each different column.
-pub proof fn need_their_shafts(sides: Selvedges, drawn: Pattern, draft: Draft, shafts: List<Size>) {
-  require draft.weaves(drawn), draft.wastes_no_shaft(drawn), sides.are_on(draft, shafts)
-  claim sides.need(drawn, shafts.size)
+pub proof fn need_their_shafts(
+  selvedges: Selvedges,
+  drawn: Pattern,
+  draft: Draft,
+  shafts: List<Size>,
+) {
+  require draft.weaves(drawn), draft.wastes_no_shaft(drawn), selvedges.are_on(draft, shafts)
+  claim selvedges.need(drawn, shafts.size)
 
   prove every shaft in shafts { shaft < draft.models.size }
 
   models = shafts.map(shaft => draft.models.get(shaft) else 0)
-  prove sides.have_columns_of(drawn, models)
+  prove selvedges.have_columns_of(drawn, models)
 }

@@ -14,5 +14,5 @@ expect not Selvedges { left: 3, right: 1 }.leave_a_body(4)
 test "a shaft that both selvedges use is counted once" {
   draft = Draft { threading: [0, 1, 0, 2, 3, 4, 1], models: [0, 1, 3, 4, 5] }
   expect Selvedges { left: 3, right: 2 }.shafts(draft) == [0, 1, 4]
-  expect empty.shafts(draft) == []
+  expect no_selvedges.shafts(draft) == []
 }

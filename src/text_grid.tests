@@ -1,4 +1,4 @@
-import ./samples { cells_of, drawn, pattern_of, random_cells }
+import ./samples { cells_of, text_of, pattern_of, random_cells }
 
 fn parse(text: [u8]) -> Pattern {
   var parser = Parser()
@@ -17,7 +17,7 @@ expect parse("#.\n.# ") fails :bad_cell(2, 3)
 
 test "a drawing reads back, at the edges of a word" {
   cells = random_cells(each(1, 63, 64, 65, 128, 200), each(3, 64, 130), 1)
-  expect parse(drawn(cells)) == pattern_of(cells)
+  expect parse(text_of(cells)) == pattern_of(cells)
 }
 
 test "every other byte is refused where it stands" {

@@ -73,10 +73,10 @@ proof fn weft_adds_up(cloth: Cloth, in_band: [BandTally], bands: Size, limit: In
 }
 
 // So `across.no_loose_thread_is_lost` applies to every row of a plan's cloth.
-pub proof fn body_repeats_along(cloth: Cloth, sides: Selvedges, row: Size) {
-  require cloth.is_valid(), cloth.selvedges == sides, row < cloth.repeat.rows
-  require cloth.repeat.rebuilds_cloth(cloth.drawn, sides, cloth.draft)
-  claim Towel { width: cloth.drawn.width, sides, repeat_ends: cloth.repeat.ends }.repeats_along(
+pub proof fn body_repeats_along(cloth: Cloth, selvedges: Selvedges, row: Size) {
+  require cloth.is_valid(), cloth.selvedges == selvedges, row < cloth.repeat.rows
+  require cloth.repeat.rebuilds_cloth(cloth.drawn, selvedges, cloth.draft)
+  claim Towel { width: cloth.drawn.width, selvedges, repeat_ends: cloth.repeat.ends }.repeats_along(
     cloth.thread(:weft, row)
   )
 }
@@ -100,15 +100,24 @@ proof fn thread_is_among(
   }
 }
 
-proof fn end_is_searched(cloth: Cloth, sides: Selvedges, end: Size, limit: Int) {
-  require cloth.is_valid(), sides == (cloth.selvedges else selvedges.empty), end < cloth.drawn.width
-  require sides.hold(end, cloth.drawn.width) or end < sides.left + cloth.repeat.ends
+proof fn end_is_searched(cloth: Cloth, selvedges: Selvedges, end: Size, limit: Int) {
+  require cloth.is_valid(),
+    selvedges == (cloth.selvedges else no_selvedges),
+    end < cloth.drawn.width
+  require selvedges.hold(end, cloth.drawn.width) or end < selvedges.left + cloth.repeat.ends
   claim cloth.lists_all_of(:warp, end, limit)
 
-  if end < sides.left + cloth.repeat.ends {
-    thread_is_among(cloth, :warp, 0, end, sides.left + cloth.repeat.ends, limit)
+  if end < selvedges.left + cloth.repeat.ends {
+    thread_is_among(cloth, :warp, 0, end, selvedges.left + cloth.repeat.ends, limit)
   } else {
-    thread_is_among(cloth, :warp, cloth.drawn.width - sides.right, end, cloth.drawn.width, limit)
+    thread_is_among(
+      cloth,
+      :warp,
+      cloth.drawn.width - selvedges.right,
+      end,
+      cloth.drawn.width,
+      limit,
+    )
   }
 }
 
@@ -120,11 +129,11 @@ proof fn row_is_searched(cloth: Cloth, row: Size, limit: Int) {
 }
 
 // Every end and row is like the one of the first repeat that it's a copy of, which is searched.
-pub proof fn no_thread_is_missed(cloth: Cloth, sides: Selvedges, limit: Int) {
-  (drawn, draft, tile) = (cloth.drawn, cloth.draft, cloth.repeat)
+pub proof fn no_thread_is_missed(cloth: Cloth, selvedges: Selvedges, limit: Int) {
+  (drawn, draft, repeat) = (cloth.drawn, cloth.draft, cloth.repeat)
 
-  require cloth.is_valid(), sides == (cloth.selvedges else selvedges.empty)
-  require tile.rebuilds_cloth(drawn, sides, draft)
+  require cloth.is_valid(), selvedges == (cloth.selvedges else no_selvedges)
+  require repeat.rebuilds_cloth(drawn, selvedges, draft)
 
   claim cloth.misses_no_thread(limit)
 
@@ -134,8 +143,8 @@ pub proof fn no_thread_is_missed(cloth: Cloth, sides: Selvedges, limit: Int) {
         and drawn.are_alike(draft.source(end), draft.source(searched))
     }
   } by {
-    original = tile.original(end, sides, drawn.width)
-    end_is_searched(cloth, sides, original, limit)
+    original = repeat.original(end, selvedges, drawn.width)
+    end_is_searched(cloth, selvedges, original, limit)
     prove drawn.are_alike(draft.source(end), draft.source(original))
   }
 
@@ -146,7 +155,7 @@ pub proof fn no_thread_is_missed(cloth: Cloth, sides: Selvedges, limit: Int) {
       }
     }
   } by {
-    row_is_searched(cloth, row % tile.rows, limit)
+    row_is_searched(cloth, row % repeat.rows, limit)
   }
 }
 
@@ -176,11 +185,11 @@ proof fn join_is_listed(cloth: Cloth, direction: Direction, number: Size, limit:
 }
 
 // Every whole end and row is woven like one of the first repeat's, whose join is measured.
-pub proof fn no_join_is_missed(cloth: Cloth, sides: Selvedges, limit: Limit) {
-  (drawn, tile) = (cloth.drawn, cloth.repeat)
+pub proof fn no_join_is_missed(cloth: Cloth, selvedges: Selvedges, limit: Limit) {
+  (drawn, repeat) = (cloth.drawn, cloth.repeat)
 
-  require cloth.is_valid(), sides == (cloth.selvedges else selvedges.empty)
-  require tile.rebuilds_cloth(drawn, sides, cloth.draft)
+  require cloth.is_valid(), selvedges == (cloth.selvedges else no_selvedges)
+  require repeat.rebuilds_cloth(drawn, selvedges, cloth.draft)
 
   claim cloth.misses_no_join(limit)
 
@@ -188,9 +197,9 @@ pub proof fn no_join_is_missed(cloth: Cloth, sides: Selvedges, limit: Limit) {
     prove every end in 0..drawn.width {
       cloth.lists_join_of(:warp, cloth.whole_thread(:warp, end), limit)
     } by {
-      original = tile.original(end, sides, drawn.width)
+      original = repeat.original(end, selvedges, drawn.width)
       prove cloth.whole_thread(:warp, end) == cloth.whole_thread(:warp, original)
-      end_is_searched(cloth, sides, original, limit)
+      end_is_searched(cloth, selvedges, original, limit)
       join_is_listed(cloth, :warp, original, limit)
     }
   }
@@ -199,9 +208,9 @@ pub proof fn no_join_is_missed(cloth: Cloth, sides: Selvedges, limit: Limit) {
     prove every row in 0..drawn.height {
       cloth.lists_join_of(:weft, cloth.whole_thread(:weft, row), limit)
     } by {
-      prove cloth.whole_thread(:weft, row) == cloth.whole_thread(:weft, row % tile.rows)
-      row_is_searched(cloth, row % tile.rows, limit)
-      join_is_listed(cloth, :weft, row % tile.rows, limit)
+      prove cloth.whole_thread(:weft, row) == cloth.whole_thread(:weft, row % repeat.rows)
+      row_is_searched(cloth, row % repeat.rows, limit)
+      join_is_listed(cloth, :weft, row % repeat.rows, limit)
     }
   }
 }

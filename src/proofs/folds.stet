@@ -6,17 +6,17 @@ pub proof fn repeats_lose_nothing(
   folded: Folds,
   draft: Draft,
   drawn: Pattern,
-  sides: Selvedges,
+  selvedges: Selvedges,
   edges: Edges,
-  tile: Repeat,
+  repeat: Repeat,
 ) {
-  require draft.groups_alike_ends(drawn), tile.rebuilds(drawn, sides, edges)
-  require folded.are_by(drawn, sides, tile)
+  require draft.groups_alike_ends(drawn), repeat.rebuilds(drawn, selvedges, edges)
+  require folded.are_by(drawn, selvedges, repeat)
   claim folded.lose_nothing(draft, drawn)
 
-  prove every i in 0..drawn.width - sides.left - sides.right {
-    draft.threading[sides.left + i] == draft.threading[sides.left + i % tile.ends]
+  prove every i in 0..drawn.width - selvedges.left - selvedges.right {
+    draft.threading[selvedges.left + i] == draft.threading[selvedges.left + i % repeat.ends]
   } by {
-    repeat.end_of_first_repeat(drawn, sides, edges, tile, sides.left + i)
+    end_of_first_repeat(drawn, selvedges, edges, repeat, selvedges.left + i)
   }
 }

@@ -114,57 +114,61 @@ proof fn row_of_first_period(drawn: Pattern, ends: [Size], step: Int, x: Int, ro
 }
 
 // The shafts of the body's ends.
-spec fn body_of(draft: Draft, sides: Selvedges) -> [Size] {
-  require sides.left + sides.right <= draft.threading.size
+spec fn body_of(draft: Draft, selvedges: Selvedges) -> [Size] {
+  require selvedges.left + selvedges.right <= draft.threading.size
 
-  draft.threading[sides.left..draft.threading.size - sides.right]
+  draft.threading[selvedges.left..draft.threading.size - selvedges.right]
 }
 
 proof fn repeat_has_periods(
   drawn: Pattern,
   draft: Draft,
-  sides: Selvedges,
+  selvedges: Selvedges,
   edges: Edges,
-  tile: Repeat,
+  repeat: Repeat,
 ) {
-  require draft.wastes_no_shaft(drawn), tile.rebuilds(drawn, sides, edges)
-  claim is_period(body_of(draft, sides), tile.ends) and rows_repeat(drawn, draft.models, tile.rows)
+  require draft.wastes_no_shaft(drawn), repeat.rebuilds(drawn, selvedges, edges)
+  claim is_period(body_of(draft, selvedges), repeat.ends)
+    and rows_repeat(drawn, draft.models, repeat.rows)
 
-  prove every end in sides.left + tile.ends..drawn.width - sides.right {
-    draft.threading[end] == draft.threading[end - tile.ends]
+  prove every end in selvedges.left + repeat.ends..drawn.width - selvedges.right {
+    draft.threading[end] == draft.threading[end - repeat.ends]
   } by {
-    prove drawn.are_alike(end, end - tile.ends)
+    prove drawn.are_alike(end, end - repeat.ends)
   }
 }
 
 proof fn periods_make_the_repeat(
   drawn: Pattern,
   draft: Draft,
-  sides: Selvedges,
+  selvedges: Selvedges,
   edges: Edges,
-  tile: Repeat,
+  repeat: Repeat,
 ) {
-  require draft.weaves(drawn), draft.wastes_no_shaft(drawn), sides.leave_a_body(drawn.width)
-  require is_shortest_period(body_of(draft, sides), edges, tile.ends),
-    is_shortest_row_period(drawn, draft.models, edges, tile.rows)
-  claim tile.is_smallest(drawn, sides, edges)
+  require draft.weaves(drawn), draft.wastes_no_shaft(drawn), selvedges.leave_a_body(drawn.width)
+  require is_shortest_period(body_of(draft, selvedges), edges, repeat.ends),
+    is_shortest_row_period(drawn, draft.models, edges, repeat.rows)
+  claim repeat.is_smallest(drawn, selvedges, edges)
 
   prove every end in 0..drawn.width {
     every row in 0..drawn.height {
-      drawn.is_up(end, row) == drawn.is_up(tile.original(end, sides, drawn.width), row % tile.rows)
+      drawn.is_up(end, row)
+        == drawn.is_up(repeat.original(end, selvedges, drawn.width), row % repeat.rows)
     }
   } by {
-    if not sides.hold(end, drawn.width) {
-      item_of_first_period(body_of(draft, sides), tile.ends, end - sides.left)
+    if not selvedges.hold(end, drawn.width) {
+      item_of_first_period(body_of(draft, selvedges), repeat.ends, end - selvedges.left)
     }
 
-    row_of_first_period(drawn, draft.models, tile.rows, draft.threading[end], row)
+    row_of_first_period(drawn, draft.models, repeat.rows, draft.threading[end], row)
   }
 
   prove every other: Repeat {
-    if other.rebuilds(drawn, sides, edges) { tile.ends <= other.ends and tile.rows <= other.rows }
+    if other.rebuilds(drawn, selvedges, edges) {
+      repeat.ends <= other.ends and repeat.rows <= other.rows
+    }
   } by {
-    repeat_has_periods(drawn, draft, sides, edges, other)
+    repeat_has_periods(drawn, draft, selvedges, edges, other)
   }
 }
 
@@ -172,33 +176,35 @@ proof fn periods_make_the_repeat(
 pub proof fn cloth_repeats_too(
   drawn: Pattern,
   draft: Draft,
-  sides: Selvedges,
+  selvedges: Selvedges,
   edges: Edges,
-  tile: Repeat,
+  repeat: Repeat,
 ) {
-  require draft.groups_alike_ends(drawn), tile.rebuilds(drawn, sides, edges)
-  claim tile.rebuilds_cloth(drawn, sides, draft)
+  require draft.groups_alike_ends(drawn), repeat.rebuilds(drawn, selvedges, edges)
+  claim repeat.rebuilds_cloth(drawn, selvedges, draft)
 
   prove every end in 0..drawn.width {
     every row in 0..drawn.height {
-      drawn.is_up(draft.source(end), row)
-        == drawn.is_up(draft.source(tile.original(end, sides, drawn.width)), row % tile.rows)
+      drawn.is_up(draft.source(end), row) == drawn.is_up(
+        draft.source(repeat.original(end, selvedges, drawn.width)),
+        row % repeat.rows,
+      )
     }
   } by {
-    end_of_first_repeat(drawn, sides, edges, tile, end)
+    end_of_first_repeat(drawn, selvedges, edges, repeat, end)
   }
 }
 
 pub proof fn end_of_first_repeat(
   drawn: Pattern,
-  sides: Selvedges,
+  selvedges: Selvedges,
   edges: Edges,
-  tile: Repeat,
+  repeat: Repeat,
   end: Int,
 ) {
-  original = tile.original(end, sides, drawn.width)
+  original = repeat.original(end, selvedges, drawn.width)
 
-  require tile.rebuilds(drawn, sides, edges), 0 <= end < drawn.width
+  require repeat.rebuilds(drawn, selvedges, edges), 0 <= end < drawn.width
 
   claim 0 <= original <= end and drawn.are_alike(end, original)
 }

@@ -16,24 +16,24 @@ fn check_homes(cells: Cells, loom: Int, effort: Int, part_size: Size) {
   }
 }
 
-type Side = Int where 1 <= it <= 140
+type Extent = Int where 1 <= it <= 140
 type Few = Int where 1 <= it <= 9
 
 // With few rows, many distances are tied.
 test "ties are settled as the plain search settles them" (
-  width: Side,
+  width: Extent,
   height: Few,
-  shafts: Side,
+  shafts: Extent,
   loom: Few,
-  part_size: Side,
+  part_size: Extent,
   seed: u16,
 ) {
   check_homes(few_shaft_cells(width, height, shafts, seed), loom, default_effort, 8 + part_size)
 }
 
 test "a figured satin gets the plain search's homes, wherever its effort runs out" (
-  width: Side,
-  height: Side,
+  width: Extent,
+  height: Extent,
   loom: Few,
   effort: u16,
   seed: u16,

@@ -42,12 +42,12 @@ fn families_and_strays(sizes: [Int], strays: Int, seed: Int) -> Cells {
 }
 
 type Few = Int where 1 <= it <= 9
-type Side = Int where 1 <= it <= 140
+type Extent = Int where 1 <= it <= 140
 type Strays = Int where 0 <= it <= 20
 
 test "however little effort there is, the damage is near that of keeping a shaft for each family" (
   families: Few,
-  largest: Side,
+  largest: Extent,
   strays: Strays,
   effort: u16,
   seed: u16,
