@@ -1,7 +1,8 @@
 // Measures a weft thread straight across a towel, from its first end to its last.
 import ./pattern { Dimension }
-import ./runs { Limit, Reach, Run, cell_at, is_long_run, long_runs }
+import ./rings { Finder, all_start_before, cell_at, is_long_run, long_runs, ring_of }
 import ./selvedges { Selvedges }
+import ./runs { Limit, Reach, Run }
 
 part proofs/across
 
@@ -103,13 +104,20 @@ pub spec fn Towel.listed_runs(self, row: [Bool], limit: Int) -> [Run] {
   @listed_before(row, limit, @width)
 }
 
+// Sets `found` to the runs to list for a row. It's searched as a ring, which is then cut open.
+pub fn Towel.search(self, cells: [u64], edit finder: Finder, edit found: List<Run>) {
+  spec row = ring_of(cells, @width)
+  require finder.period == @width
+  claim finder.period == old finder.period and finder.limit == old finder.limit
+  claim found == @listed_runs(row, finder.limit)
+  claim all_start_before(found, @width) by { listed_runs_are_right(self, row, finder.limit) }
+
+  finder.search(cells, edit found)
+  found = @to_list(found, finder.limit, proof_only(row))
+}
+
 // Returns the runs to list for a row, from the long runs of a ring that's made of all its cells.
-pub fn Towel.to_list(
-  self,
-  ring_runs: [Run],
-  limit: Limit,
-  row: ProofOnly<List<Bool>>,
-) -> List<Run> {
+fn Towel.to_list(self, ring_runs: [Run], limit: Limit, row: ProofOnly<List<Bool>>) -> List<Run> {
   proved require row.size == @width, ring_runs == long_runs(row, limit)
   claim result == @listed_runs(row, limit)
 

@@ -1,5 +1,4 @@
 import ./plain { plain_across }
-import ./runs { Finder }
 import ./samples { cells_of, packed }
 
 fn found_in(
@@ -9,10 +8,10 @@ fn found_in(
   repeat_ends: Dimension,
   limit: Limit,
 ) -> List<Run> {
-  var finder = Finder(row.size, limit)
+  var finder = Finder(row.size, limit), found = List<Run>()
   towel = Towel { width: row.size, selvedges: Selvedges { left, right }, repeat_ends }
-  finder.search_across(packed([row]).row(0), towel)
-  finder.found
+  towel.search(packed([row]).row(0), edit finder, edit found)
+  found
 }
 
 fn row_of(drawing: Str) -> List<Bool> { cells_of(drawing)[0] }

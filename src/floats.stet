@@ -5,11 +5,14 @@
 import parallel
 import ./across { Towel }
 import ./draft { Draft }
-import ./grid { is_set, words_for }
-import ./pattern { Dimension, Pattern }
+import ./grid { words_for }
+import ./joins { join_runs }
+import ./measuring { Measurer, Thread }
+import ./pattern { Pattern }
 import ./repeat { Repeat }
-import ./runs { Finder, Limit, Reach, Run, join_runs, long_runs, ring_of, search_join }
+import ./rings { long_runs, ring_of }
 import ./selvedges { Selvedges, no_selvedges }
+import ./runs { Limit, Reach, Run }
 
 part proofs/floats
 
@@ -35,29 +38,6 @@ pub spec fn Cloth.is_valid(self) -> Bool {
     and @repeat.rows <= @drawn.height
 }
 
-// The warp is listed for the ends before this one, and for those from `body_stop` on. The specs
-// below call none of these five functions, since a slip in one would then change the claims too.
-fn Cloth.first_repeat_stop(self) -> Int { (@selvedges?.left else 0) + @repeat.ends }
-
-fn Cloth.body_stop(self) -> Int { @drawn.width - (@selvedges?.right else 0) }
-
-// The number of ends that the weft is measured over.
-fn Cloth.row_size(self) -> Dimension {
-  if @selvedges is none { @repeat.ends } else { @drawn.width }
-}
-
-fn Cloth.towel(self, selvedges: Selvedges) -> Towel {
-  Towel { width: @drawn.width, selvedges, repeat_ends: @repeat.ends }
-}
-
-// Whether the threads that go this way are measured across a join.
-fn Cloth.has_join(self, direction: Direction) -> Bool {
-  match direction {
-    :warp => @drawn.height % @repeat.rows != 0
-    :weft => @drawn.width % @repeat.ends != 0 and @selvedges is none
-  }
-}
-
 // The crossings along one end or one row. Each is true if the warp is on top.
 pub spec fn Cloth.thread(self, direction: Direction, number: Int) -> [Bool] {
   ends = if @selvedges is none { @repeat.ends } else { @drawn.width }
@@ -69,7 +49,7 @@ pub spec fn Cloth.thread(self, direction: Direction, number: Int) -> [Bool] {
 
 // The crossings along all of one end or row, as the loom weaves it. The join is where the last of
 // them meets the first.
-spec fn Cloth.whole_thread(self, direction: Direction, number: Int) -> [Bool] {
+pub spec fn Cloth.whole_thread(self, direction: Direction, number: Int) -> [Bool] {
   match direction {
     :warp => range_list(0, @drawn.height).map(row => @drawn.is_up(@draft.source(number), row))
     :weft => range_list(0, @drawn.width).map(end => @drawn.is_up(@draft.source(end), number))
@@ -89,7 +69,13 @@ pub spec fn Cloth.loose_floats(self, limit: Int) -> [Float] {
   in_warp + @floats_on(:weft, 0, @repeat.rows, limit)
 }
 
-spec fn Cloth.floats_on(self, direction: Direction, from: Size, to: Size, limit: Int) -> [Float] {
+pub spec fn Cloth.floats_on(
+  self,
+  direction: Direction,
+  from: Size,
+  to: Size,
+  limit: Int,
+) -> [Float] {
   if to <= from { return [] }
   @floats_on(direction, from, to - 1, limit)
     + floats_of(direction, to - 1, @thread(direction, to - 1), @runs_on(direction, to - 1, limit))
@@ -101,7 +87,7 @@ spec fn Cloth.floats_at_join(self, direction: Direction, number: Size, limit: In
   floats_of(direction, number, whole, @runs_at_join(direction, whole, limit))
 }
 
-spec fn Cloth.runs_at_join(self, direction: Direction, whole: [Bool], limit: Int) -> [Run] {
+pub spec fn Cloth.runs_at_join(self, direction: Direction, whole: [Bool], limit: Int) -> [Run] {
   is_measured = match direction {
     :warp => whole.size % @repeat.rows != 0
     :weft => whole.size % @repeat.ends != 0 and @selvedges is none
@@ -120,7 +106,7 @@ spec fn Cloth.runs_on(self, direction: Direction, number: Int, limit: Int) -> [R
   }
 }
 
-spec fn floats_of(direction: Direction, thread: Size, ring: [Bool], found: [Run]) -> [Float] {
+pub spec fn floats_of(direction: Direction, thread: Size, ring: [Bool], found: [Run]) -> [Float] {
   found.map(run => Float {
     direction,
     thread,
@@ -168,7 +154,7 @@ pub spec fn Cloth.misses_no_join(self, limit: Int) -> Bool {
 // Whether any loose float that crosses this thread's join is listed, for a thread just like it.
 spec fn Cloth.lists_join_of(self, direction: Direction, whole: [Bool], limit: Int) -> Bool {
   every run: Run {
-    if runs.is_long_run(whole, limit, run) and run.reach is :across_edge(length) {
+    if rings.is_long_run(whole, limit, run) and run.reach is :across_edge(length) {
       any float in @loose_floats(limit) {
         float.is_at_join(direction, whole, run.start, length)
           and @whole_thread(direction, float.thread) == whole
@@ -204,6 +190,9 @@ type BandTally { count: Int, first: List<Float> }
 
 const shafts_per_job = 128
 
+// A band has a word for each end, and a float takes less room than this many words.
+const ends_per_kept_float = 8
+
 pub fn tally(cloth: Cloth, limit: Limit) -> Tally {
   proved require cloth.is_valid()
   claim result.limit == limit and result.is_of(cloth)
@@ -220,14 +209,14 @@ pub fn tally(cloth: Cloth, limit: Limit) -> Tally {
     cloth.count_on_columns(models[first..first + counts.size], limit, edit counts)
   })
 
-  sources = cloth.sources()
+  sources = measuring.sources(cloth)
   in_band =
     parallel.filled_by(words_for(cloth.repeat.rows), band => cloth.tally_band(band, sources, limit))
   threading = cloth.draft.threading[..]
-  in_warp = threading[..cloth.first_repeat_stop()].sum(shaft => on_shaft[shaft])
-    + threading[cloth.body_stop()..].sum(shaft => on_shaft[shaft])
-  proof warp_adds_up(cloth, on_shaft, 0, cloth.first_repeat_stop(), limit)
-  proof warp_adds_up(cloth, on_shaft, cloth.body_stop(), threading.size, limit)
+  in_warp = threading[..measuring.first_repeat_stop(cloth)].sum(shaft => on_shaft[shaft])
+    + threading[measuring.body_stop(cloth)..].sum(shaft => on_shaft[shaft])
+  proof warp_adds_up(cloth, on_shaft, 0, measuring.first_repeat_stop(cloth), limit)
+  proof warp_adds_up(cloth, on_shaft, measuring.body_stop(cloth), threading.size, limit)
   proof weft_adds_up(cloth, in_band, in_band.size, limit)
   Tally { total: in_warp + in_band.sum(band => band.count), limit, on_shaft, in_band }
 }
@@ -237,53 +226,33 @@ fn Cloth.count_on_columns(self, ends: [Size], limit: Limit, edit counts: [Int]) 
   claim every i, end in ends { counts[i] == @count_on_column(end, limit) }
 
   columns = @drawn.columns(ends)
-  var finder = Finder(@repeat.rows, limit)
+  var measurer = Measurer(self, :warp, limit)
   for i in 0..ends.size {
-    column = columns.row(i)
-    finder.search(column)
-    counts[i] = finder.found.size
-    if @has_join(:warp) {
-      counts[i] += search_join(column, @drawn.height, limit).found.size
-    }
+    measurer.measure(columns.row(i))
+    counts[i] = measurer.found.size
   }
 }
 
 fn Cloth.tally_band(self, band: Size, sources: [Size], limit: Limit) -> BandTally {
-  proved require @is_valid(), @has_sources(sources), 64 * band < @repeat.rows
+  proved require @is_valid(), measuring.are_sources_of(self, sources), 64 * band < @repeat.rows
   claim result.is_of(self, band, limit)
 
-  rows = @drawn.rows(band, 1, sources)
-  var finder = Finder(@row_size(), limit), count = 0, first = List<Float>()
-  for y in 0..min(64, @repeat.rows - 64 * band) {
-    invariant count == @floats_on(:weft, 64 * band, 64 * band + y, limit).size
+  room = sources.size / ends_per_kept_float
+  var count = 0, first = List<Float>()
+  spec var done = 0
+  measuring.each_row(self, band, sources, limit, row => {
+    invariant count == @floats_on(:weft, 64 * band, 64 * band + done, limit).size
       and first.size <= count
-    invariant if first.size == count { first == @floats_on(:weft, 64 * band, 64 * band + y, limit) }
-
-    cells = rows.row(y)
-    @search_row(cells, edit finder, proof_only(64 * band + y))
-    count += finder.found.size
-    if count <= sources.size / 8 { add_floats(edit first, :weft, 64 * band + y, cells, finder) }
-    if @has_join(:weft) {
-      prove ring_of(cells, @drawn.width) == @whole_thread(:weft, 64 * band + y)
-      join = search_join(cells, @drawn.width, limit)
-      count += join.found.size
-      if count <= sources.size / 8 { add_floats(edit first, :weft, 64 * band + y, cells, join) }
+    invariant if first.size == count {
+      first == @floats_on(:weft, 64 * band, 64 * band + done, limit)
     }
-  }
+
+    count += row.runs.size
+    if count <= room { row.add_floats(edit first) }
+    spec done += 1
+  })
 
   BandTally { count, first }
-}
-
-inline fn Cloth.search_row(self, cells: [u64], edit finder: Finder, row: ProofOnly<Int>) {
-  proved require finder.period == @row_size(), ring_of(cells, finder.period) == @thread(:weft, row)
-  claim finder.period == old finder.period and finder.limit == old finder.limit
-  claim finder.found == @runs_on(:weft, row, finder.limit) and finder.starts_in_range()
-
-  if @selvedges is some(selvedges) {
-    finder.search_across(cells, @towel(selvedges))
-  } else {
-    finder.search(cells)
-  }
 }
 
 // Visits the floats that were tallied: the warp's and then the weft's, by thread and then by start,
@@ -296,11 +265,11 @@ pub fn each_loose<E>(cloth: Cloth, tallied: Tally, visit: fn(Float) fails E) -> 
   if tallied.total == 0 { return visited }
 
   limit = tallied.limit
-  cloth.each_in_warp(0, cloth.first_repeat_stop(), tallied, visit, edit visited)
-  cloth.each_in_warp(cloth.body_stop(), cloth.drawn.width, tallied, visit, edit visited)
+  cloth.each_in_warp(0, measuring.first_repeat_stop(cloth), tallied, visit, edit visited)
+  cloth.each_in_warp(measuring.body_stop(cloth), cloth.drawn.width, tallied, visit, edit visited)
 
   spec warp = visited
-  sources = cloth.sources()
+  sources = measuring.sources(cloth)
   for band, counted in tallied.in_band {
     invariant visited == warp + cloth.floats_on(:weft, 0, min(64 * band, cloth.repeat.rows), limit)
 
@@ -327,13 +296,6 @@ fn visit_all<E>(floats: [Float], visit: fn(Float) fails E, edit visited: Visited
   }
 }
 
-fn Cloth.sources(self) -> List<Size> {
-  claim if @is_valid() { @has_sources(result) }
-
-  ends = if @has_join(:weft) { @drawn.width } else { @row_size() }
-  @draft.threading[..ends].map(shaft => @draft.models[shaft])
-}
-
 fn Cloth.each_in_warp<E>(
   self,
   from: Size,
@@ -347,7 +309,7 @@ fn Cloth.each_in_warp<E>(
     visited == old visited + @floats_on(:warp, from, to, tallied.limit)
   }
 
-  var finder = Finder(@repeat.rows, tallied.limit)
+  var measurer = Measurer(self, :warp, tallied.limit)
   for end in from..to {
     invariant visited == old visited + @floats_on(:warp, from, end, tallied.limit)
 
@@ -358,10 +320,8 @@ fn Cloth.each_in_warp<E>(
     if tallied.on_shaft[shaft] > 0 {
       column = @drawn.columns([source])
       cells = column.row(0)
-      prove ring_of(cells, @repeat.rows) == @column(source)
-      finder.search(cells)
-      each_on_thread(:warp, end, cells, finder, visit, edit visited)
-      @each_at_join(:warp, end, cells, tallied.limit, visit, edit visited)
+      measurer.measure(cells)
+      visit_thread(measurer.thread(end, cells), visit, edit visited)
     }
   }
 }
@@ -374,76 +334,25 @@ fn Cloth.each_in_band<E>(
   visit: fn(Float) fails E,
   edit visited: Visited,
 ) {
-  proved require @is_valid(), @has_sources(sources), 64 * band < @repeat.rows
+  proved require @is_valid(), measuring.are_sources_of(self, sources), 64 * band < @repeat.rows
   claim if succeeds { visited == old visited + @floats_in_band(band, limit) }
 
-  rows = @drawn.rows(band, 1, sources)
-  var finder = Finder(@row_size(), limit)
-  for y in 0..min(64, @repeat.rows - 64 * band) {
-    invariant visited == old visited + @floats_on(:weft, 64 * band, 64 * band + y, limit)
+  spec var done = 0
+  measuring.each_row(self, band, sources, limit, row => {
+    invariant 0 <= done <= 64
+    invariant visited == old visited + @floats_on(:weft, 64 * band, 64 * band + done, limit)
 
-    cells = rows.row(y)
-    @search_row(cells, edit finder, proof_only(64 * band + y))
-    each_on_thread(:weft, 64 * band + y, cells, finder, visit, edit visited)
-    @each_at_join(:weft, 64 * band + y, cells, limit, visit, edit visited)
-  }
+    prove row.number == 64 * band + done
+    prove row.floats() == @floats_on(:weft, row.number, row.number + 1, limit)
+    visit_thread(row, visit, edit visited)
+    spec done += 1
+  })
 }
 
-fn Cloth.each_at_join<E>(
-  self,
-  direction: Direction,
-  thread: Size,
-  cells: [u64],
-  limit: Limit,
-  visit: fn(Float) fails E,
-  edit visited: Visited,
-) {
-  spec whole = @whole_thread(direction, thread)
-  proved require if @has_join(direction) { ring_of(cells, whole.size) == whole }
-  claim if succeeds {
-    visited == old visited + @floats_at_join(direction, thread, limit)
-  }
-
-  if not @has_join(direction) { return }
-
-  join = search_join(cells, if direction is :warp { @drawn.height } else { @drawn.width }, limit)
-  each_on_thread(direction, thread, cells, join, visit, edit visited)
-}
-
-// `finder` has just searched these cells.
-fn each_on_thread<E>(
-  direction: Direction,
-  thread: Size,
-  cells: [u64],
-  finder: Finder,
-  visit: fn(Float) fails E,
-  edit visited: Visited,
-) {
-  proved require finder.starts_in_range()
-  claim if succeeds {
-    visited
-      == old visited + floats_of(direction, thread, ring_of(cells, finder.period), finder.found)
-  }
+fn visit_thread<E>(thread: Thread, visit: fn(Float) fails E, edit visited: Visited) {
+  claim if succeeds { visited == old visited + thread.floats() }
 
   var floats = List<Float>()
-  add_floats(edit floats, direction, thread, cells, finder)
+  thread.add_floats(edit floats)
   visit_all(floats, visit, edit visited)
-}
-
-// `finder` has just searched these cells.
-fn add_floats(
-  edit floats: List<Float>,
-  direction: Direction,
-  thread: Size,
-  cells: [u64],
-  finder: Finder,
-) {
-  spec ring = ring_of(cells, finder.period)
-  proved require finder.starts_in_range()
-  claim floats == old floats + floats_of(direction, thread, ring, finder.found)
-
-  for run in finder.found {
-    side: Side = if is_set(cells, run.start) == (direction is :warp) { :face } else { :back }
-    floats.push(Float { direction, thread, side, start: run.start, reach: run.reach })
-  }
 }

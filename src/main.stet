@@ -6,8 +6,8 @@ import ./merges
 import ./plan
 import ./reading
 import ./report
-import ./runs
 import ./selvedges { Selvedges }
+import ./runs
 
 // Turns a weaving pattern into a threading, and a lift word for each row.
 data Options {

@@ -1,10 +1,10 @@
 // Slow and obvious versions of the rules, which go a cell at a time.
 import ./floats { Direction, Float, Side }
 import ./repeat { Edges, Repeat }
-import ./runs { Reach, Run }
 import ./samples { Cells, columns_of }
 import ./selvedges { Selvedges, no_selvedges }
 import ./pattern
+import ./runs { Reach, Run }
 
 // Tries every rectangle, and keeps the smallest that rebuilds the pattern.
 pub fn plain_repeat(cells: Cells, edges: Edges, selvedges: Selvedges = no_selvedges) -> Repeat {

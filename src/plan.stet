@@ -4,8 +4,8 @@ import ./floats { Cloth, Tally }
 import ./merges { Merge, Proposal, ShaftCount }
 import ./pattern { Pattern }
 import ./repeat { Edges, Repeat }
-import ./runs { Limit }
 import ./selvedges { Selvedges, no_selvedges }
+import ./runs { Limit }
 
 // With no `loom`, there are as many shafts as the pattern needs.
 pub data Settings {

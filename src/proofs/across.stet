@@ -127,7 +127,7 @@ proof fn run_is_found(row: [Bool], limit: Limit, start: Size, length: Size) {
   cell_of_row(row, start - 1)
 
   prove is_long_run(row, limit, run)
-  runs.long_runs_are_right(row, limit)
+  rings.long_runs_are_right(row, limit)
 }
 
 spec fn are_ring_runs(ring_runs: [Run], row: [Bool]) -> Bool {
@@ -145,7 +145,7 @@ proof fn found_runs_are_in_row(row: [Bool], limit: Limit) {
   require 1 <= row.size <= 1 << 56, changes(row)
   claim are_ring_runs(long_runs(row, limit), row)
 
-  runs.long_runs_are_right(row, limit)
+  rings.long_runs_are_right(row, limit)
   prove every run in long_runs(row, limit) { is_ring_run(row, run.start, span(run)) } by {
     long_run_in_row(row, limit, run)
   }

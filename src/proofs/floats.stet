@@ -36,9 +36,11 @@ spec fn Cloth.count_on_column(self, end: Int, limit: Int) -> Int {
   long_runs(@column(end), limit).size + @runs_at_join(:warp, @whole_column(end), limit).size
 }
 
-spec fn Cloth.has_sources(self, sources: [Size]) -> Bool {
-  sources.size == (if @has_join(:weft) { @drawn.width } else { @row_size() })
-    and every end, source in sources { source == @draft.source(end) }
+spec fn Cloth.has_join(self, direction: Direction) -> Bool {
+  match direction {
+    :warp => @drawn.height % @repeat.rows != 0
+    :weft => @drawn.width % @repeat.ends != 0 and @selvedges is none
+  }
 }
 
 proof fn floats_on_splits(cloth: Cloth, direction: Direction, middle: Size, to: Size, limit: Int) {
@@ -167,18 +169,18 @@ proof fn join_is_listed(cloth: Cloth, direction: Direction, number: Size, limit:
 
   claim cloth.lists_join_of(direction, whole, limit)
 
-  runs.long_runs_are_right(whole, limit)
+  rings.long_runs_are_right(whole, limit)
   at_join = cloth.floats_at_join(direction, number, limit)
   prove at_join == floats_of(direction, number, whole, join_runs(whole, limit))
 
   prove every run: Run {
-    if runs.is_long_run(whole, limit, run) and run.reach is :across_edge(length) {
+    if rings.is_long_run(whole, limit, run) and run.reach is :across_edge(length) {
       any float in at_join {
         float.is_at_join(direction, whole, run.start, length) and float.thread == number
       }
     }
   } by {
-    if runs.is_long_run(whole, limit, run) and run.reach is :across_edge(length) {
+    if rings.is_long_run(whole, limit, run) and run.reach is :across_edge(length) {
       prove join_runs(whole, limit).has(Run { ..run, reach: :across_join(length) })
     }
   }

@@ -1,5 +1,5 @@
 // Why marking where runs start, and measuring from only the lonely marks, finds every long run.
-part of runs
+part of rings
 
 spec fn long_runs_before(ring: [Bool], limit: Int, end: Int) -> [Run] {
   if end <= 0 { return [] }
