@@ -1,16 +1,21 @@
 import random
+import ./listing { each_loose }
 import ./plain { plain_loose, plain_towel_loose, rebuilt }
 import ./samples { Cells, cells_of, columns_of, pattern_of, random_cells }
+import ./tallies { tally }
 
-fn loose(cells: Cells, repeat: Repeat, limit: Limit, selvedges: Selvedges? = none) -> List<Float> {
-  drawn = pattern_of(cells)
-  draft = Draft.of(drawn)
-  cloth = Cloth { drawn, draft, repeat, selvedges }
+fn listed(cloth: Cloth, limit: Limit) -> List<Float> {
   tallied = tally(cloth, limit)
   var found = List<Float>()
   _ = each_loose(cloth, tallied, float => found.push(float))
   expect tallied.total == found.size
   found
+}
+
+fn loose(cells: Cells, repeat: Repeat, limit: Limit, selvedges: Selvedges? = none) -> List<Float> {
+  drawn = pattern_of(cells)
+  draft = Draft.of(drawn)
+  listed(Cloth { drawn, draft, repeat, selvedges }, limit)
 }
 
 test "two short stretches make a long float across the edge" {
@@ -84,11 +89,8 @@ test "the loose threads of a merged cloth match a plain version" (
   draft = Draft { threading: List.filled_by(width, _ => Size(rng.below(models.size))), models }
   drawn = pattern_of(cells)
   cloth = Cloth { drawn, draft, repeat: Repeat { ends: width, rows: height } }
-  tallied = tally(cloth, limit)
-  var found = List<Float>()
-  _ = each_loose(cloth, tallied, float => found.push(float))
   woven = cells.map(row => draft.threading.map(shaft => row[models[shaft]]))
-  expect found == plain_loose(woven, cloth.repeat, limit) and tallied.total == found.size
+  expect listed(cloth, limit) == plain_loose(woven, cloth.repeat, limit)
 }
 
 test "the warp is listed for both selvedges and the body's first repeat" {

@@ -1,10 +1,11 @@
 // Works out everything that the command has to say about a pattern.
 import ./draft { Draft }
-import ./floats { Cloth, Tally }
+import ./floats { Cloth }
 import ./merges { Merge, Proposal, ShaftCount }
 import ./pattern { Pattern }
 import ./repeat { Edges, Repeat }
 import ./selvedges { Selvedges, no_selvedges }
+import ./tallies { Tally }
 import ./runs { Limit }
 
 // With no `loom`, there are as many shafts as the pattern needs.
@@ -168,7 +169,7 @@ pub fn make(take drawn: Pattern, settings: Settings) -> Plan {
       and pinned.size <= loom < shafts_needed {
     with_merges(drawn, merges.propose(drawn, exact, loom, pinned), smallest, settings)
   } else {
-    tally = floats.tally(settings.cloth(drawn, exact, smallest), settings.max_float)
+    tally = tallies.tally(settings.cloth(drawn, exact, smallest), settings.max_float)
     (exact, tally, none)
   }
 
@@ -217,10 +218,10 @@ fn with_merges(
   Proposal { exact, merges: proposed, merged } = take proposal
 
   // A merge treats every repeat alike, so the merged cloth still has the pattern's repeat.
-  loose = floats.tally(settings.cloth(drawn, merged, smallest), settings.max_float)
+  loose = tallies.tally(settings.cloth(drawn, merged, smallest), settings.max_float)
   shortage = Shortage { merges: proposed, changed_crossings, loose_threads: loose.total }
   if settings.accepts_merges { return (merged, loose, shortage) }
 
-  tally = floats.tally(settings.cloth(drawn, exact, smallest), settings.max_float)
+  tally = tallies.tally(settings.cloth(drawn, exact, smallest), settings.max_float)
   (exact, tally, shortage)
 }

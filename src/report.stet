@@ -3,6 +3,7 @@ import ./draft { Draft }
 import ./floats { Float }
 import ./folds { Fold, Folds }
 import ./lifts
+import ./listing
 import ./merges { Merge }
 import ./pattern { Pattern }
 import ./plan { Plan, Settings, Shortage }
@@ -16,7 +17,7 @@ pub fn write<E>(plan: Plan, by_repeat: Bool, add: fn([u8]) fails E) {
     plan.settings.selvedges_or_empty(),
     plan.settings.edges,
   )
-  claim before floats.each_loose(cloth, tallied, _) {
+  claim before listing.each_loose(cloth, tallied, _) {
     cloth == plan.woven() and tallied == plan.loose
   }
 
@@ -59,7 +60,7 @@ pub fn write<E>(plan: Plan, by_repeat: Bool, add: fn([u8]) fails E) {
 
   limit = plan.settings.max_float
   out.extend("loose threads: {plan.loose.total} longer than {limit} {scope(plan.settings)}\n")
-  _ = floats.each_loose(plan.cloth(), plan.loose, float => {
+  _ = listing.each_loose(plan.cloth(), plan.loose, float => {
     describe_float(edit out, float)
     send_full_pieces(edit out, edit sent, add)
   })
