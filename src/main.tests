@@ -3,7 +3,8 @@ import sim
 import tasks
 import server/scenarios { CommandResult, run_command, start_command, write_file }
 import ./floats { Float }
-import ./plain { plain_loose, plain_repeat, plain_towel_loose, rebuilt, tiled }
+import ./plain { plain_by_repeat, plain_loose, plain_repeat, plain_report, rebuilt, tiled }
+import ./printed { fields, number, weave_report }
 import ./repeat { Repeat }
 import ./samples { Cells, columns_of, text_of, few_shaft_cells, picture, plain_distance }
 import ./selvedges { no_selvedges }
@@ -1126,25 +1127,6 @@ test "merges can't be accepted without a number of shafts" with scenarios {
   })
 }
 
-// The words that follow the prefix, in each line that has it.
-fn fields(report: Str, prefix: Str) -> List<List<Text>> {
-  report.lines().filter_map(line => (try line.strip_prefix(prefix)).words().map(word => "{word}"))
-}
-
-fn number(word: Str) -> Int { word.to_int() else panic("{word} isn't a number") }
-
-// Weaves what's printed, as a loom that knew nothing of this program would.
-fn weave_report(report: Str) -> Cells {
-  threading = fields(report, "threading:")[0].map(shaft => number(shaft) - 1)
-  fields(report, "lift ").map(lift => {
-    digits = lift[1].bytes.reversed()
-    threading.map(shaft => {
-      digit = digits[shaft / 4].to_digit(16) else panic("not a hexadecimal digit")
-      (digit >> (shaft % 4)) & 1 == 1
-    })
-  })
-}
-
 fn check_printed_draft(cells: Cells, loom: Int, accepts: Bool) {
   run = run_command(
     "-s {loom}{if accepts { " --accept-merges" } else { "" }}",
@@ -1176,140 +1158,6 @@ test "the printed draft weaves the pattern, but for the changes of accepted merg
   accepts: Bool,
 ) with scenarios {
   with_tool(() => check_printed_draft(few_shaft_cells(width, height, shafts, seed), loom, accepts))
-}
-
-fn plural(count: Int, noun: Str) -> Text { "{count} {noun}{if count == 1 { "" } else { "s" }}" }
-
-fn plain_float_line(float: Float) -> Text {
-  (thread, other) = if float.direction is :warp {
-    ("warp, end", "row")
-  } else {
-    ("weft, row", "end")
-  }
-
-  place = "on the {float.side} from {other} {float.start + 1}"
-  "loose {thread} {float.thread + 1}: " + match float.reach {
-    :inside(length) => "{length} long {place}\n"
-    :across_edge(length) => "{length} long {place}, across the edge\n"
-    :at_selvedge(length) => "{length} long {place}, at the selvedge\n"
-    :across_join(length) => "{length} long {place}, across the join\n"
-    :endless => "never leaves the {float.side}\n"
-  }
-}
-
-fn plain_draft_lines(ends: Cells, shafts: Cells) -> Text {
-  var lines = "threading:"
-  for end in ends { lines.add(" {shaft_of(end, shafts) + 1}") }
-  lines.add("\n")
-  for y, raised in columns_of(shafts) {
-    var word = 0
-    for shaft, is_raised in raised { word += Int(is_raised) << shaft }
-    lines.add("lift {y + 1}: 0x{word.hex(shafts.size.ceil_div(4))}\n")
-  }
-
-  lines
-}
-
-fn shaft_of(end: List<Bool>, shafts: Cells) -> Int {
-  shafts.find(end) else panic("it has no shaft")
-}
-
-fn plain_listed(ends: Cells, repeat: Repeat, settings: plan.Settings) -> List<Float> {
-  selvedges =
-    settings.selvedges else return plain_loose(columns_of(ends), repeat, settings.max_float)
-  plain_towel_loose(columns_of(ends), repeat, settings.max_float, selvedges)
-}
-
-// The whole report. The spec leaves the choice of merges open, so that's taken from `proposal`,
-// which is a report whose merges weren't accepted.
-fn plain_report(cells: Cells, settings: plan.Settings, proposal: Str) -> Text {
-  ends = columns_of(cells)
-  different = Set.of(ends).keys()
-  loom = settings.loom else different.size
-  selvedges = settings.selvedges else Selvedges { left: 0, right: 0 }
-  in_selvedges = Set.of(ends[..selvedges.left].list() + ends.last_items(selvedges.right))
-  can_merge = in_selvedges.size <= loom
-  proposed_threading = fields(proposal, "threading:")[0]
-  kept = different.filter(
-    column => not can_merge or number(proposed_threading[shaft_of(column, ends)]) <= loom
-  )
-  dropped = different.filter(column => not kept.has(column))
-  expect not can_merge or kept.size == min(loom, different.size)
-  expect in_selvedges.all(column => kept.has(column))
-
-  var merged = copy ends, merge_lines = ""
-  for i, column in dropped {
-    home = number(fields(proposal, "merge shaft ")[i][3].trim_suffix(":")) - 1
-    distance = plain_distance(column, kept[home])
-    expect kept.all(other => plain_distance(column, other) >= distance)
-    moved = ends.count(end => end == column)
-    merge_lines.add("merge shaft {loom + i + 1} into shaft {home + 1}: ")
-    merge_lines.add(
-      "moves {plural(moved, "end")}, changes {plural(moved * distance, "crossing")}\n"
-    )
-    merged = merged.map(end => if end == column { kept[home] } else { end })
-  }
-
-  repeat = plain_repeat(cells, settings.edges, selvedges)
-  scope = if settings.selvedges is none {
-    "in each repeat"
-  } else {
-    "in each repeat and the selvedges"
-  }
-
-  var report = "pattern: {plural(ends.size, "end")}, {plural(cells.size, "row")}\n"
-  if settings.selvedges is not none {
-    report.add(
-      "selvedges: {plural(selvedges.left, "end")} on the left, {plural(selvedges.right, "end")} on the right\n"
-    )
-  }
-
-  report.add("repeat: {plural(repeat.ends, "end")}, {plural(repeat.rows, "row")}\n")
-  report.add("shafts: {different.size} needed")
-  report.add(if settings.loom is none { "\n" } else { ", and the loom has {loom}\n" })
-  if not can_merge {
-    report.add("merges: none possible, since the selvedges need {in_selvedges.size} shafts\n")
-  }
-
-  if not dropped.is_empty() {
-    changed = plural(plain_distance(merged.flatten(), ends.flatten()), "crossing")
-    left = plural(plain_listed(merged, repeat, settings).size, "loose thread")
-    status = if settings.accepts_merges { "accepted" } else { "proposed" }
-    report.add("merges: {dropped.size} {status}, changing {changed} and leaving {left} {scope}\n")
-    report.add(merge_lines)
-  }
-
-  (woven, shafts) = if settings.accepts_merges { (merged, kept) } else { (ends, kept + dropped) }
-  loose = plain_listed(woven, repeat, settings)
-  report.add("loose threads: {loose.size} longer than {settings.max_float} {scope}\n")
-  for float in loose { report.add(plain_float_line(float)) }
-  report + plain_draft_lines(woven, shafts)
-}
-
-// Cuts a whole report down, as a weaver would by hand. Its repeat is the one that it gives.
-fn plain_by_repeat(report: Str, selvedges: Selvedges) -> Text {
-  repeat = fields(report, "repeat:")[0]
-  (ends, rows) = (number(repeat[0]), number(repeat[2]))
-  var lines = report.lines().filter(line => not line.starts_with("lift ")).map(line => "{line}")
-
-  threading = fields(report, "threading:")[0]
-  body = threading[selvedges.left..threading.size - selvedges.right]
-  threaded = body.size / ends
-  if threaded > 1 {
-    words = threading[..selvedges.left].list()
-      + ["({body[..ends].join(" ")}) x{threaded}"]
-      + threading[selvedges.left + threaded * ends..]
-    lines[lines.size - 1] = "threading: {words.join(" ")}"
-  }
-
-  lifts = report.lines().filter(line => line.starts_with("lift "))
-  woven = lifts.size / rows
-  for y, lift in lifts {
-    if y < rows or y >= woven * rows { lines.push(lift) }
-    if y == rows - 1 and woven > 1 { lines.push("lifts 1 to {rows}: {woven} times") }
-  }
-
-  lines.join("\n") + "\n"
 }
 
 fn check_report(cells: Cells, settings: plan.Settings) {
