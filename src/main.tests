@@ -14,7 +14,6 @@ pub fn refusal(message: Str) -> CommandResult {
 // The sizes of generated patterns and options.
 pub type Extent = Int where 1 <= it <= 20
 pub type Few = Int where 1 <= it <= 6
-pub type SelvedgeEnds = Int where 0 <= it <= 3
 
 test "a reader that goes away ends the tool with 141" with scenarios {
   with_tool(() => {

@@ -36,10 +36,6 @@ pub fn rebuilt(cells: Cells, selvedges: Selvedges, ends: Int, rows: Int) -> Cell
   })
 }
 
-pub fn tiled(first_repeat: Cells, ends: Int, rows: Int, width: Int, height: Int) -> Cells {
-  List.filled_by(height, y => List.filled_by(width, x => first_repeat[y % rows][x % ends]))
-}
-
 // Walks along each thread a cell at a time, and on into the next repeat.
 pub fn plain_loose(cells: Cells, repeat: Repeat, limit: Int) -> List<Float> {
   first_repeat = cells[..repeat.rows].map(row => row[..repeat.ends].list())
@@ -198,7 +194,7 @@ pub fn plain_report(cells: Cells, settings: plan.Settings, proposal: Str) -> Tex
   ends = columns_of(cells)
   different = Set.of(ends).keys()
   loom = settings.loom else different.size
-  selvedges = settings.selvedges else Selvedges { left: 0, right: 0 }
+  selvedges = settings.selvedges else no_selvedges
   in_selvedges = Set.of(ends[..selvedges.left].list() + ends.last_items(selvedges.right))
   can_merge = in_selvedges.size <= loom
   proposed_threading = fields(proposal, "threading:")[0]

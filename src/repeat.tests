@@ -1,5 +1,5 @@
-import ./plain { plain_repeat, rebuilt, tiled }
-import ./samples { Cells, cells_of, pattern_of, random_cells }
+import ./plain { plain_repeat, rebuilt }
+import ./samples { Cells, SelvedgeEnds, cells_of, pattern_of, random_cells }
 import ./selvedges { no_selvedges }
 
 fn repeat_of(cells: Cells, edges: Edges, selvedges: Selvedges = no_selvedges) -> Repeat {
@@ -23,7 +23,7 @@ test "the repeat is the smallest that rebuilds the pattern" (
   seed: u16,
   edges: Edges,
 ) {
-  cells = tiled(random_cells(ends, rows, seed), ends, rows, width, height)
+  cells = rebuilt(random_cells(width, height, seed), no_selvedges, ends, rows)
   expect repeat_of(cells, edges) == plain_repeat(cells, edges)
 }
 
@@ -39,7 +39,7 @@ test "every row of up to ten ends" {
 
 test "one slip in any of many different ends lengthens the repeat" {
   edges = each(Edges.all)
-  var cells = tiled(random_cells(140, 35, 1), 140, 35, 140, 70)
+  var cells = rebuilt(random_cells(140, 70, 1), no_selvedges, 140, 35)
   expect repeat_of(cells, edges) == Repeat { ends: 140, rows: 35 }
   end = each(0, 1, 126, 127, 139)
   cells[69][end] = not cells[69][end]
@@ -52,8 +52,6 @@ test "the selvedges add to the repeat's rows, but not to its ends" {
   expect repeat_of(cells, :whole, Selvedges { left: 1, right: 2 }) == Repeat { ends: 5, rows: 4 }
   expect repeat_of(cells, :cropped, Selvedges { left: 1, right: 2 }) == Repeat { ends: 2, rows: 4 }
 }
-
-type SelvedgeEnds = Int where 0 <= it <= 3
 
 test "the repeat is the smallest that rebuilds the pattern between its selvedges" (
   period: (RepeatExtent, RepeatExtent),

@@ -4,6 +4,7 @@ import ./grid { Grid }
 import ./pattern { Pattern }
 
 pub type Cells = List<List<Bool>>
+pub type SelvedgeEnds = Int where 0 <= it <= 3
 
 // Reads rows such as "##. .##".
 pub fn cells_of(drawing: Str) -> Cells {

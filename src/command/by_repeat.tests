@@ -1,7 +1,7 @@
 // What --by-repeat does.
 import server/scenarios { CommandResult, run_command, write_file }
 import ../main { with_tool }
-import ../plain { plain_by_repeat, tiled }
+import ../plain { plain_by_repeat, rebuilt }
 import ../samples { few_shaft_cells, text_of }
 import ../selvedges { no_selvedges }
 
@@ -304,7 +304,7 @@ test "by repeat, a towel's accepted merges are counted out between its selvedges
 
 test "by repeat, the lifts may stop and start anywhere in a band of 64 rows" with scenarios {
   (rows, height) = each((3, 65), (63, 188), (64, 128), (64, 129), (65, 194), (100, 299))
-  input = text_of(tiled(few_shaft_cells(9, rows, 9, 1), 9, rows, 9, height))
+  input = text_of(rebuilt(few_shaft_cells(9, height, 9, 1), no_selvedges, 9, rows))
   with_tool(() => {
     stdout = run_command("--cropped --by-repeat", input: input).stdout
     expect stdout.contains("\nlifts 1 to {rows}: ")

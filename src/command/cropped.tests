@@ -1,11 +1,11 @@
 // What --cropped does.
 import server/scenarios { CommandResult, run_command }
 import ../floats { Float }
-import ../main { Extent, Few, SelvedgeEnds, with_tool }
+import ../main { Extent, Few, with_tool }
 import ../plain { plain_loose, plain_repeat, rebuilt }
 import ../printed { fields, number, weave_report }
 import ../repeat { Repeat }
-import ../samples { few_shaft_cells, text_of }
+import ../samples { SelvedgeEnds, few_shaft_cells, text_of }
 import ../selvedges { Selvedges }
 
 test "only a cropped grid may stop partway through its repeat" with scenarios {

@@ -1,11 +1,11 @@
 // Compares whole reports with a plain version, with all the options mixed.
 import server/scenarios { CommandResult, run_command }
-import ../main { Extent, Few, SelvedgeEnds, with_tool }
+import ../main { Extent, Few, with_tool }
 import ../merges
-import ../plain { plain_by_repeat, plain_report, rebuilt, tiled }
+import ../plain { plain_by_repeat, plain_report, rebuilt }
 import ../plan
-import ../samples { Cells, few_shaft_cells, text_of }
-import ../selvedges { Selvedges }
+import ../samples { Cells, SelvedgeEnds, few_shaft_cells, text_of }
+import ../selvedges { Selvedges, no_selvedges }
 
 fn check_report(cells: Cells, settings: plan.Settings) {
   var options = "--max-float {settings.max_float}"
@@ -31,29 +31,9 @@ fn check_report(cells: Cells, settings: plan.Settings) {
     == CommandResult { ..run, stdout: plain_by_repeat(run.stdout, settings.selvedges_or_empty()) }
 }
 
-test "the whole report is what a plain version prints" (
+test "the whole report is what a plain version prints, with selvedges and without" (
   period: (Extent, Extent),
-  size: (Extent, Extent),
-  loom: Few?,
-  max_float: Few,
-  accepts: Bool,
-  cropped: Bool,
-  seed: u16,
-) with scenarios {
-  cells = tiled(few_shaft_cells(period.0, period.1, 9, seed), period.0, period.1, size.0, size.1)
-  settings = plan.Settings {
-    loom: loom.map(shafts => merges.ShaftCount(shafts)),
-    accepts_merges: accepts and loom is not none,
-    edges: if cropped { :cropped } else { :whole },
-    max_float,
-    selvedges: none,
-  }
-
-  with_tool(() => check_report(cells, settings))
-}
-
-test "a towel's whole report is what a plain version prints" (
-  period: (Few, Extent),
+  towel_period: Few,
   size: (Extent, Extent),
   selvedge: (SelvedgeEnds, SelvedgeEnds),
   loom: Few?,
@@ -62,21 +42,24 @@ test "a towel's whole report is what a plain version prints" (
   cropped: Bool,
   seed: u16,
 ) with scenarios {
-  selvedges = Selvedges { left: selvedge.0, right: selvedge.1 }
-  body = if cropped { size.0 } else { size.0.round_up(period.0) }
-  cells = rebuilt(
-    few_shaft_cells(selvedges.left + body + selvedges.right, size.1, 9, seed),
-    selvedges,
-    period.0,
-    period.1,
-  )
+  // A towel's repeat is narrow, so that its loose threads have copies.
+  is_towel = each(false, true)
+  ends = if is_towel { towel_period } else { period.0 }
+  body = if is_towel and not cropped { size.0.round_up(ends) } else { size.0 }
+  selvedges = if is_towel {
+    Selvedges { left: selvedge.0, right: selvedge.1 }
+  } else {
+    no_selvedges
+  }
+
+  design = few_shaft_cells(selvedges.left + body + selvedges.right, size.1, 9, seed)
   settings = plan.Settings {
     loom: loom.map(shafts => merges.ShaftCount(shafts)),
     accepts_merges: accepts and loom is not none,
     edges: if cropped { :cropped } else { :whole },
     max_float,
-    selvedges,
+    selvedges: if is_towel { selvedges } else { none },
   }
 
-  with_tool(() => check_report(cells, settings))
+  with_tool(() => check_report(rebuilt(design, selvedges, ends, period.1), settings))
 }
