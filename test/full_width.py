@@ -1,35 +1,17 @@
 #!/usr/bin/env python3
 # Runs full-width patterns through the built program, $PROGRAM, and weaves what it prints.
-import os
 import random
 import re
-import subprocess
-import time
+
+from program import run, save_picture
 
 # A run takes well under a second. This leaves room for a busy machine, and still catches a search
 # that compares every column with every other.
 MAX_SECONDS = 10
 
 
-def run(*arguments, exit_code=0):
-    started = time.monotonic()
-    result = subprocess.run([os.environ["PROGRAM"], *arguments], capture_output=True, text=True)
-    seconds = time.monotonic() - started
-    assert result.returncode == exit_code, (arguments, result.returncode, result.stderr)
-    assert seconds < MAX_SECONDS, (arguments, seconds)
-    return result.stdout
-
-
-def complaint(name):
-    result = subprocess.run([os.environ["PROGRAM"], name], capture_output=True, text=True)
-    assert (result.returncode, result.stdout) == (2, ""), (name, result.returncode, result.stderr)
-    return result.stderr
-
-
-def save_picture(name, width, rows):
-    with open(name, "wb") as file:
-        file.write(b"P4 %d %d\n" % (width, len(rows)))
-        file.writelines(row.to_bytes(width // 8, "big") for row in rows)
+def report_of(*arguments, **options):
+    return run(*arguments, max_seconds=MAX_SECONDS, **options).stdout
 
 
 def changed_crossings(report, rows, among=-1):
@@ -132,7 +114,7 @@ random.seed(1)
 rows = twill(8192, 2048)
 with open("twill.txt", "w") as file:
     file.writelines(f"{row:08192b}\n" for row in rows)
-report = run("twill.txt", "--shafts", "16")
+report = report_of("twill.txt", "--shafts", "16")
 assert "repeat: 16 ends, 16 rows\nshafts: 16 needed" in report
 assert changed_crossings(report, rows) == 0
 
@@ -141,12 +123,10 @@ noise = [random.getrandbits(4000) for _ in range(1000)]
 text = "".join(f"{row:04000b}\r\n" for row in noise).encode()
 with open("noise.txt", "wb") as file:
     file.write(text)
-piped = subprocess.run([os.environ["PROGRAM"]], input=text, capture_output=True).stdout.decode()
+piped = report_of(input=text.decode())
 assert changed_crossings(piped, noise) == 0
-for cores in ["1", "2", "8"]:
-    os.environ["STET_CORES"] = cores
-    assert run("noise.txt") == piped
-del os.environ["STET_CORES"]
+for cores in [1, 2, 8]:
+    assert report_of("noise.txt", cores=cores) == piped
 
 # Whichever core comes on a fault first, it's the file's first that's reported.
 with open("noise.txt", "r+b") as file:
@@ -154,14 +134,15 @@ with open("noise.txt", "r+b") as file:
         file.seek((line - 1) * 4002 + 6)
         file.write(b"?")
         file.flush()
-        assert f"line {line}, column 7: expected" in complaint("noise.txt")
+        refused = run("noise.txt", exit_code=2, max_seconds=MAX_SECONDS)
+        assert refused.stdout == "" and f"line {line}, column 7: expected" in refused.stderr
 
 # The twill with 300 slips of the pen, which are just what the merges should undo.
 for end in random.sample(range(8192), 300):
     rows[random.randrange(2048)] ^= 1 << end
 save_picture("slips.pbm", 8192, rows)
-assert changed_crossings(run("slips.pbm", "--shafts", "16", exit_code=1), rows) == 0
-report = run("slips.pbm", "--shafts", "16", "--accept-merges")
+assert changed_crossings(report_of("slips.pbm", "--shafts", "16", exit_code=1), rows) == 0
+report = report_of("slips.pbm", "--shafts", "16", "--accept-merges")
 assert changed_crossings(report, rows) == stated_changes(report) == 300
 assert changed_crossings(report, twill(8192, 2048)) == 0
 
@@ -171,7 +152,7 @@ ground = [random.getrandbits(32).to_bytes(4, "big") * 256 for _ in range(8192)]
 ground = [int.from_bytes(row, "big") for row in ground]
 rows = [row ^ random.getrandbits(100) ^ 1 << y for y, row in enumerate(ground)]
 save_picture("label.pbm", 8192, rows)
-report = run("label.pbm", "--shafts", "32", "--accept-merges")
+report = report_of("label.pbm", "--shafts", "32", "--accept-merges")
 enough = sum(bin(row ^ plain).count("1") for row, plain in zip(rows, ground))
 assert changed_crossings(report, rows) == stated_changes(report)
 assert stated_changes(report) < 1.1 * enough, (stated_changes(report), enough)
@@ -179,7 +160,7 @@ assert stated_changes(report) < 1.1 * enough, (stated_changes(report), enough)
 # Every line about a merge or a loose thread, in a report whose bands each fill several pieces.
 rows = [random.getrandbits(9000) for _ in range(200)]
 save_picture("wide.pbm", 9000, rows)
-report = run("wide.pbm", "--shafts", "24", exit_code=1)
+report = report_of("wide.pbm", "--shafts", "24", exit_code=1)
 weft = [f"{row:09000b}" for row in rows]
 warp = ["".join(column) for column in zip(*weft)]
 assert changed_crossings(report, rows) == 0
@@ -196,7 +177,7 @@ design = [f"{random.getrandbits(24):024b}" for _ in range(200)]
 weft = [edge + cells * 340 + edge for edge, cells in zip(["01" * 8, "10" * 8] * 100, design)]
 rows = [int(cells, 2) for cells in weft] * 10
 save_picture("towel.pbm", 8192, rows)
-report = run("towel.pbm", "--selvedge", "16", "--max-float", "3")
+report = report_of("towel.pbm", "--selvedge", "16", "--max-float", "3")
 assert "repeat: 24 ends, 200 rows\nshafts: 26 needed" in report
 assert changed_crossings(report, rows) == 0
 warp = ["".join(column) for column in zip(*weft)]
@@ -206,13 +187,13 @@ assert f"loose threads: {len(loose)} longer than 3 in each repeat and the selved
 
 # The selvedges' shafts have the fewest ends, so they're the first to go unless they're named.
 selvedges = int("1" * 16 + "0" * 8160 + "1" * 16, 2)
-assert changed_crossings(run("towel.pbm", "--shafts", "24", "--accept-merges"), rows, selvedges) > 0
-report = run("towel.pbm", "--selvedge", "16", "--shafts", "24", "--accept-merges")
+assert changed_crossings(report_of("towel.pbm", "--shafts", "24", "--accept-merges"), rows, selvedges) > 0
+report = report_of("towel.pbm", "--selvedge", "16", "--shafts", "24", "--accept-merges")
 assert changed_crossings(report, rows, selvedges) == 0
 assert changed_crossings(report, rows) == stated_changes(report)
 
 # By its repeat, that towel's draft is short, and it's the same draft once it's counted out.
-short = run("towel.pbm", "--selvedge", "16", "--shafts", "24", "--accept-merges", "--by-repeat")
+short = report_of("towel.pbm", "--selvedge", "16", "--shafts", "24", "--accept-merges", "--by-repeat")
 assert re.search(r"^threading:( \d+){16} \((\d+ ){23}\d+\) x340( \d+){16}$", short, re.M)
 assert short.endswith("\nlifts 1 to 200: 10 times\n") and counted_out(short) == report
 
@@ -220,9 +201,9 @@ assert short.endswith("\nlifts 1 to 200: 10 times\n") and counted_out(short) == 
 design = [f"{random.getrandbits(20000):020000b}" for _ in range(300)]
 save_picture("cropped.pbm", 56000, [int((design[y % 300] * 3)[:56000], 2) for y in range(850)])
 options = ["cropped.pbm", "--cropped", "--max-float", "30"]
-short = run(*options, "--by-repeat")
+short = report_of(*options, "--by-repeat")
 assert ") x2 1 2 " in short and "\nlifts 1 to 300: 2 times\nlift 601: " in short
-assert counted_out(short) == run(*options)
+assert counted_out(short) == report_of(*options)
 
 # The threads at its joins are measured over the whole grid.
 weft = [(design[y % 300] * 3)[:56000] for y in range(850)]
@@ -232,14 +213,14 @@ loose = [
     *join_lines("loose weft, row", "end", "0", weft[:300], 7),
 ]
 assert loose[0].startswith("loose warp") and loose[-1].startswith("loose weft")
-assert re.findall(r"^.*join$", run("cropped.pbm", "--cropped", "--by-repeat"), re.M) == loose
+assert re.findall(r"^.*join$", report_of("cropped.pbm", "--cropped", "--by-repeat"), re.M) == loose
 
 # Far larger than a loom, and with every column different.
 rows = [random.getrandbits(16384) for _ in range(16384)]
 save_picture("noise.pbm", 16384, rows)
-report = run("noise.pbm", "--shafts", "24", "--accept-merges", "--max-float", "30")
+report = report_of("noise.pbm", "--shafts", "24", "--accept-merges", "--max-float", "30")
 assert "shafts: 16384 needed" in report and "merges: 16360 accepted" in report
 assert changed_crossings(report, rows) == stated_changes(report)
-report = run("noise.pbm", "--selvedge", "8", "--shafts", "24", "--accept-merges", "--max-float", "30")
+report = report_of("noise.pbm", "--selvedge", "8", "--shafts", "24", "--accept-merges", "--max-float", "30")
 assert changed_crossings(report, rows, int("1" * 8 + "0" * 16368 + "1" * 8, 2)) == 0
 assert changed_crossings(report, rows) == stated_changes(report)

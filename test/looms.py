@@ -1,30 +1,27 @@
-# Helps the scripts that try the merges which the built program, $PROGRAM, proposes for large looms.
-import os
+# Draws designs for large looms, and checks the merges that the built program proposes for them.
 import random
 import re
-import subprocess
 
-# Without --thorough, `stet test` gives scripts a build that's about eight times slower.
-MAX_SECONDS = 60
+from program import run, save_picture
 
 
-def save_picture(name, ends, height):
+def rows_of(ends, height):
     """Each end is a number whose highest bit is the first row."""
-    padded = ends + [0] * (-len(ends) % 8)
-    with open(name, "wb") as file:
-        file.write(b"P4 %d %d\n" % (len(ends), height))
-        for stop in range(height, 0, -512):
-            rows = min(stop, 512)
-            cells = "".join(f"{end >> stop - rows & (1 << rows) - 1:0{rows}b}" for end in padded)
-            for y in range(rows):
-                file.write(int(cells[y::rows], 2).to_bytes(len(padded) // 8, "big"))
+    rows = []
+    for stop in range(height, 0, -512):
+        count = min(stop, 512)
+        cells = "".join(f"{end >> stop - count & (1 << count) - 1:0{count}b}" for end in ends)
+        rows += [int(cells[y::count], 2) for y in range(count)]
+    return rows
 
 
-def propose(name, shafts, *options):
-    arguments = [os.environ["PROGRAM"], name, "--shafts", str(shafts), "--max-float", "99", *options]
-    result = subprocess.run(arguments, capture_output=True, text=True, timeout=MAX_SECONDS)
-    assert result.returncode == 1, (arguments, result.returncode, result.stderr)
-    return result.stdout
+def save_design(name, ends, height):
+    save_picture(name, len(ends), rows_of(ends, height))
+
+
+def propose(name, shafts, *options, max_seconds, cores=None):
+    arguments = [name, "--shafts", shafts, "--max-float", 99, *options]
+    return run(*arguments, exit_code=1, max_seconds=max_seconds, cores=cores).stdout
 
 
 def damage(report):
@@ -35,13 +32,14 @@ def flecks(rng, count, rows):
     return sum(1 << row for row in rng.sample(rows, count))
 
 
-def check_families(ends, height, families, times=2):
+def check_families(ends, height, families, *, max_seconds, times=2):
     """The first ends are one of each family, and a selvedge of those shows what keeping them costs."""
-    save_picture("design.pbm", ends, height)
-    enough = damage(propose("design.pbm", families, "--selvedge", f"{families},0"))
-    save_picture("shuffled.pbm", random.Random(1).sample(ends, len(ends)), height)
+    save_design("design.pbm", ends, height)
+    selvedge = ["--selvedge", f"{families},0"]
+    enough = damage(propose("design.pbm", families, *selvedge, max_seconds=max_seconds))
+    save_design("shuffled.pbm", random.Random(1).sample(ends, len(ends)), height)
     for name in ["design.pbm", "shuffled.pbm"]:
-        changed = damage(propose(name, families))
+        changed = damage(propose(name, families, max_seconds=max_seconds))
         assert changed <= times * enough, (name, len(ends), families, changed, enough)
     return enough
 
