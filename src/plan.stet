@@ -72,6 +72,7 @@ pub fn Plan.selvedges_overfill_loom(self) -> Bool {
   @settings.loom is some(loom) and loom < @selvedge_shafts
 }
 
+// The rules' numbers are those of NOTES.md.
 pub fn make(take drawn: Pattern, settings: Settings) -> Plan {
   proved require settings.selvedges_or_empty().leave_a_body(drawn.width)
   claim result.pattern == old drawn and result.settings == settings
