@@ -107,7 +107,7 @@ spec fn Cloth.runs_on(self, direction: Direction, number: Int, limit: Int) -> [R
   }
 }
 
-pub spec fn floats_of(direction: Direction, thread: Size, ring: [Bool], found: [Run]) -> [Float] {
+spec fn floats_of(direction: Direction, thread: Size, ring: [Bool], found: [Run]) -> [Float] {
   found.map(run => Float {
     direction,
     thread,

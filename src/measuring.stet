@@ -74,9 +74,7 @@ pub data Thread { direction: Direction, number: Size, cells: [u64], runs: [Run] 
 pub fn Measurer.thread(self, number: Size, cells: [u64]) -> Thread {
   proved require @has_measured(cells), are_cells_of(@cloth, @direction, number, cells)
   claim result.number == number
-  claim result.floats() == @cloth.floats_on(@direction, number, number + 1, @limit) by {
-    runs_make_its_floats(self, number, cells)
-  }
+  claim result.floats() == @cloth.floats_on(@direction, number, number + 1, @limit)
 
   Thread { direction: @direction, number, cells, runs: @found }
 }

@@ -1,4 +1,4 @@
-// Why the runs that are found in a thread's packed cells give just that thread's floats.
+// The terms that tie a thread's packed cells, and the runs found in them, to the cloth's floats.
 part of measuring
 
 spec fn runs_along(cloth: Cloth, direction: Direction, cells: [u64], limit: Int) -> [Run] {
@@ -39,36 +39,12 @@ pub spec fn are_sources_of(cloth: Cloth, sources: [Size]) -> Bool {
     and every end, source in sources { source == cloth.draft.source(end) }
 }
 
-pub spec fn Thread.floats(self) -> [Float] { floats_in(@direction, @number, @cells, @runs) }
-
-spec fn floats_in(direction: Direction, thread: Size, cells: [u64], found: [Run]) -> [Float] {
-  found.map(run => Float {
-    direction,
-    thread,
-    side: if row_cell(cells, run.start) == (direction is :warp) { :face } else { :back },
+pub spec fn Thread.floats(self) -> [Float] {
+  @runs.map(run => Float {
+    direction: @direction,
+    thread: @number,
+    side: if row_cell(@cells, run.start) == (@direction is :warp) { :face } else { :back },
     start: run.start,
     reach: run.reach,
   })
-}
-
-proof fn sides_agree(direction: Direction, thread: Size, cells: [u64], size: Int, found: [Run]) {
-  require all_start_before(found, size)
-  claim floats_in(direction, thread, cells, found)
-    == floats.floats_of(direction, thread, ring_of(cells, size), found)
-}
-
-proof fn runs_make_its_floats(measurer: Measurer, number: Size, cells: [u64]) {
-  (cloth, direction, limit) = (measurer.cloth, measurer.direction, measurer.limit)
-  along = runs_along(cloth, direction, cells, limit)
-  at_join = runs_at_join(cloth, direction, cells, limit)
-
-  require measurer.has_measured(cells), are_cells_of(cloth, direction, number, cells)
-
-  claim floats_in(direction, number, cells, measurer.found)
-    == cloth.floats_on(direction, number, number + 1, limit)
-
-  sides_agree(direction, number, cells, thread_size(cloth, direction), along)
-  sides_agree(direction, number, cells, whole_size(cloth, direction), at_join)
-  prove floats_in(direction, number, cells, along + at_join)
-    == floats_in(direction, number, cells, along) + floats_in(direction, number, cells, at_join)
 }
