@@ -77,12 +77,15 @@ fn tally_band(cloth: Cloth, band: Size, sources: [Size], limit: Limit) -> BandTa
   var count = 0, first = List<Float>()
   spec var done = 0
   measuring.each_row(cloth, band, sources, limit, row => {
+    invariant 0 <= done <= 64
     invariant count == cloth.floats_on(:weft, 64 * band, 64 * band + done, limit).size
       and first.size <= count
     invariant if first.size == count {
       first == cloth.floats_on(:weft, 64 * band, 64 * band + done, limit)
     }
 
+    // Without this, the proof needs a long search.
+    prove row.number == 64 * band + done
     count += row.runs.size
     if count <= room { row.add_floats(edit first) }
     spec done += 1
